@@ -1,0 +1,128 @@
+// An amendment: how it's filed, which words it targets, and what another's adoption does to it.
+import ./wording { Edit }
+
+pub type Name = Text where not it.is_blank(), "can't be blank"
+
+// What a senator files. It strikes words, inserts words, or does both to replace them. `after` and
+// `before` quote the neighboring words, to say where.
+pub data Filing {
+  id: Name,
+  sponsor: Name,
+  passage: Int,
+  strike: Text = "",
+  insert: Text = "",
+  after: Text = "",
+  before: Text = "",
+}
+
+pub type Kind = strike | insert | replace
+
+// Why a filing can't be taken up.
+pub table Defect  | reason: Str {
+  no_such_passage | "the bill has no such passage"
+  late            | "it was filed after the cutoff"
+  no_change       | "it would change nothing"
+  no_place        | "it quotes no words to say where it goes"
+  not_found       | "the quoted words aren't in the passage as it stands"
+  ambiguous       | "the quoted words are in the passage more than once"
+}
+
+// The words that an amendment depends on, and their position in the passage. Those are the ones
+// that it strikes or, if it only inserts, the ones that it quotes to say where.
+pub data Target { start: Size, words: List<Text> } where not words.is_empty()
+
+pub fn Target.end(self) -> Int { @start + @words.size }
+
+pub data Amendment {
+  id: Text,
+  sponsor: Text,
+  sequence: Size,  // its place in the order of filing
+  target: Target,
+  change: Edit,
+  has_passed_check: Bool = false,
+} where target.start <= change.start and change.end <= target.start + target.words.size
+
+pub spec fn stands_at(text: [Text], words: [Text], at: Int) -> Bool {
+  0 <= at and at + words.size <= text.size and text[at..at + words.size] == words
+}
+
+pub spec fn target_stands(text: [Text], amendment: Amendment) -> Bool {
+  stands_at(text, amendment.target.words, amendment.target.start)
+}
+
+// Returns the one position where the text has these words.
+fn locate(text: [Text], quoted: [Text]) -> Size fails Defect {
+  claim if succeeds { stands_at(text, quoted, result) }
+  claim if succeeds {
+    every at in 0..=text.size {
+      if stands_at(text, quoted, at) { at == result }
+    }
+  }
+
+  var found: Size? = none
+  for at in 0..text.size - quoted.size + 1 {
+    invariant if found is some(first) { stands_at(text, quoted, first) }
+    invariant every done in 0..at {
+      if stands_at(text, quoted, done) { found == done }
+    }
+
+    if text[at..at + quoted.size] != quoted { continue }
+    if found is not none { fail Defect.ambiguous }
+    found = at
+  }
+
+  found else fail Defect.not_found
+}
+
+// Ties a filing to the words of the passage as it stands.
+pub fn Filing.place_in(self, text: [Text], sequence: Size) -> Amendment fails Defect {
+  claim if succeeds { target_stands(text, result) }
+  claim if succeeds { result.id == @id and not result.has_passed_check }
+
+  struck = wording.split(@strike)
+  inserted = wording.split(@insert)
+  leading = wording.split(@after)
+  quoted = leading + struck + wording.split(@before)
+  if struck == inserted { fail Defect.no_change }
+  if quoted.is_empty() { fail Defect.no_place }
+
+  at = locate(text, quoted)
+  start = at + leading.size
+  change = Edit { start, end: start + struck.size, words: inserted }
+  target = if struck.is_empty() {
+    Target { start: at, words: quoted }
+  } else {
+    Target { start, words: struck }
+  }
+
+  Amendment { id: @id, sponsor: @sponsor, sequence, target, change }
+}
+
+pub fn Amendment.kind(self) -> Kind {
+  if @change.start == @change.end { return :insert }
+  if @change.words.is_empty() { :strike } else { :replace }
+}
+
+// Whether an edit strikes one of the target words, or inserts between two of them.
+pub fn Amendment.is_overlapped_by(self, adopted: Edit) -> Bool {
+  adopted.start < @target.end() and @target.start < adopted.end
+}
+
+// The same amendment, with its positions in the text that an edit elsewhere has left.
+pub fn Amendment.moved_by(take self, adopted: Edit) -> Amendment {
+  require not @is_overlapped_by(adopted)
+
+  shift = if adopted.end <= @target.start { adopted.growth() } else { 0 }
+  Amendment {
+    ..self,
+    target: Target { start: @target.start + shift, words: @target.words },
+    change: Edit { start: @change.start + shift, end: @change.end + shift, words: @change.words },
+  }
+}
+
+// The passage as it would be if this were adopted.
+pub fn Amendment.proposed_text(self, text: [Text]) -> Text {
+  var proposed = copy text
+  @change.apply(edit proposed)
+  wording.join(proposed)
+}
