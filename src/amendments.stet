@@ -105,12 +105,29 @@ pub fn Amendment.kind(self) -> Kind {
 
 // Whether an edit strikes one of the target words, or inserts between two of them.
 pub fn Amendment.is_overlapped_by(self, adopted: Edit) -> Bool {
+  claim every at in @target.start..@target.end() {
+    if adopted.start <= at < adopted.end { result }
+  }
+
   adopted.start < @target.end() and @target.start < adopted.end
+}
+
+// The edit was wholly on one side of the target words, and `now` is `was` at their new position.
+pub spec fn has_followed(was: Amendment, now: Amendment, adopted: Edit) -> Bool {
+  shift = now.target.start - was.target.start
+  is_in_front = was.target.start + was.target.words.size <= adopted.start and shift == 0
+  is_behind = adopted.end <= was.target.start
+    and shift == adopted.words.size - (adopted.end - adopted.start)
+  (is_in_front or is_behind)
+    and now.change.start == was.change.start + shift and now.change.end == was.change.end + shift
+    and now.target.words == was.target.words and now.change.words == was.change.words
+    and now.id == was.id and now.has_passed_check == was.has_passed_check
 }
 
 // The same amendment, with its positions in the text that an edit elsewhere has left.
 pub fn Amendment.moved_by(take self, adopted: Edit) -> Amendment {
   require not @is_overlapped_by(adopted)
+  claim has_followed(old self, result, adopted)
 
   shift = if adopted.end <= @target.start { adopted.growth() } else { 0 }
   Amendment {

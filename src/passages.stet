@@ -1,0 +1,163 @@
+// One passage of the bill, with the amendments to it that are still pending.
+import ./amendments { Amendment, Defect, Filing, has_followed, target_stands }
+import ./wording { Edit, edited, have_same_effect }
+
+pub type Passage {
+  pub readonly original: List<Text>,
+  pub readonly adopted: List<Edit> = [],
+  pub readonly text: List<Text>,
+  // Each timely amendment that's being checked or waits for its vote, by its id.
+  pub readonly pending: Map<Text, Amendment> = Map(),
+  pub readonly is_cut_off: Bool = false,
+}
+  // The text is the original with the adopted amendments applied in order.
+  claim @text == amended(@original, @adopted)
+  claim every method {
+    @original == old @original and (old @adopted).is_prefix_of(@adopted)
+  }
+
+  // Only a pending amendment can be listed or voted on, and its target words are all in place.
+  claim every id, amendment in @pending { amendment.id == id and target_stands(@text, amendment) }
+
+  // A closed passage stays closed, and its text is final.
+  claim every method {
+    if (old self).stage() is :closed { @stage() is :closed and @text == old @text }
+  }
+
+spec fn amended(original: [Text], adopted: [Edit]) -> [Text] {
+  latest = adopted.last() else return original
+  edited(amended(original, adopted[..adopted.size - 1]), latest)
+}
+
+pub fn Passage.new(text: Str) -> Passage {
+  words = wording.split(text)
+  Passage { original: words, text: words }
+}
+
+pub type Stage = open | closing | closed
+
+pub fn Passage.stage(self) -> Stage {
+  claim (result is :closed) == (@is_cut_off and @pending.is_empty())
+
+  if not @is_cut_off { return :open }
+  if @pending.is_empty() { :closed } else { :closing }
+}
+
+// Ends filing. The passage closes once the amendments that came in time have been dealt with.
+pub fn Passage.cut_off(edit self) {
+  claim @is_cut_off and identical(@pending, old @pending) and @adopted == old @adopted
+
+  @is_cut_off = true
+}
+
+// Takes up an amendment, which then awaits its check.
+pub fn Passage.file(edit self, filing: Filing, sequence: Size) fails Defect {
+  require not @pending.has(filing.id)
+  claim if old @is_cut_off { fails }
+  claim if succeeds { @awaits_check(filing.id) }
+  claim if fails { identical(self, old self) }
+  claim keeps_others(old @pending, @pending, filing.id) and @adopted == old @adopted
+
+  if @is_cut_off { fail Defect.late }
+  @pending[filing.id] = filing.place_in(@text, sequence)
+}
+
+spec fn keeps_others(was: Map<Text, Amendment>, now: Map<Text, Amendment>, id: Text) -> Bool {
+  every other: Text { other == id or now.get(other) == was.get(other) }
+}
+
+pub fn Passage.awaits_check(self, id: Str) -> Bool {
+  @pending.get(id) is some(amendment) and not amendment.has_passed_check
+}
+
+pub fn Passage.awaits_vote(self, id: Str) -> Bool {
+  @pending.get(id) is some(amendment) and amendment.has_passed_check
+}
+
+pub fn Passage.end_check(edit self, id: Text, has_passed: Bool) {
+  require @awaits_check(id)
+  claim if has_passed { @awaits_vote(id) } else { not @pending.has(id) }
+  claim keeps_others(old @pending, @pending, id) and @adopted == old @adopted
+
+  if has_passed { @pending[id].has_passed_check = true } else { @pending.swap_remove(id) }
+}
+
+pub type Decision = adopted | rejected
+
+// What a vote does to a pending amendment of the same passage.
+pub type Fate = shares_the_decision | falls | stays
+
+pub fn fate(text: [Text], amendment: Amendment, voted_on: Edit, decision: Decision) -> Fate {
+  require amendment.change.end <= text.size and voted_on.end <= text.size
+  claim (result is :shares_the_decision)
+    == (edited(text, amendment.change) == edited(text, voted_on))
+
+  if have_same_effect(text, amendment.change, voted_on) { return :shares_the_decision }
+  if decision is :adopted and amendment.is_overlapped_by(voted_on) { :falls } else { :stays }
+}
+
+// The amendments that a vote has ended. `decided` includes the one that it named.
+pub data Ended { decided: Map<Text, Amendment>, fallen: Map<Text, Amendment> }
+
+pub fn Passage.vote(edit self, id: Str, decision: Decision) -> Ended {
+  require @awaits_vote(id)
+  spec voted_on = old @pending[id].change
+  claim @adopted == if decision is :adopted { old @adopted + [voted_on] } else { old @adopted }
+
+  // Nothing vanishes: each amendment is still pending, or is reported once with its fate.
+  claim every other, was in old @pending {
+    spec its_fate = fate(old @text, was, voted_on, decision)
+    result.decided.has(other) == (its_fate is :shares_the_decision)
+      and result.fallen.has(other) == (its_fate is :falls)
+      and @pending.has(other) == (its_fate is :stays)
+  }
+
+  // One that stays keeps the very words that it was filed against, and not others that are spelled
+  // the same.
+  claim every other, now in @pending {
+    (old @pending).get(other) is some(was)
+      and if decision is :adopted { has_followed(was, now, voted_on) } else { now == was }
+  }
+
+  change = copy @pending[id].change
+  ended = remove_ended(edit @pending, @text, change, decision)
+  if decision is :adopted {
+    move_all(edit @pending, change)
+    prove every _, amendment in @pending { target_stands(edited(@text, change), amendment) }
+    change.apply(edit @text)
+    @adopted.push(change)
+  }
+
+  ended
+}
+
+fn remove_ended(
+  edit pending: Map<Text, Amendment>,
+  text: [Text],
+  voted_on: Edit,
+  decision: Decision,
+) -> Ended {
+  proved require voted_on.end <= text.size
+  proved require every _, amendment in pending { amendment.change.end <= text.size }
+  claim every id, was in old pending {
+    spec its_fate = fate(text, was, voted_on, decision)
+    result.decided.has(id) == (its_fate is :shares_the_decision)
+      and result.fallen.has(id) == (its_fate is :falls)
+      and pending.has(id) == (its_fate is :stays)
+  }
+
+  claim every id, now in pending { (old pending).get(id) == now }
+
+  decided =
+    pending.filter((_, each) => fate(text, each, voted_on, decision) is :shares_the_decision)
+  fallen = pending.filter((_, each) => fate(text, each, voted_on, decision) is :falls)
+  pending.retain((id, _) => not decided.has(id) and not fallen.has(id))
+  Ended { decided, fallen }
+}
+
+fn move_all(edit pending: Map<Text, Amendment>, adopted: Edit) {
+  claim every id: Text { pending.has(id) == (old pending).has(id) }
+  claim every id, now in pending { has_followed((old pending)[id], now, adopted) }
+
+  for _, edit amendment in pending { amendment = amendment.moved_by(adopted) }
+}
