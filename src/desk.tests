@@ -1,0 +1,44 @@
+import ./helpers { check, cutoff, filing, new_desk, vote }
+
+fn Desk.tell(edit self, event: Event) -> Text {
+  @apply(event).map(notice => "{notice.amendment} {notice.status.name}").join(", ")
+}
+
+test "sponsors hear of each step, and of the vote that ended their amendment" {
+  var desk = new_desk()
+  expect desk.tell(filing("A", "thirty", "ten")) == "A received"
+  expect desk.tell(filing("B", "thirty", "sixty", sponsor: "Conti")) == "B received"
+  expect desk.tell(filing("C", "within thirty", "within ten")) == "C received"
+  expect desk.tell(filing("D", "shall")) == "D received"
+  expect desk.tell(check("D", :failed)) == "D failed_check"
+  expect desk.tell(check("C")) == "C passed_check"
+  expect desk.apply(vote("C")) == [
+    Notice { sponsor: "Rossi", amendment: "A", status: :adopted, vote_on: "C" },
+    Notice { sponsor: "Rossi", amendment: "C", status: :adopted, vote_on: "C" },
+    Notice { sponsor: "Conti", amendment: "B", status: :fell, vote_on: "C" },
+  ]
+}
+
+test "a filing that can't be taken up is refused to its sponsor, and uses up its id" {
+  var desk = new_desk()
+  expect desk.tell(cutoff(2)) == ""
+  expect desk.apply(filing("A", "2030", passage: 2))[0].reason == Defect.late.reason
+  expect desk.apply(filing("B", "2030", passage: 3))[0].reason == Defect.no_such_passage.reason
+  expect desk.tell(filing("C", "2030")) == "C refused"
+  expect desk.apply(filing(each("A", "B", "C"), "thirty")) fails :id_in_use
+}
+
+test "events that don't fit the desk's state are refused" {
+  var desk = new_desk()
+  for event in [filing("A", "thirty"), filing("B", "thirty days"), check("B")] {
+    _ = desk.apply(event)
+  }
+
+  expect desk.apply(vote("A")) fails :not_checked
+  expect desk.apply(vote("Z")) fails :unknown_amendment
+  expect desk.apply(check("B", :failed)) fails :already_checked
+  expect desk.apply(cutoff(3)) fails :unknown_passage
+
+  expect desk.tell(vote("B")) == "B adopted, A fell"
+  expect desk.apply(each(check("A"), vote("A"), vote("B"))) fails :not_pending
+}

@@ -1,0 +1,25 @@
+// What the desk is told, and what it tells sponsors in return.
+import json { Json }
+import ./amendments { Filing }
+import ./passages { Decision }
+
+pub type Event = amendment(Filing) | check(Check) | vote(Vote) | cutoff(Cutoff)
+
+pub Event is Json { tag = :member("type") }
+
+// The result of a drafting check, from the checker or from a clerk.
+pub data Check { amendment: Text, result: Verdict, reason: Text? = none }
+pub type Verdict = passed | failed
+
+pub data Vote { amendment: Text, result: Decision }
+pub data Cutoff { passage: Int }
+
+pub data Notice {
+  sponsor: Text,
+  amendment: Text,
+  status: Status,
+  reason: Text? = none,
+  vote_on: Text? = none,  // the amendment whose vote ended this one
+}
+
+pub type Status = received | refused | passed_check | failed_check | adopted | rejected | fell
