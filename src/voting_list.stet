@@ -43,6 +43,31 @@ spec fn are_distinct(passages: Map<Int, Passage>, groups: [Group]) -> Bool {
   }
 }
 
+spec fn is_in_order(rules: Rules, groups: [Group]) -> Bool {
+  every later in 0..groups.size {
+    every earlier in 0..later {
+      rules.rank(groups[earlier].passage, groups[earlier].leader)
+        <= rules.rank(groups[later].passage, groups[later].leader)
+    }
+  }
+}
+
+spec fn is_given_its_turn(
+  rules: Rules,
+  groups: [Group],
+  number: Int,
+  amendment: Amendment,
+) -> Bool {
+  is_listed = any group in groups {
+    group.leader.id == amendment.id or group.identical.has(amendment.id)
+  }
+
+  is_listed
+    or groups.size == rules.list_size and every group in groups {
+      rules.rank(group.passage, group.leader) <= rules.rank(number, amendment)
+    }
+}
+
 pub fn next_votes(passages: Map<Int, Passage>, rules: Rules) -> List<Group> {
   claim result.size <= rules.list_size
 
@@ -50,8 +75,27 @@ pub fn next_votes(passages: Map<Int, Passage>, rules: Rules) -> List<Group> {
   claim every group in result { is_sound(passages, group) }
   claim are_distinct(passages, result)
 
+  // Nobody jumps the queue. One that's ready is left off only if the list is full of groups that
+  // the rules put ahead of it.
+  claim is_in_order(rules, result)
+  claim every number, passage in passages {
+    every _, amendment in passage.pending {
+      if amendment.has_passed_check { is_given_its_turn(rules, result, number, amendment) }
+    }
+  }
+
+  candidates = ranked(passages, rules)
   var groups = List<Group>()
-  for candidate in ranked(passages, rules) {
+  for done, candidate in candidates {
+    invariant is_in_order(rules, groups)
+    invariant every group in groups {
+      every later in candidates[done..] { rules.rank(group.passage, group.leader) <= later.rank }
+    }
+
+    invariant every each in candidates[..done] {
+      is_given_its_turn(rules, groups, each.passage, each.amendment)
+    }
+
     invariant groups.size <= rules.list_size
     invariant every group in groups { is_sound(passages, group) }
     invariant are_distinct(passages, groups)
@@ -69,6 +113,18 @@ pub fn next_votes(passages: Map<Int, Passage>, rules: Rules) -> List<Group> {
 fn ranked(passages: Map<Int, Passage>, rules: Rules) -> List<Candidate> {
   from passages
   claim every candidate in result { is_votable(passages, candidate.passage, candidate.amendment) }
+  claim every each in result { each.rank == rules.rank(each.passage, each.amendment) }
+  claim every later in 0..result.size {
+    every earlier in 0..later { result[earlier].rank <= result[later].rank }
+  }
+
+  claim every number, passage in passages {
+    every _, amendment in passage.pending {
+      if amendment.has_passed_check {
+        any each in result { each.passage == number and each.amendment == amendment }
+      }
+    }
+  }
 
   var candidates = List<Candidate>()
   for number, passage in passages {
