@@ -103,6 +103,10 @@ pub fn Amendment.kind(self) -> Kind {
   if @change.words.is_empty() { :strike } else { :replace }
 }
 
+pub fn Amendment.struck_text(self) -> Text {
+  if @kind() is :insert { "" } else { wording.join(@target.words) }
+}
+
 // Whether an edit strikes one of the target words, or inserts between two of them.
 pub fn Amendment.is_overlapped_by(self, adopted: Edit) -> Bool {
   claim every at in @target.start..@target.end() {
@@ -116,12 +120,15 @@ pub fn Amendment.is_overlapped_by(self, adopted: Edit) -> Bool {
 pub spec fn has_followed(was: Amendment, now: Amendment, adopted: Edit) -> Bool {
   shift = now.target.start - was.target.start
   is_in_front = was.target.start + was.target.words.size <= adopted.start and shift == 0
-  is_behind = adopted.end <= was.target.start
-    and shift == adopted.words.size - (adopted.end - adopted.start)
+  is_behind =
+    adopted.end <= was.target.start and shift == adopted.words.size - (adopted.end - adopted.start)
   (is_in_front or is_behind)
-    and now.change.start == was.change.start + shift and now.change.end == was.change.end + shift
-    and now.target.words == was.target.words and now.change.words == was.change.words
-    and now.id == was.id and now.has_passed_check == was.has_passed_check
+    and now.change.start == was.change.start + shift
+    and now.change.end == was.change.end + shift
+    and now.target.words == was.target.words
+    and now.change.words == was.change.words
+    and now.id == was.id
+    and now.has_passed_check == was.has_passed_check
 }
 
 // The same amendment, with its positions in the text that an edit elsewhere has left.

@@ -1,0 +1,62 @@
+// What the desk issues: a line of JSON for each report.
+import json { Json }
+import ./chamber { Rules }
+import ./desk { Desk }
+import ./events { Notice }
+import ./passages { Stage }
+import ./voting_list { Group }
+import ./wording
+
+pub type Report = notice(Notice) | bill(Bill) | list(VotingList) | bad_line(BadLine)
+
+pub Report is Json { tag = :member("type") }
+
+pub data Bill { passages: List<BillPassage> }
+pub data BillPassage { number: Int, stage: Stage, text: Text }
+
+// `being_checked` counts the amendments that may yet join the list.
+pub data VotingList { being_checked: Int, votes: List<ListedVote> }
+
+pub data ListedVote {
+  amendment: Text,
+  sponsor: Text,
+  identical: List<Text>,
+  passage: Int,
+  strike: Text,
+  insert: Text,
+  proposed: Text,
+}
+
+// A line of input that changed nothing.
+pub data BadLine { line: Int, reason: Text }
+
+pub fn current_bill(desk: Desk) -> Bill {
+  passages = desk.passages.map((number, passage) => {
+    BillPassage { number, stage: passage.stage(), text: wording.join(passage.text) }
+  })
+
+  Bill { passages }
+}
+
+pub fn current_list(desk: Desk, rules: Rules) -> VotingList {
+  var being_checked = 0
+  for _, passage in desk.passages {
+    being_checked += passage.pending.count((_, amendment) => not amendment.has_passed_check)
+  }
+
+  groups = voting_list.next_votes(desk.passages, rules)
+  VotingList { being_checked, votes: groups.map(group => listed_vote(desk, group)) }
+}
+
+fn listed_vote(desk: Desk, group: Group) -> ListedVote {
+  text = desk.passages[group.passage].text
+  ListedVote {
+    amendment: group.leader.id,
+    sponsor: group.leader.sponsor,
+    identical: group.identical,
+    passage: group.passage,
+    strike: group.leader.struck_text(),
+    insert: wording.join(group.leader.change.words),
+    proposed: group.leader.proposed_text(text),
+  }
+}
