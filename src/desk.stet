@@ -46,8 +46,31 @@ pub fn Desk.apply(edit self, event: Event) -> List<Notice> fails Refusal {
   }
 }
 
+pub fn Desk.awaits_check(self, id: Str) -> Bool {
+  @filed.get(id) is some(number)
+    and @passages.get(number) is some(passage)
+    and passage.awaits_check(id)
+}
+
+pub fn Desk.being_checked(self) -> Int {
+  var count = 0
+  for _, passage in @passages {
+    count += passage.pending.count((_, amendment) => not amendment.has_passed_check)
+  }
+
+  count
+}
+
+// Returns an amendment that's known to be pending, and the number of its passage.
+pub fn Desk.pending(self, id: Str) -> (Int, read Amendment) {
+  from self
+
+  number = @filed[id]
+  (number, @passages[number].pending[id])
+}
+
 // Returns the number of the passage in which this amendment is pending.
-pub fn Desk.passage_of(self, id: Str) -> Int fails Refusal {
+fn Desk.passage_of(self, id: Str) -> Int fails Refusal {
   number = @filed.get(id) else fail Refusal.unknown_amendment
   passage = @passages.get(number) else fail Refusal.not_pending
   if not passage.pending.has(id) { fail Refusal.not_pending }

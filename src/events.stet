@@ -22,4 +22,12 @@ pub data Notice {
   vote_on: Text? = none,  // the amendment whose vote ended this one
 }
 
-pub type Status = received | refused | passed_check | failed_check | adopted | rejected | fell
+pub type Status =
+  | received
+  | refused
+  | check_delayed
+  | passed_check
+  | failed_check
+  | adopted
+  | rejected
+  | fell

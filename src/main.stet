@@ -1,4 +1,4 @@
-// flood-desk BILL RULES
+// flood-desk BILL RULES --checker PROGRAM [--jobs N] [--timeout DURATION]
 //
 // Reads amendments, votes and cutoffs from standard input, and keeps writing the voting list,
 // notices to sponsors and the current bill to standard output.
@@ -8,17 +8,29 @@ import json
 import system
 import ./bill
 import ./chamber { Rules }
+import ./checker { Checker }
 import ./desk { Desk }
 import ./worker { Worker }
 
 // Checks and groups amendments to a bill, and keeps a voting list ready. Events are read from
 // standard input, and reports are written to standard output, each as a line of JSON.
 data Options {
-  bill: cli.File,   // the original bill, with a line for each numbered passage
-  rules: cli.File,  // the chamber's rules, in JSON
+  bill: cli.File,          // the original bill, with a line for each numbered passage
+  rules: cli.File,         // the chamber's rules, in JSON
+  checker: cli.Setting,    // the program that checks one amendment's drafting
+  jobs: Jobs = 8,          // how many checks to run at once
+  timeout: Timeout = 30s,  // how long a check may take before it's tried again
 }
 
-Options is cli.Cli { bill as "BILL", rules as "RULES" }
+type Jobs = Size where it >= 1
+type Timeout = Duration where it > 0s, "has to be more than 0s"
+
+Options is cli.Cli {
+  bill as "BILL"
+  rules as "RULES"
+  checker as "--checker PROGRAM"
+  timeout as "--timeout DURATION"
+}
 
 table Exit     | code: u8 {
   unfinished   | 1
@@ -40,8 +52,26 @@ fn main() -> u8 {
     return report(:cannot_start, "can't read the rules: {e}")
   }
 
-  var worker = Worker(Desk(passages), rules)
+  checking = checker.Options {
+    program: options.checker,
+    jobs: options.jobs,
+    timeout: options.timeout,
+  }
+
+  var worker = Worker(Desk(passages), rules, Checker(checking))
   worker.run() catch e { return report(:stopped, "stopped early: {e}") }
-  if worker.bad_lines == 0 { return 0 }
-  report(:unfinished, "{worker.bad_lines.with_noun("line", "lines")} of input couldn't be used")
+  report_leftovers(worker.bad_lines, worker.desk.being_checked())
+}
+
+fn report_leftovers(bad_lines: Int, unchecked: Int) -> u8 {
+  var problems = List<Text>()
+  if bad_lines > 0 {
+    problems.push("{bad_lines.with_noun("line", "lines")} of input couldn't be used")
+  }
+
+  if unchecked > 0 {
+    problems.push("{unchecked.with_noun("amendment", "amendments")} couldn't be checked")
+  }
+
+  if problems.is_empty() { 0 } else { report(:unfinished, problems.join(", and ")) }
 }

@@ -1,11 +1,18 @@
 // These tests run the real main on a simulated machine.
+import exec { Script }
 import json
 import server/scenarios { CommandResult, HostProcess, run_command, start_command, wait, write_file }
 import ./events { Event }
 import ./helpers { bill_text, check, cutoff, filing, vote }
 import ./reports { BillPassage, Report }
 
-const command = "bill.txt rules.json"
+with scenarios
+
+const command = "bill.txt rules.json --checker checker"
+
+fn answering(answer: Str, after: Duration) -> Script {
+  Script { steps: [:read_to_end, :sleep(after), :stdout(answer)] }
+}
 
 fn with_desk(scene: fn()) {
   files: [(Str, [u8])] = [
@@ -13,7 +20,10 @@ fn with_desk(scene: fn()) {
     ("rules.json", `{"list_size":2,"order":["passage","position"]}`),
   ]
 
-  scenarios.run(main, autostart: false, files: files, scene)
+  scenarios.run(main, autostart: false, files: files, () => {
+    Exec.register("checker", answering("passed", after: 10s))
+    scene()
+  })
 }
 
 fn lines(events: [Event]) -> Text { events.map(event => json.encode(event) + "\n").join("") }
@@ -48,7 +58,7 @@ fn first_passage_in(output: Str) -> BillPassage {
   bill.passages[0]
 }
 
-test "the reports, word for word" with scenarios {
+test "the reports, word for word" {
   with_desk(() => {
     input = """
       \{"type":"amendment","id":"A","sponsor":"Rossi","passage":2,"strike":"2030","insert":"2040"}
@@ -67,8 +77,7 @@ test "the reports, word for word" with scenarios {
   })
 }
 
-test "the list and the bill are reissued as the debate goes on, and at once after a vote"
-    with scenarios {
+test "the list and the bill are reissued as the debate goes on, and at once after a vote" {
   with_desk(() => {
     desk = start_command(command)
     send(desk, [filing("A", "thirty", "ten"), filing("B", "thirty days"), check("A"), check("B")])
@@ -88,7 +97,7 @@ test "the list and the bill are reissued as the debate goes on, and at once afte
   })
 }
 
-test "a bad line is reported with its number, and the desk carries on" with scenarios {
+test "a bad line is reported with its number, and the desk carries on" {
   bad = each(
     "nonsense",
     `{"type":"vote","amendment":"A","result":"adopted"}`,
@@ -105,7 +114,7 @@ test "a bad line is reported with its number, and the desk carries on" with scen
   })
 }
 
-test "a bad bill or bad rules stop it from starting" with scenarios {
+test "a bad bill or bad rules stop it from starting" {
   with_desk(() => {
     write_file("rules.json", `{"list_size":0,"order":[]}`)
     result = run_command(command)
@@ -119,11 +128,94 @@ test "a bad bill or bad rules stop it from starting" with scenarios {
   })
 }
 
-test "it stops if nobody can read its reports" with scenarios {
+test "it stops if nobody can read its reports" {
   with_desk(() => {
     desk = start_command(command)
     desk.close_output()
     send(desk, [filing("A", "thirty")])
     expect desk.wait_for_exit(1s) == 3
+  })
+}
+
+test "checks run side by side, the most urgent first, and see the text as it stands" {
+  with_desk(() => {
+    desk = start_command("{command} --jobs 2")
+    send(desk, [
+      filing("year", "2030", passage: 2),
+      filing("weeks", "days", "weeks"),
+      filing("ten", "thirty", "ten"),
+      filing("may", "shall", "may"),
+    ])
+    send(desk, [check("may"), vote("may")], then_wait: 10s)
+    expect notices_in(desk.stdout()).ends_with("may adopted, ten passed_check")
+    expect Exec.stdin_of(2).trim()
+      == `{"id":"weeks","sponsor":"Rossi","passage":1,"strike":"days","insert":"weeks","current":"The Minister may answer within thirty days.","proposed":"The Minister may answer within thirty weeks."}`
+  })
+}
+
+test "a passage stays unclosed while a timely amendment is being checked" {
+  with_desk(() => {
+    Exec.register("checker", answering("failed: it has no verb", after: 10s))
+    desk = start_command(command)
+    send(
+      desk,
+      [filing("timely", "shall answer"), cutoff(1), filing("late", "thirty")],
+      then_wait: 9s,
+    )
+    expect first_passage_in(desk.stdout()).stage == :closing
+    wait(2s)
+    expect first_passage_in(desk.stdout()).stage == :closed
+    expect notices_in(desk.stdout()) == "timely received, late refused, timely failed_check"
+    expect desk.stdout().contains(`"reason":"it has no verb"`)
+  })
+}
+
+test "an amendment that falls during its check is never listed" {
+  with_desk(() => {
+    desk = start_command("{command} --jobs 2")
+    send(desk, [
+      filing("A", "thirty", "ten"),
+      check("A"),
+      filing("B", "thirty"),
+      filing("C", "thirty", "six"),
+      filing("D", "thirty", "two"),
+    ])
+    send(desk, [vote("A")])
+    desk.close_input()
+    expect desk.wait_for_exit(1s) == 0  // The two checks were stopped, and the third never started.
+    expect Exec.calls.size == 2 and list_in(desk.stdout()) == ""
+    expect notices_in(desk.stdout()).ends_with("A adopted, B fell, C fell, D fell")
+  })
+}
+
+table Breakage | script: Script {
+  crashes      | Script { steps: [:stdout("passed")], code: 1 }
+  hangs        | Script { steps: [:stdout("failed"), :sleep(24h)], ignores_signals: true }
+  says_nothing | Script {}
+  babbles      | Script { steps: [:stdout("failed: " + "x".repeat(70_000))] }
+  cannot_run   | Script { runnable: false }
+}
+
+test "a broken checker delays an amendment until it's mended" {
+  breakage = each(Breakage.all)
+  with_desk(() => {
+    Exec.register("checker", breakage.script)
+    desk = start_command(command)
+    send(desk, [filing("A", "thirty"), cutoff(1)], then_wait: 10m)
+    expect first_passage_in(desk.stdout()).stage == :closing and list_in(desk.stdout()) == ""
+
+    Exec.register("checker", answering("passed", after: 1s))
+    wait(2m)
+    expect notices_in(desk.stdout()) == "A received, A check_delayed, A passed_check"
+    expect list_in(desk.stdout()) == "A"
+  })
+}
+
+test "once the input has ended, a broken checker gets three tries" {
+  with_desk(() => {
+    Exec.register("checker", Breakage.crashes.script)
+    result = run_command(command, input: lines([filing("A", "thirty"), cutoff(1)]))
+    expect result.exit_code == 1 and result.stderr.ends_with("1 amendment couldn't be checked\n")
+    expect Exec.calls.size == 3 and first_passage_in(result.stdout).stage == :closing
   })
 }

@@ -39,13 +39,11 @@ pub fn current_bill(desk: Desk) -> Bill {
 }
 
 pub fn current_list(desk: Desk, rules: Rules) -> VotingList {
-  var being_checked = 0
-  for _, passage in desk.passages {
-    being_checked += passage.pending.count((_, amendment) => not amendment.has_passed_check)
-  }
-
   groups = voting_list.next_votes(desk.passages, rules)
-  VotingList { being_checked, votes: groups.map(group => listed_vote(desk, group)) }
+  VotingList {
+    being_checked: desk.being_checked(),
+    votes: groups.map(group => listed_vote(desk, group)),
+  }
 }
 
 fn listed_vote(desk: Desk, group: Group) -> ListedVote {

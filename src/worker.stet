@@ -6,8 +6,9 @@ import streams
 import system
 import tasks
 import ./chamber { Rules }
+import ./checker { Checker }
 import ./desk { Desk, Refusal }
-import ./events { Event }
+import ./events { Event, Notice }
 import ./reports { BadLine, Bill, Report, VotingList }
 
 // In a flood, the list and the bill are worked out no more often than this. A vote or a cutoff
@@ -17,8 +18,9 @@ const pace = 500ms
 const chunk_bytes = 64 << 10
 
 pub type Worker {
-  desk: Desk,
+  pub readonly desk: Desk,
   rules: Rules,
+  checker: Checker,
   lines: streams.LineReader = streams.LineReader.new(system.no_limit),
   has_input_ended: Bool = false,
   pub readonly bad_lines: Int = 0,
@@ -31,36 +33,65 @@ pub type Worker {
   reissue_at: MonotonicTime?,
 }
 
-pub fn Worker.new(take desk: Desk, take rules: Rules) -> Worker {
+pub fn Worker.new(take desk: Desk, take rules: Rules, take checker: Checker) -> Worker {
   now = Clock.monotonic()
-  Worker { desk, rules, issued_at: now, reissue_at: now }
+  Worker { desk, rules, checker, issued_at: now, reissue_at: now }
 }
 
-// Works until the input has ended.
+// Works until the input has ended, and the checks have too.
 pub fn Worker.run(edit self) {
-  @issue()
-  while not @has_input_ended {
-    @take_in()
+  loop {
     @issue()
+    @checker.keep_up_with(@desk)
+    if @has_input_ended and @checker.is_idle() { break }
+    @take_in()
   }
 
   @reissue_at = Clock.monotonic()
   @issue()
 }
 
-// Waits for input or for the time to reissue, and acts on what has come.
+// Waits for a check, for input or for a timer, and acts on all that has come.
 fn Worker.take_in(edit self) {
-  pause = if @reissue_at is some(at) { at - Clock.monotonic() } else { forever }
-  (input, _) = tasks.race(() => Stdin.read(chunk_bytes), () => tasks.sleep(pause))
+  pause = min(time_until(@reissue_at), time_until(@checker.next_start_at()))
+  has_input_ended = @has_input_ended
+  (_, input, _) =
+    tasks.race(() => @checker.wait(), () => read_input(has_input_ended), () => tasks.sleep(pause))
+
+  @collect_checks()
   match take input {
     :ok(chunk) => @read_lines(chunk)
     :closed => {
       @has_input_ended = true
       @read_lines([])
+      @checker.wind_up()
     }
     :timed_out | :canceled => {}
     :failed(reason) => fail io.error("standard input", reason)
     :malformed => fail NoAnswer {}
+  }
+}
+
+fn time_until(moment: MonotonicTime?) -> Duration {
+  if moment is some(at) { at - Clock.monotonic() } else { forever }
+}
+
+// Once the input has ended, this waits to be canceled, so that it doesn't win every race.
+fn read_input(has_ended: Bool) -> Stdin.read {
+  if not has_ended { return Stdin.read(chunk_bytes) }
+  _ = tasks.sleep(forever)
+  :canceled
+}
+
+fn Worker.collect_checks(edit self) {
+  for news in @checker.collect(@desk) {
+    match news {
+      :verdict(check) => @accept(:check(check)) catch _ { panic("the desk was waiting for it") }
+      :delayed(id) => {
+        sponsor = @desk.pending(id).1.sponsor
+        @outbox.push(:notice(Notice { sponsor, amendment: id, status: :check_delayed }))
+      }
+    }
   }
 }
 
@@ -81,11 +112,18 @@ fn Worker.read_lines(edit self, take chunk: List<u8>) {
 
 fn Worker.accept(edit self, event: Event) fails Refusal {
   for notice in take @desk.apply(event) { @outbox.push(:notice(notice)) }
+  if event is :amendment(filing) and @desk.awaits_check(filing.id) { @send_for_check(filing.id) }
+
   if event is :vote(_) | :cutoff(_) {
     @reissue_at = @issued_at
   } else if @reissue_at is none {
     @reissue_at = @issued_at + pace
   }
+}
+
+fn Worker.send_for_check(edit self, id: Str) {
+  (number, amendment) = @desk.pending(id)
+  @checker.add(id, @rules.rank(number, amendment))
 }
 
 fn Worker.issue(edit self) {

@@ -4,9 +4,9 @@ set -eu
 
 echo '1. Answer within thirty days.' > bill.txt
 echo '{"list_size":3,"order":[]}' > rules.json
-"$PROGRAM" bill.txt rules.json > out <<'END'
+printf '#!/bin/sh\necho passed\n' > checker
+chmod +x checker
+"$PROGRAM" bill.txt rules.json --checker ./checker > out <<'END'
 {"type":"amendment","id":"A","sponsor":"Rossi","passage":1,"strike":"thirty","insert":"ten"}
-{"type":"check","amendment":"A","result":"passed"}
-{"type":"vote","amendment":"A","result":"adopted"}
 END
-grep -qF '"text":"Answer within ten days."' out
+grep -qF '"proposed":"Answer within ten days."' out
