@@ -5,12 +5,13 @@ import exec
 import json { Json }
 import system
 import tasks
+import ./chamber { Rules }
 import ./check_queue { Attempt, CheckQueue }
 import ./desk { Desk }
 import ./events { Check }
 import ./wording
 
-pub data Options { program: cli.Setting, jobs: Size, timeout: Duration }
+pub data Options { program: cli.Setting, jobs: Int, timeout: Duration }
 
 // A checker that prints more than this has gone wrong, and is stopped before it fills the memory.
 const max_answer_bytes = 64 << 10
@@ -44,7 +45,10 @@ pub type Checker {
 
 pub fn Checker.new(take options: Options) -> Checker { Checker { options } }
 
-pub fn Checker.add(edit self, id: Str, take rank: List<Int>) { @queue.add(id, rank) }
+pub fn Checker.add(edit self, id: Str, desk: Desk, rules: Rules) {
+  (number, amendment) = desk.pending(id)
+  @queue.add(id, rules.rank(number, amendment))
+}
 
 pub fn Checker.wind_up(edit self) { @is_winding_up = true }
 

@@ -52,13 +52,18 @@ pub fn Desk.awaits_check(self, id: Str) -> Bool {
     and passage.awaits_check(id)
 }
 
-pub fn Desk.being_checked(self) -> Int {
-  var count = 0
+// The ids of the amendments that await their check.
+pub fn Desk.being_checked(self) -> List<Str> {
+  from self
+
+  var ids = List<Str>()
   for _, passage in @passages {
-    count += passage.pending.count((_, amendment) => not amendment.has_passed_check)
+    for id, amendment in passage.pending {
+      if not amendment.has_passed_check { ids.push(id) }
+    }
   }
 
-  count
+  ids
 }
 
 // Returns an amendment that's known to be pending, and the number of its passage.

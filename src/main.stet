@@ -1,4 +1,4 @@
-// flood-desk BILL RULES --checker PROGRAM [--jobs N] [--timeout DURATION]
+// flood-desk BILL RULES --checker PROGRAM [--jobs N] [--timeout DURATION] [--journal FOLDER]
 //
 // Reads amendments, votes and cutoffs from standard input, and keeps writing the voting list,
 // notices to sponsors and the current bill to standard output.
@@ -10,6 +10,7 @@ import ./bill
 import ./chamber { Rules }
 import ./checker { Checker }
 import ./desk { Desk }
+import ./passages { Passage }
 import ./worker { Worker }
 
 // Checks and groups amendments to a bill, and keeps a voting list ready. Events are read from
@@ -20,9 +21,10 @@ data Options {
   checker: cli.Setting,    // the program that checks one amendment's drafting
   jobs: Jobs = 8,          // how many checks to run at once
   timeout: Timeout = 30s,  // how long a check may take before it's tried again
+  journal: cli.File?,      // save the sitting here, and carry on from what's there
 }
 
-type Jobs = Size where it >= 1
+type Jobs = Int where it >= 1
 type Timeout = Duration where it > 0s, "has to be more than 0s"
 
 Options is cli.Cli {
@@ -30,6 +32,7 @@ Options is cli.Cli {
   rules as "RULES"
   checker as "--checker PROGRAM"
   timeout as "--timeout DURATION"
+  journal as "--journal FOLDER"
 }
 
 table Exit     | code: u8 {
@@ -42,9 +45,15 @@ fn report(exit: Exit, message: Str) -> u8 {
   io.report(exit.code, "flood-desk: {system.unquoted_line(message)}")
 }
 
+fn read_bill(file: Path) -> (Text, Map<Int, Passage>) {
+  text = io.read_text(file)
+  passages = bill.parse(text)
+  (text, passages)
+}
+
 fn main() -> u8 {
   options = cli.read<Options>("flood-desk") catch e { return cli.report(e) }
-  passages = bill.parse(io.read_text(options.bill.path())) catch e {
+  (bill_text, passages) = read_bill(options.bill.path()) catch e {
     return report(:cannot_start, "can't read the bill: {e}")
   }
 
@@ -59,8 +68,14 @@ fn main() -> u8 {
   }
 
   var worker = Worker(Desk(passages), rules, Checker(checking))
+  if options.journal is some(folder) {
+    worker.resume(folder.path(), bill_text) catch e {
+      return report(:cannot_start, "can't use the journal: {e}")
+    }
+  }
+
   worker.run() catch e { return report(:stopped, "stopped early: {e}") }
-  report_leftovers(worker.bad_lines, worker.desk.being_checked())
+  report_leftovers(worker.bad_lines, worker.desk.being_checked().size)
 }
 
 fn report_leftovers(bad_lines: Int, unchecked: Int) -> u8 {

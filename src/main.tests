@@ -219,3 +219,72 @@ test "once the input has ended, a broken checker gets three tries" {
     expect Exec.calls.size == 3 and first_passage_in(result.stdout).stage == :closing
   })
 }
+
+const journaled = "{command} --journal sitting"
+
+test "a new run carries on from the journal, and repeats the checks that were cut short" {
+  with_desk(() => {
+    first = start_command(journaled)
+    send(first, [filing("A", "thirty", "ten"), check("A"), vote("A"), filing("B", "days", "weeks")])
+    send(first, [filing("C", "shall"), check("C"), cutoff(1)])
+    first.signal(:kill)
+    wait(1s)
+
+    second = run_command(journaled, input: lines([filing("D", "answer")]))
+    expect notices_in(second.stdout) == "C received, C passed_check, D refused, B passed_check"
+    expect list_in(second.stdout) == "C B"
+    expect first_passage_in(second.stdout) == first_passage_in(first.stdout())
+
+    third = run_command(journaled)
+    expect notices_in(third.stdout) == "" and list_in(third.stdout) == "C B"
+  })
+}
+
+test "a journal is for one bill, and one desk at a time" {
+  with_desk(() => {
+    first = start_command(journaled)
+    send(first, [filing("A", "thirty")])
+    expect run_command(journaled).exit_code == 2
+    first.close_input()
+    expect first.wait_for_exit(1m) == 0
+
+    write_file("bill.txt", bill_text.replace("Minister", "Board"))
+    expect run_command(journaled) == CommandResult {
+      exit_code: 2,
+      stderr: "flood-desk: can't use the journal: it was started with a different bill\n",
+    }
+
+    write_file("bill.txt", bill_text)
+    expect list_in(run_command(journaled).stdout) == "A"
+  })
+}
+
+test "whatever fails, no notice is lost or taken back, and no amendment is applied twice" {
+  with_desk(() => {
+    input = lines([
+      filing("A", insert: "working", after: "thirty"),
+      filing("B", "thirty days"),
+      filing("C", "shall", "may"),
+      check("A"),
+      vote("A"),
+      cutoff(1),
+    ])
+
+    first = simulate(() => run_command(journaled, input: input))
+    resumed = run_command(journaled)
+    if first.stdout.contains(`"status":"adopted"`) {
+      expect first_passage_in(resumed.stdout).text.contains("working")
+    }
+
+    resent = run_command(journaled, input: input)
+    expect first_passage_in(resent.stdout) == BillPassage {
+      number: 1,
+      stage: :closing,
+      text: "The Minister shall answer within thirty working days.",
+    }
+
+    told = notices_in(first.stdout + resumed.stdout + resent.stdout).split_text(", ").list()
+    expect Set.of(told.filter(notice => notice != "C check_delayed")).keys().sorted().join(", ")
+      == "A adopted, A passed_check, A received, B fell, B received, C passed_check, C received"
+  })
+}

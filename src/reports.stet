@@ -41,7 +41,7 @@ pub fn current_bill(desk: Desk) -> Bill {
 pub fn current_list(desk: Desk, rules: Rules) -> VotingList {
   groups = voting_list.next_votes(desk.passages, rules)
   VotingList {
-    being_checked: desk.being_checked(),
+    being_checked: desk.being_checked().size,
     votes: groups.map(group => listed_vote(desk, group)),
   }
 }

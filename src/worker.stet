@@ -1,5 +1,6 @@
 // The event loop. It owns the desk, and each round takes in what has arrived and then issues what
 // has changed.
+import error
 import io
 import json
 import streams
@@ -9,6 +10,7 @@ import ./chamber { Rules }
 import ./checker { Checker }
 import ./desk { Desk, Refusal }
 import ./events { Event, Notice }
+import ./journal { Journal }
 import ./reports { BadLine, Bill, Report, VotingList }
 
 // In a flood, the list and the bill are worked out no more often than this. A vote or a cutoff
@@ -25,6 +27,8 @@ pub type Worker {
   has_input_ended: Bool = false,
   pub readonly bad_lines: Int = 0,
 
+  journal: Journal? = none,
+  unsaved: List<Event> = [],
   outbox: List<Report> = [],
   issued_bill: Bill? = none,
   issued_list: VotingList? = none,
@@ -38,6 +42,14 @@ pub fn Worker.new(take desk: Desk, take rules: Rules, take checker: Checker) -> 
   Worker { desk, rules, checker, issued_at: now, reissue_at: now }
 }
 
+// Carries on from where the journal in this folder ends, and saves every event there from now on.
+pub fn Worker.resume(edit self, folder: Path, bill_text: Str) {
+  (opened, notices) = journal.open(folder, bill_text, edit @desk)
+  @journal = opened
+  for notice in notices { @outbox.push(:notice(notice)) }
+  for id in @desk.being_checked() { @checker.add(id, @desk, @rules) }
+}
+
 // Works until the input has ended, and the checks have too.
 pub fn Worker.run(edit self) {
   loop {
@@ -49,6 +61,7 @@ pub fn Worker.run(edit self) {
 
   @reissue_at = Clock.monotonic()
   @issue()
+  if edit @journal is some(kept) { kept.finish() }
 }
 
 // Waits for a check, for input or for a timer, and acts on all that has come.
@@ -67,7 +80,7 @@ fn Worker.take_in(edit self) {
       @checker.wind_up()
     }
     :timed_out | :canceled => {}
-    :failed(reason) => fail io.error("standard input", reason)
+    :failed(reason) => fail error.other("the input can't be read: {reason}")
     :malformed => fail NoAnswer {}
   }
 }
@@ -112,7 +125,10 @@ fn Worker.read_lines(edit self, take chunk: List<u8>) {
 
 fn Worker.accept(edit self, event: Event) fails Refusal {
   for notice in take @desk.apply(event) { @outbox.push(:notice(notice)) }
-  if event is :amendment(filing) and @desk.awaits_check(filing.id) { @send_for_check(filing.id) }
+  @unsaved.push(event)
+  if event is :amendment(filing) and @desk.awaits_check(filing.id) {
+    @checker.add(filing.id, @desk, @rules)
+  }
 
   if event is :vote(_) | :cutoff(_) {
     @reissue_at = @issued_at
@@ -121,12 +137,11 @@ fn Worker.accept(edit self, event: Event) fails Refusal {
   }
 }
 
-fn Worker.send_for_check(edit self, id: Str) {
-  (number, amendment) = @desk.pending(id)
-  @checker.add(id, @rules.rank(number, amendment))
-}
-
+// Nothing is issued until the events behind it are saved, so a crash can't take back a report.
 fn Worker.issue(edit self) {
+  round = replace(edit @unsaved, [])
+  if not round.is_empty() and edit @journal is some(kept) { kept.save(round) }
+
   if @reissue_at is some(at) and at <= Clock.monotonic() { @queue_bill_and_list() }
   if @outbox.is_empty() { return }
   io.write_stdout(@outbox.map(report => json.encode(report) + "\n").join(""))
