@@ -1,12 +1,23 @@
 #!/bin/sh
-# Runs the built program, $PROGRAM, in an empty folder.
+# Runs README.md's example through the built program, $PROGRAM, in an empty folder.
 set -eu
+example=$(dirname "$0")/../example
 
-echo '1. Answer within thirty days.' > bill.txt
-echo '{"list_size":3,"order":[]}' > rules.json
-printf '#!/bin/sh\necho passed\n' > checker
-chmod +x checker
-"$PROGRAM" bill.txt rules.json --checker ./checker > out <<'END'
-{"type":"amendment","id":"A","sponsor":"Rossi","passage":1,"strike":"thirty","insert":"ten"}
-END
-grep -qF '"proposed":"Answer within ten days."' out
+sit() {
+  "$PROGRAM" "$example/bill.txt" "$example/rules.json" --checker "$example/checker" --journal sitting
+}
+
+expect_text() {
+  grep -qF -- "$1" out || { echo "expected '$1', but got: $(cat out)"; exit 1; }
+}
+
+sit < "$example/filings.jsonl" > out
+expect_text '"amendment":"A5","status":"failed_check","reason":"a word would be doubled"'
+expect_text '"amendment":"A7","status":"refused","reason":"it was filed after the cutoff"'
+test "$(tail -n 1 out | grep -o 'A[0-9]' | tr '\n' ' ')" = 'A4 A1 A2 A3 '
+
+sit < "$example/votes.jsonl" > out
+expect_text '"amendment":"A2","status":"adopted","vote_on":"A1"'
+expect_text '"amendment":"A3","status":"fell","vote_on":"A1"'
+expect_text '"stage":"closed","text":"The Minister shall answer a request within ten days, and shall publish the answer."'
+test "$(tail -n 1 out | grep -o 'A[0-9]')" = A6

@@ -1,0 +1,4 @@
+{
+  "list_size": 3,
+  "order": ["passage", {"sponsor": ["Government"]}, {"kind": ["strike", "replace", "insert"]}, "position"]
+}

@@ -1,0 +1,28 @@
+#!/bin/sh
+# Half a million amendments to one passage of 200 words, then votes, and then a restart. Starting
+# half a million checkers would take minutes, so a clerk passes them while the checker hangs.
+set -eu
+
+awk 'BEGIN { printf "1."; for (i = 0; i < 200; i++) printf " w%d", i; print "" }' > bill.txt
+echo '{"list_size":10,"order":["position"]}' > rules.json
+printf '#!/bin/sh\nexec sleep 600\n' > checker
+chmod +x checker
+
+sit() { "$PROGRAM" bill.txt rules.json --checker ./checker --timeout 10m --journal sitting; }
+count() { grep -c "\"status\":\"$1\"" out; }
+
+# Each word gets 2,500 amendments, in 500 groups of 5.
+awk 'BEGIN {
+  for (i = 0; i < 500000; i++) {
+    printf "{\"type\":\"amendment\",\"id\":\"A%d\",\"sponsor\":\"Rossi\",\"passage\":1,", i
+    printf "\"strike\":\"w%d\",\"insert\":\"x%d\"}\n", i % 200, int(i / 200) % 500
+    printf "{\"type\":\"check\",\"amendment\":\"A%d\",\"result\":\"passed\"}\n", i
+  }
+  for (i = 0; i < 10; i++) printf "{\"type\":\"vote\",\"amendment\":\"A%d\",\"result\":\"adopted\"}\n", i
+}' | sit > out
+
+test "$(count passed_check) $(count adopted) $(count fell)" = '500000 50 24950'
+tail -n 1 out | grep -qF '"votes":[{"amendment":"A10","sponsor":"Rossi","identical":["A100010","A200010","A300010","A400010"]'
+
+sit < /dev/null > again
+test "$(tail -n 1 again)" = "$(tail -n 1 out)"
