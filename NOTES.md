@@ -5,7 +5,7 @@ SPEC.md is a brief. These are the choices that the owner is likeliest to want ch
 
 - **What makes an amendment timely?** Here, it's timely if it's read before the chair's cutoff for its passage. No clock is consulted.
 - **Is an amendment checked again when other words of its passage change?** Here it isn't. The check sees the passage as it stands when the check starts, and its verdict lasts as long as the target words do.
-- **Does a vote settle an identical amendment that's still being checked?** Here it does, since otherwise the same words could be inserted twice.
+- **Does a vote settle an identical amendment that's still being checked?** Here it does, since otherwise the same words could be inserted twice. Likewise, one that's being checked falls as soon as its words go. Either way its check is stopped, and no longer keeps the passage from closing.
 - **May a rejected amendment be filed again?** Here it may, under a new id, until the cutoff.
 - **What if the chamber votes on an amendment that has fallen, or hasn't passed its check?** Here the result is refused and reported, and the text stays as it was.
 
@@ -15,4 +15,18 @@ SPEC.md is a brief. These are the choices that the owner is likeliest to want ch
 3. A passage isn't closed while my timely amendment to it is being checked, or is waiting for its vote.
 4. My amendment shares a vote only with amendments that would leave exactly the same text, and no effect is on the list twice.
 5. The list follows the chamber's rules, and has only amendments that passed their check.
-6. My amendment never vanishes: I'm told, and told the same thing, however it ends. A checker that breaks doesn't end it.
+6. My amendment never vanishes: I'm told how it ends, and a checker that breaks doesn't end it.
+
+## Other rules
+- Words are split at ASCII whitespace and compared exactly, case included. A `,`, `.`, `;` or `:` that ends a word is a word of its own. The bill is issued with single spaces, and none before those marks.
+- A filing is read against the text as it stands when it arrives, whichever text its sponsor had in hand.
+- Struck words are gone even if the same amendment puts the same spelling back. So adopting "ten days" for "thirty days" fells an amendment to "days".
+- A vote on a group applies the amendment that it names, as that one was drafted.
+- Groups are worked out from the current text, so an adoption can join or split them.
+- A vote may name any pending amendment that has passed its check, even one that isn't on the latest list, since the list can change while the chamber votes.
+- An id can be used once, even if its filing was refused.
+- A filing that would change nothing is refused. So is any filing on a passage that has been wholly struck, since there are no words to quote.
+- The first verdict on an amendment stands, whether it's the clerk's or the checker's. A clerk's later one is a bad line.
+- A field that the desk doesn't know makes a bad line, so that a misspelled `insert` can't turn a replacement into a strike. Blank lines are skipped.
+- While fresh checks are waiting, retries start in at most half of the jobs.
+- A journal belongs to one bill file, byte for byte, and to one run at a time. The rules may change between runs.
