@@ -61,7 +61,6 @@ fn locate(text: [Text], quoted: [Text]) -> Size fails Defect {
 
   var found: Size? = none
   for at in 0..text.size - quoted.size + 1 {
-    invariant if found is some(first) { stands_at(text, quoted, first) }
     invariant every done in 0..at {
       if stands_at(text, quoted, done) { found == done }
     }

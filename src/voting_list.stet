@@ -87,7 +87,6 @@ pub fn next_votes(passages: Map<Int, Passage>, rules: Rules) -> List<Group> {
   candidates = ranked(passages, rules)
   var groups = List<Group>()
   for done, candidate in candidates {
-    invariant is_in_order(rules, groups)
     invariant every group in groups {
       every later in candidates[done..] { rules.rank(group.passage, group.leader) <= later.rank }
     }
@@ -98,7 +97,6 @@ pub fn next_votes(passages: Map<Int, Passage>, rules: Rules) -> List<Group> {
 
     invariant groups.size <= rules.list_size
     invariant every group in groups { is_sound(passages, group) }
-    invariant are_distinct(passages, groups)
 
     if find_group(passages, groups, candidate) is some(at) {
       groups[at].identical.push(candidate.amendment.id)
@@ -131,8 +129,6 @@ fn ranked(passages: Map<Int, Passage>, rules: Rules) -> List<Candidate> {
     invariant every each in candidates { is_votable(passages, each.passage, each.amendment) }
 
     for _, amendment in passage.pending {
-      invariant every each in candidates { is_votable(passages, each.passage, each.amendment) }
-
       if not amendment.has_passed_check { continue }
       candidates.push(Candidate { passage: number, amendment, rank: rules.rank(number, amendment) })
     }

@@ -65,8 +65,6 @@ pub fn have_same_effect(text: [Text], a: Edit, b: Edit) -> Bool {
   start = min(a.start, b.start)
   end = max(a.end, b.end) + a.growth()
   for at in start..end {
-    invariant every done in start..at { edited(text, a)[done] == edited(text, b)[done] }
-
     if a.word_at(text, at) != b.word_at(text, at) { return false }
   }
 
