@@ -58,13 +58,13 @@ With `--journal`, each event is on disk before anything is reported about it. Ru
 ## What's proved
 - A passage's words are always the original's with the adopted amendments applied in order, and a closed passage never changes or reopens.
 - A pending amendment's target words are all in place, and are the very words that it was filed against. Only a pending amendment that has passed its check can be listed, or be named by a vote that counts.
-- A passage isn't closed while an amendment to it is pending. One stops being pending only by failing its check, by a vote on it or an identical one, or by an adoption that overlaps it.
+- A passage isn't closed while an amendment to it is pending. One stops being pending only by failing its check, by a vote on it or an identical one, or by an adoption that strikes or splits its target words.
 - Two amendments share a vote only if they'd leave the same words, and no effect is listed twice.
 - The list is in order of rank. An amendment that has passed its check is left off only if the list is full of groups that aren't ranked behind it.
 - A checker's answer is only read as a verdict if the checker exited with 0.
-- An event that the desk refuses changes nothing.
+- An event that doesn't fit, such as a vote on a fallen amendment, leaves the bill and its amendments as they were.
 
 ## What's only tested
-- Splitting text into words and writing it out, that a sound filing is accepted and does what it says, which edits overlap, how the criteria make a rank, and the notices and reports. There are examples of each, and generated debates are compared with a plain model.
+- Splitting text into words and writing it out, that a sound filing is accepted and does what it says, that each event reaches the right passage, how the criteria make a rank, and the notices and reports. There are examples of each, and generated debates are compared with a plain model.
 - The event loop, the retries and the journal, on a simulated machine with broken checkers, kills, power cuts and a failing disk.
 - The built program, in a live debate with real checkers, and with 500,000 amendments to one passage. Those take about 300 MB. With a trivial checker, it ran some 2,500 checks a second on four cores.

@@ -92,6 +92,14 @@ pub fn fate(text: [Text], amendment: Amendment, voted_on: Edit, decision: Decisi
   claim (result is :shares_the_decision)
     == (edited(text, amendment.change) == edited(text, voted_on))
 
+  // Nobody loses a vote unless an adoption struck one of their words, or put others between them.
+  claim if result is :falls {
+    spec first = amendment.target.start
+    spec end = first + amendment.target.words.size
+    decision is :adopted
+      and (first < voted_on.start < end or voted_on.start <= first < voted_on.end)
+  }
+
   if have_same_effect(text, amendment.change, voted_on) { return :shares_the_decision }
   if decision is :adopted and amendment.is_overlapped_by(voted_on) { :falls } else { :stays }
 }
