@@ -190,7 +190,7 @@ test "an amendment that falls during its check is never listed" {
 
 table Breakage | script: Script {
   crashes      | Script { steps: [:stdout("passed")], code: 1 }
-  hangs        | Script { steps: [:stdout("failed"), :sleep(24h)], ignores_signals: true }
+  hangs        | Script { steps: [:read_to_end, :stdout("failed"), :sleep(24h)], ignores_signals: true }
   says_nothing | Script {}
   babbles      | Script { steps: [:stdout("failed: " + "x".repeat(70_000))] }
   cannot_run   | Script { runnable: false }
@@ -286,5 +286,18 @@ test "whatever fails, no notice is lost or taken back, and no amendment is appli
     told = notices_in(first.stdout + resumed.stdout + resent.stdout).split_text(", ").list()
     expect Set.of(told.filter(notice => notice != "C check_delayed")).keys().sorted().join(", ")
       == "A adopted, A passed_check, A received, B fell, B received, C passed_check, C received"
+  })
+}
+
+test "checks that keep hanging leave room for fresh ones" {
+  with_desk(() => {
+    Exec.register("checker", Breakage.hangs.script)
+    desk = start_command("{command} --jobs 2")
+    send(desk, [filing("A", "shall"), filing("B", "answer"), filing("C", "within")], then_wait: 5m)
+
+    // The three retries rank ahead of it, but a job is freed for it within the timeout.
+    send(desk, [filing("fresh", "2030", passage: 2)], then_wait: 31s)
+    requests = List.filled_by(Exec.calls.size, n => Exec.stdin_of(n))
+    expect requests.any(request => request.contains(`"id":"fresh"`))
   })
 }
