@@ -4,6 +4,32 @@ expect split(" within\tthirty days, or 3.5 weeks.")
 expect join(split("the  Sénat (see s. 4); and so on...")) == "the Sénat (see s. 4); and so on..."
 expect split(" ") == []
 
+test "a comma, a period, a semicolon or a colon that ends a word is a word, and nothing else is" {
+  for code in 33..127 {
+    last = "{Char(u8(code))}"
+    if [",", ".", ";", ":"].has(last) {
+      expect split("days{last} or") == ["days", last, "or"]
+      expect join(["days", last, "or"]) == "days{last} or"
+    } else {
+      expect split("days{last} or") == ["days{last}", "or"]
+      expect join(["days", last, "or"]) == "days {last} or"
+    }
+  }
+}
+
+test "each mark at a word's end is split off, and those at its start or inside it stay" {
+  expect split("etc.;: .5 10:30 a;b , é.")
+    == ["etc", ".", ";", ":", ".5", "10:30", "a;b", ",", "é", "."]
+}
+
+test "words are split at ASCII whitespace only, and keep their case" {
+  expect split("Ten\r\nten\tTEN\u{a0}days") == ["Ten", "ten", "TEN\u{a0}days"]
+}
+
+test "splitting drops nothing but whitespace" (text: Text) {
+  expect split(text).join("") == text.words().list().join("")
+}
+
 test "joining words and splitting them again gives the same words" (text: Text) {
   expect split(join(split(text))) == split(text)
 }
