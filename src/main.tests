@@ -4,6 +4,7 @@ import json
 import server/scenarios { CommandResult, HostProcess, run_command, start_command, wait, write_file }
 import ./events { Event }
 import ./helpers { bill_text, check, cutoff, filing, vote }
+import ./passages { Stage }
 import ./reports { BillPassage, Report }
 
 with scenarios
@@ -94,6 +95,33 @@ test "the list and the bill are reissued as the debate goes on, and at once afte
 
     desk.close_input()
     expect desk.wait_for_exit(1s) == 0
+  })
+}
+
+test "a cutoff or a vote doesn't wait for the pace" {
+  (event, stage, list) = each(
+    (cutoff(1), Stage.closing, "A"),
+    (vote("A"), Stage.open, ""),
+    (vote("A", :rejected), Stage.open, ""),
+  )
+
+  with_desk(() => {
+    desk = start_command(command)
+    wait(1s)
+    send(desk, [filing("A", "thirty"), check("A")], then_wait: 10ms)
+    expect list_in(desk.stdout()) == "A"  // This was issued just now, so the pace is in force.
+
+    // The filing that follows it mustn't put the issue off again.
+    send(desk, [event, filing("B", "2030", passage: 2)], then_wait: 10ms)
+    expect first_passage_in(desk.stdout()).stage == stage and list_in(desk.stdout()) == list
+  })
+}
+
+test "in a steady flood, the list is issued twice a second" {
+  with_desk(() => {
+    desk = start_command(command)
+    for n in 0..22 { send(desk, [filing("A{n}", "thirty")], then_wait: 100ms) }
+    expect reports_in(desk.stdout()).count(report => report is :list(_)) == 5  // from 0s to 2s
   })
 }
 
@@ -237,6 +265,38 @@ test "a new run carries on from the journal, and repeats the checks that were cu
 
     third = run_command(journaled)
     expect notices_in(third.stdout) == "" and list_in(third.stdout) == "C B"
+  })
+}
+
+test "an amendment that has ended stays ended after a restart, however it ended" {
+  ending: List<Event> = each(
+    [filing("A", "forty")],
+    [cutoff(1), filing("A", "thirty")],
+    [filing("A", "thirty"), check("A", :failed)],
+    [filing("A", "thirty"), check("A"), vote("A", :rejected)],
+    [filing("A", "thirty"), check("A"), vote("A")],
+    [filing("A", "thirty"), filing("B", "thirty"), check("B"), vote("B", :rejected)],
+    [filing("A", "thirty"), filing("B", "thirty days"), check("B"), vote("B")],
+  )
+
+  with_desk(() => {
+    first = run_command(journaled, input: lines(ending))
+    second = run_command(journaled, input: lines([filing("A", "2030", passage: 2), vote("A")]))
+    expect notices_in(second.stdout) == "" and list_in(second.stdout) == ""
+    expect first_passage_in(second.stdout) == first_passage_in(first.stdout)
+    expect second.stderr == "flood-desk: 2 lines of input couldn't be used\n"
+  })
+}
+
+test "a checker's verdict is saved, and isn't asked for again" {
+  (answer, list) = each(("passed", "A"), ("failed", ""))
+  with_desk(() => {
+    Exec.register("checker", answering(answer, after: 1s))
+    _ = run_command(journaled, input: lines([filing("A", "thirty")]))
+    second = run_command(journaled)
+    expect Exec.calls.size == 1
+      and notices_in(second.stdout) == ""
+      and list_in(second.stdout) == list
   })
 }
 
