@@ -1,13 +1,13 @@
 // Compares the desk with a slow, plain model over generated debates. The model gives every word an
 // identity in place of a position, and compares effects by writing out whole texts.
 import random
-import ./amendments { Filing }
+import ./amendments { Filing, Kind }
 import ./bill
-import ./chamber { Rules }
+import ./chamber { Criterion, Rules }
 import ./desk { Desk }
-import ./events { Event }
+import ./events { Event, Notice }
 import ./helpers { check, cutoff, vote }
-import ./reports
+import ./reports { Bill, BillPassage, ListedVote, VotingList }
 
 data Word { spelling: Text, identity: Int }
 
@@ -28,6 +28,17 @@ type Model {
   is_cut_off: List<Bool> = [false, false],
   drafts: List<Draft> = [],  // the pending ones, in the order of filing
   words_made: Int = 0,
+  used_ids: List<Text> = [],
+}
+
+// The passages aren't in the order of their numbers, so that a list can't rely on that.
+const debated_bill = "1. a b; c: a.\n0. a b b, c a d.\n"
+
+fn Model.new() -> Model {
+  var model = Model {}
+  model.splice(0, 0, 0, words_of("a b b, c a d."))
+  model.splice(1, 0, 0, words_of("a b; c: a."))
+  model
 }
 
 fn Model.splice(edit self, passage: Int, start: Int, struck: Int, inserted: [Text]) {
@@ -60,19 +71,32 @@ fn Model.start_of(self, draft: Draft) -> Int? {
 fn Model.effect(self, draft: Draft) -> (Int, Text) {
   start = @start_of(draft) else panic("a draft whose words are gone is still pending")
   words = @spellings(draft.passage)
-  (draft.passage, (words[..start] + draft.inserted + words[start + draft.struck..]).join(" "))
+  (draft.passage, written(words[..start] + draft.inserted + words[start + draft.struck..]))
 }
 
-fn words_of(text: Str) -> List<Text> { text.words().map(word => "{word}") }
+const marks: List<Text> = [",", ".", ";", ":"]
+
+// No word in these debates has a mark inside it.
+fn words_of(text: Str) -> List<Text> {
+  var spaced = "{text}"
+  for mark in marks { spaced = spaced.replace(mark, " {mark}") }
+  spaced.words().map(word => "{word}")
+}
+
+fn written(words: [Text]) -> Text {
+  var text = words.join(" ")
+  for mark in marks { text = text.replace(" {mark}", mark) }
+  text
+}
 
 fn Model.file(edit self, filing: Filing) -> List<Text> {
   quoted = words_of("{filing.after} {filing.strike} {filing.before}")
-  found = places(@spellings(filing.passage), quoted)
-  if @is_cut_off[filing.passage]
+  found = if filing.passage < 2 { places(@spellings(filing.passage), quoted) } else { List<Int>() }
+  if found.size != 1
+      or @is_cut_off[filing.passage]
       or quoted.is_empty()
-      or found.size != 1
-      or filing.strike == filing.insert {
-    return ["{filing.id} refused"]
+      or words_of(filing.strike) == words_of(filing.insert) {
+    return ["{filing.sponsor}: {filing.id} refused"]
   }
 
   identities = @texts[filing.passage][found[0]..][..quoted.size].map(word => word.identity)
@@ -87,21 +111,27 @@ fn Model.file(edit self, filing: Filing) -> List<Text> {
     inserted: words_of(filing.insert),
   })
 
-  ["{filing.id} received"]
+  ["{filing.sponsor}: {filing.id} received"]
 }
 
 // Returns the notices, or none if the event should be refused.
 fn Model.apply(edit self, event: Event) -> List<Text>? {
   match event {
-    :amendment(filing) => @file(filing)
+    :amendment(filing) => {
+      if @used_ids.has(filing.id) { return none }
+      @used_ids.push(filing.id)
+      @file(filing)
+    }
     :cutoff(named) => {
+      if named.passage >= 2 { return none }
       @is_cut_off[named.passage] = true
       []
     }
     :check(checked) => {
       at = try @drafts.find_where(draft => draft.id == checked.amendment and not draft.is_ready)
+      sponsor = copy @drafts[at].sponsor
       if checked.result is :passed { @drafts[at].is_ready = true } else { _ = @drafts.remove(at) }
-      ["{checked.amendment} {checked.result.name}_check"]
+      ["{sponsor}: {checked.amendment} {checked.result.name}_check"]
     }
     :vote(voted) => {
       moved =
@@ -114,35 +144,90 @@ fn Model.apply(edit self, event: Event) -> List<Text>? {
 
       fallen = @drafts.filter(draft => @start_of(draft) is none)
       @drafts.retain(draft => not fallen.has(draft))
-      decided.map(draft => "{draft.id} {voted.result.name}")
-        + fallen.map(draft => "{draft.id} fell")
+      decided.map(draft => "{draft.sponsor}: {draft.id} {voted.result.name} with {moved.id}")
+        + fallen.map(draft => "{draft.sponsor}: {draft.id} fell with {moved.id}")
     }
   }
 }
 
-const rules = Rules { list_size: 3, order: [:sponsor(["Government"]), :passage, :position] }
+fn kind_of(draft: Draft) -> Kind {
+  if draft.struck == 0 { :insert } else if draft.inserted.is_empty() { :strike } else { :replace }
+}
 
-fn Model.list(self) -> List<(List<Text>, Text)> {
-  ready = @drafts
-    .filter(draft => draft.is_ready)
-    .sorted_by(
-      draft => (draft.sponsor != "Government", draft.passage, @start_of(draft) else panic("gone"))
-    )
-  var votes = List<(List<Text>, Text)>()
-  for _, group in ready.group_by(draft => @effect(draft)) {
-    votes.push((group.map(draft => draft.id), @effect(group[0]).1))
+fn Model.sorted_by(self, drafts: [Draft], criterion: Criterion) -> List<Draft> {
+  match criterion {
+    :passage => drafts.sorted_by(draft => draft.passage)
+    :position => drafts.sorted_by(draft => @start_of(draft) else panic("its words are gone"))
+    :most_words_changed => drafts.sorted_by(draft => -draft.struck - draft.inserted.size)
+    :kind(kinds) => kinds.flat_map(kind => drafts.filter(draft => kind_of(draft) == kind))
+      + drafts.filter(draft => not kinds.has(kind_of(draft)))
+    :sponsor(names) => names.flat_map(name => drafts.filter(draft => draft.sponsor == name))
+      + drafts.filter(draft => not names.has(draft.sponsor))
+  }
+}
+
+// It sorts once for each criterion, from the last to the first, and each sort keeps ties in order.
+fn Model.list(self, rules: Rules) -> VotingList {
+  var ready = @drafts.filter(draft => draft.is_ready)
+  for criterion in reverse rules.order { ready = @sorted_by(ready, criterion) }
+
+  var votes = List<ListedVote>()
+  for (passage, proposed), group in ready.group_by(draft => @effect(draft)) {
+    leader = group[0]
+    start = @start_of(leader) else panic("its words are gone")
+    votes.push(ListedVote {
+      amendment: leader.id,
+      sponsor: leader.sponsor,
+      identical: group[1..].map(draft => draft.id),
+      passage,
+      strike: written(@spellings(passage)[start..start + leader.struck]),
+      insert: written(leader.inserted),
+      proposed,
+    })
   }
 
-  copy votes.first_items(3)
+  votes.truncate(rules.list_size)
+  VotingList { being_checked: @drafts.size - ready.size, votes }
 }
 
-fn Model.stage(self, passage: Int) -> Str {
-  if not @is_cut_off[passage] { return "open" }
-  if @drafts.any(draft => draft.passage == passage) { "closing" } else { "closed" }
+fn Model.passage(self, number: Int) -> BillPassage {
+  is_busy = @drafts.any(draft => draft.passage == number)
+  BillPassage {
+    number,
+    stage: if not @is_cut_off[number] { :open } else if is_busy { :closing } else { :closed },
+    text: written(@spellings(number)),
+  }
 }
+
+fn Model.bill(self) -> Bill { Bill { passages: [@passage(1), @passage(0)] } }
 
 // With so few words, amendments are often identical, ambiguous or in each other's way.
-const insertions: List<Text> = ["", "a", "b", "a b", "x"]
+const insertions: List<Text> = ["", "a", "b", "a b", "x", ",", "b,", "; a", "x:."]
+const sponsors: List<Text> = ["Government", "Rossi", "Conti"]
+
+fn some_of<T: Copy>(edit rng: random.Rng, choices: [T]) -> List<T> {
+  var chosen = copy choices
+  rng.shuffle(edit chosen)
+  chosen.truncate(rng.below(choices.size + 1))
+  chosen
+}
+
+fn invent_rules(edit rng: random.Rng) -> Rules {
+  criteria: List<Criterion> = [
+    :passage,
+    :position,
+    :most_words_changed,
+    :kind(some_of(edit rng, Kind.all)),
+    :sponsor(some_of(edit rng, sponsors)),
+  ]
+
+  Rules { list_size: 1 + rng.below(5), order: some_of(edit rng, criteria) }
+}
+
+// A senator may or may not leave a space before a mark.
+fn quoted_by(edit rng: random.Rng, words: [Text]) -> Text {
+  if rng.below(4) == 0 { words.join(" ") } else { written(words) }
+}
 
 fn Model.invent_filing(self, edit rng: random.Rng, id: Int) -> Event {
   passage = rng.below(2)
@@ -153,12 +238,12 @@ fn Model.invent_filing(self, edit rng: random.Rng, id: Int) -> Event {
     rng.below(3)
   )
   :amendment(Filing {
-    id: "A{id}",
-    sponsor: if rng.below(4) == 0 { "Government" } else { "Rossi" },
-    passage,
-    after: leading.join(" "),
-    strike: struck.join(" "),
-    before: rest[struck.size..].first_items(rng.below(2)).join(" "),
+    id: "A{if rng.below(30) == 0 { rng.below(id + 1) } else { id }}",
+    sponsor: sponsors[rng.below(sponsors.size)],
+    passage: if rng.below(30) == 0 { 2 } else { passage },
+    after: quoted_by(edit rng, leading),
+    strike: quoted_by(edit rng, struck),
+    before: quoted_by(edit rng, rest[struck.size..].first_items(rng.below(2))),
     insert: insertions[rng.below(insertions.size)],
   })
 }
@@ -176,31 +261,29 @@ fn Model.invent_event(self, edit rng: random.Rng, step: Int) -> Event {
     80..83 => check(id, :failed)
     83..94 => vote(id)
     94..99 => vote(id, :rejected)
-    else => cutoff(rng.below(2))
+    else => cutoff(rng.below(3))
   }
+}
+
+// A notice as the model writes it.
+fn summary_of(notice: Notice) -> Text {
+  cause = if notice.vote_on is some(id) { " with {id}" } else { "" }
+  "{notice.sponsor}: {notice.amendment} {notice.status.name}{cause}"
 }
 
 fn notices_of(edit desk: Desk, event: Event) -> List<Text>? {
   notices = desk.apply(event) catch _ { return none }
-  notices.map(notice => "{notice.amendment} {notice.status.name}")
+  notices.map(summary_of)
 }
 
 test "the notices, the list and the bill match the model after every event" (seed: u32) {
-  var desk = Desk(bill.parse("0. a b b c a d\n1. a b c")), model = Model {}, rng = random.new(seed)
-  model.splice(0, 0, 0, words_of("a b b c a d"))
-  model.splice(1, 0, 0, words_of("a b c"))
-
+  var desk = Desk(bill.parse(debated_bill)), model = Model(), rng = random.new(seed)
   for step in 0..150 {
     event = model.invent_event(edit rng, step)
     expect notices_of(edit desk, event) == model.apply(event)
 
-    list = reports.current_list(desk, rules)
-    expect list.votes.map(each => ([each.amendment] + each.identical, each.proposed))
-      == model.list()
-    expect list.being_checked == model.drafts.count(draft => not draft.is_ready)
-    for number, passage in reports.current_bill(desk).passages {
-      expect passage.text == model.spellings(number).join(" ")
-      expect passage.stage.name == model.stage(number)
-    }
+    rules = invent_rules(edit rng)
+    expect reports.current_list(desk, rules) == model.list(rules)
+    expect reports.current_bill(desk) == model.bill()
   }
 }
