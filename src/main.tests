@@ -1,11 +1,13 @@
 // These tests run the real main on a simulated machine.
 import exec { Script }
 import json
+import random
 import server/scenarios { CommandResult, HostProcess, run_command, start_command, wait, write_file }
 import ./events { Event }
 import ./helpers { bill_text, check, cutoff, filing, vote }
+import ./model { Model, debated_bill, invent_rules, summary_of }
 import ./passages { Stage }
-import ./reports { BillPassage, Report }
+import ./reports { Bill, BillPassage, Report, VotingList }
 
 with scenarios
 
@@ -48,16 +50,22 @@ fn notices_in(output: Str) -> Text {
     .join(", ")
 }
 
-// The amendments at the head of each vote in the latest list.
-fn list_in(output: Str) -> Text {
+fn latest_list(output: Str) -> VotingList {
   some(:list(list)) = reports_in(output).last_where(each => each is :list(_)) else panic("no list")
-  list.votes.map(listed => listed.amendment).join(" ")
+  list
 }
 
-fn first_passage_in(output: Str) -> BillPassage {
+fn latest_bill(output: Str) -> Bill {
   some(:bill(bill)) = reports_in(output).last_where(each => each is :bill(_)) else panic("no bill")
-  bill.passages[0]
+  bill
 }
+
+// The amendments at the head of each vote in the latest list.
+fn list_in(output: Str) -> Text {
+  latest_list(output).votes.map(each => each.amendment).join(" ")
+}
+
+fn first_passage_in(output: Str) -> BillPassage { latest_bill(output).passages[0] }
 
 test "the reports, word for word" {
   with_desk(() => {
@@ -346,6 +354,55 @@ test "whatever fails, no notice is lost or taken back, and no amendment is appli
     told = notices_in(first.stdout + resumed.stdout + resent.stdout).split_text(", ").list()
     expect Set.of(told.filter(notice => notice != "C check_delayed")).keys().sorted().join(", ")
       == "A adopted, A passed_check, A received, B fell, B received, C passed_check, C received"
+  })
+}
+
+fn answers_in(output: Str) -> List<Text> {
+  reports_in(output).filter_map(report => match report {
+    :notice(notice) => summary_of(notice)
+    :bad_line(_) => "bad line"
+    :bill(_) | :list(_) => none
+  })
+}
+
+test "a debate matches the model through kills, restarts and changes of rules" (seed: u32) {
+  set_time_limit(120s)
+  with_desk(() => {
+    write_file("bill.txt", debated_bill)
+    Exec.register("checker", Breakage.hangs.script)  // Clerks give the verdicts.
+    var model = Model(), rng = random.new(seed), step = 0, last_notices = List<Text>()
+    for _ in 0..5 {
+      rules = invent_rules(edit rng)
+      write_file("rules.json", json.encode(rules))
+      desk = start_command("{journaled} --jobs 2 --timeout 1h")
+
+      // It starts by repeating the notices of the last round that it saved.
+      var answers = copy last_notices
+      for _ in 0..1 + rng.below(8) {
+        var events = List<Event>(), notices = List<Text>(), has_changed = false
+        for _ in 0..rng.below(8) {
+          event = model.invent_event(edit rng, step)
+          step += 1
+          events.push(event)
+          if model.apply(event) is some(told) {
+            answers += told
+            notices += told
+            has_changed = true
+          } else {
+            answers.push("bad line")
+          }
+        }
+
+        if has_changed { last_notices = notices }
+        send(desk, events)
+        expect answers_in(desk.stdout()) == answers
+        expect latest_list(desk.stdout()) == model.list(rules)
+        expect latest_bill(desk.stdout()) == model.bill()
+      }
+
+      desk.signal(:kill)
+      wait(1s)
+    }
   })
 }
 

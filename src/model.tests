@@ -23,7 +23,7 @@ data Draft {
   is_ready: Bool = false,
 }
 
-type Model {
+pub type Model {
   texts: List<List<Word>> = [[], []],
   is_cut_off: List<Bool> = [false, false],
   drafts: List<Draft> = [],  // the pending ones, in the order of filing
@@ -32,9 +32,9 @@ type Model {
 }
 
 // The passages aren't in the order of their numbers, so that a list can't rely on that.
-const debated_bill = "1. a b; c: a.\n0. a b b, c a d.\n"
+pub const debated_bill = "1. a b; c: a.\n0. a b b, c a d.\n"
 
-fn Model.new() -> Model {
+pub fn Model.new() -> Model {
   var model = Model {}
   model.splice(0, 0, 0, words_of("a b b, c a d."))
   model.splice(1, 0, 0, words_of("a b; c: a."))
@@ -115,7 +115,7 @@ fn Model.file(edit self, filing: Filing) -> List<Text> {
 }
 
 // Returns the notices, or none if the event should be refused.
-fn Model.apply(edit self, event: Event) -> List<Text>? {
+pub fn Model.apply(edit self, event: Event) -> List<Text>? {
   match event {
     :amendment(filing) => {
       if @used_ids.has(filing.id) { return none }
@@ -167,7 +167,7 @@ fn Model.sorted_by(self, drafts: [Draft], criterion: Criterion) -> List<Draft> {
 }
 
 // It sorts once for each criterion, from the last to the first, and each sort keeps ties in order.
-fn Model.list(self, rules: Rules) -> VotingList {
+pub fn Model.list(self, rules: Rules) -> VotingList {
   var ready = @drafts.filter(draft => draft.is_ready)
   for criterion in reverse rules.order { ready = @sorted_by(ready, criterion) }
 
@@ -199,7 +199,7 @@ fn Model.passage(self, number: Int) -> BillPassage {
   }
 }
 
-fn Model.bill(self) -> Bill { Bill { passages: [@passage(1), @passage(0)] } }
+pub fn Model.bill(self) -> Bill { Bill { passages: [@passage(1), @passage(0)] } }
 
 // With so few words, amendments are often identical, ambiguous or in each other's way.
 const insertions: List<Text> = ["", "a", "b", "a b", "x", ",", "b,", "; a", "x:."]
@@ -212,7 +212,7 @@ fn some_of<T: Copy>(edit rng: random.Rng, choices: [T]) -> List<T> {
   chosen
 }
 
-fn invent_rules(edit rng: random.Rng) -> Rules {
+pub fn invent_rules(edit rng: random.Rng) -> Rules {
   criteria: List<Criterion> = [
     :passage,
     :position,
@@ -248,7 +248,7 @@ fn Model.invent_filing(self, edit rng: random.Rng, id: Int) -> Event {
   })
 }
 
-fn Model.invent_event(self, edit rng: random.Rng, step: Int) -> Event {
+pub fn Model.invent_event(self, edit rng: random.Rng, step: Int) -> Event {
   id: Text = if rng.below(8) > 0 and rng.choice(@drafts) is some(draft) {
     draft.id
   } else {
@@ -266,7 +266,7 @@ fn Model.invent_event(self, edit rng: random.Rng, step: Int) -> Event {
 }
 
 // A notice as the model writes it.
-fn summary_of(notice: Notice) -> Text {
+pub fn summary_of(notice: Notice) -> Text {
   cause = if notice.vote_on is some(id) { " with {id}" } else { "" }
   "{notice.sponsor}: {notice.amendment} {notice.status.name}{cause}"
 }
