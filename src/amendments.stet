@@ -1,5 +1,5 @@
 // An amendment: how it's filed, which words it targets, and what another's adoption does to it.
-import ./wording { Edit }
+import ./wording { Edit, edited }
 
 pub type Name = Text where not it.is_blank(), "can't be blank"
 
@@ -50,8 +50,17 @@ pub spec fn target_stands(text: [Text], amendment: Amendment) -> Bool {
   stands_at(text, amendment.target.words, amendment.target.start)
 }
 
+spec fn stands_once(text: [Text], words: [Text]) -> Bool {
+  any at in 0..=text.size {
+    stands_at(text, words, at) and every other in 0..=text.size {
+      if stands_at(text, words, other) { other == at }
+    }
+  }
+}
+
 // Returns the one position where the text has these words.
 fn locate(text: [Text], quoted: [Text]) -> Size fails Defect {
+  claim succeeds == stands_once(text, quoted)
   claim if succeeds { stands_at(text, quoted, result) }
   claim if succeeds {
     every at in 0..=text.size {
@@ -73,10 +82,43 @@ fn locate(text: [Text], quoted: [Text]) -> Size fails Defect {
   found else fail Defect.not_found
 }
 
+// It changes something, and quotes words that are in the text exactly once.
+pub spec fn fits(text: [Text], filing: Filing) -> Bool {
+  quoted = wording.split(filing.after) + wording.split(filing.strike) + wording.split(filing.before)
+  wording.split(filing.strike) != wording.split(filing.insert)
+    and quoted.size > 0
+    and stands_once(text, quoted)
+}
+
+// The amendment is its sponsor's, and does what they filed: between the neighbors that they quoted,
+// it takes out the words of `strike` and puts in those of `insert`.
+pub spec fn is_as_filed(text: [Text], filing: Filing, amendment: Amendment) -> Bool {
+  (leading, trailing) = (wording.split(filing.after), wording.split(filing.before))
+  (struck, inserted) = (wording.split(filing.strike), wording.split(filing.insert))
+  (change, target) = (amendment.change, amendment.target)
+  amendment.id == filing.id
+    and amendment.sponsor == filing.sponsor
+    and stands_at(text, leading + struck + trailing, change.start - leading.size)
+    and change.end == change.start + struck.size
+    and change.words == inserted
+    and if struck.is_empty() {
+      target.start == change.start - leading.size and target.words == leading + trailing
+    } else {
+      target.start == change.start and target.words == struck
+    }
+}
+
 // Ties a filing to the words of the passage as it stands.
 pub fn Filing.place_in(self, text: [Text], sequence: Size) -> Amendment fails Defect {
   claim if succeeds { target_stands(text, result) }
   claim if succeeds { result.id == @id and not result.has_passed_check }
+  claim succeeds == fits(text, self)
+  claim if succeeds {
+    is_as_filed(text, self, result) and result.sequence == sequence
+  }
+
+  // No amendment that's taken up would leave the passage as it is.
+  claim if succeeds { edited(text, result.change) != text }
 
   struck = wording.split(@strike)
   inserted = wording.split(@insert)
@@ -127,6 +169,8 @@ pub spec fn has_followed(was: Amendment, now: Amendment, adopted: Edit) -> Bool 
     and now.target.words == was.target.words
     and now.change.words == was.change.words
     and now.id == was.id
+    and now.sponsor == was.sponsor
+    and now.sequence == was.sequence
     and now.has_passed_check == was.has_passed_check
 }
 

@@ -1,5 +1,5 @@
 // One passage of the bill, with the amendments to it that are still pending.
-import ./amendments { Amendment, Defect, Filing, has_followed, target_stands }
+import ./amendments { Amendment, Defect, Filing, fits, has_followed, is_as_filed, target_stands }
 import ./wording { Edit, edited, have_same_effect }
 
 pub type Passage {
@@ -19,10 +19,37 @@ pub type Passage {
   // Only a pending amendment can be listed or voted on, and its target words are all in place.
   claim every id, amendment in @pending { amendment.id == id and target_stands(@text, amendment) }
 
+  // Whatever is done to the passage, an amendment that stays pending still says what it said, and
+  // nothing is adopted but one that has passed its check.
+  claim every method {
+    every id, now in @pending {
+      if (old @pending).get(id) is some(was) { says_the_same(was, now) }
+    }
+  }
+
+  claim every method {
+    @adopted == old @adopted or any _, was in old @pending {
+      was.has_passed_check and @adopted == old @adopted + [was.change]
+    }
+  }
+
+  // Only `cut_off` ends filing, and nothing opens it again.
+  claim every method except [cut_off] { @is_cut_off == old @is_cut_off }
+
   // A closed passage stays closed, and its text is final.
   claim every method {
     if (old self).stage() is :closed { @stage() is :closed and @text == old @text }
   }
+
+// It has the same sponsor and place in the queue, and makes the same change to the same words.
+pub spec fn says_the_same(was: Amendment, now: Amendment) -> Bool {
+  now.sponsor == was.sponsor
+    and now.sequence == was.sequence
+    and now.target.words == was.target.words
+    and now.change.words == was.change.words
+    and now.change.start - now.target.start == was.change.start - was.target.start
+    and now.change.end - now.target.start == was.change.end - was.target.start
+}
 
 spec fn amended(original: [Text], adopted: [Edit]) -> [Text] {
   latest = adopted.last() else return original
@@ -54,7 +81,12 @@ pub fn Passage.cut_off(edit self) {
 pub fn Passage.file(edit self, filing: Filing, sequence: Size) fails Defect {
   require not @pending.has(filing.id)
   claim if old @is_cut_off { fails }
+  claim succeeds == (not old @is_cut_off and fits(@text, filing))
   claim if succeeds { @awaits_check(filing.id) }
+  claim if succeeds {
+    is_as_filed(@text, filing, @pending[filing.id]) and @pending[filing.id].sequence == sequence
+  }
+
   claim if fails { identical(self, old self) }
   claim keeps_others(old @pending, @pending, filing.id) and @adopted == old @adopted
 
@@ -77,6 +109,10 @@ pub fn Passage.awaits_vote(self, id: Str) -> Bool {
 pub fn Passage.end_check(edit self, id: Text, has_passed: Bool) {
   require @awaits_check(id)
   claim if has_passed { @awaits_vote(id) } else { not @pending.has(id) }
+  claim if has_passed {
+    @pending[id] == Amendment { ..old @pending[id], has_passed_check: true }
+  }
+
   claim keeps_others(old @pending, @pending, id) and @adopted == old @adopted
 
   if has_passed { @pending[id].has_passed_check = true } else { @pending.swap_remove(id) }
