@@ -50,12 +50,14 @@ pub spec fn target_stands(text: [Text], amendment: Amendment) -> Bool {
   stands_at(text, amendment.target.words, amendment.target.start)
 }
 
-spec fn stands_once(text: [Text], words: [Text]) -> Bool {
-  any at in 0..=text.size {
-    stands_at(text, words, at) and every other in 0..=text.size {
-      if stands_at(text, words, other) { other == at }
-    }
+spec fn stands_only_at(text: [Text], words: [Text], at: Int) -> Bool {
+  stands_at(text, words, at) and every other in 0..=text.size {
+    if stands_at(text, words, other) { other == at }
   }
+}
+
+spec fn stands_once(text: [Text], words: [Text]) -> Bool {
+  any at in 0..=text.size { stands_only_at(text, words, at) }
 }
 
 // Returns the one position where the text has these words.
@@ -79,6 +81,8 @@ fn locate(text: [Text], quoted: [Text]) -> Size fails Defect {
     found = at
   }
 
+  // Naming the position lets the prover find the one that `stands_once` asks for.
+  prove if found is some(at) { stands_only_at(text, quoted, at) }
   found else fail Defect.not_found
 }
 
