@@ -35,6 +35,27 @@ spec fn is_sound(passages: Map<Int, Passage>, group: Group) -> Bool {
   }
 }
 
+spec fn names(group: Group, id: Text) -> Bool { group.leader.id == id or group.identical.has(id) }
+
+spec fn names_nobody_twice(group: Group) -> Bool {
+  not group.identical.has(group.leader.id) and every later in 0..group.identical.size {
+    every earlier in 0..later { group.identical[earlier] != group.identical[later] }
+  }
+}
+
+// If the group has this amendment's effect, it names it, and its leader isn't ranked behind it.
+spec fn is_represented(
+  passages: Map<Int, Passage>,
+  rules: Rules,
+  group: Group,
+  number: Int,
+  amendment: Amendment,
+) -> Bool {
+  not belongs(passages, group, number, amendment)
+    or names(group, amendment.id)
+      and rules.rank(group.passage, group.leader) <= rules.rank(number, amendment)
+}
+
 spec fn are_distinct(passages: Map<Int, Passage>, groups: [Group]) -> Bool {
   every later in 0..groups.size {
     every earlier in 0..later {
@@ -58,9 +79,7 @@ spec fn is_given_its_turn(
   number: Int,
   amendment: Amendment,
 ) -> Bool {
-  is_listed = any group in groups {
-    group.leader.id == amendment.id or group.identical.has(amendment.id)
-  }
+  is_listed = any group in groups { group.passage == number and names(group, amendment.id) }
 
   is_listed
     or groups.size == rules.list_size and every group in groups {
@@ -74,6 +93,16 @@ pub fn next_votes(passages: Map<Int, Passage>, rules: Rules) -> List<Group> {
   // All that's listed is pending and has passed its check, and shares a vote only with its like.
   claim every group in result { is_sound(passages, group) }
   claim are_distinct(passages, result)
+
+  // Even on a full list, a group has all of its like, once each, and is led by the first by rank.
+  claim every group in result { names_nobody_twice(group) }
+  claim every number, passage in passages {
+    every _, amendment in passage.pending {
+      if amendment.has_passed_check {
+        every group in result { is_represented(passages, rules, group, number, amendment) }
+      }
+    }
+  }
 
   // Nobody jumps the queue. One that's ready is left off only if the list is full of groups that
   // the rules put ahead of it.
@@ -95,6 +124,24 @@ pub fn next_votes(passages: Map<Int, Passage>, rules: Rules) -> List<Group> {
       is_given_its_turn(rules, groups, each.passage, each.amendment)
     }
 
+    invariant every each in candidates[..done] {
+      every group in groups {
+        is_represented(passages, rules, group, each.passage, each.amendment)
+      }
+    }
+
+    invariant groups.size == rules.list_size or every each in candidates[..done] {
+      any group in groups { belongs(passages, group, each.passage, each.amendment) }
+    }
+
+    invariant every group in groups {
+      every later in candidates[done..] {
+        later.passage != group.passage or not names(group, later.amendment.id)
+      }
+    }
+
+    invariant every group in groups { names_nobody_twice(group) }
+    invariant are_distinct(passages, groups)
     invariant groups.size <= rules.list_size
     invariant every group in groups { is_sound(passages, group) }
 
@@ -108,10 +155,21 @@ pub fn next_votes(passages: Map<Int, Passage>, rules: Rules) -> List<Group> {
   groups
 }
 
+spec fn has_no_repeats(candidates: [Candidate]) -> Bool {
+  every later in 0..candidates.size {
+    every earlier in 0..later { are_different(candidates[earlier], candidates[later]) }
+  }
+}
+
+spec fn are_different(a: Candidate, b: Candidate) -> Bool {
+  a.passage != b.passage or a.amendment.id != b.amendment.id
+}
+
 fn ranked(passages: Map<Int, Passage>, rules: Rules) -> List<Candidate> {
   from passages
   claim every candidate in result { is_votable(passages, candidate.passage, candidate.amendment) }
   claim every each in result { each.rank == rules.rank(each.passage, each.amendment) }
+  claim has_no_repeats(result)
   claim every later in 0..result.size {
     every earlier in 0..later { result[earlier].rank <= result[later].rank }
   }
@@ -127,15 +185,48 @@ fn ranked(passages: Map<Int, Passage>, rules: Rules) -> List<Candidate> {
   var candidates = List<Candidate>()
   for number, passage in passages {
     invariant every each in candidates { is_votable(passages, each.passage, each.amendment) }
+    invariant every each in candidates { each.rank == rules.rank(each.passage, each.amendment) }
+    invariant has_no_repeats(candidates)
+    invariant every each in candidates { not _rest.has(each.passage) }
+    invariant every other, done in passages {
+      _rest.has(other) or every _, amendment in done.pending {
+        if amendment.has_passed_check {
+          any each in candidates { each.passage == other and each.amendment == amendment }
+        }
+      }
+    }
 
+    spec earlier = candidates
     for _, amendment in passage.pending {
+      invariant earlier.is_prefix_of(candidates)
+      invariant every each in candidates { each.rank == rules.rank(each.passage, each.amendment) }
+      invariant has_no_repeats(candidates)
+      invariant every each in candidates {
+        each.passage != number or not _rest.has(each.amendment.id)
+      }
+
+      invariant every id, done in passage.pending {
+        if done.has_passed_check and not _rest.has(id) {
+          any each in candidates { each.passage == number and each.amendment == done }
+        }
+      }
+
       if not amendment.has_passed_check { continue }
       candidates.push(Candidate { passage: number, amendment, rank: rules.rank(number, amendment) })
     }
   }
 
-  candidates.sort_with((a, b) => a.rank < b.rank)
+  sort_by_rank(edit candidates)
   candidates
+}
+
+fn sort_by_rank(edit candidates: List<Candidate>) {
+  claim is_permutation(candidates, old candidates)
+  claim every later in 0..candidates.size {
+    every earlier in 0..later { candidates[earlier].rank <= candidates[later].rank }
+  }
+
+  candidates.sort_with((a, b) => a.rank < b.rank)
 }
 
 fn find_group(passages: Map<Int, Passage>, groups: [Group], candidate: Candidate) -> Int? {
