@@ -1,8 +1,9 @@
 // The whole bill and its amendments. Events are the only way to change it, and it uses no ports, so
 // the same events always give the same desk.
-import ./amendments { Amendment, Defect, Filing }
+import ./amendments { Amendment, Defect, Filing, fits, is_as_filed }
 import ./events { Check, Event, Notice, Status, Vote }
-import ./passages { Passage }
+import ./passages { Passage, says_the_same }
+import ./wording { Edit }
 
 pub type Desk {
   pub readonly passages: Map<Int, Passage>,
@@ -10,8 +11,28 @@ pub type Desk {
   // a notice can only be about one amendment.
   filed: Map<Text, Int> = Map(),
 }
+  // An id names one amendment, in the passage that it was filed for.
+  claim every number, passage in @passages {
+    every id, _ in passage.pending { @filed.get(id) == number }
+  }
 
-pub fn Desk.new(take passages: Map<Int, Passage>) -> Desk { Desk { passages } }
+  // An id is never free again, and an amendment that has ended never comes back.
+  claim every method {
+    every id, number in old @filed {
+      @filed.get(id) == number and (find(self, id) is none or find(old self, id) is not none)
+    }
+  }
+
+// The pending amendment with this id.
+spec fn find(desk: Desk, id: Text) -> Amendment? {
+  (try desk.passages.get(try desk.filed.get(id))).pending.get(id)
+}
+
+pub fn Desk.new(take passages: Map<Int, Passage>) -> Desk {
+  require passages.all((_, passage) => passage.pending.is_empty())
+
+  Desk { passages }
+}
 
 // Why an event can't be acted on.
 pub table Refusal   | reason: Str {
@@ -23,6 +44,31 @@ pub table Refusal   | reason: Str {
   already_checked   | "that amendment has passed its check already"
 }
 
+// Whether the desk has to act on this event.
+spec fn fits_the_desk(desk: Desk, event: Event) -> Bool {
+  match event {
+    :amendment(filing) => not desk.filed.has(filing.id)
+    :check(check) => find(desk, check.amendment) is some(it) and not it.has_passed_check
+    :vote(vote) => find(desk, vote.amendment) is some(it) and it.has_passed_check
+    :cutoff(cutoff) => desk.passages.has(cutoff.passage)
+  }
+}
+
+// What an event does to a passage's text and its cutoff.
+spec fn has_taken_effect(event: Event, number: Int, was: Passage, now: Passage) -> Bool {
+  adopted: [Edit] = if event is :vote(vote)
+      and vote.result is :adopted
+      and was.pending.get(vote.amendment) is some(amendment) {
+    [amendment.change]
+  } else {
+    []
+  }
+
+  now.original == was.original
+    and now.adopted == was.adopted + adopted
+    and now.is_cut_off == (was.is_cut_off or event is :cutoff(cutoff) and cutoff.passage == number)
+}
+
 // Returns the notices that the event calls for.
 pub fn Desk.apply(edit self, event: Event) -> List<Notice> fails Refusal {
   claim if fails { identical(self, old self) }
@@ -32,6 +78,41 @@ pub fn Desk.apply(edit self, event: Event) -> List<Notice> fails Refusal {
     (old @filed).get(vote.amendment) is some(number)
       and (old @passages).get(number) is some(passage)
       and passage.awaits_vote(vote.amendment)
+  }
+
+  claim succeeds == fits_the_desk(old self, event)
+
+  // An adoption or a cutoff takes effect on its own passage, and nothing else changes any text.
+  claim every number: Int { @passages.has(number) == (old @passages).has(number) }
+  claim if succeeds {
+    every number, was in old @passages { has_taken_effect(event, number, was, @passages[number]) }
+  }
+
+  // A sound and timely filing is taken up as it was filed, and goes to the back of the queue.
+  claim if succeeds and event is :amendment(filing) {
+    if (old @passages).get(filing.passage) is some(passage)
+        and not passage.is_cut_off
+        and fits(passage.text, filing) {
+      @passages[filing.passage].pending.get(filing.id) is some(amendment)
+        and is_as_filed(passage.text, filing, amendment)
+        and amendment.sequence == (old @filed).size
+        and not amendment.has_passed_check
+    } else {
+      find(self, filing.id) is none
+    }
+  }
+
+  // Any other that's pending was so before, and only its own verdict lets it pass its check.
+  claim every id: Text {
+    if succeeds
+        and find(self, id) is some(now)
+        and not (event is :amendment(filing) and filing.id == id) {
+      find(old self, id) is some(was)
+        and says_the_same(was, now)
+        and now.has_passed_check
+          == (was.has_passed_check
+            or event is :check(check) and check.amendment == id and check.result is :passed)
+    }
   }
 
   match event {
@@ -88,15 +169,15 @@ fn Desk.file(edit self, filing: Filing) -> Notice fails Refusal {
   @filed[filing.id] = filing.passage
 
   receipt = Notice { sponsor: filing.sponsor, amendment: filing.id, status: :received }
-  @take_up(filing, sequence) catch defect {
+  take_up(edit @passages, filing, sequence) catch defect {
     return Notice { ..receipt, status: :refused, reason: defect.reason }
   }
 
   receipt
 }
 
-fn Desk.take_up(edit self, filing: Filing, sequence: Size) fails Defect {
-  edit passage = @passages.get(filing.passage) else fail Defect.no_such_passage
+fn take_up(edit passages: Map<Int, Passage>, filing: Filing, sequence: Size) fails Defect {
+  edit passage = passages.get(filing.passage) else fail Defect.no_such_passage
   passage.file(filing, sequence)
 }
 
