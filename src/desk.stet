@@ -2,7 +2,7 @@
 // the same events always give the same desk.
 import ./amendments { Amendment, Defect, Filing, fits, is_as_filed }
 import ./events { Check, Event, Notice, Status, Vote }
-import ./passages { Passage, says_the_same }
+import ./passages { Passage, fate, says_the_same }
 import ./wording { Edit }
 
 pub type Desk {
@@ -69,6 +69,53 @@ spec fn has_taken_effect(event: Event, number: Int, was: Passage, now: Passage) 
     and now.is_cut_off == (was.is_cut_off or event is :cutoff(cutoff) and cutoff.passage == number)
 }
 
+spec fn is_final(status: Status) -> Bool {
+  status is :refused | :failed_check | :adopted | :rejected | :fell
+}
+
+// It was pending or has just been filed, and now it isn't pending.
+spec fn has_just_ended(was: Desk, now: Desk, id: Text) -> Bool {
+  (find(was, id) is not none or now.filed.has(id) and not was.filed.has(id))
+    and find(now, id) is none
+}
+
+spec fn tells_nobody_twice(notices: [Notice]) -> Bool {
+  every later in 0..notices.size {
+    every earlier in 0..later { notices[earlier].amendment != notices[later].amendment }
+  }
+}
+
+// The notice goes to the amendment's own sponsor, and says what this vote did to it.
+spec fn reports_vote(passage: Passage, vote: Vote, notice: Notice) -> Bool {
+  passage.pending.get(vote.amendment) is some(voted_on)
+    and passage.pending.get(notice.amendment) is some(amendment)
+    and notice.sponsor == amendment.sponsor
+    and notice.vote_on == vote.amendment
+    and match fate(passage.text, amendment, voted_on.change, vote.result) {
+      :shares_the_decision => notice.status
+        == if vote.result is :adopted { Status.adopted } else { Status.rejected }
+      :falls => notice.status is :fell
+      :stays => false
+    }
+}
+
+// The notice goes to the amendment's own sponsor, and says what this event did to it.
+spec fn reports(was: Desk, event: Event, notice: Notice) -> Bool {
+  match event {
+    :amendment(filing) => notice.amendment == filing.id
+      and notice.sponsor == filing.sponsor
+      and notice.status is :received | :refused
+    :check(check) => notice.amendment == check.amendment
+      and find(was, check.amendment)?.sponsor == notice.sponsor
+      and notice.status
+        == if check.result is :passed { Status.passed_check } else { Status.failed_check }
+    :vote(vote) => was.filed.get(vote.amendment) is some(number)
+      and was.passages.get(number) is some(passage)
+      and reports_vote(passage, vote, notice)
+    :cutoff(_) => false
+  }
+}
+
 // Returns the notices that the event calls for.
 pub fn Desk.apply(edit self, event: Event) -> List<Notice> fails Refusal {
   claim if fails { identical(self, old self) }
@@ -114,6 +161,22 @@ pub fn Desk.apply(edit self, event: Event) -> List<Notice> fails Refusal {
             or event is :check(check) and check.amendment == id and check.result is :passed)
     }
   }
+
+  // A sponsor is told when their amendment ends and only then, truly, once and under their own
+  // name.
+  claim if succeeds { tells_nobody_twice(result) }
+  claim if succeeds {
+    every notice in result { reports(old self, event, notice) }
+  }
+
+  claim every id: Text {
+    if succeeds {
+      has_just_ended(old self, self, id)
+        == any notice in result { notice.amendment == id and is_final(notice.status) }
+    }
+  }
+
+  claim if succeeds and event is :amendment(_) | :check(_) { result.size == 1 }
 
   match event {
     :amendment(filing) => [@file(filing)]
@@ -200,12 +263,58 @@ fn Desk.record_vote(edit self, vote: Vote) -> List<Notice> fails Refusal {
   edit passage = @passages[@passage_of(vote.amendment)]
   if not passage.awaits_vote(vote.amendment) { fail Refusal.not_checked }
 
+  decide(edit passage, vote)
+}
+
+fn decide(edit passage: Passage, vote: Vote) -> List<Notice> {
+  proved require passage.awaits_vote(vote.amendment)
+  claim every id, _ in passage.pending { (old passage).pending.has(id) }
+  claim every number: Int { has_taken_effect(:vote(vote), number, old passage, passage) }
+  claim tells_nobody_twice(result)
+  claim every notice in result { reports_vote(old passage, vote, notice) }
+  claim every notice in result {
+    is_final(notice.status) and not passage.pending.has(notice.amendment)
+  }
+
+  claim every id, _ in (old passage).pending {
+    passage.pending.has(id) or any notice in result { notice.amendment == id }
+  }
+
   ended = passage.vote(vote.amendment, vote.result)
   status: Status = if vote.result is :adopted { :adopted } else { :rejected }
-  notices_of_vote(ended.decided, status, vote) + notices_of_vote(ended.fallen, :fell, vote)
+  decided = notices_of_vote(ended.decided, status, vote)
+  fallen = notices_of_vote(ended.fallen, :fell, vote)
+  prove every id, _ in ended.decided { not ended.fallen.has(id) }
+  prove every a in decided {
+    every b in fallen { a.amendment != b.amendment }
+  }
+
+  proof joined_notices(decided, fallen)
+  decided + fallen
+}
+
+proof fn joined_notices(first: [Notice], second: [Notice]) {
+  require tells_nobody_twice(first) and tells_nobody_twice(second)
+  require every a in first {
+    every b in second { a.amendment != b.amendment }
+  }
+
+  claim tells_nobody_twice(first + second)
 }
 
 fn notices_of_vote(ended: Map<Text, Amendment>, status: Status, vote: Vote) -> List<Notice> {
+  proved require every id, amendment in ended { amendment.id == id }
+  claim tells_nobody_twice(result)
+  claim every id, _ in ended {
+    any notice in result { notice.amendment == id }
+  }
+
+  claim every notice in result {
+    ended.get(notice.amendment)?.sponsor == notice.sponsor
+      and notice.status == status
+      and notice.vote_on == vote.amendment
+  }
+
   ended.values().sorted_by(each => each.sequence).map(each => {
     Notice { sponsor: each.sponsor, amendment: each.id, status, vote_on: vote.amendment }
   })

@@ -143,6 +143,10 @@ pub fn fate(text: [Text], amendment: Amendment, voted_on: Edit, decision: Decisi
 // The amendments that a vote has ended. `decided` includes the one that it named.
 pub data Ended { decided: Map<Text, Amendment>, fallen: Map<Text, Amendment> }
 
+spec fn are_among(ended: Map<Text, Amendment>, pending: Map<Text, Amendment>) -> Bool {
+  every id, amendment in ended { pending.get(id) == amendment }
+}
+
 pub fn Passage.vote(edit self, id: Str, decision: Decision) -> Ended {
   require @awaits_vote(id)
   spec voted_on = old @pending[id].change
@@ -155,6 +159,8 @@ pub fn Passage.vote(edit self, id: Str, decision: Decision) -> Ended {
       and result.fallen.has(other) == (its_fate is :falls)
       and @pending.has(other) == (its_fate is :stays)
   }
+
+  claim are_among(result.decided, old @pending) and are_among(result.fallen, old @pending)
 
   // One that stays keeps the very words that it was filed against, and not others that are spelled
   // the same.
@@ -191,6 +197,7 @@ fn remove_ended(
   }
 
   claim every id, now in pending { (old pending).get(id) == now }
+  claim are_among(result.decided, old pending) and are_among(result.fallen, old pending)
 
   decided =
     pending.filter((_, each) => fate(text, each, voted_on, decision) is :shares_the_decision)
