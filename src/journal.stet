@@ -12,6 +12,8 @@ type Entry = bill(sha256: Text) | round(events: List<Event>)
 
 Entry is Json { is_saved = true }
 
+claim every entry: Entry { json.try_decode<Entry>(json.encode(entry)) == entry }
+
 pub type Journal { log: wal.BlockingLog }
 
 pub data WrongBill {}
@@ -53,6 +55,11 @@ fn replay(edit desk: Desk, round: [Event]) -> List<Notice>? {
 
 // The events are on disk when this returns.
 pub fn Journal.save(edit self, take round: List<Event>) {
+  claim if succeeds {
+    last wal.BlockingLog.append(_, record) returned _
+      and record == json.encode(Entry.round(old round)).bytes
+  }
+
   @log.append(json.encode(Entry.round(round)))
 }
 

@@ -31,6 +31,13 @@ pub data ListedVote {
 pub data BadLine { line: Int, reason: Text }
 
 pub fn current_bill(desk: Desk) -> Bill {
+  claim result.passages.size == desk.passages.size
+  claim every at, entry in desk.passages.entry_list() {
+    result.passages[at].number == entry.key
+      and result.passages[at].stage == entry.value.stage()
+      and result.passages[at].text == wording.join(entry.value.text)
+  }
+
   passages = desk.passages.map((number, passage) => {
     BillPassage { number, stage: passage.stage(), text: wording.join(passage.text) }
   })
@@ -39,6 +46,15 @@ pub fn current_bill(desk: Desk) -> Bill {
 }
 
 pub fn current_list(desk: Desk, rules: Rules) -> VotingList {
+  spec next = voting_list.next_votes(desk.passages, rules)
+  claim result.votes.size == next.size
+  claim every at, group in next {
+    result.votes[at].passage == group.passage
+      and result.votes[at].amendment == group.leader.id
+      and result.votes[at].sponsor == group.leader.sponsor
+      and result.votes[at].identical == group.identical
+  }
+
   groups = voting_list.next_votes(desk.passages, rules)
   VotingList {
     being_checked: desk.being_checked().size,

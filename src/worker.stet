@@ -52,6 +52,10 @@ pub fn Worker.resume(edit self, folder: Path, bill_text: Str) {
 
 // Works until the input has ended, and the checks have too.
 pub fn Worker.run(edit self) {
+  // There's one way to change the desk, and one way to report. Each has its own claims.
+  claim never uses Desk.apply except [Worker.accept]
+  claim never uses Stdout except [Worker.issue]
+
   loop {
     @issue()
     @checker.keep_up_with(@desk)
@@ -124,6 +128,16 @@ fn Worker.read_lines(edit self, take chunk: List<u8>) {
 }
 
 fn Worker.accept(edit self, event: Event) fails Refusal {
+  // Every event that the desk acts on is lined up for the journal, and its notices for the output.
+  claim @unsaved == if succeeds { old @unsaved + [event] } else { old @unsaved }
+  claim if succeeds {
+    last Desk.apply(_, applied) returned notices
+      and applied == event
+      and @outbox == old @outbox + notices.map(notice => Report.notice(notice))
+  }
+
+  claim if succeeds and event is :vote(_) | :cutoff(_) { @reissue_at == @issued_at }
+
   for notice in take @desk.apply(event) { @outbox.push(:notice(notice)) }
   @unsaved.push(event)
   if event is :amendment(filing) and @desk.awaits_check(filing.id) {
@@ -139,6 +153,17 @@ fn Worker.accept(edit self, event: Event) fails Refusal {
 
 // Nothing is issued until the events behind it are saved, so a crash can't take back a report.
 fn Worker.issue(edit self) {
+  spec has_to_save = old @journal is not none and not (old @unsaved).is_empty()
+  claim before io.write_stdout(_) {
+    if has_to_save {
+      last Journal.save(_, saved) returned _ and saved == old @unsaved
+    }
+  }
+
+  claim if succeeds and has_to_save {
+    last Journal.save(_, saved) returned _ and saved == old @unsaved
+  }
+
   round = replace(edit @unsaved, [])
   if not round.is_empty() and edit @journal is some(kept) { kept.save(round) }
 
