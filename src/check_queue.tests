@@ -23,3 +23,10 @@ test "the caller chooses between a fresh check and a retry that's due" (prefers_
   queue.retry(Attempt { id: "retry", failures: 1 }, now)
   expect queue.next(now + 1s, prefers_retry)?.id == if prefers_retry { "retry" } else { "fresh" }
 }
+
+test "the retry that's due first starts first" {
+  var queue = CheckQueue()
+  now = Clock.monotonic()
+  for (id, failures) in [("late", 5), ("soon", 1)] { queue.retry(Attempt { id, failures }, now) }
+  expect queue.next_retry_at() == now + 1s and queue.next(now + 1s, true)?.id == "soon"
+}

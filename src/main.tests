@@ -50,6 +50,15 @@ fn notices_in(output: Str) -> Text {
     .join(", ")
 }
 
+// The notices as the model writes them, and the bad lines.
+fn answers_in(output: Str) -> List<Text> {
+  reports_in(output).filter_map(report => match report {
+    :notice(notice) => summary_of(notice)
+    :bad_line(_) => "bad line"
+    :bill(_) | :list(_) => none
+  })
+}
+
 fn latest_list(output: Str) -> VotingList {
   some(:list(list)) = reports_in(output).last_where(each => each is :list(_)) else panic("no list")
   list
@@ -189,6 +198,45 @@ test "checks run side by side, the most urgent first, and see the text as it sta
   })
 }
 
+test "eight checks run at once, and each may take 30s, unless the options say otherwise" {
+  (options, jobs, timeout) = each(("", 8, 30s), (" --jobs 3 --timeout 5s", 3, 5s))
+  with_desk(() => {
+    Exec.register("checker", answering("passed", after: 24h))
+    desk = start_command(command + options)
+    send(desk, List.filled_by(10, n => filing("A{n}", "thirty")), then_wait: timeout - 100ms)
+    expect Exec.calls.size == jobs and not desk.stdout().contains("check_delayed")
+    wait(200ms)
+    expect desk.stdout().count("check_delayed") == jobs
+  })
+}
+
+test "the checker is told whose amendment it is, and that sponsor hears of a delay" {
+  with_desk(() => {
+    Exec.register("checker", answering("maybe", after: 1s))
+    event = filing("A", insert: "late", after: "in", passage: 2, sponsor: "Conti")
+    result = run_command(command, input: lines([event]))
+    expect Exec.stdin_of(0).trim()
+      == `{"id":"A","sponsor":"Conti","passage":2,"strike":"","insert":"late","current":"This Act ends in 2030.","proposed":"This Act ends in late 2030."}`
+    expect answers_in(result.stdout) == ["Conti: A received", "Conti: A check_delayed"]
+  })
+}
+
+test "a checker's answer may come in pieces, and is cut short once it's over 64 KiB" {
+  (size, status) = each((65_536, "failed_check"), (65_537, "check_delayed"))
+  with_desk(() => {
+    // One that has printed too much is stopped at once, so it doesn't get to sleep.
+    reason = "x".repeat(size - "failed: ".size)
+    rest = if size > 65_536 { 20s } else { 0s }
+    Exec.register("checker", Script {
+      steps: [:stdout("failed: "), :sleep(1s), :stdout(reason), :sleep(rest)],
+    })
+
+    desk = start_command(command)
+    send(desk, [filing("A", "thirty")], then_wait: 1.5s)
+    expect notices_in(desk.stdout()) == "A received, A {status}"
+  })
+}
+
 test "a passage stays unclosed while a timely amendment is being checked" {
   with_desk(() => {
     Exec.register("checker", answering("failed: it has no verb", after: 10s))
@@ -244,6 +292,36 @@ test "a broken checker delays an amendment until it's mended" {
     wait(2m)
     expect notices_in(desk.stdout()) == "A received, A check_delayed, A passed_check"
     expect list_in(desk.stdout()) == "A"
+  })
+}
+
+test "a check that's waiting for a retry is dropped when its amendment is settled" {
+  (input, ending) = each(
+    (lines([check("A", :failed)]), "A failed_check"),
+    (lines([filing("B", "thirty days"), check("B"), vote("B")]), "A fell"),
+  )
+
+  with_desk(() => {
+    Exec.register("checker", Breakage.crashes.script)
+    desk = start_command(command)
+    send(desk, [filing("A", "thirty")], then_wait: 500ms)
+    desk.type_text(input)
+    wait(1m)
+    expect Exec.calls.size == 1 and notices_in(desk.stdout()).ends_with(ending)
+    desk.close_input()
+    expect desk.wait_for_exit(1s) == 0
+  })
+}
+
+test "while fresh checks are waiting, retries get half of the jobs" {
+  with_desk(() => {
+    Exec.register("checker", answering("passed", after: 24h))
+    desk = start_command("{command} --jobs 4")
+
+    // Four checks time out at 30s, and four more at 60s. By then the first four are due again.
+    send(desk, List.filled_by(20, n => filing("A{n}", "thirty")), then_wait: 61s)
+    started = List.filled_by(Exec.calls.size, n => Exec.stdin_of(n))
+    expect started[8..].count(request => started[..8].has(request)) == 2 and started.size == 12
   })
 }
 
@@ -354,14 +432,6 @@ test "whatever fails, no notice is lost or taken back, and no amendment is appli
     told = notices_in(first.stdout + resumed.stdout + resent.stdout).split_text(", ").list()
     expect Set.of(told.filter(notice => notice != "C check_delayed")).keys().sorted().join(", ")
       == "A adopted, A passed_check, A received, B fell, B received, C passed_check, C received"
-  })
-}
-
-fn answers_in(output: Str) -> List<Text> {
-  reports_in(output).filter_map(report => match report {
-    :notice(notice) => summary_of(notice)
-    :bad_line(_) => "bad line"
-    :bill(_) | :list(_) => none
   })
 }
 
