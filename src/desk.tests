@@ -1,3 +1,4 @@
+import ./bill
 import ./helpers { check, cutoff, filing, new_desk, vote }
 
 fn Desk.tell(edit self, event: Event) -> Text {
@@ -26,6 +27,18 @@ test "a filing that can't be taken up is refused to its sponsor, and uses up its
   expect desk.apply(filing("B", "2030", passage: 3))[0].reason == Defect.no_such_passage.reason
   expect desk.tell(filing("C", "2030")) == "C refused"
   expect desk.apply(filing(each("A", "B", "C"), "thirty")) fails :id_in_use
+}
+
+test "the sponsor of a refused filing is told what's wrong with it" {
+  (event, defect) = each(
+    (filing("A", "a"), Defect.ambiguous),
+    (filing("A", "c"), Defect.not_found),
+    (filing("A", "b", "b"), Defect.no_change),
+    (filing("A", insert: "c"), Defect.no_place),
+  )
+
+  var desk = Desk(bill.parse("1. a b a"))
+  expect desk.apply(event)[0].reason == defect.reason
 }
 
 test "events that don't fit the desk's state are refused" {

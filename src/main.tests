@@ -159,6 +159,40 @@ test "a bad line is reported with its number, and the desk carries on" {
   })
 }
 
+test "a refused event is reported with the reason" {
+  with_desk(() => {
+    input = lines([filing("A", "thirty", passage: 3), vote("A"), cutoff(3)])
+    expect run_command(command, input: input).stdout.lines()[2..] == [
+      `{"type":"notice","sponsor":"Rossi","amendment":"A","status":"refused","reason":"the bill has no such passage"}`,
+      `{"type":"bad_line","line":2,"reason":"that amendment is no longer pending"}`,
+      `{"type":"bad_line","line":3,"reason":"the bill has no such passage"}`,
+    ]
+  })
+}
+
+test "a line may be blank, end in CR LF, be very long or come in pieces" {
+  with_desk(() => {
+    long = "word ".repeat(20_000).trim()
+    input = " \t\n" + lines([filing("A", "thirty", long), check("A")]).replace("\n", "\r\n")
+    desk = start_command(command)
+    for piece in [input[..20], input[20..]] {
+      desk.type_text(piece)
+      wait(1s)
+    }
+
+    expect answers_in(desk.stdout()) == ["Rossi: A received", "Rossi: A passed_check"]
+    expect latest_list(desk.stdout()).votes[0].insert == long
+  })
+}
+
+test "an option that's out of range, or a rule that it doesn't know, stops it from starting" {
+  with_desk(() => {
+    expect run_command("{command} {each("--jobs 0", "--timeout 0s")}").exit_code == 2
+    write_file("rules.json", `{"list_size":1,"order":[],"ordre":["passage"]}`)
+    expect run_command(command).exit_code == 2
+  })
+}
+
 test "a bad bill or bad rules stop it from starting" {
   with_desk(() => {
     write_file("rules.json", `{"list_size":0,"order":[]}`)
@@ -394,7 +428,7 @@ test "a journal is for one bill, and one desk at a time" {
     first.close_input()
     expect first.wait_for_exit(1m) == 0
 
-    write_file("bill.txt", bill_text.replace("Minister", "Board"))
+    write_file("bill.txt", each(bill_text.replace("Minister", "Board"), bill_text + "\n"))
     expect run_command(journaled) == CommandResult {
       exit_code: 2,
       stderr: "flood-desk: can't use the journal: it was started with a different bill\n",
