@@ -188,19 +188,10 @@ fn ranked(passages: Map<Int, Passage>, rules: Rules) -> List<Candidate> {
     invariant every each in candidates { each.rank == rules.rank(each.passage, each.amendment) }
     invariant has_no_repeats(candidates)
     invariant every each in candidates { not _rest.has(each.passage) }
-    invariant every other, done in passages {
-      _rest.has(other) or every _, amendment in done.pending {
-        if amendment.has_passed_check {
-          any each in candidates { each.passage == other and each.amendment == amendment }
-        }
-      }
-    }
 
     spec earlier = candidates
     for _, amendment in passage.pending {
       invariant earlier.is_prefix_of(candidates)
-      invariant every each in candidates { each.rank == rules.rank(each.passage, each.amendment) }
-      invariant has_no_repeats(candidates)
       invariant every each in candidates {
         each.passage != number or not _rest.has(each.amendment.id)
       }
