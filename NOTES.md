@@ -10,12 +10,13 @@ SPEC.md is a brief. These are the choices that the owner is likeliest to want ch
 - **What if the chamber votes on an amendment that has fallen, or hasn't passed its check?** Here the result is refused and reported, and the text stays as it was.
 
 ## Rules that must always hold
-1. The bill that I'm shown is the original with the adopted amendments applied in the order of their votes.
+1. The bill that I'm shown is the original with the adopted amendments applied in the order of their votes, each as it was filed.
 2. An amendment whose target words are gone never reaches a vote.
 3. A passage isn't closed while my timely amendment to it is being checked, or is waiting for its vote.
-4. My amendment shares a vote only with amendments that would leave exactly the same text, and no effect is on the list twice.
+4. My amendment shares a vote only with amendments that would leave exactly the same text, and no effect is on the list twice. Once it has passed its check, any listed group with its effect names it, once.
 5. The list follows the chamber's rules, and has only amendments that passed their check.
-6. My amendment never vanishes: I'm told how it ends, and a checker that breaks doesn't end it.
+6. My amendment never vanishes: I'm told how it ends, under my own name and only once unless a restart repeats the notice, and a checker that breaks doesn't end it.
+7. With a journal, a restart takes back nothing that has been reported.
 
 ## Other rules
 - Words are split at ASCII whitespace and compared exactly, case included. A `,`, `.`, `;` or `:` that ends a word is a word of its own. The bill is issued with single spaces, and none before those marks.
@@ -28,5 +29,6 @@ SPEC.md is a brief. These are the choices that the owner is likeliest to want ch
 - A filing that would change nothing is refused. So is any filing on a passage that has been wholly struck, since there are no words to quote.
 - The first verdict on an amendment stands, whether it's the clerk's or the checker's. A clerk's later one is a bad line.
 - A field that the desk doesn't know makes a bad line, so that a misspelled `insert` can't turn a replacement into a strike. Blank lines are skipped.
+- An amendment that's still pending when a run ends gets no last notice, even if the desk has given up on its check. Only a journal keeps it for the next run.
 - While fresh checks are waiting, retries start in at most half of the jobs.
 - A journal belongs to one bill file, byte for byte, and to one run at a time. The rules may change between runs.

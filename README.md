@@ -56,15 +56,36 @@ Anything else, such as a crash, a timeout or over 64 KiB of output, is no verdic
 With `--journal`, each event is on disk before anything is reported about it. Run the same command again, and send the events that got no answer. The last few notices may be repeated.
 
 ## What's proved
+These hold for every call that returns. They don't rule out a panic, and they're about words, so they take for granted how a text is split into words and written out.
+
+**The bill**
 - A passage's words are always the original's with the adopted amendments applied in order, and a closed passage never changes or reopens.
-- A pending amendment's target words are all in place, and are the very words that it was filed against. Only a pending amendment that has passed its check can be listed, or be named by a vote that counts.
-- A passage isn't closed while an amendment to it is pending. One stops being pending only by failing its check, by a vote on it or an identical one, or by an adoption that strikes or splits its target words.
-- Two amendments share a vote only if they'd leave the same words, and no effect is listed twice.
+- A vote counts if, and only if, its amendment is pending and has passed its check. An adoption applies that amendment to its own passage, and no other event changes any text. A cutoff ends filing for the passage that it names, and no other.
+- An event that doesn't fit, such as a vote on a fallen amendment, leaves the bill and its amendments as they were. Every other event is acted on.
+
+**Amendments**
+- A filing with a new id is taken up if, and only if, its passage is open, it changes something, and its quotation is there exactly once. It then strikes and inserts the words that were filed, at the place that was quoted.
+- While it's pending, it keeps its sponsor, its place in the order of filing and the words that it strikes and inserts. Only a `passed` verdict on it lets it pass its check. A checker's answer is only read as a verdict if the checker exited with 0.
+- A pending amendment's target words are all in place, and are the very words that it was filed against.
+- A passage isn't closed while an amendment to it is pending. One stops being pending only by failing its check, by a vote on it or an identical one, or by an adoption that strikes or splits its target words. It never comes back.
+- The event that ends an amendment makes exactly one notice of that, which has the sponsor's name and says how it ended. No other event makes such a notice for it.
+
+**The list**
+- Only a pending amendment that has passed its check is listed. Two share a vote only if they'd leave the same words, and no effect is listed twice.
+- A group names every amendment with its effect that has passed its check, once each, even if the list is full. None of them is ranked ahead of its leader.
 - The list is in order of rank. An amendment that has passed its check is left off only if the list is full of groups that aren't ranked behind it.
-- A checker's answer is only read as a verdict if the checker exited with 0.
-- An event that doesn't fit, such as a vote on a fallen amendment, leaves the bill and its amendments as they were.
+
+**Reports and the journal**
+- When they're worked out, the `bill` report has each passage's number, stage and words, and the `list` report has each group's passage, leader, sponsor and members.
+- Each event that the desk acts on is queued for the journal, and its notices for the output. A vote or a cutoff makes the list and the bill due at once.
+- With a journal, the queued events are appended to it before any report is written, and an entry's JSON reads back as the same events. That the queues are left alone in between, and that an append lasts, is only tested.
+
+## What's checked at run time
+- A desk starts with no pending amendments, and an edit lies within its passage. A bug that broke either, or made an index or a lookup fail, would stop the program.
+- A journal is refused if it's for another bill, or has an entry that can't be read or replayed.
 
 ## What's only tested
-- Splitting text into words and writing it out, that a sound filing is accepted and does what it says, that each event reaches the right passage, how the criteria make a rank, and the notices and reports. There are examples of each, and generated debates are compared with a plain model.
-- The event loop, the retries and the journal, on a simulated machine with broken checkers, kills, power cuts and a failing disk.
-- The built program, in a live debate with real checkers, and with 500,000 amendments to one passage. Those take about 300 MB. With a trivial checker, it ran some 2,500 checks a second on four cores.
+- Reading the bill and the events, splitting text into words and writing it out, how the criteria make a rank, the order of a group's other members and of notices, the reasons that are given, and the rest of each report. There are examples of each. Generated debates, with punctuation and any chamber rules, are compared with a plain model, apart from the reasons.
+- Carrying on from a journal. Generated debates run through `main` on a simulated machine, are killed and restarted under new rules, and are compared with the same model. One fixed debate also meets power cuts and a failing disk.
+- The event loop, so when reports come out and that each notice does. So are the checks: what the checker is sent, how its answer is read, the jobs, timeouts and retries, and `check_delayed`. These run on the simulated machine, with broken checkers.
+- The built program, in a live debate with real checkers, with a checker that starts a child, and with 500,000 amendments to one passage. Those take about 300 MB. With a trivial checker, it ran some 2,500 checks a second on four cores.
