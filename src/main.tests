@@ -522,3 +522,15 @@ test "checks that keep hanging leave room for fresh ones" {
     expect requests.any(request => request.contains(`"id":"fresh"`))
   })
 }
+
+test "with one job, a check that broke once is tried again in the middle of a flood" {
+  with_desk(() => {
+    Exec.register("checker", Breakage.crashes.script)
+    desk = start_command("{command} --jobs 1")
+    send(desk, [filing("A", "thirty"), cutoff(1)], then_wait: 100ms)
+
+    Exec.register("checker", answering("passed", after: 1s))
+    send(desk, List.filled_by(100, n => filing("B{n}", "2030", passage: 2)), then_wait: 5s)
+    expect list_in(desk.stdout()).starts_with("A ")
+  })
+}
