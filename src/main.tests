@@ -534,3 +534,52 @@ test "with one job, a check that broke once is tried again in the middle of a fl
     expect list_in(desk.stdout()).starts_with("A ")
   })
 }
+
+type FewJobs = Int where 1 <= it <= 4
+type FewChecks = Int where 1 <= it <= 6
+
+// Keeps every job busy for longer than a test waits, if a check takes 10s.
+fn flood_for(jobs: Int) -> List<Event> {
+  List.filled_by(jobs * 25, n => filing("B{n}", "2030", passage: 2))
+}
+
+test "whatever the jobs, a flood doesn't keep delayed amendments from a mended checker" (
+  jobs: FewJobs,
+  delayed: FewChecks,
+  breakage: Breakage,
+  outage_seconds: u8,
+) {
+  set_time_limit(120s)
+  with_desk(() => {
+    Exec.register("checker", breakage.script)
+    desk = start_command("{command} --jobs {jobs}")
+    filings = List.filled_by(delayed, n => filing("A{n}", "thirty"))
+    send(desk, filings, then_wait: 100ms + 1s * outage_seconds)
+
+    // That's time for a timeout, the longest pause, and each retry with a fresh check before it.
+    Exec.register("checker", answering("passed", after: 10s))
+    send(desk, flood_for(jobs), then_wait: 30s + 30s + 20s * delayed + 1s)
+    notices = notices_in(desk.stdout())
+    for n in 0..delayed { expect notices.contains("A{n} passed_check") }
+    expect latest_list(desk.stdout()).being_checked > 0
+  })
+}
+
+test "whatever the jobs, checks that keep hanging don't keep fresh ones from starting" (
+  jobs: FewJobs,
+  hanging_per_job: FewChecks,
+) {
+  set_time_limit(120s)
+  with_desk(() => {
+    Exec.register("checker", Breakage.hangs.script)
+    desk = start_command("{command} --jobs {jobs}")
+    send(desk, List.filled_by(jobs * hanging_per_job, n => filing("A{n}", "thirty")), then_wait: 5m)
+
+    // Each waits for one timeout of its own kind and one of a retry, at most.
+    send(desk, flood_for(jobs), then_wait: 1m * 3 + 1s)
+    requests = List.filled_by(Exec.calls.size, n => Exec.stdin_of(n))
+    for n in 0..3 {
+      expect requests.any(request => request.contains(`"id":"B` + "{n}\""))
+    }
+  })
+}
