@@ -30,5 +30,5 @@ SPEC.md is a brief. These are the choices that the owner is likeliest to want ch
 - The first verdict on an amendment stands, whether it's the clerk's or the checker's. A clerk's later one is a bad line.
 - A field that the desk doesn't know makes a bad line, so that a misspelled `insert` can't turn a replacement into a strike. Blank lines are skipped.
 - An amendment that's still pending when a run ends gets no last notice, even if the desk has given up on its check. Only a journal keeps it for the next run.
-- While fresh checks are waiting, retries start in at most half of the jobs.
+- While fresh checks are waiting, retries start in at most half of the jobs. With one job, the two take turns.
 - A journal belongs to one bill file, byte for byte, and to one run at a time. The rules may change between runs.

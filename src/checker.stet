@@ -40,6 +40,7 @@ pub type Checker {
   queue: CheckQueue = CheckQueue(),
   running: Map<Text, Running> = Map(),
   processes: children.Children<Text> = children.Children<Text>.new(system.no_limit),
+  was_last_start_a_retry: Bool = false,
   is_winding_up: Bool = false,
 }
 
@@ -65,11 +66,16 @@ pub fn Checker.keep_up_with(edit self, desk: Desk) {
     @queue.drop_unwanted(id => desk.awaits_check(id))
     if @running.size >= @options.jobs { return }
 
-    // Retries may hang again, so they leave half of the jobs to fresh checks.
-    retrying = @running.count((_, check) => check.failures > 0)
-    attempt = @queue.next(Clock.monotonic(), retrying < @options.jobs / 2) else return
+    attempt = @queue.next(Clock.monotonic(), @prefers_retry()) else return
     @start(attempt, request_for(desk, attempt.id))
   }
+}
+
+// Retries may hang again, so they leave half of the jobs to fresh checks. A single job can't be
+// halved, so the two take turns in it.
+fn Checker.prefers_retry(self) -> Bool {
+  if @options.jobs == 1 { return not @was_last_start_a_retry }
+  @running.count((_, check) => check.failures > 0) < @options.jobs / 2
 }
 
 fn request_for(desk: Desk, id: Str) -> Request {
@@ -101,6 +107,7 @@ fn Checker.start(edit self, attempt: Attempt, request: Request) {
   }
 
   @running[attempt.id] = Running { failures: attempt.failures }
+  @was_last_start_a_retry = attempt.failures > 0
 
   // If the checker didn't start, this is refused, and its `exited` event says why.
   _ = @processes.send(attempt.id, json.encode(request) + "\n")
