@@ -583,3 +583,12 @@ test "whatever the jobs, checks that keep hanging don't keep fresh ones from sta
     }
   })
 }
+
+test "checks still start in the chamber's order after an adoption has moved the words" {
+  with_desk(() => {
+    desk = start_command("{command} --jobs 1")
+    send(desk, [filing("long", "Minister", "Secretary of State for Justice"), filing("B", "days")])
+    send(desk, [check("long"), vote("long"), filing("A", "answer")], then_wait: 11s)
+    expect list_in(desk.stdout()) == "A"
+  })
+}
