@@ -1,6 +1,6 @@
 // These tests run the real main on a simulated machine.
 import exec { Script }
-import json
+import json { Json }
 import random
 import server/scenarios { CommandResult, HostProcess, run_command, start_command, wait, write_file }
 import ./events { Event }
@@ -590,5 +590,44 @@ test "checks still start in the chamber's order after an adoption has moved the 
     send(desk, [filing("long", "Minister", "Secretary of State for Justice"), filing("B", "days")])
     send(desk, [check("long"), vote("long"), filing("A", "answer")], then_wait: 11s)
     expect list_in(desk.stdout()) == "A"
+  })
+}
+
+data Requested is Json { id: Text }
+
+// The amendments that a checker has been started for, in that order.
+fn started_checks() -> List<Text> {
+  List.filled_by(Exec.calls.size, n => {
+    (json.decode<Requested>(Exec.stdin_of(n)) catch e { panic("{e}") }).id
+  })
+}
+
+test "in any debate, a free job goes to the check that the chamber's rules now put first" (
+  seed: u32,
+  jobs: FewJobs,
+) {
+  set_time_limit(120s)
+  with_desk(() => {
+    var model = Model(), rng = random.new(seed), started = List<Text>()
+    rules = invent_rules(edit rng)
+    write_file("bill.txt", debated_bill)
+    write_file("rules.json", json.encode(rules))
+    Exec.register("checker", Breakage.hangs.script)  // Clerks give the verdicts.
+    desk = start_command("{command} --jobs {jobs} --timeout 1h")
+    for round in 0..30 {
+      var events = List<Event>()
+      for step in round * 5..round * 5 + 5 {
+        event = model.invent_event(edit rng, step)
+        _ = model.apply(event)
+        events.push(event)
+      }
+
+      send(desk, events)
+      unchecked = model.being_checked(rules)
+      free_jobs = jobs - unchecked.count(id => started.has(id))
+      waiting = unchecked.filter(id => not started.has(id))
+      started.extend(waiting.first_items(free_jobs))
+      expect started_checks() == started
+    }
   })
 }

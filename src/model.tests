@@ -167,10 +167,18 @@ fn Model.sorted_by(self, drafts: [Draft], criterion: Criterion) -> List<Draft> {
 }
 
 // It sorts once for each criterion, from the last to the first, and each sort keeps ties in order.
-pub fn Model.list(self, rules: Rules) -> VotingList {
-  var ready = @drafts.filter(draft => draft.is_ready)
-  for criterion in reverse rules.order { ready = @sorted_by(ready, criterion) }
+fn Model.in_order(self, take drafts: List<Draft>, rules: Rules) -> List<Draft> {
+  for criterion in reverse rules.order { drafts = @sorted_by(drafts, criterion) }
+  drafts
+}
 
+// The ids of those that await their check, in the chamber's order as the text now stands.
+pub fn Model.being_checked(self, rules: Rules) -> List<Text> {
+  @in_order(@drafts.filter(draft => not draft.is_ready), rules).map(draft => draft.id)
+}
+
+pub fn Model.list(self, rules: Rules) -> VotingList {
+  ready = @in_order(@drafts.filter(draft => draft.is_ready), rules)
   var votes = List<ListedVote>()
   for (passage, proposed), group in ready.group_by(draft => @effect(draft)) {
     leader = group[0]
