@@ -23,6 +23,13 @@ pub fn CheckQueue.add(edit self, id: Str, take rank: List<Int>) {
   @fresh.push(Fresh { id, rank }, is_ranked_first)
 }
 
+// Gives each fresh check its new rank, and drops those that no longer have one.
+pub fn CheckQueue.rerank(edit self, rank_of: fn(Str) -> List<Int>?) {
+  reranked =
+    @fresh.unordered().filter_map(each => Fresh { id: each.id, rank: try rank_of(each.id) })
+  @fresh = Heap.of(reranked, is_ranked_first)
+}
+
 pub fn CheckQueue.retry(edit self, take attempt: Attempt, now: MonotonicTime) {
   var pause = first_pause
   for _ in 1..attempt.failures { pause = min(pause * 2, longest_pause) }

@@ -38,6 +38,7 @@ type Running { failures: Size, answer: List<u8> = [] }
 pub type Checker {
   options: Options,
   queue: CheckQueue = CheckQueue(),
+  are_ranks_stale: Bool = false,
   running: Map<Text, Running> = Map(),
   processes: children.Children<Text> = children.Children<Text>.new(system.no_limit),
   was_last_start_a_retry: Bool = false,
@@ -47,9 +48,17 @@ pub type Checker {
 pub fn Checker.new(take options: Options) -> Checker { Checker { options } }
 
 pub fn Checker.add(edit self, id: Str, desk: Desk, rules: Rules) {
-  (number, amendment) = desk.pending(id)
-  @queue.add(id, rules.rank(number, amendment))
+  @queue.add(id, rank_of(desk, rules, id))
 }
+
+fn rank_of(desk: Desk, rules: Rules, id: Str) -> List<Int> {
+  (number, amendment) = desk.pending(id)
+  rules.rank(number, amendment)
+}
+
+// An adoption moves words, and so changes ranks. In a flood they're slow to work out, so that's
+// left until a check can start.
+pub fn Checker.note_adoption(edit self) { @are_ranks_stale = true }
 
 pub fn Checker.wind_up(edit self) { @is_winding_up = true }
 
@@ -57,7 +66,7 @@ pub fn Checker.is_idle(self) -> Bool { @running.is_empty() and @queue.is_empty()
 
 // Stops the checks that a vote or a clerk has made pointless, and starts as many as there's room
 // for.
-pub fn Checker.keep_up_with(edit self, desk: Desk) {
+pub fn Checker.keep_up_with(edit self, desk: Desk, rules: Rules) {
   for id, _ in @running {
     if not desk.awaits_check(id) { @processes.stop(id) }
   }
@@ -65,6 +74,11 @@ pub fn Checker.keep_up_with(edit self, desk: Desk) {
   loop {
     @queue.drop_unwanted(id => desk.awaits_check(id))
     if @running.size >= @options.jobs { return }
+
+    if @are_ranks_stale {
+      @queue.rerank(id => if desk.awaits_check(id) { rank_of(desk, rules, id) } else { none })
+      @are_ranks_stale = false
+    }
 
     attempt = @queue.next(Clock.monotonic(), @prefers_retry()) else return
     @start(attempt, request_for(desk, attempt.id))

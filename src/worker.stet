@@ -58,7 +58,7 @@ pub fn Worker.run(edit self) {
 
   loop {
     @issue()
-    @checker.keep_up_with(@desk)
+    @checker.keep_up_with(@desk, @rules)
     if @has_input_ended and @checker.is_idle() { break }
     @take_in()
   }
@@ -143,6 +143,8 @@ fn Worker.accept(edit self, event: Event) fails Refusal {
   if event is :amendment(filing) and @desk.awaits_check(filing.id) {
     @checker.add(filing.id, @desk, @rules)
   }
+
+  if event is :vote(vote) and vote.result is :adopted { @checker.note_adoption() }
 
   if event is :vote(_) | :cutoff(_) {
     @reissue_at = @issued_at
