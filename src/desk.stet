@@ -3,7 +3,7 @@
 import ./amendments { Amendment, Defect, Filing, fits, is_as_filed }
 import ./events { Check, Event, Notice, Status, Vote }
 import ./passages { Passage, fate, says_the_same }
-import ./wording { Edit }
+import ./wording { Edit, edited }
 
 pub type Desk {
   pub readonly passages: Map<Int, Passage>,
@@ -67,6 +67,16 @@ spec fn has_taken_effect(event: Event, number: Int, was: Passage, now: Passage) 
   now.original == was.original
     and now.adopted == was.adopted + adopted
     and now.is_cut_off == (was.is_cut_off or event is :cutoff(cutoff) and cutoff.passage == number)
+}
+
+// Nothing is left pending that would have left the same text as the amendment that was voted on.
+spec fn is_settled(vote: Vote, was: Passage, now: Passage) -> Bool {
+  voted_on = was.pending.get(vote.amendment) else return true
+  every id, amendment in was.pending {
+    if edited(was.text, amendment.change) == edited(was.text, voted_on.change) {
+      not now.pending.has(id)
+    }
+  }
 }
 
 spec fn is_final(status: Status) -> Bool {
@@ -133,6 +143,11 @@ pub fn Desk.apply(edit self, event: Event) -> List<Notice> fails Refusal {
   claim every number: Int { @passages.has(number) == (old @passages).has(number) }
   claim if succeeds {
     every number, was in old @passages { has_taken_effect(event, number, was, @passages[number]) }
+  }
+
+  // Whatever its result, a vote ends its amendment and every identical one, so none is put again.
+  claim if succeeds and event is :vote(vote) {
+    every number, was in old @passages { is_settled(vote, was, @passages[number]) }
   }
 
   // A sound and timely filing is taken up as it was filed, and goes to the back of the queue.
@@ -270,6 +285,7 @@ fn decide(edit passage: Passage, vote: Vote) -> List<Notice> {
   proved require passage.awaits_vote(vote.amendment)
   claim every id, _ in passage.pending { (old passage).pending.has(id) }
   claim every number: Int { has_taken_effect(:vote(vote), number, old passage, passage) }
+  claim is_settled(vote, old passage, passage)
   claim tells_nobody_twice(result)
   claim every notice in result { reports_vote(old passage, vote, notice) }
   claim every notice in result {
