@@ -5,7 +5,7 @@ import ./desk { Desk }
 import ./events { Notice }
 import ./passages { Stage }
 import ./voting_list { Group }
-import ./wording
+import ./wording { edited }
 
 pub type Report = notice(Notice) | bill(Bill) | list(VotingList) | bad_line(BadLine)
 
@@ -53,6 +53,14 @@ pub fn current_list(desk: Desk, rules: Rules) -> VotingList {
       and result.votes[at].amendment == group.leader.id
       and result.votes[at].sponsor == group.leader.sponsor
       and result.votes[at].identical == group.identical
+  }
+
+  // The chamber is shown the words that an adoption would put in, and the text that it would leave.
+  claim every at, group in next {
+    spec change = group.leader.change
+    result.votes[at].insert == wording.join(change.words)
+      and result.votes[at].proposed
+        == wording.join(edited(desk.passages[group.passage].text, change))
   }
 
   groups = voting_list.next_votes(desk.passages, rules)
