@@ -368,6 +368,20 @@ test "once the input has ended, a broken checker gets three tries" {
   })
 }
 
+test "a retry that's waiting when the input ends is still made, however many came before it" {
+  (answer, exit_code) = each(("passed", 0), ("maybe", 1))
+  with_desk(() => {
+    Exec.register("checker", Breakage.crashes.script)
+    desk = start_command(command)
+    send(desk, [filing("A", "thirty")], then_wait: 4s)
+    expect Exec.calls.size == 3
+
+    Exec.register("checker", answering(answer, after: 1s))
+    desk.close_input()
+    expect desk.wait_for_exit(1m) == exit_code and Exec.calls.size == 4
+  })
+}
+
 const journaled = "{command} --journal sitting"
 
 test "a new run carries on from the journal, and repeats the checks that were cut short" {

@@ -41,6 +41,14 @@ test "each criterion orders the list, and a group stands where its first member 
     == "no-limit ten-days=ten year working may"
 }
 
+test "a kind or a sponsor that the rules name twice stands where it's first named" {
+  desk = flooded()
+  expect listed(desk, `{"kind":["strike","strike","strike","insert","strike"]}`)
+    == "no-limit working year ten=ten-days may"
+  expect listed(desk, `{"sponsor":["Committee","Committee","Government","Committee"]}`)
+    == "no-limit ten-days=ten year working may"
+}
+
 test "a short list still has all the members of its groups" {
   expect listed(flooded(), `"passage"`, size: 1) == "ten=ten-days"
 }
