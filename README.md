@@ -50,17 +50,19 @@ Each criterion breaks the ties of those before it, and the order of filing break
 ## The checker
 It's started once for each amendment, in the chamber's order. It reads a line of JSON with `id`, `sponsor`, `passage`, `strike`, `insert`, and the `current` and `proposed` text. It prints `passed`, `failed` or `failed: REASON`, and exits with 0.
 
-Anything else, such as a crash, a timeout or over 64 KiB of output, is no verdict. The check is tried again after a pause that grows from 1 to 30 seconds, for as long as the input is open. After that, the desk gives up on a check that has had three tries.
+Anything else, such as a crash, a timeout or over 64 KiB of output, is no verdict. The check is tried again after a pause that grows from 1 to 30 seconds, for as long as the input is open. After that, a retry that's already waiting is still made, but no more are added for a check that has had three tries. The desk then gives up on it.
 
 ## After a crash
 With `--journal`, each event is on disk before anything is reported about it. Run the same command again, and send the events that got no answer. The last few notices may be repeated.
+
+A journal that has lost its end, as a partial copy may have, looks like one from an earlier crash. The desk carries on without the lost events, even votes, so compare its first `bill` with the last one that you saw.
 
 ## What's proved
 These hold for every call that returns. They don't rule out a panic, and they're about words, so they take for granted how a text is split into words and written out.
 
 **The bill**
 - A passage's words are always the original's with the adopted amendments applied in order, and a closed passage never changes or reopens.
-- A vote counts if, and only if, its amendment is pending and has passed its check. An adoption applies that amendment to its own passage, and no other event changes any text. A cutoff ends filing for the passage that it names, and no other.
+- A vote counts if, and only if, its amendment is pending and has passed its check. Whatever its result, it ends that amendment and every identical one. An adoption applies that amendment to its own passage, and no other event changes any text. A cutoff ends filing for the passage that it names, and no other.
 - An event that doesn't fit, such as a vote on a fallen amendment, leaves the bill and its amendments as they were. Every other event is acted on.
 
 **Amendments**
@@ -76,16 +78,16 @@ These hold for every call that returns. They don't rule out a panic, and they're
 - The list is in order of rank. An amendment that has passed its check is left off only if the list is full of groups that aren't ranked behind it.
 
 **Reports and the journal**
-- When they're worked out, the `bill` report has each passage's number, stage and words, and the `list` report has each group's passage, leader, sponsor and members.
+- When they're worked out, the `bill` report has each passage's number, stage and words, and the `list` report has each group's passage, leader, sponsor and members, the words that it inserts and the text that it would leave.
 - Each event that the desk acts on is queued for the journal, and its notices for the output. A vote or a cutoff makes the list and the bill due at once.
 - With a journal, the queued events are appended to it before any report is written, and an entry's JSON reads back as the same events. That the queues are left alone in between, and that an append lasts, is only tested.
 
 ## What's checked at run time
 - A desk starts with no pending amendments, and an edit lies within its passage. A bug that broke either, or made an index or a lookup fail, would stop the program.
-- A journal is refused if it's for another bill, or has an entry that can't be read or replayed.
+- A journal is refused if it's for another bill, or has a whole entry that can't be read or replayed.
 
 ## What's only tested
 - Reading the bill and the events, splitting text into words and writing it out, how the criteria make a rank, the order of a group's other members and of notices, the reasons that are given, and the rest of each report. There are examples of each. Generated debates, with punctuation and any chamber rules, are compared with a plain model, apart from the reasons.
 - Carrying on from a journal. Generated debates run through `main` on a simulated machine, are killed and restarted under new rules, and are compared with the same model. One fixed debate also meets power cuts and a failing disk.
-- The event loop, so when reports come out and that each notice does. So are the checks: what the checker is sent, how its answer is read, the jobs, timeouts and retries, and `check_delayed`. These run on the simulated machine, with broken checkers.
+- The event loop, so when reports come out and that each notice does. So are the checks: what the checker is sent, how its answer is read, the jobs, timeouts and retries, and `check_delayed`. These run on the simulated machine, with broken checkers. Generated cases compare the order of checks with the model, and see that neither retries nor fresh checks are starved.
 - The built program, in a live debate with real checkers, with a checker that starts a child, and with 500,000 amendments to one passage. Those take about 300 MB. With a trivial checker, it ran some 2,500 checks a second on four cores.
