@@ -3,14 +3,9 @@
 ## Open questions
 SPEC.md is a brief. These are the choices that the owner is likeliest to want changed.
 
-- **What makes an amendment timely?** Here, it's timely if it's read before the chair's cutoff for its passage. No clock is consulted.
 - **Should a filing say which text it was drafted against?** Here it can't, and it's read against the text as it stands when it arrives. So if "thirty days" has just become "ten days, or thirty weeks", a filing that meant to make it "sixty days" is taken up as "sixty weeks". A second filing of an insertion that was just adopted inserts the words again. If filings named a version, those could be refused.
 - **Should the list wait for an amendment that's ranked ahead but still being checked?** Here it doesn't, and `being_checked` doesn't say which passages those are on. So a rival can be adopted first, and a timely amendment then falls without the vote that the rules would have given it. Holding the rival back would let a broken checker stop the voting on that passage.
 - **Is an amendment checked again when other words of its passage change?** Here it isn't. The check sees the passage as it stands when the check starts, and its verdict lasts as long as the target words do. So two that each passed can together leave "working working hours", which the checker would have failed.
-- **Does a vote settle an identical amendment that's still being checked?** Here it does, since otherwise the same words could be inserted twice. Likewise, one that's being checked falls as soon as its words go. Either way its check is stopped, and no longer keeps the passage from closing.
-- **May a rejected amendment be filed again?** Here it may, under a new id, until the cutoff.
-- **What if the chamber votes on an amendment that has fallen, or hasn't passed its check?** Here the result is refused and reported, and the text stays as it was. It isn't kept for when the check passes, so it has to be sent again.
-- **May a clerk overrule the checker?** Here the first verdict stands, whoever gave it, and a clerk's later one is a bad line. So once an amendment has passed, only a vote can take it off the list.
 - **Should a sponsor be told when a run ends with their amendment pending?** Here there's no last notice, even if the desk has given up on its check. Only a journal keeps the amendment for the next run.
 - **Are brackets and quotation marks part of a word?** Here they are, and so are hyphens and non-breaking spaces. So striking `thirty` from `(thirty days)` is refused, and the sponsor has to quote `(thirty`. Splitting words differently would change what existing journals mean.
 
@@ -24,6 +19,11 @@ SPEC.md is a brief. These are the choices that the owner is likeliest to want ch
 7. With a journal, a restart takes back nothing that has been reported.
 
 ## Other rules
+- An amendment is timely if it's read before the chair's cutoff for its passage. No clock is consulted.
+- A vote settles an identical amendment that's still being checked, and one that's being checked falls as soon as its words go. Either way its check is stopped.
+- A rejected amendment may be filed again, under a new id, until the cutoff.
+- A vote on an amendment that has fallen, or has never passed a check, is refused. It isn't kept for later, so it has to be sent again.
+- A clerk can't overrule a verdict on the current text. The first one stands, whoever gave it, and a later one is a bad line.
 - Words are split at ASCII whitespace and compared exactly, case included. A `,`, `.`, `;` or `:` that ends a word is a word of its own. The bill is issued with single spaces, and none before those marks.
 - Struck words are gone even if the same amendment puts the same spelling back. So adopting "ten days" for "thirty days" fells an amendment to "days".
 - A vote on a group applies the amendment that it names, as that one was drafted.
