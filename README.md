@@ -55,6 +55,8 @@ Anything else, such as a crash, a timeout or over 64 KiB of output, is no verdic
 ## After a crash
 With `--journal`, each event is on disk before anything is reported about it. Run the same command again, and send the events that got no answer. The last few notices may be repeated.
 
+A journal from before passages had versions is refused, with exit 2, since its events could now give another text. Finish that sitting with the program that started it.
+
 A journal that has lost its end, as a partial copy may have, looks like one from an earlier crash. The desk carries on without the lost events, even votes, so compare its first `bill` with the last one that you saw.
 
 ## What's proved
@@ -84,7 +86,7 @@ These hold for every call that returns. They don't rule out a panic, and they're
 
 ## What's checked at run time
 - A desk starts with no pending amendments, and an edit lies within its passage. A bug that broke either, or made an index or a lookup fail, would stop the program.
-- A journal is refused if it's for another bill, or has a whole entry that can't be read or replayed.
+- A journal is refused if it's for another bill, was started by a version of the program that reads events differently, or has a whole entry that can't be read or replayed.
 
 ## What's only tested
 - Reading the bill and the events, splitting text into words and writing it out, how the criteria make a rank, the order of a group's other members and of notices, the reasons that are given, and the rest of each report. There are examples of each. Generated debates, with punctuation and any chamber rules, are compared with a plain model, apart from the reasons.

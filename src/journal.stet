@@ -6,9 +6,19 @@ import server/wal
 import ./desk { Desk }
 import ./events { Event, Notice }
 
-// The first entry says which bill the rest are about. A round is only saved once the notices of
-// the round before it have been issued, so a crash can only have lost those of the last one.
-type Entry = bill(sha256: Text) | round(events: List<Event>)
+// Raise this whenever the same bill and events could give a different desk, as they do when words
+// are split differently. A journal is only replayed by the edition that wrote it.
+const edition = 2
+
+// The first entry says which edition and which bill the rest are for. A round is only saved once
+// the notices of the round before it have been issued, so a crash can only have lost those of the
+// last one.
+type Entry =
+  | opening(Opening)
+  | round(events: List<Event>)
+  | bill(sha256: Text)  // how the first edition opened a journal
+
+data Opening { edition: Int, bill_sha256: Text }
 
 Entry is Json { is_saved = true }
 
@@ -16,30 +26,41 @@ claim every entry: Entry { json.try_decode<Entry>(json.encode(entry)) == entry }
 
 pub type Journal { log: wal.BlockingLog }
 
-pub data WrongBill {}
+pub type Mismatch = other_edition | other_bill
 
-pub WrongBill is Shown {
-  fn text(self) -> LogLine { "it was started with a different bill" }
+pub Mismatch is Shown {
+  fn text(self) -> LogLine {
+    match self {
+      :other_edition => "it was started by a version of this program that reads events differently"
+      :other_bill => "it was started with a different bill"
+    }
+  }
 }
 
 // Brings a new desk up to date. Also returns the notices that the last run may not have issued.
 pub fn open(folder: Path, bill_text: Str, edit desk: Desk) -> (Journal, List<Notice>) {
-  digest = codec.hex(sha256.sha256(bill_text))
-  var is_same_bill: Bool? = none, last_notices = List<Notice>()
+  ours = Opening { edition, bill_sha256: codec.hex(sha256.sha256(bill_text)) }
+  var found: Opening? = none, last_notices = List<Notice>()
   log = wal.open_blocking(folder, "events", record => {
     match json.try_decode<Entry>(record.utf8() else return false) else return false {
-      :bill(saved) => is_same_bill = saved == digest
-      :round(round) => if is_same_bill == true {
+      :opening(opening) => found = opening
+      :bill(bill_sha256) => found = Opening { edition: 1, bill_sha256 }
+      :round(round) => if found == ours {
         last_notices = replay(edit desk, round) else return false
       }
     }
 
-    is_same_bill is not none
+    found is not none
   })
 
-  if is_same_bill == false { fail WrongBill {} }
   var journal = Journal { log }
-  if is_same_bill is none { journal.log.append(json.encode(Entry.bill(digest))) }
+  if found is some(theirs) {
+    if theirs.edition != ours.edition { fail Mismatch.other_edition }
+    if theirs.bill_sha256 != ours.bill_sha256 { fail Mismatch.other_bill }
+  } else {
+    journal.log.append(json.encode(Entry.opening(ours)))
+  }
+
   (journal, last_notices)
 }
 

@@ -25,3 +25,38 @@ test "a journal with an entry that can't be replayed is refused, and the entry i
     expect run_command("", input: record).exit_code == exit_code
   })
 }
+
+// Starts a journal with the lines of its input, as another edition would, or else tries to open it.
+fn write_or_open() -> u8 {
+  records = io.read_stdin() catch _ { return 3 }
+  if records.is_empty() {
+    var desk = new_desk()
+    _ = open("sitting", bill_text, edit desk) catch e {
+      return if e is Mismatch(:other_edition) and desk.passages[1].stage() is :open { 2 } else { 3 }
+    }
+
+    return 0
+  }
+
+  var log = wal.open_blocking("sitting", "events", _ => true) catch _ { return 3 }
+  for record in records.split('\n') {
+    log.append(record) catch _ { return 3 }
+  }
+
+  0
+}
+
+test "a journal of another edition is refused, and none of it is replayed" {
+  digest = codec.hex(sha256.sha256(bill_text))
+  (opening, exit_code) = each(
+    ("\{\"bill\":\"{digest}\"}", 2),
+    (json.encode(Entry.opening(Opening { edition: edition + 1, bill_sha256: digest })), 2),
+    (json.encode(Entry.opening(Opening { edition, bill_sha256: digest })), 0),
+  )
+
+  scenarios.run(write_or_open, autostart: false, () => {
+    round = json.encode(Entry.round([cutoff(1)]))
+    expect run_command("", input: "{opening}\n{round}").exit_code == 0
+    for _ in 0..2 { expect run_command("").exit_code == exit_code }
+  })
+}
