@@ -645,3 +645,22 @@ test "in any debate, a free job goes to the check that the chamber's rules now p
     }
   })
 }
+
+test "an amendment is checked again once an adoption has changed its passage" {
+  with_desk(() => {
+    desk = start_command(command)
+    send(desk, [
+      filing("A", insert: "working", after: "thirty"),
+      filing("B", "days", "working hours"),
+      check("A"),
+      check("B"),
+    ])
+
+    Exec.register("checker", answering("failed: a word would be doubled", after: 10s))
+    send(desk, [vote("B")])
+    expect list_in(desk.stdout()) == "" and notices_in(desk.stdout()).ends_with("B adopted")
+    wait(10s)
+    expect notices_in(desk.stdout()).ends_with("B adopted, A failed_check")
+    expect Exec.stdin_of(Exec.calls.size - 1).contains("thirty working working hours")
+  })
+}
