@@ -607,12 +607,12 @@ test "checks still start in the chamber's order after an adoption has moved the 
   })
 }
 
-data Requested is Json { id: Text }
+data Requested is Json { id: Text, proposed: Text }
 
-// The amendments that a checker has been started for, in that order.
-fn started_checks() -> List<Text> {
+// What each checker has been asked, in the order that they were started.
+fn started_checks() -> List<Requested> {
   List.filled_by(Exec.calls.size, n => {
-    (json.decode<Requested>(Exec.stdin_of(n)) catch e { panic("{e}") }).id
+    json.decode<Requested>(Exec.stdin_of(n)) catch e { panic("{e}") }
   })
 }
 
@@ -623,6 +623,7 @@ test "in any debate, a free job goes to the check that the chamber's rules now p
   set_time_limit(120s)
   with_desk(() => {
     var model = Model(), rng = random.new(seed), started = List<Text>()
+    var running = List<Text>()
     rules = invent_rules(edit rng)
     write_file("bill.txt", debated_bill)
     write_file("rules.json", json.encode(rules))
@@ -632,16 +633,22 @@ test "in any debate, a free job goes to the check that the chamber's rules now p
       var events = List<Event>()
       for step in round * 5..round * 5 + 5 {
         event = model.invent_event(edit rng, step)
+        was = copy model
         _ = model.apply(event)
+        running.retain(id => model.text_under(id) == was.text_under(id))
         events.push(event)
       }
 
       send(desk, events)
       unchecked = model.being_checked(rules)
-      free_jobs = jobs - unchecked.count(id => started.has(id))
-      waiting = unchecked.filter(id => not started.has(id))
-      started.extend(waiting.first_items(free_jobs))
-      expect started_checks() == started
+      running.retain(id => unchecked.has(id))
+      waiting = unchecked.filter(id => not running.has(id))
+      for id in waiting.first_items(jobs - running.size) {
+        started.push(id)
+        running.push(id)
+      }
+
+      expect started_checks().map(request => request.id) == started
     }
   })
 }
@@ -662,5 +669,41 @@ test "an amendment is checked again once an adoption has changed its passage" {
     wait(10s)
     expect notices_in(desk.stdout()).ends_with("B adopted, A failed_check")
     expect Exec.stdin_of(Exec.calls.size - 1).contains("thirty working working hours")
+  })
+}
+
+test "in any debate, a checker has had time to read each listed text, and all are checked in the end" (
+  seed: u32,
+  jobs: FewJobs,
+) {
+  set_time_limit(120s)
+  with_desk(() => {
+    var model = Model(), rng = random.new(seed)
+    write_file("bill.txt", debated_bill)
+    write_file("rules.json", json.encode(invent_rules(edit rng)))
+
+    // A check takes two rounds exactly, so some end just as a vote comes in.
+    Exec.register("checker", answering("passed", after: 2s))
+    desk = start_command("{command} --jobs {jobs}")
+    wait(1s)
+    for round in 0..25 {
+      var events = List.filled_by(2, n => model.invent_filing(edit rng, round * 2 + n))
+      for event in events { _ = model.apply(event) }
+      if rng.below(2) == 0 and rng.choice(latest_list(desk.stdout()).votes) is some(listed) {
+        for event in [check(listed.amendment), vote(listed.amendment)] { _ = model.apply(event) }
+        events.push(vote(listed.amendment))
+      }
+
+      asked_earlier = started_checks()
+      send(desk, events)
+      for listed in latest_list(desk.stdout()).votes {
+        for id in [listed.amendment] + listed.identical {
+          expect asked_earlier.has(Requested { id, proposed: listed.proposed })
+        }
+      }
+    }
+
+    wait(2m)
+    expect latest_list(desk.stdout()).being_checked == 0
   })
 }

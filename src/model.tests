@@ -21,6 +21,7 @@ data Draft {
   struck: Int,
   inserted: List<Text>,
   is_ready: Bool = false,
+  has_ever_passed: Bool = false,
 }
 
 pub type Model {
@@ -130,16 +131,26 @@ pub fn Model.apply(edit self, event: Event) -> List<Text>? {
     :check(checked) => {
       at = try @drafts.find_where(draft => draft.id == checked.amendment and not draft.is_ready)
       sponsor = copy @drafts[at].sponsor
-      if checked.result is :passed { @drafts[at].is_ready = true } else { _ = @drafts.remove(at) }
+      if checked.result is :passed {
+        @drafts[at].is_ready = true
+        @drafts[at].has_ever_passed = true
+      } else {
+        _ = @drafts.remove(at)
+      }
+
       ["{sponsor}: {checked.amendment} {checked.result.name}_check"]
     }
     :vote(voted) => {
-      moved =
-        copy (try @drafts.first_where(draft => draft.id == voted.amendment and draft.is_ready))
+      moved = copy (try @drafts.first_where(
+        draft => draft.id == voted.amendment and draft.has_ever_passed
+      ))
       decided = @drafts.filter(draft => @effect(draft) == @effect(moved))
       @drafts.retain(draft => not decided.has(draft))
       if voted.result is :adopted {
         @splice(moved.passage, try @start_of(moved), moved.struck, moved.inserted)
+        for edit draft in @drafts {
+          if draft.passage == moved.passage { draft.is_ready = false }
+        }
       }
 
       fallen = @drafts.filter(draft => @start_of(draft) is none)
@@ -170,6 +181,11 @@ fn Model.sorted_by(self, drafts: [Draft], criterion: Criterion) -> List<Draft> {
 fn Model.in_order(self, take drafts: List<Draft>, rules: Rules) -> List<Draft> {
   for criterion in reverse rules.order { drafts = @sorted_by(drafts, criterion) }
   drafts
+}
+
+// The words of the passage in which this amendment is pending.
+pub fn Model.text_under(self, id: Str) -> List<Text>? {
+  @spellings((try @drafts.first_where(draft => draft.id == id)).passage)
 }
 
 // The ids of those that await their check, in the chamber's order as the text now stands.
@@ -237,7 +253,7 @@ fn quoted_by(edit rng: random.Rng, words: [Text]) -> Text {
   if rng.below(4) == 0 { words.join(" ") } else { written(words) }
 }
 
-fn Model.invent_filing(self, edit rng: random.Rng, id: Int) -> Event {
+pub fn Model.invent_filing(self, edit rng: random.Rng, id: Int) -> Event {
   passage = rng.below(2)
   words = @spellings(passage)
   leading = words[rng.below(words.size + 1)..].first_items(rng.below(3))

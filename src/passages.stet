@@ -33,6 +33,13 @@ pub type Passage {
     }
   }
 
+  // No verdict outlives the text that it was about.
+  claim every method {
+    if @adopted != old @adopted {
+      every id, _ in @pending { @awaits_check(id) }
+    }
+  }
+
   // Only `cut_off` ends filing, and nothing opens it again.
   claim every method except [cut_off] { @is_cut_off == old @is_cut_off }
 
