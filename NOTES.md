@@ -5,16 +5,16 @@ SPEC.md is a brief. These are the choices that the owner is likeliest to want ch
 
 - **Should a filing say which text it was drafted against?** Here it can't, and it's read against the text as it stands when it arrives. So if "thirty days" has just become "ten days, or thirty weeks", a filing that meant to make it "sixty days" is taken up as "sixty weeks". A second filing of an insertion that was just adopted inserts the words again. If filings named a version, those could be refused.
 - **Should the list wait for an amendment that's ranked ahead but still being checked?** Here it doesn't, and `being_checked` doesn't say which passages those are on. So a rival can be adopted first, and a timely amendment then falls without the vote that the rules would have given it. Holding the rival back would let a broken checker stop the voting on that passage.
-- **Is an amendment checked again when other words of its passage change?** Here it isn't. The check sees the passage as it stands when the check starts, and its verdict lasts as long as the target words do. So two that each passed can together leave "working working hours", which the checker would have failed.
 - **Should a sponsor be told when a run ends with their amendment pending?** Here there's no last notice, even if the desk has given up on its check. Only a journal keeps the amendment for the next run.
 - **Are brackets and quotation marks part of a word?** Here they are, and so are hyphens and non-breaking spaces. So striking `thirty` from `(thirty days)` is refused, and the sponsor has to quote `(thirty`. Splitting words differently would change what existing journals mean.
+- **Should a clerk's verdict say which text it's about?** Here it can't, and it's taken to be about the text as it stands when it's read. So one that was typed just before an adoption, and arrives just after, counts for the new text.
 
 ## Rules that must always hold
 1. The bill that I'm shown is the original with the adopted amendments applied in the order of their votes, each as it was filed.
 2. An amendment whose target words are gone never reaches a vote.
 3. A passage isn't closed while my timely amendment to it is being checked, or is waiting for its vote.
-4. My amendment shares a vote only with amendments that would leave exactly the same text, and no effect is on the list twice. Once it has passed its check, any listed group with its effect names it, once.
-5. The list follows the chamber's rules, and has only amendments that passed their check.
+4. My amendment shares a vote only with amendments that would leave exactly the same text, and no effect is on the list twice. Once it has passed a check of the current text, any listed group with its effect names it, once.
+5. The list follows the chamber's rules, and an amendment is listed only if it passed a check of its passage as it now stands.
 6. My amendment never vanishes: I'm told how it ends, under my own name and only once unless a restart repeats the notice, and a checker that breaks doesn't end it.
 7. With a journal, a restart takes back nothing that has been reported.
 
@@ -28,9 +28,10 @@ SPEC.md is a brief. These are the choices that the owner is likeliest to want ch
 - Struck words are gone even if the same amendment puts the same spelling back. So adopting "ten days" for "thirty days" fells an amendment to "days".
 - A vote on a group applies the amendment that it names, as that one was drafted.
 - Groups are worked out from the current text, so an adoption can join or split them.
-- A vote may name any pending amendment that has passed its check, even one that isn't on the latest list, since the list can change while the chamber votes.
+- A vote may name any pending amendment that has ever passed a check, even one that isn't on the latest list or is being checked again, since the list can change while the chamber votes.
 - An id can be used once, even if its filing was refused.
 - A filing that would change nothing is refused. So is any filing on a passage that has been wholly struck, since there are no words to quote.
 - A field that the desk doesn't know makes a bad line, so that a misspelled `insert` can't turn a replacement into a strike. Blank lines are skipped.
+- A check that an adoption sends back is a fresh one, even if it was waiting for a retry. Its tries are counted anew, so its sponsor may get `check_delayed` again.
 - While fresh checks are waiting, retries start in at most half of the jobs. With one job, the two take turns.
 - A journal belongs to one bill file, byte for byte, and to one run at a time. The rules may change between runs.

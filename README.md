@@ -30,7 +30,7 @@ Each line of standard input is an event.
 - An **amendment** has `strike`, `insert` or both. `after` and `before` quote the neighboring words, and the whole quotation has to be in the current passage exactly once. Its *target words* are the ones that it strikes or, if it only inserts, the ones that it quotes.
 - A **cutoff** ends filing for a passage, which is then `closing`. It's `closed` once no amendment to it is being checked or waiting for a vote.
 - A **check** is a clerk's verdict in place of the checker's: `passed`, or `failed` with an optional `reason`.
-- A **vote** is `adopted` or `rejected`, and also decides every identical amendment. After an adoption, an amendment *falls* if any of its target words were struck, or had words put between them.
+- A **vote** is `adopted` or `rejected`, and also decides every identical amendment. After an adoption, an amendment *falls* if any of its target words were struck, or had words put between them. Every other one that's pending on that passage is checked afresh, whoever passed it, and is off the list until its new verdict. Only that verdict makes a notice. If it has ever passed, a vote on it still counts meanwhile.
 
 ## What it writes
 Each line of standard output is a report in JSON, with one of these as its `type`.
@@ -48,7 +48,7 @@ The list and the bill are issued at the start and whenever they change: at once 
 Each criterion breaks the ties of those before it, and the order of filing breaks the rest. `"passage"` puts the lowest number first, `"position"` the earliest in its passage, and `"most_words_changed"` the one that strikes and inserts the most. `sponsor` and `kind` put those that they name first, in that order. A group stands where its first member would.
 
 ## The checker
-It's started once for each amendment, in the chamber's order. It reads a line of JSON with `id`, `sponsor`, `passage`, `strike`, `insert`, and the `current` and `proposed` text. It prints `passed`, `failed` or `failed: REASON`, and exits with 0.
+It's started for each amendment, in the chamber's order, and again after each adoption in its passage. A check of the earlier text is then stopped, and its answer is discarded. It reads a line of JSON with `id`, `sponsor`, `passage`, `strike`, `insert`, and the `current` and `proposed` text. It prints `passed`, `failed` or `failed: REASON`, and exits with 0.
 
 Anything else, such as a crash, a timeout or over 64 KiB of output, is no verdict. The check is tried again after a pause that grows from 1 to 30 seconds, for as long as the input is open. After that, a retry that's already waiting is still made, but no more are added for a check that has had three tries. The desk then gives up on it.
 
@@ -64,18 +64,18 @@ These hold for every call that returns. They don't rule out a panic, and they're
 
 **The bill**
 - A passage's words are always the original's with the adopted amendments applied in order, and a closed passage never changes or reopens.
-- A vote counts if, and only if, its amendment is pending and has passed its check. Whatever its result, it ends that amendment and every identical one. An adoption applies that amendment to its own passage, and no other event changes any text. A cutoff ends filing for the passage that it names, and no other.
+- A vote counts if, and only if, its amendment is pending and has ever passed a check. Whatever its result, it ends that amendment and every identical one. An adoption applies that amendment to its own passage, and no other event changes any text. A cutoff ends filing for the passage that it names, and no other.
 - An event that doesn't fit, such as a vote on a fallen amendment, leaves the bill and its amendments as they were. Every other event is acted on.
 
 **Amendments**
 - A filing with a new id is taken up if, and only if, its passage is open, it changes something, and its quotation is there exactly once. It then strikes and inserts the words that were filed, at the place that was quoted.
-- While it's pending, it keeps its sponsor, its place in the order of filing and the words that it strikes and inserts. Only a `passed` verdict on it lets it pass its check. A checker's answer is only read as a verdict if the checker exited with 0.
+- While it's pending, it keeps its sponsor, its place in the order of filing and the words that it strikes and inserts. Only a `passed` verdict on it lets it pass a check, and that counts for the text as it stands when the verdict is read. After an adoption, every amendment that's pending on that passage is being checked. A checker's answer is only read as a verdict if the checker exited with 0.
 - A pending amendment's target words are all in place, and are the very words that it was filed against.
 - A passage isn't closed while an amendment to it is pending. One stops being pending only by failing its check, by a vote on it or an identical one, or by an adoption that strikes or splits its target words. It never comes back.
 - The event that ends an amendment makes exactly one notice of that, which has the sponsor's name and says how it ended. No other event makes such a notice for it.
 
 **The list**
-- Only a pending amendment that has passed its check is listed. Two share a vote only if they'd leave the same words, and no effect is listed twice.
+- Only a pending amendment that has passed a check since the last adoption in its passage is listed. Here, that's what "passed its check" means. That a checker's answer about an earlier text is discarded is only tested. Two share a vote only if they'd leave the same words, and no effect is listed twice.
 - A group names every amendment with its effect that has passed its check, once each, even if the list is full. None of them is ranked ahead of its leader.
 - The list is in order of rank. An amendment that has passed its check is left off only if the list is full of groups that aren't ranked behind it.
 
@@ -91,5 +91,5 @@ These hold for every call that returns. They don't rule out a panic, and they're
 ## What's only tested
 - Reading the bill and the events, splitting text into words and writing it out, how the criteria make a rank, the order of a group's other members and of notices, the reasons that are given, and the rest of each report. There are examples of each. Generated debates, with punctuation and any chamber rules, are compared with a plain model, apart from the reasons.
 - Carrying on from a journal. Generated debates run through `main` on a simulated machine, are killed and restarted under new rules, and are compared with the same model. One fixed debate also meets power cuts and a failing disk.
-- The event loop, so when reports come out and that each notice does. So are the checks: what the checker is sent, how its answer is read, the jobs, timeouts and retries, and `check_delayed`. These run on the simulated machine, with broken checkers. Generated cases compare the order of checks with the model, and see that neither retries nor fresh checks are starved.
+- The event loop, so when reports come out and that each notice does. So are the checks: what the checker is sent, how its answer is read, the jobs, timeouts and retries, and `check_delayed`. These run on the simulated machine, with broken checkers. Generated cases compare the order of checks with the model, see that a checker was shown each text that's listed, and see that neither retries nor fresh checks are starved.
 - The built program, in a live debate with real checkers, with a checker that starts a child, and with 500,000 amendments to one passage. Those take about 300 MB. With a trivial checker, it ran some 2,500 checks a second on four cores.

@@ -39,7 +39,7 @@ pub data Amendment {
   sequence: Size,  // its place in the order of filing
   target: Target,
   change: Edit,
-  has_passed_check: Bool = false,
+  passed_version: Size? = none,  // the version of its passage that it last passed a check of
 } where target.start <= change.start and change.end <= target.start + target.words.size
 
 pub spec fn stands_at(text: [Text], words: [Text], at: Int) -> Bool {
@@ -115,7 +115,7 @@ pub spec fn is_as_filed(text: [Text], filing: Filing, amendment: Amendment) -> B
 // Ties a filing to the words of the passage as it stands.
 pub fn Filing.place_in(self, text: [Text], sequence: Size) -> Amendment fails Defect {
   claim if succeeds { target_stands(text, result) }
-  claim if succeeds { result.id == @id and not result.has_passed_check }
+  claim if succeeds { result.id == @id and result.passed_version is none }
   claim succeeds == fits(text, self)
   claim if succeeds {
     is_as_filed(text, self, result) and result.sequence == sequence
@@ -175,7 +175,7 @@ pub spec fn has_followed(was: Amendment, now: Amendment, adopted: Edit) -> Bool 
     and now.id == was.id
     and now.sponsor == was.sponsor
     and now.sequence == was.sequence
-    and now.has_passed_check == was.has_passed_check
+    and now.passed_version == was.passed_version
 }
 
 // The same amendment, with its positions in the text that an edit elsewhere has left.

@@ -23,11 +23,10 @@ pub fn CheckQueue.add(edit self, id: Str, take rank: List<Int>) {
   @fresh.push(Fresh { id, rank }, is_ranked_first)
 }
 
-// Gives each fresh check its new rank, and drops those that no longer have one.
-pub fn CheckQueue.rerank(edit self, rank_of: fn(Str) -> List<Int>?) {
-  reranked =
-    @fresh.unordered().filter_map(each => Fresh { id: each.id, rank: try rank_of(each.id) })
-  @fresh = Heap.of(reranked, is_ranked_first)
+// Drops every other check, wherever it is in the queue.
+pub fn CheckQueue.retain(edit self, is_kept: fn(Str) -> Bool) {
+  @fresh.retain(each => is_kept(each.id), is_ranked_first)
+  @retries.retain(each => is_kept(each.attempt.id), is_due_first)
 }
 
 pub fn CheckQueue.retry(edit self, take attempt: Attempt, now: MonotonicTime) {

@@ -33,14 +33,17 @@ data Request is Json {
 // `delayed` is the first try that ended with no verdict.
 pub type News = verdict(Check) | delayed(id: Text)
 
+// What a process is checking: an amendment, against one version of its passage.
+data Subject { id: Text, version: Size }
+
 type Running { failures: Size, answer: List<u8> = [] }
 
 pub type Checker {
   options: Options,
   queue: CheckQueue = CheckQueue(),
-  are_ranks_stale: Bool = false,
-  running: Map<Text, Running> = Map(),
-  processes: children.Children<Text> = children.Children<Text>.new(system.no_limit),
+  amended_passages: Set<Int> = Set(),  // those whose checks have yet to be queued afresh
+  running: Map<Subject, Running> = Map(),
+  processes: children.Children<Subject> = children.Children<Subject>.new(system.no_limit),
   was_last_start_a_retry: Bool = false,
   is_winding_up: Bool = false,
 }
@@ -48,17 +51,33 @@ pub type Checker {
 pub fn Checker.new(take options: Options) -> Checker { Checker { options } }
 
 pub fn Checker.add(edit self, id: Str, desk: Desk, rules: Rules) {
-  @queue.add(id, rank_of(desk, rules, id))
-}
-
-fn rank_of(desk: Desk, rules: Rules, id: Str) -> List<Int> {
   (number, amendment) = desk.pending(id)
-  rules.rank(number, amendment)
+  @queue.add(id, rules.rank(number, amendment))
 }
 
-// An adoption moves words, and so changes ranks. In a flood they're slow to work out, so that's
-// left until a check can start.
-pub fn Checker.note_adoption(edit self) { @are_ranks_stale = true }
+// After an adoption, the passage's checks all start afresh, with new ranks and a new count of
+// tries. In a flood they're slow to queue, so that's left until one can start.
+pub fn Checker.note_adoption(edit self, passage: Int) { @amended_passages.add(passage) }
+
+fn Checker.queue_afresh(edit self, desk: Desk, rules: Rules) {
+  amended = replace(edit @amended_passages, Set())
+  @queue.retain(id => not amended.has(desk.passage_named_by(id)))
+  for number in amended {
+    passage = desk.passages[number]
+    for id, amendment in passage.pending {
+      if not passage.has_cleared(amendment) { @queue.add(id, rules.rank(number, amendment)) }
+    }
+  }
+}
+
+fn subject_for(desk: Desk, id: Str) -> Subject {
+  Subject { id, version: desk.passages[desk.passage_named_by(id)].version() }
+}
+
+// An answer about an earlier text is of no use.
+fn is_awaited(desk: Desk, subject: Subject) -> Bool {
+  desk.awaits_check(subject.id) and subject == subject_for(desk, subject.id)
+}
 
 pub fn Checker.wind_up(edit self) { @is_winding_up = true }
 
@@ -67,21 +86,21 @@ pub fn Checker.is_idle(self) -> Bool { @running.is_empty() and @queue.is_empty()
 // Stops the checks that a vote or a clerk has made pointless, and starts as many as there's room
 // for.
 pub fn Checker.keep_up_with(edit self, desk: Desk, rules: Rules) {
-  for id, _ in @running {
-    if not desk.awaits_check(id) { @processes.stop(id) }
+  for subject, _ in @running {
+    if not is_awaited(desk, subject) { @processes.stop(subject) }
   }
 
   loop {
     @queue.drop_unwanted(id => desk.awaits_check(id))
     if @running.size >= @options.jobs { return }
 
-    if @are_ranks_stale {
-      @queue.rerank(id => if desk.awaits_check(id) { rank_of(desk, rules, id) } else { none })
-      @are_ranks_stale = false
+    if not @amended_passages.is_empty() {
+      @queue_afresh(desk, rules)
+      continue  // Others that aren't wanted may have come to the front.
     }
 
     attempt = @queue.next(Clock.monotonic(), @prefers_retry()) else return
-    @start(attempt, request_for(desk, attempt.id))
+    @start(attempt, desk)
   }
 }
 
@@ -106,7 +125,8 @@ fn request_for(desk: Desk, id: Str) -> Request {
   }
 }
 
-fn Checker.start(edit self, attempt: Attempt, request: Request) {
+fn Checker.start(edit self, attempt: Attempt, desk: Desk) {
+  subject = subject_for(desk, attempt.id)
   how = exec.Start {
     input: :pipe,
     output: :pipe,
@@ -116,16 +136,14 @@ fn Checker.start(edit self, attempt: Attempt, request: Request) {
   }
 
   started = exec.start("{@options.program.setting()}", how)
-  if not @processes.add(attempt.id, started, @options.timeout) {
-    panic("a check runs once at a time")
-  }
+  if not @processes.add(subject, started, @options.timeout) { panic("a check runs once at a time") }
 
-  @running[attempt.id] = Running { failures: attempt.failures }
+  @running[subject] = Running { failures: attempt.failures }
   @was_last_start_a_retry = attempt.failures > 0
 
   // If the checker didn't start, this is refused, and its `exited` event says why.
-  _ = @processes.send(attempt.id, json.encode(request) + "\n")
-  @processes.close(attempt.id)
+  _ = @processes.send(subject, json.encode(request_for(desk, attempt.id)) + "\n")
+  @processes.close(subject)
 }
 
 // When a retry could start, if there's room for one.
@@ -143,13 +161,13 @@ pub fn Checker.collect(edit self, desk: Desk) -> List<News> {
   var news = List<News>()
   while @processes.next() is some(event) {
     match event {
-      :output(id, bytes) => {
-        @running[id].answer.extend(bytes)
-        if @running[id].answer.size > max_answer_bytes { @processes.stop(id) }
+      :output(subject, bytes) => {
+        @running[subject].answer.extend(bytes)
+        if @running[subject].answer.size > max_answer_bytes { @processes.stop(subject) }
       }
-      :exited(id, result) => {
-        ended = @running.swap_remove(id) else panic("each process is in `running`")
-        if desk.awaits_check(id) and @conclude(id, ended, result.status) is some(item) {
+      :exited(subject, result) => {
+        ended = @running.swap_remove(subject) else panic("each process is in `running`")
+        if is_awaited(desk, subject) and @conclude(subject.id, ended, result.status) is some(item) {
           news.push(item)
         }
       }

@@ -28,6 +28,11 @@ spec fn find(desk: Desk, id: Text) -> Amendment? {
   (try desk.passages.get(try desk.filed.get(id))).pending.get(id)
 }
 
+// How many adoptions there have been in the passage that this id was filed for.
+spec fn version_under(desk: Desk, id: Text) -> Int? {
+  (try desk.passages.get(try desk.filed.get(id))).adopted.size
+}
+
 pub fn Desk.new(take passages: Map<Int, Passage>) -> Desk {
   require passages.all((_, passage) => passage.pending.is_empty())
 
@@ -48,8 +53,9 @@ pub table Refusal   | reason: Str {
 spec fn fits_the_desk(desk: Desk, event: Event) -> Bool {
   match event {
     :amendment(filing) => not desk.filed.has(filing.id)
-    :check(check) => find(desk, check.amendment) is some(it) and not it.has_passed_check
-    :vote(vote) => find(desk, vote.amendment) is some(it) and it.has_passed_check
+    :check(check) => find(desk, check.amendment) is some(it)
+      and it.passed_version != version_under(desk, check.amendment)
+    :vote(vote) => find(desk, vote.amendment) is some(it) and it.passed_version is not none
     :cutoff(cutoff) => desk.passages.has(cutoff.passage)
   }
 }
@@ -130,11 +136,12 @@ spec fn reports(was: Desk, event: Event, notice: Notice) -> Bool {
 pub fn Desk.apply(edit self, event: Event) -> List<Notice> fails Refusal {
   claim if fails { identical(self, old self) }
 
-  // A vote only counts if its amendment is pending and has passed its check.
+  // A vote only counts if its amendment is pending and has passed a check, of this text or an
+  // earlier one.
   claim if succeeds and event is :vote(vote) {
     (old @filed).get(vote.amendment) is some(number)
       and (old @passages).get(number) is some(passage)
-      and passage.awaits_vote(vote.amendment)
+      and passage.accepts_vote_on(vote.amendment)
   }
 
   claim succeeds == fits_the_desk(old self, event)
@@ -158,22 +165,25 @@ pub fn Desk.apply(edit self, event: Event) -> List<Notice> fails Refusal {
       @passages[filing.passage].pending.get(filing.id) is some(amendment)
         and is_as_filed(passage.text, filing, amendment)
         and amendment.sequence == (old @filed).size
-        and not amendment.has_passed_check
+        and amendment.passed_version is none
     } else {
       find(self, filing.id) is none
     }
   }
 
-  // Any other that's pending was so before, and only its own verdict lets it pass its check.
+  // Any other that's pending was so before, and only its own verdict lets it pass a check. That's
+  // then a check of its passage as it stands.
   claim every id: Text {
     if succeeds
         and find(self, id) is some(now)
         and not (event is :amendment(filing) and filing.id == id) {
       find(old self, id) is some(was)
         and says_the_same(was, now)
-        and now.has_passed_check
-          == (was.has_passed_check
-            or event is :check(check) and check.amendment == id and check.result is :passed)
+        and if event is :check(check) and check.amendment == id {
+          check.result is :passed and now.passed_version == version_under(self, id)
+        } else {
+          now.passed_version == was.passed_version
+        }
     }
   }
 
@@ -218,7 +228,7 @@ pub fn Desk.being_checked(self) -> List<Str> {
   var ids = List<Str>()
   for _, passage in @passages {
     for id, amendment in passage.pending {
-      if not amendment.has_passed_check { ids.push(id) }
+      if not passage.has_cleared(amendment) { ids.push(id) }
     }
   }
 
@@ -232,6 +242,9 @@ pub fn Desk.pending(self, id: Str) -> (Int, read Amendment) {
   number = @filed[id]
   (number, @passages[number].pending[id])
 }
+
+// Returns the number that a known filing gave for its passage, whatever has become of it.
+pub fn Desk.passage_named_by(self, id: Str) -> Int { @filed[id] }
 
 // Returns the number of the passage in which this amendment is pending.
 fn Desk.passage_of(self, id: Str) -> Int fails Refusal {
@@ -276,13 +289,13 @@ fn Desk.end_check(edit self, check: Check) -> Notice fails Refusal {
 
 fn Desk.record_vote(edit self, vote: Vote) -> List<Notice> fails Refusal {
   edit passage = @passages[@passage_of(vote.amendment)]
-  if not passage.awaits_vote(vote.amendment) { fail Refusal.not_checked }
+  if not passage.accepts_vote_on(vote.amendment) { fail Refusal.not_checked }
 
   decide(edit passage, vote)
 }
 
 fn decide(edit passage: Passage, vote: Vote) -> List<Notice> {
-  proved require passage.awaits_vote(vote.amendment)
+  proved require passage.accepts_vote_on(vote.amendment)
   claim every id, _ in passage.pending { (old passage).pending.has(id) }
   claim every number: Int { has_taken_effect(:vote(vote), number, old passage, passage) }
   claim is_settled(vote, old passage, passage)

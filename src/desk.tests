@@ -55,3 +55,22 @@ test "events that don't fit the desk's state are refused" {
   expect desk.tell(vote("B")) == "B adopted, A fell"
   expect desk.apply(each(check("A"), vote("A"), vote("B"))) fails :not_pending
 }
+
+test "after an adoption, a clerk may give one new verdict, and only on that passage" {
+  var desk = new_desk()
+  for event in [
+    filing("A", "thirty"),
+    filing("B", "shall"),
+    filing("X", "2030", passage: 2),
+    check("A"),
+    check("B"),
+    check("X"),
+  ] {
+    _ = desk.apply(event)
+  }
+
+  expect desk.tell(vote("B")) == "B adopted" and desk.being_checked() == ["A"]
+  expect desk.apply(check("X")) fails :already_checked
+  expect desk.tell(check("A")) == "A passed_check"
+  expect desk.apply(check("A", :failed)) fails :already_checked
+}

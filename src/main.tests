@@ -225,9 +225,10 @@ test "checks run side by side, the most urgent first, and see the text as it sta
       filing("ten", "thirty", "ten"),
       filing("may", "shall", "may"),
     ])
-    send(desk, [check("may"), vote("may")], then_wait: 10s)
-    expect notices_in(desk.stdout()).ends_with("may adopted, ten passed_check")
-    expect Exec.stdin_of(2).trim()
+    send(desk, [check("may"), vote("may")], then_wait: 11s)
+    expect notices_in(desk.stdout()).ends_with("may adopted, ten passed_check, weeks passed_check")
+    expect started_checks().map(request => request.id) == ["may", "ten", "ten", "weeks", "year"]
+    expect Exec.stdin_of(3).trim()
       == `{"id":"weeks","sponsor":"Rossi","passage":1,"strike":"days","insert":"weeks","current":"The Minister may answer within thirty days.","proposed":"The Minister may answer within thirty weeks."}`
   })
 }
@@ -705,5 +706,42 @@ test "in any debate, a checker has had time to read each listed text, and all ar
 
     wait(2m)
     expect latest_list(desk.stdout()).being_checked == 0
+  })
+}
+
+test "after an adoption, a check that was running or waiting for a retry starts afresh, and once" {
+  script = each(answering("failed", after: 25s), Breakage.crashes.script)
+  with_desk(() => {
+    Exec.register("checker", script)
+    desk = start_command(command)
+    send(desk, [filing("A", "thirty"), filing("B", "shall", "may"), check("B")], then_wait: 20s)
+    earlier_tries = Exec.calls.size
+
+    Exec.register("checker", answering("passed", after: 15s))
+    send(desk, [vote("B")], then_wait: 15.1s)
+    expect notices_in(desk.stdout()).ends_with("B adopted, A passed_check")
+    wait(1m)
+    expect started_checks()[earlier_tries..]
+      == [Requested { id: "A", proposed: "The Minister may answer within days." }]
+  })
+}
+
+test "a new run checks what an adoption had sent back, and still takes a vote on it" {
+  with_desk(() => {
+    first = start_command(journaled)
+    for (id, word) in [("A", "shall"), ("B", "thirty"), ("C", "days")] {
+      send(first, [filing(id, word, "x"), check(id)])
+    }
+
+    send(first, [vote("A")])
+    first.signal(:kill)
+    wait(1s)
+
+    second = start_command(journaled)
+    wait(1s)
+    expect list_in(second.stdout()) == ""
+    send(second, [vote("B")], then_wait: 11s)
+    expect notices_in(second.stdout()) == "A adopted, B adopted, C passed_check"
+    expect latest_list(second.stdout()).votes[0].proposed == "The Minister x answer within x x."
   })
 }

@@ -20,7 +20,7 @@ pub type Passage {
   claim every id, amendment in @pending { amendment.id == id and target_stands(@text, amendment) }
 
   // Whatever is done to the passage, an amendment that stays pending still says what it said, and
-  // nothing is adopted but one that has passed its check.
+  // nothing is adopted but one that has passed a check.
   claim every method {
     every id, now in @pending {
       if (old @pending).get(id) is some(was) { says_the_same(was, now) }
@@ -29,11 +29,15 @@ pub type Passage {
 
   claim every method {
     @adopted == old @adopted or any _, was in old @pending {
-      was.has_passed_check and @adopted == old @adopted + [was.change]
+      was.passed_version is not none and @adopted == old @adopted + [was.change]
     }
   }
 
   // No verdict outlives the text that it was about.
+  claim every _, amendment in @pending {
+    if amendment.passed_version is some(version) { version <= @adopted.size }
+  }
+
   claim every method {
     if @adopted != old @adopted {
       every id, _ in @pending { @awaits_check(id) }
@@ -67,6 +71,8 @@ pub fn Passage.new(text: Str) -> Passage {
   words = wording.split(text)
   Passage { original: words, text: words }
 }
+
+pub fn Passage.version(self) -> Size { @adopted.size }
 
 pub type Stage = open | closing | closed
 
@@ -105,24 +111,33 @@ spec fn keeps_others(was: Map<Text, Amendment>, now: Map<Text, Amendment>, id: T
   every other: Text { other == id or now.get(other) == was.get(other) }
 }
 
-pub fn Passage.awaits_check(self, id: Str) -> Bool {
-  @pending.get(id) is some(amendment) and not amendment.has_passed_check
+// Whether a pending amendment has passed a check of the text as it stands. If not, it's being
+// checked.
+pub fn Passage.has_cleared(self, amendment: Amendment) -> Bool {
+  claim result == (amendment.passed_version == @adopted.size)
+
+  amendment.passed_version == @version()
 }
 
-pub fn Passage.awaits_vote(self, id: Str) -> Bool {
-  @pending.get(id) is some(amendment) and amendment.has_passed_check
+pub fn Passage.awaits_check(self, id: Str) -> Bool {
+  @pending.get(id) is some(amendment) and not @has_cleared(amendment)
+}
+
+// A pass of an earlier text will do, since the chamber may have voted before it was sent back.
+pub fn Passage.accepts_vote_on(self, id: Str) -> Bool {
+  @pending.get(id) is some(amendment) and amendment.passed_version is not none
 }
 
 pub fn Passage.end_check(edit self, id: Text, has_passed: Bool) {
   require @awaits_check(id)
-  claim if has_passed { @awaits_vote(id) } else { not @pending.has(id) }
+  claim @pending.has(id) == has_passed
   claim if has_passed {
-    @pending[id] == Amendment { ..old @pending[id], has_passed_check: true }
+    @pending[id] == Amendment { ..old @pending[id], passed_version: @adopted.size }
   }
 
   claim keeps_others(old @pending, @pending, id) and @adopted == old @adopted
 
-  if has_passed { @pending[id].has_passed_check = true } else { @pending.swap_remove(id) }
+  if has_passed { @pending[id].passed_version = @version() } else { @pending.swap_remove(id) }
 }
 
 pub type Decision = adopted | rejected
@@ -155,7 +170,7 @@ spec fn are_among(ended: Map<Text, Amendment>, pending: Map<Text, Amendment>) ->
 }
 
 pub fn Passage.vote(edit self, id: Str, decision: Decision) -> Ended {
-  require @awaits_vote(id)
+  require @accepts_vote_on(id)
   spec voted_on = old @pending[id].change
   claim @adopted == if decision is :adopted { old @adopted + [voted_on] } else { old @adopted }
 

@@ -9,10 +9,10 @@ pub data Group { passage: Int, leader: Amendment, identical: List<Text> = [] }
 
 data Candidate { passage: Int, amendment: read Amendment, rank: List<Int> }
 
-spec fn is_votable(passages: Map<Int, Passage>, number: Int, amendment: Amendment) -> Bool {
+spec fn is_listable(passages: Map<Int, Passage>, number: Int, amendment: Amendment) -> Bool {
   passages.get(number) is some(passage)
     and passage.pending.get(amendment.id) == amendment
-    and amendment.has_passed_check
+    and amendment.passed_version == passage.adopted.size
 }
 
 // Whether this amendment to that passage would leave the same text as the group's leader.
@@ -28,9 +28,9 @@ spec fn belongs(
 }
 
 spec fn is_sound(passages: Map<Int, Passage>, group: Group) -> Bool {
-  is_votable(passages, group.passage, group.leader) and every id in group.identical {
+  is_listable(passages, group.passage, group.leader) and every id in group.identical {
     passages[group.passage].pending.get(id) is some(member)
-      and member.has_passed_check
+      and passages[group.passage].has_cleared(member)
       and belongs(passages, group, group.passage, member)
   }
 }
@@ -90,7 +90,8 @@ spec fn is_given_its_turn(
 pub fn next_votes(passages: Map<Int, Passage>, rules: Rules) -> List<Group> {
   claim result.size <= rules.list_size
 
-  // All that's listed is pending and has passed its check, and shares a vote only with its like.
+  // All that's listed is pending and has passed a check of its passage as it stands, and shares a
+  // vote only with its like.
   claim every group in result { is_sound(passages, group) }
   claim are_distinct(passages, result)
 
@@ -98,7 +99,7 @@ pub fn next_votes(passages: Map<Int, Passage>, rules: Rules) -> List<Group> {
   claim every group in result { names_nobody_twice(group) }
   claim every number, passage in passages {
     every _, amendment in passage.pending {
-      if amendment.has_passed_check {
+      if passage.has_cleared(amendment) {
         every group in result { is_represented(passages, rules, group, number, amendment) }
       }
     }
@@ -109,7 +110,7 @@ pub fn next_votes(passages: Map<Int, Passage>, rules: Rules) -> List<Group> {
   claim is_in_order(rules, result)
   claim every number, passage in passages {
     every _, amendment in passage.pending {
-      if amendment.has_passed_check { is_given_its_turn(rules, result, number, amendment) }
+      if passage.has_cleared(amendment) { is_given_its_turn(rules, result, number, amendment) }
     }
   }
 
@@ -167,7 +168,10 @@ spec fn are_different(a: Candidate, b: Candidate) -> Bool {
 
 fn ranked(passages: Map<Int, Passage>, rules: Rules) -> List<Candidate> {
   from passages
-  claim every candidate in result { is_votable(passages, candidate.passage, candidate.amendment) }
+  claim every candidate in result {
+    is_listable(passages, candidate.passage, candidate.amendment)
+  }
+
   claim every each in result { each.rank == rules.rank(each.passage, each.amendment) }
   claim has_no_repeats(result)
   claim every later in 0..result.size {
@@ -176,7 +180,7 @@ fn ranked(passages: Map<Int, Passage>, rules: Rules) -> List<Candidate> {
 
   claim every number, passage in passages {
     every _, amendment in passage.pending {
-      if amendment.has_passed_check {
+      if passage.has_cleared(amendment) {
         any each in result { each.passage == number and each.amendment == amendment }
       }
     }
@@ -184,7 +188,7 @@ fn ranked(passages: Map<Int, Passage>, rules: Rules) -> List<Candidate> {
 
   var candidates = List<Candidate>()
   for number, passage in passages {
-    invariant every each in candidates { is_votable(passages, each.passage, each.amendment) }
+    invariant every each in candidates { is_listable(passages, each.passage, each.amendment) }
     invariant every each in candidates { each.rank == rules.rank(each.passage, each.amendment) }
     invariant has_no_repeats(candidates)
     invariant every each in candidates { not _rest.has(each.passage) }
@@ -197,12 +201,12 @@ fn ranked(passages: Map<Int, Passage>, rules: Rules) -> List<Candidate> {
       }
 
       invariant every id, done in passage.pending {
-        if done.has_passed_check and not _rest.has(id) {
+        if passage.has_cleared(done) and not _rest.has(id) {
           any each in candidates { each.passage == number and each.amendment == done }
         }
       }
 
-      if not amendment.has_passed_check { continue }
+      if not passage.has_cleared(amendment) { continue }
       candidates.push(Candidate { passage: number, amendment, rank: rules.rank(number, amendment) })
     }
   }
@@ -221,7 +225,7 @@ fn sort_by_rank(edit candidates: List<Candidate>) {
 }
 
 fn find_group(passages: Map<Int, Passage>, groups: [Group], candidate: Candidate) -> Int? {
-  proved require is_votable(passages, candidate.passage, candidate.amendment)
+  proved require is_listable(passages, candidate.passage, candidate.amendment)
   proved require every group in groups { is_sound(passages, group) }
   claim result
     == groups.find_where(group => belongs(passages, group, candidate.passage, candidate.amendment))

@@ -57,6 +57,8 @@ test "an amendment isn't listed while it's being checked, or once it has fallen"
   var desk = flooded()
   _ = desk.apply(filing("unchecked", "shall", "may"))
   _ = desk.apply(vote("no-limit"))
+  expect listed(desk, "") == "year"
+  _ = desk.apply(check("may"))
   expect listed(desk, "") == "year may"
 }
 
@@ -76,6 +78,6 @@ test "amendments that an adoption has made identical are grouped" {
   }
 
   expect listed(desk, "") == "A B=D C"
-  _ = desk.apply(vote("C"))
+  for event in [vote("C"), check("A"), check("D")] { _ = desk.apply(event) }
   expect listed(desk, "") == "A=D"
 }

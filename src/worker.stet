@@ -144,7 +144,9 @@ fn Worker.accept(edit self, event: Event) fails Refusal {
     @checker.add(filing.id, @desk, @rules)
   }
 
-  if event is :vote(vote) and vote.result is :adopted { @checker.note_adoption() }
+  if event is :vote(vote) and vote.result is :adopted {
+    @checker.note_adoption(@desk.passage_named_by(vote.amendment))
+  }
 
   if event is :vote(_) | :cutoff(_) {
     @reissue_at = @issued_at

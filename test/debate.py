@@ -87,6 +87,7 @@ for line in desk.stdout:
             on_the_floor = None
             if status == "adopted":
                 texts[filings[id]["passage"]] = amended(filings[id])
+                passed = {each for each in passed if filings[each]["passage"] != filings[id]["passage"]}
     elif report["type"] == "bill":
         assert {each["number"]: each["text"].split() for each in report["passages"]} == texts
         closed = {each["number"] for each in report["passages"] if each["stage"] == "closed"}

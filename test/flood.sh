@@ -11,7 +11,7 @@ chmod +x checker
 sit() { "$PROGRAM" bill.txt rules.json --checker ./checker --timeout 10m --journal sitting; }
 count() { grep -c "\"status\":\"$1\"" out; }
 
-# Each word gets 2,500 amendments, in 500 groups of 5.
+# Each word gets 2,500 amendments, in 500 groups of 5. Those that outlast the votes are passed again.
 awk 'BEGIN {
   for (i = 0; i < 500000; i++) {
     printf "{\"type\":\"amendment\",\"id\":\"A%d\",\"sponsor\":\"Rossi\",\"passage\":1,", i
@@ -19,9 +19,11 @@ awk 'BEGIN {
     printf "{\"type\":\"check\",\"amendment\":\"A%d\",\"result\":\"passed\"}\n", i
   }
   for (i = 0; i < 10; i++) printf "{\"type\":\"vote\",\"amendment\":\"A%d\",\"result\":\"adopted\"}\n", i
+  for (i = 0; i < 500000; i++)
+    if (i % 200 >= 10) printf "{\"type\":\"check\",\"amendment\":\"A%d\",\"result\":\"passed\"}\n", i
 }' | sit > out
 
-test "$(count passed_check) $(count adopted) $(count fell)" = '500000 50 24950'
+test "$(count passed_check) $(count adopted) $(count fell)" = '975000 50 24950'
 tail -n 1 out | grep -qF '"votes":[{"amendment":"A10","sponsor":"Rossi","identical":["A100010","A200010","A300010","A400010"]'
 
 sit < /dev/null > again
