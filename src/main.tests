@@ -745,3 +745,18 @@ test "a new run checks what an adoption had sent back, and still takes a vote on
     expect latest_list(second.stdout()).votes[0].proposed == "The Minister x answer within x x."
   })
 }
+
+test "a vote is held while a rival that ranks ahead of it is being checked" {
+  with_desk(() => {
+    write_file("rules.json", `{"list_size":2,"order":[{"sponsor":["Government"]}]}`)
+    desk = start_command(command)
+    send(desk, [
+      filing("ten", "thirty", "ten"),
+      filing("sixty", "thirty", "sixty", sponsor: "Government"),
+      check("ten"),
+    ])
+    expect list_in(desk.stdout()) == ""
+    wait(10s)
+    expect list_in(desk.stdout()) == "sixty ten"
+  })
+}
