@@ -3,6 +3,7 @@ import exec { Script }
 import json { Json }
 import random
 import server/scenarios { CommandResult, HostProcess, run_command, start_command, wait, write_file }
+import ./chamber { Rules }
 import ./events { Event }
 import ./helpers { bill_text, check, cutoff, filing, vote }
 import ./model { Model, debated_bill, invent_rules, summary_of }
@@ -758,5 +759,31 @@ test "a vote is held while a rival that ranks ahead of it is being checked" {
     expect list_in(desk.stdout()) == ""
     wait(10s)
     expect list_in(desk.stdout()) == "sixty ten"
+  })
+}
+
+test "in any debate, the latest list has no vote that's behind a filing which has been received" (
+  seed: u32,
+) {
+  set_time_limit(120s)
+  with_desk(() => {
+    var model = Model(), rng = random.new(seed)
+    rules = invent_rules(edit rng)
+    write_file("bill.txt", debated_bill)
+    write_file("rules.json", json.encode(rules))
+    Exec.register("checker", Breakage.hangs.script)  // Clerks give the verdicts.
+    desk = start_command("{command} --timeout 1h")
+    for step in 0..40 {
+      // Each filing comes just after a list, so the pace is in force.
+      passes = model.being_checked(rules).map(id => check(id))
+      for event in passes { _ = model.apply(event) }
+      send(desk, passes, then_wait: 510ms)
+
+      event = model.invent_filing(edit rng, step)
+      _ = model.apply(event)
+      send(desk, [event], then_wait: 10ms)
+      allowed = model.list(Rules { ..rules, list_size: 40 }).votes
+      for listed in latest_list(desk.stdout()).votes { expect allowed.has(listed) }
+    }
   })
 }

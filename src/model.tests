@@ -194,10 +194,14 @@ pub fn Model.being_checked(self, rules: Rules) -> List<Text> {
 }
 
 pub fn Model.list(self, rules: Rules) -> VotingList {
-  ready = @in_order(@drafts.filter(draft => draft.is_ready), rules)
+  all = @in_order(@drafts, rules)
+  ready = all.filter(draft => draft.is_ready)
   var votes = List<ListedVote>()
   for (passage, proposed), group in ready.group_by(draft => @effect(draft)) {
     leader = group[0]
+    ahead = all[..all.find(leader) else panic("it's pending")]
+    if ahead.any(draft => draft.passage == passage and not draft.is_ready) { continue }
+
     start = @start_of(leader) else panic("its words are gone")
     votes.push(ListedVote {
       amendment: leader.id,

@@ -73,6 +73,19 @@ spec fn is_in_order(rules: Rules, groups: [Group]) -> Bool {
   }
 }
 
+// An amendment to the same passage is ranked ahead of it, and hasn't passed the text as it stands.
+spec fn is_outranked(
+  passages: Map<Int, Passage>,
+  rules: Rules,
+  number: Int,
+  amendment: Amendment,
+) -> Bool {
+  passages.get(number) is some(passage) and any _, rival in passage.pending {
+    rival.passed_version != passage.adopted.size
+      and rules.rank(number, rival) < rules.rank(number, amendment)
+  }
+}
+
 spec fn is_given_its_turn(
   rules: Rules,
   groups: [Group],
@@ -103,6 +116,11 @@ pub fn next_votes(passages: Map<Int, Passage>, rules: Rules) -> List<Group> {
         every group in result { is_represented(passages, rules, group, number, amendment) }
       }
     }
+  }
+
+  // No vote could fell an amendment that the rules put ahead of it, before that has been checked.
+  claim every group in result {
+    not is_outranked(passages, rules, group.passage, group.leader)
   }
 
   // Nobody jumps the queue. One that's ready is left off only if the list is full of groups that
