@@ -4,7 +4,6 @@
 SPEC.md is a brief. These are the choices that the owner is likeliest to want changed.
 
 - **Should a filing say which text it was drafted against?** Here it can't, and it's read against the text as it stands when it arrives. So if "thirty days" has just become "ten days, or thirty weeks", a filing that meant to make it "sixty days" is taken up as "sixty weeks". A second filing of an insertion that was just adopted inserts the words again. If filings named a version, those could be refused.
-- **Should the list wait for an amendment that's ranked ahead but still being checked?** Here it doesn't, and `being_checked` doesn't say which passages those are on. So a rival can be adopted first, and a timely amendment then falls without the vote that the rules would have given it. Holding the rival back would let a broken checker stop the voting on that passage.
 - **Should a sponsor be told when a run ends with their amendment pending?** Here there's no last notice, even if the desk has given up on its check. Only a journal keeps the amendment for the next run.
 - **Are brackets and quotation marks part of a word?** Here they are, and so are hyphens and non-breaking spaces. So striking `thirty` from `(thirty days)` is refused, and the sponsor has to quote `(thirty`. Splitting words differently would change what existing journals mean.
 - **Should a clerk's verdict say which text it's about?** Here it can't, and it's taken to be about the text as it stands when it's read. So one that was typed just before an adoption, and arrives just after, counts for the new text.
@@ -14,7 +13,7 @@ SPEC.md is a brief. These are the choices that the owner is likeliest to want ch
 2. An amendment whose target words are gone never reaches a vote.
 3. A passage isn't closed while my timely amendment to it is being checked, or is waiting for its vote.
 4. My amendment shares a vote only with amendments that would leave exactly the same text, and no effect is on the list twice. Once it has passed a check of the current text, any listed group with its effect names it, once.
-5. The list follows the chamber's rules, and an amendment is listed only if it passed a check of its passage as it now stands.
+5. The list follows the chamber's rules, and an amendment is listed only if it passed a check of its passage as it now stands. No vote is listed while a better-ranked amendment to its passage is being checked.
 6. My amendment never vanishes: I'm told how it ends, under my own name and only once unless a restart repeats the notice, and a checker that breaks doesn't end it.
 7. With a journal, a restart takes back nothing that has been reported.
 
@@ -27,6 +26,7 @@ SPEC.md is a brief. These are the choices that the owner is likeliest to want ch
 - Words are split at ASCII whitespace and compared exactly, case included. A `,`, `.`, `;` or `:` that ends a word is a word of its own. The bill is issued with single spaces, and none before those marks.
 - Struck words are gone even if the same amendment puts the same spelling back. So adopting "ten days" for "thirty days" fells an amendment to "days".
 - A vote on a group applies the amendment that it names, as that one was drafted.
+- A group's leader is its first member that has passed. So an identical amendment that ranks ahead of that one, and is being checked, holds the group too.
 - Groups are worked out from the current text, so an adoption can join or split them.
 - A vote may name any pending amendment that has ever passed a check, even one that isn't on the latest list or is being checked again, since the list can change while the chamber votes.
 - An id can be used once, even if its filing was refused.

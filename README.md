@@ -35,12 +35,12 @@ Each line of standard input is an event.
 ## What it writes
 Each line of standard output is a report in JSON, with one of these as its `type`.
 
-- `list` has the next `votes`, each with its `amendment`, the `identical` ones and the `proposed` text. `being_checked` says how many more amendments may join them.
+- `list` has the next `votes`, each with its `amendment`, the `identical` ones and the `proposed` text. `being_checked` says how many more amendments may join them. A group is *held* off the list, and takes no place, while an amendment to its passage that ranks ahead of its leader is being checked. A vote on it still counts.
 - `bill` has each passage's `number`, `stage` and `text`.
 - `notice` tells a `sponsor` the `status` of an `amendment`. On the way that's `received`, `check_delayed` or `passed_check`, and in the end `refused`, `failed_check`, `adopted`, `rejected` or `fell`. It may have a `reason`, or name the deciding vote in `vote_on`.
 - `bad_line` has the number of a `line` that changed nothing, and the `reason`.
 
-The list and the bill are issued at the start and whenever they change: at once after a vote or a cutoff, and otherwise up to twice a second.
+The list and the bill are issued at the start and whenever they change: at once after a vote, a cutoff or a filing that holds a listed vote, and otherwise up to twice a second.
 
 ## The chamber's rules
     {"list_size": 3, "order": ["passage", {"sponsor": ["Government"]}, {"kind": ["strike", "replace", "insert"]}, "position"]}
@@ -77,7 +77,8 @@ These hold for every call that returns. They don't rule out a panic, and they're
 **The list**
 - Only a pending amendment that has passed a check since the last adoption in its passage is listed. Here, that's what "passed its check" means. That a checker's answer about an earlier text is discarded is only tested. Two share a vote only if they'd leave the same words, and no effect is listed twice.
 - A group names every amendment with its effect that has passed its check, once each, even if the list is full. None of them is ranked ahead of its leader.
-- The list is in order of rank. An amendment that has passed its check is left off only if the list is full of groups that aren't ranked behind it.
+- No group is listed while an amendment to its passage, ranked ahead of its leader, is being checked. That's of each list as it's worked out. That a new filing takes a listed vote off at once is only tested.
+- The list is in order of rank. An amendment that has passed its check is left off only if one that's ranked ahead of it on its passage is being checked, or the list is full of groups that aren't ranked behind it.
 
 **Reports and the journal**
 - When they're worked out, the `bill` report has each passage's number, stage and words, and the `list` report has each group's passage, leader, sponsor and members, the words that it inserts and the text that it would leave.

@@ -787,3 +787,14 @@ test "in any debate, the latest list has no vote that's behind a filing which ha
     }
   })
 }
+
+test "a filing that holds no listed vote waits for the pace" {
+  event = each(filing("B", "days"), filing("B", "This", passage: 2))
+  with_desk(() => {
+    desk = start_command(command)
+    wait(1s)
+    send(desk, [filing("A", "thirty"), check("A")], then_wait: 10ms)
+    send(desk, [event], then_wait: 10ms)
+    expect list_in(desk.stdout()) == "A" and latest_list(desk.stdout()).being_checked == 0
+  })
+}

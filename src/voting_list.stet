@@ -123,16 +123,24 @@ pub fn next_votes(passages: Map<Int, Passage>, rules: Rules) -> List<Group> {
     not is_outranked(passages, rules, group.passage, group.leader)
   }
 
-  // Nobody jumps the queue. One that's ready is left off only if the list is full of groups that
-  // the rules put ahead of it.
+  // Nobody jumps the queue. One that's ready is left off only if it's held for such a check, or the
+  // list is full of groups that the rules put ahead of it.
   claim is_in_order(rules, result)
   claim every number, passage in passages {
     every _, amendment in passage.pending {
-      if passage.has_cleared(amendment) { is_given_its_turn(rules, result, number, amendment) }
+      if passage.has_cleared(amendment) {
+        is_outranked(passages, rules, number, amendment)
+          or is_given_its_turn(rules, result, number, amendment)
+      }
     }
   }
 
   candidates = ranked(passages, rules)
+  holds = first_unchecked_ranks(passages, rules)
+  prove every each in candidates {
+    is_held(holds, each) == is_outranked(passages, rules, each.passage, each.amendment)
+  }
+
   var groups = List<Group>()
   for done, candidate in candidates {
     invariant every group in groups {
@@ -140,7 +148,7 @@ pub fn next_votes(passages: Map<Int, Passage>, rules: Rules) -> List<Group> {
     }
 
     invariant every each in candidates[..done] {
-      is_given_its_turn(rules, groups, each.passage, each.amendment)
+      is_held(holds, each) or is_given_its_turn(rules, groups, each.passage, each.amendment)
     }
 
     invariant every each in candidates[..done] {
@@ -150,7 +158,8 @@ pub fn next_votes(passages: Map<Int, Passage>, rules: Rules) -> List<Group> {
     }
 
     invariant groups.size == rules.list_size or every each in candidates[..done] {
-      any group in groups { belongs(passages, group, each.passage, each.amendment) }
+      is_held(holds, each)
+        or any group in groups { belongs(passages, group, each.passage, each.amendment) }
     }
 
     invariant every group in groups {
@@ -162,11 +171,15 @@ pub fn next_votes(passages: Map<Int, Passage>, rules: Rules) -> List<Group> {
     invariant every group in groups { names_nobody_twice(group) }
     invariant are_distinct(passages, groups)
     invariant groups.size <= rules.list_size
+    invariant every group in groups {
+      not is_outranked(passages, rules, group.passage, group.leader)
+    }
+
     invariant every group in groups { is_sound(passages, group) }
 
     if find_group(passages, groups, candidate) is some(at) {
       groups[at].identical.push(candidate.amendment.id)
-    } else if groups.size < rules.list_size {
+    } else if groups.size < rules.list_size and not is_held(holds, candidate) {
       groups.push(Group { passage: candidate.passage, leader: candidate.amendment })
     }
   }
@@ -253,4 +266,43 @@ fn find_group(passages: Map<Int, Passage>, groups: [Group], candidate: Candidate
     group.passage == candidate.passage
       and have_same_effect(text, group.leader.change, candidate.amendment.change)
   })
+}
+
+// One that's held can't lead a group, though it may join one whose leader isn't.
+fn is_held(holds: Map<Int, List<Int>?>, candidate: Candidate) -> Bool {
+  holds[candidate.passage] is some(first) and first < candidate.rank
+}
+
+// It's the rank of the passage's first amendment that's being checked, or none if there isn't one.
+spec fn is_first_unchecked(rules: Rules, number: Int, passage: Passage, rank: List<Int>?) -> Bool {
+  first = rank else return every _, each in passage.pending { passage.has_cleared(each) }
+  (any _, each in passage.pending {
+    not passage.has_cleared(each) and first == rules.rank(number, each)
+  })
+    and every _, each in passage.pending {
+      passage.has_cleared(each) or first <= rules.rank(number, each)
+    }
+}
+
+fn first_unchecked_ranks(passages: Map<Int, Passage>, rules: Rules) -> Map<Int, List<Int>?> {
+  claim every number, passage in passages {
+    result.has(number) and is_first_unchecked(rules, number, passage, result[number])
+  }
+
+  var ranks = Map<Int, List<Int>?>()
+  for number, passage in passages { ranks[number] = first_unchecked_rank(rules, number, passage) }
+  ranks
+}
+
+fn first_unchecked_rank(rules: Rules, number: Int, passage: Passage) -> List<Int>? {
+  claim is_first_unchecked(rules, number, passage, result)
+
+  var first: List<Int>? = none
+  for _, amendment in passage.pending {
+    if passage.has_cleared(amendment) { continue }
+    rank = rules.rank(number, amendment)
+    if not (first is some(lowest) and lowest <= rank) { first = rank }
+  }
+
+  first
 }

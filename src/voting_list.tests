@@ -81,3 +81,10 @@ test "amendments that an adoption has made identical are grouped" {
   for event in [vote("C"), check("A"), check("D")] { _ = desk.apply(event) }
   expect listed(desk, "") == "A=D"
 }
+
+test "a held group takes no place, and one whose leader isn't held keeps all of its members" {
+  var desk = flooded()
+  _ = desk.apply(filing("slow", "Minister", "Board", sponsor: "Committee"))
+  expect listed(desk, `"passage","position"`, size: 1) == "year"
+  expect listed(desk, `{"sponsor":["Government","Committee"]}`) == "ten-days=ten no-limit year"
+}

@@ -14,7 +14,8 @@ import ./journal { Journal }
 import ./reports { BadLine, Bill, Report, VotingList }
 
 // In a flood, the list and the bill are worked out no more often than this. A vote or a cutoff
-// doesn't wait for it, so the latest list never shows an amendment that has been reported as ended.
+// doesn't wait for it, so the latest list never offers an amendment that has been reported as
+// ended. Nor does a filing that holds a listed vote.
 const pace = 500ms
 
 const chunk_bytes = 64 << 10
@@ -169,12 +170,26 @@ fn Worker.issue(edit self) {
   }
 
   round = replace(edit @unsaved, [])
+  is_due = @reissue_at is some(at) and at <= Clock.monotonic()
+    or round.any(event => event is :amendment(filing) and @holds_a_listed_vote(filing.id))
   if not round.is_empty() and edit @journal is some(kept) { kept.save(round) }
 
-  if @reissue_at is some(at) and at <= Clock.monotonic() { @queue_bill_and_list() }
+  if is_due { @queue_bill_and_list() }
   if @outbox.is_empty() { return }
   io.write_stdout(@outbox.map(report => json.encode(report) + "\n").join(""))
   @outbox.clear()
+}
+
+// Whether this amendment is being checked, and ranks ahead of a vote on its passage in the latest
+// list. Those votes have to be pending, as they are unless the list is due anyway.
+fn Worker.holds_a_listed_vote(self, id: Str) -> Bool {
+  if not @desk.awaits_check(id) { return false }
+  list = @issued_list else return false
+  (number, amendment) = @desk.pending(id)
+  list.votes.any(vote => {
+    vote.passage == number
+      and @rules.rank(number, amendment) < @rules.rank(number, @desk.pending(vote.amendment).1)
+  })
 }
 
 // Each is issued only if it differs from the last.
