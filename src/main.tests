@@ -87,11 +87,11 @@ test "the reports, word for word" {
       """
     expect run_command(command, input: input).stdout.lines() == [
       `{"type":"bill","passages":[{"number":1,"stage":"open","text":"The Minister shall answer within thirty days."},{"number":2,"stage":"open","text":"This Act ends in 2030."}]}`,
-      `{"type":"list","being_checked":0,"votes":[]}`,
+      `{"type":"list","being_checked":0,"waiting_for":[],"votes":[]}`,
       `{"type":"notice","sponsor":"Rossi","amendment":"A","status":"received"}`,
       `{"type":"notice","sponsor":"Conti","amendment":"B","status":"refused","reason":"the quoted words aren't in the passage as it stands"}`,
       `{"type":"notice","sponsor":"Rossi","amendment":"A","status":"passed_check"}`,
-      `{"type":"list","being_checked":0,"votes":[{"amendment":"A","sponsor":"Rossi","identical":[],"passage":2,"strike":"2030","insert":"2040","proposed":"This Act ends in 2040."}]}`,
+      `{"type":"list","being_checked":0,"waiting_for":[],"votes":[{"amendment":"A","sponsor":"Rossi","identical":[],"passage":2,"strike":"2030","insert":"2040","proposed":"This Act ends in 2040."}]}`,
     ]
   })
 }
@@ -796,5 +796,15 @@ test "a filing that holds no listed vote waits for the pace" {
     send(desk, [filing("A", "thirty"), check("A")], then_wait: 10ms)
     send(desk, [event], then_wait: 10ms)
     expect list_in(desk.stdout()) == "A" and latest_list(desk.stdout()).being_checked == 0
+  })
+}
+
+test "the list names the first amendments that are being checked, however long it may be" {
+  (size, expected) = each((2, "C B"), (Int.max_value(), "C B A"))
+  with_desk(() => {
+    write_file("rules.json", json.encode(Rules { list_size: size, order: [:passage, :position] }))
+    desk = start_command(command)
+    send(desk, [filing("A", "This", passage: 2), filing("B", "days"), filing("C", "shall")])
+    expect latest_list(desk.stdout()).waiting_for.map(each => each.amendment).join(" ") == expected
   })
 }

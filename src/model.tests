@@ -7,7 +7,7 @@ import ./chamber { Criterion, Rules }
 import ./desk { Desk }
 import ./events { Event, Notice }
 import ./helpers { check, cutoff, vote }
-import ./reports { Bill, BillPassage, ListedVote, VotingList }
+import ./reports { AwaitedCheck, Bill, BillPassage, ListedVote, VotingList }
 
 data Word { spelling: Text, identity: Int }
 
@@ -215,7 +215,12 @@ pub fn Model.list(self, rules: Rules) -> VotingList {
   }
 
   votes.truncate(rules.list_size)
-  VotingList { being_checked: @drafts.size - ready.size, votes }
+  waiting_for = all
+    .filter(draft => not draft.is_ready)
+    .first_items(rules.list_size)
+    .map(draft => { AwaitedCheck { amendment: draft.id, passage: draft.passage } })
+
+  VotingList { being_checked: @drafts.size - ready.size, waiting_for, votes }
 }
 
 fn Model.passage(self, number: Int) -> BillPassage {

@@ -14,8 +14,11 @@ pub Report is Json { tag = :member("type") }
 pub data Bill { passages: List<BillPassage> }
 pub data BillPassage { number: Int, stage: Stage, text: Text }
 
-// `being_checked` counts the amendments that may yet join the list.
-pub data VotingList { being_checked: Int, votes: List<ListedVote> }
+// `being_checked` counts the amendments that may yet join the list, and `waiting_for` has the first
+// of them.
+pub data VotingList { being_checked: Int, waiting_for: List<AwaitedCheck>, votes: List<ListedVote> }
+
+pub data AwaitedCheck { amendment: Text, passage: Int }
 
 pub data ListedVote {
   amendment: Text,
@@ -66,6 +69,8 @@ pub fn current_list(desk: Desk, rules: Rules) -> VotingList {
   groups = voting_list.next_votes(desk.passages, rules)
   VotingList {
     being_checked: desk.being_checked().size,
+    waiting_for: voting_list.next_checks(desk.passages, rules)
+      .map(((passage, amendment)) => AwaitedCheck { amendment, passage }),
     votes: groups.map(group => listed_vote(desk, group)),
   }
 }

@@ -1,4 +1,5 @@
 // Works out the next votes: one for each effect, in the chamber's order.
+import sorted
 import ./amendments { Amendment }
 import ./chamber { Rules }
 import ./passages { Passage }
@@ -305,4 +306,19 @@ fn first_unchecked_rank(rules: Rules, number: Int, passage: Passage) -> List<Int
   }
 
   first
+}
+
+// The first `list_size` amendments that are being checked, each as its passage and its id.
+pub fn next_checks(passages: Map<Int, Passage>, rules: Rules) -> List<(Int, Text)> {
+  var unchecked = List<Candidate>()
+  for number, passage in passages {
+    for _, amendment in passage.pending {
+      if passage.has_cleared(amendment) { continue }
+      unchecked.push(Candidate { passage: number, amendment, rank: rules.rank(number, amendment) })
+    }
+  }
+
+  first =
+    sorted.smallest(unchecked, min(rules.list_size, unchecked.size), (a, b) => a.rank < b.rank)
+  first.map(each => (each.passage, copy each.amendment.id))
 }
