@@ -808,3 +808,15 @@ test "the list names the first amendments that are being checked, however long i
     expect latest_list(desk.stdout()).waiting_for.map(each => each.amendment).join(" ") == expected
   })
 }
+
+test "a filing that was drafted against an earlier text is refused" {
+  with_desk(() => {
+    input = lines([filing("A", "thirty days", "ten days, or thirty weeks"), check("A"), vote("A")])
+      + `{"type":"amendment","id":"B","sponsor":"Conti","passage":1,"version":0,"strike":"thirty","insert":"sixty"}`
+    expect run_command(command, input: input).stdout
+      .lines()
+      .has(
+        `{"type":"notice","sponsor":"Conti","amendment":"B","status":"refused","reason":"the passage is at version 1"}`
+      )
+  })
+}
