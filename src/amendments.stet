@@ -3,12 +3,17 @@ import ./wording { Edit, edited }
 
 pub type Name = Text where not it.is_blank(), "can't be blank"
 
+// How many adoptions a passage has had.
+pub type Version = Int where it >= 0
+
 // What a senator files. It strikes words, inserts words, or does both to replace them. `after` and
-// `before` quote the neighboring words, to say where.
+// `before` quote the neighboring words, to say where. `version` says which text it was drafted
+// against.
 pub data Filing {
   id: Name,
   sponsor: Name,
   passage: Int,
+  version: Version? = none,
   strike: Text = "",
   insert: Text = "",
   after: Text = "",

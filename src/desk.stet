@@ -2,7 +2,7 @@
 // the same events always give the same desk.
 import ./amendments { Amendment, Defect, Filing, fits, is_as_filed }
 import ./events { Check, Event, Notice, Status, Vote }
-import ./passages { Passage, fate, says_the_same }
+import ./passages { Passage, fate, is_drafted_for, says_the_same }
 import ./wording { Edit, edited }
 
 pub type Desk {
@@ -157,10 +157,12 @@ pub fn Desk.apply(edit self, event: Event) -> List<Notice> fails Refusal {
     every number, was in old @passages { is_settled(vote, was, @passages[number]) }
   }
 
-  // A sound and timely filing is taken up as it was filed, and goes to the back of the queue.
+  // A sound and timely filing is taken up as it was filed, and goes to the back of the queue. One
+  // that names a version is taken up against that version or not at all.
   claim if succeeds and event is :amendment(filing) {
     if (old @passages).get(filing.passage) is some(passage)
         and not passage.is_cut_off
+        and is_drafted_for(passage, filing)
         and fits(passage.text, filing) {
       @passages[filing.passage].pending.get(filing.id) is some(amendment)
         and is_as_filed(passage.text, filing, amendment)

@@ -1,7 +1,7 @@
 // Compares the desk with a slow, plain model over generated debates. The model gives every word an
 // identity in place of a position, and compares effects by writing out whole texts.
 import random
-import ./amendments { Filing, Kind }
+import ./amendments { Filing, Kind, Version }
 import ./bill
 import ./chamber { Criterion, Rules }
 import ./desk { Desk }
@@ -27,6 +27,7 @@ data Draft {
 pub type Model {
   texts: List<List<Word>> = [[], []],
   is_cut_off: List<Bool> = [false, false],
+  versions: List<Int> = [0, 0],
   drafts: List<Draft> = [],  // the pending ones, in the order of filing
   words_made: Int = 0,
   used_ids: List<Text> = [],
@@ -95,6 +96,7 @@ fn Model.file(edit self, filing: Filing) -> List<Text> {
   found = if filing.passage < 2 { places(@spellings(filing.passage), quoted) } else { List<Int>() }
   if found.size != 1
       or @is_cut_off[filing.passage]
+      or filing.version is some(named) and named != @versions[filing.passage]
       or quoted.is_empty()
       or words_of(filing.strike) == words_of(filing.insert) {
     return ["{filing.sponsor}: {filing.id} refused"]
@@ -148,6 +150,7 @@ pub fn Model.apply(edit self, event: Event) -> List<Text>? {
       @drafts.retain(draft => not decided.has(draft))
       if voted.result is :adopted {
         @splice(moved.passage, try @start_of(moved), moved.struck, moved.inserted)
+        @versions[moved.passage] += 1
         for edit draft in @drafts {
           if draft.passage == moved.passage { draft.is_ready = false }
         }
@@ -262,6 +265,14 @@ fn quoted_by(edit rng: random.Rng, words: [Text]) -> Text {
   if rng.below(4) == 0 { words.join(" ") } else { written(words) }
 }
 
+fn Model.invent_version(self, edit rng: random.Rng, passage: Int) -> Version? {
+  match rng.below(8) {
+    0 => rng.below(@versions[passage] + 2)
+    1..4 => @versions[passage]
+    else => none
+  }
+}
+
 pub fn Model.invent_filing(self, edit rng: random.Rng, id: Int) -> Event {
   passage = rng.below(2)
   words = @spellings(passage)
@@ -274,6 +285,7 @@ pub fn Model.invent_filing(self, edit rng: random.Rng, id: Int) -> Event {
     id: "A{if rng.below(30) == 0 { rng.below(id + 1) } else { id }}",
     sponsor: sponsors[rng.below(sponsors.size)],
     passage: if rng.below(30) == 0 { 2 } else { passage },
+    version: @invent_version(edit rng, passage),
     after: quoted_by(edit rng, leading),
     strike: quoted_by(edit rng, struck),
     before: quoted_by(edit rng, rest[struck.size..].first_items(rng.below(2))),

@@ -90,11 +90,16 @@ pub fn Passage.cut_off(edit self) {
   @is_cut_off = true
 }
 
+pub spec fn is_drafted_for(passage: Passage, filing: Filing) -> Bool {
+  filing.version is none or filing.version == passage.adopted.size
+}
+
 // Takes up an amendment, which then awaits its check.
 pub fn Passage.file(edit self, filing: Filing, sequence: Size) fails Defect {
   require not @pending.has(filing.id)
   claim if old @is_cut_off { fails }
-  claim succeeds == (not old @is_cut_off and fits(@text, filing))
+  claim succeeds
+    == (not old @is_cut_off and is_drafted_for(old self, filing) and fits(@text, filing))
   claim if succeeds { @awaits_check(filing.id) }
   claim if succeeds {
     is_as_filed(@text, filing, @pending[filing.id]) and @pending[filing.id].sequence == sequence
