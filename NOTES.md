@@ -3,7 +3,6 @@
 ## Open questions
 SPEC.md is a brief. These are the choices that the owner is likeliest to want changed.
 
-- **Should a filing say which text it was drafted against?** Here it can't, and it's read against the text as it stands when it arrives. So if "thirty days" has just become "ten days, or thirty weeks", a filing that meant to make it "sixty days" is taken up as "sixty weeks". A second filing of an insertion that was just adopted inserts the words again. If filings named a version, those could be refused.
 - **Should a sponsor be told when a run ends with their amendment pending?** Here there's no last notice, even if the desk has given up on its check. Only a journal keeps the amendment for the next run.
 - **Are brackets and quotation marks part of a word?** Here they are, and so are hyphens and non-breaking spaces. So striking `thirty` from `(thirty days)` is refused, and the sponsor has to quote `(thirty`. Splitting words differently would change what existing journals mean.
 - **Should a clerk's verdict say which text it's about?** Here it can't, and it's taken to be about the text as it stands when it's read. So one that was typed just before an adoption, and arrives just after, counts for the new text.
@@ -16,6 +15,7 @@ SPEC.md is a brief. These are the choices that the owner is likeliest to want ch
 5. The list follows the chamber's rules, and an amendment is listed only if it passed a check of its passage as it now stands. No vote is listed while a better-ranked amendment to its passage is being checked.
 6. My amendment never vanishes: I'm told how it ends, under my own name and only once unless a restart repeats the notice, and a checker that breaks doesn't end it.
 7. With a journal, a restart takes back nothing that has been reported.
+8. A filing that names a version is taken up against that version or not at all.
 
 ## Other rules
 - An amendment is timely if it's read before the chair's cutoff for its passage. No clock is consulted.
@@ -31,6 +31,7 @@ SPEC.md is a brief. These are the choices that the owner is likeliest to want ch
 - A vote may name any pending amendment that has ever passed a check, even one that isn't on the latest list or is being checked again, since the list can change while the chamber votes.
 - An id can be used once, even if its filing was refused.
 - A filing that would change nothing is refused. So is any filing on a passage that has been wholly struck, since there are no words to quote.
+- A `version` that's negative or has a fraction makes a bad line. A late filing is refused as late, whatever its version.
 - A field that the desk doesn't know makes a bad line, so that a misspelled `insert` can't turn a replacement into a strike. Blank lines are skipped.
 - A check that an adoption sends back is a fresh one, even if it was waiting for a retry. Its tries are counted anew, so its sponsor may get `check_delayed` again.
 - While fresh checks are waiting, retries start in at most half of the jobs. With one job, the two take turns.

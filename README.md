@@ -27,7 +27,7 @@ Each line of standard input is an event.
     {"type":"check","amendment":"A1","result":"passed"}
     {"type":"vote","amendment":"A1","result":"adopted"}
 
-- An **amendment** has `strike`, `insert` or both. `after` and `before` quote the neighboring words, and the whole quotation has to be in the current passage exactly once. Its *target words* are the ones that it strikes or, if it only inserts, the ones that it quotes.
+- An **amendment** has `strike`, `insert` or both. `after` and `before` quote the neighboring words, and the whole quotation has to be in the current passage exactly once. Its *target words* are the ones that it strikes or, if it only inserts, the ones that it quotes. It may give the `version` of the passage that it was drafted against, and is refused if the passage is at another. Without one, it's read against the text as it stands.
 - A **cutoff** ends filing for a passage, which is then `closing`. It's `closed` once no amendment to it is being checked or waiting for a vote.
 - A **check** is a clerk's verdict in place of the checker's: `passed`, or `failed` with an optional `reason`.
 - A **vote** is `adopted` or `rejected`, and also decides every identical amendment. After an adoption, an amendment *falls* if any of its target words were struck, or had words put between them. Every other one that's pending on that passage is checked afresh, whoever passed it, and is off the list until its new verdict. Only that verdict makes a notice. If it has ever passed, a vote on it still counts meanwhile.
@@ -36,7 +36,7 @@ Each line of standard input is an event.
 Each line of standard output is a report in JSON, with one of these as its `type`.
 
 - `list` has the next `votes`, each with its `amendment`, the `identical` ones and the `proposed` text. `being_checked` says how many more amendments may join them, and `waiting_for` has the first `list_size` of those in the chamber's order, each with its `amendment` and `passage`. A group is *held* off the list, and takes no place, while an amendment to its passage that ranks ahead of its leader is being checked. A vote on it still counts.
-- `bill` has each passage's `number`, `stage` and `text`.
+- `bill` has each passage's `number`, `stage`, `version` and `text`. The version is its number of adoptions.
 - `notice` tells a `sponsor` the `status` of an `amendment`. On the way that's `received`, `check_delayed` or `passed_check`, and in the end `refused`, `failed_check`, `adopted`, `rejected` or `fell`. It may have a `reason`, or name the deciding vote in `vote_on`.
 - `bad_line` has the number of a `line` that changed nothing, and the `reason`.
 
@@ -68,7 +68,7 @@ These hold for every call that returns. They don't rule out a panic, and they're
 - An event that doesn't fit, such as a vote on a fallen amendment, leaves the bill and its amendments as they were. Every other event is acted on.
 
 **Amendments**
-- A filing with a new id is taken up if, and only if, its passage is open, it changes something, and its quotation is there exactly once. It then strikes and inserts the words that were filed, at the place that was quoted.
+- A filing with a new id is taken up if, and only if, its passage is open and at any version that it names, it changes something, and its quotation is there exactly once. It then strikes and inserts the words that were filed, at the place that was quoted.
 - While it's pending, it keeps its sponsor, its place in the order of filing and the words that it strikes and inserts. Only a `passed` verdict on it lets it pass a check, and that counts for the text as it stands when the verdict is read. After an adoption, every amendment that's pending on that passage is being checked. A checker's answer is only read as a verdict if the checker exited with 0.
 - A pending amendment's target words are all in place, and are the very words that it was filed against.
 - A passage isn't closed while an amendment to it is pending. One stops being pending only by failing its check, by a vote on it or an identical one, or by an adoption that strikes or splits its target words. It never comes back.
@@ -81,7 +81,7 @@ These hold for every call that returns. They don't rule out a panic, and they're
 - The list is in order of rank. An amendment that has passed its check is left off only if one that's ranked ahead of it on its passage is being checked, or the list is full of groups that aren't ranked behind it.
 
 **Reports and the journal**
-- When they're worked out, the `bill` report has each passage's number, stage and words, and the `list` report has each group's passage, leader, sponsor and members, the words that it inserts and the text that it would leave.
+- When they're worked out, the `bill` report has each passage's number, stage, version and words, and the `list` report has each group's passage, leader, sponsor and members, the words that it inserts and the text that it would leave.
 - Each event that the desk acts on is queued for the journal, and its notices for the output. A vote or a cutoff makes the list and the bill due at once.
 - With a journal, the queued events are appended to it before any report is written, and an entry's JSON reads back as the same events. That the queues are left alone in between, and that an append lasts, is only tested.
 

@@ -23,13 +23,25 @@ pub data Filing {
 pub type Kind = strike | insert | replace
 
 // Why a filing can't be taken up.
-pub table Defect  | reason: Str {
-  no_such_passage | "the bill has no such passage"
-  late            | "it was filed after the cutoff"
-  no_change       | "it would change nothing"
-  no_place        | "it quotes no words to say where it goes"
-  not_found       | "the quoted words aren't in the passage as it stands"
-  ambiguous       | "the quoted words are in the passage more than once"
+pub type Defect =
+  | no_such_passage
+  | late
+  | other_version(current: Version)
+  | no_change
+  | no_place
+  | not_found
+  | ambiguous
+
+pub fn Defect.reason(self) -> Text {
+  match self {
+    :no_such_passage => "the bill has no such passage"
+    :late => "it was filed after the cutoff"
+    :other_version(current) => "the passage is at version {current}"
+    :no_change => "it would change nothing"
+    :no_place => "it quotes no words to say where it goes"
+    :not_found => "the quoted words aren't in the passage as it stands"
+    :ambiguous => "the quoted words are in the passage more than once"
+  }
 }
 
 // The words that an amendment depends on, and their position in the passage. Those are the ones
@@ -44,7 +56,7 @@ pub data Amendment {
   sequence: Size,  // its place in the order of filing
   target: Target,
   change: Edit,
-  passed_version: Size? = none,  // the version of its passage that it last passed a check of
+  passed_version: Version? = none,  // the version of its passage that it last passed a check of
 } where target.start <= change.start and change.end <= target.start + target.words.size
 
 pub spec fn stands_at(text: [Text], words: [Text], at: Int) -> Bool {

@@ -5,6 +5,7 @@ import exec
 import json { Json }
 import system
 import tasks
+import ./amendments { Version }
 import ./chamber { Rules }
 import ./check_queue { Attempt, CheckQueue }
 import ./desk { Desk }
@@ -34,7 +35,7 @@ data Request is Json {
 pub type News = verdict(Check) | delayed(id: Text)
 
 // What a process is checking: an amendment, against one version of its passage.
-data Subject { id: Text, version: Size }
+data Subject { id: Text, version: Version }
 
 type Running { failures: Size, answer: List<u8> = [] }
 

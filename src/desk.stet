@@ -263,7 +263,7 @@ fn Desk.file(edit self, filing: Filing) -> Notice fails Refusal {
 
   receipt = Notice { sponsor: filing.sponsor, amendment: filing.id, status: :received }
   take_up(edit @passages, filing, sequence) catch defect {
-    return Notice { ..receipt, status: :refused, reason: defect.reason }
+    return Notice { ..receipt, status: :refused, reason: defect.reason() }
   }
 
   receipt

@@ -23,8 +23,8 @@ test "sponsors hear of each step, and of the vote that ended their amendment" {
 test "a filing that can't be taken up is refused to its sponsor, and uses up its id" {
   var desk = new_desk()
   expect desk.tell(cutoff(2)) == ""
-  expect desk.apply(filing("A", "2030", passage: 2))[0].reason == Defect.late.reason
-  expect desk.apply(filing("B", "2030", passage: 3))[0].reason == Defect.no_such_passage.reason
+  expect desk.apply(filing("A", "2030", passage: 2))[0].reason == Defect.late.reason()
+  expect desk.apply(filing("B", "2030", passage: 3))[0].reason == Defect.no_such_passage.reason()
   expect desk.tell(filing("C", "2030")) == "C refused"
   expect desk.apply(filing(each("A", "B", "C"), "thirty")) fails :id_in_use
 }
@@ -38,7 +38,7 @@ test "the sponsor of a refused filing is told what's wrong with it" {
   )
 
   var desk = Desk(bill.parse("1. a b a"))
-  expect desk.apply(event)[0].reason == defect.reason
+  expect desk.apply(event)[0].reason == defect.reason()
 }
 
 test "events that don't fit the desk's state are refused" {
@@ -73,4 +73,13 @@ test "after an adoption, a clerk may give one new verdict, and only on that pass
   expect desk.apply(check("X")) fails :already_checked
   expect desk.tell(check("A")) == "A passed_check"
   expect desk.apply(check("A", :failed)) fails :already_checked
+}
+
+test "the wrong version is the reason whatever a filing quotes, unless it's late" {
+  (strike, insert) = each(("thirty", ""), ("forty", ""), ("thirty", "thirty"), ("", "soon"))
+  var desk = new_desk()
+  early = Filing { id: "A", sponsor: "Rossi", passage: 1, version: 1, strike, insert }
+  expect desk.apply(:amendment(early))[0].reason == "the passage is at version 0"
+  _ = desk.apply(cutoff(1))
+  expect desk.apply(:amendment(Filing { ..early, id: "B" }))[0].reason == Defect.late.reason()
 }

@@ -86,7 +86,7 @@ test "the reports, word for word" {
       \{"type":"check","amendment":"A","result":"passed"}
       """
     expect run_command(command, input: input).stdout.lines() == [
-      `{"type":"bill","passages":[{"number":1,"stage":"open","text":"The Minister shall answer within thirty days."},{"number":2,"stage":"open","text":"This Act ends in 2030."}]}`,
+      `{"type":"bill","passages":[{"number":1,"stage":"open","version":0,"text":"The Minister shall answer within thirty days."},{"number":2,"stage":"open","version":0,"text":"This Act ends in 2030."}]}`,
       `{"type":"list","being_checked":0,"waiting_for":[],"votes":[]}`,
       `{"type":"notice","sponsor":"Rossi","amendment":"A","status":"received"}`,
       `{"type":"notice","sponsor":"Conti","amendment":"B","status":"refused","reason":"the quoted words aren't in the passage as it stands"}`,
@@ -108,6 +108,7 @@ test "the list and the bill are reissued as the debate goes on, and at once afte
     expect first_passage_in(desk.stdout()) == BillPassage {
       number: 1,
       stage: :closed,
+      version: 1,
       text: "The Minister shall answer within ten days.",
     }
 
@@ -149,6 +150,8 @@ test "a bad line is reported with its number, and the desk carries on" {
     `{"type":"vote","amendment":"A","result":"adopted"}`,
     `{"type":"amendment","id":" ","sponsor":"Rossi","passage":1,"strike":"shall"}`,
     `{"type":"amendment","id":"B","sponsor":"Rossi","passage":1,"strike":"shall","insret":"may"}`,
+    `{"type":"amendment","id":"B","sponsor":"Rossi","passage":1,"strike":"shall","version":-1}`,
+    `{"type":"amendment","id":"B","sponsor":"Rossi","passage":1,"strike":"shall","version":0.5}`,
   )
 
   with_desk(() => {
@@ -476,6 +479,7 @@ test "whatever fails, no notice is lost or taken back, and no amendment is appli
     expect first_passage_in(resent.stdout) == BillPassage {
       number: 1,
       stage: :closing,
+      version: 1,
       text: "The Minister shall answer within thirty working days.",
     }
 
@@ -813,10 +817,8 @@ test "a filing that was drafted against an earlier text is refused" {
   with_desk(() => {
     input = lines([filing("A", "thirty days", "ten days, or thirty weeks"), check("A"), vote("A")])
       + `{"type":"amendment","id":"B","sponsor":"Conti","passage":1,"version":0,"strike":"thirty","insert":"sixty"}`
-    expect run_command(command, input: input).stdout
-      .lines()
-      .has(
-        `{"type":"notice","sponsor":"Conti","amendment":"B","status":"refused","reason":"the passage is at version 1"}`
-      )
+    output = run_command(command, input: input).stdout
+    expect notices_in(output).ends_with("A adopted, B refused")
+    expect output.contains(`"reason":"the passage is at version 1"`)
   })
 }

@@ -231,6 +231,7 @@ fn Model.passage(self, number: Int) -> BillPassage {
   BillPassage {
     number,
     stage: if not @is_cut_off[number] { :open } else if is_busy { :closing } else { :closed },
+    version: @versions[number],
     text: written(@spellings(number)),
   }
 }

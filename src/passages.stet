@@ -1,5 +1,7 @@
 // One passage of the bill, with the amendments to it that are still pending.
-import ./amendments { Amendment, Defect, Filing, fits, has_followed, is_as_filed, target_stands }
+import ./amendments {
+  Amendment, Defect, Filing, Version, fits, has_followed, is_as_filed, target_stands,
+}
 import ./wording { Edit, edited, have_same_effect }
 
 pub type Passage {
@@ -72,7 +74,7 @@ pub fn Passage.new(text: Str) -> Passage {
   Passage { original: words, text: words }
 }
 
-pub fn Passage.version(self) -> Size { @adopted.size }
+pub fn Passage.version(self) -> Version { @adopted.size }
 
 pub type Stage = open | closing | closed
 
@@ -109,6 +111,7 @@ pub fn Passage.file(edit self, filing: Filing, sequence: Size) fails Defect {
   claim keeps_others(old @pending, @pending, filing.id) and @adopted == old @adopted
 
   if @is_cut_off { fail Defect.late }
+  if filing.version is some(named) and named != @version() { fail Defect.other_version(@version()) }
   @pending[filing.id] = filing.place_in(@text, sequence)
 }
 

@@ -1,5 +1,6 @@
 // What the desk issues: a line of JSON for each report.
 import json { Json }
+import ./amendments { Version }
 import ./chamber { Rules }
 import ./desk { Desk }
 import ./events { Notice }
@@ -12,7 +13,7 @@ pub type Report = notice(Notice) | bill(Bill) | list(VotingList) | bad_line(BadL
 pub Report is Json { tag = :member("type") }
 
 pub data Bill { passages: List<BillPassage> }
-pub data BillPassage { number: Int, stage: Stage, text: Text }
+pub data BillPassage { number: Int, stage: Stage, version: Version, text: Text }
 
 // `being_checked` counts the amendments that may yet join the list, and `waiting_for` has the first
 // of them.
@@ -38,11 +39,17 @@ pub fn current_bill(desk: Desk) -> Bill {
   claim every at, entry in desk.passages.entry_list() {
     result.passages[at].number == entry.key
       and result.passages[at].stage == entry.value.stage()
+      and result.passages[at].version == entry.value.adopted.size
       and result.passages[at].text == wording.join(entry.value.text)
   }
 
   passages = desk.passages.map((number, passage) => {
-    BillPassage { number, stage: passage.stage(), text: wording.join(passage.text) }
+    BillPassage {
+      number,
+      stage: passage.stage(),
+      version: passage.version(),
+      text: wording.join(passage.text),
+    }
   })
 
   Bill { passages }

@@ -19,5 +19,5 @@ test "$(tail -n 1 out | grep -o 'A[0-9]' | tr '\n' ' ')" = 'A4 A1 A2 A3 '
 sit < "$example/votes.jsonl" > out
 expect_text '"amendment":"A2","status":"adopted","vote_on":"A1"'
 expect_text '"amendment":"A3","status":"fell","vote_on":"A1"'
-expect_text '"stage":"closed","text":"The Minister shall answer a request within ten days, and shall publish the answer."'
+expect_text '"stage":"closed","version":1,"text":"The Minister shall answer a request within ten days, and shall publish the answer."'
 test "$(tail -n 1 out | grep -o 'A[0-9]')" = A6
