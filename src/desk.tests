@@ -83,3 +83,8 @@ test "the wrong version is the reason whatever a filing quotes, unless it's late
   _ = desk.apply(cutoff(1))
   expect desk.apply(:amendment(Filing { ..early, id: "B" }))[0].reason == Defect.late.reason()
 }
+
+test "a word in brackets, or beside a no-break space, can be quoted" {
+  var desk = Desk(bill.parse("1. Reply in time (thirty days), from 31\u{a0}May."))
+  expect desk.tell(filing("A", each("thirty", "days", "31 May"))) == "A received"
+}
