@@ -34,12 +34,12 @@ pub type Model {
 }
 
 // The passages aren't in the order of their numbers, so that a list can't rely on that.
-pub const debated_bill = "1. a b; c: a.\n0. a b b, c a d.\n"
+pub const debated_bill = "1. a (b); c: “a”.\n0. a [b b], c a d.\n"
 
 pub fn Model.new() -> Model {
   var model = Model {}
-  model.splice(0, 0, 0, words_of("a b b, c a d."))
-  model.splice(1, 0, 0, words_of("a b; c: a."))
+  model.splice(0, 0, 0, words_of("a [b b], c a d."))
+  model.splice(1, 0, 0, words_of("a (b); c: “a”."))
   model
 }
 
@@ -76,11 +76,13 @@ fn Model.effect(self, draft: Draft) -> (Int, Text) {
   (draft.passage, written(words[..start] + draft.inserted + words[start + draft.struck..]))
 }
 
-const marks: List<Text> = [",", ".", ";", ":"]
+const marks: List<Text> = [",", ".", ";", ":", ")", "]", "”"]
+const brackets: List<Text> = ["(", "[", "“"]
 
-// No word in these debates has a mark inside it.
+// No word in these debates has a mark or a bracket inside it.
 fn words_of(text: Str) -> List<Text> {
-  var spaced = "{text}"
+  var spaced = text.replace("\u{a0}", " ")
+  for bracket in brackets { spaced = spaced.replace(bracket, "{bracket} ") }
   for mark in marks { spaced = spaced.replace(mark, " {mark}") }
   spaced.words().map(word => "{word}")
 }
@@ -88,6 +90,7 @@ fn words_of(text: Str) -> List<Text> {
 fn written(words: [Text]) -> Text {
   var text = words.join(" ")
   for mark in marks { text = text.replace(" {mark}", mark) }
+  for bracket in brackets { text = text.replace("{bracket} ", bracket) }
   text
 }
 
@@ -239,7 +242,7 @@ fn Model.passage(self, number: Int) -> BillPassage {
 pub fn Model.bill(self) -> Bill { Bill { passages: [@passage(1), @passage(0)] } }
 
 // With so few words, amendments are often identical, ambiguous or in each other's way.
-const insertions: List<Text> = ["", "a", "b", "a b", "x", ",", "b,", "; a", "x:."]
+const insertions: List<Text> = ["", "a", "b", "a b", "x", ",", "b,", "; a", "x:.", "(a)", "[“"]
 const sponsors: List<Text> = ["Government", "Rossi", "Conti"]
 
 fn some_of<T: Copy>(edit rng: random.Rng, choices: [T]) -> List<T> {
@@ -261,9 +264,13 @@ pub fn invent_rules(edit rng: random.Rng) -> Rules {
   Rules { list_size: 1 + rng.below(5), order: some_of(edit rng, criteria) }
 }
 
-// A senator may or may not leave a space before a mark.
+// A senator may or may not leave a space beside a mark or a bracket, and of either kind.
 fn quoted_by(edit rng: random.Rng, words: [Text]) -> Text {
-  if rng.below(4) == 0 { words.join(" ") } else { written(words) }
+  match rng.below(8) {
+    0 => words.join(" ")
+    1 => words.join("\u{a0}")
+    else => written(words)
+  }
 }
 
 fn Model.invent_version(self, edit rng: random.Rng, passage: Int) -> Version? {

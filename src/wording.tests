@@ -34,6 +34,24 @@ test "joining words and splitting them again gives the same words" (text: Text) 
   expect split(join(split(text))) == split(text)
 }
 
+type Opening = Int where 0 <= it < 3
+type Closing = Int where 0 <= it < 7
+
+test "a word stands alone whatever is wrapped around it, and is issued as it was written" (
+  openings: List<Opening>,
+  closings: List<Closing>,
+) {
+  word = each("thirty", "é", "3(a)b", "\"re-enact'", "‘so’", "a”“b")
+  space = each(" ", "\u{a0}", " \u{a0}\t")
+  front = openings.map(at => "{"([“".char_list()[at]}")
+  back = closings.map(at => "{",.;:)]”".char_list()[at]}")
+  wrapped = front.join("") + word + back.join("")
+
+  words = split("in{space}{wrapped}{space}time")
+  expect words == ["in"] + front + [word] + back + ["time"]
+  expect join(words) == "in {wrapped} time"
+}
+
 test "an edit strikes, inserts or replaces" {
   var text = split("a b c")
   Edit { start: 0, end: 1, words: [] }.apply(edit text)
