@@ -4,7 +4,6 @@
 SPEC.md is a brief. These are the choices that the owner is likeliest to want changed.
 
 - **Should a sponsor be told when a run ends with their amendment pending?** Here there's no last notice, even if the desk has given up on its check. Only a journal keeps the amendment for the next run.
-- **Are brackets and quotation marks part of a word?** Here they are, and so are hyphens and non-breaking spaces. So striking `thirty` from `(thirty days)` is refused, and the sponsor has to quote `(thirty`. Splitting words differently would change what existing journals mean.
 - **Should a clerk's verdict say which text it's about?** Here it can't, and it's taken to be about the text as it stands when it's read. So one that was typed just before an adoption, and arrives just after, counts for the new text.
 
 ## Rules that must always hold
@@ -23,7 +22,8 @@ SPEC.md is a brief. These are the choices that the owner is likeliest to want ch
 - A rejected amendment may be filed again, under a new id, until the cutoff.
 - A vote on an amendment that has fallen, or has never passed a check, is refused. It isn't kept for later, so it has to be sent again.
 - A clerk can't overrule a verdict on the current text. The first one stands, whoever gave it, and a later one is a bad line.
-- Words are split at ASCII whitespace and compared exactly, case included. A `,`, `.`, `;` or `:` that ends a word is a word of its own. The bill is issued with single spaces, and none before those marks.
+- Words are compared exactly, case included. The bill is issued with single plain spaces, with none after an opening mark that's a word of its own, and none before a closing one.
+- A no-break space is a space anywhere in the bill's file, so also after a passage's number.
 - Struck words are gone even if the same amendment puts the same spelling back. So adopting "ten days" for "thirty days" fells an amendment to "days".
 - A vote on a group applies the amendment that it names, as that one was drafted.
 - A group's leader is its first member that has passed. So an identical amendment that ranks ahead of that one, and is being checked, holds the group too.

@@ -32,6 +32,8 @@ Each line of standard input is an event.
 - A **check** is a clerk's verdict in place of the checker's: `passed`, or `failed` with an optional `reason`.
 - A **vote** is `adopted` or `rejected`, and also decides every identical amendment. After an adoption, an amendment *falls* if any of its target words were struck, or had words put between them. Every other one that's pending on that passage is checked afresh, whoever passed it, and is off the list until its new verdict. Only that verdict makes a notice. If it has ever passed, a vote on it still counts meanwhile.
 
+Words are split at ASCII whitespace and at no-break spaces (U+00A0). Each `(`, `[` or `“` that begins a word is a word of its own, and so is each `,`, `.`, `;`, `:`, `)`, `]` or `”` that ends one. Straight quotes and hyphens stay in their words, so `thirty` isn't found in `"thirty days"` or `thirty-one`, and has to be quoted as `"thirty` or with the whole word. So does a bracket inside a word: `3(a)` is `3(a` and `)`.
+
 ## What it writes
 Each line of standard output is a report in JSON, with one of these as its `type`.
 

@@ -1,5 +1,6 @@
 // Reads the original bill, which has a line for each passage, such as "12. The Minister shall…".
 import ./passages { Passage }
+import ./wording
 
 pub type BillError = no_passages | no_number(line: Int) | repeated_number(line: Int)
 
@@ -21,7 +22,8 @@ fn parse_line(line: Str) -> (Int, Str)? {
 // Returns the passages by their numbers, in the bill's order.
 pub fn parse(bill: Str) -> Map<Int, Passage> fails BillError {
   var passages = Map<Int, Passage>()
-  for index, line in bill.trim_prefix("\u{feff}").lines() {
+  plain = wording.with_plain_spaces(bill.trim_prefix("\u{feff}"))
+  for index, line in plain.lines() {
     if line.is_blank() { continue }
     (number, text) = parse_line(line) else fail BillError.no_number(index + 1)
     if passages.has(number) { fail BillError.repeated_number(index + 1) }
@@ -35,6 +37,11 @@ pub fn parse(bill: Str) -> Map<Int, Passage> fails BillError {
 test "a bill is read a passage to a line" {
   passages = parse("\u{feff}1. Short title.\r\n\r\n 10. See s. 1.")
   expect passages.keys() == [1, 10] and passages[10].text == ["See", "s", ".", "1", "."]
+}
+
+test "a no-break space is a space after a number, and on a blank line" {
+  expect parse("\u{a0}\n\u{a0}1.\u{a0}One")[1].text == ["One"]
+  expect parse("1. \u{a0}") fails :no_number(1)
 }
 
 expect parse("\n") fails :no_passages

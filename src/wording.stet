@@ -1,17 +1,28 @@
 // A passage's wording as a list of words, and edits to it.
 
-// These count as words of their own when they end one, so that "days" can be found in "days."
-const marks = ascii_set(",.;:")
+// These count as words of their own when they begin one, or end one, so that "thirty days" can be
+// found in "(thirty days)." Changing them calls for a new edition of the journal.
+const opening_marks: List<Text> = ["(", "[", "“"]
+const closing_marks: List<Text> = [",", ".", ";", ":", ")", "]", "”"]
 
-fn is_mark(word: Str) -> Bool { word.size == 1 and marks.has(word[0]) }
+pub fn with_plain_spaces(text: Str) -> Text { text.replace("\u{a0}", " ") }
 
 pub fn split(text: Str) -> List<Text> {
   var words = List<Text>()
-  for spaced in text.words() {
-    var end = spaced.size
-    while end > 0 and marks.has(spaced[end - 1]) { end -= 1 }
-    if end > 0 { words.push(spaced[..end]) }
-    for at in end..spaced.size { words.push(spaced[at..at + 1]) }
+  plain = with_plain_spaces(text)
+  for spaced in plain.words() {
+    var start = 0, end = spaced.size
+    while opening_marks.first_where(mark => spaced[start..].starts_with(mark)) is some(found) {
+      start += found.size
+    }
+
+    while closing_marks.first_where(mark => spaced[start..end].ends_with(mark)) is some(found) {
+      end -= found.size
+    }
+
+    for mark in spaced[..start].chars { words.push("{mark}") }
+    if start < end { words.push(spaced[start..end]) }
+    for mark in spaced[end..].chars { words.push("{mark}") }
   }
 
   words
@@ -19,8 +30,11 @@ pub fn split(text: Str) -> List<Text> {
 
 pub fn join(words: [Text]) -> Text {
   var text = ""
-  for word in words {
-    if not text.is_empty() and not is_mark(word) { text.push(' ') }
+  for at, word in words {
+    if at > 0 and not opening_marks.has(words[at - 1]) and not closing_marks.has(word) {
+      text.push(' ')
+    }
+
     text.add(word)
   }
 

@@ -4,34 +4,52 @@ expect split(" within\tthirty days, or 3.5 weeks.")
 expect join(split("the  Sénat (see s. 4); and so on...")) == "the Sénat (see s. 4); and so on..."
 expect split(" ") == []
 
-test "a comma, a period, a semicolon or a colon that ends a word is a word, and nothing else is" {
+test "of ASCII, only a comma, a period, a semicolon, a colon or a closing bracket ends a word" {
   for code in 33..127 {
     last = "{Char(u8(code))}"
-    if [",", ".", ";", ":"].has(last) {
+    if [",", ".", ";", ":", ")", "]"].has(last) {
       expect split("days{last} or") == ["days", last, "or"]
       expect join(["days", last, "or"]) == "days{last} or"
     } else {
       expect split("days{last} or") == ["days{last}", "or"]
-      expect join(["days", last, "or"]) == "days {last} or"
+      gap = if ["(", "["].has(last) { "" } else { " " }
+      expect join(["days", last, "or"]) == "days {last}{gap}or"
     }
   }
 }
+
+test "of ASCII, only an opening bracket is split from the start of a word" {
+  for code in 33..127 {
+    first = "{Char(u8(code))}"
+    expected: List<Text> = if ["(", "["].has(first) { [first, "days"] } else { ["{first}days"] }
+    expect split("{first}days") == expected
+  }
+}
+
+expect split("3(a) () “” )(") == ["3(a", ")", "(", ")", "“", "”", ")("]
+expect join(split("under 3(a) ( [ “ b ” ] ) .")) == "under 3(a) ([“b”])."
 
 test "each mark at a word's end is split off, and those at its start or inside it stay" {
   expect split("etc.;: .5 10:30 a;b , é.")
     == ["etc", ".", ";", ":", ".5", "10:30", "a;b", ",", "é", "."]
 }
 
-test "words are split at ASCII whitespace only, and keep their case" {
-  expect split("Ten\r\nten\tTEN\u{a0}days") == ["Ten", "ten", "TEN\u{a0}days"]
+test "words are split at ASCII whitespace and no-break spaces only, and keep their case" {
+  expect split("Ten\r\nten\tTEN\u{a0}à\u{2009}b") == ["Ten", "ten", "TEN", "à\u{2009}b"]
 }
 
 test "splitting drops nothing but whitespace" (text: Text) {
-  expect split(text).join("") == text.words().list().join("")
+  expect split(text).join("") == text.words().list().join("").replace("\u{a0}", "")
 }
 
 test "joining words and splitting them again gives the same words" (text: Text) {
   expect split(join(split(text))) == split(text)
+}
+
+test "the same holds of any run of marks, letters and spaces" (picks: List<u8>) {
+  alphabet = "a ([“,.)]”\u{a0}".char_list()
+  words = split(picks.map(pick => "{alphabet[Int(pick) % alphabet.size]}").join(""))
+  expect split(join(words)) == words
 }
 
 type Opening = Int where 0 <= it < 3
