@@ -822,3 +822,12 @@ test "a filing that was drafted against an earlier text is refused" {
     expect output.contains(`"reason":"the passage is at version 1"`)
   })
 }
+
+test "a sponsor is told when a run ends with their amendment pending" {
+  with_desk(() => {
+    Exec.register("checker", Breakage.crashes.script)
+    input = lines([filing("A", "2030", passage: 2), filing("B", "thirty"), check("B")])
+    expect notices_in(run_command(command, input: input).stdout)
+      .ends_with("A undecided, B undecided")
+  })
+}
