@@ -831,3 +831,35 @@ test "a sponsor is told when a run ends with their amendment pending" {
       .ends_with("A undecided, B undecided")
   })
 }
+
+test "every run that finishes ends by telling the sponsors of all that's pending, and nobody else" (
+  seed: u32,
+) {
+  set_time_limit(120s)
+  with_desk(() => {
+    write_file("bill.txt", debated_bill)
+    Exec.register("checker", Breakage.crashes.script)  // Clerks give the verdicts.
+    var model = Model(), rng = random.new(seed), step = 0
+    for _ in 0..4 {
+      rules = invent_rules(edit rng)
+      write_file("rules.json", json.encode(rules))
+      var events = List<Event>(), answers = List<Text>()
+      for _ in 0..rng.below(20) {
+        event = model.invent_event(edit rng, step)
+        step += 1
+        events.push(event)
+        if model.apply(event) is some(told) { answers += told } else { answers.push("bad line") }
+      }
+
+      result = run_command(journaled, input: lines(events))
+      parting = model.parting_notices()
+      expect answers_in(result.stdout).filter(each => not each.ends_with("check_delayed"))
+        == answers + parting
+      expect answers_in(result.stdout.lines().last_items(parting.size).join("\n")) == parting
+      expect latest_list(result.stdout) == model.list(rules)
+
+      is_unfinished = answers.has("bad line") or not model.being_checked(rules).is_empty()
+      expect result.exit_code == if is_unfinished { 1 } else { 0 }
+    }
+  })
+}

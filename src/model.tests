@@ -194,6 +194,11 @@ pub fn Model.text_under(self, id: Str) -> List<Text>? {
   @spellings((try @drafts.first_where(draft => draft.id == id)).passage)
 }
 
+// The notices that a run would end with.
+pub fn Model.parting_notices(self) -> List<Text> {
+  @drafts.map(draft => "{draft.sponsor}: {draft.id} undecided")
+}
+
 // The ids of those that await their check, in the chamber's order as the text now stands.
 pub fn Model.being_checked(self, rules: Rules) -> List<Text> {
   @in_order(@drafts.filter(draft => not draft.is_ready), rules).map(draft => draft.id)
