@@ -3,7 +3,6 @@
 ## Open questions
 SPEC.md is a brief. These are the choices that the owner is likeliest to want changed.
 
-- **Should a sponsor be told when a run ends with their amendment pending?** Here there's no last notice, even if the desk has given up on its check. Only a journal keeps the amendment for the next run.
 - **Should a clerk's verdict say which text it's about?** Here it can't, and it's taken to be about the text as it stands when it's read. So one that was typed just before an adoption, and arrives just after, counts for the new text.
 
 ## Rules that must always hold
@@ -12,7 +11,7 @@ SPEC.md is a brief. These are the choices that the owner is likeliest to want ch
 3. A passage isn't closed while my timely amendment to it is being checked, or is waiting for its vote.
 4. My amendment shares a vote only with amendments that would leave exactly the same text, and no effect is on the list twice. Once it has passed a check of the current text, any listed group with its effect names it, once.
 5. The list follows the chamber's rules, and an amendment is listed only if it passed a check of its passage as it now stands. No vote is listed while a better-ranked amendment to its passage is being checked.
-6. My amendment never vanishes: I'm told how it ends, under my own name and only once unless a restart repeats the notice, and a checker that breaks doesn't end it.
+6. My amendment never vanishes: I'm told how it ends, under my own name and only once unless a restart repeats the notice, and a checker that breaks doesn't end it. If it's still pending when a run finishes, I'm told that.
 7. With a journal, a restart takes back nothing that has been reported.
 8. A filing that names a version is taken up against that version or not at all.
 
@@ -35,4 +34,5 @@ SPEC.md is a brief. These are the choices that the owner is likeliest to want ch
 - A field that the desk doesn't know makes a bad line, so that a misspelled `insert` can't turn a replacement into a strike. Blank lines are skipped.
 - A check that an adoption sends back is a fresh one, even if it was waiting for a retry. Its tries are counted anew, so its sponsor may get `check_delayed` again.
 - While fresh checks are waiting, retries start in at most half of the jobs. With one job, the two take turns.
+- A run that's killed, or stops early with exit 3, gives no `undecided` notices.
 - A journal belongs to one bill file, byte for byte, and to one run at a time. The rules may change between runs.

@@ -39,7 +39,7 @@ Each line of standard output is a report in JSON, with one of these as its `type
 
 - `list` has the next `votes`, each with its `amendment`, the `identical` ones and the `proposed` text. `being_checked` says how many more amendments may join them, and `waiting_for` has the first `list_size` of those in the chamber's order, each with its `amendment` and `passage`. A group is *held* off the list, and takes no place, while an amendment to its passage that ranks ahead of its leader is being checked. A vote on it still counts.
 - `bill` has each passage's `number`, `stage`, `version` and `text`. The version is its number of adoptions.
-- `notice` tells a `sponsor` the `status` of an `amendment`. On the way that's `received`, `check_delayed` or `passed_check`, and in the end `refused`, `failed_check`, `adopted`, `rejected` or `fell`. It may have a `reason`, or name the deciding vote in `vote_on`.
+- `notice` tells a `sponsor` the `status` of an `amendment`. On the way that's `received`, `check_delayed` or `passed_check`, and in the end `refused`, `failed_check`, `adopted`, `rejected` or `fell`. It may have a `reason`, or name the deciding vote in `vote_on`. After a run's last list, each amendment that's still pending gets `undecided`, in order of filing. That doesn't end it or change the exit code, and with a journal each run that finishes says so again.
 - `bad_line` has the number of a `line` that changed nothing, and the `reason`.
 
 The list and the bill are issued at the start and whenever they change: at once after a vote, a cutoff or a filing that holds a listed vote, and otherwise up to twice a second.
@@ -84,6 +84,7 @@ These hold for every call that returns. They don't rule out a panic, and they're
 
 **Reports and the journal**
 - When they're worked out, the `bill` report has each passage's number, stage, version and words, and the `list` report has each group's passage, leader, sponsor and members, the words that it inserts and the text that it would leave.
+- When they're worked out, the `undecided` notices name every pending amendment, under its sponsor's name, and no other.
 - Each event that the desk acts on is queued for the journal, and its notices for the output. A vote or a cutoff makes the list and the bill due at once.
 - With a journal, the queued events are appended to it before any report is written, and an entry's JSON reads back as the same events. That the queues are left alone in between, and that an append lasts, is only tested.
 

@@ -237,6 +237,24 @@ pub fn Desk.being_checked(self) -> List<Str> {
   ids
 }
 
+// A notice for each pending amendment, in the order of filing.
+pub fn Desk.undecided(self) -> List<Notice> {
+  claim every notice in result {
+    find(self, notice.amendment)?.sponsor == notice.sponsor and notice.status is :undecided
+  }
+
+  claim every _, passage in @passages {
+    every id, _ in passage.pending {
+      any notice in result { notice.amendment == id }
+    }
+  }
+
+  @filed.filter_map((id, number) => {
+    amendment = try (try @passages.get(number)).pending.get(id)
+    Notice { sponsor: amendment.sponsor, amendment: id, status: :undecided }
+  })
+}
+
 // Returns an amendment that's known to be pending, and the number of its passage.
 pub fn Desk.pending(self, id: Str) -> (Int, read Amendment) {
   from self

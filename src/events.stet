@@ -31,3 +31,4 @@ pub type Status =
   | adopted
   | rejected
   | fell
+  | undecided  // It's still pending as a run ends.

@@ -92,6 +92,7 @@ test "the reports, word for word" {
       `{"type":"notice","sponsor":"Conti","amendment":"B","status":"refused","reason":"the quoted words aren't in the passage as it stands"}`,
       `{"type":"notice","sponsor":"Rossi","amendment":"A","status":"passed_check"}`,
       `{"type":"list","being_checked":0,"waiting_for":[],"votes":[{"amendment":"A","sponsor":"Rossi","identical":[],"passage":2,"strike":"2030","insert":"2040","proposed":"This Act ends in 2040."}]}`,
+      `{"type":"notice","sponsor":"Rossi","amendment":"A","status":"undecided"}`,
     ]
   })
 }
@@ -256,7 +257,8 @@ test "the checker is told whose amendment it is, and that sponsor hears of a del
     result = run_command(command, input: lines([event]))
     expect Exec.stdin_of(0).trim()
       == `{"id":"A","sponsor":"Conti","passage":2,"strike":"","insert":"late","current":"This Act ends in 2030.","proposed":"This Act ends in late 2030."}`
-    expect answers_in(result.stdout) == ["Conti: A received", "Conti: A check_delayed"]
+    expect answers_in(result.stdout)
+      == ["Conti: A received", "Conti: A check_delayed", "Conti: A undecided"]
   })
 }
 
@@ -398,12 +400,13 @@ test "a new run carries on from the journal, and repeats the checks that were cu
     wait(1s)
 
     second = run_command(journaled, input: lines([filing("D", "answer")]))
-    expect notices_in(second.stdout) == "C received, C passed_check, D refused, B passed_check"
+    expect notices_in(second.stdout)
+      == "C received, C passed_check, D refused, B passed_check, B undecided, C undecided"
     expect list_in(second.stdout) == "C B"
     expect first_passage_in(second.stdout) == first_passage_in(first.stdout())
 
     third = run_command(journaled)
-    expect notices_in(third.stdout) == "" and list_in(third.stdout) == "C B"
+    expect notices_in(third.stdout) == "B undecided, C undecided" and list_in(third.stdout) == "C B"
   })
 }
 
@@ -428,13 +431,13 @@ test "an amendment that has ended stays ended after a restart, however it ended"
 }
 
 test "a checker's verdict is saved, and isn't asked for again" {
-  (answer, list) = each(("passed", "A"), ("failed", ""))
+  (answer, list, notices) = each(("passed", "A", "A undecided"), ("failed", "", ""))
   with_desk(() => {
     Exec.register("checker", answering(answer, after: 1s))
     _ = run_command(journaled, input: lines([filing("A", "thirty")]))
     second = run_command(journaled)
     expect Exec.calls.size == 1
-      and notices_in(second.stdout) == ""
+      and notices_in(second.stdout) == notices
       and list_in(second.stdout) == list
   })
 }
@@ -485,7 +488,7 @@ test "whatever fails, no notice is lost or taken back, and no amendment is appli
 
     told = notices_in(first.stdout + resumed.stdout + resent.stdout).split_text(", ").list()
     expect Set.of(told.filter(notice => notice != "C check_delayed")).keys().sorted().join(", ")
-      == "A adopted, A passed_check, A received, B fell, B received, C passed_check, C received"
+      == "A adopted, A passed_check, A received, B fell, B received, C passed_check, C received, C undecided"
   })
 }
 

@@ -19,6 +19,7 @@ import ./reports { BadLine, Bill, Report, VotingList }
 const pace = 500ms
 
 const chunk_bytes = 64 << 10
+const notices_per_write = 1000
 
 pub type Worker {
   pub readonly desk: Desk,
@@ -66,6 +67,13 @@ pub fn Worker.run(edit self) {
 
   @reissue_at = Clock.monotonic()
   @issue()
+
+  // After a flood, writing these all at once would take as much memory again as the desk does.
+  for notices in @desk.undecided().chunks(notices_per_write) {
+    for notice in notices { @outbox.push(:notice(notice)) }
+    @issue()
+  }
+
   if edit @journal is some(kept) { kept.finish() }
 }
 

@@ -10,6 +10,7 @@ chmod +x checker
 
 sit() { "$PROGRAM" bill.txt rules.json --checker ./checker --timeout 10m --journal sitting; }
 count() { grep -c "\"status\":\"$1\"" out; }
+last_list() { grep '^{"type":"list"' "$1" | tail -n 1; }
 
 # Each word gets 2,500 amendments, in 500 groups of 5. Those that outlast the votes are passed again.
 awk 'BEGIN {
@@ -23,8 +24,8 @@ awk 'BEGIN {
     if (i % 200 >= 10) printf "{\"type\":\"check\",\"amendment\":\"A%d\",\"result\":\"passed\"}\n", i
 }' | sit > out
 
-test "$(count passed_check) $(count adopted) $(count fell)" = '975000 50 24950'
-tail -n 1 out | grep -qF '"votes":[{"amendment":"A10","sponsor":"Rossi","identical":["A100010","A200010","A300010","A400010"]'
+test "$(count passed_check) $(count adopted) $(count fell) $(count undecided)" = '975000 50 24950 475000'
+last_list out | grep -qF '"votes":[{"amendment":"A10","sponsor":"Rossi","identical":["A100010","A200010","A300010","A400010"]'
 
 sit < /dev/null > again
-test "$(tail -n 1 again)" = "$(tail -n 1 out)"
+test "$(last_list again)" = "$(last_list out)"
