@@ -39,6 +39,10 @@ test "a bill is read a passage to a line" {
   expect passages.keys() == [1, 10] and passages[10].text == ["See", "s", ".", "1", "."]
 }
 
+test "a lone carriage return ends a line" {
+  expect parse("1. One.\r2. Two.\r\n3. Three.\r").keys() == [1, 2, 3]
+}
+
 test "a no-break space is a space after a number, and on a blank line" {
   expect parse("\u{a0}\n\u{a0}1.\u{a0}One")[1].text == ["One"]
   expect parse("1. \u{a0}") fails :no_number(1)
