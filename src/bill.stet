@@ -43,6 +43,26 @@ test "a lone carriage return ends a line" {
   expect parse("1. One.\r2. Two.\r\n3. Three.\r").keys() == [1, 2, 3]
 }
 
+table LineEnd | text: Str {
+  lf          | "\n"
+  cr          | "\r"
+  cr_lf       | "\r\n"
+}
+
+test "any mix of line ends gives the same passages, and the same line in an error" (
+  ends: List<LineEnd>,
+) {
+  var lines: List<Text> = ["0. Title"], mixed = "0. Title"
+  for at, end in ends {
+    line: Text = if at % 3 == 2 { " " } else { "{at + 1}. Some words" }
+    lines.push(line)
+    mixed.add(end.text + line)
+  }
+
+  expect parse(mixed) == parse(lines.join("\n"))
+  expect parse(mixed + each(LineEnd.all).text + "no number") fails :no_number(lines.size + 1)
+}
+
 test "a no-break space is a space after a number, and on a blank line" {
   expect parse("\u{a0}\n\u{a0}1.\u{a0}One")[1].text == ["One"]
   expect parse("1. \u{a0}") fails :no_number(1)
