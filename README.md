@@ -9,7 +9,7 @@ Build it with `stet build`, and try the example, whose checker needs Python 3:
 
 | Argument | What it is |
 |-|-|
-| `BILL` | The original bill, with a line for each passage, such as `2. The Minister shall…` |
+| `BILL` | The original bill, with a line for each passage, such as `2. The Minister shall…`. A line ends with LF, CR LF or CR |
 | `RULES` | The chamber's rules, below |
 | `--checker PROGRAM` | The drafting check, below |
 | `--jobs N` | How many checks run at once (8) |

@@ -23,7 +23,7 @@ fn parse_line(line: Str) -> (Int, Str)? {
 pub fn parse(bill: Str) -> Map<Int, Passage> fails BillError {
   var passages = Map<Int, Passage>()
   plain = wording.with_plain_spaces(bill.trim_prefix("\u{feff}"))
-  for index, line in plain.lines() {
+  for index, line in plain.replace("\r\n", "\n").replace("\r", "\n").lines() {
     if line.is_blank() { continue }
     (number, text) = parse_line(line) else fail BillError.no_number(index + 1)
     if passages.has(number) { fail BillError.repeated_number(index + 1) }
