@@ -51,7 +51,7 @@ fn read_bill(file: Path) -> (Text, Map<Int, Passage>) {
   (text, passages)
 }
 
-fn main() -> u8 {
+pub fn main() -> u8 {
   options = cli.read<Options>("flood-desk") catch e { return cli.report(e) }
   (bill_text, passages) = read_bill(options.bill.path()) catch e {
     return report(:cannot_start, "can't read the bill: {e}")

@@ -1,0 +1,295 @@
+// Whole sittings from the owner's tickets, word for word. The checker always crashes.
+import exec { Script }
+import server/scenarios { run_command }
+import ./main
+
+with scenarios
+
+const command = "bill.txt rules.json --checker false"
+
+const plain_bill =
+  "2. Answer within thirty days, and publish the answer.\n3. This Act expires in 2030.\n"
+
+fn with_files(bill: Str, list_size: Int, scene: fn()) {
+  rules =
+    `{"list_size":` + "{list_size}" + `,"order":["passage",{"sponsor":["Government"]},"position"]}`
+  scenarios.run(
+    main.main,
+    autostart: false,
+    files: [("bill.txt", bill), ("rules.json", rules)],
+    () => {
+      Exec.register("false", Script { code: 1 })
+      scene()
+    },
+  )
+}
+
+// Returns the exit code and the reports.
+fn sit(events: [Str], options: Str = "") -> (Int, List<Text>) {
+  result = run_command(command + options, input: events.join("\n") + "\n")
+  (result.exit_code, result.stdout.lines().map(line => "{line}"))
+}
+
+test "an adoption sends back the other amendments to its passage, and no others" {
+  with_files(plain_bill, list_size: 3, () => {
+    (exit_code, reports) = sit([
+      `{"type":"amendment","id":"A","sponsor":"Rossi","passage":2,"insert":"working","before":"days"}`,
+      `{"type":"amendment","id":"B","sponsor":"Conti","passage":2,"strike":"thirty","insert":"ten working"}`,
+      `{"type":"amendment","id":"X","sponsor":"Bruno","passage":3,"strike":"2030","insert":"2035"}`,
+      `{"type":"check","amendment":"A","result":"passed"}`,
+      `{"type":"check","amendment":"B","result":"passed"}`,
+      `{"type":"check","amendment":"X","result":"passed"}`,
+      `{"type":"vote","amendment":"B","result":"adopted"}`,
+    ])
+
+    expect exit_code == 1
+    expect reports == [
+      `{"type":"bill","passages":[{"number":2,"stage":"open","version":0,"text":"Answer within thirty days, and publish the answer."},{"number":3,"stage":"open","version":0,"text":"This Act expires in 2030."}]}`,
+      `{"type":"list","being_checked":0,"waiting_for":[],"votes":[]}`,
+      `{"type":"notice","sponsor":"Rossi","amendment":"A","status":"received"}`,
+      `{"type":"notice","sponsor":"Conti","amendment":"B","status":"received"}`,
+      `{"type":"notice","sponsor":"Bruno","amendment":"X","status":"received"}`,
+      `{"type":"notice","sponsor":"Rossi","amendment":"A","status":"passed_check"}`,
+      `{"type":"notice","sponsor":"Conti","amendment":"B","status":"passed_check"}`,
+      `{"type":"notice","sponsor":"Bruno","amendment":"X","status":"passed_check"}`,
+      `{"type":"notice","sponsor":"Conti","amendment":"B","status":"adopted","vote_on":"B"}`,
+      `{"type":"bill","passages":[{"number":2,"stage":"open","version":1,"text":"Answer within ten working days, and publish the answer."},{"number":3,"stage":"open","version":0,"text":"This Act expires in 2030."}]}`,
+      `{"type":"list","being_checked":1,"waiting_for":[{"amendment":"A","passage":2}],"votes":[{"amendment":"X","sponsor":"Bruno","identical":[],"passage":3,"strike":"2030","insert":"2035","proposed":"This Act expires in 2035."}]}`,
+      `{"type":"notice","sponsor":"Rossi","amendment":"A","status":"check_delayed"}`,
+      `{"type":"notice","sponsor":"Rossi","amendment":"A","status":"undecided"}`,
+      `{"type":"notice","sponsor":"Bruno","amendment":"X","status":"undecided"}`,
+    ]
+  })
+}
+
+test "a clerk gives the new verdicts, and can't overrule one on the current text" {
+  with_files(plain_bill, list_size: 3, () => {
+    (exit_code, reports) = sit([
+      `{"type":"amendment","id":"A","sponsor":"Rossi","passage":2,"insert":"working","before":"days"}`,
+      `{"type":"amendment","id":"B","sponsor":"Conti","passage":2,"strike":"thirty","insert":"ten working"}`,
+      `{"type":"amendment","id":"P","sponsor":"Greco","passage":2,"strike":"publish","insert":"file"}`,
+      `{"type":"amendment","id":"Q","sponsor":"Bruno","passage":2,"strike":"Answer","insert":"Reply"}`,
+      `{"type":"check","amendment":"A","result":"passed"}`,
+      `{"type":"check","amendment":"B","result":"passed"}`,
+      `{"type":"check","amendment":"P","result":"passed"}`,
+      `{"type":"check","amendment":"Q","result":"passed"}`,
+      `{"type":"vote","amendment":"B","result":"adopted"}`,
+      `{"type":"check","amendment":"A","result":"failed","reason":"a word would be doubled"}`,
+      `{"type":"check","amendment":"P","result":"passed"}`,
+      `{"type":"check","amendment":"Q","result":"passed"}`,
+      `{"type":"vote","amendment":"Q","result":"rejected"}`,
+      `{"type":"check","amendment":"P","result":"failed"}`,
+    ])
+
+    expect exit_code == 1
+    expect reports == [
+      `{"type":"bill","passages":[{"number":2,"stage":"open","version":0,"text":"Answer within thirty days, and publish the answer."},{"number":3,"stage":"open","version":0,"text":"This Act expires in 2030."}]}`,
+      `{"type":"list","being_checked":0,"waiting_for":[],"votes":[]}`,
+      `{"type":"notice","sponsor":"Rossi","amendment":"A","status":"received"}`,
+      `{"type":"notice","sponsor":"Conti","amendment":"B","status":"received"}`,
+      `{"type":"notice","sponsor":"Greco","amendment":"P","status":"received"}`,
+      `{"type":"notice","sponsor":"Bruno","amendment":"Q","status":"received"}`,
+      `{"type":"notice","sponsor":"Rossi","amendment":"A","status":"passed_check"}`,
+      `{"type":"notice","sponsor":"Conti","amendment":"B","status":"passed_check"}`,
+      `{"type":"notice","sponsor":"Greco","amendment":"P","status":"passed_check"}`,
+      `{"type":"notice","sponsor":"Bruno","amendment":"Q","status":"passed_check"}`,
+      `{"type":"notice","sponsor":"Conti","amendment":"B","status":"adopted","vote_on":"B"}`,
+      `{"type":"notice","sponsor":"Rossi","amendment":"A","status":"failed_check","reason":"a word would be doubled"}`,
+      `{"type":"notice","sponsor":"Greco","amendment":"P","status":"passed_check"}`,
+      `{"type":"notice","sponsor":"Bruno","amendment":"Q","status":"passed_check"}`,
+      `{"type":"notice","sponsor":"Bruno","amendment":"Q","status":"rejected","vote_on":"Q"}`,
+      `{"type":"bad_line","line":14,"reason":"that amendment has passed its check already"}`,
+      `{"type":"bill","passages":[{"number":2,"stage":"open","version":1,"text":"Answer within ten working days, and publish the answer."},{"number":3,"stage":"open","version":0,"text":"This Act expires in 2030."}]}`,
+      `{"type":"list","being_checked":0,"waiting_for":[],"votes":[{"amendment":"P","sponsor":"Greco","identical":[],"passage":2,"strike":"publish","insert":"file","proposed":"Answer within ten working days, and file the answer."}]}`,
+      `{"type":"notice","sponsor":"Greco","amendment":"P","status":"undecided"}`,
+    ]
+  })
+}
+
+test "a vote counts on an amendment that's been sent back, if it has ever passed" {
+  with_files(plain_bill, list_size: 3, () => {
+    (exit_code, reports) = sit([
+      `{"type":"amendment","id":"B","sponsor":"Conti","passage":2,"strike":"thirty","insert":"ten working"}`,
+      `{"type":"amendment","id":"P","sponsor":"Greco","passage":2,"strike":"publish","insert":"file"}`,
+      `{"type":"amendment","id":"A","sponsor":"Rossi","passage":2,"insert":"working","before":"days"}`,
+      `{"type":"check","amendment":"B","result":"passed"}`,
+      `{"type":"check","amendment":"P","result":"passed"}`,
+      `{"type":"cutoff","passage":2}`,
+      `{"type":"vote","amendment":"B","result":"adopted"}`,
+      `{"type":"vote","amendment":"P","result":"adopted"}`,
+      `{"type":"vote","amendment":"A","result":"adopted"}`,
+      `{"type":"check","amendment":"A","result":"failed"}`,
+    ])
+
+    expect exit_code == 1
+    expect reports == [
+      `{"type":"bill","passages":[{"number":2,"stage":"open","version":0,"text":"Answer within thirty days, and publish the answer."},{"number":3,"stage":"open","version":0,"text":"This Act expires in 2030."}]}`,
+      `{"type":"list","being_checked":0,"waiting_for":[],"votes":[]}`,
+      `{"type":"notice","sponsor":"Conti","amendment":"B","status":"received"}`,
+      `{"type":"notice","sponsor":"Greco","amendment":"P","status":"received"}`,
+      `{"type":"notice","sponsor":"Rossi","amendment":"A","status":"received"}`,
+      `{"type":"notice","sponsor":"Conti","amendment":"B","status":"passed_check"}`,
+      `{"type":"notice","sponsor":"Greco","amendment":"P","status":"passed_check"}`,
+      `{"type":"notice","sponsor":"Conti","amendment":"B","status":"adopted","vote_on":"B"}`,
+      `{"type":"notice","sponsor":"Greco","amendment":"P","status":"adopted","vote_on":"P"}`,
+      `{"type":"bad_line","line":9,"reason":"that amendment hasn't passed its check"}`,
+      `{"type":"notice","sponsor":"Rossi","amendment":"A","status":"failed_check"}`,
+      `{"type":"bill","passages":[{"number":2,"stage":"closed","version":2,"text":"Answer within ten working days, and file the answer."},{"number":3,"stage":"open","version":0,"text":"This Act expires in 2030."}]}`,
+    ]
+  })
+}
+
+test "a held group takes no place, and a vote on it still counts" {
+  with_files(plain_bill, list_size: 2, () => {
+    (exit_code, reports) = sit([
+      `{"type":"amendment","id":"R","sponsor":"Rossi","passage":2,"strike":"thirty","insert":"ten"}`,
+      `{"type":"amendment","id":"G","sponsor":"Government","passage":2,"strike":"thirty","insert":"sixty"}`,
+      `{"type":"amendment","id":"F","sponsor":"Government","passage":2,"strike":"Answer","insert":"Reply"}`,
+      `{"type":"amendment","id":"P","sponsor":"Greco","passage":2,"strike":"publish","insert":"file"}`,
+      `{"type":"amendment","id":"X","sponsor":"Bruno","passage":3,"strike":"2030","insert":"2035"}`,
+      `{"type":"check","amendment":"R","result":"passed"}`,
+      `{"type":"check","amendment":"F","result":"passed"}`,
+      `{"type":"check","amendment":"P","result":"passed"}`,
+      `{"type":"check","amendment":"X","result":"passed"}`,
+      `{"type":"vote","amendment":"P","result":"rejected"}`,
+      `{"type":"cutoff","passage":2}`,
+    ])
+
+    expect exit_code == 1
+    expect reports == [
+      `{"type":"bill","passages":[{"number":2,"stage":"open","version":0,"text":"Answer within thirty days, and publish the answer."},{"number":3,"stage":"open","version":0,"text":"This Act expires in 2030."}]}`,
+      `{"type":"list","being_checked":0,"waiting_for":[],"votes":[]}`,
+      `{"type":"notice","sponsor":"Rossi","amendment":"R","status":"received"}`,
+      `{"type":"notice","sponsor":"Government","amendment":"G","status":"received"}`,
+      `{"type":"notice","sponsor":"Government","amendment":"F","status":"received"}`,
+      `{"type":"notice","sponsor":"Greco","amendment":"P","status":"received"}`,
+      `{"type":"notice","sponsor":"Bruno","amendment":"X","status":"received"}`,
+      `{"type":"notice","sponsor":"Rossi","amendment":"R","status":"passed_check"}`,
+      `{"type":"notice","sponsor":"Government","amendment":"F","status":"passed_check"}`,
+      `{"type":"notice","sponsor":"Greco","amendment":"P","status":"passed_check"}`,
+      `{"type":"notice","sponsor":"Bruno","amendment":"X","status":"passed_check"}`,
+      `{"type":"notice","sponsor":"Greco","amendment":"P","status":"rejected","vote_on":"P"}`,
+      `{"type":"bill","passages":[{"number":2,"stage":"closing","version":0,"text":"Answer within thirty days, and publish the answer."},{"number":3,"stage":"open","version":0,"text":"This Act expires in 2030."}]}`,
+      `{"type":"list","being_checked":1,"waiting_for":[{"amendment":"G","passage":2}],"votes":[{"amendment":"F","sponsor":"Government","identical":[],"passage":2,"strike":"Answer","insert":"Reply","proposed":"Reply within thirty days, and publish the answer."},{"amendment":"X","sponsor":"Bruno","identical":[],"passage":3,"strike":"2030","insert":"2035","proposed":"This Act expires in 2035."}]}`,
+      `{"type":"notice","sponsor":"Government","amendment":"G","status":"check_delayed"}`,
+      `{"type":"notice","sponsor":"Rossi","amendment":"R","status":"undecided"}`,
+      `{"type":"notice","sponsor":"Government","amendment":"G","status":"undecided"}`,
+      `{"type":"notice","sponsor":"Government","amendment":"F","status":"undecided"}`,
+      `{"type":"notice","sponsor":"Bruno","amendment":"X","status":"undecided"}`,
+    ]
+  })
+}
+
+test "filings are held to their versions, and a journal carries on the undecided" {
+  with_files(plain_bill, list_size: 3, () => {
+    (exit_code, reports) = sit(
+      [
+        `{"type":"amendment","id":"A","sponsor":"Rossi","passage":2,"version":0,"strike":"thirty days","insert":"ten days, or thirty weeks"}`,
+        `{"type":"check","amendment":"A","result":"passed"}`,
+        `{"type":"vote","amendment":"A","result":"adopted"}`,
+        `{"type":"amendment","id":"B","sponsor":"Conti","passage":2,"version":0,"strike":"thirty","insert":"sixty"}`,
+        `{"type":"amendment","id":"C","sponsor":"Conti","passage":2,"version":1,"strike":"ten","insert":"sixty"}`,
+        `{"type":"amendment","id":"D","sponsor":"Bruno","passage":3,"version":1,"strike":"2040","insert":"2035"}`,
+        `{"type":"amendment","id":"X","sponsor":"Bruno","passage":3,"strike":"2030","insert":"2035"}`,
+        `{"type":"check","amendment":"C","result":"passed"}`,
+        `{"type":"check","amendment":"X","result":"passed"}`,
+      ],
+      " --journal sitting",
+    )
+
+    expect exit_code == 0
+    expect reports == [
+      `{"type":"bill","passages":[{"number":2,"stage":"open","version":0,"text":"Answer within thirty days, and publish the answer."},{"number":3,"stage":"open","version":0,"text":"This Act expires in 2030."}]}`,
+      `{"type":"list","being_checked":0,"waiting_for":[],"votes":[]}`,
+      `{"type":"notice","sponsor":"Rossi","amendment":"A","status":"received"}`,
+      `{"type":"notice","sponsor":"Rossi","amendment":"A","status":"passed_check"}`,
+      `{"type":"notice","sponsor":"Rossi","amendment":"A","status":"adopted","vote_on":"A"}`,
+      `{"type":"notice","sponsor":"Conti","amendment":"B","status":"refused","reason":"the passage is at version 1"}`,
+      `{"type":"notice","sponsor":"Conti","amendment":"C","status":"received"}`,
+      `{"type":"notice","sponsor":"Bruno","amendment":"D","status":"refused","reason":"the passage is at version 0"}`,
+      `{"type":"notice","sponsor":"Bruno","amendment":"X","status":"received"}`,
+      `{"type":"notice","sponsor":"Conti","amendment":"C","status":"passed_check"}`,
+      `{"type":"notice","sponsor":"Bruno","amendment":"X","status":"passed_check"}`,
+      `{"type":"bill","passages":[{"number":2,"stage":"open","version":1,"text":"Answer within ten days, or thirty weeks, and publish the answer."},{"number":3,"stage":"open","version":0,"text":"This Act expires in 2030."}]}`,
+      `{"type":"list","being_checked":0,"waiting_for":[],"votes":[{"amendment":"C","sponsor":"Conti","identical":[],"passage":2,"strike":"ten","insert":"sixty","proposed":"Answer within sixty days, or thirty weeks, and publish the answer."},{"amendment":"X","sponsor":"Bruno","identical":[],"passage":3,"strike":"2030","insert":"2035","proposed":"This Act expires in 2035."}]}`,
+      `{"type":"notice","sponsor":"Conti","amendment":"C","status":"undecided"}`,
+      `{"type":"notice","sponsor":"Bruno","amendment":"X","status":"undecided"}`,
+    ]
+
+    (next_exit_code, next_reports) = sit(
+      [
+        `{"type":"vote","amendment":"C","result":"adopted"}`,
+        `{"type":"amendment","id":"E","sponsor":"Greco","passage":2,"version":1,"strike":"publish","insert":"file"}`,
+      ],
+      " --journal sitting",
+    )
+
+    expect next_exit_code == 0
+    expect next_reports == [
+      `{"type":"bill","passages":[{"number":2,"stage":"open","version":1,"text":"Answer within ten days, or thirty weeks, and publish the answer."},{"number":3,"stage":"open","version":0,"text":"This Act expires in 2030."}]}`,
+      `{"type":"list","being_checked":0,"waiting_for":[],"votes":[{"amendment":"C","sponsor":"Conti","identical":[],"passage":2,"strike":"ten","insert":"sixty","proposed":"Answer within sixty days, or thirty weeks, and publish the answer."},{"amendment":"X","sponsor":"Bruno","identical":[],"passage":3,"strike":"2030","insert":"2035","proposed":"This Act expires in 2035."}]}`,
+      `{"type":"notice","sponsor":"Conti","amendment":"C","status":"adopted","vote_on":"C"}`,
+      `{"type":"notice","sponsor":"Greco","amendment":"E","status":"refused","reason":"the passage is at version 2"}`,
+      `{"type":"bill","passages":[{"number":2,"stage":"open","version":2,"text":"Answer within sixty days, or thirty weeks, and publish the answer."},{"number":3,"stage":"open","version":0,"text":"This Act expires in 2030."}]}`,
+      `{"type":"list","being_checked":0,"waiting_for":[],"votes":[{"amendment":"X","sponsor":"Bruno","identical":[],"passage":3,"strike":"2030","insert":"2035","proposed":"This Act expires in 2035."}]}`,
+      `{"type":"notice","sponsor":"Bruno","amendment":"X","status":"undecided"}`,
+    ]
+  })
+}
+
+test "words in brackets are quoted, grouped and issued" {
+  bill =
+    "1. A “public body” replies in time (thirty days), under section 3(a) [as of 31\u{a0}May].\n"
+  with_files(bill, list_size: 3, () => {
+    (exit_code, reports) = sit([
+      `{"type":"amendment","id":"A","sponsor":"Rossi","passage":1,"strike":"thirty","insert":"ten"}`,
+      `{"type":"amendment","id":"B","sponsor":"Conti","passage":1,"strike":"(thirty","insert":"( ten"}`,
+      `{"type":"amendment","id":"C","sponsor":"Greco","passage":1,"strike":"public","insert":"state"}`,
+      `{"type":"amendment","id":"D","sponsor":"Bruno","passage":1,"strike":"31 May","insert":"1 June"}`,
+      `{"type":"check","amendment":"A","result":"passed"}`,
+      `{"type":"check","amendment":"B","result":"passed"}`,
+      `{"type":"check","amendment":"C","result":"passed"}`,
+      `{"type":"check","amendment":"D","result":"passed"}`,
+      `{"type":"vote","amendment":"C","result":"adopted"}`,
+      `{"type":"check","amendment":"A","result":"passed"}`,
+      `{"type":"check","amendment":"B","result":"passed"}`,
+      `{"type":"check","amendment":"D","result":"passed"}`,
+    ])
+
+    expect exit_code == 0
+    expect reports == [
+      `{"type":"bill","passages":[{"number":1,"stage":"open","version":0,"text":"A “public body” replies in time (thirty days), under section 3(a) [as of 31 May]."}]}`,
+      `{"type":"list","being_checked":0,"waiting_for":[],"votes":[]}`,
+      `{"type":"notice","sponsor":"Rossi","amendment":"A","status":"received"}`,
+      `{"type":"notice","sponsor":"Conti","amendment":"B","status":"received"}`,
+      `{"type":"notice","sponsor":"Greco","amendment":"C","status":"received"}`,
+      `{"type":"notice","sponsor":"Bruno","amendment":"D","status":"received"}`,
+      `{"type":"notice","sponsor":"Rossi","amendment":"A","status":"passed_check"}`,
+      `{"type":"notice","sponsor":"Conti","amendment":"B","status":"passed_check"}`,
+      `{"type":"notice","sponsor":"Greco","amendment":"C","status":"passed_check"}`,
+      `{"type":"notice","sponsor":"Bruno","amendment":"D","status":"passed_check"}`,
+      `{"type":"notice","sponsor":"Greco","amendment":"C","status":"adopted","vote_on":"C"}`,
+      `{"type":"notice","sponsor":"Rossi","amendment":"A","status":"passed_check"}`,
+      `{"type":"notice","sponsor":"Conti","amendment":"B","status":"passed_check"}`,
+      `{"type":"notice","sponsor":"Bruno","amendment":"D","status":"passed_check"}`,
+      `{"type":"bill","passages":[{"number":1,"stage":"open","version":1,"text":"A “state body” replies in time (thirty days), under section 3(a) [as of 31 May]."}]}`,
+      `{"type":"list","being_checked":0,"waiting_for":[],"votes":[{"amendment":"B","sponsor":"Conti","identical":["A"],"passage":1,"strike":"(thirty","insert":"(ten","proposed":"A “state body” replies in time (ten days), under section 3(a) [as of 31 May]."},{"amendment":"D","sponsor":"Bruno","identical":[],"passage":1,"strike":"31 May","insert":"1 June","proposed":"A “state body” replies in time (thirty days), under section 3(a) [as of 1 June]."}]}`,
+      `{"type":"notice","sponsor":"Rossi","amendment":"A","status":"undecided"}`,
+      `{"type":"notice","sponsor":"Conti","amendment":"B","status":"undecided"}`,
+      `{"type":"notice","sponsor":"Bruno","amendment":"D","status":"undecided"}`,
+    ]
+  })
+}
+
+test "a bill's lines end in carriage returns" {
+  with_files("1. One.\r2. Two.\r\n3. Three.\r", list_size: 3, () => {
+    (exit_code, reports) = sit([`{"type":"cutoff","passage":2}`])
+
+    expect exit_code == 0
+    expect reports == [
+      `{"type":"bill","passages":[{"number":1,"stage":"open","version":0,"text":"One."},{"number":2,"stage":"open","version":0,"text":"Two."},{"number":3,"stage":"open","version":0,"text":"Three."}]}`,
+      `{"type":"list","being_checked":0,"waiting_for":[],"votes":[]}`,
+      `{"type":"bill","passages":[{"number":1,"stage":"open","version":0,"text":"One."},{"number":2,"stage":"closed","version":0,"text":"Two."},{"number":3,"stage":"open","version":0,"text":"Three."}]}`,
+    ]
+  })
+}
