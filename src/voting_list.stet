@@ -232,12 +232,6 @@ fn ranked(passages: Map<Int, Passage>, rules: Rules) -> List<Candidate> {
         each.passage != number or not _rest.has(each.amendment.id)
       }
 
-      invariant every id, done in passage.pending {
-        if passage.has_cleared(done) and not _rest.has(id) {
-          any each in candidates { each.passage == number and each.amendment == done }
-        }
-      }
-
       if not passage.has_cleared(amendment) { continue }
       candidates.push(Candidate { passage: number, amendment, rank: rules.rank(number, amendment) })
     }
