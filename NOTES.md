@@ -34,5 +34,5 @@ SPEC.md is a brief. These are the choices that the owner is likeliest to want ch
 - A field that the desk doesn't know makes a bad line, so that a misspelled `insert` can't turn a replacement into a strike. Blank lines are skipped.
 - A check that an adoption sends back is a fresh one, even if it was waiting for a retry. Its tries are counted anew, so its sponsor may get `check_delayed` again.
 - While fresh checks are waiting, retries start in at most half of the jobs. With one job, the two take turns.
-- A run that's killed, or stops early with exit 3, gives no `undecided` notices.
+- A run that's killed, or stops early with exit 3, may not give its `undecided` notices. The next one that finishes does.
 - A journal belongs to one bill file, byte for byte, and to one run at a time. The rules may change between runs.

@@ -32,7 +32,7 @@ Each line of standard input is an event.
 - A **check** is a clerk's verdict in place of the checker's: `passed`, or `failed` with an optional `reason`.
 - A **vote** is `adopted` or `rejected`, and also decides every identical amendment. After an adoption, an amendment *falls* if any of its target words were struck, or had words put between them. Every other one that's pending on that passage is checked afresh, whoever passed it, and is off the list until its new verdict. Only that verdict makes a notice. If it has ever passed, a vote on it still counts meanwhile.
 
-Words are split at ASCII whitespace and at no-break spaces (U+00A0). Each `(`, `[` or `“` that begins a word is a word of its own, and so is each `,`, `.`, `;`, `:`, `)`, `]` or `”` that ends one. Straight quotes and hyphens stay in their words, so `thirty` isn't found in `"thirty days"` or `thirty-one`, and has to be quoted as `"thirty` or with the whole word. So does a bracket inside a word: `3(a)` is `3(a` and `)`.
+Words are split at ASCII whitespace and at no-break spaces (U+00A0). Each `(`, `[` or `“` that begins a word is a word of its own, and so is each `,`, `.`, `;`, `:`, `)`, `]` or `”` that ends one. Straight quotes and hyphens stay in their words. So `thirty` isn't found in `"thirty days"` or `thirty-one`, and a sponsor has to quote `"thirty` or `thirty-one`. A bracket inside a word stays too, so `3(a)` is `3(a` and `)`.
 
 ## What it writes
 Each line of standard output is a report in JSON, with one of these as its `type`.
@@ -77,9 +77,10 @@ These hold for every call that returns. They don't rule out a panic, and they're
 - The event that ends an amendment makes exactly one notice of that, which has the sponsor's name and says how it ended. No other event makes such a notice for it.
 
 **The list**
-- Only a pending amendment that has passed a check since the last adoption in its passage is listed. Here, that's what "passed its check" means. That a checker's answer about an earlier text is discarded is only tested. Two share a vote only if they'd leave the same words, and no effect is listed twice.
+- Only a pending amendment that has passed its check is listed, which in this section means since the last adoption in its passage. Discarding a checker's answer about an earlier text is only tested.
+- Two share a vote only if they'd leave the same words, and no effect is listed twice.
 - A group names every amendment with its effect that has passed its check, once each, even if the list is full. None of them is ranked ahead of its leader.
-- No group is listed while an amendment to its passage, ranked ahead of its leader, is being checked. That's of each list as it's worked out. That a new filing takes a listed vote off at once is only tested.
+- No group is listed while an amendment to its passage, ranked ahead of its leader, is being checked. That holds of each list when it's worked out. Reissuing it at once for a filing that holds a listed vote is only tested.
 - The list is in order of rank. An amendment that has passed its check is left off only if one that's ranked ahead of it on its passage is being checked, or the list is full of groups that aren't ranked behind it.
 
 **Reports and the journal**
@@ -96,4 +97,4 @@ These hold for every call that returns. They don't rule out a panic, and they're
 - Reading the bill and the events, splitting text into words and writing it out, how the criteria make a rank, the order of a group's other members and of notices, the reasons that are given, `waiting_for`, and the rest of each report. There are examples of each. Generated debates, with punctuation and any chamber rules, are compared with a plain model, apart from the reasons.
 - Carrying on from a journal. Generated debates run through `main` on a simulated machine, are killed and restarted under new rules, and are compared with the same model. One fixed debate also meets power cuts and a failing disk.
 - The event loop, so when reports come out and that each notice does. So are the checks: what the checker is sent, how its answer is read, the jobs, timeouts and retries, and `check_delayed`. These run on the simulated machine, with broken checkers. Generated cases compare the order of checks with the model, see that a checker was shown each text that's listed, and see that neither retries nor fresh checks are starved.
-- The built program, in a live debate with real checkers, with a checker that starts a child, and with 500,000 amendments to one passage. Those take about 300 MB. With a trivial checker, it ran some 2,500 checks a second on four cores.
+- The built program, in a live debate with real checkers, with a checker that starts a child, with an answer that an adoption overtakes, and with 500,000 amendments to one passage. Those take about 300 MB. With a trivial checker, it ran some 2,500 checks a second on four cores.
