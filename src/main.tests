@@ -60,6 +60,12 @@ fn answers_in(output: Str) -> List<Text> {
   })
 }
 
+fn undecided_in(output: Str) -> List<Text> {
+  reports_in(output).filter_map(report => {
+    if report is :notice(notice) and notice.status is :undecided { notice.amendment } else { none }
+  })
+}
+
 fn latest_list(output: Str) -> VotingList {
   some(:list(list)) = reports_in(output).last_where(each => each is :list(_)) else panic("no list")
   list
@@ -487,8 +493,33 @@ test "whatever fails, no notice is lost or taken back, and no amendment is appli
     }
 
     told = notices_in(first.stdout + resumed.stdout + resent.stdout).split_text(", ").list()
-    expect Set.of(told.filter(notice => notice != "C check_delayed")).keys().sorted().join(", ")
-      == "A adopted, A passed_check, A received, B fell, B received, C passed_check, C received, C undecided"
+    lasting =
+      told.filter(notice => notice != "C check_delayed" and not notice.ends_with("undecided"))
+    expect Set.of(lasting).keys().sorted().join(", ")
+      == "A adopted, A passed_check, A received, B fell, B received, C passed_check, C received"
+
+    // What's pending after the second run depends on how much of its input the first one read.
+    so_far = notices_in(first.stdout + resumed.stdout)
+    pending = ["A", "B", "C"].filter(id => {
+      so_far.contains("{id} received")
+        and not ["adopted", "fell"].any(end => so_far.contains("{id} {end}"))
+    })
+
+    expect undecided_in(first.stdout).all(id => id == "C")
+    expect undecided_in(resumed.stdout).join(" ") == pending.join(" ")
+    expect undecided_in(resent.stdout) == ["C"]
+  })
+}
+
+test "an amendment that one run left undecided can be adopted in a later one" {
+  with_desk(() => {
+    first = start_command(journaled)
+    send(first, [filing("A", "thirty"), check("A")])
+    first.signal(:kill)
+    wait(1s)
+
+    expect undecided_in(run_command(journaled).stdout) == ["A"]
+    expect notices_in(run_command(journaled, input: lines([vote("A")])).stdout) == "A adopted"
   })
 }
 
