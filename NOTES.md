@@ -1,9 +1,7 @@
 # Notes
 
 ## Open questions
-SPEC.md is a brief. These are the choices that the owner is likeliest to want changed.
-
-- **Should a clerk's verdict say which text it's about?** Here it can't, and it's taken to be about the text as it stands when it's read. So one that was typed just before an adoption, and arrives just after, counts for the new text.
+None.
 
 ## Rules that must always hold
 1. The bill that I'm shown is the original with the adopted amendments applied in the order of their votes, each as it was filed.
@@ -13,7 +11,9 @@ SPEC.md is a brief. These are the choices that the owner is likeliest to want ch
 5. The list follows the chamber's rules, and an amendment is listed only if it passed a check of its passage as it now stands. No vote is listed while a better-ranked amendment to its passage is being checked.
 6. My amendment never vanishes: I'm told how it ends, under my own name and only once unless a restart repeats the notice, and a checker that breaks doesn't end it. If it's still pending when a run finishes, I'm told that.
 7. With a journal, a restart takes back nothing that has been reported.
-8. A filing that names a version is taken up against that version or not at all.
+8. A filing, a keep or a clerk's verdict that names a version counts against that version or not at all.
+9. Words that the chamber has kept stay in the bill, side by side and in order, whatever is filed or adopted later.
+10. A keep of quoted words ends every amendment that would strike or part them, and no other.
 
 ## Other rules
 - An amendment is timely if it's read before the chair's cutoff for its passage. No clock is consulted.
@@ -33,6 +33,13 @@ SPEC.md is a brief. These are the choices that the owner is likeliest to want ch
 - A `version` that's negative or has a fraction makes a bad line. A late filing is refused as late, whatever its version.
 - A field that the desk doesn't know makes a bad line, so that a misspelled `insert` can't turn a replacement into a strike. Blank lines are skipped.
 - A check that an adoption sends back is a fresh one, even if it was waiting for a retry. Its tries are counted anew, so its sponsor may get `check_delayed` again.
+- A keep goes by how each amendment is drafted, so it can preclude one member of a group and leave another.
+- In a keep, as in a filing, a field that's blank quotes nothing, and a no-break space is blank. `"whole":false` is the same as leaving it out.
+- A whole passage can't be kept while an amendment to it is being checked again after an adoption, or while its checker is broken. A clerk's verdict clears the way.
+- A keep of quoted words that ends the last amendment to a `closing` passage closes it, even if that amendment was being checked.
+- A passage that has been wholly struck can be kept whole. That closes it, and it has no `kept`.
+- Stretches that an adoption brings side by side stay apart.
+- An identical amendment that's being checked isn't named by the vote, so it can count among its `rivals`. A filing that only changes `rivals` doesn't reissue the list at once.
 - While fresh checks are waiting, retries start in at most half of the jobs. With one job, the two take turns.
 - A run that's killed, or stops early with exit 3, may not give its `undecided` notices. The next one that finishes does.
 - A journal belongs to one bill file, byte for byte, and to one run at a time. The rules may change between runs.
