@@ -22,7 +22,7 @@ pub data Filing {
 
 pub type Kind = strike | insert | replace
 
-// Why a filing can't be taken up.
+// Why a filing, or another event about a passage, can't be taken up.
 pub type Defect =
   | no_such_passage
   | late

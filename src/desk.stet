@@ -40,13 +40,25 @@ pub fn Desk.new(take passages: Map<Int, Passage>) -> Desk {
 }
 
 // Why an event can't be acted on.
-pub table Refusal   | reason: Str {
-  id_in_use         | "an amendment with that id has been filed already"
-  unknown_amendment | "no amendment with that id has been filed"
-  unknown_passage   | "the bill has no such passage"
-  not_pending       | "that amendment is no longer pending"
-  not_checked       | "that amendment hasn't passed its check"
-  already_checked   | "that amendment has passed its check already"
+pub type Refusal =
+  | id_in_use
+  | unknown_amendment
+  | unknown_passage
+  | not_pending
+  | not_checked
+  | already_checked
+  | defective(Defect)
+
+pub fn Refusal.reason(self) -> Text {
+  match self {
+    :id_in_use => "an amendment with that id has been filed already"
+    :unknown_amendment => "no amendment with that id has been filed"
+    :unknown_passage => "the bill has no such passage"
+    :not_pending => "that amendment is no longer pending"
+    :not_checked => "that amendment hasn't passed its check"
+    :already_checked => "that amendment has passed its check already"
+    :defective(defect) => defect.reason()
+  }
 }
 
 // Whether the desk has to act on this event.
@@ -55,6 +67,7 @@ spec fn fits_the_desk(desk: Desk, event: Event) -> Bool {
     :amendment(filing) => not desk.filed.has(filing.id)
     :check(check) => find(desk, check.amendment) is some(it)
       and it.passed_version != version_under(desk, check.amendment)
+      and (check.version is none or check.version == version_under(desk, check.amendment))
     :vote(vote) => find(desk, vote.amendment) is some(it) and it.passed_version is not none
     :cutoff(cutoff) => desk.passages.has(cutoff.passage)
   }
@@ -294,6 +307,7 @@ fn take_up(edit passages: Map<Int, Passage>, filing: Filing, sequence: Size) fai
 
 fn Desk.end_check(edit self, check: Check) -> Notice fails Refusal {
   edit passage = @passages[@passage_of(check.amendment)]
+  passage.confirm_version(check.version) catch defect { fail Refusal.defective(defect) }
   if not passage.awaits_check(check.amendment) { fail Refusal.already_checked }
 
   notice = Notice {

@@ -88,3 +88,17 @@ test "a word in brackets, or beside a no-break space, can be quoted" {
   var desk = Desk(bill.parse("1. Reply in time (thirty days), from 31\u{a0}May."))
   expect desk.tell(filing("A", each("thirty", "days", "31 May"))) == "A received"
 }
+
+test "a verdict on another version is refused while its amendment is pending, even if it has passed" {
+  var desk = new_desk()
+  for event in [filing("A", "thirty"), filing("B", "shall"), check("B", version: 0), vote("B")] {
+    _ = desk.apply(event)
+  }
+
+  stale = check("A", each(:passed, :failed), version: each(0, 2))
+  expect desk.apply(stale) fails :defective(:other_version(1))
+  expect desk.tell(check("A", version: 1)) == "A passed_check"
+  expect desk.apply(stale) fails :defective(:other_version(1))
+  expect desk.apply(check("A", version: 1)) fails :already_checked
+  expect desk.apply(check("B", version: 0)) fails :not_pending
+}

@@ -1,14 +1,15 @@
 // What the desk is told, and what it tells sponsors in return.
 import json { Json }
-import ./amendments { Filing }
+import ./amendments { Filing, Version }
 import ./passages { Decision }
 
 pub type Event = amendment(Filing) | check(Check) | vote(Vote) | cutoff(Cutoff)
 
 pub Event is Json { tag = :member("type") }
 
-// The result of a drafting check, from the checker or from a clerk.
-pub data Check { amendment: Text, result: Verdict, reason: Text? = none }
+// The result of a drafting check, from the checker or from a clerk. `version` says which text it's
+// about.
+pub data Check { amendment: Text, result: Verdict, reason: Text? = none, version: Version? = none }
 pub type Verdict = passed | failed
 
 pub data Vote { amendment: Text, result: Decision }

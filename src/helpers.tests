@@ -1,5 +1,5 @@
 // A small bill, and short ways to write events.
-import ./amendments { Filing, Name }
+import ./amendments { Filing, Name, Version }
 import ./bill
 import ./desk { Desk }
 import ./events { Check, Cutoff, Event, Verdict, Vote }
@@ -23,8 +23,8 @@ pub fn filing(
   :amendment(Filing { id, sponsor, passage, strike, insert, after })
 }
 
-pub fn check(id: Str, result: Verdict = :passed) -> Event {
-  :check(Check { amendment: id, result })
+pub fn check(id: Str, result: Verdict = :passed, version: Version? = none) -> Event {
+  :check(Check { amendment: id, result, version })
 }
 
 pub fn vote(id: Str, result: Decision = :adopted) -> Event { :vote(Vote { amendment: id, result }) }

@@ -135,6 +135,7 @@ pub fn Model.apply(edit self, event: Event) -> List<Text>? {
     }
     :check(checked) => {
       at = try @drafts.find_where(draft => draft.id == checked.amendment and not draft.is_ready)
+      if checked.version is some(named) and named != @versions[@drafts[at].passage] { return none }
       sponsor = copy @drafts[at].sponsor
       if checked.result is :passed {
         @drafts[at].is_ready = true
@@ -313,10 +314,11 @@ pub fn Model.invent_event(self, edit rng: random.Rng, step: Int) -> Event {
     "A{rng.below(step + 1)}"
   }
 
+  passage = @drafts.first_where(draft => draft.id == id)?.passage else 0
   match rng.below(100) {
     0..50 => @invent_filing(edit rng, step)
-    50..80 => check(id)
-    80..83 => check(id, :failed)
+    50..80 => check(id, version: @invent_version(edit rng, passage))
+    80..83 => check(id, :failed, @invent_version(edit rng, passage))
     83..94 => vote(id)
     94..99 => vote(id, :rejected)
     else => cutoff(rng.below(3))

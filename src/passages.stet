@@ -76,6 +76,11 @@ pub fn Passage.new(text: Str) -> Passage {
 
 pub fn Passage.version(self) -> Version { @adopted.size }
 
+// An event that names no version is about the text as it stands.
+pub fn Passage.confirm_version(self, named: Version?) fails Defect {
+  if named is some(version) and version != @version() { fail Defect.other_version(@version()) }
+}
+
 pub type Stage = open | closing | closed
 
 pub fn Passage.stage(self) -> Stage {
@@ -111,7 +116,7 @@ pub fn Passage.file(edit self, filing: Filing, sequence: Size) fails Defect {
   claim keeps_others(old @pending, @pending, filing.id) and @adopted == old @adopted
 
   if @is_cut_off { fail Defect.late }
-  if filing.version is some(named) and named != @version() { fail Defect.other_version(@version()) }
+  @confirm_version(filing.version)
   @pending[filing.id] = filing.place_in(@text, sequence)
 }
 

@@ -16,7 +16,7 @@ fn flooded() -> Desk {
   for event in filings {
     :amendment(filed) = event else panic("they're all filings")
     for step in [event, check(filed.id)] {
-      _ = desk.apply(step) catch e { panic("{e.reason}") }
+      _ = desk.apply(step) catch e { panic("{e.reason()}") }
     }
   }
 

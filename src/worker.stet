@@ -127,7 +127,7 @@ fn Worker.read_lines(edit self, take chunk: List<u8>) {
     @accept(json.decode_strict<Event>(@lines.line())) catch e {
       reason: Text = match e {
         json.Error(problem) => "{problem}"
-        Refusal(refusal) => refusal.reason
+        Refusal(refusal) => refusal.reason()
       }
 
       @bad_lines += 1
