@@ -1,6 +1,6 @@
 # Amendment Flood Desk
 
-A worker for a contested debate. It takes in amendments, votes and cutoffs as they come, runs drafting checks several at a time, and groups the amendments that have the same effect. It keeps issuing the next voting list, notices to sponsors and the bill as it stands.
+A worker for a contested debate. It takes in amendments, votes, keeps and cutoffs as they come, runs drafting checks several at a time, and groups the amendments that have the same effect. It keeps issuing the next voting list, notices to sponsors and the bill as it stands.
 
 Build it with `stet build`, and try the example, whose checker needs Python 3:
 
@@ -26,11 +26,13 @@ Each line of standard input is an event.
     {"type":"cutoff","passage":2}
     {"type":"check","amendment":"A1","result":"passed"}
     {"type":"vote","amendment":"A1","result":"adopted"}
+    {"type":"keep","passage":2,"words":"ten days"}
 
 - An **amendment** has `strike`, `insert` or both. `after` and `before` quote the neighboring words, and the whole quotation has to be in the current passage exactly once. Its *target words* are the ones that it strikes or, if it only inserts, the ones that it quotes. It may give the `version` of the passage that it was drafted against, and is refused if the passage is at another. Without one, it's read against the text as it stands.
 - A **cutoff** ends filing for a passage, which is then `closing`. It's `closed` once no amendment to it is being checked or waiting for a vote.
 - A **check** is a clerk's verdict in place of the checker's: `passed`, or `failed` with an optional `reason`. It may give a `version`, and is a bad line if its amendment is pending and the passage is at another. Without one, it's about the text as it stands.
 - A **vote** is `adopted` or `rejected`, and also decides every identical amendment. After an adoption, an amendment *falls* if any of its target words were struck, or had words put between them. Every other one that's pending on that passage is checked afresh, whoever passed it, and is off the list until its new verdict. Only that verdict makes a notice. If it has ever passed, a vote on it still counts meanwhile.
+- A **keep** records a carried vote that its `words` stand. It may give `after`, `before` and `version`, as a filing does, and may come after the cutoff, until the passage is closed. Every pending amendment that would strike one of those words or insert between two of them is *precluded*, even if it's being checked or would put the same spelling back, and a later filing that would is refused. One that inserts just before or after them stays. Kept words stay kept as adoptions move them. A keep changes no text or version, and sends nothing back to be checked.
 
 Words are split at ASCII whitespace and at no-break spaces (U+00A0). Each `(`, `[` or `“` that begins a word is a word of its own, and so is each `,`, `.`, `;`, `:`, `)`, `]` or `”` that ends one. Straight quotes and hyphens stay in their words. So `thirty` isn't found in `"thirty days"` or `thirty-one`, and a sponsor has to quote `"thirty` or `thirty-one`. A bracket inside a word stays too, so `3(a)` is `3(a` and `)`.
 
@@ -39,10 +41,10 @@ Each line of standard output is a report in JSON, with one of these as its `type
 
 - `list` has the next `votes`, each with its `amendment`, the `identical` ones and the `proposed` text. `being_checked` says how many more amendments may join them, and `waiting_for` has the first `list_size` of those in the chamber's order, each with its `amendment` and `passage`. A group is *held* off the list, and takes no place, while an amendment to its passage that ranks ahead of its leader is being checked. A vote on it still counts.
 - `bill` has each passage's `number`, `stage`, `version` and `text`. The version is its number of adoptions.
-- `notice` tells a `sponsor` the `status` of an `amendment`. On the way that's `received`, `check_delayed` or `passed_check`, and in the end `refused`, `failed_check`, `adopted`, `rejected` or `fell`. It may have a `reason`, or name the deciding vote in `vote_on`. After a run's last list, each amendment that's still pending gets `undecided`, in order of filing. That doesn't end it or change the exit code, and with a journal each run that finishes says so again.
+- `notice` tells a `sponsor` the `status` of an `amendment`. On the way that's `received`, `check_delayed` or `passed_check`, and in the end `refused`, `failed_check`, `adopted`, `rejected`, `fell` or `precluded`. It may have a `reason`, or name the deciding vote in `vote_on`. After a run's last list, each amendment that's still pending gets `undecided`, in order of filing. That doesn't end it or change the exit code, and with a journal each run that finishes says so again.
 - `bad_line` has the number of a `line` that changed nothing, and the `reason`.
 
-The list and the bill are issued at the start and whenever they change: at once after a vote, a cutoff or a filing that holds a listed vote, and otherwise up to twice a second.
+The list and the bill are issued at the start and whenever they change: at once after a vote, a cutoff, a keep or a filing that holds a listed vote, and otherwise up to twice a second.
 
 ## The chamber's rules
     {"list_size": 3, "order": ["passage", {"sponsor": ["Government"]}, {"kind": ["strike", "replace", "insert"]}, "position"]}

@@ -31,6 +31,8 @@ pub type Defect =
   | no_place
   | not_found
   | ambiguous
+  | changes_kept_words
+  | closed
 
 pub fn Defect.reason(self) -> Text {
   match self {
@@ -41,6 +43,8 @@ pub fn Defect.reason(self) -> Text {
     :no_place => "it quotes no words to say where it goes"
     :not_found => "the quoted words aren't in the passage as it stands"
     :ambiguous => "the quoted words are in the passage more than once"
+    :changes_kept_words => "it would change words that the chamber has kept"
+    :closed => "the passage is closed"
   }
 }
 
@@ -78,7 +82,7 @@ spec fn stands_once(text: [Text], words: [Text]) -> Bool {
 }
 
 // Returns the one position where the text has these words.
-fn locate(text: [Text], quoted: [Text]) -> Size fails Defect {
+pub fn locate(text: [Text], quoted: [Text]) -> Size fails Defect {
   claim succeeds == stands_once(text, quoted)
   claim if succeeds { stands_at(text, quoted, result) }
   claim if succeeds {

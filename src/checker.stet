@@ -84,8 +84,8 @@ pub fn Checker.wind_up(edit self) { @is_winding_up = true }
 
 pub fn Checker.is_idle(self) -> Bool { @running.is_empty() and @queue.is_empty() }
 
-// Stops the checks that a vote or a clerk has made pointless, and starts as many as there's room
-// for.
+// Stops the checks that a vote, a keep or a clerk has made pointless, and starts as many as there's
+// room for.
 pub fn Checker.keep_up_with(edit self, desk: Desk, rules: Rules) {
   for subject, _ in @running {
     if not is_awaited(desk, subject) { @processes.stop(subject) }

@@ -2,6 +2,7 @@
 // the same events always give the same desk.
 import ./amendments { Amendment, Defect, Filing, fits, is_as_filed }
 import ./events { Check, Event, Notice, Status, Vote }
+import ./keeps { Keep }
 import ./passages { Passage, fate, is_drafted_for, says_the_same }
 import ./wording { Edit, edited }
 
@@ -47,6 +48,7 @@ pub type Refusal =
   | not_pending
   | not_checked
   | already_checked
+  | malformed_keep
   | defective(Defect)
 
 pub fn Refusal.reason(self) -> Text {
@@ -57,6 +59,7 @@ pub fn Refusal.reason(self) -> Text {
     :not_pending => "that amendment is no longer pending"
     :not_checked => "that amendment hasn't passed its check"
     :already_checked => "that amendment has passed its check already"
+    :malformed_keep => "a keep needs words"
     :defective(defect) => defect.reason()
   }
 }
@@ -70,6 +73,7 @@ spec fn fits_the_desk(desk: Desk, event: Event) -> Bool {
       and (check.version is none or check.version == version_under(desk, check.amendment))
     :vote(vote) => find(desk, vote.amendment) is some(it) and it.passed_version is not none
     :cutoff(cutoff) => desk.passages.has(cutoff.passage)
+    :keep(keep) => desk.passages.has(keep.passage)
   }
 }
 
@@ -99,7 +103,7 @@ spec fn is_settled(vote: Vote, was: Passage, now: Passage) -> Bool {
 }
 
 spec fn is_final(status: Status) -> Bool {
-  status is :refused | :failed_check | :adopted | :rejected | :fell
+  status is :refused | :failed_check | :adopted | :rejected | :fell | :precluded
 }
 
 // It was pending or has just been filed, and now it isn't pending.
@@ -142,6 +146,8 @@ spec fn reports(was: Desk, event: Event, notice: Notice) -> Bool {
       and was.passages.get(number) is some(passage)
       and reports_vote(passage, vote, notice)
     :cutoff(_) => false
+    :keep(_) =>
+      find(was, notice.amendment)?.sponsor == notice.sponsor and notice.status is :precluded
   }
 }
 
@@ -227,6 +233,7 @@ pub fn Desk.apply(edit self, event: Event) -> List<Notice> fails Refusal {
       passage.cut_off()
       []
     }
+    :keep(keep) => @record_keep(keep)
   }
 }
 
@@ -328,6 +335,13 @@ fn Desk.record_vote(edit self, vote: Vote) -> List<Notice> fails Refusal {
   decide(edit passage, vote)
 }
 
+fn Desk.record_keep(edit self, keep: Keep) -> List<Notice> fails Refusal {
+  if not keep.is_well_formed() { fail Refusal.malformed_keep }
+  edit passage = @passages.get(keep.passage) else fail Refusal.unknown_passage
+  precluded = passage.keep(keep) catch defect { fail Refusal.defective(defect) }
+  final_notices(precluded, :precluded, vote_on: none)
+}
+
 fn decide(edit passage: Passage, vote: Vote) -> List<Notice> {
   proved require passage.accepts_vote_on(vote.amendment)
   claim every id, _ in passage.pending { (old passage).pending.has(id) }
@@ -345,8 +359,8 @@ fn decide(edit passage: Passage, vote: Vote) -> List<Notice> {
 
   ended = passage.vote(vote.amendment, vote.result)
   status: Status = if vote.result is :adopted { :adopted } else { :rejected }
-  decided = notices_of_vote(ended.decided, status, vote)
-  fallen = notices_of_vote(ended.fallen, :fell, vote)
+  decided = final_notices(ended.decided, status, vote.amendment)
+  fallen = final_notices(ended.fallen, :fell, vote.amendment)
   prove every id, _ in ended.decided { not ended.fallen.has(id) }
   prove every a in decided {
     every b in fallen { a.amendment != b.amendment }
@@ -365,7 +379,7 @@ proof fn joined_notices(first: [Notice], second: [Notice]) {
   claim tells_nobody_twice(first + second)
 }
 
-fn notices_of_vote(ended: Map<Text, Amendment>, status: Status, vote: Vote) -> List<Notice> {
+fn final_notices(ended: Map<Text, Amendment>, status: Status, vote_on: Text?) -> List<Notice> {
   proved require every id, amendment in ended { amendment.id == id }
   claim tells_nobody_twice(result)
   claim every id, _ in ended {
@@ -375,10 +389,10 @@ fn notices_of_vote(ended: Map<Text, Amendment>, status: Status, vote: Vote) -> L
   claim every notice in result {
     ended.get(notice.amendment)?.sponsor == notice.sponsor
       and notice.status == status
-      and notice.vote_on == vote.amendment
+      and notice.vote_on == vote_on
   }
 
   ended.values().sorted_by(each => each.sequence).map(each => {
-    Notice { sponsor: each.sponsor, amendment: each.id, status, vote_on: vote.amendment }
+    Notice { sponsor: each.sponsor, amendment: each.id, status, vote_on }
   })
 }

@@ -1,5 +1,5 @@
 import ./bill
-import ./helpers { check, cutoff, filing, new_desk, vote }
+import ./helpers { check, cutoff, filing, keep, new_desk, vote }
 
 fn Desk.tell(edit self, event: Event) -> Text {
   @apply(event).map(notice => "{notice.amendment} {notice.status.name}").join(", ")
@@ -101,4 +101,63 @@ test "a verdict on another version is refused while its amendment is pending, ev
   expect desk.apply(stale) fails :defective(:other_version(1))
   expect desk.apply(check("A", version: 1)) fails :already_checked
   expect desk.apply(check("B", version: 0)) fails :not_pending
+}
+
+test "a keep ends what would strike or part its words, as drafted, and leaves what only borders them" {
+  var desk = new_desk()
+  for event in [
+    filing("gone", "Minister"),
+    filing("same-spelling", "within thirty", "in thirty"),
+    filing("same-effect", "within", "in"),
+    filing("between", insert: "working", after: "thirty"),
+    filing("in-front", insert: "about", after: "within"),
+    filing("behind", insert: "at most", after: "thirty days"),
+    filing("last", "days", sponsor: "Conti"),
+    check("gone", :failed),
+    check("same-effect"),
+    check("between"),
+  ] {
+    _ = desk.apply(event)
+  }
+
+  expect desk.apply(keep("thirty days", after: "within")) == [
+    Notice { sponsor: "Rossi", amendment: "same-spelling", status: :precluded },
+    Notice { sponsor: "Rossi", amendment: "between", status: :precluded },
+    Notice { sponsor: "Conti", amendment: "last", status: :precluded },
+  ]
+
+  expect desk.being_checked().sorted() == ["behind", "in-front"]
+  expect desk.tell(keep("thirty days")) == ""
+  expect desk.apply(vote("between")) fails :not_pending
+}
+
+test "kept words stay kept as they move, and others with their spelling aren't" {
+  var desk = new_desk()
+  for event in [
+    keep("thirty"),
+    filing("A", "answer", "answer thirty times"),
+    check("A"),
+    vote("A"),
+  ] {
+    _ = desk.apply(event)
+  }
+
+  expect desk.apply(filing("B", "thirty", after: "within"))[0].reason
+    == "it would change words that the chamber has kept"
+  expect desk.tell(filing("C", "thirty", after: "answer")) == "C received"
+  expect desk.apply(filing("D", "thirty days", "thirty days"))[0].reason
+    == Defect.no_change.reason()
+}
+
+test "a bad keep gets the first reason that applies" {
+  var desk = Desk(bill.parse("1. a b a\n2. c"))
+  for event in [filing("A", "b"), cutoff(1), cutoff(2)] { _ = desk.apply(event) }
+  blank = each("", " ", "\u{a0}")
+  expect desk.apply(keep(blank, after: "b", passage: 3)) fails :malformed_keep
+  expect desk.apply(keep("z", passage: 3, version: 1)) fails :unknown_passage
+  expect desk.apply(keep("z", passage: 2, version: 1)) fails :defective(:closed)
+  expect desk.apply(keep("z", version: 1)) fails :defective(:other_version(0))
+  expect desk.apply(keep("b", after: "b")) fails :defective(:not_found)
+  expect desk.apply(keep("a")) fails :defective(:ambiguous)
+  expect desk.tell(keep("b", version: 0)) == "A precluded" and desk.passages[1].stage() is :closed
 }

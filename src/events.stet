@@ -1,9 +1,10 @@
 // What the desk is told, and what it tells sponsors in return.
 import json { Json }
 import ./amendments { Filing, Version }
+import ./keeps { Keep }
 import ./passages { Decision }
 
-pub type Event = amendment(Filing) | check(Check) | vote(Vote) | cutoff(Cutoff)
+pub type Event = amendment(Filing) | check(Check) | vote(Vote) | cutoff(Cutoff) | keep(Keep)
 
 pub Event is Json { tag = :member("type") }
 
@@ -32,4 +33,5 @@ pub type Status =
   | adopted
   | rejected
   | fell
+  | precluded
   | undecided  // It's still pending as a run ends.

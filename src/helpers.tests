@@ -3,6 +3,7 @@ import ./amendments { Filing, Name, Version }
 import ./bill
 import ./desk { Desk }
 import ./events { Check, Cutoff, Event, Verdict, Vote }
+import ./keeps { Keep }
 import ./passages { Decision }
 
 pub const bill_text =
@@ -29,3 +30,7 @@ pub fn check(id: Str, result: Verdict = :passed, version: Version? = none) -> Ev
 
 pub fn vote(id: Str, result: Decision = :adopted) -> Event { :vote(Vote { amendment: id, result }) }
 pub fn cutoff(passage: Int) -> Event { :cutoff(Cutoff { passage }) }
+
+pub fn keep(words: Str, after: Str = "", passage: Int = 1, version: Version? = none) -> Event {
+  :keep(Keep { passage, version, words, after })
+}

@@ -1,7 +1,7 @@
 // flood-desk BILL RULES --checker PROGRAM [--jobs N] [--timeout DURATION] [--journal FOLDER]
 //
-// Reads amendments, votes and cutoffs from standard input, and keeps writing the voting list,
-// notices to sponsors and the current bill to standard output.
+// Reads amendments, votes, keeps and cutoffs from standard input, and keeps writing the voting
+// list, notices to sponsors and the current bill to standard output.
 import cli
 import io
 import json

@@ -5,7 +5,7 @@ import random
 import server/scenarios { CommandResult, HostProcess, run_command, start_command, wait, write_file }
 import ./chamber { Rules }
 import ./events { Event }
-import ./helpers { bill_text, check, cutoff, filing, vote }
+import ./helpers { bill_text, check, cutoff, filing, keep, vote }
 import ./model { Model, debated_bill, invent_rules, summary_of }
 import ./passages { Stage }
 import ./reports { Bill, BillPassage, Report, VotingList }
@@ -124,11 +124,12 @@ test "the list and the bill are reissued as the debate goes on, and at once afte
   })
 }
 
-test "a cutoff or a vote doesn't wait for the pace" {
+test "a cutoff, a vote or a keep doesn't wait for the pace" {
   (event, stage, list) = each(
     (cutoff(1), Stage.closing, "A"),
     (vote("A"), Stage.open, ""),
     (vote("A", :rejected), Stage.open, ""),
+    (keep("thirty"), Stage.open, ""),
   )
 
   with_desk(() => {
@@ -319,6 +320,18 @@ test "an amendment that falls during its check is never listed" {
   })
 }
 
+test "a keep stops the checks of what it precludes, and starts none for the rest" {
+  with_desk(() => {
+    desk = start_command("{command} --jobs 1")
+    send(desk, [filing("A", "thirty"), filing("B", "days"), filing("C", "shall"), check("C")])
+    send(desk, [keep("thirty days")])
+    desk.close_input()
+    expect desk.wait_for_exit(1s) == 0
+    expect Exec.calls.size == 1 and list_in(desk.stdout()) == "C"
+    expect notices_in(desk.stdout()).ends_with("A precluded, B precluded, C undecided")
+  })
+}
+
 table Breakage | script: Script {
   crashes      | Script { steps: [:stdout("passed")], code: 1 }
   hangs        | Script { steps: [:read_to_end, :stdout("failed"), :sleep(24h)], ignores_signals: true }
@@ -346,6 +359,7 @@ test "a check that's waiting for a retry is dropped when its amendment is settle
   (input, ending) = each(
     (lines([check("A", :failed)]), "A failed_check"),
     (lines([filing("B", "thirty days"), check("B"), vote("B")]), "A fell"),
+    (lines([keep("thirty")]), "A precluded"),
   )
 
   with_desk(() => {
@@ -425,6 +439,8 @@ test "an amendment that has ended stays ended after a restart, however it ended"
     [filing("A", "thirty"), check("A"), vote("A")],
     [filing("A", "thirty"), filing("B", "thirty"), check("B"), vote("B", :rejected)],
     [filing("A", "thirty"), filing("B", "thirty days"), check("B"), vote("B")],
+    [filing("A", "thirty"), keep("thirty")],
+    [keep("thirty"), filing("A", "thirty")],
   )
 
   with_desk(() => {

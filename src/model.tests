@@ -7,6 +7,7 @@ import ./chamber { Criterion, Rules }
 import ./desk { Desk }
 import ./events { Event, Notice }
 import ./helpers { check, cutoff, vote }
+import ./keeps { Keep }
 import ./reports { AwaitedCheck, Bill, BillPassage, ListedVote, VotingList }
 
 data Word { spelling: Text, identity: Int }
@@ -28,7 +29,8 @@ pub type Model {
   texts: List<List<Word>> = [[], []],
   is_cut_off: List<Bool> = [false, false],
   versions: List<Int> = [0, 0],
-  drafts: List<Draft> = [],  // the pending ones, in the order of filing
+  drafts: List<Draft> = [],     // the pending ones, in the order of filing
+  keeps: List<List<Int>> = [],  // the identities of each keep's words
   words_made: Int = 0,
   used_ids: List<Text> = [],
 }
@@ -66,8 +68,7 @@ fn places<T: Equal>(all: [T], run: [T]) -> List<Int> {
 
 // Where it would make its change, or none if its target words are no longer there side by side.
 fn Model.start_of(self, draft: Draft) -> Int? {
-  identities = @texts[draft.passage].map(word => word.identity)
-  (try places(identities, draft.target).first()) + draft.skipped
+  (try places(@identities(draft.passage), draft.target).first()) + draft.skipped
 }
 
 fn Model.effect(self, draft: Draft) -> (Int, Text) {
@@ -107,7 +108,7 @@ fn Model.file(edit self, filing: Filing) -> List<Text> {
 
   identities = @texts[filing.passage][found[0]..][..quoted.size].map(word => word.identity)
   (leading, struck) = (words_of(filing.after).size, words_of(filing.strike).size)
-  @drafts.push(Draft {
+  draft = Draft {
     id: filing.id,
     sponsor: filing.sponsor,
     passage: filing.passage,
@@ -115,9 +116,41 @@ fn Model.file(edit self, filing: Filing) -> List<Text> {
     skipped: if struck == 0 { leading } else { 0 },
     struck,
     inserted: words_of(filing.insert),
-  })
+  }
 
+  if @keeps.any(kept => @precludes(kept, draft)) {
+    return ["{filing.sponsor}: {filing.id} refused"]
+  }
+
+  @drafts.push(draft)
   ["{filing.sponsor}: {filing.id} received"]
+}
+
+fn Model.identities(self, passage: Int) -> List<Int> { @texts[passage].map(word => word.identity) }
+
+// Whether the draft would strike one of these words, or insert between two of them.
+fn Model.precludes(self, kept: [Int], draft: Draft) -> Bool {
+  start = @start_of(draft) else panic("its words are gone")
+  all = @identities(draft.passage)
+  all[start..start + draft.struck].any(word => kept.has(word))
+    or all[..start].any(word => kept.has(word)) and all[start..].any(word => kept.has(word))
+}
+
+fn Model.keep(edit self, keep: Keep) -> List<Text>? {
+  if keep.passage >= 2
+      or @passage(keep.passage).stage is :closed
+      or keep.version is some(named) and named != @versions[keep.passage] {
+    return none
+  }
+
+  size = words_of(keep.words).size
+  found = places(@spellings(keep.passage), words_of("{keep.after} {keep.words} {keep.before}"))
+  if size == 0 or found.size != 1 { return none }
+  kept = copy @identities(keep.passage)[found[0] + words_of(keep.after).size..][..size]
+  precluded = @drafts.filter(draft => @precludes(kept, draft))
+  @keeps.push(kept)
+  @drafts.retain(draft => not precluded.has(draft))
+  precluded.map(draft => "{draft.sponsor}: {draft.id} precluded")
 }
 
 // Returns the notices, or none if the event should be refused.
@@ -133,6 +166,7 @@ pub fn Model.apply(edit self, event: Event) -> List<Text>? {
       @is_cut_off[named.passage] = true
       []
     }
+    :keep(keep) => @keep(keep)
     :check(checked) => {
       at = try @drafts.find_where(draft => draft.id == checked.amendment and not draft.is_ready)
       if checked.version is some(named) and named != @versions[@drafts[at].passage] { return none }
@@ -307,6 +341,18 @@ pub fn Model.invent_filing(self, edit rng: random.Rng, id: Int) -> Event {
   })
 }
 
+// It quotes what a filing might.
+fn Model.invent_keep(self, edit rng: random.Rng) -> Event {
+  :amendment(filing) = @invent_filing(edit rng, 0) else panic("it's a filing")
+  :keep(Keep {
+    passage: filing.passage,
+    version: filing.version,
+    words: filing.strike,
+    after: filing.after,
+    before: filing.before,
+  })
+}
+
 pub fn Model.invent_event(self, edit rng: random.Rng, step: Int) -> Event {
   id: Text = if rng.below(8) > 0 and rng.choice(@drafts) is some(draft) {
     draft.id
@@ -315,13 +361,14 @@ pub fn Model.invent_event(self, edit rng: random.Rng, step: Int) -> Event {
   }
 
   passage = @drafts.first_where(draft => draft.id == id)?.passage else 0
-  match rng.below(100) {
+  match rng.below(104) {
     0..50 => @invent_filing(edit rng, step)
     50..80 => check(id, version: @invent_version(edit rng, passage))
     80..83 => check(id, :failed, @invent_version(edit rng, passage))
     83..94 => vote(id)
     94..99 => vote(id, :rejected)
-    else => cutoff(rng.below(3))
+    99 => cutoff(rng.below(3))
+    else => @invent_keep(edit rng)
   }
 }
 
@@ -337,9 +384,15 @@ fn notices_of(edit desk: Desk, event: Event) -> List<Text>? {
 }
 
 test "the notices, the list and the bill match the model after every event" (seed: u32) {
+  extra_keeps = each(0, 15)  // in a hundred events
   var desk = Desk(bill.parse(debated_bill)), model = Model(), rng = random.new(seed)
   for step in 0..150 {
-    event = model.invent_event(edit rng, step)
+    event = if rng.below(100) < extra_keeps {
+      model.invent_keep(edit rng)
+    } else {
+      model.invent_event(edit rng, step)
+    }
+
     expect notices_of(edit desk, event) == model.apply(event)
 
     rules = invent_rules(edit rng)

@@ -2,6 +2,7 @@
 import ./amendments {
   Amendment, Defect, Filing, Version, fits, has_followed, is_as_filed, target_stands,
 }
+import ./keeps { Keep, Stretch }
 import ./wording { Edit, edited, have_same_effect }
 
 pub type Passage {
@@ -11,6 +12,7 @@ pub type Passage {
   // Each timely amendment that's being checked or waits for its vote, by its id.
   pub readonly pending: Map<Text, Amendment> = Map(),
   pub readonly is_cut_off: Bool = false,
+  pub readonly kept: List<Stretch> = [],
 }
   // The text is the original with the adopted amendments applied in order.
   claim @text == amended(@original, @adopted)
@@ -117,7 +119,9 @@ pub fn Passage.file(edit self, filing: Filing, sequence: Size) fails Defect {
 
   if @is_cut_off { fail Defect.late }
   @confirm_version(filing.version)
-  @pending[filing.id] = filing.place_in(@text, sequence)
+  amendment = filing.place_in(@text, sequence)
+  if @kept.any(stretch => stretch.precludes(amendment.change)) { fail Defect.changes_kept_words }
+  @pending[filing.id] = amendment
 }
 
 spec fn keeps_others(was: Map<Text, Amendment>, now: Map<Text, Amendment>, id: Text) -> Bool {
@@ -151,6 +155,19 @@ pub fn Passage.end_check(edit self, id: Text, has_passed: Bool) {
   claim keeps_others(old @pending, @pending, id) and @adopted == old @adopted
 
   if has_passed { @pending[id].passed_version = @version() } else { @pending.swap_remove(id) }
+}
+
+// Returns the amendments that it has precluded.
+pub fn Passage.keep(edit self, keep: Keep) -> Map<Text, Amendment> fails Defect {
+  require keep.is_well_formed()
+
+  if @stage() is :closed { fail Defect.closed }
+  @confirm_version(keep.version)
+  stretch = keep.place_in(@text)
+  precluded = @pending.filter((_, each) => stretch.precludes(each.change))
+  @pending.retain((_, each) => not stretch.precludes(each.change))
+  @kept = keeps.joined(@kept, stretch)
+  precluded
 }
 
 pub type Decision = adopted | rejected
@@ -209,6 +226,7 @@ pub fn Passage.vote(edit self, id: Str, decision: Decision) -> Ended {
   if decision is :adopted {
     move_all(edit @pending, change)
     prove every _, amendment in @pending { target_stands(edited(@text, change), amendment) }
+    @kept = @kept.map(stretch => stretch.moved_by(change))
     change.apply(edit @text)
     @adopted.push(change)
   }

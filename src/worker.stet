@@ -13,8 +13,8 @@ import ./events { Event, Notice }
 import ./journal { Journal }
 import ./reports { BadLine, Bill, Report, VotingList }
 
-// In a flood, the list and the bill are worked out no more often than this. A vote or a cutoff
-// doesn't wait for it, so the latest list never offers an amendment that has been reported as
+// In a flood, the list and the bill are worked out no more often than this. A vote, a cutoff or a
+// keep doesn't wait for it, so the latest list never offers an amendment that has been reported as
 // ended. Nor does a filing that holds a listed vote.
 const pace = 500ms
 
@@ -145,7 +145,7 @@ fn Worker.accept(edit self, event: Event) fails Refusal {
       and @outbox == old @outbox + notices.map(notice => Report.notice(notice))
   }
 
-  claim if succeeds and event is :vote(_) | :cutoff(_) { @reissue_at == @issued_at }
+  claim if succeeds and event is :vote(_) | :cutoff(_) | :keep(_) { @reissue_at == @issued_at }
 
   for notice in take @desk.apply(event) { @outbox.push(:notice(notice)) }
   @unsaved.push(event)
@@ -157,7 +157,7 @@ fn Worker.accept(edit self, event: Event) fails Refusal {
     @checker.note_adoption(@desk.passage_named_by(vote.amendment))
   }
 
-  if event is :vote(_) | :cutoff(_) {
+  if event is :vote(_) | :cutoff(_) | :keep(_) {
     @reissue_at = @issued_at
   } else if @reissue_at is none {
     @reissue_at = @issued_at + pace
