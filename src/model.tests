@@ -8,7 +8,7 @@ import ./desk { Desk }
 import ./events { Event, Notice }
 import ./helpers { check, cutoff, vote }
 import ./keeps { Keep }
-import ./reports { AwaitedCheck, Bill, BillPassage, ListedVote, VotingList }
+import ./reports { AwaitedCheck, Bill, BillPassage, KeptWords, ListedVote, VotingList }
 
 data Word { spelling: Text, identity: Int }
 
@@ -269,6 +269,23 @@ pub fn Model.list(self, rules: Rules) -> VotingList {
   VotingList { being_checked: @drafts.size - ready.size, waiting_for, votes }
 }
 
+// A kept word carries on a stretch if one keep had both it and the word before it.
+fn Model.kept_words(self, number: Int) -> List<KeptWords>? {
+  var stretches = List<(Int, List<Text>)>()
+  words = @texts[number]
+  for at, word in words {
+    its_keeps = @keeps.filter(kept => kept.has(word.identity))
+    if at > 0 and its_keeps.any(kept => kept.has(words[at - 1].identity)) {
+      stretches[stretches.size - 1].1.push(word.spelling)
+    } else if not its_keeps.is_empty() {
+      stretches.push((at + 1, [word.spelling]))
+    }
+  }
+
+  if stretches.is_empty() { return none }
+  stretches.map(((at, spellings)) => KeptWords { at, words: written(spellings) })
+}
+
 fn Model.passage(self, number: Int) -> BillPassage {
   is_busy = @drafts.any(draft => draft.passage == number)
   BillPassage {
@@ -276,6 +293,7 @@ fn Model.passage(self, number: Int) -> BillPassage {
     stage: if not @is_cut_off[number] { :open } else if is_busy { :closing } else { :closed },
     version: @versions[number],
     text: written(@spellings(number)),
+    kept: @kept_words(number),
   }
 }
 

@@ -51,3 +51,28 @@ test "a passage closes only when its last timely amendment has been dealt with" 
   passage.end_check("weeks", false)
   expect passage.stage() == :closed
 }
+
+fn Passage.keep_words(edit self, words: Str) { _ = @keep(Keep { passage: 1, words }) }
+
+fn Passage.stretches(self) -> Text {
+  @kept.map(stretch => wording.join(@text[stretch.start..stretch.end])).join("|")
+}
+
+test "keeps that share a word join, and those that only touch stay apart" {
+  var passage = Passage("a b c d e f g h")
+  for words in ["g", "d e", "a b", "f", "a"] { passage.keep_words(words) }
+  expect passage.stretches() == "a b|d e|f|g"
+  passage.keep_words("b c d")
+  expect passage.stretches() == "a b c d e|f|g"
+}
+
+test "stretches that an adoption brings together stay apart, so words may go between them" {
+  var passage = Passage("a b c")
+  for words in ["a", "c"] { passage.keep_words(words) }
+  passage.take_up("out", "b")
+  _ = passage.pass_and_vote("out", :adopted)
+  expect passage.stretches() == "a|c"
+  passage.take_up("in", insert: "x y", after: "a")
+  _ = passage.pass_and_vote("in", :adopted)
+  expect passage.stretches() == "a|c" and wording.join(passage.text) == "a x y c"
+}

@@ -4,7 +4,7 @@ import ./amendments { Version }
 import ./chamber { Rules }
 import ./desk { Desk }
 import ./events { Notice }
-import ./passages { Stage }
+import ./passages { Passage, Stage }
 import ./voting_list { Group }
 import ./wording { edited }
 
@@ -13,7 +13,17 @@ pub type Report = notice(Notice) | bill(Bill) | list(VotingList) | bad_line(BadL
 pub Report is Json { tag = :member("type") }
 
 pub data Bill { passages: List<BillPassage> }
-pub data BillPassage { number: Int, stage: Stage, version: Version, text: Text }
+
+pub data BillPassage {
+  number: Int,
+  stage: Stage,
+  version: Version,
+  text: Text,
+  kept: List<KeptWords>? = none,
+}
+
+// `at` is the first word's place in the passage, counting from 1.
+pub data KeptWords { at: Int, words: Text }
 
 // `being_checked` counts the amendments that may yet join the list, and `waiting_for` has the first
 // of them.
@@ -49,10 +59,21 @@ pub fn current_bill(desk: Desk) -> Bill {
       stage: passage.stage(),
       version: passage.version(),
       text: wording.join(passage.text),
+      kept: kept_words(passage),
     }
   })
 
   Bill { passages }
+}
+
+fn kept_words(passage: Passage) -> List<KeptWords>? {
+  if passage.kept.is_empty() { return none }
+  passage.kept.map(stretch => {
+    KeptWords {
+      at: stretch.start + 1,
+      words: wording.join(passage.text[stretch.start..stretch.end]),
+    }
+  })
 }
 
 pub fn current_list(desk: Desk, rules: Rules) -> VotingList {
