@@ -33,6 +33,7 @@ Each line of standard input is an event.
 - A **check** is a clerk's verdict in place of the checker's: `passed`, or `failed` with an optional `reason`. It may give a `version`, and is a bad line if its amendment is pending and the passage is at another. Without one, it's about the text as it stands.
 - A **vote** is `adopted` or `rejected`, and also decides every identical amendment. After an adoption, an amendment *falls* if any of its target words were struck, or had words put between them. Every other one that's pending on that passage is checked afresh, whoever passed it, and is off the list until its new verdict. Only that verdict makes a notice. If it has ever passed, a vote on it still counts meanwhile.
 - A **keep** records a carried vote that its `words` stand. It may give `after`, `before` and `version`, as a filing does, and may come after the cutoff, until the passage is closed. Every pending amendment that would strike one of those words or insert between two of them is *precluded*, even if it's being checked or would put the same spelling back, and a later filing that would is refused. One that inserts just before or after them stays. Kept words stay kept as adoptions move them. A keep changes no text or version, and sends nothing back to be checked.
+- A keep with `"whole":true`, and no quotation, keeps all of a passage's words, precludes all its pending amendments and closes it. It's a bad line while an amendment to that passage is being checked.
 
 Words are split at ASCII whitespace and at no-break spaces (U+00A0). Each `(`, `[` or `“` that begins a word is a word of its own, and so is each `,`, `.`, `;`, `:`, `)`, `]` or `”` that ends one. Straight quotes and hyphens stay in their words. So `thirty` isn't found in `"thirty days"` or `thirty-one`, and a sponsor has to quote `"thirty` or `thirty-one`. A bracket inside a word stays too, so `3(a)` is `3(a` and `)`.
 

@@ -33,6 +33,7 @@ pub type Defect =
   | ambiguous
   | changes_kept_words
   | closed
+  | being_checked
 
 pub fn Defect.reason(self) -> Text {
   match self {
@@ -45,6 +46,7 @@ pub fn Defect.reason(self) -> Text {
     :ambiguous => "the quoted words are in the passage more than once"
     :changes_kept_words => "it would change words that the chamber has kept"
     :closed => "the passage is closed"
+    :being_checked => "an amendment to the passage is being checked"
   }
 }
 

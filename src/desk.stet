@@ -59,7 +59,7 @@ pub fn Refusal.reason(self) -> Text {
     :not_pending => "that amendment is no longer pending"
     :not_checked => "that amendment hasn't passed its check"
     :already_checked => "that amendment has passed its check already"
-    :malformed_keep => "a keep needs words"
+    :malformed_keep => `a keep needs either "words", or "whole":true with no quotation`
     :defective(defect) => defect.reason()
   }
 }
@@ -87,9 +87,11 @@ spec fn has_taken_effect(event: Event, number: Int, was: Passage, now: Passage) 
     []
   }
 
+  ends_filing = event is :cutoff(cutoff) and cutoff.passage == number
+    or event is :keep(keep) and keep.whole and keep.passage == number
   now.original == was.original
     and now.adopted == was.adopted + adopted
-    and now.is_cut_off == (was.is_cut_off or event is :cutoff(cutoff) and cutoff.passage == number)
+    and now.is_cut_off == (was.is_cut_off or ends_filing)
 }
 
 // Nothing is left pending that would have left the same text as the amendment that was voted on.

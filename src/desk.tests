@@ -1,5 +1,5 @@
 import ./bill
-import ./helpers { check, cutoff, filing, keep, new_desk, vote }
+import ./helpers { check, cutoff, filing, keep, keep_whole, new_desk, vote }
 
 fn Desk.tell(edit self, event: Event) -> Text {
   @apply(event).map(notice => "{notice.amendment} {notice.status.name}").join(", ")
@@ -160,4 +160,34 @@ test "a bad keep gets the first reason that applies" {
   expect desk.apply(keep("b", after: "b")) fails :defective(:not_found)
   expect desk.apply(keep("a")) fails :defective(:ambiguous)
   expect desk.tell(keep("b", version: 0)) == "A precluded" and desk.passages[1].stage() is :closed
+}
+
+test "a whole passage is kept once all has been read, which ends even an addition at either end" {
+  var desk = new_desk()
+  opening = Filing { id: "A", sponsor: "Rossi", passage: 1, insert: "Note:", before: "The" }
+  for event in [
+    :amendment(opening),
+    filing("B", insert: "Always.", after: "."),
+    filing("C", "shall", "may"),
+    filing("X", "2030", passage: 2),
+    check("A"),
+    check("B"),
+    check("C"),
+    vote("C"),
+    check("B"),
+  ] {
+    _ = desk.apply(event)
+  }
+
+  expect desk.apply(keep_whole(1, version: 0)) fails :defective(:other_version(1))
+  expect desk.apply(keep_whole(1)) fails :defective(:being_checked)
+  _ = desk.apply(check("A"))
+  expect desk.tell(keep_whole(1, version: 1)) == "A precluded, B precluded"
+  expect desk.apply(each(keep_whole(1), keep("may"))) fails :defective(:closed)
+}
+
+test "a passage with no words left can be kept whole" {
+  var desk = Desk(bill.parse("1. a"))
+  for event in [filing("A", "a"), check("A"), vote("A"), keep_whole(1)] { _ = desk.apply(event) }
+  expect desk.passages[1].stage() is :closed and desk.passages[1].kept.is_empty()
 }

@@ -34,3 +34,7 @@ pub fn cutoff(passage: Int) -> Event { :cutoff(Cutoff { passage }) }
 pub fn keep(words: Str, after: Str = "", passage: Int = 1, version: Version? = none) -> Event {
   :keep(Keep { passage, version, words, after })
 }
+
+pub fn keep_whole(passage: Int, version: Version? = none) -> Event {
+  :keep(Keep { passage, version, whole: true })
+}

@@ -2,23 +2,29 @@
 import ./amendments { Defect, Version, locate }
 import ./wording { Edit }
 
-// `after`, `before` and `version` are as in a filing. Only `words` are kept.
+// `after`, `before` and `version` are as in a filing. Only `words` are kept, or else the `whole`
+// passage.
 pub data Keep {
   passage: Int,
   version: Version? = none,
   words: Text = "",
   after: Text = "",
   before: Text = "",
+  whole: Bool = false,
 }
 
 // The words of a passage from `start` up to `end`.
 pub data Stretch { start: Size, end: Size } where start < end
 
-pub fn Keep.is_well_formed(self) -> Bool { not wording.split(@words).is_empty() }
+pub fn Keep.is_well_formed(self) -> Bool {
+  if @whole { [@after, @words, @before].all(has_no_words) } else { not has_no_words(@words) }
+}
+
+fn has_no_words(text: Text) -> Bool { wording.split(text).is_empty() }
 
 // Finds the words to keep in the passage as it stands.
 pub fn Keep.place_in(self, text: [Text]) -> Stretch fails Defect {
-  require @is_well_formed()
+  require @is_well_formed() and not @whole
 
   leading = wording.split(@after)
   words = wording.split(@words)

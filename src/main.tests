@@ -5,7 +5,7 @@ import random
 import server/scenarios { CommandResult, HostProcess, run_command, start_command, wait, write_file }
 import ./chamber { Rules }
 import ./events { Event }
-import ./helpers { bill_text, check, cutoff, filing, keep, vote }
+import ./helpers { bill_text, check, cutoff, filing, keep, keep_whole, vote }
 import ./model { Model, debated_bill, invent_rules, summary_of }
 import ./passages { Stage }
 import ./reports { Bill, BillPassage, Report, VotingList }
@@ -130,6 +130,7 @@ test "a cutoff, a vote or a keep doesn't wait for the pace" {
     (vote("A"), Stage.open, ""),
     (vote("A", :rejected), Stage.open, ""),
     (keep("thirty"), Stage.open, ""),
+    (keep_whole(1), Stage.closed, ""),
   )
 
   with_desk(() => {
@@ -160,6 +161,12 @@ test "a bad line is reported with its number, and the desk carries on" {
     `{"type":"amendment","id":"B","sponsor":"Rossi","passage":1,"strike":"shall","insret":"may"}`,
     `{"type":"amendment","id":"B","sponsor":"Rossi","passage":1,"strike":"shall","version":-1}`,
     `{"type":"amendment","id":"B","sponsor":"Rossi","passage":1,"strike":"shall","version":0.5}`,
+    `{"type":"keep","passage":1}`,
+    `{"type":"keep","passage":1,"whole":false}`,
+    `{"type":"keep","passage":1,"words":" ","after":"shall"}`,
+    `{"type":"keep","passage":1,"whole":true,"words":"thirty"}`,
+    `{"type":"keep","passage":1,"whole":true,"after":"thirty"}`,
+    `{"type":"keep","passage":1,"whole":true,"before":"thirty"}`,
   )
 
   with_desk(() => {
@@ -441,6 +448,7 @@ test "an amendment that has ended stays ended after a restart, however it ended"
     [filing("A", "thirty"), filing("B", "thirty days"), check("B"), vote("B")],
     [filing("A", "thirty"), keep("thirty")],
     [keep("thirty"), filing("A", "thirty")],
+    [filing("A", "thirty"), check("A"), keep_whole(1)],
   )
 
   with_desk(() => {

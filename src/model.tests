@@ -6,7 +6,7 @@ import ./bill
 import ./chamber { Criterion, Rules }
 import ./desk { Desk }
 import ./events { Event, Notice }
-import ./helpers { check, cutoff, vote }
+import ./helpers { check, cutoff, keep_whole, vote }
 import ./keeps { Keep }
 import ./reports { AwaitedCheck, Bill, BillPassage, KeptWords, ListedVote, VotingList }
 
@@ -143,11 +143,19 @@ fn Model.keep(edit self, keep: Keep) -> List<Text>? {
     return none
   }
 
-  size = words_of(keep.words).size
-  found = places(@spellings(keep.passage), words_of("{keep.after} {keep.words} {keep.before}"))
-  if size == 0 or found.size != 1 { return none }
-  kept = copy @identities(keep.passage)[found[0] + words_of(keep.after).size..][..size]
-  precluded = @drafts.filter(draft => @precludes(kept, draft))
+  pending = @drafts.filter(draft => draft.passage == keep.passage)
+  quoted = words_of("{keep.after} {keep.words} {keep.before}")
+  var kept = @identities(keep.passage)
+  if keep.whole {
+    if not quoted.is_empty() or pending.any(draft => not draft.is_ready) { return none }
+    @is_cut_off[keep.passage] = true
+  } else {
+    (size, found) = (words_of(keep.words).size, places(@spellings(keep.passage), quoted))
+    if size == 0 or found.size != 1 { return none }
+    kept = copy kept[found[0] + words_of(keep.after).size..][..size]
+  }
+
+  precluded = pending.filter(draft => keep.whole or @precludes(kept, draft))
   @keeps.push(kept)
   @drafts.retain(draft => not precluded.has(draft))
   precluded.map(draft => "{draft.sponsor}: {draft.id} precluded")
@@ -359,15 +367,17 @@ pub fn Model.invent_filing(self, edit rng: random.Rng, id: Int) -> Event {
   })
 }
 
-// It quotes what a filing might.
+// Most quote what a filing might.
 fn Model.invent_keep(self, edit rng: random.Rng) -> Event {
   :amendment(filing) = @invent_filing(edit rng, 0) else panic("it's a filing")
+  if rng.below(12) == 0 { return keep_whole(filing.passage, filing.version) }
   :keep(Keep {
     passage: filing.passage,
     version: filing.version,
     words: filing.strike,
     after: filing.after,
     before: filing.before,
+    whole: rng.below(30) == 0,
   })
 }
 

@@ -48,8 +48,8 @@ pub type Passage {
     }
   }
 
-  // Only `cut_off` ends filing, and nothing opens it again.
-  claim every method except [cut_off] { @is_cut_off == old @is_cut_off }
+  // Only a cutoff or a keep of the whole passage ends filing, and nothing opens it again.
+  claim every method except [cut_off, keep, keep_whole] { @is_cut_off == old @is_cut_off }
 
   // A closed passage stays closed, and its text is final.
   claim every method {
@@ -160,14 +160,25 @@ pub fn Passage.end_check(edit self, id: Text, has_passed: Bool) {
 // Returns the amendments that it has precluded.
 pub fn Passage.keep(edit self, keep: Keep) -> Map<Text, Amendment> fails Defect {
   require keep.is_well_formed()
+  claim @is_cut_off == (old @is_cut_off or succeeds and keep.whole)
 
   if @stage() is :closed { fail Defect.closed }
   @confirm_version(keep.version)
+  if keep.whole { return @keep_whole() }
+
   stretch = keep.place_in(@text)
   precluded = @pending.filter((_, each) => stretch.precludes(each.change))
   @pending.retain((_, each) => not stretch.precludes(each.change))
   @kept = keeps.joined(@kept, stretch)
   precluded
+}
+
+// Every timely amendment has to be read before the passage closes.
+fn Passage.keep_whole(edit self) -> Map<Text, Amendment> fails Defect {
+  if @pending.any((_, each) => not @has_cleared(each)) { fail Defect.being_checked }
+  if not @text.is_empty() { @kept = [Stretch { start: 0, end: @text.size }] }
+  @is_cut_off = true
+  replace(edit @pending, Map())
 }
 
 pub type Decision = adopted | rejected
