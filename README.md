@@ -40,7 +40,7 @@ Words are split at ASCII whitespace and at no-break spaces (U+00A0). Each `(`, `
 ## What it writes
 Each line of standard output is a report in JSON, with one of these as its `type`.
 
-- `list` has the next `votes`, each with its `amendment`, the `identical` ones and the `proposed` text. `being_checked` says how many more amendments may join them, and `waiting_for` has the first `list_size` of those in the chamber's order, each with its `amendment` and `passage`. A group is *held* off the list, and takes no place, while an amendment to its passage that ranks ahead of its leader is being checked. A vote on it still counts.
+- `list` has the next `votes`, each with its `amendment`, the `identical` ones, the `proposed` text and its number of `rivals`. Those are the pending amendments, checked or not, that it doesn't name and that keeping its leader's struck words would preclude. If the leader only inserts, they're the ones that only insert at the same point. `being_checked` says how many more amendments may join them, and `waiting_for` has the first `list_size` of those in the chamber's order, each with its `amendment` and `passage`. A group is *held* off the list, and takes no place, while an amendment to its passage that ranks ahead of its leader is being checked. A vote on it still counts.
 - `bill` has each passage's `number`, `stage`, `version` and `text`. The version is its number of adoptions. A passage with kept words also has `kept`: its stretches in the text's order, each with its `words` and the place that they're `at`, counting words and marks from 1. Keeps that share a word join into one stretch. Those that only touch stay apart, so words may go between them.
 - `notice` tells a `sponsor` the `status` of an `amendment`. On the way that's `received`, `check_delayed` or `passed_check`, and in the end `refused`, `failed_check`, `adopted`, `rejected`, `fell` or `precluded`. It may have a `reason`, or name the deciding vote in `vote_on`. After a run's last list, each amendment that's still pending gets `undecided`, in order of filing. That doesn't end it or change the exit code, and with a journal each run that finishes says so again.
 - `bad_line` has the number of a `line` that changed nothing, and the `reason`.

@@ -8,7 +8,7 @@ import ./events { Event }
 import ./helpers { bill_text, check, cutoff, filing, keep, keep_whole, vote }
 import ./model { Model, debated_bill, invent_rules, summary_of }
 import ./passages { Stage }
-import ./reports { Bill, BillPassage, Report, VotingList }
+import ./reports { Bill, BillPassage, ListedVote, Report, VotingList }
 
 with scenarios
 
@@ -97,7 +97,7 @@ test "the reports, word for word" {
       `{"type":"notice","sponsor":"Rossi","amendment":"A","status":"received"}`,
       `{"type":"notice","sponsor":"Conti","amendment":"B","status":"refused","reason":"the quoted words aren't in the passage as it stands"}`,
       `{"type":"notice","sponsor":"Rossi","amendment":"A","status":"passed_check"}`,
-      `{"type":"list","being_checked":0,"waiting_for":[],"votes":[{"amendment":"A","sponsor":"Rossi","identical":[],"passage":2,"strike":"2030","insert":"2040","proposed":"This Act ends in 2040."}]}`,
+      `{"type":"list","being_checked":0,"waiting_for":[],"votes":[{"amendment":"A","sponsor":"Rossi","identical":[],"passage":2,"strike":"2030","insert":"2040","proposed":"This Act ends in 2040.","rivals":0}]}`,
       `{"type":"notice","sponsor":"Rossi","amendment":"A","status":"undecided"}`,
     ]
   })
@@ -841,11 +841,18 @@ test "in any debate, the latest list has no vote that's behind a filing which ha
       for event in passes { _ = model.apply(event) }
       send(desk, passes, then_wait: 510ms)
 
+      earlier = model.list(rules).votes
       event = model.invent_filing(edit rng, step)
       _ = model.apply(event)
       send(desk, [event], then_wait: 10ms)
       allowed = model.list(Rules { ..rules, list_size: 40 }).votes
-      for listed in latest_list(desk.stdout()).votes { expect allowed.has(listed) }
+      for listed in latest_list(desk.stdout()).votes {
+        current = allowed.first_where(each => each.amendment == listed.amendment)
+        expect current is some(it) and listed == ListedVote { ..it, rivals: listed.rivals }
+
+        // Only its count of rivals may be waiting for the pace.
+        expect allowed.has(listed) or earlier.has(listed)
+      }
     }
   })
 }

@@ -247,6 +247,15 @@ pub fn Model.being_checked(self, rules: Rules) -> List<Text> {
   @in_order(@drafts.filter(draft => not draft.is_ready), rules).map(draft => draft.id)
 }
 
+fn Model.is_rival(self, leader: Draft, draft: Draft) -> Bool {
+  start = @start_of(leader) else panic("its words are gone")
+  if leader.struck > 0 {
+    return @precludes(@identities(leader.passage)[start..][..leader.struck], draft)
+  }
+
+  draft.passage == leader.passage and draft.struck == 0 and @start_of(draft) == start
+}
+
 pub fn Model.list(self, rules: Rules) -> VotingList {
   all = @in_order(@drafts, rules)
   ready = all.filter(draft => draft.is_ready)
@@ -265,6 +274,7 @@ pub fn Model.list(self, rules: Rules) -> VotingList {
       strike: written(@spellings(passage)[start..start + leader.struck]),
       insert: written(leader.inserted),
       proposed,
+      rivals: @drafts.count(draft => not group.has(draft) and @is_rival(leader, draft)),
     })
   }
 

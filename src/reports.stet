@@ -5,6 +5,7 @@ import ./chamber { Rules }
 import ./desk { Desk }
 import ./events { Notice }
 import ./passages { Passage, Stage }
+import ./rivals
 import ./voting_list { Group }
 import ./wording { edited }
 
@@ -39,6 +40,7 @@ pub data ListedVote {
   strike: Text,
   insert: Text,
   proposed: Text,
+  rivals: Int,
 }
 
 // A line of input that changed nothing.
@@ -95,15 +97,16 @@ pub fn current_list(desk: Desk, rules: Rules) -> VotingList {
   }
 
   groups = voting_list.next_votes(desk.passages, rules)
+  rival_counts = rivals.counts(desk.passages, groups)
   VotingList {
     being_checked: desk.being_checked().size,
     waiting_for: voting_list.next_checks(desk.passages, rules)
       .map(((passage, amendment)) => AwaitedCheck { amendment, passage }),
-    votes: groups.map(group => listed_vote(desk, group)),
+    votes: List.filled_by(groups.size, at => listed_vote(desk, groups[at], rival_counts[at])),
   }
 }
 
-fn listed_vote(desk: Desk, group: Group) -> ListedVote {
+fn listed_vote(desk: Desk, group: Group, rival_count: Int) -> ListedVote {
   text = desk.passages[group.passage].text
   ListedVote {
     amendment: group.leader.id,
@@ -113,5 +116,6 @@ fn listed_vote(desk: Desk, group: Group) -> ListedVote {
     strike: group.leader.struck_text(),
     insert: wording.join(group.leader.change.words),
     proposed: group.leader.proposed_text(text),
+    rivals: rival_count,
   }
 }

@@ -54,7 +54,7 @@ test "an adoption sends back the other amendments to its passage, and no others"
       `{"type":"notice","sponsor":"Bruno","amendment":"X","status":"passed_check"}`,
       `{"type":"notice","sponsor":"Conti","amendment":"B","status":"adopted","vote_on":"B"}`,
       `{"type":"bill","passages":[{"number":2,"stage":"open","version":1,"text":"Answer within ten working days, and publish the answer."},{"number":3,"stage":"open","version":0,"text":"This Act expires in 2030."}]}`,
-      `{"type":"list","being_checked":1,"waiting_for":[{"amendment":"A","passage":2}],"votes":[{"amendment":"X","sponsor":"Bruno","identical":[],"passage":3,"strike":"2030","insert":"2035","proposed":"This Act expires in 2035."}]}`,
+      `{"type":"list","being_checked":1,"waiting_for":[{"amendment":"A","passage":2}],"votes":[{"amendment":"X","sponsor":"Bruno","identical":[],"passage":3,"strike":"2030","insert":"2035","proposed":"This Act expires in 2035.","rivals":0}]}`,
       `{"type":"notice","sponsor":"Rossi","amendment":"A","status":"check_delayed"}`,
       `{"type":"notice","sponsor":"Rossi","amendment":"A","status":"undecided"}`,
       `{"type":"notice","sponsor":"Bruno","amendment":"X","status":"undecided"}`,
@@ -100,7 +100,7 @@ test "a clerk gives the new verdicts, and can't overrule one on the current text
       `{"type":"notice","sponsor":"Bruno","amendment":"Q","status":"rejected","vote_on":"Q"}`,
       `{"type":"bad_line","line":14,"reason":"that amendment has passed its check already"}`,
       `{"type":"bill","passages":[{"number":2,"stage":"open","version":1,"text":"Answer within ten working days, and publish the answer."},{"number":3,"stage":"open","version":0,"text":"This Act expires in 2030."}]}`,
-      `{"type":"list","being_checked":0,"waiting_for":[],"votes":[{"amendment":"P","sponsor":"Greco","identical":[],"passage":2,"strike":"publish","insert":"file","proposed":"Answer within ten working days, and file the answer."}]}`,
+      `{"type":"list","being_checked":0,"waiting_for":[],"votes":[{"amendment":"P","sponsor":"Greco","identical":[],"passage":2,"strike":"publish","insert":"file","proposed":"Answer within ten working days, and file the answer.","rivals":0}]}`,
       `{"type":"notice","sponsor":"Greco","amendment":"P","status":"undecided"}`,
     ]
   })
@@ -170,7 +170,7 @@ test "a held group takes no place, and a vote on it still counts" {
       `{"type":"notice","sponsor":"Bruno","amendment":"X","status":"passed_check"}`,
       `{"type":"notice","sponsor":"Greco","amendment":"P","status":"rejected","vote_on":"P"}`,
       `{"type":"bill","passages":[{"number":2,"stage":"closing","version":0,"text":"Answer within thirty days, and publish the answer."},{"number":3,"stage":"open","version":0,"text":"This Act expires in 2030."}]}`,
-      `{"type":"list","being_checked":1,"waiting_for":[{"amendment":"G","passage":2}],"votes":[{"amendment":"F","sponsor":"Government","identical":[],"passage":2,"strike":"Answer","insert":"Reply","proposed":"Reply within thirty days, and publish the answer."},{"amendment":"X","sponsor":"Bruno","identical":[],"passage":3,"strike":"2030","insert":"2035","proposed":"This Act expires in 2035."}]}`,
+      `{"type":"list","being_checked":1,"waiting_for":[{"amendment":"G","passage":2}],"votes":[{"amendment":"F","sponsor":"Government","identical":[],"passage":2,"strike":"Answer","insert":"Reply","proposed":"Reply within thirty days, and publish the answer.","rivals":0},{"amendment":"X","sponsor":"Bruno","identical":[],"passage":3,"strike":"2030","insert":"2035","proposed":"This Act expires in 2035.","rivals":0}]}`,
       `{"type":"notice","sponsor":"Government","amendment":"G","status":"check_delayed"}`,
       `{"type":"notice","sponsor":"Rossi","amendment":"R","status":"undecided"}`,
       `{"type":"notice","sponsor":"Government","amendment":"G","status":"undecided"}`,
@@ -211,7 +211,7 @@ test "filings are held to their versions, and a journal carries on the undecided
       `{"type":"notice","sponsor":"Conti","amendment":"C","status":"passed_check"}`,
       `{"type":"notice","sponsor":"Bruno","amendment":"X","status":"passed_check"}`,
       `{"type":"bill","passages":[{"number":2,"stage":"open","version":1,"text":"Answer within ten days, or thirty weeks, and publish the answer."},{"number":3,"stage":"open","version":0,"text":"This Act expires in 2030."}]}`,
-      `{"type":"list","being_checked":0,"waiting_for":[],"votes":[{"amendment":"C","sponsor":"Conti","identical":[],"passage":2,"strike":"ten","insert":"sixty","proposed":"Answer within sixty days, or thirty weeks, and publish the answer."},{"amendment":"X","sponsor":"Bruno","identical":[],"passage":3,"strike":"2030","insert":"2035","proposed":"This Act expires in 2035."}]}`,
+      `{"type":"list","being_checked":0,"waiting_for":[],"votes":[{"amendment":"C","sponsor":"Conti","identical":[],"passage":2,"strike":"ten","insert":"sixty","proposed":"Answer within sixty days, or thirty weeks, and publish the answer.","rivals":0},{"amendment":"X","sponsor":"Bruno","identical":[],"passage":3,"strike":"2030","insert":"2035","proposed":"This Act expires in 2035.","rivals":0}]}`,
       `{"type":"notice","sponsor":"Conti","amendment":"C","status":"undecided"}`,
       `{"type":"notice","sponsor":"Bruno","amendment":"X","status":"undecided"}`,
     ]
@@ -227,11 +227,11 @@ test "filings are held to their versions, and a journal carries on the undecided
     expect next_exit_code == 0
     expect next_reports == [
       `{"type":"bill","passages":[{"number":2,"stage":"open","version":1,"text":"Answer within ten days, or thirty weeks, and publish the answer."},{"number":3,"stage":"open","version":0,"text":"This Act expires in 2030."}]}`,
-      `{"type":"list","being_checked":0,"waiting_for":[],"votes":[{"amendment":"C","sponsor":"Conti","identical":[],"passage":2,"strike":"ten","insert":"sixty","proposed":"Answer within sixty days, or thirty weeks, and publish the answer."},{"amendment":"X","sponsor":"Bruno","identical":[],"passage":3,"strike":"2030","insert":"2035","proposed":"This Act expires in 2035."}]}`,
+      `{"type":"list","being_checked":0,"waiting_for":[],"votes":[{"amendment":"C","sponsor":"Conti","identical":[],"passage":2,"strike":"ten","insert":"sixty","proposed":"Answer within sixty days, or thirty weeks, and publish the answer.","rivals":0},{"amendment":"X","sponsor":"Bruno","identical":[],"passage":3,"strike":"2030","insert":"2035","proposed":"This Act expires in 2035.","rivals":0}]}`,
       `{"type":"notice","sponsor":"Conti","amendment":"C","status":"adopted","vote_on":"C"}`,
       `{"type":"notice","sponsor":"Greco","amendment":"E","status":"refused","reason":"the passage is at version 2"}`,
       `{"type":"bill","passages":[{"number":2,"stage":"open","version":2,"text":"Answer within sixty days, or thirty weeks, and publish the answer."},{"number":3,"stage":"open","version":0,"text":"This Act expires in 2030."}]}`,
-      `{"type":"list","being_checked":0,"waiting_for":[],"votes":[{"amendment":"X","sponsor":"Bruno","identical":[],"passage":3,"strike":"2030","insert":"2035","proposed":"This Act expires in 2035."}]}`,
+      `{"type":"list","being_checked":0,"waiting_for":[],"votes":[{"amendment":"X","sponsor":"Bruno","identical":[],"passage":3,"strike":"2030","insert":"2035","proposed":"This Act expires in 2035.","rivals":0}]}`,
       `{"type":"notice","sponsor":"Bruno","amendment":"X","status":"undecided"}`,
     ]
   })
@@ -273,7 +273,7 @@ test "words in brackets are quoted, grouped and issued" {
       `{"type":"notice","sponsor":"Conti","amendment":"B","status":"passed_check"}`,
       `{"type":"notice","sponsor":"Bruno","amendment":"D","status":"passed_check"}`,
       `{"type":"bill","passages":[{"number":1,"stage":"open","version":1,"text":"A “state body” replies in time (thirty days), under section 3(a) [as of 31 May]."}]}`,
-      `{"type":"list","being_checked":0,"waiting_for":[],"votes":[{"amendment":"B","sponsor":"Conti","identical":["A"],"passage":1,"strike":"(thirty","insert":"(ten","proposed":"A “state body” replies in time (ten days), under section 3(a) [as of 31 May]."},{"amendment":"D","sponsor":"Bruno","identical":[],"passage":1,"strike":"31 May","insert":"1 June","proposed":"A “state body” replies in time (thirty days), under section 3(a) [as of 1 June]."}]}`,
+      `{"type":"list","being_checked":0,"waiting_for":[],"votes":[{"amendment":"B","sponsor":"Conti","identical":["A"],"passage":1,"strike":"(thirty","insert":"(ten","proposed":"A “state body” replies in time (ten days), under section 3(a) [as of 31 May].","rivals":0},{"amendment":"D","sponsor":"Bruno","identical":[],"passage":1,"strike":"31 May","insert":"1 June","proposed":"A “state body” replies in time (thirty days), under section 3(a) [as of 1 June].","rivals":0}]}`,
       `{"type":"notice","sponsor":"Rossi","amendment":"A","status":"undecided"}`,
       `{"type":"notice","sponsor":"Conti","amendment":"B","status":"undecided"}`,
       `{"type":"notice","sponsor":"Bruno","amendment":"D","status":"undecided"}`,
