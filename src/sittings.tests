@@ -293,3 +293,304 @@ test "a bill's lines end in carriage returns" {
     ]
   })
 }
+
+test "a keep precludes what would change its words, and leaves what only borders them" {
+  with_files(plain_bill, list_size: 3, () => {
+    (exit_code, reports) = sit([
+      `{"type":"amendment","id":"A","sponsor":"Rossi","passage":2,"strike":"thirty","insert":"ten"}`,
+      `{"type":"amendment","id":"B","sponsor":"Conti","passage":2,"insert":"working","before":"days"}`,
+      `{"type":"amendment","id":"C","sponsor":"Greco","passage":2,"strike":"days, and publish the answer","insert":"days"}`,
+      `{"type":"amendment","id":"G","sponsor":"Government","passage":2,"strike":"thirty","insert":"sixty"}`,
+      `{"type":"amendment","id":"D","sponsor":"Bruno","passage":2,"insert":"at most","before":"thirty days"}`,
+      `{"type":"amendment","id":"E","sponsor":"Bruno","passage":2,"insert":"of receipt","after":"thirty days"}`,
+      `{"type":"amendment","id":"X","sponsor":"Rossi","passage":3,"strike":"2030","insert":"2035"}`,
+      `{"type":"check","amendment":"A","result":"passed"}`,
+      `{"type":"check","amendment":"B","result":"passed"}`,
+      `{"type":"check","amendment":"C","result":"passed"}`,
+      `{"type":"check","amendment":"D","result":"passed"}`,
+      `{"type":"check","amendment":"E","result":"passed"}`,
+      `{"type":"check","amendment":"X","result":"passed"}`,
+      `{"type":"keep","passage":2,"words":"thirty days"}`,
+      `{"type":"vote","amendment":"A","result":"adopted"}`,
+    ])
+
+    expect exit_code == 1
+    expect reports == [
+      `{"type":"bill","passages":[{"number":2,"stage":"open","version":0,"text":"Answer within thirty days, and publish the answer."},{"number":3,"stage":"open","version":0,"text":"This Act expires in 2030."}]}`,
+      `{"type":"list","being_checked":0,"waiting_for":[],"votes":[]}`,
+      `{"type":"notice","sponsor":"Rossi","amendment":"A","status":"received"}`,
+      `{"type":"notice","sponsor":"Conti","amendment":"B","status":"received"}`,
+      `{"type":"notice","sponsor":"Greco","amendment":"C","status":"received"}`,
+      `{"type":"notice","sponsor":"Government","amendment":"G","status":"received"}`,
+      `{"type":"notice","sponsor":"Bruno","amendment":"D","status":"received"}`,
+      `{"type":"notice","sponsor":"Bruno","amendment":"E","status":"received"}`,
+      `{"type":"notice","sponsor":"Rossi","amendment":"X","status":"received"}`,
+      `{"type":"notice","sponsor":"Rossi","amendment":"A","status":"passed_check"}`,
+      `{"type":"notice","sponsor":"Conti","amendment":"B","status":"passed_check"}`,
+      `{"type":"notice","sponsor":"Greco","amendment":"C","status":"passed_check"}`,
+      `{"type":"notice","sponsor":"Bruno","amendment":"D","status":"passed_check"}`,
+      `{"type":"notice","sponsor":"Bruno","amendment":"E","status":"passed_check"}`,
+      `{"type":"notice","sponsor":"Rossi","amendment":"X","status":"passed_check"}`,
+      `{"type":"notice","sponsor":"Rossi","amendment":"A","status":"precluded"}`,
+      `{"type":"notice","sponsor":"Conti","amendment":"B","status":"precluded"}`,
+      `{"type":"notice","sponsor":"Greco","amendment":"C","status":"precluded"}`,
+      `{"type":"notice","sponsor":"Government","amendment":"G","status":"precluded"}`,
+      `{"type":"bad_line","line":15,"reason":"that amendment is no longer pending"}`,
+      `{"type":"bill","passages":[{"number":2,"stage":"open","version":0,"text":"Answer within thirty days, and publish the answer.","kept":[{"at":3,"words":"thirty days"}]},{"number":3,"stage":"open","version":0,"text":"This Act expires in 2030."}]}`,
+      `{"type":"list","being_checked":0,"waiting_for":[],"votes":[{"amendment":"D","sponsor":"Bruno","identical":[],"passage":2,"strike":"","insert":"at most","proposed":"Answer within at most thirty days, and publish the answer.","rivals":0},{"amendment":"E","sponsor":"Bruno","identical":[],"passage":2,"strike":"","insert":"of receipt","proposed":"Answer within thirty days of receipt, and publish the answer.","rivals":0},{"amendment":"X","sponsor":"Rossi","identical":[],"passage":3,"strike":"2030","insert":"2035","proposed":"This Act expires in 2035.","rivals":0}]}`,
+      `{"type":"notice","sponsor":"Bruno","amendment":"D","status":"undecided"}`,
+      `{"type":"notice","sponsor":"Bruno","amendment":"E","status":"undecided"}`,
+      `{"type":"notice","sponsor":"Rossi","amendment":"X","status":"undecided"}`,
+    ]
+  })
+}
+
+test "each listed vote has its number of rivals" {
+  with_files(plain_bill, list_size: 6, () => {
+    (exit_code, reports) = sit([
+      `{"type":"amendment","id":"A","sponsor":"Rossi","passage":2,"strike":"thirty","insert":"ten"}`,
+      `{"type":"amendment","id":"B","sponsor":"Conti","passage":2,"strike":"thirty days","insert":"ten days"}`,
+      `{"type":"amendment","id":"C","sponsor":"Greco","passage":2,"strike":"thirty days","insert":"a month"}`,
+      `{"type":"amendment","id":"D","sponsor":"Bruno","passage":2,"insert":"working","before":"days"}`,
+      `{"type":"amendment","id":"E","sponsor":"Bruno","passage":2,"insert":"clear","after":"thirty"}`,
+      `{"type":"amendment","id":"F","sponsor":"Greco","passage":2,"strike":"days","insert":"weeks"}`,
+      `{"type":"amendment","id":"X","sponsor":"Rossi","passage":3,"strike":"2030","insert":"2035"}`,
+      `{"type":"check","amendment":"A","result":"passed"}`,
+      `{"type":"check","amendment":"B","result":"passed"}`,
+      `{"type":"check","amendment":"C","result":"passed"}`,
+      `{"type":"check","amendment":"D","result":"passed"}`,
+      `{"type":"check","amendment":"E","result":"passed"}`,
+      `{"type":"check","amendment":"X","result":"passed"}`,
+      `{"type":"cutoff","passage":2}`,
+    ])
+
+    expect exit_code == 1
+    expect reports == [
+      `{"type":"bill","passages":[{"number":2,"stage":"open","version":0,"text":"Answer within thirty days, and publish the answer."},{"number":3,"stage":"open","version":0,"text":"This Act expires in 2030."}]}`,
+      `{"type":"list","being_checked":0,"waiting_for":[],"votes":[]}`,
+      `{"type":"notice","sponsor":"Rossi","amendment":"A","status":"received"}`,
+      `{"type":"notice","sponsor":"Conti","amendment":"B","status":"received"}`,
+      `{"type":"notice","sponsor":"Greco","amendment":"C","status":"received"}`,
+      `{"type":"notice","sponsor":"Bruno","amendment":"D","status":"received"}`,
+      `{"type":"notice","sponsor":"Bruno","amendment":"E","status":"received"}`,
+      `{"type":"notice","sponsor":"Greco","amendment":"F","status":"received"}`,
+      `{"type":"notice","sponsor":"Rossi","amendment":"X","status":"received"}`,
+      `{"type":"notice","sponsor":"Rossi","amendment":"A","status":"passed_check"}`,
+      `{"type":"notice","sponsor":"Conti","amendment":"B","status":"passed_check"}`,
+      `{"type":"notice","sponsor":"Greco","amendment":"C","status":"passed_check"}`,
+      `{"type":"notice","sponsor":"Bruno","amendment":"D","status":"passed_check"}`,
+      `{"type":"notice","sponsor":"Bruno","amendment":"E","status":"passed_check"}`,
+      `{"type":"notice","sponsor":"Rossi","amendment":"X","status":"passed_check"}`,
+      `{"type":"bill","passages":[{"number":2,"stage":"closing","version":0,"text":"Answer within thirty days, and publish the answer."},{"number":3,"stage":"open","version":0,"text":"This Act expires in 2030."}]}`,
+      `{"type":"list","being_checked":1,"waiting_for":[{"amendment":"F","passage":2}],"votes":[{"amendment":"A","sponsor":"Rossi","identical":["B"],"passage":2,"strike":"thirty","insert":"ten","proposed":"Answer within ten days, and publish the answer.","rivals":1},{"amendment":"C","sponsor":"Greco","identical":[],"passage":2,"strike":"thirty days","insert":"a month","proposed":"Answer within a month, and publish the answer.","rivals":5},{"amendment":"D","sponsor":"Bruno","identical":[],"passage":2,"strike":"","insert":"working","proposed":"Answer within thirty working days, and publish the answer.","rivals":1},{"amendment":"E","sponsor":"Bruno","identical":[],"passage":2,"strike":"","insert":"clear","proposed":"Answer within thirty clear days, and publish the answer.","rivals":1},{"amendment":"X","sponsor":"Rossi","identical":[],"passage":3,"strike":"2030","insert":"2035","proposed":"This Act expires in 2035.","rivals":0}]}`,
+      `{"type":"notice","sponsor":"Greco","amendment":"F","status":"check_delayed"}`,
+      `{"type":"notice","sponsor":"Rossi","amendment":"A","status":"undecided"}`,
+      `{"type":"notice","sponsor":"Conti","amendment":"B","status":"undecided"}`,
+      `{"type":"notice","sponsor":"Greco","amendment":"C","status":"undecided"}`,
+      `{"type":"notice","sponsor":"Bruno","amendment":"D","status":"undecided"}`,
+      `{"type":"notice","sponsor":"Bruno","amendment":"E","status":"undecided"}`,
+      `{"type":"notice","sponsor":"Greco","amendment":"F","status":"undecided"}`,
+      `{"type":"notice","sponsor":"Rossi","amendment":"X","status":"undecided"}`,
+    ]
+  })
+}
+
+test "a filing on kept words is refused, wherever an adoption has moved them" {
+  with_files(plain_bill, list_size: 3, () => {
+    (exit_code, reports) = sit([
+      `{"type":"keep","passage":2,"words":"thirty days","version":0}`,
+      `{"type":"amendment","id":"A","sponsor":"Rossi","passage":2,"strike":"thirty","insert":"ten"}`,
+      `{"type":"amendment","id":"B","sponsor":"Conti","passage":2,"insert":"working","before":"days"}`,
+      `{"type":"amendment","id":"C","sponsor":"Greco","passage":2,"strike":"within thirty","insert":"in thirty"}`,
+      `{"type":"amendment","id":"D","sponsor":"Bruno","passage":2,"strike":"within","insert":"in no more than"}`,
+      `{"type":"check","amendment":"D","result":"passed"}`,
+      `{"type":"vote","amendment":"D","result":"adopted"}`,
+      `{"type":"amendment","id":"E","sponsor":"Rossi","passage":2,"strike":"days","insert":"weeks"}`,
+      `{"type":"amendment","id":"F","sponsor":"Rossi","passage":2,"version":0,"strike":"days","insert":"weeks"}`,
+      `{"type":"amendment","id":"H","sponsor":"Conti","passage":2,"strike":"no more","insert":"less"}`,
+      `{"type":"check","amendment":"H","result":"passed"}`,
+    ])
+
+    expect exit_code == 0
+    expect reports == [
+      `{"type":"bill","passages":[{"number":2,"stage":"open","version":0,"text":"Answer within thirty days, and publish the answer."},{"number":3,"stage":"open","version":0,"text":"This Act expires in 2030."}]}`,
+      `{"type":"list","being_checked":0,"waiting_for":[],"votes":[]}`,
+      `{"type":"notice","sponsor":"Rossi","amendment":"A","status":"refused","reason":"it would change words that the chamber has kept"}`,
+      `{"type":"notice","sponsor":"Conti","amendment":"B","status":"refused","reason":"it would change words that the chamber has kept"}`,
+      `{"type":"notice","sponsor":"Greco","amendment":"C","status":"refused","reason":"it would change words that the chamber has kept"}`,
+      `{"type":"notice","sponsor":"Bruno","amendment":"D","status":"received"}`,
+      `{"type":"notice","sponsor":"Bruno","amendment":"D","status":"passed_check"}`,
+      `{"type":"notice","sponsor":"Bruno","amendment":"D","status":"adopted","vote_on":"D"}`,
+      `{"type":"notice","sponsor":"Rossi","amendment":"E","status":"refused","reason":"it would change words that the chamber has kept"}`,
+      `{"type":"notice","sponsor":"Rossi","amendment":"F","status":"refused","reason":"the passage is at version 1"}`,
+      `{"type":"notice","sponsor":"Conti","amendment":"H","status":"received"}`,
+      `{"type":"notice","sponsor":"Conti","amendment":"H","status":"passed_check"}`,
+      `{"type":"bill","passages":[{"number":2,"stage":"open","version":1,"text":"Answer in no more than thirty days, and publish the answer.","kept":[{"at":6,"words":"thirty days"}]},{"number":3,"stage":"open","version":0,"text":"This Act expires in 2030."}]}`,
+      `{"type":"list","being_checked":0,"waiting_for":[],"votes":[{"amendment":"H","sponsor":"Conti","identical":[],"passage":2,"strike":"no more","insert":"less","proposed":"Answer in less than thirty days, and publish the answer.","rivals":0}]}`,
+      `{"type":"notice","sponsor":"Conti","amendment":"H","status":"undecided"}`,
+    ]
+  })
+}
+
+test "keeps join where they share a word, and keep only the words that they quote" {
+  with_files("1. The Minister shall answer, and shall publish the answer.\n", list_size: 3, () => {
+    (exit_code, reports) = sit([
+      `{"type":"keep","passage":1,"words":"shall"}`,
+      `{"type":"keep","passage":1,"words":"shall","before":"publish"}`,
+      `{"type":"keep","passage":1,"words":"publish the"}`,
+      `{"type":"keep","passage":1,"words":"the answer"}`,
+      `{"type":"keep","passage":1,"words":"publish"}`,
+      `{"type":"keep","passage":1,"words":"Minister"}`,
+      `{"type":"amendment","id":"A","sponsor":"Rossi","passage":1,"insert":"promptly","before":"publish"}`,
+      `{"type":"amendment","id":"B","sponsor":"Conti","passage":1,"insert":"full","after":"the"}`,
+      `{"type":"amendment","id":"C","sponsor":"Greco","passage":1,"strike":"shall","insert":"may","after":"Minister"}`,
+      `{"type":"check","amendment":"A","result":"passed"}`,
+      `{"type":"check","amendment":"C","result":"passed"}`,
+      `{"type":"vote","amendment":"A","result":"adopted"}`,
+      `{"type":"check","amendment":"C","result":"passed"}`,
+    ])
+
+    expect exit_code == 1
+    expect reports == [
+      `{"type":"bill","passages":[{"number":1,"stage":"open","version":0,"text":"The Minister shall answer, and shall publish the answer."}]}`,
+      `{"type":"list","being_checked":0,"waiting_for":[],"votes":[]}`,
+      `{"type":"bad_line","line":1,"reason":"the quoted words are in the passage more than once"}`,
+      `{"type":"notice","sponsor":"Rossi","amendment":"A","status":"received"}`,
+      `{"type":"notice","sponsor":"Conti","amendment":"B","status":"refused","reason":"it would change words that the chamber has kept"}`,
+      `{"type":"notice","sponsor":"Greco","amendment":"C","status":"received"}`,
+      `{"type":"notice","sponsor":"Rossi","amendment":"A","status":"passed_check"}`,
+      `{"type":"notice","sponsor":"Greco","amendment":"C","status":"passed_check"}`,
+      `{"type":"notice","sponsor":"Rossi","amendment":"A","status":"adopted","vote_on":"A"}`,
+      `{"type":"notice","sponsor":"Greco","amendment":"C","status":"passed_check"}`,
+      `{"type":"bill","passages":[{"number":1,"stage":"open","version":1,"text":"The Minister shall answer, and shall promptly publish the answer.","kept":[{"at":2,"words":"Minister"},{"at":7,"words":"shall"},{"at":9,"words":"publish the answer"}]}]}`,
+      `{"type":"list","being_checked":0,"waiting_for":[],"votes":[{"amendment":"C","sponsor":"Greco","identical":[],"passage":1,"strike":"shall","insert":"may","proposed":"The Minister may answer, and shall promptly publish the answer.","rivals":0}]}`,
+      `{"type":"notice","sponsor":"Greco","amendment":"C","status":"undecided"}`,
+    ]
+  })
+}
+
+test "a bad keep, or a verdict on another version, is a bad line" {
+  with_files(plain_bill, list_size: 3, () => {
+    (exit_code, reports) = sit([
+      `{"type":"amendment","id":"A","sponsor":"Rossi","passage":2,"strike":"thirty","insert":"ten"}`,
+      `{"type":"amendment","id":"B","sponsor":"Conti","passage":2,"strike":"publish","insert":"file"}`,
+      `{"type":"check","amendment":"A","result":"passed","version":0}`,
+      `{"type":"vote","amendment":"A","result":"adopted"}`,
+      `{"type":"cutoff","passage":3}`,
+      `{"type":"keep","passage":4,"words":"Act"}`,
+      `{"type":"keep","passage":3,"words":"Bill","version":1}`,
+      `{"type":"keep","passage":2,"words":"thirty","version":0}`,
+      `{"type":"keep","passage":2,"words":"thirty"}`,
+      `{"type":"check","amendment":"B","result":"failed","version":0}`,
+      `{"type":"check","amendment":"B","result":"passed","version":1}`,
+    ])
+
+    expect exit_code == 1
+    expect reports == [
+      `{"type":"bill","passages":[{"number":2,"stage":"open","version":0,"text":"Answer within thirty days, and publish the answer."},{"number":3,"stage":"open","version":0,"text":"This Act expires in 2030."}]}`,
+      `{"type":"list","being_checked":0,"waiting_for":[],"votes":[]}`,
+      `{"type":"notice","sponsor":"Rossi","amendment":"A","status":"received"}`,
+      `{"type":"notice","sponsor":"Conti","amendment":"B","status":"received"}`,
+      `{"type":"notice","sponsor":"Rossi","amendment":"A","status":"passed_check"}`,
+      `{"type":"notice","sponsor":"Rossi","amendment":"A","status":"adopted","vote_on":"A"}`,
+      `{"type":"bad_line","line":6,"reason":"the bill has no such passage"}`,
+      `{"type":"bad_line","line":7,"reason":"the passage is closed"}`,
+      `{"type":"bad_line","line":8,"reason":"the passage is at version 1"}`,
+      `{"type":"bad_line","line":9,"reason":"the quoted words aren't in the passage as it stands"}`,
+      `{"type":"bad_line","line":10,"reason":"the passage is at version 1"}`,
+      `{"type":"notice","sponsor":"Conti","amendment":"B","status":"passed_check"}`,
+      `{"type":"bill","passages":[{"number":2,"stage":"open","version":1,"text":"Answer within ten days, and publish the answer."},{"number":3,"stage":"closed","version":0,"text":"This Act expires in 2030."}]}`,
+      `{"type":"list","being_checked":0,"waiting_for":[],"votes":[{"amendment":"B","sponsor":"Conti","identical":[],"passage":2,"strike":"publish","insert":"file","proposed":"Answer within ten days, and file the answer.","rivals":0}]}`,
+      `{"type":"notice","sponsor":"Conti","amendment":"B","status":"undecided"}`,
+    ]
+  })
+}
+
+test "a whole passage is kept once its amendments have been read" {
+  with_files(plain_bill, list_size: 3, () => {
+    (exit_code, reports) = sit([
+      `{"type":"amendment","id":"A","sponsor":"Rossi","passage":2,"insert":"No fee is due.","after":"answer."}`,
+      `{"type":"amendment","id":"B","sponsor":"Conti","passage":2,"strike":"thirty","insert":"ten"}`,
+      `{"type":"amendment","id":"X","sponsor":"Bruno","passage":3,"strike":"2030","insert":"2035"}`,
+      `{"type":"check","amendment":"A","result":"passed"}`,
+      `{"type":"keep","passage":2,"whole":true}`,
+      `{"type":"check","amendment":"B","result":"passed"}`,
+      `{"type":"keep","passage":2,"whole":true}`,
+      `{"type":"amendment","id":"C","sponsor":"Greco","passage":2,"strike":"publish","insert":"file"}`,
+      `{"type":"check","amendment":"X","result":"passed"}`,
+    ])
+
+    expect exit_code == 1
+    expect reports == [
+      `{"type":"bill","passages":[{"number":2,"stage":"open","version":0,"text":"Answer within thirty days, and publish the answer."},{"number":3,"stage":"open","version":0,"text":"This Act expires in 2030."}]}`,
+      `{"type":"list","being_checked":0,"waiting_for":[],"votes":[]}`,
+      `{"type":"notice","sponsor":"Rossi","amendment":"A","status":"received"}`,
+      `{"type":"notice","sponsor":"Conti","amendment":"B","status":"received"}`,
+      `{"type":"notice","sponsor":"Bruno","amendment":"X","status":"received"}`,
+      `{"type":"notice","sponsor":"Rossi","amendment":"A","status":"passed_check"}`,
+      `{"type":"bad_line","line":5,"reason":"an amendment to the passage is being checked"}`,
+      `{"type":"notice","sponsor":"Conti","amendment":"B","status":"passed_check"}`,
+      `{"type":"notice","sponsor":"Rossi","amendment":"A","status":"precluded"}`,
+      `{"type":"notice","sponsor":"Conti","amendment":"B","status":"precluded"}`,
+      `{"type":"notice","sponsor":"Greco","amendment":"C","status":"refused","reason":"it was filed after the cutoff"}`,
+      `{"type":"notice","sponsor":"Bruno","amendment":"X","status":"passed_check"}`,
+      `{"type":"bill","passages":[{"number":2,"stage":"closed","version":0,"text":"Answer within thirty days, and publish the answer.","kept":[{"at":1,"words":"Answer within thirty days, and publish the answer."}]},{"number":3,"stage":"open","version":0,"text":"This Act expires in 2030."}]}`,
+      `{"type":"list","being_checked":0,"waiting_for":[],"votes":[{"amendment":"X","sponsor":"Bruno","identical":[],"passage":3,"strike":"2030","insert":"2035","proposed":"This Act expires in 2035.","rivals":0}]}`,
+      `{"type":"notice","sponsor":"Bruno","amendment":"X","status":"undecided"}`,
+    ]
+  })
+}
+
+test "a journal carries on the keeps" {
+  with_files(plain_bill, list_size: 3, () => {
+    (exit_code, reports) = sit(
+      [
+        `{"type":"amendment","id":"A","sponsor":"Rossi","passage":2,"strike":"thirty","insert":"ten"}`,
+        `{"type":"amendment","id":"B","sponsor":"Conti","passage":2,"strike":"publish","insert":"file"}`,
+        `{"type":"amendment","id":"C","sponsor":"Greco","passage":2,"strike":"publish","insert":"print"}`,
+        `{"type":"check","amendment":"A","result":"passed"}`,
+        `{"type":"check","amendment":"B","result":"passed"}`,
+        `{"type":"check","amendment":"C","result":"passed"}`,
+        `{"type":"keep","passage":2,"words":"thirty"}`,
+      ],
+      " --journal sitting",
+    )
+
+    expect exit_code == 0
+    expect reports == [
+      `{"type":"bill","passages":[{"number":2,"stage":"open","version":0,"text":"Answer within thirty days, and publish the answer."},{"number":3,"stage":"open","version":0,"text":"This Act expires in 2030."}]}`,
+      `{"type":"list","being_checked":0,"waiting_for":[],"votes":[]}`,
+      `{"type":"notice","sponsor":"Rossi","amendment":"A","status":"received"}`,
+      `{"type":"notice","sponsor":"Conti","amendment":"B","status":"received"}`,
+      `{"type":"notice","sponsor":"Greco","amendment":"C","status":"received"}`,
+      `{"type":"notice","sponsor":"Rossi","amendment":"A","status":"passed_check"}`,
+      `{"type":"notice","sponsor":"Conti","amendment":"B","status":"passed_check"}`,
+      `{"type":"notice","sponsor":"Greco","amendment":"C","status":"passed_check"}`,
+      `{"type":"notice","sponsor":"Rossi","amendment":"A","status":"precluded"}`,
+      `{"type":"bill","passages":[{"number":2,"stage":"open","version":0,"text":"Answer within thirty days, and publish the answer.","kept":[{"at":3,"words":"thirty"}]},{"number":3,"stage":"open","version":0,"text":"This Act expires in 2030."}]}`,
+      `{"type":"list","being_checked":0,"waiting_for":[],"votes":[{"amendment":"B","sponsor":"Conti","identical":[],"passage":2,"strike":"publish","insert":"file","proposed":"Answer within thirty days, and file the answer.","rivals":1},{"amendment":"C","sponsor":"Greco","identical":[],"passage":2,"strike":"publish","insert":"print","proposed":"Answer within thirty days, and print the answer.","rivals":1}]}`,
+      `{"type":"notice","sponsor":"Conti","amendment":"B","status":"undecided"}`,
+      `{"type":"notice","sponsor":"Greco","amendment":"C","status":"undecided"}`,
+    ]
+
+    (next_exit_code, next_reports) = sit(
+      [
+        `{"type":"amendment","id":"D","sponsor":"Rossi","passage":2,"strike":"thirty","insert":"eleven"}`,
+        `{"type":"cutoff","passage":2}`,
+        `{"type":"keep","passage":2,"words":"publish"}`,
+      ],
+      " --journal sitting",
+    )
+
+    expect next_exit_code == 0
+    expect next_reports == [
+      `{"type":"bill","passages":[{"number":2,"stage":"open","version":0,"text":"Answer within thirty days, and publish the answer.","kept":[{"at":3,"words":"thirty"}]},{"number":3,"stage":"open","version":0,"text":"This Act expires in 2030."}]}`,
+      `{"type":"list","being_checked":0,"waiting_for":[],"votes":[{"amendment":"B","sponsor":"Conti","identical":[],"passage":2,"strike":"publish","insert":"file","proposed":"Answer within thirty days, and file the answer.","rivals":1},{"amendment":"C","sponsor":"Greco","identical":[],"passage":2,"strike":"publish","insert":"print","proposed":"Answer within thirty days, and print the answer.","rivals":1}]}`,
+      `{"type":"notice","sponsor":"Rossi","amendment":"D","status":"refused","reason":"it would change words that the chamber has kept"}`,
+      `{"type":"notice","sponsor":"Conti","amendment":"B","status":"precluded"}`,
+      `{"type":"notice","sponsor":"Greco","amendment":"C","status":"precluded"}`,
+      `{"type":"bill","passages":[{"number":2,"stage":"closed","version":0,"text":"Answer within thirty days, and publish the answer.","kept":[{"at":3,"words":"thirty"},{"at":7,"words":"publish"}]},{"number":3,"stage":"open","version":0,"text":"This Act expires in 2030."}]}`,
+      `{"type":"list","being_checked":0,"waiting_for":[],"votes":[]}`,
+    ]
+  })
+}
