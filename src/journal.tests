@@ -1,6 +1,6 @@
 import io
 import server/scenarios { run_command }
-import ./helpers { bill_text, cutoff, new_desk, vote }
+import ./helpers { bill_text, check, cutoff, filing, new_desk, vote }
 
 with scenarios
 
@@ -58,5 +58,19 @@ test "a journal of another edition is refused, and none of it is replayed" {
     round = json.encode(Entry.round([cutoff(1)]))
     expect run_command("", input: "{opening}\n{round}").exit_code == 0
     for _ in 0..2 { expect run_command("").exit_code == exit_code }
+  })
+}
+
+test "a journal from before keeps still opens, and reads the same" {
+  records = [
+    `{"opening":{"edition":2,"bill_sha256":"f58e2216b3165a70d38449fd8e9c342ec34873f6fcc593489764304ef249b206"}}`,
+    `{"round":[{"type":"amendment","id":"A","sponsor":"Rossi","passage":1,"strike":"thirty","insert":"ten","after":"","before":""},{"type":"check","amendment":"A","result":"passed"},{"type":"vote","amendment":"A","result":"adopted"},{"type":"cutoff","passage":2}]}`,
+  ]
+
+  expect json.decode<Entry>(records[1])
+    == :round([filing("A", "thirty", "ten"), check("A"), vote("A"), cutoff(2)])
+  scenarios.run(write_or_open, autostart: false, () => {
+    expect run_command("", input: records.join("\n")).exit_code == 0
+    expect run_command("").exit_code == 0
   })
 }

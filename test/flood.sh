@@ -1,5 +1,5 @@
 #!/bin/sh
-# Half a million amendments to one passage of 200 words, then votes, and then a restart. Starting
+# Half a million amendments to one passage of 200 words, then votes, a restart and keeps. Starting
 # half a million checkers would take minutes, so a clerk passes them while the checker hangs.
 set -eu
 
@@ -26,6 +26,17 @@ awk 'BEGIN {
 
 test "$(count passed_check) $(count adopted) $(count fell) $(count undecided)" = '975000 50 24950 475000'
 last_list out | grep -qF '"votes":[{"amendment":"A10","sponsor":"Rossi","identical":["A100010","A200010","A300010","A400010"]'
+test "$(last_list out | grep -o '"rivals":2495}' | wc -l)" = 10
 
 sit < /dev/null > again
 test "$(last_list again)" = "$(last_list out)"
+
+# Keeps of two words each, which join up from w10 to w109, and then one of the whole passage.
+awk 'BEGIN { for (i = 10; i < 109; i++) printf "{\"type\":\"keep\",\"passage\":1,\"words\":\"w%d w%d\"}\n", i, i + 1 }' |
+  sit > out
+test "$(count precluded) $(count undecided)" = '250000 225000'
+grep -qF "\"kept\":[{\"at\":11,\"words\":\"$(seq -f w%g -s ' ' 10 109)\"}]" out
+
+echo '{"type":"keep","passage":1,"whole":true}' | sit > out
+test "$(count precluded)" = 225000
+grep -qF '"stage":"closed"' out
