@@ -79,7 +79,7 @@ spec fn stands_only_at(text: [Text], words: [Text], at: Int) -> Bool {
   }
 }
 
-spec fn stands_once(text: [Text], words: [Text]) -> Bool {
+pub spec fn stands_once(text: [Text], words: [Text]) -> Bool {
   any at in 0..=text.size { stands_only_at(text, words, at) }
 }
 

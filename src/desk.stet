@@ -3,7 +3,10 @@
 import ./amendments { Amendment, Defect, Filing, fits, is_as_filed }
 import ./events { Check, Event, Notice, Status, Vote }
 import ./keeps { Keep }
-import ./passages { Passage, fate, is_drafted_for, says_the_same }
+import ./passages {
+  Passage, allows, changes_kept_words, fate, has_kept, is_drafted_for, keeps_no_more,
+  kept_words_stay, says_the_same,
+}
 import ./wording { Edit, edited }
 
 pub type Desk {
@@ -73,7 +76,8 @@ spec fn fits_the_desk(desk: Desk, event: Event) -> Bool {
       and (check.version is none or check.version == version_under(desk, check.amendment))
     :vote(vote) => find(desk, vote.amendment) is some(it) and it.passed_version is not none
     :cutoff(cutoff) => desk.passages.has(cutoff.passage)
-    :keep(keep) => desk.passages.has(keep.passage)
+    :keep(keep) =>
+      keep.is_well_formed() and desk.passages.get(keep.passage) is some(it) and allows(it, keep)
   }
 }
 
@@ -148,8 +152,9 @@ spec fn reports(was: Desk, event: Event, notice: Notice) -> Bool {
       and was.passages.get(number) is some(passage)
       and reports_vote(passage, vote, notice)
     :cutoff(_) => false
-    :keep(_) =>
-      find(was, notice.amendment)?.sponsor == notice.sponsor and notice.status is :precluded
+    :keep(_) => find(was, notice.amendment)?.sponsor == notice.sponsor
+      and notice.status is :precluded
+      and notice.vote_on is none
   }
 }
 
@@ -167,10 +172,31 @@ pub fn Desk.apply(edit self, event: Event) -> List<Notice> fails Refusal {
 
   claim succeeds == fits_the_desk(old self, event)
 
-  // An adoption or a cutoff takes effect on its own passage, and nothing else changes any text.
+  // An adoption or an end to filing takes effect on its own passage, and nothing else changes any
+  // text.
   claim every number: Int { @passages.has(number) == (old @passages).has(number) }
   claim if succeeds {
     every number, was in old @passages { has_taken_effect(event, number, was, @passages[number]) }
+  }
+
+  // Kept words stay in the bill, whatever happens. A keep takes effect on its own passage and no
+  // other, and nothing else keeps any words.
+  claim if succeeds {
+    every number, was in old @passages { kept_words_stay(was, @passages[number]) }
+  }
+
+  claim if succeeds {
+    every number, was in old @passages {
+      if event is :keep(keep) {
+        if keep.passage == number {
+          has_kept(keep, was, @passages[number])
+        } else {
+          identical(@passages[number], was)
+        }
+      } else {
+        keeps_no_more(was, @passages[number])
+      }
+    }
   }
 
   // Whatever its result, a vote ends its amendment and every identical one, so none is put again.
@@ -184,7 +210,8 @@ pub fn Desk.apply(edit self, event: Event) -> List<Notice> fails Refusal {
     if (old @passages).get(filing.passage) is some(passage)
         and not passage.is_cut_off
         and is_drafted_for(passage, filing)
-        and fits(passage.text, filing) {
+        and fits(passage.text, filing)
+        and not changes_kept_words(passage, filing) {
       @passages[filing.passage].pending.get(filing.id) is some(amendment)
         and is_as_filed(passage.text, filing, amendment)
         and amendment.sequence == (old @filed).size
@@ -340,15 +367,50 @@ fn Desk.record_vote(edit self, vote: Vote) -> List<Notice> fails Refusal {
 fn Desk.record_keep(edit self, keep: Keep) -> List<Notice> fails Refusal {
   if not keep.is_well_formed() { fail Refusal.malformed_keep }
   edit passage = @passages.get(keep.passage) else fail Refusal.unknown_passage
-  precluded = passage.keep(keep) catch defect { fail Refusal.defective(defect) }
-  final_notices(precluded, :precluded, vote_on: none)
+  preclude(edit passage, keep) catch defect { fail Refusal.defective(defect) }
+}
+
+fn preclude(edit passage: Passage, keep: Keep) -> List<Notice> fails Defect {
+  proved require keep.is_well_formed()
+  claim succeeds == allows(old passage, keep)
+  claim if fails { identical(passage, old passage) }
+  claim if succeeds {
+    has_taken_effect(:keep(keep), keep.passage, old passage, passage)
+  }
+
+  claim if succeeds { has_kept(keep, old passage, passage) }
+  claim kept_words_stay(old passage, passage)
+  claim every id, now in passage.pending { (old passage).pending.get(id) == now }
+  claim if succeeds { tells_nobody_twice(result) }
+  claim if succeeds {
+    every notice in result {
+      (old passage).pending.get(notice.amendment)?.sponsor == notice.sponsor
+        and notice.status is :precluded
+        and notice.vote_on is none
+        and not passage.pending.has(notice.amendment)
+    }
+  }
+
+  claim if succeeds {
+    every id, _ in (old passage).pending {
+      passage.pending.has(id) or any notice in result { notice.amendment == id }
+    }
+  }
+
+  final_notices(passage.keep(keep), :precluded, vote_on: none)
 }
 
 fn decide(edit passage: Passage, vote: Vote) -> List<Notice> {
   proved require passage.accepts_vote_on(vote.amendment)
-  claim every id, _ in passage.pending { (old passage).pending.has(id) }
+  claim every id, now in passage.pending {
+    (old passage).pending.get(id) is some(was)
+      and says_the_same(was, now)
+      and now.passed_version == was.passed_version
+  }
+
   claim every number: Int { has_taken_effect(:vote(vote), number, old passage, passage) }
   claim is_settled(vote, old passage, passage)
+  claim kept_words_stay(old passage, passage) and keeps_no_more(old passage, passage)
   claim tells_nobody_twice(result)
   claim every notice in result { reports_vote(old passage, vote, notice) }
   claim every notice in result {

@@ -1,8 +1,9 @@
 // One passage of the bill, with the amendments to it that are still pending.
 import ./amendments {
-  Amendment, Defect, Filing, Version, fits, has_followed, is_as_filed, target_stands,
+  Amendment, Defect, Filing, Version, fits, has_followed, is_as_filed, stands_at, stands_once,
+  target_stands,
 }
-import ./keeps { Keep, Stretch }
+import ./keeps { Keep, Stretch, are_in_order_and_apart, covers, is_as_quoted, is_barred, quotation }
 import ./wording { Edit, edited, have_same_effect }
 
 pub type Passage {
@@ -48,6 +49,11 @@ pub type Passage {
     }
   }
 
+  // Nothing that's pending could strike or part kept words, and they stay in the text for good.
+  claim are_in_order_and_apart(@kept) and every stretch in @kept { stretch.end <= @text.size }
+  claim every _, amendment in @pending { not is_barred(@kept, amendment.change) }
+  claim every method { kept_words_stay(old self, self) }
+
   // Only a cutoff or a keep of the whole passage ends filing, and nothing opens it again.
   claim every method except [cut_off, keep, keep_whole] { @is_cut_off == old @is_cut_off }
 
@@ -64,6 +70,30 @@ pub spec fn says_the_same(was: Amendment, now: Amendment) -> Bool {
     and now.change.words == was.change.words
     and now.change.start - now.target.start == was.change.start - was.target.start
     and now.change.end - now.target.start == was.change.end - was.target.start
+}
+
+// All that was kept still is, side by side and in order, wherever an adoption has moved it.
+pub spec fn kept_words_stay(was: Passage, now: Passage) -> Bool {
+  every stretch in was.kept {
+    shift = if now.adopted.size > was.adopted.size
+        and now.adopted.last() is some(latest)
+        and latest.end <= stretch.start {
+      now.text.size - was.text.size
+    } else {
+      0
+    }
+
+    stretch.end <= was.text.size
+      and stands_at(now.text, was.text[stretch.start..stretch.end], stretch.start + shift)
+      and covers(now.kept, stretch.start + shift, stretch.end + shift)
+  }
+}
+
+// Nothing more is kept, and no stretches have joined.
+pub spec fn keeps_no_more(was: Passage, now: Passage) -> Bool {
+  now.kept.size == was.kept.size and every at, stretch in was.kept {
+    now.kept[at].end - now.kept[at].start == stretch.end - stretch.start
+  }
 }
 
 spec fn amended(original: [Text], adopted: [Edit]) -> [Text] {
@@ -103,12 +133,27 @@ pub spec fn is_drafted_for(passage: Passage, filing: Filing) -> Bool {
   filing.version is none or filing.version == passage.adopted.size
 }
 
+// Where it's quoted, it would strike or part kept words.
+pub spec fn changes_kept_words(passage: Passage, filing: Filing) -> Bool {
+  (leading, struck) = (wording.split(filing.after), wording.split(filing.strike))
+  any stretch in passage.kept {
+    any at in 0..=passage.text.size {
+      stands_at(passage.text, leading + struck + wording.split(filing.before), at)
+        and at + leading.size < stretch.end
+        and stretch.start < at + leading.size + struck.size
+    }
+  }
+}
+
 // Takes up an amendment, which then awaits its check.
 pub fn Passage.file(edit self, filing: Filing, sequence: Size) fails Defect {
   require not @pending.has(filing.id)
   claim if old @is_cut_off { fails }
   claim succeeds
-    == (not old @is_cut_off and is_drafted_for(old self, filing) and fits(@text, filing))
+    == (not old @is_cut_off
+      and is_drafted_for(old self, filing)
+      and fits(@text, filing)
+      and not changes_kept_words(old self, filing))
   claim if succeeds { @awaits_check(filing.id) }
   claim if succeeds {
     is_as_filed(@text, filing, @pending[filing.id]) and @pending[filing.id].sequence == sequence
@@ -157,10 +202,49 @@ pub fn Passage.end_check(edit self, id: Text, has_passed: Bool) {
   if has_passed { @pending[id].passed_version = @version() } else { @pending.swap_remove(id) }
 }
 
+pub spec fn allows(passage: Passage, keep: Keep) -> Bool {
+  passage.stage() is not :closed
+    and (keep.version is none or keep.version == passage.adopted.size)
+    and if keep.whole {
+      every _, each in passage.pending { passage.has_cleared(each) }
+    } else {
+      stands_once(passage.text, quotation(keep))
+    }
+}
+
+// The keep's words are now kept, and it has ended just the amendments that it bars.
+pub spec fn has_kept(keep: Keep, was: Passage, now: Passage) -> Bool {
+  if keep.whole {
+    return now.stage() is :closed and (now.text.is_empty() or covers(now.kept, 0, now.text.size))
+  }
+
+  every stretch: Stretch {
+    if is_as_quoted(was.text, keep, stretch) {
+      covers(now.kept, stretch.start, stretch.end)
+        and (every id, each in was.pending {
+          now.pending.has(id) == not stretch.precludes(each.change)
+        })
+        and every change: Edit {
+          is_barred(now.kept, change) == (is_barred(was.kept, change) or stretch.precludes(change))
+        }
+    }
+  }
+}
+
 // Returns the amendments that it has precluded.
 pub fn Passage.keep(edit self, keep: Keep) -> Map<Text, Amendment> fails Defect {
   require keep.is_well_formed()
   claim @is_cut_off == (old @is_cut_off or succeeds and keep.whole)
+  claim succeeds == allows(old self, keep)
+  claim if fails { identical(self, old self) }
+  claim if succeeds { has_kept(keep, old self, self) }
+  claim @adopted == old @adopted and are_among(@pending, old @pending)
+
+  // Nothing vanishes: each amendment is still pending, or is reported.
+  claim if succeeds {
+    are_among(result, old @pending)
+      and every id, _ in old @pending { result.has(id) != @pending.has(id) }
+  }
 
   if @stage() is :closed { fail Defect.closed }
   @confirm_version(keep.version)
@@ -224,6 +308,7 @@ pub fn Passage.vote(edit self, id: Str, decision: Decision) -> Ended {
   }
 
   claim are_among(result.decided, old @pending) and are_among(result.fallen, old @pending)
+  claim keeps_no_more(old self, self)
 
   // One that stays keeps the very words that it was filed against, and not others that are spelled
   // the same.

@@ -53,6 +53,7 @@ pub fn current_bill(desk: Desk) -> Bill {
       and result.passages[at].stage == entry.value.stage()
       and result.passages[at].version == entry.value.adopted.size
       and result.passages[at].text == wording.join(entry.value.text)
+      and result.passages[at].kept == kept_words(entry.value)
   }
 
   passages = desk.passages.map((number, passage) => {
@@ -69,6 +70,14 @@ pub fn current_bill(desk: Desk) -> Bill {
 }
 
 fn kept_words(passage: Passage) -> List<KeptWords>? {
+  claim (result is none) == passage.kept.is_empty()
+  claim if result is some(shown) {
+    shown.size == passage.kept.size and every at, stretch in passage.kept {
+      shown[at].at == stretch.start + 1
+        and shown[at].words == wording.join(passage.text[stretch.start..stretch.end])
+    }
+  }
+
   if passage.kept.is_empty() { return none }
   passage.kept.map(stretch => {
     KeptWords {
