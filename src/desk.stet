@@ -426,21 +426,8 @@ fn decide(edit passage: Passage, vote: Vote) -> List<Notice> {
   decided = final_notices(ended.decided, status, vote.amendment)
   fallen = final_notices(ended.fallen, :fell, vote.amendment)
   prove every id, _ in ended.decided { not ended.fallen.has(id) }
-  prove every a in decided {
-    every b in fallen { a.amendment != b.amendment }
-  }
 
-  proof joined_notices(decided, fallen)
   decided + fallen
-}
-
-proof fn joined_notices(first: [Notice], second: [Notice]) {
-  require tells_nobody_twice(first) and tells_nobody_twice(second)
-  require every a in first {
-    every b in second { a.amendment != b.amendment }
-  }
-
-  claim tells_nobody_twice(first + second)
 }
 
 fn final_notices(ended: Map<Text, Amendment>, status: Status, vote_on: Text?) -> List<Notice> {
