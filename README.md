@@ -33,7 +33,7 @@ Each line of standard input is an event.
 - A **check** is a clerk's verdict in place of the checker's: `passed`, or `failed` with an optional `reason`. It may give a `version`, and is a bad line if its amendment is pending and the passage is at another. Without one, it's about the text as it stands.
 - A **vote** is `adopted` or `rejected`, and also decides every identical amendment. After an adoption, an amendment *falls* if any of its target words were struck, or had words put between them. Every other one that's pending on that passage is checked afresh, whoever passed it, and is off the list until its new verdict. Only that verdict makes a notice. If it has ever passed, a vote on it still counts meanwhile.
 - A **keep** records a carried vote that its `words` stand. It may give `after`, `before` and `version`, as a filing does, and may come after the cutoff, until the passage is closed. Every pending amendment that would strike one of those words or insert between two of them is *precluded*, even if it's being checked or would put the same spelling back, and a later filing that would is refused. One that inserts just before or after them stays. Kept words stay kept as adoptions move them. A keep changes no text or version, and sends nothing back to be checked.
-- A keep with `"whole":true`, and no quotation, keeps all of a passage's words, precludes all its pending amendments and closes it. It's a bad line while an amendment to that passage is being checked.
+- A keep with `"whole":true`, and no quotation, keeps all of a passage's words, precludes all its pending amendments and closes it. It may give a `version`, and is a bad line while an amendment to that passage is being checked. A keep with neither `words` nor `"whole":true`, or with both, is a bad line too.
 
 Words are split at ASCII whitespace and at no-break spaces (U+00A0). Each `(`, `[` or `“` that begins a word is a word of its own, and so is each `,`, `.`, `;`, `:`, `)`, `]` or `”` that ends one. Straight quotes and hyphens stay in their words. So `thirty` isn't found in `"thirty days"` or `thirty-one`, and a sponsor has to quote `"thirty` or `thirty-one`. A bracket inside a word stays too, so `3(a)` is `3(a` and `)`.
 
@@ -60,7 +60,7 @@ Anything else, such as a crash, a timeout or over 64 KiB of output, is no verdic
 ## After a crash
 With `--journal`, each event is on disk before anything is reported about it. Run the same command again, and send the events that got no answer. The last few notices may be repeated.
 
-A journal from before passages had versions is refused, with exit 2, since its events could now give another text. Finish that sitting with the program that started it.
+A journal from before passages had versions is refused, with exit 2, since its events could now give another text. Finish that sitting with the program that started it. One from before keeps still opens, but once it holds a keep, the earlier program refuses it.
 
 A journal that has lost its end, as a partial copy may have, looks like one from an earlier crash. The desk carries on without the lost events, even votes, so compare its first `bill` with the last one that you saw.
 
@@ -69,14 +69,20 @@ These hold for every call that returns. They don't rule out a panic, and they're
 
 **The bill**
 - A passage's words are always the original's with the adopted amendments applied in order, and a closed passage never changes or reopens.
-- A vote counts if, and only if, its amendment is pending and has ever passed a check. Whatever its result, it ends that amendment and every identical one. An adoption applies that amendment to its own passage, and no other event changes any text. A cutoff ends filing for the passage that it names, and no other.
-- An event that doesn't fit, such as a vote on a fallen amendment, leaves the bill and its amendments as they were. Every other event is acted on.
+- A vote counts if, and only if, its amendment is pending and has ever passed a check. Whatever its result, it ends that amendment and every identical one. An adoption applies that amendment to its own passage, and no other event changes any text. A cutoff or a whole keep ends filing for the passage that it names, and no other.
+- An event that doesn't fit, such as a vote on a fallen amendment, leaves the bill and its amendments as they were. A clerk's verdict that names another version is one of those. Every other event is acted on.
+
+**Keeps**
+- Words that the chamber has kept stay in the bill, side by side and in order, whatever is filed or adopted later. No pending amendment would strike or part them.
+- A keep of quoted words counts if, and only if, it has some words, its passage isn't closed and is at any version that it names, and its quotation is there exactly once. It ends every amendment that would strike or part those words, and no other. From then on it bars just such edits, and nothing but a keep adds to what's kept.
+- A whole keep counts if, and only if, it has no quotation, its passage isn't closed and is at any version that it names, and no amendment to it is being checked. All its words are then kept, and it's closed.
+- A keep changes no text, version or verdict, and no other passage. A passage's stretches are in the text's order, and no two share a word.
 
 **Amendments**
-- A filing with a new id is taken up if, and only if, its passage is open and at any version that it names, it changes something, and its quotation is there exactly once. It then strikes and inserts the words that were filed, at the place that was quoted.
+- A filing with a new id is taken up if, and only if, its passage is open and at any version that it names, it changes something, its quotation is there exactly once, and it wouldn't strike or part kept words. It then strikes and inserts the words that were filed, at the place that was quoted.
 - While it's pending, it keeps its sponsor, its place in the order of filing and the words that it strikes and inserts. Only a `passed` verdict on it lets it pass a check, and that counts for the text as it stands when the verdict is read. After an adoption, every amendment that's pending on that passage is being checked. A checker's answer is only read as a verdict if the checker exited with 0.
 - A pending amendment's target words are all in place, and are the very words that it was filed against.
-- A passage isn't closed while an amendment to it is pending. One stops being pending only by failing its check, by a vote on it or an identical one, or by an adoption that strikes or splits its target words. It never comes back.
+- A passage isn't closed while an amendment to it is pending. One stops being pending only by failing its check, by a vote on it or an identical one, by an adoption that strikes or splits its target words, or by a keep that precludes it. It never comes back.
 - The event that ends an amendment makes exactly one notice of that, which has the sponsor's name and says how it ended. No other event makes such a notice for it.
 
 **The list**
@@ -87,17 +93,17 @@ These hold for every call that returns. They don't rule out a panic, and they're
 - The list is in order of rank. An amendment that has passed its check is left off only if one that's ranked ahead of it on its passage is being checked, or the list is full of groups that aren't ranked behind it.
 
 **Reports and the journal**
-- When they're worked out, the `bill` report has each passage's number, stage, version and words, and the `list` report has each group's passage, leader, sponsor and members, the words that it inserts and the text that it would leave.
+- When they're worked out, the `bill` report has each passage's number, stage, version, words and kept stretches, and the `list` report has each group's passage, leader, sponsor and members, the words that it inserts and the text that it would leave.
 - When they're worked out, the `undecided` notices name every pending amendment, under its sponsor's name, and no other.
-- Each event that the desk acts on is queued for the journal, and its notices for the output. A vote or a cutoff makes the list and the bill due at once.
+- Each event that the desk acts on is queued for the journal, and its notices for the output. A vote, a cutoff or a keep makes the list and the bill due at once.
 - With a journal, the queued events are appended to it before any report is written, and an entry's JSON reads back as the same events. That the queues are left alone in between, and that an append lasts, is only tested.
 
 ## What's checked at run time
-- A desk starts with no pending amendments, and an edit lies within its passage. A bug that broke either, or made an index or a lookup fail, would stop the program.
+- A desk starts with no pending amendments, an edit lies within its passage, and an adoption leaves kept words alone. A bug that broke one of those, or made an index or a lookup fail, would stop the program.
 - A journal is refused if it's for another bill, was started by a version of the program that reads events differently, or has a whole entry that can't be read or replayed.
 
 ## What's only tested
-- Reading the bill and the events, splitting text into words and writing it out, how the criteria make a rank, the order of a group's other members and of notices, the reasons that are given, `waiting_for`, and the rest of each report. There are examples of each. Generated debates, with punctuation and any chamber rules, are compared with a plain model, apart from the reasons.
+- Reading the bill and the events, splitting text into words and writing it out, how the criteria make a rank, the order of a group's other members and of notices, the reasons that are given, `waiting_for`, `rivals`, and the rest of each report. There are examples of each. Generated debates, with punctuation and any chamber rules, are compared with a plain model, apart from the reasons.
 - Carrying on from a journal. Generated debates run through `main` on a simulated machine, are killed and restarted under new rules, and are compared with the same model. One fixed debate also meets power cuts and a failing disk.
 - The event loop, so when reports come out and that each notice does. So are the checks: what the checker is sent, how its answer is read, the jobs, timeouts and retries, and `check_delayed`. These run on the simulated machine, with broken checkers. Generated cases compare the order of checks with the model, see that a checker was shown each text that's listed, and see that neither retries nor fresh checks are starved.
-- The built program, in a live debate with real checkers, with a checker that starts a child, with an answer that an adoption overtakes, and with 500,000 amendments to one passage. Those take about 300 MB. With a trivial checker, it ran some 2,500 checks a second on four cores.
+- The built program, in a live debate with real checkers, with a checker that starts a child, with an answer that an adoption overtakes, and with 500,000 amendments to one passage. Those take about 300 MB, or 550 MB if one vote or keep ends them all. With a trivial checker, it ran some 2,500 checks a second on four cores.
