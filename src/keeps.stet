@@ -36,7 +36,7 @@ pub fn Keep.is_well_formed(self) -> Bool {
 
 // Finds the words to keep in the passage as it stands.
 pub fn Keep.place_in(self, text: [Text]) -> Stretch fails Defect {
-  require @is_well_formed() and not @whole
+  proved require @is_well_formed() and not @whole
   claim succeeds == stands_once(text, quotation(self))
   claim if succeeds { is_as_quoted(text, self, result) }
   claim if succeeds {

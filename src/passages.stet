@@ -233,7 +233,7 @@ pub spec fn has_kept(keep: Keep, was: Passage, now: Passage) -> Bool {
 
 // Returns the amendments that it has precluded.
 pub fn Passage.keep(edit self, keep: Keep) -> Map<Text, Amendment> fails Defect {
-  require keep.is_well_formed()
+  proved require keep.is_well_formed()
   claim @is_cut_off == (old @is_cut_off or succeeds and keep.whole)
   claim succeeds == allows(old self, keep)
   claim if fails { identical(self, old self) }
