@@ -14,11 +14,13 @@ None.
 8. A filing, a keep or a clerk's verdict that names a version counts against that version or not at all.
 9. Words that the chamber has kept stay in the bill, side by side and in order, whatever is filed or adopted later.
 10. A keep of quoted words ends every amendment that would strike or part them, and no other.
+11. After a cutoff, only a sponsor whom the rules allow can have an amendment taken up.
+12. A passage that has closed stays closed, whoever files.
 
 ## Other rules
-- An amendment is timely if it's read before the chair's cutoff for its passage. No clock is consulted.
+- An amendment is timely if it's read before the chair's cutoff for its passage or, if `may_file_late` names its sponsor, before that passage has closed. No clock is consulted.
 - A vote settles an identical amendment that's still being checked, and one that's being checked falls as soon as its words go. Either way its check is stopped.
-- A rejected amendment may be filed again, under a new id, until the cutoff.
+- A rejected amendment may be filed again, under a new id, for as long as that would be timely.
 - A vote on an amendment that has fallen, or has never passed a check, is refused. It isn't kept for later, so it has to be sent again.
 - A clerk can't overrule a verdict on the current text. The first one stands, whoever gave it, and a later one is a bad line.
 - Words are compared exactly, case included. The bill is issued with single plain spaces, with none after an opening mark that's a word of its own, and none before a closing one.
@@ -30,7 +32,7 @@ None.
 - A vote may name any pending amendment that has ever passed a check, even one that isn't on the latest list or is being checked again, since the list can change while the chamber votes.
 - An id can be used once, even if its filing was refused.
 - A filing that would change nothing is refused. So is any filing on a passage that has been wholly struck, since there are no words to quote.
-- A `version` that's negative or has a fraction makes a bad line. A late filing is refused as late, whatever its version.
+- A `version` that's negative or has a fraction makes a bad line. A filing that isn't timely is refused as late, whatever its version.
 - A field that the desk doesn't know makes a bad line, so that a misspelled `insert` can't turn a replacement into a strike. Blank lines are skipped.
 - A check that an adoption sends back is a fresh one, even if it was waiting for a retry. Its tries are counted anew, so its sponsor may get `check_delayed` again.
 - A keep goes by how each amendment is drafted, so it can preclude one member of a group and leave another.
@@ -43,3 +45,6 @@ None.
 - While fresh checks are waiting, retries start in at most half of the jobs. With one job, the two take turns.
 - A run that's killed, or stops early with exit 3, may not give its `undecided` notices. The next one that finishes does.
 - A journal belongs to one bill file, byte for byte, and to one run at a time. The rules may change between runs.
+- A filing is judged by the `may_file_late` of the run that read it. A later run under other rules neither drops one that was taken up, nor takes up one that was refused.
+- A second cutoff doesn't stop those who may file late.
+- A `may_file_late` that's `null` is a fault in the rules. A name in it may be repeated.
