@@ -1,10 +1,10 @@
 // The whole bill and its amendments. Events are the only way to change it, and it uses no ports, so
-// the same events always give the same desk.
+// the same events, with the same sponsors allowed to file late, always give the same desk.
 import ./amendments { Amendment, Defect, Filing, fits, is_as_filed }
 import ./events { Check, Event, Notice, Status, Vote }
 import ./keeps { Keep }
 import ./passages {
-  Passage, allows, changes_kept_words, fate, has_kept, is_drafted_for, keeps_no_more,
+  Passage, allows, changes_kept_words, fate, has_kept, is_drafted_for, is_timely, keeps_no_more,
   kept_words_stay, says_the_same,
 }
 import ./wording { Edit, edited }
@@ -158,8 +158,10 @@ spec fn reports(was: Desk, event: Event, notice: Notice) -> Bool {
   }
 }
 
-// Returns the notices that the event calls for.
-pub fn Desk.apply(edit self, event: Event) -> List<Notice> fails Refusal {
+// Returns the notices that the event calls for. The sponsors in `may_file_late` may file on a
+// passage that's closing.
+pub fn Desk.apply(edit self, event: Event, may_file_late: [Text] = []) -> List<Notice>
+    fails Refusal {
   claim if fails { identical(self, old self) }
 
   // A vote only counts if its amendment is pending and has passed a check, of this text or an
@@ -208,7 +210,7 @@ pub fn Desk.apply(edit self, event: Event) -> List<Notice> fails Refusal {
   // that names a version is taken up against that version or not at all.
   claim if succeeds and event is :amendment(filing) {
     if (old @passages).get(filing.passage) is some(passage)
-        and not passage.is_cut_off
+        and is_timely(passage, filing, may_file_late)
         and is_drafted_for(passage, filing)
         and fits(passage.text, filing)
         and not changes_kept_words(passage, filing) {
@@ -254,7 +256,7 @@ pub fn Desk.apply(edit self, event: Event) -> List<Notice> fails Refusal {
   claim if succeeds and event is :amendment(_) | :check(_) { result.size == 1 }
 
   match event {
-    :amendment(filing) => [@file(filing)]
+    :amendment(filing) => [@file(filing, may_file_late)]
     :check(check) => [@end_check(check)]
     :vote(vote) => @record_vote(vote)
     :cutoff(cutoff) => {
@@ -323,22 +325,23 @@ fn Desk.passage_of(self, id: Str) -> Int fails Refusal {
   number
 }
 
-fn Desk.file(edit self, filing: Filing) -> Notice fails Refusal {
+fn Desk.file(edit self, filing: Filing, may_file_late: [Text]) -> Notice fails Refusal {
   if @filed.has(filing.id) { fail Refusal.id_in_use }
   sequence = @filed.size
   @filed[filing.id] = filing.passage
 
   receipt = Notice { sponsor: filing.sponsor, amendment: filing.id, status: :received }
-  take_up(edit @passages, filing, sequence) catch defect {
+  take_up(edit @passages, filing, sequence, may_file_late) catch defect {
     return Notice { ..receipt, status: :refused, reason: defect.reason() }
   }
 
   receipt
 }
 
-fn take_up(edit passages: Map<Int, Passage>, filing: Filing, sequence: Size) fails Defect {
+fn take_up(edit passages: Map<Int, Passage>, filing: Filing, sequence: Size, may_file_late: [Text])
+    fails Defect {
   edit passage = passages.get(filing.passage) else fail Defect.no_such_passage
-  passage.file(filing, sequence)
+  passage.file(filing, sequence, may_file_late)
 }
 
 fn Desk.end_check(edit self, check: Check) -> Notice fails Refusal {

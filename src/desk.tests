@@ -1,8 +1,8 @@
 import ./bill
 import ./helpers { check, cutoff, filing, keep, keep_whole, new_desk, vote }
 
-fn Desk.tell(edit self, event: Event) -> Text {
-  @apply(event).map(notice => "{notice.amendment} {notice.status.name}").join(", ")
+fn Desk.tell(edit self, event: Event, may_file_late: [Text] = []) -> Text {
+  @apply(event, may_file_late).map(notice => "{notice.amendment} {notice.status.name}").join(", ")
 }
 
 test "sponsors hear of each step, and of the vote that ended their amendment" {
@@ -190,4 +190,46 @@ test "a passage with no words left can be kept whole" {
   var desk = Desk(bill.parse("1. a"))
   for event in [filing("A", "a"), check("A"), vote("A"), keep_whole(1)] { _ = desk.apply(event) }
   expect desk.passages[1].stage() is :closed and desk.passages[1].kept.is_empty()
+}
+
+const drafters: List<Text> = ["Government", "Rapporteur"]
+
+// Passage 1 is closing, with A ready for its vote.
+fn closing_desk() -> Desk {
+  var desk = new_desk()
+  for event in [filing("A", "thirty", "ten"), check("A"), cutoff(1)] { _ = desk.apply(event) }
+  desk
+}
+
+test "a named sponsor may file on a closing passage, which stays closing until that's dealt with" {
+  var desk = closing_desk()
+  expect desk.tell(cutoff(1)) == ""
+  expect desk.tell(filing("G", "shall", sponsor: each("Government", "Rapporteur")), drafters)
+    == "G received"
+  expect desk.tell(vote("A")) == "A adopted" and desk.passages[1].stage() is :closing
+  expect desk.tell(check("G", :failed)) == "G failed_check" and desk.passages[1].stage() is :closed
+}
+
+test "nobody else may, even after a named sponsor has, and names are compared exactly" {
+  var desk = closing_desk()
+  expect desk.tell(filing("G", "shall", sponsor: "Government"), drafters) == "G received"
+  late = filing("B", "days", sponsor: each("Rossi", "government", "Government ", "Govern"))
+  expect desk.apply(late, drafters)[0].reason == "it was filed after the cutoff"
+}
+
+test "a named sponsor can't file on a closed passage, however it came to close" {
+  ending: List<Event> = each(
+    [vote("A")],
+    [vote("A", :rejected)],
+    [keep("thirty")],
+    [keep_whole(1)],
+    [filing("P", "shall", sponsor: "Rapporteur"), vote("A"), check("P", :failed)],
+    [filing("P", "thirty days", sponsor: "Rapporteur"), check("P"), vote("P")],
+  )
+
+  var desk = closing_desk()
+  for event in ending { _ = desk.apply(event, drafters) }
+  late = filing("G", insert: "Always.", after: ".", sponsor: "Government")
+  expect desk.apply(late, drafters)[0].reason == "it was filed after the cutoff"
+  expect desk.passages[1].stage() is :closed
 }

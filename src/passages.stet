@@ -122,11 +122,16 @@ pub fn Passage.stage(self) -> Stage {
   if @pending.is_empty() { :closed } else { :closing }
 }
 
-// Ends filing. The passage closes once the amendments that came in time have been dealt with.
+// Ends filing, except for those who may file late. The passage closes once nothing is pending.
 pub fn Passage.cut_off(edit self) {
   claim @is_cut_off and identical(@pending, old @pending) and @adopted == old @adopted
 
   @is_cut_off = true
+}
+
+// It comes before the cutoff, or from a sponsor who may file late while something is still pending.
+pub spec fn is_timely(passage: Passage, filing: Filing, may_file_late: [Text]) -> Bool {
+  not passage.is_cut_off or may_file_late.has(filing.sponsor) and not passage.pending.is_empty()
 }
 
 pub spec fn is_drafted_for(passage: Passage, filing: Filing) -> Bool {
@@ -146,11 +151,11 @@ pub spec fn changes_kept_words(passage: Passage, filing: Filing) -> Bool {
 }
 
 // Takes up an amendment, which then awaits its check.
-pub fn Passage.file(edit self, filing: Filing, sequence: Size) fails Defect {
+pub fn Passage.file(edit self, filing: Filing, sequence: Size, may_file_late: [Text]) fails Defect {
   require not @pending.has(filing.id)
-  claim if old @is_cut_off { fails }
+  claim if old @is_cut_off and not may_file_late.has(filing.sponsor) { fails }
   claim succeeds
-    == (not old @is_cut_off
+    == (is_timely(old self, filing, may_file_late)
       and is_drafted_for(old self, filing)
       and fits(@text, filing)
       and not changes_kept_words(old self, filing))
@@ -162,7 +167,12 @@ pub fn Passage.file(edit self, filing: Filing, sequence: Size) fails Defect {
   claim if fails { identical(self, old self) }
   claim keeps_others(old @pending, @pending, filing.id) and @adopted == old @adopted
 
-  if @is_cut_off { fail Defect.late }
+  match @stage() {
+    :open => {}
+    :closing => if not may_file_late.has(filing.sponsor) { fail Defect.late }
+    :closed => fail Defect.late
+  }
+
   @confirm_version(filing.version)
   amendment = filing.place_in(@text, sequence)
   if @kept.any(stretch => stretch.precludes(amendment.change)) { fail Defect.changes_kept_words }

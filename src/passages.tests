@@ -1,7 +1,11 @@
 import ./amendments { Name }
 
 fn Passage.take_up(edit self, id: Name, strike: Str = "", insert: Str = "", after: Str = "") {
-  @file(Filing { id, sponsor: "Rossi", passage: 1, strike, insert, after }, @pending.size)
+  @file(
+    Filing { id, sponsor: "Rossi", passage: 1, strike, insert, after },
+    @pending.size,
+    may_file_late: [],
+  )
 }
 
 fn Passage.pass_and_vote(edit self, id: Text, decision: Decision) -> Ended {

@@ -140,7 +140,7 @@ fn Worker.accept(edit self, event: Event) fails Refusal {
   // Every event that the desk acts on is lined up for the journal, and its notices for the output.
   claim @unsaved == if succeeds { old @unsaved + [event] } else { old @unsaved }
   claim if succeeds {
-    last Desk.apply(_, applied) returned notices
+    last Desk.apply(_, applied, _) returned notices
       and applied == event
       and @outbox == old @outbox + notices.map(notice => Report.notice(notice))
   }
