@@ -1,8 +1,12 @@
-// The chamber's rules for the order of voting.
+// The chamber's rules for the order of voting, and for who may file after a cutoff.
 import json { Json }
 import ./amendments { Amendment, Kind }
 
-pub data Rules { list_size: ListSize, order: List<Criterion> }
+pub data Rules {
+  list_size: ListSize,
+  order: List<Criterion>,
+  may_file_late: List<Text> = [],  // the sponsors who may file on a passage that's closing
+}
 
 pub Rules is Json
 

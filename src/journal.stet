@@ -16,7 +16,8 @@ const edition = 2
 type Entry =
   | opening(Opening)
   | round(events: List<Event>)
-  | bill(sha256: Text)  // how the first edition opened a journal
+  | may_file_late(sponsors: List<Text>)  // for the rounds that follow. Until the first, nobody may.
+  | bill(sha256: Text)                   // how the first edition opened a journal
 
 data Opening { edition: Int, bill_sha256: Text }
 
@@ -38,15 +39,24 @@ pub Mismatch is Shown {
 }
 
 // Brings a new desk up to date. Also returns the notices that the last run may not have issued.
-pub fn open(folder: Path, bill_text: Str, edit desk: Desk) -> (Journal, List<Notice>) {
+//
+// The rules may change between runs, so each round is replayed with the sponsors who could file
+// late when it was saved. `may_file_late` is saved for the rounds to come.
+pub fn open(
+  folder: Path,
+  bill_text: Str,
+  may_file_late: [Text],
+  edit desk: Desk,
+) -> (Journal, List<Notice>) {
   ours = Opening { edition, bill_sha256: codec.hex(sha256.sha256(bill_text)) }
-  var found: Opening? = none, last_notices = List<Notice>()
+  var found: Opening? = none, last_notices = List<Notice>(), allowed = List<Text>()
   log = wal.open_blocking(folder, "events", record => {
     match json.try_decode<Entry>(record.utf8() else return false) else return false {
       :opening(opening) => found = opening
       :bill(bill_sha256) => found = Opening { edition: 1, bill_sha256 }
+      :may_file_late(sponsors) => allowed = sponsors
       :round(round) => if found == ours {
-        last_notices = replay(edit desk, round) else return false
+        last_notices = replay(edit desk, round, allowed) else return false
       }
     }
 
@@ -61,14 +71,18 @@ pub fn open(folder: Path, bill_text: Str, edit desk: Desk) -> (Journal, List<Not
     journal.log.append(json.encode(Entry.opening(ours)))
   }
 
+  if allowed != may_file_late {
+    journal.log.append(json.encode(Entry.may_file_late(may_file_late)))
+  }
+
   (journal, last_notices)
 }
 
 // Returns none if the desk refuses an event, which it didn't when that was saved.
-fn replay(edit desk: Desk, round: [Event]) -> List<Notice>? {
+fn replay(edit desk: Desk, round: [Event], may_file_late: [Text]) -> List<Notice>? {
   var notices = List<Notice>()
   for event in round {
-    notices += (desk.apply(event) catch _ { return none })
+    notices += (desk.apply(event, may_file_late) catch _ { return none })
   }
 
   notices

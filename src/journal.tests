@@ -7,7 +7,7 @@ with scenarios
 // Opens the journal, and then appends its input as a record, without asking whether that fits.
 fn open_and_append() -> u8 {
   var desk = new_desk()
-  (opened, _) = open("sitting", bill_text, edit desk) catch _ { return 2 }
+  (opened, _) = open("sitting", bill_text, may_file_late: [], edit desk) catch _ { return 2 }
   var journal = opened
   journal.log.append(io.read_stdin()) catch _ { return 3 }
   0
@@ -31,7 +31,7 @@ fn write_or_open() -> u8 {
   records = io.read_stdin() catch _ { return 3 }
   if records.is_empty() {
     var desk = new_desk()
-    _ = open("sitting", bill_text, edit desk) catch e {
+    _ = open("sitting", bill_text, may_file_late: [], edit desk) catch e {
       return if e is Mismatch(:other_edition) and desk.passages[1].stage() is :open { 2 } else { 3 }
     }
 

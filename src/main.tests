@@ -928,3 +928,86 @@ test "every run that finishes ends by telling the sponsors of all that's pending
     }
   })
 }
+
+fn allow_to_file_late(take sponsors: List<Text>) {
+  rules = Rules { list_size: 2, order: [:passage, :position], may_file_late: sponsors }
+  write_file("rules.json", json.encode(rules))
+}
+
+test "a may_file_late that isn't a list of texts is named in the error" {
+  value = each(`"Government"`, "null", "true", `{}`, "[1]", `["Government",null]`, `[["Rossi"]]`)
+  with_desk(() => {
+    write_file("rules.json", `{"list_size":1,"order":[],"may_file_late":` + value + "}")
+    result = run_command(command)
+    expect result.exit_code == 2 and result.stdout == "" and result.stderr.contains("may_file_late")
+  })
+}
+
+test "a late filing goes to the checker, and at once holds the vote that it outranks" {
+  with_desk(() => {
+    allow_to_file_late(["Government", "Government"])
+    desk = start_command(command)
+    wait(1s)
+    send(desk, [filing("A", "thirty"), check("A"), cutoff(1)], then_wait: 10ms)
+    expect list_in(desk.stdout()) == "A"
+    send(desk, [filing("G", "shall", sponsor: "Government")], then_wait: 10ms)
+    expect list_in(desk.stdout()) == ""
+    wait(11s)
+    expect list_in(desk.stdout()) == "G A" and first_passage_in(desk.stdout()).stage == :closing
+  })
+}
+
+test "new rules neither drop a late filing that was taken up, nor take up one that was refused" {
+  with_desk(() => {
+    _ = run_command(journaled, input: lines([filing("A", "thirty"), check("A"), cutoff(1)]))
+    runs: List<(List<Text>, Text)> = [
+      ([], "G0 refused, P0 refused, A undecided"),
+      (["Government"], "G1 received, P1 refused, G1 passed_check, A undecided, G1 undecided"),
+      ([], "G2 refused, P2 refused, A undecided, G1 undecided"),
+      (
+        ["Rapporteur"],
+        "G3 refused, P3 received, P3 passed_check, A undecided, G1 undecided, P3 undecided",
+      ),
+    ]
+
+    for n, (sponsors, notices) in runs {
+      allow_to_file_late(sponsors)
+      input = lines([
+        filing("G{n}", "shall", sponsor: "Government"),
+        filing("P{n}", "days", sponsor: "Rapporteur"),
+      ])
+
+      expect notices_in(run_command(journaled, input: input).stdout) == notices
+    }
+  })
+}
+
+test "after a kill, a late filing's notice is repeated as it was, whatever the rules now say" {
+  with_desk(() => {
+    allow_to_file_late(["Government"])
+    first = start_command(journaled)
+    send(first, [filing("A", "thirty"), check("A"), cutoff(1)])
+    send(first, [filing("G", "shall", sponsor: "Government"), filing("B", "days")])
+    first.signal(:kill)
+    wait(1s)
+
+    allow_to_file_late(["Rossi"])
+    expect notices_in(run_command(journaled).stdout)
+      == "G received, B refused, G passed_check, A undecided, G undecided"
+  })
+}
+
+test "whatever fails in the run that first allows it, a late filing that was received stays so" {
+  with_desk(() => {
+    _ = run_command(journaled, input: lines([filing("A", "thirty"), check("A"), cutoff(1)]))
+    allow_to_file_late(["Government"])
+    input = lines([filing("G", "shall", sponsor: "Government"), check("G")])
+    first = simulate(() => run_command(journaled, input: input))
+
+    allow_to_file_late([])
+    resumed = run_command(journaled)
+    told = notices_in(first.stdout + resumed.stdout)
+    expect resumed.exit_code == 0 and not told.contains("G refused")
+    expect list_in(resumed.stdout) == if told.contains("G received") { "G A" } else { "A" }
+  })
+}

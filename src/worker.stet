@@ -46,7 +46,7 @@ pub fn Worker.new(take desk: Desk, take rules: Rules, take checker: Checker) -> 
 
 // Carries on from where the journal in this folder ends, and saves every event there from now on.
 pub fn Worker.resume(edit self, folder: Path, bill_text: Str) {
-  (opened, notices) = journal.open(folder, bill_text, edit @desk)
+  (opened, notices) = journal.open(folder, bill_text, @rules.may_file_late, edit @desk)
   @journal = opened
   for notice in notices { @outbox.push(:notice(notice)) }
   for id in @desk.being_checked() { @checker.add(id, @desk, @rules) }
@@ -140,14 +140,15 @@ fn Worker.accept(edit self, event: Event) fails Refusal {
   // Every event that the desk acts on is lined up for the journal, and its notices for the output.
   claim @unsaved == if succeeds { old @unsaved + [event] } else { old @unsaved }
   claim if succeeds {
-    last Desk.apply(_, applied, _) returned notices
+    last Desk.apply(_, applied, allowed) returned notices
       and applied == event
+      and allowed == @rules.may_file_late
       and @outbox == old @outbox + notices.map(notice => Report.notice(notice))
   }
 
   claim if succeeds and event is :vote(_) | :cutoff(_) | :keep(_) { @reissue_at == @issued_at }
 
-  for notice in take @desk.apply(event) { @outbox.push(:notice(notice)) }
+  for notice in take @desk.apply(event, @rules.may_file_late) { @outbox.push(:notice(notice)) }
   @unsaved.push(event)
   if event is :amendment(filing) and @desk.awaits_check(filing.id) {
     @checker.add(filing.id, @desk, @rules)
