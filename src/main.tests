@@ -566,7 +566,7 @@ test "a debate matches the model through kills, restarts and changes of rules" (
           event = model.invent_event(edit rng, step)
           step += 1
           events.push(event)
-          if model.apply(event) is some(told) {
+          if model.apply(event, rules) is some(told) {
             answers += told
             notices += told
             has_changed = true
@@ -698,7 +698,7 @@ test "in any debate, a free job goes to the check that the chamber's rules now p
       for step in round * 5..round * 5 + 5 {
         event = model.invent_event(edit rng, step)
         was = copy model
-        _ = model.apply(event)
+        _ = model.apply(event, rules)
         running.retain(id => model.text_under(id) == was.text_under(id))
         events.push(event)
       }
@@ -743,8 +743,9 @@ test "in any debate, a checker has had time to read each listed text, and all ar
   set_time_limit(120s)
   with_desk(() => {
     var model = Model(), rng = random.new(seed)
+    rules = invent_rules(edit rng)
     write_file("bill.txt", debated_bill)
-    write_file("rules.json", json.encode(invent_rules(edit rng)))
+    write_file("rules.json", json.encode(rules))
 
     // A check takes two rounds exactly, so some end just as a vote comes in.
     Exec.register("checker", answering("passed", after: 2s))
@@ -752,9 +753,12 @@ test "in any debate, a checker has had time to read each listed text, and all ar
     wait(1s)
     for round in 0..25 {
       var events = List.filled_by(2, n => model.invent_filing(edit rng, round * 2 + n))
-      for event in events { _ = model.apply(event) }
+      for event in events { _ = model.apply(event, rules) }
       if rng.below(2) == 0 and rng.choice(latest_list(desk.stdout()).votes) is some(listed) {
-        for event in [check(listed.amendment), vote(listed.amendment)] { _ = model.apply(event) }
+        for event in [check(listed.amendment), vote(listed.amendment)] {
+          _ = model.apply(event, rules)
+        }
+
         events.push(vote(listed.amendment))
       }
 
@@ -838,12 +842,12 @@ test "in any debate, the latest list has no vote that's behind a filing which ha
     for step in 0..40 {
       // Each filing comes just after a list, so the pace is in force.
       passes = model.being_checked(rules).map(id => check(id))
-      for event in passes { _ = model.apply(event) }
+      for event in passes { _ = model.apply(event, rules) }
       send(desk, passes, then_wait: 510ms)
 
       earlier = model.list(rules).votes
       event = model.invent_filing(edit rng, step)
-      _ = model.apply(event)
+      _ = model.apply(event, rules)
       send(desk, [event], then_wait: 10ms)
       allowed = model.list(Rules { ..rules, list_size: 40 }).votes
       for listed in latest_list(desk.stdout()).votes {
@@ -913,7 +917,11 @@ test "every run that finishes ends by telling the sponsors of all that's pending
         event = model.invent_event(edit rng, step)
         step += 1
         events.push(event)
-        if model.apply(event) is some(told) { answers += told } else { answers.push("bad line") }
+        if model.apply(event, rules) is some(told) {
+          answers += told
+        } else {
+          answers.push("bad line")
+        }
       }
 
       result = run_command(journaled, input: lines(events))

@@ -95,11 +95,17 @@ fn written(words: [Text]) -> Text {
   text
 }
 
-fn Model.file(edit self, filing: Filing) -> List<Text> {
+// A sponsor whom the rules name may file on a passage that's closing, just as on one that's open.
+fn Model.may_file(self, filing: Filing, rules: Rules) -> Bool {
+  stage = @passage(filing.passage).stage
+  stage is :open or stage is :closing and rules.may_file_late.any(name => name == filing.sponsor)
+}
+
+fn Model.file(edit self, filing: Filing, rules: Rules) -> List<Text> {
   quoted = words_of("{filing.after} {filing.strike} {filing.before}")
   found = if filing.passage < 2 { places(@spellings(filing.passage), quoted) } else { List<Int>() }
   if found.size != 1
-      or @is_cut_off[filing.passage]
+      or not @may_file(filing, rules)
       or filing.version is some(named) and named != @versions[filing.passage]
       or quoted.is_empty()
       or words_of(filing.strike) == words_of(filing.insert) {
@@ -162,12 +168,12 @@ fn Model.keep(edit self, keep: Keep) -> List<Text>? {
 }
 
 // Returns the notices, or none if the event should be refused.
-pub fn Model.apply(edit self, event: Event) -> List<Text>? {
+pub fn Model.apply(edit self, event: Event, rules: Rules) -> List<Text>? {
   match event {
     :amendment(filing) => {
       if @used_ids.has(filing.id) { return none }
       @used_ids.push(filing.id)
-      @file(filing)
+      @file(filing, rules)
     }
     :cutoff(named) => {
       if named.passage >= 2 { return none }
@@ -337,7 +343,11 @@ pub fn invent_rules(edit rng: random.Rng) -> Rules {
     :sponsor(some_of(edit rng, sponsors)),
   ]
 
-  Rules { list_size: 1 + rng.below(5), order: some_of(edit rng, criteria) }
+  Rules {
+    list_size: 1 + rng.below(5),
+    order: some_of(edit rng, criteria),
+    may_file_late: some_of(edit rng, sponsors),
+  }
 }
 
 // A senator may or may not leave a space beside a mark or a bracket, and of either kind.
@@ -416,8 +426,8 @@ pub fn summary_of(notice: Notice) -> Text {
   "{notice.sponsor}: {notice.amendment} {notice.status.name}{cause}"
 }
 
-fn notices_of(edit desk: Desk, event: Event) -> List<Text>? {
-  notices = desk.apply(event) catch _ { return none }
+fn notices_of(edit desk: Desk, event: Event, rules: Rules) -> List<Text>? {
+  notices = desk.apply(event, rules.may_file_late) catch _ { return none }
   notices.map(summary_of)
 }
 
@@ -431,9 +441,8 @@ test "the notices, the list and the bill match the model after every event" (see
       model.invent_event(edit rng, step)
     }
 
-    expect notices_of(edit desk, event) == model.apply(event)
-
     rules = invent_rules(edit rng)
+    expect notices_of(edit desk, event, rules) == model.apply(event, rules)
     expect reports.current_list(desk, rules) == model.list(rules)
     expect reports.current_bill(desk) == model.bill()
   }
