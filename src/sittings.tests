@@ -13,6 +13,10 @@ const plain_bill =
 fn with_files(bill: Str, list_size: Int, scene: fn()) {
   rules =
     `{"list_size":` + "{list_size}" + `,"order":["passage",{"sponsor":["Government"]},"position"]}`
+  with_rules(bill, rules, scene)
+}
+
+fn with_rules(bill: Str, rules: Str, scene: fn()) {
   scenarios.run(
     main.main,
     autostart: false,
@@ -592,5 +596,243 @@ test "a journal carries on the keeps" {
       `{"type":"bill","passages":[{"number":2,"stage":"closed","version":0,"text":"Answer within thirty days, and publish the answer.","kept":[{"at":3,"words":"thirty"},{"at":7,"words":"publish"}]},{"number":3,"stage":"open","version":0,"text":"This Act expires in 2030."}]}`,
       `{"type":"list","being_checked":0,"waiting_for":[],"votes":[]}`,
     ]
+  })
+}
+
+const late_rules = `{"list_size":3,"order":["passage",{"sponsor":["Government"]},"position"],"may_file_late":["Government","Rapporteur"]}`
+
+test "the Government files a compromise after the cutoff, and nobody else may" {
+  with_rules(plain_bill, late_rules, () => {
+    (exit_code, reports) = sit([
+      `{"type":"amendment","id":"A","sponsor":"Rossi","passage":2,"strike":"thirty","insert":"ten"}`,
+      `{"type":"check","amendment":"A","result":"passed"}`,
+      `{"type":"amendment","id":"B","sponsor":"Conti","passage":2,"strike":"thirty","insert":"sixty"}`,
+      `{"type":"check","amendment":"B","result":"passed"}`,
+      `{"type":"cutoff","passage":2}`,
+      `{"type":"amendment","id":"G","sponsor":"Government","passage":2,"strike":"thirty","insert":"twenty"}`,
+      `{"type":"amendment","id":"C","sponsor":"Conti","passage":2,"strike":"publish","insert":"file"}`,
+      `{"type":"amendment","id":"D","sponsor":"government","passage":2,"strike":"publish","insert":"file"}`,
+      `{"type":"check","amendment":"G","result":"passed"}`,
+      `{"type":"vote","amendment":"G","result":"adopted"}`,
+    ])
+
+    expect exit_code == 0
+    expect reports == [
+      `{"type":"bill","passages":[{"number":2,"stage":"open","version":0,"text":"Answer within thirty days, and publish the answer."},{"number":3,"stage":"open","version":0,"text":"This Act expires in 2030."}]}`,
+      `{"type":"list","being_checked":0,"waiting_for":[],"votes":[]}`,
+      `{"type":"notice","sponsor":"Rossi","amendment":"A","status":"received"}`,
+      `{"type":"notice","sponsor":"Rossi","amendment":"A","status":"passed_check"}`,
+      `{"type":"notice","sponsor":"Conti","amendment":"B","status":"received"}`,
+      `{"type":"notice","sponsor":"Conti","amendment":"B","status":"passed_check"}`,
+      `{"type":"notice","sponsor":"Government","amendment":"G","status":"received"}`,
+      `{"type":"notice","sponsor":"Conti","amendment":"C","status":"refused","reason":"it was filed after the cutoff"}`,
+      `{"type":"notice","sponsor":"government","amendment":"D","status":"refused","reason":"it was filed after the cutoff"}`,
+      `{"type":"notice","sponsor":"Government","amendment":"G","status":"passed_check"}`,
+      `{"type":"notice","sponsor":"Government","amendment":"G","status":"adopted","vote_on":"G"}`,
+      `{"type":"notice","sponsor":"Rossi","amendment":"A","status":"fell","vote_on":"G"}`,
+      `{"type":"notice","sponsor":"Conti","amendment":"B","status":"fell","vote_on":"G"}`,
+      `{"type":"bill","passages":[{"number":2,"stage":"closed","version":1,"text":"Answer within twenty days, and publish the answer."},{"number":3,"stage":"open","version":0,"text":"This Act expires in 2030."}]}`,
+    ]
+  })
+}
+
+test "a late filing keeps its passage closing" {
+  with_rules(plain_bill, late_rules, () => {
+    (exit_code, reports) = sit([
+      `{"type":"amendment","id":"A","sponsor":"Rossi","passage":2,"strike":"thirty","insert":"ten"}`,
+      `{"type":"check","amendment":"A","result":"passed"}`,
+      `{"type":"cutoff","passage":2}`,
+      `{"type":"amendment","id":"P","sponsor":"Rapporteur","passage":2,"strike":"publish","insert":"file"}`,
+      `{"type":"vote","amendment":"A","result":"rejected"}`,
+      `{"type":"check","amendment":"P","result":"passed"}`,
+      `{"type":"amendment","id":"G","sponsor":"Government","passage":2,"insert":"working","before":"days"}`,
+      `{"type":"check","amendment":"G","result":"passed"}`,
+    ])
+
+    expect exit_code == 0
+    expect reports == [
+      `{"type":"bill","passages":[{"number":2,"stage":"open","version":0,"text":"Answer within thirty days, and publish the answer."},{"number":3,"stage":"open","version":0,"text":"This Act expires in 2030."}]}`,
+      `{"type":"list","being_checked":0,"waiting_for":[],"votes":[]}`,
+      `{"type":"notice","sponsor":"Rossi","amendment":"A","status":"received"}`,
+      `{"type":"notice","sponsor":"Rossi","amendment":"A","status":"passed_check"}`,
+      `{"type":"notice","sponsor":"Rapporteur","amendment":"P","status":"received"}`,
+      `{"type":"notice","sponsor":"Rossi","amendment":"A","status":"rejected","vote_on":"A"}`,
+      `{"type":"notice","sponsor":"Rapporteur","amendment":"P","status":"passed_check"}`,
+      `{"type":"notice","sponsor":"Government","amendment":"G","status":"received"}`,
+      `{"type":"notice","sponsor":"Government","amendment":"G","status":"passed_check"}`,
+      `{"type":"bill","passages":[{"number":2,"stage":"closing","version":0,"text":"Answer within thirty days, and publish the answer."},{"number":3,"stage":"open","version":0,"text":"This Act expires in 2030."}]}`,
+      `{"type":"list","being_checked":0,"waiting_for":[],"votes":[{"amendment":"G","sponsor":"Government","identical":[],"passage":2,"strike":"","insert":"working","proposed":"Answer within thirty working days, and publish the answer.","rivals":0},{"amendment":"P","sponsor":"Rapporteur","identical":[],"passage":2,"strike":"publish","insert":"file","proposed":"Answer within thirty days, and file the answer.","rivals":0}]}`,
+      `{"type":"notice","sponsor":"Rapporteur","amendment":"P","status":"undecided"}`,
+      `{"type":"notice","sponsor":"Government","amendment":"G","status":"undecided"}`,
+    ]
+  })
+}
+
+test "nobody may file on a closed passage" {
+  with_rules(plain_bill + "4. It binds the Crown.\n", late_rules, () => {
+    (exit_code, reports) = sit([
+      `{"type":"amendment","id":"A","sponsor":"Rossi","passage":2,"strike":"thirty","insert":"ten"}`,
+      `{"type":"check","amendment":"A","result":"passed"}`,
+      `{"type":"cutoff","passage":2}`,
+      `{"type":"vote","amendment":"A","result":"rejected"}`,
+      `{"type":"amendment","id":"G","sponsor":"Government","passage":2,"strike":"thirty","insert":"twenty"}`,
+      `{"type":"cutoff","passage":3}`,
+      `{"type":"amendment","id":"H","sponsor":"Government","passage":3,"strike":"2030","insert":"2035"}`,
+      `{"type":"keep","passage":4,"whole":true}`,
+      `{"type":"amendment","id":"P","sponsor":"Rapporteur","passage":4,"insert":"Always.","after":"Crown."}`,
+    ])
+
+    expect exit_code == 0
+    expect reports == [
+      `{"type":"bill","passages":[{"number":2,"stage":"open","version":0,"text":"Answer within thirty days, and publish the answer."},{"number":3,"stage":"open","version":0,"text":"This Act expires in 2030."},{"number":4,"stage":"open","version":0,"text":"It binds the Crown."}]}`,
+      `{"type":"list","being_checked":0,"waiting_for":[],"votes":[]}`,
+      `{"type":"notice","sponsor":"Rossi","amendment":"A","status":"received"}`,
+      `{"type":"notice","sponsor":"Rossi","amendment":"A","status":"passed_check"}`,
+      `{"type":"notice","sponsor":"Rossi","amendment":"A","status":"rejected","vote_on":"A"}`,
+      `{"type":"notice","sponsor":"Government","amendment":"G","status":"refused","reason":"it was filed after the cutoff"}`,
+      `{"type":"notice","sponsor":"Government","amendment":"H","status":"refused","reason":"it was filed after the cutoff"}`,
+      `{"type":"notice","sponsor":"Rapporteur","amendment":"P","status":"refused","reason":"it was filed after the cutoff"}`,
+      `{"type":"bill","passages":[{"number":2,"stage":"closed","version":0,"text":"Answer within thirty days, and publish the answer."},{"number":3,"stage":"closed","version":0,"text":"This Act expires in 2030."},{"number":4,"stage":"closed","version":0,"text":"It binds the Crown.","kept":[{"at":1,"words":"It binds the Crown."}]}]}`,
+    ]
+  })
+}
+
+test "a late filing is refused for the usual reasons, in the usual order" {
+  with_rules(plain_bill, late_rules, () => {
+    (exit_code, reports) = sit([
+      `{"type":"amendment","id":"A","sponsor":"Rossi","passage":2,"strike":"thirty","insert":"ten"}`,
+      `{"type":"check","amendment":"A","result":"passed"}`,
+      `{"type":"cutoff","passage":2}`,
+      `{"type":"keep","passage":2,"words":"publish"}`,
+      `{"type":"amendment","id":"G1","sponsor":"Government","passage":2,"version":1,"strike":"thirty","insert":"twenty"}`,
+      `{"type":"amendment","id":"C","sponsor":"Conti","passage":2,"version":1,"strike":"thirty","insert":"twenty"}`,
+      `{"type":"amendment","id":"G2","sponsor":"Government","passage":2,"strike":"days","insert":"days"}`,
+      `{"type":"amendment","id":"G3","sponsor":"Government","passage":2,"strike":"weeks","insert":"days"}`,
+      `{"type":"amendment","id":"G4","sponsor":"Government","passage":2,"strike":"publish","insert":"file"}`,
+      `{"type":"amendment","id":"G5","sponsor":"Government","passage":2,"version":0,"strike":"days","insert":"weeks"}`,
+      `{"type":"check","amendment":"G5","result":"passed"}`,
+    ])
+
+    expect exit_code == 0
+    expect reports == [
+      `{"type":"bill","passages":[{"number":2,"stage":"open","version":0,"text":"Answer within thirty days, and publish the answer."},{"number":3,"stage":"open","version":0,"text":"This Act expires in 2030."}]}`,
+      `{"type":"list","being_checked":0,"waiting_for":[],"votes":[]}`,
+      `{"type":"notice","sponsor":"Rossi","amendment":"A","status":"received"}`,
+      `{"type":"notice","sponsor":"Rossi","amendment":"A","status":"passed_check"}`,
+      `{"type":"notice","sponsor":"Government","amendment":"G1","status":"refused","reason":"the passage is at version 0"}`,
+      `{"type":"notice","sponsor":"Conti","amendment":"C","status":"refused","reason":"it was filed after the cutoff"}`,
+      `{"type":"notice","sponsor":"Government","amendment":"G2","status":"refused","reason":"it would change nothing"}`,
+      `{"type":"notice","sponsor":"Government","amendment":"G3","status":"refused","reason":"the quoted words aren't in the passage as it stands"}`,
+      `{"type":"notice","sponsor":"Government","amendment":"G4","status":"refused","reason":"it would change words that the chamber has kept"}`,
+      `{"type":"notice","sponsor":"Government","amendment":"G5","status":"received"}`,
+      `{"type":"notice","sponsor":"Government","amendment":"G5","status":"passed_check"}`,
+      `{"type":"bill","passages":[{"number":2,"stage":"closing","version":0,"text":"Answer within thirty days, and publish the answer.","kept":[{"at":7,"words":"publish"}]},{"number":3,"stage":"open","version":0,"text":"This Act expires in 2030."}]}`,
+      `{"type":"list","being_checked":0,"waiting_for":[],"votes":[{"amendment":"G5","sponsor":"Government","identical":[],"passage":2,"strike":"days","insert":"weeks","proposed":"Answer within thirty weeks, and publish the answer.","rivals":0},{"amendment":"A","sponsor":"Rossi","identical":[],"passage":2,"strike":"thirty","insert":"ten","proposed":"Answer within ten days, and publish the answer.","rivals":0}]}`,
+      `{"type":"notice","sponsor":"Rossi","amendment":"A","status":"undecided"}`,
+      `{"type":"notice","sponsor":"Government","amendment":"G5","status":"undecided"}`,
+    ]
+  })
+}
+
+test "a late filing that's being checked holds a vote, and bars a whole keep" {
+  with_rules(plain_bill, late_rules, () => {
+    (exit_code, reports) = sit([
+      `{"type":"amendment","id":"A","sponsor":"Rossi","passage":2,"strike":"thirty","insert":"ten"}`,
+      `{"type":"check","amendment":"A","result":"passed"}`,
+      `{"type":"amendment","id":"X","sponsor":"Bruno","passage":3,"strike":"2030","insert":"2035"}`,
+      `{"type":"check","amendment":"X","result":"passed"}`,
+      `{"type":"cutoff","passage":2}`,
+      `{"type":"amendment","id":"G","sponsor":"Government","passage":2,"strike":"publish","insert":"file"}`,
+      `{"type":"keep","passage":2,"whole":true}`,
+    ])
+
+    expect exit_code == 1
+    expect reports == [
+      `{"type":"bill","passages":[{"number":2,"stage":"open","version":0,"text":"Answer within thirty days, and publish the answer."},{"number":3,"stage":"open","version":0,"text":"This Act expires in 2030."}]}`,
+      `{"type":"list","being_checked":0,"waiting_for":[],"votes":[]}`,
+      `{"type":"notice","sponsor":"Rossi","amendment":"A","status":"received"}`,
+      `{"type":"notice","sponsor":"Rossi","amendment":"A","status":"passed_check"}`,
+      `{"type":"notice","sponsor":"Bruno","amendment":"X","status":"received"}`,
+      `{"type":"notice","sponsor":"Bruno","amendment":"X","status":"passed_check"}`,
+      `{"type":"notice","sponsor":"Government","amendment":"G","status":"received"}`,
+      `{"type":"bad_line","line":7,"reason":"an amendment to the passage is being checked"}`,
+      `{"type":"bill","passages":[{"number":2,"stage":"closing","version":0,"text":"Answer within thirty days, and publish the answer."},{"number":3,"stage":"open","version":0,"text":"This Act expires in 2030."}]}`,
+      `{"type":"list","being_checked":1,"waiting_for":[{"amendment":"G","passage":2}],"votes":[{"amendment":"X","sponsor":"Bruno","identical":[],"passage":3,"strike":"2030","insert":"2035","proposed":"This Act expires in 2035.","rivals":0}]}`,
+      `{"type":"notice","sponsor":"Government","amendment":"G","status":"check_delayed"}`,
+      `{"type":"notice","sponsor":"Rossi","amendment":"A","status":"undecided"}`,
+      `{"type":"notice","sponsor":"Bruno","amendment":"X","status":"undecided"}`,
+      `{"type":"notice","sponsor":"Government","amendment":"G","status":"undecided"}`,
+    ]
+  })
+}
+
+test "a late filing is ranked and grouped like any other" {
+  rules =
+    `{"list_size":3,"order":["passage","position"],"may_file_late":["Government","Rapporteur"]}`
+  with_rules(plain_bill, rules, () => {
+    (exit_code, reports) = sit([
+      `{"type":"amendment","id":"A","sponsor":"Rossi","passage":2,"strike":"thirty","insert":"ten"}`,
+      `{"type":"check","amendment":"A","result":"passed"}`,
+      `{"type":"cutoff","passage":2}`,
+      `{"type":"amendment","id":"G","sponsor":"Government","passage":2,"strike":"thirty","insert":"twenty"}`,
+      `{"type":"amendment","id":"P","sponsor":"Rapporteur","passage":2,"strike":"thirty days","insert":"ten days"}`,
+      `{"type":"check","amendment":"G","result":"passed"}`,
+      `{"type":"check","amendment":"P","result":"passed"}`,
+    ])
+
+    expect exit_code == 0
+    expect reports == [
+      `{"type":"bill","passages":[{"number":2,"stage":"open","version":0,"text":"Answer within thirty days, and publish the answer."},{"number":3,"stage":"open","version":0,"text":"This Act expires in 2030."}]}`,
+      `{"type":"list","being_checked":0,"waiting_for":[],"votes":[]}`,
+      `{"type":"notice","sponsor":"Rossi","amendment":"A","status":"received"}`,
+      `{"type":"notice","sponsor":"Rossi","amendment":"A","status":"passed_check"}`,
+      `{"type":"notice","sponsor":"Government","amendment":"G","status":"received"}`,
+      `{"type":"notice","sponsor":"Rapporteur","amendment":"P","status":"received"}`,
+      `{"type":"notice","sponsor":"Government","amendment":"G","status":"passed_check"}`,
+      `{"type":"notice","sponsor":"Rapporteur","amendment":"P","status":"passed_check"}`,
+      `{"type":"bill","passages":[{"number":2,"stage":"closing","version":0,"text":"Answer within thirty days, and publish the answer."},{"number":3,"stage":"open","version":0,"text":"This Act expires in 2030."}]}`,
+      `{"type":"list","being_checked":0,"waiting_for":[],"votes":[{"amendment":"A","sponsor":"Rossi","identical":["P"],"passage":2,"strike":"thirty","insert":"ten","proposed":"Answer within ten days, and publish the answer.","rivals":1},{"amendment":"G","sponsor":"Government","identical":[],"passage":2,"strike":"thirty","insert":"twenty","proposed":"Answer within twenty days, and publish the answer.","rivals":2}]}`,
+      `{"type":"notice","sponsor":"Rossi","amendment":"A","status":"undecided"}`,
+      `{"type":"notice","sponsor":"Government","amendment":"G","status":"undecided"}`,
+      `{"type":"notice","sponsor":"Rapporteur","amendment":"P","status":"undecided"}`,
+    ]
+  })
+}
+
+test "with an empty may_file_late, nobody may" {
+  rules =
+    `{"list_size":3,"order":["passage",{"sponsor":["Government"]},"position"],"may_file_late":[]}`
+  with_rules(plain_bill, rules, () => {
+    (exit_code, reports) = sit([
+      `{"type":"amendment","id":"A","sponsor":"Rossi","passage":2,"strike":"thirty","insert":"ten"}`,
+      `{"type":"check","amendment":"A","result":"passed"}`,
+      `{"type":"cutoff","passage":2}`,
+      `{"type":"amendment","id":"G","sponsor":"Government","passage":2,"strike":"thirty","insert":"twenty"}`,
+      `{"type":"amendment","id":"H","sponsor":"Government","passage":3,"strike":"2030","insert":"2035"}`,
+      `{"type":"check","amendment":"H","result":"passed"}`,
+    ])
+
+    expect exit_code == 0
+    expect reports == [
+      `{"type":"bill","passages":[{"number":2,"stage":"open","version":0,"text":"Answer within thirty days, and publish the answer."},{"number":3,"stage":"open","version":0,"text":"This Act expires in 2030."}]}`,
+      `{"type":"list","being_checked":0,"waiting_for":[],"votes":[]}`,
+      `{"type":"notice","sponsor":"Rossi","amendment":"A","status":"received"}`,
+      `{"type":"notice","sponsor":"Rossi","amendment":"A","status":"passed_check"}`,
+      `{"type":"notice","sponsor":"Government","amendment":"G","status":"refused","reason":"it was filed after the cutoff"}`,
+      `{"type":"notice","sponsor":"Government","amendment":"H","status":"received"}`,
+      `{"type":"notice","sponsor":"Government","amendment":"H","status":"passed_check"}`,
+      `{"type":"bill","passages":[{"number":2,"stage":"closing","version":0,"text":"Answer within thirty days, and publish the answer."},{"number":3,"stage":"open","version":0,"text":"This Act expires in 2030."}]}`,
+      `{"type":"list","being_checked":0,"waiting_for":[],"votes":[{"amendment":"A","sponsor":"Rossi","identical":[],"passage":2,"strike":"thirty","insert":"ten","proposed":"Answer within ten days, and publish the answer.","rivals":0},{"amendment":"H","sponsor":"Government","identical":[],"passage":3,"strike":"2030","insert":"2035","proposed":"This Act expires in 2035.","rivals":0}]}`,
+      `{"type":"notice","sponsor":"Rossi","amendment":"A","status":"undecided"}`,
+      `{"type":"notice","sponsor":"Government","amendment":"H","status":"undecided"}`,
+    ]
+  })
+}
+
+test "a may_file_late that isn't a list stops the desk from starting" {
+  rules = `{"list_size":3,"order":["passage"],"may_file_late":"Government"}`
+  with_rules(plain_bill, rules, () => {
+    result = run_command(command)
+    expect result.exit_code == 2 and result.stdout == "" and result.stderr.contains("may_file_late")
   })
 }
