@@ -223,6 +223,18 @@ pub fn Desk.apply(edit self, event: Event, may_file_late: [Text] = []) -> List<N
     }
   }
 
+  // After a cutoff, nothing new is pending unless its sponsor may file late.
+  claim every number, was in old @passages {
+    every id, now in @passages[number].pending {
+      if was.is_cut_off and not was.pending.has(id) { may_file_late.has(now.sponsor) }
+    }
+  }
+
+  // A passage that has closed stays closed, whoever files.
+  claim every number, was in old @passages {
+    if was.stage() is :closed { @passages[number].stage() is :closed }
+  }
+
   // Any other that's pending was so before, and only its own verdict lets it pass a check. That's
   // then a check of its passage as it stands.
   claim every id: Text {
