@@ -40,3 +40,23 @@ grep -qF "\"kept\":[{\"at\":11,\"words\":\"$(seq -f w%g -s ' ' 10 109)\"}]" out
 echo '{"type":"keep","passage":1,"whole":true}' | sit > out
 test "$(count precluded)" = 225000
 grep -qF '"stage":"closed"' out
+
+# In a new sitting, half a million come after the cutoff, and the Government's half are taken up.
+# They're still there once the rules no longer name it.
+rm -r sitting
+echo '{"list_size":10,"order":["position"],"may_file_late":["Government"]}' > rules.json
+awk 'BEGIN {
+  for (i = 0; i <= 500000; i++) {
+    printf "{\"type\":\"amendment\",\"id\":\"A%d\",\"sponsor\":\"%s\",", i, i % 2 ? "Rossi" : "Government"
+    printf "\"passage\":1,\"strike\":\"w%d\",\"insert\":\"x%d\"}\n", i % 200, int(i / 200) % 500
+    if (i % 2 == 0) printf "{\"type\":\"check\",\"amendment\":\"A%d\",\"result\":\"passed\"}\n", i
+    if (i == 0) print "{\"type\":\"cutoff\",\"passage\":1}"
+  }
+}' | sit > out
+test "$(count received) $(count refused) $(count undecided)" = '250001 250000 250001'
+grep -qF '"stage":"closing"' out
+
+echo '{"list_size":10,"order":["position"]}' > rules.json
+sit < /dev/null > again
+test "$(last_list again)" = "$(last_list out)"
+test "$(grep -c '"status":"undecided"' again)" = 250001
