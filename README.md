@@ -29,7 +29,7 @@ Each line of standard input is an event.
     {"type":"keep","passage":2,"words":"ten days"}
 
 - An **amendment** has `strike`, `insert` or both. `after` and `before` quote the neighboring words, and the whole quotation has to be in the current passage exactly once. Its *target words* are the ones that it strikes or, if it only inserts, the ones that it quotes. It may give the `version` of the passage that it was drafted against, and is refused if the passage is at another. Without one, it's read against the text as it stands.
-- A **cutoff** ends filing for a passage, which is then `closing`. It's `closed` once no amendment to it is being checked or waiting for a vote.
+- A **cutoff** ends filing for a passage, which is then `closing`. Only a sponsor in the rules' `may_file_late` can still file on it. It's `closed` once no amendment to it is being checked or waiting for a vote, and then nobody can.
 - A **check** is a clerk's verdict in place of the checker's: `passed`, or `failed` with an optional `reason`. It may give a `version`, and is a bad line if its amendment is pending and the passage is at another. Without one, it's about the text as it stands.
 - A **vote** is `adopted` or `rejected`, and also decides every identical amendment. After an adoption, an amendment *falls* if any of its target words were struck, or had words put between them. Every other one that's pending on that passage is checked afresh, whoever passed it, and is off the list until its new verdict. Only that verdict makes a notice. If it has ever passed, a vote on it still counts meanwhile.
 - A **keep** records a carried vote that its `words` stand. It may give `after`, `before` and `version`, as a filing does, and may come after the cutoff, until the passage is closed. Every pending amendment that would strike one of those words or insert between two of them is *precluded*, even if it's being checked or would put the same spelling back, and a later filing that would is refused. One that inserts just before or after them stays. Kept words stay kept as adoptions move them. A keep changes no text or version, and sends nothing back to be checked.
@@ -52,6 +52,8 @@ The list and the bill are issued at the start and whenever they change: at once 
 
 Each criterion breaks the ties of those before it, and the order of filing breaks the rest. `"passage"` puts the lowest number first, `"position"` the earliest in its passage, and `"most_words_changed"` the one that strikes and inserts the most. `sponsor` and `kind` put those that they name first, in that order. A group stands where its first member would.
 
+The rules may also have a list of sponsors, such as `"may_file_late": ["Government", "Rapporteur"]`. They may file on a passage that's `closing`, just as on one that's `open`. Names are compared exactly, case included, and if the field is left out or empty, nobody may. Once such a filing is taken up, it's like any other amendment: it gets no better rank, and its passage stays `closing` while it's pending.
+
 ## The checker
 It's started for each amendment, in the chamber's order, and again after each adoption in its passage. A check of the earlier text is then stopped, and its answer is discarded. It reads a line of JSON with `id`, `sponsor`, `passage`, `strike`, `insert`, and the `current` and `proposed` text. It prints `passed`, `failed` or `failed: REASON`, and exits with 0.
 
@@ -62,6 +64,8 @@ With `--journal`, each event is on disk before anything is reported about it. Ru
 
 A journal from before passages had versions is refused, with exit 2, since its events could now give another text. Finish that sitting with the program that started it. One from before keeps still opens, but once it holds a keep, the earlier program refuses it.
 
+The journal also notes who may file late, so changing `may_file_late` between runs only affects the filings still to come. A journal from before that field still opens, but once a run has named anyone there, the earlier program refuses it.
+
 A journal that has lost its end, as a partial copy may have, looks like one from an earlier crash. The desk carries on without the lost events, even votes, so compare its first `bill` with the last one that you saw.
 
 ## What's proved
@@ -69,7 +73,7 @@ These hold for every call that returns. They don't rule out a panic, and they're
 
 **The bill**
 - A passage's words are always the original's with the adopted amendments applied in order, and a closed passage never changes or reopens.
-- A vote counts if, and only if, its amendment is pending and has ever passed a check. Whatever its result, it ends that amendment and every identical one. An adoption applies that amendment to its own passage, and no other event changes any text. A cutoff or a whole keep ends filing for the passage that it names, and no other.
+- A vote counts if, and only if, its amendment is pending and has ever passed a check. Whatever its result, it ends that amendment and every identical one. An adoption applies that amendment to its own passage, and no other event changes any text. A cutoff or a whole keep ends open filing for the passage that it names, and no other.
 - An event that doesn't fit, such as a vote on a fallen amendment, leaves the bill and its amendments as they were. A clerk's verdict that names another version is one of those. Every other event is acted on.
 
 **Keeps**
@@ -79,7 +83,8 @@ These hold for every call that returns. They don't rule out a panic, and they're
 - A keep changes no text, version or verdict, and no other passage. A passage's stretches are in the text's order, and no two share a word.
 
 **Amendments**
-- A filing with a new id is taken up if, and only if, its passage is open and at any version that it names, it changes something, its quotation is there exactly once, and it wouldn't strike or part kept words. It then strikes and inserts the words that were filed, at the place that was quoted.
+- A filing with a new id is taken up if, and only if, its passage is open, or is closing and `may_file_late` names its sponsor, the passage is at any version that it names, it changes something, its quotation is there exactly once, and it wouldn't strike or part kept words. It then strikes and inserts the words that were filed, at the place that was quoted.
+- After a cutoff, only a sponsor in `may_file_late` can have an amendment taken up, and a passage that has closed stays closed, whoever files. Each new event is judged by the names in this run's rules. Reading those, and replaying a journal with the names of its earlier runs, is only tested.
 - While it's pending, it keeps its sponsor, its place in the order of filing and the words that it strikes and inserts. Only a `passed` verdict on it lets it pass a check, and that counts for the text as it stands when the verdict is read. After an adoption, every amendment that's pending on that passage is being checked. A checker's answer is only read as a verdict if the checker exited with 0.
 - A pending amendment's target words are all in place, and are the very words that it was filed against.
 - A passage isn't closed while an amendment to it is pending. One stops being pending only by failing its check, by a vote on it or an identical one, by an adoption that strikes or splits its target words, or by a keep that precludes it. It never comes back.
@@ -103,7 +108,7 @@ These hold for every call that returns. They don't rule out a panic, and they're
 - A journal is refused if it's for another bill, was started by a version of the program that reads events differently, or has a whole entry that can't be read or replayed.
 
 ## What's only tested
-- Reading the bill and the events, splitting text into words and writing it out, how the criteria make a rank, the order of a group's other members and of notices, the reasons that are given, `waiting_for`, `rivals`, and the rest of each report. There are examples of each. Generated debates, with punctuation and any chamber rules, are compared with a plain model, apart from the reasons.
-- Carrying on from a journal. Generated debates run through `main` on a simulated machine, are killed and restarted under new rules, and are compared with the same model. One fixed debate also meets power cuts and a failing disk.
+- Reading the bill, the rules and the events, splitting text into words and writing it out, how the criteria make a rank, the order of a group's other members and of notices, the reasons that are given, `waiting_for`, `rivals`, and the rest of each report. There are examples of each. Generated debates, with punctuation and any chamber rules, are compared with a plain model, apart from the reasons.
+- Carrying on from a journal. Generated debates run through `main` on a simulated machine, are killed and restarted under new rules, and are compared with the same model. Two fixed debates, one with a late filing, also meet power cuts and a failing disk.
 - The event loop, so when reports come out and that each notice does. So are the checks: what the checker is sent, how its answer is read, the jobs, timeouts and retries, and `check_delayed`. These run on the simulated machine, with broken checkers. Generated cases compare the order of checks with the model, see that a checker was shown each text that's listed, and see that neither retries nor fresh checks are starved.
-- The built program, in a live debate with real checkers, with a checker that starts a child, with an answer that an adoption overtakes, and with 500,000 amendments to one passage. Those take about 300 MB, or 550 MB if one vote or keep ends them all. With a trivial checker, it ran some 2,500 checks a second on four cores.
+- The built program, in a live debate with real checkers, with a checker that starts a child, with an answer that an adoption overtakes, and with 500,000 amendments to one passage, before its cutoff and after. Those take about 300 MB, or 550 MB if one vote or keep ends them all. With a trivial checker, it ran some 2,500 checks a second on four cores.
