@@ -69,39 +69,55 @@ The journal also notes who may file late, so changing `may_file_late` between ru
 A journal that has lost its end, as a partial copy may have, looks like one from an earlier crash. The desk carries on without the lost events, even votes, so compare its first `bill` with the last one that you saw.
 
 ## What's proved
-These hold for every call that returns. They don't rule out a panic, and they're about words, so they take for granted how a text is split into words and written out.
+These rules are about what the desk does with each event once it has read it, and they don't rule out a crash. They share three gaps, which are only tested:
+- Reading the bill, the rules and the events, and how a text is split into words and written out.
+- Carrying on after a restart. The proofs cover one run, and a journal that has lost its end can undo a vote or reopen a passage.
+- When reports come out, and that each one does. A list or a bill is proved right for the moment when it's worked out.
 
 **The bill**
 - A passage's words are always the original's with the adopted amendments applied in order, and a closed passage never changes or reopens.
-- A vote counts if, and only if, its amendment is pending and has ever passed a check. Whatever its result, it ends that amendment and every identical one. An adoption applies that amendment to its own passage, and no other event changes any text. A cutoff or a whole keep ends open filing for the passage that it names, and no other.
+- A vote counts if, and only if, its amendment is pending and has ever passed a check, even of an earlier text. Whatever its result, it ends that amendment and every identical one.
+- An adoption applies its amendment to its own passage, and no other event changes any text.
+- A cutoff or a whole keep ends open filing for the passage that it names, and no other.
 - An event that doesn't fit, such as a vote on a fallen amendment, leaves the bill and its amendments as they were. A clerk's verdict that names another version is one of those. Every other event is acted on.
 
 **Keeps**
 - Words that the chamber has kept stay in the bill, side by side and in order, whatever is filed or adopted later. No pending amendment would strike or part them.
-- A keep of quoted words counts if, and only if, it has some words, its passage isn't closed and is at any version that it names, and its quotation is there exactly once. It ends every amendment that would strike or part those words, and no other. From then on it bars just such edits, and nothing but a keep adds to what's kept.
+- A keep of quoted words counts if, and only if, it has some words, its passage isn't closed and is at any version that it names, and its quotation is there exactly once. It ends every amendment that would strike or part those words, and no other. From then on it bars just such amendments. Nothing but a keep adds to what's kept.
 - A whole keep counts if, and only if, it has no quotation, its passage isn't closed and is at any version that it names, and no amendment to it is being checked. All its words are then kept, and it's closed.
 - A keep changes no text, version or verdict, and no other passage. A passage's stretches are in the text's order, and no two share a word.
 
 **Amendments**
-- A filing with a new id is taken up if, and only if, its passage is open, or is closing and `may_file_late` names its sponsor, the passage is at any version that it names, it changes something, its quotation is there exactly once, and it wouldn't strike or part kept words. It then strikes and inserts the words that were filed, at the place that was quoted.
-- After a cutoff, only a sponsor in `may_file_late` can have an amendment taken up, and a passage that has closed stays closed, whoever files. Each new event is judged by the names in this run's rules. Reading those, and replaying a journal with the names of its earlier runs, is only tested.
-- While it's pending, it keeps its sponsor, its place in the order of filing and the words that it strikes and inserts. Only a `passed` verdict on it lets it pass a check, and that counts for the text as it stands when the verdict is read. After an adoption, every amendment that's pending on that passage is being checked. A checker's answer is only read as a verdict if the checker exited with 0.
+- A filing with a new id is taken up if, and only if, all of these hold:
+  - Its passage is open, or else is closing and `may_file_late` names its sponsor.
+  - If it names a version, the passage is at that version.
+  - Its quotation is there exactly once.
+  - It changes something, and wouldn't strike or part kept words.
+- Once it's taken up, it strikes and inserts the words that were filed, at the place that was quoted.
+- After a cutoff, only a sponsor in this run's `may_file_late` can have an amendment taken up. The desk takes a filing's word for who its sponsor is.
+- A passage that has closed stays closed, whoever files.
+- A pending amendment keeps its sponsor, its place in the order of filing and the words that it strikes and inserts.
+- An amendment passes a check only by a `passed` verdict on it, and a checker's answer is a verdict only if the checker exited with 0.
+- After an adoption, every amendment that's pending on that passage needs a new verdict. A verdict counts for the text as it stands when it's read. Discarding a checker's answer about an earlier text is only tested.
 - A pending amendment's target words are all in place, and are the very words that it was filed against.
-- A passage isn't closed while an amendment to it is pending. One stops being pending only by failing its check, by a vote on it or an identical one, by an adoption that strikes or splits its target words, or by a keep that precludes it. It never comes back.
+- A passage isn't closed while an amendment to it is pending. An amendment stops being pending only by failing its check, by a vote on it or an identical one, by an adoption that strikes or splits its target words, or by a keep that precludes it. It never comes back.
 - The event that ends an amendment makes exactly one notice of that, which has the sponsor's name and says how it ended. No other event makes such a notice for it.
 
 **The list**
-- Only a pending amendment that has passed its check is listed, which in this section means since the last adoption in its passage. Discarding a checker's answer about an earlier text is only tested.
+
+Here, "passed its check" means since the last adoption in its passage. The list is proved to follow each amendment's rank, but that the rank follows the chamber's `order` is only tested.
+- Only a pending amendment that has passed its check is listed.
 - Two share a vote only if they'd leave the same words, and no effect is listed twice.
 - A group names every amendment with its effect that has passed its check, once each, even if the list is full. None of them is ranked ahead of its leader.
-- No group is listed while an amendment to its passage, ranked ahead of its leader, is being checked. That holds of each list when it's worked out. Reissuing it at once for a filing that holds a listed vote is only tested.
+- No group is listed while an amendment to its passage, ranked ahead of its leader, is being checked.
 - The list is in order of rank. An amendment that has passed its check is left off only if one that's ranked ahead of it on its passage is being checked, or the list is full of groups that aren't ranked behind it.
 
 **Reports and the journal**
-- When they're worked out, the `bill` report has each passage's number, stage, version, words and kept stretches, and the `list` report has each group's passage, leader, sponsor and members, the words that it inserts and the text that it would leave.
-- When they're worked out, the `undecided` notices name every pending amendment, under its sponsor's name, and no other.
+- The `bill` report has each passage's number, stage, version, words and kept stretches.
+- The `list` report has each group's passage, leader, sponsor and members, the words that it inserts and the text that it would leave.
+- The `undecided` notices name every pending amendment, under its sponsor's name, and no other.
 - Each event that the desk acts on is queued for the journal, and its notices for the output. A vote, a cutoff or a keep makes the list and the bill due at once.
-- With a journal, the queued events are appended to it before any report is written, and an entry's JSON reads back as the same events. That the queues are left alone in between, and that an append lasts, is only tested.
+- With a journal, the queued events are added to it before any report is written, in a form that reads back as the same events. That nothing is dropped from a queue, and that the journal survives a crash, is only tested.
 
 ## What's checked at run time
 - A desk starts with no pending amendments, an edit lies within its passage, and an adoption leaves kept words alone. A bug that broke one of those, or made an index or a lookup fail, would stop the program.
@@ -110,5 +126,5 @@ These hold for every call that returns. They don't rule out a panic, and they're
 ## What's only tested
 - Reading the bill, the rules and the events, splitting text into words and writing it out, how the criteria make a rank, the order of a group's other members and of notices, the reasons that are given, `waiting_for`, `rivals`, and the rest of each report. There are examples of each. Generated debates, with punctuation and any chamber rules, are compared with a plain model, apart from the reasons.
 - Carrying on from a journal. Generated debates run through `main` on a simulated machine, are killed and restarted under new rules, and are compared with the same model. Two fixed debates, one with a late filing, also meet power cuts and a failing disk.
-- The event loop, so when reports come out and that each notice does. So are the checks: what the checker is sent, how its answer is read, the jobs, timeouts and retries, and `check_delayed`. These run on the simulated machine, with broken checkers. Generated cases compare the order of checks with the model, see that a checker was shown each text that's listed, and see that neither retries nor fresh checks are starved.
+- The event loop, so when reports come out and that each notice does, and that a filing which holds a listed vote reissues the list at once. So are the checks: what the checker is sent, how its answer is read, the jobs, timeouts and retries, and `check_delayed`. These run on the simulated machine, with broken checkers. Generated cases compare the order of checks with the model, see that a checker was shown each text that's listed, and see that neither retries nor fresh checks are starved.
 - The built program, in a live debate with real checkers, with a checker that starts a child, with an answer that an adoption overtakes, and with 500,000 amendments to one passage, before its cutoff and after. Those take about 300 MB, or 550 MB if one vote or keep ends them all. With a trivial checker, it ran some 2,500 checks a second on four cores.
