@@ -1019,3 +1019,28 @@ test "whatever fails in the run that first allows it, a late filing that was rec
     expect list_in(resumed.stdout) == if told.contains("G received") { "G A" } else { "A" }
   })
 }
+
+test "resending what a crash left unanswered lists no text that wasn't checked" {
+  with_desk(() => {
+    Exec.register("checker", answering("failed: a word would be doubled", after: 10s))
+    events = [
+      filing("A", insert: "working", after: "thirty"),
+      filing("B", "days", "working hours"),
+      check("A"),
+      check("B"),
+      vote("A"),
+    ]
+
+    first = start_command(journaled)
+    wait(1s)
+    first.close_output()
+    send(first, events)
+    expect first.wait_for_exit(1s) == 3
+
+    second = start_command(journaled)
+    send(second, events)
+    expect list_in(second.stdout()) == "" and latest_list(second.stdout()).being_checked == 1
+    wait(10s)
+    expect notices_in(second.stdout()).ends_with("A adopted, B failed_check")
+  })
+}

@@ -836,3 +836,84 @@ test "a may_file_late that isn't a list stops the desk from starting" {
     expect result.exit_code == 2 and result.stdout == "" and result.stderr.contains("may_file_late")
   })
 }
+
+test "a resent verdict doesn't pass the text that an adoption has left" {
+  with_files(plain_bill, list_size: 3, () => {
+    (exit_code, reports) = sit([
+      `{"type":"amendment","id":"A","sponsor":"Rossi","passage":2,"after":"thirty","insert":"working"}`,
+      `{"type":"amendment","id":"B","sponsor":"Conti","passage":2,"strike":"days","insert":"working hours"}`,
+      `{"type":"check","amendment":"A","result":"passed"}`,
+      `{"type":"check","amendment":"B","result":"passed"}`,
+      `{"type":"vote","amendment":"A","result":"adopted"}`,
+      `{"type":"amendment","id":"A","sponsor":"Rossi","passage":2,"after":"thirty","insert":"working"}`,
+      `{"type":"amendment","id":"B","sponsor":"Conti","passage":2,"strike":"days","insert":"working hours"}`,
+      `{"type":"check","amendment":"A","result":"passed"}`,
+      `{"type":"check","amendment":"B","result":"passed"}`,
+      `{"type":"vote","amendment":"A","result":"adopted"}`,
+    ])
+
+    expect exit_code == 1
+    expect reports == [
+      `{"type":"bill","passages":[{"number":2,"stage":"open","version":0,"text":"Answer within thirty days, and publish the answer."},{"number":3,"stage":"open","version":0,"text":"This Act expires in 2030."}]}`,
+      `{"type":"list","being_checked":0,"waiting_for":[],"votes":[]}`,
+      `{"type":"notice","sponsor":"Rossi","amendment":"A","status":"received"}`,
+      `{"type":"notice","sponsor":"Conti","amendment":"B","status":"received"}`,
+      `{"type":"notice","sponsor":"Rossi","amendment":"A","status":"passed_check"}`,
+      `{"type":"notice","sponsor":"Conti","amendment":"B","status":"passed_check"}`,
+      `{"type":"notice","sponsor":"Rossi","amendment":"A","status":"adopted","vote_on":"A"}`,
+      `{"type":"bad_line","line":6,"reason":"an amendment with that id has been filed already"}`,
+      `{"type":"bad_line","line":7,"reason":"an amendment with that id has been filed already"}`,
+      `{"type":"bad_line","line":8,"reason":"that amendment is no longer pending"}`,
+      `{"type":"bad_line","line":9,"reason":"the passage is at version 1"}`,
+      `{"type":"bad_line","line":10,"reason":"that amendment is no longer pending"}`,
+      `{"type":"bill","passages":[{"number":2,"stage":"open","version":1,"text":"Answer within thirty working days, and publish the answer."},{"number":3,"stage":"open","version":0,"text":"This Act expires in 2030."}]}`,
+      `{"type":"list","being_checked":1,"waiting_for":[{"amendment":"B","passage":2}],"votes":[]}`,
+      `{"type":"notice","sponsor":"Conti","amendment":"B","status":"check_delayed"}`,
+      `{"type":"notice","sponsor":"Conti","amendment":"B","status":"undecided"}`,
+    ]
+  })
+}
+
+test "a verdict with no version is about the version at which its amendment was filed" {
+  with_files(plain_bill, list_size: 3, () => {
+    (exit_code, reports) = sit([
+      `{"type":"amendment","id":"A","sponsor":"Rossi","passage":2,"strike":"thirty","insert":"ten"}`,
+      `{"type":"amendment","id":"C","sponsor":"Conti","passage":2,"strike":"publish","insert":"file"}`,
+      `{"type":"amendment","id":"D","sponsor":"Bruno","passage":3,"strike":"2030","insert":"2035"}`,
+      `{"type":"check","amendment":"A","result":"passed"}`,
+      `{"type":"vote","amendment":"A","result":"adopted"}`,
+      `{"type":"check","amendment":"C","result":"failed"}`,
+      `{"type":"check","amendment":"C","result":"passed"}`,
+      `{"type":"check","amendment":"C","result":"passed","version":1}`,
+      `{"type":"check","amendment":"C","result":"passed"}`,
+      `{"type":"check","amendment":"D","result":"passed"}`,
+      `{"type":"amendment","id":"E","sponsor":"Greco","passage":2,"strike":"days","insert":"weeks"}`,
+      `{"type":"check","amendment":"E","result":"passed"}`,
+      `{"type":"check","amendment":"E","result":"passed"}`,
+    ])
+
+    expect exit_code == 1
+    expect reports == [
+      `{"type":"bill","passages":[{"number":2,"stage":"open","version":0,"text":"Answer within thirty days, and publish the answer."},{"number":3,"stage":"open","version":0,"text":"This Act expires in 2030."}]}`,
+      `{"type":"list","being_checked":0,"waiting_for":[],"votes":[]}`,
+      `{"type":"notice","sponsor":"Rossi","amendment":"A","status":"received"}`,
+      `{"type":"notice","sponsor":"Conti","amendment":"C","status":"received"}`,
+      `{"type":"notice","sponsor":"Bruno","amendment":"D","status":"received"}`,
+      `{"type":"notice","sponsor":"Rossi","amendment":"A","status":"passed_check"}`,
+      `{"type":"notice","sponsor":"Rossi","amendment":"A","status":"adopted","vote_on":"A"}`,
+      `{"type":"bad_line","line":6,"reason":"the passage is at version 1"}`,
+      `{"type":"bad_line","line":7,"reason":"the passage is at version 1"}`,
+      `{"type":"notice","sponsor":"Conti","amendment":"C","status":"passed_check"}`,
+      `{"type":"bad_line","line":9,"reason":"the passage is at version 1"}`,
+      `{"type":"notice","sponsor":"Bruno","amendment":"D","status":"passed_check"}`,
+      `{"type":"notice","sponsor":"Greco","amendment":"E","status":"received"}`,
+      `{"type":"notice","sponsor":"Greco","amendment":"E","status":"passed_check"}`,
+      `{"type":"bad_line","line":13,"reason":"that amendment has passed its check already"}`,
+      `{"type":"bill","passages":[{"number":2,"stage":"open","version":1,"text":"Answer within ten days, and publish the answer."},{"number":3,"stage":"open","version":0,"text":"This Act expires in 2030."}]}`,
+      `{"type":"list","being_checked":0,"waiting_for":[],"votes":[{"amendment":"E","sponsor":"Greco","identical":[],"passage":2,"strike":"days","insert":"weeks","proposed":"Answer within ten weeks, and publish the answer.","rivals":0},{"amendment":"C","sponsor":"Conti","identical":[],"passage":2,"strike":"publish","insert":"file","proposed":"Answer within ten days, and file the answer.","rivals":0},{"amendment":"D","sponsor":"Bruno","identical":[],"passage":3,"strike":"2030","insert":"2035","proposed":"This Act expires in 2035.","rivals":0}]}`,
+      `{"type":"notice","sponsor":"Conti","amendment":"C","status":"undecided"}`,
+      `{"type":"notice","sponsor":"Bruno","amendment":"D","status":"undecided"}`,
+      `{"type":"notice","sponsor":"Greco","amendment":"E","status":"undecided"}`,
+    ]
+  })
+}
