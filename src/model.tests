@@ -447,3 +447,32 @@ test "the notices, the list and the bill match the model after every event" (see
     expect reports.current_bill(desk) == model.bill()
   }
 }
+
+// This uses the model only to invent events, so it doesn't share the model's rule for verdicts.
+test "whatever is resent, all that's listed was passed by a clerk who saw its passage as it stands" (
+  seed: u32,
+) {
+  var desk = Desk(bill.parse(debated_bill)), model = Model(), rng = random.new(seed)
+  var sent = List<Event>(), passes = Set<(Text, Version)>()
+  rules = Rules { ..invent_rules(edit rng), list_size: 150 }
+  for step in 0..150 {
+    fresh = model.invent_event(edit rng, step)
+    if fresh is :check(verdict) {
+      // A clerk reads a pending amendment, in the text that they name or else the one they see now.
+      draft = model.drafts.first_where(each => each.id == verdict.amendment) else continue
+      seen = verdict.version else desk.passages[draft.passage].version()
+      if verdict.result is :passed { passes.add((draft.id, seen)) }
+    }
+
+    sent.push(fresh)
+    for event in sent.last_items(if rng.below(10) == 0 { 1 + rng.below(40) } else { 1 }) {
+      _ = notices_of(edit desk, event, rules)
+      _ = model.apply(event, rules)
+      for listed in reports.current_list(desk, rules).votes {
+        for id in [listed.amendment] + listed.identical {
+          expect passes.has((id, desk.passages[listed.passage].version()))
+        }
+      }
+    }
+  }
+}
