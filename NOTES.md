@@ -1,17 +1,17 @@
 # Notes
 
 ## Open questions
-None.
+- An older journal may hold a clerk's resent `passed` that was counted for a text which nobody checked. It looks just like the checker's own verdict, and it was reported, so it still counts until the passage's next adoption. There rule 7 wins over rule 5. Should a restart check such amendments again?
 
 ## Rules that must always hold
 1. The bill that I'm shown is the original with the adopted amendments applied in the order of their votes, each as it was filed.
 2. An amendment whose target words are gone never reaches a vote.
 3. A passage isn't closed while my timely amendment to it is being checked, or is waiting for its vote.
 4. My amendment shares a vote only with amendments that would leave exactly the same text, and no effect is on the list twice. Once it has passed a check of the current text, any listed group with its effect names it, once.
-5. The list follows the chamber's rules, and an amendment is listed only if it passed a check of its passage as it now stands. No vote is listed while a better-ranked amendment to its passage is being checked.
+5. The list follows the chamber's rules, and an amendment is listed only if it passed a check of its passage as it now stands, even when events are resent. No vote is listed while a better-ranked amendment to its passage is being checked.
 6. My amendment never vanishes: I'm told how it ends, under my own name and only once unless a restart repeats the notice, and a checker that breaks doesn't end it. If it's still pending when a run finishes, I'm told that.
-7. With a journal, a restart takes back nothing that has been reported.
-8. A filing, a keep or a clerk's verdict that names a version counts against that version or not at all.
+7. With a journal, a restart takes back nothing that has been reported, even if the program before this one wrote the journal.
+8. A filing, a keep or a clerk's verdict that names a version counts against that version or not at all. A verdict that names none counts against the version at which its amendment was filed, or not at all.
 9. Words that the chamber has kept stay in the bill, side by side and in order, whatever is filed or adopted later.
 10. A keep of quoted words ends every amendment that would strike or part them, and no other.
 11. After a cutoff, only a sponsor whom the rules allow can have an amendment taken up.

@@ -30,7 +30,7 @@ Each line of standard input is an event.
 
 - An **amendment** has `strike`, `insert` or both. `after` and `before` quote the neighboring words, and the whole quotation has to be in the current passage exactly once. Its *target words* are the ones that it strikes or, if it only inserts, the ones that it quotes. It may give the `version` of the passage that it was drafted against, and is refused if the passage is at another. Without one, it's read against the text as it stands.
 - A **cutoff** ends filing for a passage, which is then `closing`. Only a sponsor in the rules' `may_file_late` can still file on it. It's `closed` once no amendment to it is being checked or waiting for a vote, and then nobody can.
-- A **check** is a clerk's verdict in place of the checker's: `passed`, or `failed` with an optional `reason`. It may give a `version`, and is a bad line if its amendment is pending and the passage is at another. Without one, it's about the text as it stands.
+- A **check** is a clerk's verdict in place of the checker's: `passed`, or `failed` with an optional `reason`. It may give a `version`, and is a bad line if its amendment is pending and the passage is at another. Without one, it's taken as naming the version at which its amendment was filed. So after an adoption in that passage, a clerk has to name the version, and a verdict that's sent again never counts for a later text.
 - A **vote** is `adopted` or `rejected`, and also decides every identical amendment. After an adoption, an amendment *falls* if any of its target words were struck, or had words put between them. Every other one that's pending on that passage is checked afresh, whoever passed it, and is off the list until its new verdict. Only that verdict makes a notice. If it has ever passed, a vote on it still counts meanwhile.
 - A **keep** records a carried vote that its `words` stand. It may give `after`, `before` and `version`, as a filing does, and may come after the cutoff, until the passage is closed. Every pending amendment that would strike one of those words or insert between two of them is *precluded*, even if it's being checked or would put the same spelling back, and a later filing that would is refused. One that inserts just before or after them stays. Kept words stay kept as adoptions move them. A keep changes no text or version, and sends nothing back to be checked.
 - A keep with `"whole":true`, and no quotation, keeps all of a passage's words, precludes all its pending amendments and closes it. It may give a `version`, and is a bad line while an amendment to that passage is being checked. A keep with neither `words` nor `"whole":true`, or with both, is a bad line too.
@@ -62,6 +62,8 @@ Anything else, such as a crash, a timeout or over 64 KiB of output, is no verdic
 ## After a crash
 With `--journal`, each event is on disk before anything is reported about it. Run the same command again, and send the events that got no answer. The last few notices may be repeated.
 
+A verdict that a journal has saved keeps the effect that it had, even if an earlier program took it with no `version` after an adoption.
+
 A journal from before passages had versions is refused, with exit 2, since its events could now give another text. Finish that sitting with the program that started it. One from before keeps still opens, but once it holds a keep, the earlier program refuses it.
 
 The journal also notes who may file late, so changing `may_file_late` between runs only affects the filings still to come. A journal from before that field still opens, but once a run has named anyone there, the earlier program refuses it.
@@ -79,7 +81,7 @@ These rules are about what the desk does with each event once it has read it, an
 - A vote counts if, and only if, its amendment is pending and has ever passed a check, even of an earlier text. Whatever its result, it ends that amendment and every identical one.
 - An adoption applies its amendment to its own passage, and no other event changes any text.
 - A cutoff or a whole keep ends open filing for the passage that it names, and no other.
-- An event that doesn't fit, such as a vote on a fallen amendment, leaves the bill and its amendments as they were. A clerk's verdict that names another version is one of those. Every other event is acted on.
+- An event that doesn't fit, such as a vote on a fallen amendment, leaves the bill and its amendments as they were. A verdict on another version is one of those, and so is one that names none if its passage has had an adoption since the filing. Every other event is acted on.
 
 **Keeps**
 - Words that the chamber has kept stay in the bill, side by side and in order, whatever is filed or adopted later. No pending amendment would strike or part them.
@@ -96,9 +98,9 @@ These rules are about what the desk does with each event once it has read it, an
 - Once it's taken up, it strikes and inserts the words that were filed, at the place that was quoted.
 - After a cutoff, only a sponsor in this run's `may_file_late` can have an amendment taken up. The desk takes a filing's word for who its sponsor is.
 - A passage that has closed stays closed, whoever files.
-- A pending amendment keeps its sponsor, its place in the order of filing and the words that it strikes and inserts.
+- A pending amendment keeps its sponsor, its place in the order of filing, the version at which it was filed and the words that it strikes and inserts.
 - An amendment passes a check only by a `passed` verdict on it, and a checker's answer is a verdict only if the checker exited with 0.
-- After an adoption, every amendment that's pending on that passage needs a new verdict. A verdict counts for the text as it stands when it's read. Discarding a checker's answer about an earlier text is only tested.
+- After an adoption, every amendment that's pending on that passage needs a new verdict. A verdict counts only for the version that it names, or else the one at which its amendment was filed. That a checker's answer names the version that the checker was shown is only tested.
 - A pending amendment's target words are all in place, and are the very words that it was filed against.
 - A passage isn't closed while an amendment to it is pending. An amendment stops being pending only by failing its check, by a vote on it or an identical one, by an adoption that strikes or splits its target words, or by a keep that precludes it. It never comes back.
 - The event that ends an amendment makes exactly one notice of that, which has the sponsor's name and says how it ended. No other event makes such a notice for it.
@@ -125,6 +127,6 @@ Here, "passed its check" means since the last adoption in its passage. The list 
 
 ## What's only tested
 - Reading the bill, the rules and the events, splitting text into words and writing it out, how the criteria make a rank, the order of a group's other members and of notices, the reasons that are given, `waiting_for`, `rivals`, and the rest of each report. There are examples of each. Generated debates, with punctuation and any chamber rules, are compared with a plain model, apart from the reasons.
-- Carrying on from a journal. Generated debates run through `main` on a simulated machine, are killed and restarted under new rules, and are compared with the same model. Two fixed debates, one with a late filing, also meet power cuts and a failing disk.
+- Carrying on from a journal. Generated debates run through `main` on a simulated machine, are killed and restarted under new rules, and are compared with the same model. Two fixed debates, one with a late filing, also meet power cuts and a failing disk. Other generated debates resend events, and see that a clerk had passed each text that's listed.
 - The event loop, so when reports come out and that each notice does, and that a filing which holds a listed vote reissues the list at once. So are the checks: what the checker is sent, how its answer is read, the jobs, timeouts and retries, and `check_delayed`. These run on the simulated machine, with broken checkers. Generated cases compare the order of checks with the model, see that a checker was shown each text that's listed, and see that neither retries nor fresh checks are starved.
 - The built program, in a live debate with real checkers, with a checker that starts a child, with an answer that an adoption overtakes, and with 500,000 amendments to one passage, before its cutoff and after. Those take about 300 MB, or 550 MB if one vote or keep ends them all. With a trivial checker, it ran some 2,500 checks a second on four cores.

@@ -62,6 +62,7 @@ pub data Amendment {
   sequence: Size,  // its place in the order of filing
   target: Target,
   change: Edit,
+  filed_version: Version,           // the version of its passage when it was filed
   passed_version: Version? = none,  // the version of its passage that it last passed a check of
 } where target.start <= change.start and change.end <= target.start + target.words.size
 
@@ -135,13 +136,16 @@ pub spec fn is_as_filed(text: [Text], filing: Filing, amendment: Amendment) -> B
     }
 }
 
-// Ties a filing to the words of the passage as it stands.
-pub fn Filing.place_in(self, text: [Text], sequence: Size) -> Amendment fails Defect {
+// Ties a filing to the words of the passage as it stands, which is at `version`.
+pub fn Filing.place_in(self, text: [Text], version: Version, sequence: Size) -> Amendment
+    fails Defect {
   claim if succeeds { target_stands(text, result) }
   claim if succeeds { result.id == @id and result.passed_version is none }
   claim succeeds == fits(text, self)
   claim if succeeds {
-    is_as_filed(text, self, result) and result.sequence == sequence
+    is_as_filed(text, self, result)
+      and result.filed_version == version
+      and result.sequence == sequence
   }
 
   // No amendment that's taken up would leave the passage as it is.
@@ -163,7 +167,7 @@ pub fn Filing.place_in(self, text: [Text], sequence: Size) -> Amendment fails De
     Target { start, words: struck }
   }
 
-  Amendment { id: @id, sponsor: @sponsor, sequence, target, change }
+  Amendment { id: @id, sponsor: @sponsor, sequence, target, change, filed_version: version }
 }
 
 pub fn Amendment.kind(self) -> Kind {
@@ -198,6 +202,7 @@ pub spec fn has_followed(was: Amendment, now: Amendment, adopted: Edit) -> Bool 
     and now.id == was.id
     and now.sponsor == was.sponsor
     and now.sequence == was.sequence
+    and now.filed_version == was.filed_version
     and now.passed_version == was.passed_version
 }
 

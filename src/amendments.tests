@@ -3,7 +3,7 @@ const passage =
 
 fn placed(strike: Str = "", insert: Str = "", after: Str = "", before: Str = "") -> Amendment {
   filing = Filing { id: "A1", sponsor: "Rossi", passage: 1, strike, insert, after, before }
-  filing.place_in(wording.split(passage), 0)
+  filing.place_in(wording.split(passage), version: 0, sequence: 0)
 }
 
 fn Amendment.proposal(self) -> Text { @proposed_text(wording.split(passage)) }

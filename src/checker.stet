@@ -168,7 +168,7 @@ pub fn Checker.collect(edit self, desk: Desk) -> List<News> {
       }
       :exited(subject, result) => {
         ended = @running.swap_remove(subject) else panic("each process is in `running`")
-        if is_awaited(desk, subject) and @conclude(subject.id, ended, result.status) is some(item) {
+        if is_awaited(desk, subject) and @conclude(subject, ended, result.status) is some(item) {
           news.push(item)
         }
       }
@@ -179,8 +179,11 @@ pub fn Checker.collect(edit self, desk: Desk) -> List<News> {
   news
 }
 
-fn Checker.conclude(edit self, id: Str, ended: Running, status: exec.ExitStatus) -> News? {
-  if verdict_of(id, status, ended.answer) is some(check) { return :verdict(check) }
+fn Checker.conclude(edit self, subject: Subject, ended: Running, status: exec.ExitStatus) -> News? {
+  id = subject.id
+  if verdict_of(id, status, ended.answer) is some(check) {
+    return :verdict(Check { ..check, version: subject.version })
+  }
 
   Log.line("the check of {id} gave no verdict: {describe(status, ended.answer)}")
   failures = ended.failures + 1

@@ -1,6 +1,6 @@
 // The whole bill and its amendments. Events are the only way to change it, and it uses no ports, so
 // the same events, with the same sponsors allowed to file late, always give the same desk.
-import ./amendments { Amendment, Defect, Filing, fits, is_as_filed }
+import ./amendments { Amendment, Defect, Filing, Version, fits, is_as_filed }
 import ./events { Check, Event, Notice, Status, Vote }
 import ./keeps { Keep }
 import ./passages {
@@ -73,7 +73,7 @@ spec fn fits_the_desk(desk: Desk, event: Event) -> Bool {
     :amendment(filing) => not desk.filed.has(filing.id)
     :check(check) => find(desk, check.amendment) is some(it)
       and it.passed_version != version_under(desk, check.amendment)
-      and (check.version is none or check.version == version_under(desk, check.amendment))
+      and version_under(desk, check.amendment) == (check.version else it.filed_version)
     :vote(vote) => find(desk, vote.amendment) is some(it) and it.passed_version is not none
     :cutoff(cutoff) => desk.passages.has(cutoff.passage)
     :keep(keep) =>
@@ -217,6 +217,7 @@ pub fn Desk.apply(edit self, event: Event, may_file_late: [Text] = []) -> List<N
       @passages[filing.passage].pending.get(filing.id) is some(amendment)
         and is_as_filed(passage.text, filing, amendment)
         and amendment.sequence == (old @filed).size
+        and amendment.filed_version == passage.adopted.size
         and amendment.passed_version is none
     } else {
       find(self, filing.id) is none
@@ -326,6 +327,11 @@ pub fn Desk.pending(self, id: Str) -> (Int, read Amendment) {
   (number, @passages[number].pending[id])
 }
 
+// The version that the passage is at, if this id was filed for one.
+pub fn Desk.current_version(self, id: Str) -> Version? {
+  (try @passages.get(try @filed.get(id))).version()
+}
+
 // Returns the number that a known filing gave for its passage, whatever has become of it.
 pub fn Desk.passage_named_by(self, id: Str) -> Int { @filed[id] }
 
@@ -358,7 +364,8 @@ fn take_up(edit passages: Map<Int, Passage>, filing: Filing, sequence: Size, may
 
 fn Desk.end_check(edit self, check: Check) -> Notice fails Refusal {
   edit passage = @passages[@passage_of(check.amendment)]
-  passage.confirm_version(check.version) catch defect { fail Refusal.defective(defect) }
+  version = check.version else passage.pending[check.amendment].filed_version
+  passage.confirm_version(version) catch defect { fail Refusal.defective(defect) }
   if not passage.awaits_check(check.amendment) { fail Refusal.already_checked }
 
   notice = Notice {

@@ -71,8 +71,8 @@ test "after an adoption, a clerk may give one new verdict, and only on that pass
 
   expect desk.tell(vote("B")) == "B adopted" and desk.being_checked() == ["A"]
   expect desk.apply(check("X")) fails :already_checked
-  expect desk.tell(check("A")) == "A passed_check"
-  expect desk.apply(check("A", :failed)) fails :already_checked
+  expect desk.tell(check("A", version: 1)) == "A passed_check"
+  expect desk.apply(check("A", :failed, version: 1)) fails :already_checked
 }
 
 test "the wrong version is the reason whatever a filing quotes, unless it's late" {
@@ -95,7 +95,7 @@ test "a verdict on another version is refused while its amendment is pending, ev
     _ = desk.apply(event)
   }
 
-  stale = check("A", each(:passed, :failed), version: each(0, 2))
+  stale = check("A", each(:passed, :failed), version: each(none, 0, 2))
   expect desk.apply(stale) fails :defective(:other_version(1))
   expect desk.tell(check("A", version: 1)) == "A passed_check"
   expect desk.apply(stale) fails :defective(:other_version(1))
@@ -174,14 +174,14 @@ test "a whole passage is kept once all has been read, which ends even an additio
     check("B"),
     check("C"),
     vote("C"),
-    check("B"),
+    check("B", version: 1),
   ] {
     _ = desk.apply(event)
   }
 
   expect desk.apply(keep_whole(1, version: 0)) fails :defective(:other_version(1))
   expect desk.apply(keep_whole(1)) fails :defective(:being_checked)
-  _ = desk.apply(check("A"))
+  _ = desk.apply(check("A", version: 1))
   expect desk.tell(keep_whole(1, version: 1)) == "A precluded, B precluded"
   expect desk.apply(each(keep_whole(1), keep("may"))) fails :defective(:closed)
 }
@@ -207,7 +207,8 @@ test "a named sponsor may file on a closing passage, which stays closing until t
   expect desk.tell(filing("G", "shall", sponsor: each("Government", "Rapporteur")), drafters)
     == "G received"
   expect desk.tell(vote("A")) == "A adopted" and desk.passages[1].stage() is :closing
-  expect desk.tell(check("G", :failed)) == "G failed_check" and desk.passages[1].stage() is :closed
+  expect desk.tell(check("G", :failed, version: 1)) == "G failed_check"
+    and desk.passages[1].stage() is :closed
 }
 
 test "nobody else may, even after a named sponsor has, and names are compared exactly" {
@@ -223,7 +224,7 @@ test "a named sponsor can't file on a closed passage, however it came to close" 
     [vote("A", :rejected)],
     [keep("thirty")],
     [keep_whole(1)],
-    [filing("P", "shall", sponsor: "Rapporteur"), vote("A"), check("P", :failed)],
+    [filing("P", "shall", sponsor: "Rapporteur"), vote("A"), check("P", :failed, version: 1)],
     [filing("P", "thirty days", sponsor: "Rapporteur"), check("P"), vote("P")],
   )
 

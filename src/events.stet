@@ -9,7 +9,8 @@ pub type Event = amendment(Filing) | check(Check) | vote(Vote) | cutoff(Cutoff) 
 pub Event is Json { tag = :member("type") }
 
 // The result of a drafting check, from the checker or from a clerk. `version` says which text it's
-// about.
+// about. Without one, it's about the text that its amendment was filed against, so that sending it
+// again can't make it about another.
 pub data Check { amendment: Text, result: Verdict, reason: Text? = none, version: Version? = none }
 pub type Verdict = passed | failed
 

@@ -79,13 +79,23 @@ pub fn open(
 }
 
 // Returns none if the desk refuses an event, which it didn't when that was saved.
-fn replay(edit desk: Desk, round: [Event], may_file_late: [Text]) -> List<Notice>? {
+fn replay(edit desk: Desk, take round: List<Event>, may_file_late: [Text]) -> List<Notice>? {
   var notices = List<Notice>()
-  for event in round {
-    notices += (desk.apply(event, may_file_late) catch _ { return none })
+  for event in take round {
+    notices += (desk.apply(as_it_counted(event, desk), may_file_late) catch _ { return none })
   }
 
   notices
+}
+
+// A verdict is only saved if it counted, and then it was for the text as it stood. Older journals
+// have verdicts on a later text than their amendment was filed against, which don't name it.
+fn as_it_counted(take event: Event, desk: Desk) -> Event {
+  if edit event is :check(check) and check.version is none {
+    check.version = desk.current_version(check.amendment)
+  }
+
+  event
 }
 
 // The events are on disk when this returns.

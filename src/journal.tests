@@ -26,15 +26,17 @@ test "a journal with an entry that can't be replayed is refused, and the entry i
   })
 }
 
-// Starts a journal with the lines of its input, as another edition would, or else tries to open it.
+// Starts a journal with the lines of its input, as another edition would, or else tries to open it
+// and prints the notices that it would repeat.
 fn write_or_open() -> u8 {
   records = io.read_stdin() catch _ { return 3 }
   if records.is_empty() {
     var desk = new_desk()
-    _ = open("sitting", bill_text, may_file_late: [], edit desk) catch e {
+    (_, notices) = open("sitting", bill_text, may_file_late: [], edit desk) catch e {
       return if e is Mismatch(:other_edition) and desk.passages[1].stage() is :open { 2 } else { 3 }
     }
 
+    for notice in notices { Console.print("{notice.amendment} {notice.status.name}") }
     return 0
   }
 
@@ -72,5 +74,18 @@ test "a journal from before keeps still opens, and reads the same" {
   scenarios.run(write_or_open, autostart: false, () => {
     expect run_command("", input: records.join("\n")).exit_code == 0
     expect run_command("").exit_code == 0
+  })
+}
+
+test "a saved verdict with no version still counts for the text that an adoption had left" {
+  records = [
+    `{"opening":{"edition":2,"bill_sha256":"f58e2216b3165a70d38449fd8e9c342ec34873f6fcc593489764304ef249b206"}}`,
+    `{"round":[{"type":"amendment","id":"A","sponsor":"Rossi","passage":1,"strike":"thirty","insert":"ten","after":"","before":""},{"type":"amendment","id":"B","sponsor":"Conti","passage":1,"strike":"shall","insert":"may","after":"","before":""},{"type":"amendment","id":"C","sponsor":"Greco","passage":1,"strike":"days","insert":"","after":"","before":""},{"type":"check","amendment":"A","result":"passed"},{"type":"vote","amendment":"A","result":"adopted"}]}`,
+    `{"round":[{"type":"check","amendment":"C","result":"failed"},{"type":"check","amendment":"B","result":"passed"},{"type":"vote","amendment":"B","result":"adopted"}]}`,
+  ]
+
+  scenarios.run(write_or_open, autostart: false, () => {
+    expect run_command("", input: records.join("\n")).exit_code == 0
+    expect run_command("").stdout == "C failed_check\nB passed_check\nB adopted\n"
   })
 }

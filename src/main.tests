@@ -755,7 +755,9 @@ test "in any debate, a checker has had time to read each listed text, and all ar
       var events = List.filled_by(2, n => model.invent_filing(edit rng, round * 2 + n))
       for event in events { _ = model.apply(event, rules) }
       if rng.below(2) == 0 and rng.choice(latest_list(desk.stdout()).votes) is some(listed) {
-        for event in [check(listed.amendment), vote(listed.amendment)] {
+        version = latest_bill(desk.stdout()).passages
+          .first_where(each => each.number == listed.passage)?.version
+        for event in [check(listed.amendment, version: version), vote(listed.amendment)] {
           _ = model.apply(event, rules)
         }
 

@@ -21,6 +21,7 @@ data Draft {
   skipped: Int,
   struck: Int,
   inserted: List<Text>,
+  filed_at: Int,  // its passage's version
   is_ready: Bool = false,
   has_ever_passed: Bool = false,
 }
@@ -122,6 +123,7 @@ fn Model.file(edit self, filing: Filing, rules: Rules) -> List<Text> {
     skipped: if struck == 0 { leading } else { 0 },
     struck,
     inserted: words_of(filing.insert),
+    filed_at: @versions[filing.passage],
   }
 
   if @keeps.any(kept => @precludes(kept, draft)) {
@@ -183,7 +185,8 @@ pub fn Model.apply(edit self, event: Event, rules: Rules) -> List<Text>? {
     :keep(keep) => @keep(keep)
     :check(checked) => {
       at = try @drafts.find_where(draft => draft.id == checked.amendment and not draft.is_ready)
-      if checked.version is some(named) and named != @versions[@drafts[at].passage] { return none }
+      named: Int = checked.version else @drafts[at].filed_at
+      if named != @versions[@drafts[at].passage] { return none }
       sponsor = copy @drafts[at].sponsor
       if checked.result is :passed {
         @drafts[at].is_ready = true

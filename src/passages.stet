@@ -62,10 +62,12 @@ pub type Passage {
     if (old self).stage() is :closed { @stage() is :closed and @text == old @text }
   }
 
-// It has the same sponsor and place in the queue, and makes the same change to the same words.
+// It has the same sponsor, place in the queue and version of filing, and makes the same change to
+// the same words.
 pub spec fn says_the_same(was: Amendment, now: Amendment) -> Bool {
   now.sponsor == was.sponsor
     and now.sequence == was.sequence
+    and now.filed_version == was.filed_version
     and now.target.words == was.target.words
     and now.change.words == was.change.words
     and now.change.start - now.target.start == was.change.start - was.target.start
@@ -108,7 +110,7 @@ pub fn Passage.new(text: Str) -> Passage {
 
 pub fn Passage.version(self) -> Version { @adopted.size }
 
-// An event that names no version is about the text as it stands.
+// A filing or a keep that names no version is about the text as it stands.
 pub fn Passage.confirm_version(self, named: Version?) fails Defect {
   if named is some(version) and version != @version() { fail Defect.other_version(@version()) }
 }
@@ -161,7 +163,9 @@ pub fn Passage.file(edit self, filing: Filing, sequence: Size, may_file_late: [T
       and not changes_kept_words(old self, filing))
   claim if succeeds { @awaits_check(filing.id) }
   claim if succeeds {
-    is_as_filed(@text, filing, @pending[filing.id]) and @pending[filing.id].sequence == sequence
+    is_as_filed(@text, filing, @pending[filing.id])
+      and @pending[filing.id].sequence == sequence
+      and @pending[filing.id].filed_version == @adopted.size
   }
 
   claim if fails { identical(self, old self) }
@@ -174,7 +178,7 @@ pub fn Passage.file(edit self, filing: Filing, sequence: Size, may_file_late: [T
   }
 
   @confirm_version(filing.version)
-  amendment = filing.place_in(@text, sequence)
+  amendment = filing.place_in(@text, @version(), sequence)
   if @kept.any(stretch => stretch.precludes(amendment.change)) { fail Defect.changes_kept_words }
   @pending[filing.id] = amendment
 }

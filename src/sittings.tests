@@ -78,11 +78,11 @@ test "a clerk gives the new verdicts, and can't overrule one on the current text
       `{"type":"check","amendment":"P","result":"passed"}`,
       `{"type":"check","amendment":"Q","result":"passed"}`,
       `{"type":"vote","amendment":"B","result":"adopted"}`,
-      `{"type":"check","amendment":"A","result":"failed","reason":"a word would be doubled"}`,
-      `{"type":"check","amendment":"P","result":"passed"}`,
-      `{"type":"check","amendment":"Q","result":"passed"}`,
+      `{"type":"check","amendment":"A","result":"failed","reason":"a word would be doubled","version":1}`,
+      `{"type":"check","amendment":"P","result":"passed","version":1}`,
+      `{"type":"check","amendment":"Q","result":"passed","version":1}`,
       `{"type":"vote","amendment":"Q","result":"rejected"}`,
-      `{"type":"check","amendment":"P","result":"failed"}`,
+      `{"type":"check","amendment":"P","result":"failed","version":1}`,
     ])
 
     expect exit_code == 1
@@ -122,7 +122,7 @@ test "a vote counts on an amendment that's been sent back, if it has ever passed
       `{"type":"vote","amendment":"B","result":"adopted"}`,
       `{"type":"vote","amendment":"P","result":"adopted"}`,
       `{"type":"vote","amendment":"A","result":"adopted"}`,
-      `{"type":"check","amendment":"A","result":"failed"}`,
+      `{"type":"check","amendment":"A","result":"failed","version":2}`,
     ])
 
     expect exit_code == 1
@@ -255,9 +255,9 @@ test "words in brackets are quoted, grouped and issued" {
       `{"type":"check","amendment":"C","result":"passed"}`,
       `{"type":"check","amendment":"D","result":"passed"}`,
       `{"type":"vote","amendment":"C","result":"adopted"}`,
-      `{"type":"check","amendment":"A","result":"passed"}`,
-      `{"type":"check","amendment":"B","result":"passed"}`,
-      `{"type":"check","amendment":"D","result":"passed"}`,
+      `{"type":"check","amendment":"A","result":"passed","version":1}`,
+      `{"type":"check","amendment":"B","result":"passed","version":1}`,
+      `{"type":"check","amendment":"D","result":"passed","version":1}`,
     ])
 
     expect exit_code == 0
@@ -451,7 +451,7 @@ test "keeps join where they share a word, and keep only the words that they quot
       `{"type":"check","amendment":"A","result":"passed"}`,
       `{"type":"check","amendment":"C","result":"passed"}`,
       `{"type":"vote","amendment":"A","result":"adopted"}`,
-      `{"type":"check","amendment":"C","result":"passed"}`,
+      `{"type":"check","amendment":"C","result":"passed","version":1}`,
     ])
 
     expect exit_code == 1

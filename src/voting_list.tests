@@ -58,7 +58,7 @@ test "an amendment isn't listed while it's being checked, or once it has fallen"
   _ = desk.apply(filing("unchecked", "shall", "may"))
   _ = desk.apply(vote("no-limit"))
   expect listed(desk, "") == "year"
-  _ = desk.apply(check("may"))
+  _ = desk.apply(check("may", version: 1))
   expect listed(desk, "") == "year may"
 }
 
@@ -78,7 +78,7 @@ test "amendments that an adoption has made identical are grouped" {
   }
 
   expect listed(desk, "") == "A B=D C"
-  for event in [vote("C"), check("A"), check("D")] { _ = desk.apply(event) }
+  for event in [vote("C"), check("A", version: 1), check("D", version: 1)] { _ = desk.apply(event) }
   expect listed(desk, "") == "A=D"
 }
 

@@ -21,7 +21,7 @@ awk 'BEGIN {
   }
   for (i = 0; i < 10; i++) printf "{\"type\":\"vote\",\"amendment\":\"A%d\",\"result\":\"adopted\"}\n", i
   for (i = 0; i < 500000; i++)
-    if (i % 200 >= 10) printf "{\"type\":\"check\",\"amendment\":\"A%d\",\"result\":\"passed\"}\n", i
+    if (i % 200 >= 10) printf "{\"type\":\"check\",\"amendment\":\"A%d\",\"result\":\"passed\",\"version\":10}\n", i
 }' | sit > out
 
 test "$(count passed_check) $(count adopted) $(count fell) $(count undecided)" = '975000 50 24950 475000'
