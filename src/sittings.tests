@@ -917,3 +917,159 @@ test "a verdict with no version is about the version at which its amendment was 
     ]
   })
 }
+
+test "a group's vote is on its narrowest member, in its first member's place" {
+  with_files(plain_bill, list_size: 3, () => {
+    (exit_code, reports) = sit([
+      `{"type":"amendment","id":"A","sponsor":"Rossi","passage":2,"strike":"thirty","insert":"ten"}`,
+      `{"type":"amendment","id":"C","sponsor":"Conti","passage":2,"strike":"publish","insert":"file"}`,
+      `{"type":"amendment","id":"G","sponsor":"Greco","passage":2,"strike":"Answer within thirty days, and publish the answer.","insert":"Answer within ten days, and publish the answer."}`,
+      `{"type":"amendment","id":"D","sponsor":"Bruno","passage":2,"strike":"within","insert":"in"}`,
+      `{"type":"amendment","id":"E","sponsor":"Neri","passage":2,"strike":"thirty days","insert":"ten days"}`,
+      `{"type":"amendment","id":"H","sponsor":"Villa","passage":2,"strike":"thirty","insert":"ten"}`,
+      `{"type":"amendment","id":"J","sponsor":"Bruno","passage":2,"strike":"thirty","insert":"sixty"}`,
+      `{"type":"check","amendment":"H","result":"passed"}`,
+      `{"type":"check","amendment":"G","result":"passed"}`,
+      `{"type":"check","amendment":"E","result":"passed"}`,
+      `{"type":"check","amendment":"D","result":"passed"}`,
+      `{"type":"check","amendment":"C","result":"passed"}`,
+      `{"type":"check","amendment":"A","result":"passed"}`,
+      `{"type":"check","amendment":"J","result":"passed"}`,
+      `{"type":"cutoff","passage":2}`,
+    ])
+
+    expect exit_code == 0
+    expect reports == [
+      `{"type":"bill","passages":[{"number":2,"stage":"open","version":0,"text":"Answer within thirty days, and publish the answer."},{"number":3,"stage":"open","version":0,"text":"This Act expires in 2030."}]}`,
+      `{"type":"list","being_checked":0,"waiting_for":[],"votes":[]}`,
+      `{"type":"notice","sponsor":"Rossi","amendment":"A","status":"received"}`,
+      `{"type":"notice","sponsor":"Conti","amendment":"C","status":"received"}`,
+      `{"type":"notice","sponsor":"Greco","amendment":"G","status":"received"}`,
+      `{"type":"notice","sponsor":"Bruno","amendment":"D","status":"received"}`,
+      `{"type":"notice","sponsor":"Neri","amendment":"E","status":"received"}`,
+      `{"type":"notice","sponsor":"Villa","amendment":"H","status":"received"}`,
+      `{"type":"notice","sponsor":"Bruno","amendment":"J","status":"received"}`,
+      `{"type":"notice","sponsor":"Villa","amendment":"H","status":"passed_check"}`,
+      `{"type":"notice","sponsor":"Greco","amendment":"G","status":"passed_check"}`,
+      `{"type":"notice","sponsor":"Neri","amendment":"E","status":"passed_check"}`,
+      `{"type":"notice","sponsor":"Bruno","amendment":"D","status":"passed_check"}`,
+      `{"type":"notice","sponsor":"Conti","amendment":"C","status":"passed_check"}`,
+      `{"type":"notice","sponsor":"Rossi","amendment":"A","status":"passed_check"}`,
+      `{"type":"notice","sponsor":"Bruno","amendment":"J","status":"passed_check"}`,
+      `{"type":"bill","passages":[{"number":2,"stage":"closing","version":0,"text":"Answer within thirty days, and publish the answer."},{"number":3,"stage":"open","version":0,"text":"This Act expires in 2030."}]}`,
+      `{"type":"list","being_checked":0,"waiting_for":[],"votes":[{"amendment":"A","sponsor":"Rossi","identical":["G","E","H"],"passage":2,"strike":"thirty","insert":"ten","proposed":"Answer within ten days, and publish the answer.","rivals":1},{"amendment":"D","sponsor":"Bruno","identical":[],"passage":2,"strike":"within","insert":"in","proposed":"Answer in thirty days, and publish the answer.","rivals":1},{"amendment":"J","sponsor":"Bruno","identical":[],"passage":2,"strike":"thirty","insert":"sixty","proposed":"Answer within sixty days, and publish the answer.","rivals":4}]}`,
+      `{"type":"notice","sponsor":"Rossi","amendment":"A","status":"undecided"}`,
+      `{"type":"notice","sponsor":"Conti","amendment":"C","status":"undecided"}`,
+      `{"type":"notice","sponsor":"Greco","amendment":"G","status":"undecided"}`,
+      `{"type":"notice","sponsor":"Bruno","amendment":"D","status":"undecided"}`,
+      `{"type":"notice","sponsor":"Neri","amendment":"E","status":"undecided"}`,
+      `{"type":"notice","sponsor":"Villa","amendment":"H","status":"undecided"}`,
+      `{"type":"notice","sponsor":"Bruno","amendment":"J","status":"undecided"}`,
+    ]
+  })
+}
+
+test "adopting the narrowest member leaves the amendments to other words" {
+  rules = `{"list_size":3,"order":["passage",{"sponsor":["Government"]},"position"],"may_file_late":["Government"]}`
+  with_rules(plain_bill, rules, () => {
+    (exit_code, reports) = sit([
+      `{"type":"amendment","id":"A","sponsor":"Rossi","passage":2,"strike":"thirty","insert":"ten"}`,
+      `{"type":"amendment","id":"C","sponsor":"Conti","passage":2,"strike":"publish","insert":"file"}`,
+      `{"type":"amendment","id":"G","sponsor":"Greco","passage":2,"strike":"Answer within thirty days, and publish the answer.","insert":"Answer within ten days, and publish the answer."}`,
+      `{"type":"check","amendment":"A","result":"passed"}`,
+      `{"type":"check","amendment":"C","result":"passed"}`,
+      `{"type":"check","amendment":"G","result":"passed"}`,
+      `{"type":"cutoff","passage":2}`,
+      `{"type":"vote","amendment":"A","result":"adopted"}`,
+      `{"type":"check","amendment":"C","result":"passed","version":1}`,
+      `{"type":"amendment","id":"Z","sponsor":"Government","passage":2,"strike":"days","insert":"weeks"}`,
+      `{"type":"check","amendment":"Z","result":"passed"}`,
+    ])
+
+    expect exit_code == 0
+    expect reports == [
+      `{"type":"bill","passages":[{"number":2,"stage":"open","version":0,"text":"Answer within thirty days, and publish the answer."},{"number":3,"stage":"open","version":0,"text":"This Act expires in 2030."}]}`,
+      `{"type":"list","being_checked":0,"waiting_for":[],"votes":[]}`,
+      `{"type":"notice","sponsor":"Rossi","amendment":"A","status":"received"}`,
+      `{"type":"notice","sponsor":"Conti","amendment":"C","status":"received"}`,
+      `{"type":"notice","sponsor":"Greco","amendment":"G","status":"received"}`,
+      `{"type":"notice","sponsor":"Rossi","amendment":"A","status":"passed_check"}`,
+      `{"type":"notice","sponsor":"Conti","amendment":"C","status":"passed_check"}`,
+      `{"type":"notice","sponsor":"Greco","amendment":"G","status":"passed_check"}`,
+      `{"type":"notice","sponsor":"Rossi","amendment":"A","status":"adopted","vote_on":"A"}`,
+      `{"type":"notice","sponsor":"Greco","amendment":"G","status":"adopted","vote_on":"A"}`,
+      `{"type":"notice","sponsor":"Conti","amendment":"C","status":"passed_check"}`,
+      `{"type":"notice","sponsor":"Government","amendment":"Z","status":"received"}`,
+      `{"type":"notice","sponsor":"Government","amendment":"Z","status":"passed_check"}`,
+      `{"type":"bill","passages":[{"number":2,"stage":"closing","version":1,"text":"Answer within ten days, and publish the answer."},{"number":3,"stage":"open","version":0,"text":"This Act expires in 2030."}]}`,
+      `{"type":"list","being_checked":0,"waiting_for":[],"votes":[{"amendment":"Z","sponsor":"Government","identical":[],"passage":2,"strike":"days","insert":"weeks","proposed":"Answer within ten weeks, and publish the answer.","rivals":0},{"amendment":"C","sponsor":"Conti","identical":[],"passage":2,"strike":"publish","insert":"file","proposed":"Answer within ten days, and file the answer.","rivals":0}]}`,
+      `{"type":"notice","sponsor":"Conti","amendment":"C","status":"undecided"}`,
+      `{"type":"notice","sponsor":"Government","amendment":"Z","status":"undecided"}`,
+    ]
+  })
+}
+
+test "an insertion strikes no words, and a narrower twin has to have passed its check" {
+  with_files(plain_bill, list_size: 3, () => {
+    (exit_code, reports) = sit([
+      `{"type":"amendment","id":"P","sponsor":"Government","passage":2,"strike":"days","insert":"working days"}`,
+      `{"type":"amendment","id":"Q","sponsor":"Rossi","passage":2,"after":"thirty","insert":"working"}`,
+      `{"type":"amendment","id":"S","sponsor":"Greco","passage":3,"strike":"expires in 2030","insert":"expires in 2035"}`,
+      `{"type":"amendment","id":"T","sponsor":"Conti","passage":3,"strike":"2030","insert":"2035"}`,
+      `{"type":"check","amendment":"P","result":"passed"}`,
+      `{"type":"check","amendment":"Q","result":"passed"}`,
+      `{"type":"check","amendment":"S","result":"passed"}`,
+      `{"type":"cutoff","passage":3}`,
+    ])
+
+    expect exit_code == 1
+    expect reports == [
+      `{"type":"bill","passages":[{"number":2,"stage":"open","version":0,"text":"Answer within thirty days, and publish the answer."},{"number":3,"stage":"open","version":0,"text":"This Act expires in 2030."}]}`,
+      `{"type":"list","being_checked":0,"waiting_for":[],"votes":[]}`,
+      `{"type":"notice","sponsor":"Government","amendment":"P","status":"received"}`,
+      `{"type":"notice","sponsor":"Rossi","amendment":"Q","status":"received"}`,
+      `{"type":"notice","sponsor":"Greco","amendment":"S","status":"received"}`,
+      `{"type":"notice","sponsor":"Conti","amendment":"T","status":"received"}`,
+      `{"type":"notice","sponsor":"Government","amendment":"P","status":"passed_check"}`,
+      `{"type":"notice","sponsor":"Rossi","amendment":"Q","status":"passed_check"}`,
+      `{"type":"notice","sponsor":"Greco","amendment":"S","status":"passed_check"}`,
+      `{"type":"bill","passages":[{"number":2,"stage":"open","version":0,"text":"Answer within thirty days, and publish the answer."},{"number":3,"stage":"closing","version":0,"text":"This Act expires in 2030."}]}`,
+      `{"type":"list","being_checked":1,"waiting_for":[{"amendment":"T","passage":3}],"votes":[{"amendment":"Q","sponsor":"Rossi","identical":["P"],"passage":2,"strike":"","insert":"working","proposed":"Answer within thirty working days, and publish the answer.","rivals":0},{"amendment":"S","sponsor":"Greco","identical":[],"passage":3,"strike":"expires in 2030","insert":"expires in 2035","proposed":"This Act expires in 2035.","rivals":1}]}`,
+      `{"type":"notice","sponsor":"Conti","amendment":"T","status":"check_delayed"}`,
+      `{"type":"notice","sponsor":"Government","amendment":"P","status":"undecided"}`,
+      `{"type":"notice","sponsor":"Rossi","amendment":"Q","status":"undecided"}`,
+      `{"type":"notice","sponsor":"Greco","amendment":"S","status":"undecided"}`,
+      `{"type":"notice","sponsor":"Conti","amendment":"T","status":"undecided"}`,
+    ]
+  })
+}
+
+test "a vote that names the wide draft still applies it as drafted" {
+  with_files(plain_bill, list_size: 3, () => {
+    (exit_code, reports) = sit([
+      `{"type":"amendment","id":"A","sponsor":"Rossi","passage":2,"strike":"thirty","insert":"ten"}`,
+      `{"type":"amendment","id":"C","sponsor":"Conti","passage":2,"strike":"publish","insert":"file"}`,
+      `{"type":"amendment","id":"G","sponsor":"Greco","passage":2,"strike":"Answer within thirty days, and publish the answer.","insert":"Answer within ten days, and publish the answer."}`,
+      `{"type":"check","amendment":"A","result":"passed"}`,
+      `{"type":"check","amendment":"C","result":"passed"}`,
+      `{"type":"check","amendment":"G","result":"passed"}`,
+      `{"type":"vote","amendment":"G","result":"adopted"}`,
+    ])
+
+    expect exit_code == 0
+    expect reports == [
+      `{"type":"bill","passages":[{"number":2,"stage":"open","version":0,"text":"Answer within thirty days, and publish the answer."},{"number":3,"stage":"open","version":0,"text":"This Act expires in 2030."}]}`,
+      `{"type":"list","being_checked":0,"waiting_for":[],"votes":[]}`,
+      `{"type":"notice","sponsor":"Rossi","amendment":"A","status":"received"}`,
+      `{"type":"notice","sponsor":"Conti","amendment":"C","status":"received"}`,
+      `{"type":"notice","sponsor":"Greco","amendment":"G","status":"received"}`,
+      `{"type":"notice","sponsor":"Rossi","amendment":"A","status":"passed_check"}`,
+      `{"type":"notice","sponsor":"Conti","amendment":"C","status":"passed_check"}`,
+      `{"type":"notice","sponsor":"Greco","amendment":"G","status":"passed_check"}`,
+      `{"type":"notice","sponsor":"Rossi","amendment":"A","status":"adopted","vote_on":"G"}`,
+      `{"type":"notice","sponsor":"Greco","amendment":"G","status":"adopted","vote_on":"G"}`,
+      `{"type":"notice","sponsor":"Conti","amendment":"C","status":"fell","vote_on":"G"}`,
+      `{"type":"bill","passages":[{"number":2,"stage":"open","version":1,"text":"Answer within ten days, and publish the answer."},{"number":3,"stage":"open","version":0,"text":"This Act expires in 2030."}]}`,
+    ]
+  })
+}
