@@ -87,6 +87,16 @@ fn kept_words(passage: Passage) -> List<KeptWords>? {
   })
 }
 
+// No amendment that has passed its check would leave the same text by striking fewer words.
+spec fn has_no_narrower_twin(passage: Passage, id: Text) -> Bool {
+  passage.pending.get(id) is some(listed) and every _, twin in passage.pending {
+    if passage.has_cleared(twin)
+        and edited(passage.text, twin.change) == edited(passage.text, listed.change) {
+      listed.change.end - listed.change.start <= twin.change.end - twin.change.start
+    }
+  }
+}
+
 pub fn current_list(desk: Desk, rules: Rules) -> VotingList {
   spec next = voting_list.next_votes(desk.passages, rules)
   claim result.votes.size == next.size
@@ -103,6 +113,11 @@ pub fn current_list(desk: Desk, rules: Rules) -> VotingList {
     result.votes[at].insert == wording.join(change.words)
       and result.votes[at].proposed
         == wording.join(edited(desk.passages[group.passage].text, change))
+  }
+
+  // Nobody can widen a vote, and so fell more, by filing a padded copy of an amendment.
+  claim every vote in result.votes {
+    has_no_narrower_twin(desk.passages[vote.passage], vote.amendment)
   }
 
   groups = voting_list.next_votes(desk.passages, rules)
