@@ -8,7 +8,7 @@
 2. An amendment whose target words are gone never reaches a vote.
 3. A passage isn't closed while my timely amendment to it is being checked, or is waiting for its vote.
 4. My amendment shares a vote only with amendments that would leave exactly the same text, and no effect is on the list twice. Once it has passed a check of the current text, any listed group with its effect names it, once.
-5. The list follows the chamber's rules, and an amendment is listed only if it passed a check of its passage as it now stands, even when events are resent. No vote is listed while a better-ranked amendment to its passage is being checked.
+5. The list follows the chamber's rules, and an amendment is listed only if it passed a check of its passage as it now stands, even when events are resent. No group is listed while an amendment to its passage that ranks ahead of its first member is being checked.
 6. My amendment never vanishes: I'm told how it ends, under my own name and only once unless a restart repeats the notice, and a checker that breaks doesn't end it. If it's still pending when a run finishes, I'm told that.
 7. With a journal, a restart takes back nothing that has been reported, even if the program before this one wrote the journal.
 8. A filing, a keep or a clerk's verdict that names a version counts against that version or not at all. A verdict that names none counts against the version at which its amendment was filed, or not at all.
@@ -16,6 +16,7 @@
 10. A keep of quoted words ends every amendment that would strike or part them, and no other.
 11. After a cutoff, only a sponsor whom the rules allow can have an amendment taken up.
 12. A passage that has closed stays closed, whoever files.
+13. Once my amendment has passed a check of the current text, no listed vote with its effect strikes more words than mine does.
 
 ## Other rules
 - An amendment is timely if it's read before the chair's cutoff for its passage or, if `may_file_late` names its sponsor, before that passage has closed. No clock is consulted.
@@ -26,7 +27,7 @@
 - Words are compared exactly, case included. The bill is issued with single plain spaces, with none after an opening mark that's a word of its own, and none before a closing one.
 - A no-break space is a space anywhere in the bill's file, so also after a passage's number.
 - Struck words are gone even if the same amendment puts the same spelling back. So adopting "ten days" for "thirty days" fells an amendment to "days".
-- A vote on a group applies the amendment that it names, as that one was drafted.
+- A narrower twin that's being checked doesn't hold its group, unless it ranks ahead of the leader. The vote moves to it once it has passed.
 - A group's leader is its first member that has passed. So an identical amendment that ranks ahead of that one, and is being checked, holds the group too.
 - Groups are worked out from the current text, so an adoption can join or split them.
 - A vote may name any pending amendment that has ever passed a check, even one that isn't on the latest list or is being checked again, since the list can change while the chamber votes.

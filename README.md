@@ -31,7 +31,7 @@ Each line of standard input is an event.
 - An **amendment** has `strike`, `insert` or both. `after` and `before` quote the neighboring words, and the whole quotation has to be in the current passage exactly once. Its *target words* are the ones that it strikes or, if it only inserts, the ones that it quotes. It may give the `version` of the passage that it was drafted against, and is refused if the passage is at another. Without one, it's read against the text as it stands.
 - A **cutoff** ends filing for a passage, which is then `closing`. Only a sponsor in the rules' `may_file_late` can still file on it. It's `closed` once no amendment to it is being checked or waiting for a vote, and then nobody can.
 - A **check** is a clerk's verdict in place of the checker's: `passed`, or `failed` with an optional `reason`. It may give a `version`, and is a bad line if its amendment is pending and the passage is at another. Without one, it's taken as naming the version at which its amendment was filed. So after an adoption in that passage, a clerk has to name the version, and a verdict that's sent again never counts for a later text.
-- A **vote** is `adopted` or `rejected`, and also decides every identical amendment. After an adoption, an amendment *falls* if any of its target words were struck, or had words put between them. Every other one that's pending on that passage is checked afresh, whoever passed it, and is off the list until its new verdict. Only that verdict makes a notice. If it has ever passed, a vote on it still counts meanwhile.
+- A **vote** is `adopted` or `rejected`, and also decides every identical amendment. After an adoption, an amendment *falls* if any of its target words were struck, or had words put between them. Every other one that's pending on that passage is checked afresh, whoever passed it, and is off the list until its new verdict. Only that verdict makes a notice. If it has ever passed, a vote on it still counts meanwhile. A vote applies the amendment that it names, as drafted. So a wide draft can still fell amendments to words that it puts back unchanged, if it has no narrower twin or if the vote names it anyway.
 - A **keep** records a carried vote that its `words` stand. It may give `after`, `before` and `version`, as a filing does, and may come after the cutoff, until the passage is closed. Every pending amendment that would strike one of those words or insert between two of them is *precluded*, even if it's being checked or would put the same spelling back, and a later filing that would is refused. One that inserts just before or after them stays. Kept words stay kept as adoptions move them. A keep changes no text or version, and sends nothing back to be checked.
 - A keep with `"whole":true`, and no quotation, keeps all of a passage's words, precludes all its pending amendments and closes it. It may give a `version`, and is a bad line while an amendment to that passage is being checked. A keep with neither `words` nor `"whole":true`, or with both, is a bad line too.
 
@@ -40,7 +40,7 @@ Words are split at ASCII whitespace and at no-break spaces (U+00A0). Each `(`, `
 ## What it writes
 Each line of standard output is a report in JSON, with one of these as its `type`.
 
-- `list` has the next `votes`, each with its `amendment`, the `identical` ones, the `proposed` text and its number of `rivals`. Those are the pending amendments, checked or not, that it doesn't name and that keeping its leader's struck words would preclude. If the leader only inserts, they're the ones that only insert at the same point. `being_checked` says how many more amendments may join them, and `waiting_for` has the first `list_size` of those in the chamber's order, each with its `amendment` and `passage`. A group is *held* off the list, and takes no place, while an amendment to its passage that ranks ahead of its leader is being checked. A vote on it still counts.
+- `list` has the next `votes`, one for each group of identical amendments that have passed a check of the current text. A vote's `amendment` is the member that strikes the fewest words, and one that only inserts strikes none. The chamber's order breaks ties, and `identical` has the other members in that order. The vote also has that amendment's `sponsor`, `strike` and `insert`, the `proposed` text and its number of `rivals`. Those are the pending amendments, checked or not, that it doesn't name and that keeping its struck words would preclude. If it only inserts, they're the ones that only insert at the same point. `being_checked` says how many more amendments may join them, and `waiting_for` has the first `list_size` of those in the chamber's order, each with its `amendment` and `passage`. A group is *held* off the list, and takes no place, while an amendment to its passage that ranks ahead of its *leader*, its first member in the chamber's order, is being checked. A vote on it still counts.
 - `bill` has each passage's `number`, `stage`, `version` and `text`. The version is its number of adoptions. A passage with kept words also has `kept`: its stretches in the text's order, each with its `words` and the place that they're `at`, counting words and marks from 1. Keeps that share a word join into one stretch. Those that only touch stay apart, so words may go between them.
 - `notice` tells a `sponsor` the `status` of an `amendment`. On the way that's `received`, `check_delayed` or `passed_check`, and in the end `refused`, `failed_check`, `adopted`, `rejected`, `fell` or `precluded`. It may have a `reason`, or name the deciding vote in `vote_on`. After a run's last list, each amendment that's still pending gets `undecided`, in order of filing. That doesn't end it or change the exit code, and with a journal each run that finishes says so again.
 - `bad_line` has the number of a `line` that changed nothing, and the `reason`.
@@ -111,12 +111,13 @@ Here, "passed its check" means since the last adoption in its passage. The list 
 - Only a pending amendment that has passed its check is listed.
 - Two share a vote only if they'd leave the same words, and no effect is listed twice.
 - A group names every amendment with its effect that has passed its check, once each, even if the list is full. None of them is ranked ahead of its leader.
+- A group's vote is on the member that strikes the fewest words. No amendment that has passed its check would leave the same text by striking fewer.
 - No group is listed while an amendment to its passage, ranked ahead of its leader, is being checked.
 - The list is in order of rank. An amendment that has passed its check is left off only if one that's ranked ahead of it on its passage is being checked, or the list is full of groups that aren't ranked behind it.
 
 **Reports and the journal**
 - The `bill` report has each passage's number, stage, version, words and kept stretches.
-- The `list` report has each group's passage, leader, sponsor and members, the words that it inserts and the text that it would leave.
+- The `list` report has each group's passage and members. For the one that the vote is on, it has the sponsor, the words that it inserts and the text that it would leave.
 - The `undecided` notices name every pending amendment, under its sponsor's name, and no other.
 - Each event that the desk acts on is queued for the journal, and its notices for the output. A vote, a cutoff or a keep makes the list and the bill due at once.
 - With a journal, the queued events are added to it before any report is written, in a form that reads back as the same events. That nothing is dropped from a queue, and that the journal survives a crash, is only tested.
@@ -126,7 +127,7 @@ Here, "passed its check" means since the last adoption in its passage. The list 
 - A journal is refused if it's for another bill, was started by a version of the program that reads events differently, or has a whole entry that can't be read or replayed.
 
 ## What's only tested
-- Reading the bill, the rules and the events, splitting text into words and writing it out, how the criteria make a rank, the order of a group's other members and of notices, the reasons that are given, `waiting_for`, `rivals`, and the rest of each report. There are examples of each. Generated debates, with punctuation and any chamber rules, are compared with a plain model, apart from the reasons.
+- Reading the bill, the rules and the events, splitting text into words and writing it out, how the criteria make a rank, the order of a group's members after its leader, and so which of those wins a tie for the vote, the order of notices, the reasons that are given, `waiting_for`, `rivals`, and the rest of each report. There are examples of each. Generated debates, with punctuation and any chamber rules, are compared with a plain model, apart from the reasons.
 - Carrying on from a journal. Generated debates run through `main` on a simulated machine, are killed and restarted under new rules, and are compared with the same model. Two fixed debates, one with a late filing, also meet power cuts and a failing disk. Other generated debates resend events, and see that a clerk had passed each text that's listed.
 - The event loop, so when reports come out and that each notice does, and that a filing which holds a listed vote reissues the list at once. So are the checks: what the checker is sent, how its answer is read, the jobs, timeouts and retries, and `check_delayed`. These run on the simulated machine, with broken checkers. Generated cases compare the order of checks with the model, see that a checker was shown each text that's listed, and see that neither retries nor fresh checks are starved.
 - The built program, in a live debate with real checkers, with a checker that starts a child, with an answer that an adoption overtakes, and with 500,000 amendments to one passage, before its cutoff and after. Those take about 300 MB, or 550 MB if one vote or keep ends them all. With a trivial checker, it ran some 2,500 checks a second on four cores.

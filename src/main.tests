@@ -874,6 +874,25 @@ test "a filing that holds no listed vote waits for the pace" {
   })
 }
 
+test "a filing holds a vote at once if it ranks ahead of the group's first member, and not otherwise" {
+  (word, list, being_checked) = each(("The", "", 1), ("answer", "narrow", 0))
+  with_desk(() => {
+    desk = start_command(command)
+    wait(1s)
+    group = [
+      filing("wide", "shall answer within thirty", "shall answer within ten"),
+      filing("narrow", "thirty", "ten"),
+      check("wide"),
+      check("narrow"),
+    ]
+
+    send(desk, group, then_wait: 10ms)
+    send(desk, [filing("B", word)], then_wait: 10ms)
+    expect list_in(desk.stdout()) == list
+      and latest_list(desk.stdout()).being_checked == being_checked
+  })
+}
+
 test "the list names the first amendments that are being checked, however long it may be" {
   (size, expected) = each((2, "C B"), (Int.max_value(), "C B A"))
   with_desk(() => {

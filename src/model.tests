@@ -256,13 +256,13 @@ pub fn Model.being_checked(self, rules: Rules) -> List<Text> {
   @in_order(@drafts.filter(draft => not draft.is_ready), rules).map(draft => draft.id)
 }
 
-fn Model.is_rival(self, leader: Draft, draft: Draft) -> Bool {
-  start = @start_of(leader) else panic("its words are gone")
-  if leader.struck > 0 {
-    return @precludes(@identities(leader.passage)[start..][..leader.struck], draft)
+fn Model.is_rival(self, moved: Draft, draft: Draft) -> Bool {
+  start = @start_of(moved) else panic("its words are gone")
+  if moved.struck > 0 {
+    return @precludes(@identities(moved.passage)[start..][..moved.struck], draft)
   }
 
-  draft.passage == leader.passage and draft.struck == 0 and @start_of(draft) == start
+  draft.passage == moved.passage and draft.struck == 0 and @start_of(draft) == start
 }
 
 pub fn Model.list(self, rules: Rules) -> VotingList {
@@ -274,16 +274,17 @@ pub fn Model.list(self, rules: Rules) -> VotingList {
     ahead = all[..all.find(leader) else panic("it's pending")]
     if ahead.any(draft => draft.passage == passage and not draft.is_ready) { continue }
 
-    start = @start_of(leader) else panic("its words are gone")
+    moved = group.sorted_by(draft => draft.struck)[0]
+    start = @start_of(moved) else panic("its words are gone")
     votes.push(ListedVote {
-      amendment: leader.id,
-      sponsor: leader.sponsor,
-      identical: group[1..].map(draft => draft.id),
+      amendment: moved.id,
+      sponsor: moved.sponsor,
+      identical: group.filter(draft => draft != moved).map(draft => draft.id),
       passage,
-      strike: written(@spellings(passage)[start..start + leader.struck]),
-      insert: written(leader.inserted),
+      strike: written(@spellings(passage)[start..start + moved.struck]),
+      insert: written(moved.inserted),
       proposed,
-      rivals: @drafts.count(draft => not group.has(draft) and @is_rival(leader, draft)),
+      rivals: @drafts.count(draft => not group.has(draft) and @is_rival(moved, draft)),
     })
   }
 
@@ -370,7 +371,28 @@ fn Model.invent_version(self, edit rng: random.Rng, passage: Int) -> Version? {
   }
 }
 
+// It has a pending amendment's effect, but may strike and put back some words on either side.
+fn Model.invent_copy(self, edit rng: random.Rng, draft: Draft, id: Int) -> Event {
+  words = @spellings(draft.passage)
+  start = @start_of(draft) else panic("its words are gone")
+  end = start + draft.struck
+  (wide_start, wide_end) = (rng.below(start + 1), end + rng.below(words.size - end + 1))
+  :amendment(Filing {
+    id: "A{id}",
+    sponsor: sponsors[rng.below(sponsors.size)],
+    passage: draft.passage,
+    after: written(words[..wide_start]),
+    strike: written(words[wide_start..wide_end]),
+    before: written(words[wide_end..]),
+    insert: written(words[wide_start..start] + draft.inserted + words[end..wide_end]),
+  })
+}
+
 pub fn Model.invent_filing(self, edit rng: random.Rng, id: Int) -> Event {
+  if rng.below(8) == 0 and rng.choice(@drafts) is some(draft) {
+    return @invent_copy(edit rng, draft, id)
+  }
+
   passage = rng.below(2)
   words = @spellings(passage)
   leading = words[rng.below(words.size + 1)..].first_items(rng.below(3))

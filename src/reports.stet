@@ -6,7 +6,7 @@ import ./desk { Desk }
 import ./events { Notice }
 import ./passages { Passage, Stage }
 import ./rivals
-import ./voting_list { Group }
+import ./voting_list { Motion, is_put_narrowly }
 import ./wording { edited }
 
 pub type Report = notice(Notice) | bill(Bill) | list(VotingList) | bad_line(BadLine)
@@ -101,18 +101,18 @@ pub fn current_list(desk: Desk, rules: Rules) -> VotingList {
   spec next = voting_list.next_votes(desk.passages, rules)
   claim result.votes.size == next.size
   claim every at, group in next {
-    result.votes[at].passage == group.passage
-      and result.votes[at].amendment == group.leader.id
-      and result.votes[at].sponsor == group.leader.sponsor
-      and result.votes[at].identical == group.identical
+    spec vote = result.votes[at]
+    vote.passage == group.passage
+      and is_put_narrowly(desk.passages[group.passage], group, vote.amendment, vote.identical)
+      and vote.sponsor == desk.passages[group.passage].pending[vote.amendment].sponsor
   }
 
   // The chamber is shown the words that an adoption would put in, and the text that it would leave.
-  claim every at, group in next {
-    spec change = group.leader.change
-    result.votes[at].insert == wording.join(change.words)
-      and result.votes[at].proposed
-        == wording.join(edited(desk.passages[group.passage].text, change))
+  claim every vote in result.votes {
+    spec passage = desk.passages[vote.passage]
+    spec change = passage.pending[vote.amendment].change
+    vote.insert == wording.join(change.words)
+      and vote.proposed == wording.join(edited(passage.text, change))
   }
 
   // Nobody can widen a vote, and so fell more, by filing a padded copy of an amendment.
@@ -120,26 +120,38 @@ pub fn current_list(desk: Desk, rules: Rules) -> VotingList {
     has_no_narrower_twin(desk.passages[vote.passage], vote.amendment)
   }
 
-  groups = voting_list.next_votes(desk.passages, rules)
-  rival_counts = rivals.counts(desk.passages, groups)
+  motions = voting_list.next_votes(desk.passages, rules)
+    .map(group => group.motion(desk.passages[group.passage]))
+  prove every at, group in next {
+    every _, twin in desk.passages[group.passage].pending {
+      spec passage = desk.passages[group.passage]
+      if passage.has_cleared(twin)
+          and edited(passage.text, twin.change)
+            == edited(passage.text, motions[at].amendment.change) {
+        voting_list.members(group).has(twin.id)
+      }
+    }
+  }
+
+  rival_counts = rivals.counts(desk.passages, motions)
   VotingList {
     being_checked: desk.being_checked().size,
     waiting_for: voting_list.next_checks(desk.passages, rules)
       .map(((passage, amendment)) => AwaitedCheck { amendment, passage }),
-    votes: List.filled_by(groups.size, at => listed_vote(desk, groups[at], rival_counts[at])),
+    votes: List.filled_by(motions.size, at => listed_vote(desk, motions[at], rival_counts[at])),
   }
 }
 
-fn listed_vote(desk: Desk, group: Group, rival_count: Int) -> ListedVote {
-  text = desk.passages[group.passage].text
+fn listed_vote(desk: Desk, motion: Motion, rival_count: Int) -> ListedVote {
+  text = desk.passages[motion.passage].text
   ListedVote {
-    amendment: group.leader.id,
-    sponsor: group.leader.sponsor,
-    identical: group.identical,
-    passage: group.passage,
-    strike: group.leader.struck_text(),
-    insert: wording.join(group.leader.change.words),
-    proposed: group.leader.proposed_text(text),
+    amendment: motion.amendment.id,
+    sponsor: motion.amendment.sponsor,
+    identical: motion.identical,
+    passage: motion.passage,
+    strike: motion.amendment.struck_text(),
+    insert: wording.join(motion.amendment.change.words),
+    proposed: motion.amendment.proposed_text(text),
     rivals: rival_count,
   }
 }

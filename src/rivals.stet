@@ -2,17 +2,15 @@
 // help.
 import ./keeps { Stretch }
 import ./passages { Passage }
-import ./voting_list { Group }
+import ./voting_list { Motion }
 import ./wording { Edit }
 
-// Whether keeping the words that `leader` strikes would preclude the other edit. If it strikes
+// Whether keeping the words that `moved` strikes would preclude the other edit. If it strikes
 // none, whether the other only inserts at the same point.
-fn is_rival(leader: Edit, other: Edit) -> Bool {
-  if leader.start == leader.end {
-    return other.start == leader.start and other.end == leader.end
-  }
+fn is_rival(moved: Edit, other: Edit) -> Bool {
+  if moved.start == moved.end { return other.start == moved.start and other.end == moved.end }
 
-  Stretch { start: leader.start, end: leader.end }.precludes(other)
+  Stretch { start: moved.start, end: moved.end }.precludes(other)
 }
 
 // How many pending amendments start, end or only insert at each point of a passage. With that, a
@@ -34,19 +32,20 @@ fn Tally.new(passage: Passage) -> Tally {
 
 // The rivals for some words are those that start before their end, less those that have ended by
 // their start.
-fn Tally.rivals_of(self, leader: Edit) -> Int {
-  if leader.start == leader.end { return @insertions[leader.start] }
-  @starts[..leader.end].sum() - @ends[..leader.start + 1].sum()
+fn Tally.rivals_of(self, moved: Edit) -> Int {
+  if moved.start == moved.end { return @insertions[moved.start] }
+  @starts[..moved.end].sum() - @ends[..moved.start + 1].sum()
 }
 
-// For each group, the number of rivals that it doesn't name.
-pub fn counts(passages: Map<Int, Passage>, groups: [Group]) -> List<Int> {
+// For each vote, the number of rivals that it doesn't name.
+pub fn counts(passages: Map<Int, Passage>, motions: [Motion]) -> List<Int> {
   var tallies = Map<Int, Tally>()
-  groups.map(group => {
-    (passage, leader) = (passages[group.passage], group.leader.change)
-    all = tallies.get_or_insert_by(group.passage, () => Tally(passage)).rivals_of(leader)
+  motions.map(motion => {
+    (passage, moved) = (passages[motion.passage], motion.amendment.change)
+    all = tallies.get_or_insert_by(motion.passage, () => Tally(passage)).rivals_of(moved)
 
-    // The leader is among them. An identical amendment may not be, if it's drafted elsewhere.
-    all - 1 - group.identical.count(id => is_rival(leader, passage.pending[id].change))
+    // Its own amendment is among them. An identical amendment may not be, if it's drafted
+    // elsewhere.
+    all - 1 - motion.identical.count(id => is_rival(moved, passage.pending[id].change))
   })
 }

@@ -9,11 +9,12 @@ fn rivals_after(events: [Event]) -> Text {
   var desk = Desk(bill.parse("1. a very very long wait\n2. a long wait"))
   for event in events { _ = desk.apply(event) }
   groups = voting_list.next_votes(desk.passages, Rules { list_size: 9, order: [] })
-  found = counts(desk.passages, groups)
-  List.filled_by(groups.size, at => "{groups[at].leader.id} {found[at]}").join(", ")
+  motions = groups.map(group => group.motion(desk.passages[group.passage]))
+  found = counts(desk.passages, motions)
+  List.filled_by(motions.size, at => "{motions[at].amendment.id} {found[at]}").join(", ")
 }
 
-test "a rival strikes or parts the leader's struck words, checked or not" {
+test "a rival strikes or parts the vote's struck words, checked or not" {
   expect rivals_after([
     filing("A", "long wait", "delay"),
     check("A"),

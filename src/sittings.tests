@@ -277,7 +277,7 @@ test "words in brackets are quoted, grouped and issued" {
       `{"type":"notice","sponsor":"Conti","amendment":"B","status":"passed_check"}`,
       `{"type":"notice","sponsor":"Bruno","amendment":"D","status":"passed_check"}`,
       `{"type":"bill","passages":[{"number":1,"stage":"open","version":1,"text":"A “state body” replies in time (thirty days), under section 3(a) [as of 31 May]."}]}`,
-      `{"type":"list","being_checked":0,"waiting_for":[],"votes":[{"amendment":"B","sponsor":"Conti","identical":["A"],"passage":1,"strike":"(thirty","insert":"(ten","proposed":"A “state body” replies in time (ten days), under section 3(a) [as of 31 May].","rivals":0},{"amendment":"D","sponsor":"Bruno","identical":[],"passage":1,"strike":"31 May","insert":"1 June","proposed":"A “state body” replies in time (thirty days), under section 3(a) [as of 1 June].","rivals":0}]}`,
+      `{"type":"list","being_checked":0,"waiting_for":[],"votes":[{"amendment":"A","sponsor":"Rossi","identical":["B"],"passage":1,"strike":"thirty","insert":"ten","proposed":"A “state body” replies in time (ten days), under section 3(a) [as of 31 May].","rivals":0},{"amendment":"D","sponsor":"Bruno","identical":[],"passage":1,"strike":"31 May","insert":"1 June","proposed":"A “state body” replies in time (thirty days), under section 3(a) [as of 1 June].","rivals":0}]}`,
       `{"type":"notice","sponsor":"Rossi","amendment":"A","status":"undecided"}`,
       `{"type":"notice","sponsor":"Conti","amendment":"B","status":"undecided"}`,
       `{"type":"notice","sponsor":"Bruno","amendment":"D","status":"undecided"}`,

@@ -8,6 +8,9 @@ import ./wording { edited, have_same_effect }
 // The amendments that one vote would decide. The leader is the one that the rules put first.
 pub data Group { passage: Int, leader: Amendment, identical: List<Text> = [] }
 
+// A group as it's put to the chamber: the member that the vote is on, and the others in order.
+pub data Motion { passage: Int, amendment: Amendment, identical: List<Text> }
+
 data Candidate { passage: Int, amendment: read Amendment, rank: List<Int> }
 
 spec fn is_listable(passages: Map<Int, Passage>, number: Int, amendment: Amendment) -> Bool {
@@ -186,6 +189,32 @@ pub fn next_votes(passages: Map<Int, Passage>, rules: Rules) -> List<Group> {
   }
 
   groups
+}
+
+pub spec fn members(group: Group) -> [Text] { [group.leader.id] + group.identical }
+
+// It's the first of the members that strike the fewest words, and no other member is left out.
+pub spec fn is_put_narrowly(passage: Passage, group: Group, id: Text, others: [Text]) -> Bool {
+  all = members(group)
+  at = all.find(id) else return false
+  others == all[..at] + all[at + 1..]
+    and (every each in all {
+      passage.pending[id].change.width() <= passage.pending[each].change.width()
+    })
+    and every each in all[..at] {
+      passage.pending[id].change.width() < passage.pending[each].change.width()
+    }
+}
+
+// An adoption fells what its amendment strikes, so the vote is on the member that strikes least.
+pub fn Group.motion(self, passage: Passage) -> Motion {
+  claim result.passage == @passage and passage.pending.get(result.amendment.id) == result.amendment
+  claim is_put_narrowly(passage, self, result.amendment.id, result.identical)
+
+  var ids = [@leader.id] + @identical
+  at = ids.find_min_by(id => passage.pending[id].change.width()) else panic("it has a leader")
+  narrowest = ids.remove(at)
+  Motion { passage: @passage, amendment: passage.pending[narrowest], identical: ids }
 }
 
 spec fn has_no_repeats(candidates: [Candidate]) -> Bool {

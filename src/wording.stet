@@ -56,6 +56,9 @@ pub fn Edit.apply(self, edit text: List<Text>) {
   text.replace_range(@start, @end, @words)
 }
 
+// How many words it strikes.
+pub fn Edit.width(self) -> Int { @end - @start }
+
 // How many words longer it makes the text.
 pub fn Edit.growth(self) -> Int { @words.size - (@end - @start) }
 

@@ -194,11 +194,19 @@ fn Worker.issue(edit self) {
 fn Worker.holds_a_listed_vote(self, id: Str) -> Bool {
   if not @desk.awaits_check(id) { return false }
   list = @issued_list else return false
-  (number, amendment) = @desk.pending(id)
+  (number, rank) = (@desk.passage_named_by(id), @rank_of(id))
+
+  // A group's leader is either the member that its vote is on, or the first of the others.
   list.votes.any(vote => {
     vote.passage == number
-      and @rules.rank(number, amendment) < @rules.rank(number, @desk.pending(vote.amendment).1)
+      and rank < @rank_of(vote.amendment)
+      and vote.identical.first_items(1).all(other => rank < @rank_of(other))
   })
+}
+
+fn Worker.rank_of(self, id: Str) -> List<Int> {
+  (number, amendment) = @desk.pending(id)
+  @rules.rank(number, amendment)
 }
 
 // Each is issued only if it differs from the last.
