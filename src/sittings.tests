@@ -1073,3 +1073,57 @@ test "a vote that names the wide draft still applies it as drafted" {
     ]
   })
 }
+
+test "a filing under another sponsor's id is refused to its own sponsor, in a later run too" {
+  with_files(plain_bill, list_size: 3, () => {
+    (exit_code, reports) = sit(
+      [
+        `{"type":"amendment","id":"A","sponsor":"Rossi","passage":2,"strike":"thirty","insert":"ten"}`,
+        `{"type":"amendment","id":"A","sponsor":"Conti","passage":2,"strike":"publish","insert":"file"}`,
+        `{"type":"check","amendment":"A","result":"passed"}`,
+        `{"type":"amendment","id":"B","sponsor":"Bruno","passage":2,"strike":"forty","insert":"ten"}`,
+        `{"type":"amendment","id":"B","sponsor":"Greco","passage":3,"strike":"2030","insert":"2035"}`,
+        `{"type":"cutoff","passage":3}`,
+      ],
+      " --journal sitting",
+    )
+
+    expect exit_code == 0
+    expect reports == [
+      `{"type":"bill","passages":[{"number":2,"stage":"open","version":0,"text":"Answer within thirty days, and publish the answer."},{"number":3,"stage":"open","version":0,"text":"This Act expires in 2030."}]}`,
+      `{"type":"list","being_checked":0,"waiting_for":[],"votes":[]}`,
+      `{"type":"notice","sponsor":"Rossi","amendment":"A","status":"received"}`,
+      `{"type":"notice","sponsor":"Conti","amendment":"A","status":"refused","reason":"another sponsor has used that id"}`,
+      `{"type":"notice","sponsor":"Rossi","amendment":"A","status":"passed_check"}`,
+      `{"type":"notice","sponsor":"Bruno","amendment":"B","status":"refused","reason":"the quoted words aren't in the passage as it stands"}`,
+      `{"type":"notice","sponsor":"Greco","amendment":"B","status":"refused","reason":"another sponsor has used that id"}`,
+      `{"type":"bill","passages":[{"number":2,"stage":"open","version":0,"text":"Answer within thirty days, and publish the answer."},{"number":3,"stage":"closed","version":0,"text":"This Act expires in 2030."}]}`,
+      `{"type":"list","being_checked":0,"waiting_for":[],"votes":[{"amendment":"A","sponsor":"Rossi","identical":[],"passage":2,"strike":"thirty","insert":"ten","proposed":"Answer within ten days, and publish the answer.","rivals":0}]}`,
+      `{"type":"notice","sponsor":"Rossi","amendment":"A","status":"undecided"}`,
+    ]
+
+    (next_exit_code, next_reports) = sit(
+      [
+        `{"type":"amendment","id":"A","sponsor":"Rossi","passage":2,"strike":"thirty","insert":"ten"}`,
+        `{"type":"amendment","id":"A","sponsor":"Conti","passage":2,"strike":"publish","insert":"file"}`,
+        `{"type":"amendment","id":"B","sponsor":"Bruno","passage":2,"strike":"days","insert":"weeks"}`,
+        `{"type":"vote","amendment":"A","result":"adopted"}`,
+        `{"type":"amendment","id":"A","sponsor":"Neri","passage":9,"strike":"ten","insert":"six"}`,
+      ],
+      " --journal sitting",
+    )
+
+    expect next_exit_code == 1
+    expect next_reports == [
+      `{"type":"bill","passages":[{"number":2,"stage":"open","version":0,"text":"Answer within thirty days, and publish the answer."},{"number":3,"stage":"closed","version":0,"text":"This Act expires in 2030."}]}`,
+      `{"type":"list","being_checked":0,"waiting_for":[],"votes":[{"amendment":"A","sponsor":"Rossi","identical":[],"passage":2,"strike":"thirty","insert":"ten","proposed":"Answer within ten days, and publish the answer.","rivals":0}]}`,
+      `{"type":"bad_line","line":1,"reason":"an amendment with that id has been filed already"}`,
+      `{"type":"notice","sponsor":"Conti","amendment":"A","status":"refused","reason":"another sponsor has used that id"}`,
+      `{"type":"bad_line","line":3,"reason":"an amendment with that id has been filed already"}`,
+      `{"type":"notice","sponsor":"Rossi","amendment":"A","status":"adopted","vote_on":"A"}`,
+      `{"type":"notice","sponsor":"Neri","amendment":"A","status":"refused","reason":"another sponsor has used that id"}`,
+      `{"type":"bill","passages":[{"number":2,"stage":"open","version":1,"text":"Answer within ten days, and publish the answer."},{"number":3,"stage":"closed","version":0,"text":"This Act expires in 2030."}]}`,
+      `{"type":"list","being_checked":0,"waiting_for":[],"votes":[]}`,
+    ]
+  })
+}
