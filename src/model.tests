@@ -501,3 +501,25 @@ test "whatever is resent, all that's listed was passed by a clerk who saw its pa
     }
   }
 }
+
+// This too uses the model only to invent events.
+test "whatever its id, a filing is answered under its sponsor's name, and a used id changes nothing" (
+  seed: u32,
+) {
+  var desk = Desk(bill.parse(debated_bill)), model = Model(), rng = random.new(seed)
+  var first_sponsors = Map<Text, Text>()
+  for step in 0..150 {
+    rules = invent_rules(edit rng)
+    event = model.invent_event(edit rng, if rng.below(3) == 0 { rng.below(step + 1) } else { step })
+    was = copy desk
+    notices = notices_of(edit desk, event, rules)
+    _ = model.apply(event, rules)
+    :amendment(filing) = event else continue
+    if first_sponsors.has(filing.id) { expect desk == was }
+
+    // Only a sponsor who repeats their own id has been answered already.
+    if first_sponsors.get(filing.id) == filing.sponsor { continue }
+    expect notices is some([answer]) and answer.starts_with("{filing.sponsor}: {filing.id} ")
+    _ = first_sponsors.get_or_insert(filing.id, filing.sponsor)
+  }
+}
