@@ -17,6 +17,7 @@
 11. After a cutoff, only a sponsor whom the rules allow can have an amendment taken up.
 12. A passage that has closed stays closed, whoever files.
 13. Once my amendment has passed a check of the current text, no listed vote with its effect strikes more words than mine does.
+14. Every filing under another sponsor's id is answered under its own sponsor's name, and harms nobody else's amendment.
 
 ## Other rules
 - An amendment is timely if it's read before the chair's cutoff for its passage or, if `may_file_late` names its sponsor, before that passage has closed. No clock is consulted.
@@ -31,7 +32,7 @@
 - A group's leader is its first member that has passed. So an identical amendment that ranks ahead of that one, and is being checked, holds the group too.
 - Groups are worked out from the current text, so an adoption can join or split them.
 - A vote may name any pending amendment that has ever passed a check, even one that isn't on the latest list or is being checked again, since the list can change while the chamber votes.
-- An id can be used once, even if its filing was refused.
+- An id can be used once, even if its filing was refused. A verdict or a vote that names it is always about the first sponsor's amendment. A line that can't be read as a filing uses no id, and is a bad line whoever has that id.
 - A filing that would change nothing is refused. So is any filing on a passage that has been wholly struck, since there are no words to quote.
 - A `version` that's negative or has a fraction makes a bad line. A filing that isn't timely is refused as late, whatever its version.
 - A field that the desk doesn't know makes a bad line, so that a misspelled `insert` can't turn a replacement into a strike. Blank lines are skipped.

@@ -28,7 +28,7 @@ Each line of standard input is an event.
     {"type":"vote","amendment":"A1","result":"adopted"}
     {"type":"keep","passage":2,"words":"ten days"}
 
-- An **amendment** has `strike`, `insert` or both. `after` and `before` quote the neighboring words, and the whole quotation has to be in the current passage exactly once. Its *target words* are the ones that it strikes or, if it only inserts, the ones that it quotes. It may give the `version` of the passage that it was drafted against, and is refused if the passage is at another. Without one, it's read against the text as it stands.
+- An **amendment** has `strike`, `insert` or both. `after` and `before` quote the neighboring words, and the whole quotation has to be in the current passage exactly once. Its *target words* are the ones that it strikes or, if it only inserts, the ones that it quotes. It may give the `version` of the passage that it was drafted against, and is refused if the passage is at another. Without one, it's read against the text as it stands. If another sponsor was first to use its `id`, even in a filing that was refused or in an earlier run, it's refused with "another sponsor has used that id", before any other reason and each time. Names are compared exactly. A repeat by the first sponsor is a bad line.
 - A **cutoff** ends filing for a passage, which is then `closing`. Only a sponsor in the rules' `may_file_late` can still file on it. It's `closed` once no amendment to it is being checked or waiting for a vote, and then nobody can.
 - A **check** is a clerk's verdict in place of the checker's: `passed`, or `failed` with an optional `reason`. It may give a `version`, and is a bad line if its amendment is pending and the passage is at another. Without one, it's taken as naming the version at which its amendment was filed. So after an adoption in that passage, a clerk has to name the version, and a verdict that's sent again never counts for a later text.
 - A **vote** is `adopted` or `rejected`, and also decides every identical amendment. After an adoption, an amendment *falls* if any of its target words were struck, or had words put between them. Every other one that's pending on that passage is checked afresh, whoever passed it, and is off the list until its new verdict. Only that verdict makes a notice. If it has ever passed, a vote on it still counts meanwhile. A vote applies the amendment that it names, as drafted. So a wide draft can still fell amendments to words that it puts back unchanged, if it has no narrower twin or if the vote names it anyway.
@@ -66,7 +66,7 @@ A verdict that a journal has saved keeps the effect that it had, even if an earl
 
 A journal from before passages had versions is refused, with exit 2, since its events could now give another text. Finish that sitting with the program that started it. One from before keeps still opens, but once it holds a keep, the earlier program refuses it.
 
-The journal also notes who may file late, so changing `may_file_late` between runs only affects the filings still to come. A journal from before that field still opens, but once a run has named anyone there, the earlier program refuses it.
+The journal also notes who may file late, so changing `may_file_late` between runs only affects the filings still to come. A journal from before that field still opens, but once a run has named anyone there, the earlier program refuses it. So it does once the journal holds a filing under another sponsor's id.
 
 A journal that has lost its end, as a partial copy may have, looks like one from an earlier crash. The desk carries on without the lost events, even votes, so compare its first `bill` with the last one that you saw.
 
@@ -95,6 +95,7 @@ These rules are about what the desk does with each event once it has read it, an
   - If it names a version, the passage is at that version.
   - Its quotation is there exactly once.
   - It changes something, and wouldn't strike or part kept words.
+- An id belongs to the first sponsor who files under it. Anyone else's filing under it is refused to them by name, for that reason, and changes nothing.
 - Once it's taken up, it strikes and inserts the words that were filed, at the place that was quoted.
 - After a cutoff, only a sponsor in this run's `may_file_late` can have an amendment taken up. The desk takes a filing's word for who its sponsor is.
 - A passage that has closed stays closed, whoever files.
@@ -103,7 +104,7 @@ These rules are about what the desk does with each event once it has read it, an
 - After an adoption, every amendment that's pending on that passage needs a new verdict. A verdict counts only for the version that it names, or else the one at which its amendment was filed. That a checker's answer names the version that the checker was shown is only tested.
 - A pending amendment's target words are all in place, and are the very words that it was filed against.
 - A passage isn't closed while an amendment to it is pending. An amendment stops being pending only by failing its check, by a vote on it or an identical one, by an adoption that strikes or splits its target words, or by a keep that precludes it. It never comes back.
-- The event that ends an amendment makes exactly one notice of that, which has the sponsor's name and says how it ended. No other event makes such a notice for it.
+- The event that ends an amendment makes exactly one notice of that, which has the sponsor's name and says how it ended. No other event makes such a notice for it, though another sponsor who uses its id is refused under their own name.
 
 **The list**
 

@@ -24,6 +24,7 @@ pub type Kind = strike | insert | replace
 
 // Why a filing, or another event about a passage, can't be taken up.
 pub type Defect =
+  | id_of_another
   | no_such_passage
   | late
   | other_version(current: Version)
@@ -37,6 +38,7 @@ pub type Defect =
 
 pub fn Defect.reason(self) -> Text {
   match self {
+    :id_of_another => "another sponsor has used that id"
     :no_such_passage => "the bill has no such passage"
     :late => "it was filed after the cutoff"
     :other_version(current) => "the passage is at version {current}"

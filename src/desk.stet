@@ -9,32 +9,38 @@ import ./passages {
 }
 import ./wording { Edit, edited }
 
+// Who was first to file under an id, and the passage that they named.
+data FirstUse { sponsor: Text, passage: Int }
+
 pub type Desk {
   pub readonly passages: Map<Int, Passage>,
-  // The passage that each filing named, by its id. An id stays here even if it was refused, so that
-  // a notice can only be about one amendment.
-  filed: Map<Text, Int> = Map(),
+  // An id stays here even if its filing was refused, so that it can only name one amendment.
+  filed: Map<Text, FirstUse> = Map(),
 }
-  // An id names one amendment, in the passage that it was filed for.
+  // An id names one amendment: its first sponsor's, in the passage that it was filed for.
   claim every number, passage in @passages {
-    every id, _ in passage.pending { @filed.get(id) == number }
+    every id, amendment in passage.pending {
+      @filed.get(id) is some(first)
+        and first.passage == number
+        and first.sponsor == amendment.sponsor
+    }
   }
 
   // An id is never free again, and an amendment that has ended never comes back.
   claim every method {
-    every id, number in old @filed {
-      @filed.get(id) == number and (find(self, id) is none or find(old self, id) is not none)
+    every id, first in old @filed {
+      @filed.get(id) == first and (find(self, id) is none or find(old self, id) is not none)
     }
   }
 
 // The pending amendment with this id.
 spec fn find(desk: Desk, id: Text) -> Amendment? {
-  (try desk.passages.get(try desk.filed.get(id))).pending.get(id)
+  (try desk.passages.get(try desk.filed.get(id)?.passage)).pending.get(id)
 }
 
 // How many adoptions there have been in the passage that this id was filed for.
 spec fn version_under(desk: Desk, id: Text) -> Int? {
-  (try desk.passages.get(try desk.filed.get(id))).adopted.size
+  (try desk.passages.get(try desk.filed.get(id)?.passage)).adopted.size
 }
 
 pub fn Desk.new(take passages: Map<Int, Passage>) -> Desk {
@@ -67,10 +73,17 @@ pub fn Refusal.reason(self) -> Text {
   }
 }
 
+// It's a filing under an id that another sponsor was first to use.
+spec fn takes_anothers_id(desk: Desk, event: Event) -> Bool {
+  event is :amendment(filing)
+    and desk.filed.get(filing.id) is some(first)
+    and first.sponsor != filing.sponsor
+}
+
 // Whether the desk has to act on this event.
 spec fn fits_the_desk(desk: Desk, event: Event) -> Bool {
   match event {
-    :amendment(filing) => not desk.filed.has(filing.id)
+    :amendment(filing) => not desk.filed.has(filing.id) or takes_anothers_id(desk, event)
     :check(check) => find(desk, check.amendment) is some(it)
       and it.passed_version != version_under(desk, check.amendment)
       and version_under(desk, check.amendment) == (check.version else it.filed_version)
@@ -148,7 +161,7 @@ spec fn reports(was: Desk, event: Event, notice: Notice) -> Bool {
       and find(was, check.amendment)?.sponsor == notice.sponsor
       and notice.status
         == if check.result is :passed { Status.passed_check } else { Status.failed_check }
-    :vote(vote) => was.filed.get(vote.amendment) is some(number)
+    :vote(vote) => was.filed.get(vote.amendment)?.passage is some(number)
       and was.passages.get(number) is some(passage)
       and reports_vote(passage, vote, notice)
     :cutoff(_) => false
@@ -167,7 +180,7 @@ pub fn Desk.apply(edit self, event: Event, may_file_late: [Text] = []) -> List<N
   // A vote only counts if its amendment is pending and has passed a check, of this text or an
   // earlier one.
   claim if succeeds and event is :vote(vote) {
-    (old @filed).get(vote.amendment) is some(number)
+    (old @filed).get(vote.amendment)?.passage is some(number)
       and (old @passages).get(number) is some(passage)
       and passage.accepts_vote_on(vote.amendment)
   }
@@ -206,9 +219,27 @@ pub fn Desk.apply(edit self, event: Event, may_file_late: [Text] = []) -> List<N
     every number, was in old @passages { is_settled(vote, was, @passages[number]) }
   }
 
+  // An id belongs to the first sponsor to use it. Anyone else is told so, and changes nothing.
+  spec is_intruding = takes_anothers_id(old self, event)
+  claim if event is :amendment(filing) and not (old @filed).has(filing.id) {
+    @filed.get(filing.id)?.sponsor == filing.sponsor
+  }
+
+  claim every id, _ in @filed {
+    (old @filed).has(id) or event is :amendment(filing) and filing.id == id
+  }
+
+  claim if is_intruding {
+    succeeds
+      and identical(self, old self)
+      and result is [notice]
+      and notice.status is :refused
+      and notice.reason == Defect.id_of_another.reason()
+  }
+
   // A sound and timely filing is taken up as it was filed, and goes to the back of the queue. One
   // that names a version is taken up against that version or not at all.
-  claim if succeeds and event is :amendment(filing) {
+  claim if succeeds and not is_intruding and event is :amendment(filing) {
     if (old @passages).get(filing.passage) is some(passage)
         and is_timely(passage, filing, may_file_late)
         and is_drafted_for(passage, filing)
@@ -260,7 +291,7 @@ pub fn Desk.apply(edit self, event: Event, may_file_late: [Text] = []) -> List<N
   }
 
   claim every id: Text {
-    if succeeds {
+    if succeeds and not is_intruding {
       has_just_ended(old self, self, id)
         == any notice in result { notice.amendment == id and is_final(notice.status) }
     }
@@ -282,8 +313,8 @@ pub fn Desk.apply(edit self, event: Event, may_file_late: [Text] = []) -> List<N
 }
 
 pub fn Desk.awaits_check(self, id: Str) -> Bool {
-  @filed.get(id) is some(number)
-    and @passages.get(number) is some(passage)
+  @filed.get(id) is some(first)
+    and @passages.get(first.passage) is some(passage)
     and passage.awaits_check(id)
 }
 
@@ -313,8 +344,8 @@ pub fn Desk.undecided(self) -> List<Notice> {
     }
   }
 
-  @filed.filter_map((id, number) => {
-    amendment = try (try @passages.get(number)).pending.get(id)
+  @filed.filter_map((id, first) => {
+    amendment = try (try @passages.get(first.passage)).pending.get(id)
     Notice { sponsor: amendment.sponsor, amendment: id, status: :undecided }
   })
 }
@@ -323,32 +354,35 @@ pub fn Desk.undecided(self) -> List<Notice> {
 pub fn Desk.pending(self, id: Str) -> (Int, read Amendment) {
   from self
 
-  number = @filed[id]
+  number = @filed[id].passage
   (number, @passages[number].pending[id])
 }
 
 // The version that the passage is at, if this id was filed for one.
 pub fn Desk.current_version(self, id: Str) -> Version? {
-  (try @passages.get(try @filed.get(id))).version()
+  (try @passages.get(try @filed.get(id)?.passage)).version()
 }
 
 // Returns the number that a known filing gave for its passage, whatever has become of it.
-pub fn Desk.passage_named_by(self, id: Str) -> Int { @filed[id] }
+pub fn Desk.passage_named_by(self, id: Str) -> Int { @filed[id].passage }
 
 // Returns the number of the passage in which this amendment is pending.
 fn Desk.passage_of(self, id: Str) -> Int fails Refusal {
-  number = @filed.get(id) else fail Refusal.unknown_amendment
+  number = @filed.get(id)?.passage else fail Refusal.unknown_amendment
   passage = @passages.get(number) else fail Refusal.not_pending
   if not passage.pending.has(id) { fail Refusal.not_pending }
   number
 }
 
 fn Desk.file(edit self, filing: Filing, may_file_late: [Text]) -> Notice fails Refusal {
-  if @filed.has(filing.id) { fail Refusal.id_in_use }
-  sequence = @filed.size
-  @filed[filing.id] = filing.passage
-
   receipt = Notice { sponsor: filing.sponsor, amendment: filing.id, status: :received }
+  if @filed.get(filing.id) is some(first) {
+    if first.sponsor == filing.sponsor { fail Refusal.id_in_use }
+    return Notice { ..receipt, status: :refused, reason: Defect.id_of_another.reason() }
+  }
+
+  sequence = @filed.size
+  @filed[filing.id] = FirstUse { sponsor: filing.sponsor, passage: filing.passage }
   take_up(edit @passages, filing, sequence, may_file_late) catch defect {
     return Notice { ..receipt, status: :refused, reason: defect.reason() }
   }

@@ -29,6 +29,25 @@ test "a filing that can't be taken up is refused to its sponsor, and uses up its
   expect desk.apply(filing(each("A", "B", "C"), "thirty")) fails :id_in_use
 }
 
+test "another sponsor's id is the reason whatever else is wrong, each time, and by exact name" {
+  var desk = new_desk()
+  for event in [filing("A", each("thirty", "forty")), cutoff(2)] { _ = desk.apply(event) }
+  sponsor: Text = each("Conti", "rossi", "Rossi ")
+  second = filing("A", each("days", "forty"), passage: each(1, 2, 3), sponsor: sponsor)
+  for _ in 0..2 {
+    expect desk.apply(second) == [
+      Notice {
+        sponsor,
+        amendment: "A",
+        status: :refused,
+        reason: "another sponsor has used that id",
+      },
+    ]
+  }
+
+  expect desk.apply(filing("A", "days")) fails :id_in_use
+}
+
 test "the sponsor of a refused filing is told what's wrong with it" {
   (event, defect) = each(
     (filing("A", "a"), Defect.ambiguous),

@@ -339,6 +339,17 @@ test "a keep stops the checks of what it precludes, and starts none for the rest
   })
 }
 
+test "a filing under another sponsor's id neither repeats nor stops the first one's check" {
+  with_desk(() => {
+    desk = start_command(command)
+    send(desk, [filing("A", "thirty"), filing("A", "days", sponsor: "Conti")])
+    send(desk, [filing("A", "shall", sponsor: "Conti")], then_wait: 10s)
+    expect answers_in(desk.stdout())
+      == ["Rossi: A received", "Conti: A refused", "Conti: A refused", "Rossi: A passed_check"]
+    expect Exec.calls.size == 1 and latest_list(desk.stdout()).votes[0].strike == "thirty"
+  })
+}
+
 table Breakage | script: Script {
   crashes      | Script { steps: [:stdout("passed")], code: 1 }
   hangs        | Script { steps: [:read_to_end, :stdout("failed"), :sleep(24h)], ignores_signals: true }

@@ -33,7 +33,7 @@ pub type Model {
   drafts: List<Draft> = [],     // the pending ones, in the order of filing
   keeps: List<List<Int>> = [],  // the identities of each keep's words
   words_made: Int = 0,
-  used_ids: List<Text> = [],
+  used_ids: List<(Text, Text)> = [],  // each with the sponsor who was first to use it
 }
 
 // The passages aren't in the order of their numbers, so that a list can't rely on that.
@@ -173,8 +173,12 @@ fn Model.keep(edit self, keep: Keep) -> List<Text>? {
 pub fn Model.apply(edit self, event: Event, rules: Rules) -> List<Text>? {
   match event {
     :amendment(filing) => {
-      if @used_ids.has(filing.id) { return none }
-      @used_ids.push(filing.id)
+      if @used_ids.has((filing.id, filing.sponsor)) { return none }
+      if @used_ids.any(used => used.0 == filing.id) {
+        return ["{filing.sponsor}: {filing.id} refused"]
+      }
+
+      @used_ids.push((filing.id, filing.sponsor))
       @file(filing, rules)
     }
     :cutoff(named) => {

@@ -148,12 +148,12 @@ fn Worker.accept(edit self, event: Event) fails Refusal {
 
   claim if succeeds and event is :vote(_) | :cutoff(_) | :keep(_) { @reissue_at == @issued_at }
 
-  for notice in take @desk.apply(event, @rules.may_file_late) { @outbox.push(:notice(notice)) }
-  @unsaved.push(event)
-  if event is :amendment(filing) and @desk.awaits_check(filing.id) {
-    @checker.add(filing.id, @desk, @rules)
+  for notice in take @desk.apply(event, @rules.may_file_late) {
+    if notice.status is :received { @checker.add(notice.amendment, @desk, @rules) }
+    @outbox.push(:notice(notice))
   }
 
+  @unsaved.push(event)
   if event is :vote(vote) and vote.result is :adopted {
     @checker.note_adoption(@desk.passage_named_by(vote.amendment))
   }
