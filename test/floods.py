@@ -1,0 +1,62 @@
+"""Helpers for the scripts that time the built program on a flood. They compare its processor time
+with that of a like run, so they hold on a slow or a busy machine."""
+import json
+import os
+import subprocess
+
+WORDS = 200
+
+
+def prepare(passages=1, long_passages=1):
+    """Writes the bill, the rules and a checker that hangs, so that clerks give the verdicts."""
+    words = " ".join(f"w{at}" for at in range(WORDS))
+    with open("bill.txt", "w") as file:
+        for number in range(1, passages + 1):
+            file.write(f"{number}. {words if number <= long_passages else 'Some words.'}\n")
+    with open("rules.json", "w") as file:
+        json.dump({"list_size": 10, "order": ["position"]}, file)
+    with open("checker", "w") as file:
+        file.write("#!/bin/sh\nexec sleep 600\n")
+    os.chmod("checker", 0o755)
+
+
+def line(**event):
+    return json.dumps(event) + "\n"
+
+
+def filing(id, passage=1, **draft):
+    return line(type="amendment", id=id, sponsor="Rossi", passage=passage, **draft)
+
+
+def passed(id, **draft):
+    return filing(id, **draft) + line(type="check", amendment=id, result="passed")
+
+
+def replacement(n):
+    return dict(strike=f"w{n % WORDS}", insert=f"x{n}")
+
+
+def start(*options, **streams):
+    command = [os.environ["PROGRAM"], "bill.txt", "rules.json", "--checker", "./checker"]
+    return subprocess.Popen([*command, "--timeout", "10m", *options], **streams)
+
+
+def sit(events, *options):
+    """Sends the events from a file. Returns the processor's seconds, and the lines of output."""
+    with open("events", "w") as file:
+        file.writelines(events)
+    with open("events") as file:
+        desk = start(*options, stdin=file, stdout=subprocess.PIPE)
+    reports = desk.stdout.readlines()
+    _, status, usage = os.wait4(desk.pid, 0)
+    assert status == 0, status
+    return usage.ru_utime + usage.ru_stime, reports
+
+
+def latest(kind, reports):
+    return next(each for each in reversed(reports) if each.startswith(b'{"type":"%s"' % kind.encode()))
+
+
+def expect_no_long_wait(case, seconds, usual):
+    print(f"{case}: {seconds:.1f} s, against {usual:.1f} s")
+    assert seconds < 5 * usual, case
