@@ -68,6 +68,8 @@ A journal from before passages had versions is refused, with exit 2, since its e
 
 The journal also notes who may file late, so changing `may_file_late` between runs only affects the filings still to come. A journal from before that field still opens, but once a run has named anyone there, the earlier program refuses it. So it does once the journal holds a filing under another sponsor's id.
 
+A restart reads the whole journal. That takes about a second with 500,000 amendments to one passage, even after thousands of rejections. An adoption or a keep has to go through all that's pending on its passage, so at that size each adds some 15 ms or 5 ms. The first rejections after an adoption add up to 0.2 s between them.
+
 A journal that has lost its end, as a partial copy may have, looks like one from an earlier crash. The desk carries on without the lost events, even votes, so compare its first `bill` with the last one that you saw.
 
 ## What's proved

@@ -5,9 +5,10 @@ import ./amendments { Filing, Kind, Version }
 import ./bill
 import ./chamber { Criterion, Rules }
 import ./desk { Desk }
-import ./events { Event, Notice }
+import ./events { Event, Notice, Verdict }
 import ./helpers { check, cutoff, keep_whole, vote }
 import ./keeps { Keep }
+import ./passages { Decision }
 import ./reports { AwaitedCheck, Bill, BillPassage, KeptWords, ListedVote, VotingList }
 
 data Word { spelling: Text, identity: Int }
@@ -475,6 +476,26 @@ test "the notices, the list and the bill match the model after every event" (see
     expect reports.current_list(desk, rules) == model.list(rules)
     expect reports.current_bill(desk) == model.bill()
   }
+}
+
+test "they match too when there are long runs of rejections between the adoptions" (seed: u32) {
+  var desk = Desk(bill.parse(debated_bill)), model = Model(), rng = random.new(seed)
+  rules = invent_rules(edit rng)
+  for step in 0..400 {
+    var events: List<Event> = [model.invent_filing(edit rng, step)]
+    if model.drafts.size > 15 and rng.choice(model.drafts) is some(draft) {
+      decision: Decision = if rng.below(20) == 0 { :adopted } else { :rejected }
+      verdict: Verdict = if rng.below(10) == 0 { :failed } else { :passed }
+      events += [check(draft.id, verdict, model.versions[draft.passage]), vote(draft.id, decision)]
+    }
+
+    for event in events {
+      expect notices_of(edit desk, event, rules) == model.apply(event, rules)
+    }
+  }
+
+  expect reports.current_list(desk, rules) == model.list(rules)
+  expect reports.current_bill(desk) == model.bill()
 }
 
 // This uses the model only to invent events, so it doesn't share the model's rule for verdicts.

@@ -3,8 +3,13 @@ import ./amendments {
   Amendment, Defect, Filing, Version, fits, has_followed, is_as_filed, stands_at, stands_once,
   target_stands,
 }
+import ./effects { EffectIndex }
 import ./keeps { Keep, Stretch, are_in_order_and_apart, covers, is_as_quoted, is_barred, quotation }
 import ./wording { Edit, edited, have_same_effect }
+
+// An index only lasts until the next adoption, and takes about as long to make as this many
+// rejections take without one.
+const rejections_before_indexing = 10
 
 pub type Passage {
   pub readonly original: List<Text>,
@@ -14,6 +19,8 @@ pub type Passage {
   pub readonly pending: Map<Text, Amendment> = Map(),
   pub readonly is_cut_off: Bool = false,
   pub readonly kept: List<Stretch> = [],
+  rejections: Int = 0,  // since the last adoption
+  by_effect: EffectIndex? = none,
 }
   // The text is the original with the adopted amendments applied in order.
   claim @text == amended(@original, @adopted)
@@ -37,6 +44,9 @@ pub type Passage {
       was.passed_version is not none and @adopted == old @adopted + [was.change]
     }
   }
+
+  // An index misses nothing that's pending.
+  claim if @by_effect is some(index) { index.finds_all(@text, @pending) }
 
   // No verdict outlives the text that it was about.
   claim every _, amendment in @pending {
@@ -180,6 +190,7 @@ pub fn Passage.file(edit self, filing: Filing, sequence: Size, may_file_late: [T
   @confirm_version(filing.version)
   amendment = filing.place_in(@text, @version(), sequence)
   if @kept.any(stretch => stretch.precludes(amendment.change)) { fail Defect.changes_kept_words }
+  if edit @by_effect is some(index) { index.add(@text, filing.id, amendment.change) }
   @pending[filing.id] = amendment
 }
 
@@ -332,13 +343,23 @@ pub fn Passage.vote(edit self, id: Str, decision: Decision) -> Ended {
   }
 
   change = copy @pending[id].change
-  ended = remove_ended(edit @pending, @text, change, decision)
+  ended = if decision is :rejected and edit @by_effect is some(index) {
+    Ended { decided: index.remove_identical(edit @pending, @text, change), fallen: Map() }
+  } else {
+    remove_ended(edit @pending, @text, change, decision)
+  }
+
   if decision is :adopted {
     move_all(edit @pending, change)
     prove every _, amendment in @pending { target_stands(edited(@text, change), amendment) }
     @kept = @kept.map(stretch => stretch.moved_by(change))
     change.apply(edit @text)
     @adopted.push(change)
+    @rejections = 0
+    @by_effect = none
+  } else {
+    @rejections += 1
+    if @rejections == rejections_before_indexing { @by_effect = EffectIndex(@text, @pending) }
   }
 
   ended
@@ -362,11 +383,19 @@ fn remove_ended(
   claim every id, now in pending { (old pending).get(id) == now }
   claim are_among(result.decided, old pending) and are_among(result.fallen, old pending)
 
-  decided =
-    pending.filter((_, each) => fate(text, each, voted_on, decision) is :shares_the_decision)
-  fallen = pending.filter((_, each) => fate(text, each, voted_on, decision) is :falls)
-  pending.retain((id, _) => not decided.has(id) and not fallen.has(id))
-  Ended { decided, fallen }
+  var ended = pending.filter((_, each) => fate(text, each, voted_on, decision) is not :stays)
+  for id, _ in ended {
+    invariant every other: Text {
+      pending.get(other)
+        == if ended.has(other) and not _rest.has(other) { none } else { (old pending).get(other) }
+    }
+
+    pending.swap_remove(id)
+  }
+
+  decided = ended.filter((_, each) => fate(text, each, voted_on, decision) is :shares_the_decision)
+  ended.retain((id, _) => not decided.has(id))
+  Ended { decided, fallen: ended }
 }
 
 fn move_all(edit pending: Map<Text, Amendment>, adopted: Edit) {

@@ -87,3 +87,38 @@ pub fn have_same_effect(text: [Text], a: Edit, b: Edit) -> Bool {
 
   true
 }
+
+// It has the same effect, begins at the first word that changes, and strikes no more than it must.
+pub spec fn is_trimmed_from(text: [Text], trimmed: Edit, change: Edit) -> Bool {
+  (start, end, left) = (trimmed.start, trimmed.end, edited(text, change))
+  end <= text.size
+    and edited(text, trimmed) == left
+    and (start >= text.size or start >= left.size or left[start] != text[start])
+    and (start == end
+      or trimmed.words.is_empty()
+      or trimmed.words[trimmed.words.size - 1] != text[end - 1])
+}
+
+// Edits that have the same effect are trimmed to the same one, however they're drafted.
+pub fn Edit.trimmed(self, text: [Text]) -> Edit {
+  require @end <= text.size
+  claim is_trimmed_from(text, result, self)
+  claim every other: Edit {
+    if is_trimmed_from(text, other, self) { other == result }
+  }
+
+  growth = @growth()
+  shorter = min(text.size, text.size + growth)
+  var start = @start
+  while start < shorter and @word_at(text, start) == text[start] { start += 1 }
+
+  earliest_end = max(start, start - growth)
+  var end = max(@end, earliest_end)
+  while end > earliest_end and @word_at(text, end + growth - 1) == text[end - 1] { end -= 1 }
+
+  Edit {
+    start,
+    end,
+    words: List.filled_by(end + growth - start, at => copy @word_at(text, start + at)),
+  }
+}

@@ -85,3 +85,13 @@ test "edits that are drafted differently can have the same effect" {
   expect have_same_effect(text, before, Edit { start: 2, end: 3, words: ["very", "long"] })
   expect not have_same_effect(text, before, Edit { start: 3, end: 3, words: ["very"] })
 }
+
+test "a trimmed edit begins at the first word that changes, and strikes no more than it must" {
+  text = split("a very very long time")
+  (start, end, words) =
+    each((1, 1, "very"), (2, 4, "very very long"), (0, 5, "a very very very long time"))
+  expect Edit { start, end, words: split(words) }.trimmed(text)
+    == Edit { start: 3, end: 3, words: ["very"] }
+  expect Edit { start: 0, end: 2, words: ["a"] }.trimmed(text)
+    == Edit { start: 2, end: 3, words: [] }
+}
