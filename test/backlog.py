@@ -1,7 +1,7 @@
 #!/usr/bin/env python3
 """A backlog takes little longer if events that make the list due are scattered through its flood
 than if they come at its end."""
-from floods import expect_no_long_wait, latest, line, passed, prepare, replacement, sit
+from floods import expect_no_long_wait, filing, latest, line, passed, prepare, replacement, sit, vote
 
 
 def outcome(reports):
@@ -9,14 +9,15 @@ def outcome(reports):
     return notices, latest("bill", reports), latest("list", reports)
 
 
-def batch(number, passage):
+def batch(number, passage, draft=replacement):
     ids = range(number * 500, (number + 1) * 500)
-    return "".join(passed(f"A{n}", passage=passage, **replacement(n)) for n in ids)
+    return "".join(passed(f"A{n}", passage=passage, **draft(n)) for n in ids)
 
 
-def compare(case, batches, urgent):
-    usual, apart = sit(batches + urgent)
-    seconds, mixed = sit(first + then for first, then in zip(batches, urgent))
+def compare(case, batches, urgent, last=(), piped=False):
+    usual, apart = sit([*batches, *urgent, *last], piped=piped)
+    scattered = (first + then for first, then in zip(batches, urgent))
+    seconds, mixed = sit([*scattered, *last], piped=piped)
     assert outcome(mixed) == outcome(apart), case
     expect_no_long_wait(case, seconds, usual)
 
@@ -28,3 +29,18 @@ compare("cutoffs for other passages", flood, cutoffs)
 
 prepare(passages=1001, long_passages=1001)
 compare("a cutoff after each passage's filings", [batch(n, n + 2) for n in range(1000)], cutoffs)
+
+# The same goes for all else that makes the list due at once, and however the backlog arrives.
+prepare(passages=402)
+flood, others = flood[:400], range(2, 402)
+compare("through a pipe", flood, cutoffs[:400], piped=True)
+compare("rejections", flood, [vote(f"A{n * 500}", "rejected") for n in range(400)])
+compare("keeps", flood, [line(type="keep", passage=p, words="Some") for p in others])
+adoptions = [passed(f"B{p}", passage=p, strike="Some") + vote(f"B{p}", "adopted") for p in others]
+compare("adoptions", flood, adoptions)
+
+# A cutoff brings out a list of the other passages' votes, and each filing holds the one at the top.
+flood = [batch(n, 1, lambda n: dict(strike="w7", insert=f"x{n}")) for n in range(400)]
+flood[0] += "".join(passed(f"B{p}", passage=p, strike="words") for p in others) + cutoffs[400]
+compare("filings that hold a vote", flood, [filing(f"C{p}", passage=p, strike="Some") for p in others],
+        last=[line(type="check", amendment=f"C{p}", result="passed") for p in others])

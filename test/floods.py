@@ -3,6 +3,7 @@ with that of a like run, so they hold on a slow or a busy machine."""
 import json
 import os
 import subprocess
+import threading
 
 WORDS = 200
 
@@ -32,6 +33,10 @@ def passed(id, **draft):
     return filing(id, **draft) + line(type="check", amendment=id, result="passed")
 
 
+def vote(id, result):
+    return line(type="vote", amendment=id, result=result)
+
+
 def replacement(n):
     return dict(strike=f"w{n % WORDS}", insert=f"x{n}")
 
@@ -41,12 +46,21 @@ def start(*options, **streams):
     return subprocess.Popen([*command, "--timeout", "10m", *options], **streams)
 
 
-def sit(events, *options):
-    """Sends the events from a file. Returns the processor's seconds, and the lines of output."""
+def trickle(pipe):
+    with pipe, open("events", "rb") as file:
+        while piece := file.read(1000):
+            os.write(pipe.fileno(), piece)
+
+
+def sit(events, *options, piped=False):
+    """Sends the events from a file, or through a pipe in small pieces. Returns the processor's
+    seconds, and the lines of output."""
     with open("events", "w") as file:
         file.writelines(events)
     with open("events") as file:
-        desk = start(*options, stdin=file, stdout=subprocess.PIPE)
+        desk = start(*options, stdin=subprocess.PIPE if piped else file, stdout=subprocess.PIPE)
+    if piped:
+        threading.Thread(target=trickle, args=[desk.stdin], daemon=True).start()
     reports = desk.stdout.readlines()
     _, status, usage = os.wait4(desk.pid, 0)
     assert status == 0, status

@@ -3,11 +3,11 @@
 import itertools
 import shutil
 
-from floods import WORDS, expect_no_long_wait, latest, line, passed, prepare, replacement, sit
+from floods import WORDS, expect_no_long_wait, latest, line, passed, prepare, replacement, sit, vote
 
 
 def rejection(id):
-    return line(type="vote", amendment=id, result="rejected")
+    return vote(id, "rejected")
 
 
 def compare(case, flood, votes, rejected):
@@ -47,7 +47,7 @@ drafts = {
 # An early rejection and an adoption come first, and there are more filings among the rest.
 SIZE = 100_000
 votes = [passed("R", strike="w0"), rejection("R"), passed("C", before="w0", insert="First:")]
-votes.append(line(type="vote", amendment="C", result="adopted"))
+votes.append(vote("C", "adopted"))
 votes += [line(type="check", amendment=f"A{n}", result="passed", version=1) for n in range(SIZE)]
 votes += [passed(f"B{n}", strike="w8", insert=f"y{n}") + rejection(f"A{n * 25}") for n in range(4000)]
 
