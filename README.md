@@ -45,7 +45,7 @@ Each line of standard output is a report in JSON, with one of these as its `type
 - `notice` tells a `sponsor` the `status` of an `amendment`. On the way that's `received`, `check_delayed` or `passed_check`, and in the end `refused`, `failed_check`, `adopted`, `rejected`, `fell` or `precluded`. It may have a `reason`, or name the deciding vote in `vote_on`. After a run's last list, each amendment that's still pending gets `undecided`, in order of filing. That doesn't end it or change the exit code, and with a journal each run that finishes says so again.
 - `bad_line` has the number of a `line` that changed nothing, and the `reason`.
 
-The list and the bill are issued at the start and whenever they change: at once after a vote, a cutoff, a keep or a filing that holds a listed vote, and otherwise up to twice a second.
+The list and the bill are issued at the start and whenever they change: at once after a vote, a cutoff, a keep or a filing that holds a listed vote, and otherwise up to twice a second. In a backlog, the desk first reads on for as long as the last list took to work out, so one list and one bill may cover many such events. With 500,000 amendments pending, that delays them by about a tenth of a second.
 
 ## The chamber's rules
     {"list_size": 3, "order": ["passage", {"sponsor": ["Government"]}, {"kind": ["strike", "replace", "insert"]}, "position"]}
@@ -60,7 +60,7 @@ It's started for each amendment, in the chamber's order, and again after each ad
 Anything else, such as a crash, a timeout or over 64 KiB of output, is no verdict. The check is tried again after a pause that grows from 1 to 30 seconds, for as long as the input is open. After that, a retry that's already waiting is still made, but no more are added for a check that has had three tries. The desk then gives up on it.
 
 ## After a crash
-With `--journal`, each event is on disk before anything is reported about it. Run the same command again, and send the events that got no answer. The last few notices may be repeated.
+With `--journal`, each event is on disk before anything is reported about it. Run the same command again, and send the events that got no answer. The last notices may be repeated, and in a backlog those can be thousands.
 
 A verdict that a journal has saved keeps the effect that it had, even if an earlier program took it with no `version` after an adoption.
 
@@ -133,4 +133,4 @@ Here, "passed its check" means since the last adoption in its passage. The list 
 - Reading the bill, the rules and the events, splitting text into words and writing it out, how the criteria make a rank, the order of a group's members after its leader, and so which of those wins a tie for the vote, the order of notices, the reasons that are given, `waiting_for`, `rivals`, and the rest of each report. There are examples of each. Generated debates, with punctuation and any chamber rules, are compared with a plain model, apart from the reasons.
 - Carrying on from a journal. Generated debates run through `main` on a simulated machine, are killed and restarted under new rules, and are compared with the same model. Two fixed debates, one with a late filing, also meet power cuts and a failing disk. Other generated debates resend events, and see that a clerk had passed each text that's listed.
 - The event loop, so when reports come out and that each notice does, and that a filing which holds a listed vote reissues the list at once. So are the checks: what the checker is sent, how its answer is read, the jobs, timeouts and retries, and `check_delayed`. These run on the simulated machine, with broken checkers. Generated cases compare the order of checks with the model, see that a checker was shown each text that's listed, and see that neither retries nor fresh checks are starved.
-- The built program, in a live debate with real checkers, with a checker that starts a child, with an answer that an adoption overtakes, and with 500,000 amendments to one passage, before its cutoff and after. Those take about 300 MB, or 550 MB if one vote or keep ends them all. With a trivial checker, it ran some 2,500 checks a second on four cores.
+- The built program, in a live debate with real checkers, with a checker that starts a child, with an answer that an adoption overtakes, and with 500,000 amendments to one passage, before its cutoff and after. Those take about 330 MB, 400 MB after many rejections, or 550 MB if one vote or keep ends them all. It's also timed on a restart after thousands of rejections, and on backlogs with cutoffs, votes, keeps or filings that hold a vote scattered through them. With a trivial checker, it ran some 2,500 checks a second on four cores.

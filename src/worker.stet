@@ -18,6 +18,11 @@ import ./reports { BadLine, Bill, Report, VotingList }
 // ended. Nor does a filing that holds a listed vote.
 const pace = 500ms
 
+// This much input at once is a backlog. That has ended when the input pauses for a `lull`, which
+// gives a pipe's writer time to refill it.
+const backlog_bytes = 4 << 10
+const lull = 10ms
+
 const chunk_bytes = 64 << 10
 const notices_per_write = 1000
 
@@ -37,6 +42,7 @@ pub type Worker {
   issued_at: MonotonicTime,
   // When to work out the list and the bill again, or none if nothing has happened since.
   reissue_at: MonotonicTime?,
+  reissue_cost: Duration = 0s,  // how long it last took to work them out
 }
 
 pub fn Worker.new(take desk: Desk, take rules: Rules, take checker: Checker) -> Worker {
@@ -84,7 +90,35 @@ fn Worker.take_in(edit self) {
   (_, input, _) =
     tasks.race(() => @checker.wait(), () => read_input(has_input_ended), () => tasks.sleep(pause))
 
+  started_at = Clock.monotonic()
   @collect_checks()
+  is_backlog = input is :ok(chunk) and chunk.size >= backlog_bytes
+  @take_input(input)
+  if not @is_list_due()
+      and @unsaved.any(event => event is :amendment(filing) and @holds_a_listed_vote(filing.id)) {
+    @reissue_at = @issued_at
+  }
+
+  if is_backlog and @is_list_due() { @read_backlog(until: started_at + @reissue_cost) }
+}
+
+// Working out the list takes a pass over the whole flood, which is too much to do for each chunk of
+// a backlog. So while input keeps coming, a round that ends in a list first reads for as long as
+// the last list took.
+fn Worker.read_backlog(edit self, until: MonotonicTime) {
+  while Clock.monotonic() < until {
+    (input, _) = tasks.race(() => Stdin.read(chunk_bytes), () => tasks.sleep(lull))
+    has_more = input is :ok(_)
+    @take_input(input) catch e {
+      @issue()  // What was read before the input failed is still answered.
+      fail e
+    }
+
+    if not has_more { return }
+  }
+}
+
+fn Worker.take_input(edit self, take input: Stdin.read) {
   match take input {
     :ok(chunk) => @read_lines(chunk)
     :closed => {
@@ -97,6 +131,8 @@ fn Worker.take_in(edit self) {
     :malformed => fail NoAnswer {}
   }
 }
+
+fn Worker.is_list_due(self) -> Bool { @reissue_at is some(at) and at <= Clock.monotonic() }
 
 fn time_until(moment: MonotonicTime?) -> Duration {
   if moment is some(at) { at - Clock.monotonic() } else { forever }
@@ -179,11 +215,9 @@ fn Worker.issue(edit self) {
   }
 
   round = replace(edit @unsaved, [])
-  is_due = @reissue_at is some(at) and at <= Clock.monotonic()
-    or round.any(event => event is :amendment(filing) and @holds_a_listed_vote(filing.id))
   if not round.is_empty() and edit @journal is some(kept) { kept.save(round) }
 
-  if is_due { @queue_bill_and_list() }
+  if @is_list_due() { @queue_bill_and_list() }
   if @outbox.is_empty() { return }
   io.write_stdout(@outbox.map(report => json.encode(report) + "\n").join(""))
   @outbox.clear()
@@ -211,6 +245,7 @@ fn Worker.rank_of(self, id: Str) -> List<Int> {
 
 // Each is issued only if it differs from the last.
 fn Worker.queue_bill_and_list(edit self) {
+  started_at = Clock.monotonic()
   bill = reports.current_bill(@desk)
   if @issued_bill != bill { @outbox.push(:bill(bill)) }
   @issued_bill = bill
@@ -220,5 +255,6 @@ fn Worker.queue_bill_and_list(edit self) {
   @issued_list = list
 
   @issued_at = Clock.monotonic()
+  @reissue_cost = @issued_at - started_at
   @reissue_at = none
 }

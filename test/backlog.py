@@ -1,7 +1,15 @@
 #!/usr/bin/env python3
 """A backlog takes little longer if events that make the list due are scattered through its flood
-than if they come at its end."""
-from floods import expect_no_long_wait, filing, latest, line, passed, prepare, replacement, sit, vote
+than if they come at its end. And such an event doesn't wait for the backlog to end."""
+import signal
+import socket
+import subprocess
+import threading
+
+from floods import (
+    expect_no_long_wait, filing, latest, line, passed, prepare, replacement, sit, start, vote)
+
+signal.alarm(600)
 
 
 def outcome(reports):
@@ -44,3 +52,36 @@ flood = [batch(n, 1, lambda n: dict(strike="w7", insert=f"x{n}")) for n in range
 flood[0] += "".join(passed(f"B{p}", passage=p, strike="words") for p in others) + cutoffs[400]
 compare("filings that hold a vote", flood, [filing(f"C{p}", passage=p, strike="Some") for p in others],
         last=[line(type="check", amendment=f"C{p}", result="passed") for p in others])
+
+# In a flood, a cutoff is answered whether the input then pauses, never pauses or fails.
+clerk, input = socket.socketpair()
+desk = start(stdin=input, stdout=subprocess.PIPE, stderr=subprocess.DEVNULL)
+padding = b" " * 20_000 + b"\n"
+
+
+def await_closing(number):
+    assert any(b'{"number":%d,"stage":"closed"' % number in each for each in desk.stdout), number
+
+
+def keep_sending(events):
+    clerk.sendall(events.encode())
+    while not answered.is_set():
+        clerk.sendall(padding * 50)
+
+
+answered = threading.Event()
+sender = threading.Thread(target=keep_sending, daemon=True,
+                          args=["".join(batch(n, 1) for n in range(400)) + cutoffs[0]])
+sender.start()
+await_closing(2)
+answered.set()
+sender.join()
+
+clerk.sendall(cutoffs[1].encode() + padding)
+await_closing(3)
+
+input.sendall(b"Closing a socket that has unread bytes makes its peer's reads fail.")
+clerk.sendall(cutoffs[2].encode() + padding)
+clerk.close()
+await_closing(4)
+assert desk.wait() == 3
