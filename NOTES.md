@@ -1,23 +1,16 @@
 # Notes
 
-## Open questions
-- An older journal may hold a clerk's resent `passed` that was counted for a text which nobody checked. It looks just like the checker's own verdict, and it was reported, so it still counts until the passage's next adoption. There rule 7 wins over rule 5. Should a restart check such amendments again?
-
 ## Rules that must always hold
 1. The bill that I'm shown is the original with the adopted amendments applied in the order of their votes, each as it was filed.
 2. An amendment whose target words are gone never reaches a vote.
 3. A passage isn't closed while my timely amendment to it is being checked, or is waiting for its vote.
-4. My amendment shares a vote only with amendments that would leave exactly the same text, and no effect is on the list twice. Once it has passed a check of the current text, any listed group with its effect names it, once.
-5. The list follows the chamber's rules, and an amendment is listed only if it passed a check of its passage as it now stands, even when events are resent. No group is listed while an amendment to its passage that ranks ahead of its first member is being checked.
-6. My amendment never vanishes: I'm told how it ends, under my own name and only once unless a restart repeats the notice, and a checker that breaks doesn't end it. If it's still pending when a run finishes, I'm told that.
-7. With a journal, a restart takes back nothing that has been reported, even if the program before this one wrote the journal.
-8. A filing, a keep or a clerk's verdict that names a version counts against that version or not at all. A verdict that names none counts against the version at which its amendment was filed, or not at all.
-9. Words that the chamber has kept stay in the bill, side by side and in order, whatever is filed or adopted later.
-10. A keep of quoted words ends every amendment that would strike or part them, and no other.
-11. After a cutoff, only a sponsor whom the rules allow can have an amendment taken up.
-12. A passage that has closed stays closed, whoever files.
-13. Once my amendment has passed a check of the current text, no listed vote with its effect strikes more words than mine does.
-14. Every filing under another sponsor's id is answered under its own sponsor's name, and harms nobody else's amendment.
+4. After a cutoff, only a sponsor whom the rules allow can have an amendment taken up. A passage that has closed stays closed, whoever files.
+5. My amendment shares a vote only with amendments that would leave exactly the same text, and no effect is on the list twice. Once mine has passed a check of the current text, any listed vote with its effect names it, once, and strikes no more words than mine does.
+6. The list follows the chamber's rules. No group is listed while an amendment to its passage that ranks ahead of its leader is being checked.
+7. An event that names a version counts against that version or not at all, and a verdict that names none is about the version at which its amendment was filed. An amendment is listed only if it passed a check of its passage as it now stands, even when events are resent. There's one exception: a verdict that an older journal saved stands, even if it was a resent one for a text that nobody checked, and a restart doesn't check that amendment again.
+8. My amendment never vanishes: I'm told how it ends, under my own name and only once unless a restart repeats the notice, and a checker that breaks doesn't end it. If it's still pending when a run finishes, I'm told that. If I file under another sponsor's id, I'm told that too, and their amendment isn't harmed.
+9. Words that the chamber has kept stay in the bill, side by side and in order, whatever is filed or adopted later. A keep of quoted words ends every amendment that would strike or part them, and no other.
+10. With a journal, a restart takes back nothing that has been reported, even if the program before this one wrote the journal.
 
 ## Other rules
 - An amendment is timely if it's read before the chair's cutoff for its passage or, if `may_file_late` names its sponsor, before that passage has closed. No clock is consulted.

@@ -62,8 +62,6 @@ Anything else, such as a crash, a timeout or over 64 KiB of output, is no verdic
 ## After a crash
 With `--journal`, each event is on disk before anything is reported about it. Run the same command again, and send the events that got no answer. The last notices may be repeated, and in a backlog those can be thousands.
 
-A verdict that a journal has saved keeps the effect that it had, even if an earlier program took it with no `version` after an adoption.
-
 A journal from before passages had versions is refused, with exit 2, since its events could now give another text. Finish that sitting with the program that started it. One from before keeps still opens, but once it holds a keep, the earlier program refuses it.
 
 The journal also notes who may file late, so changing `may_file_late` between runs only affects the filings still to come. A journal from before that field still opens, but once a run has named anyone there, the earlier program refuses it. So it does once the journal holds a filing under another sponsor's id.
