@@ -1,6 +1,6 @@
 // Whole sittings from the owner's tickets, word for word. The checker always crashes.
 import exec { Script }
-import server/scenarios { run_command }
+import server/scenarios { run_command, write_file }
 import ./main
 
 with scenarios
@@ -1125,5 +1125,286 @@ test "a filing under another sponsor's id is refused to its own sponsor, in a la
       `{"type":"bill","passages":[{"number":2,"stage":"open","version":1,"text":"Answer within ten days, and publish the answer."},{"number":3,"stage":"closed","version":0,"text":"This Act expires in 2030."}]}`,
       `{"type":"list","being_checked":0,"waiting_for":[],"votes":[]}`,
     ]
+  })
+}
+
+test "the rules order by kind, and then by the most words changed" {
+  rules = `{"list_size":5,"order":[{"kind":["insert","strike"]},"most_words_changed"]}`
+  with_rules(plain_bill, rules, () => {
+    (exit_code, reports) = sit([
+      `{"type":"amendment","id":"I","sponsor":"Rossi","passage":2,"insert":"working","before":"days"}`,
+      `{"type":"amendment","id":"S","sponsor":"Conti","passage":2,"strike":"within thirty days"}`,
+      `{"type":"amendment","id":"R","sponsor":"Greco","passage":2,"strike":"thirty","insert":"ten"}`,
+      `{"type":"amendment","id":"W","sponsor":"Bruno","passage":2,"strike":"publish the answer","insert":"file it"}`,
+      `{"type":"amendment","id":"Y","sponsor":"Rossi","passage":3,"strike":"2030","insert":"2035"}`,
+      `{"type":"amendment","id":"J","sponsor":"Conti","passage":3,"insert":"at the latest","after":"2030"}`,
+      `{"type":"check","amendment":"I","result":"passed"}`,
+      `{"type":"check","amendment":"S","result":"passed"}`,
+      `{"type":"check","amendment":"R","result":"passed"}`,
+      `{"type":"check","amendment":"W","result":"passed"}`,
+      `{"type":"check","amendment":"Y","result":"passed"}`,
+      `{"type":"check","amendment":"J","result":"passed"}`,
+      `{"type":"cutoff","passage":3}`,
+    ])
+
+    expect exit_code == 0
+    expect reports == [
+      `{"type":"bill","passages":[{"number":2,"stage":"open","version":0,"text":"Answer within thirty days, and publish the answer."},{"number":3,"stage":"open","version":0,"text":"This Act expires in 2030."}]}`,
+      `{"type":"list","being_checked":0,"waiting_for":[],"votes":[]}`,
+      `{"type":"notice","sponsor":"Rossi","amendment":"I","status":"received"}`,
+      `{"type":"notice","sponsor":"Conti","amendment":"S","status":"received"}`,
+      `{"type":"notice","sponsor":"Greco","amendment":"R","status":"received"}`,
+      `{"type":"notice","sponsor":"Bruno","amendment":"W","status":"received"}`,
+      `{"type":"notice","sponsor":"Rossi","amendment":"Y","status":"received"}`,
+      `{"type":"notice","sponsor":"Conti","amendment":"J","status":"received"}`,
+      `{"type":"notice","sponsor":"Rossi","amendment":"I","status":"passed_check"}`,
+      `{"type":"notice","sponsor":"Conti","amendment":"S","status":"passed_check"}`,
+      `{"type":"notice","sponsor":"Greco","amendment":"R","status":"passed_check"}`,
+      `{"type":"notice","sponsor":"Bruno","amendment":"W","status":"passed_check"}`,
+      `{"type":"notice","sponsor":"Rossi","amendment":"Y","status":"passed_check"}`,
+      `{"type":"notice","sponsor":"Conti","amendment":"J","status":"passed_check"}`,
+      `{"type":"bill","passages":[{"number":2,"stage":"open","version":0,"text":"Answer within thirty days, and publish the answer."},{"number":3,"stage":"closing","version":0,"text":"This Act expires in 2030."}]}`,
+      `{"type":"list","being_checked":0,"waiting_for":[],"votes":[{"amendment":"J","sponsor":"Conti","identical":[],"passage":3,"strike":"","insert":"at the latest","proposed":"This Act expires in 2030 at the latest.","rivals":0},{"amendment":"I","sponsor":"Rossi","identical":[],"passage":2,"strike":"","insert":"working","proposed":"Answer within thirty working days, and publish the answer.","rivals":0},{"amendment":"S","sponsor":"Conti","identical":[],"passage":2,"strike":"within thirty days","insert":"","proposed":"Answer, and publish the answer.","rivals":2},{"amendment":"W","sponsor":"Bruno","identical":[],"passage":2,"strike":"publish the answer","insert":"file it","proposed":"Answer within thirty days, and file it.","rivals":0},{"amendment":"R","sponsor":"Greco","identical":[],"passage":2,"strike":"thirty","insert":"ten","proposed":"Answer within ten days, and publish the answer.","rivals":1}]}`,
+      `{"type":"notice","sponsor":"Rossi","amendment":"I","status":"undecided"}`,
+      `{"type":"notice","sponsor":"Conti","amendment":"S","status":"undecided"}`,
+      `{"type":"notice","sponsor":"Greco","amendment":"R","status":"undecided"}`,
+      `{"type":"notice","sponsor":"Bruno","amendment":"W","status":"undecided"}`,
+      `{"type":"notice","sponsor":"Rossi","amendment":"Y","status":"undecided"}`,
+      `{"type":"notice","sponsor":"Conti","amendment":"J","status":"undecided"}`,
+    ]
+  })
+}
+
+test "a filing that can't be placed is refused, and any other event that doesn't fit is a bad line" {
+  with_files(plain_bill, list_size: 3, () => {
+    (exit_code, reports) = sit([
+      `{"type":"amendment","id":"A","sponsor":"Rossi","passage":9,"strike":"thirty"}`,
+      `{"type":"cutoff","passage":9}`,
+      `{"type":"amendment","id":"B","sponsor":"Conti","passage":2,"insert":"soon"}`,
+      `{"type":"check","amendment":"Z","result":"passed"}`,
+      `{"type":"vote","amendment":"Z","result":"adopted"}`,
+      `{"type":"check","amendment":"A","result":"passed"}`,
+      `{"type":"keep","passage":2}`,
+      `{"type":"keep","passage":2,"words":" ","after":"within"}`,
+      `{"type":"cutoff","passage":3}`,
+    ])
+
+    expect exit_code == 1
+    expect reports == [
+      `{"type":"bill","passages":[{"number":2,"stage":"open","version":0,"text":"Answer within thirty days, and publish the answer."},{"number":3,"stage":"open","version":0,"text":"This Act expires in 2030."}]}`,
+      `{"type":"list","being_checked":0,"waiting_for":[],"votes":[]}`,
+      `{"type":"notice","sponsor":"Rossi","amendment":"A","status":"refused","reason":"the bill has no such passage"}`,
+      `{"type":"bad_line","line":2,"reason":"the bill has no such passage"}`,
+      `{"type":"notice","sponsor":"Conti","amendment":"B","status":"refused","reason":"it quotes no words to say where it goes"}`,
+      `{"type":"bad_line","line":4,"reason":"no amendment with that id has been filed"}`,
+      `{"type":"bad_line","line":5,"reason":"no amendment with that id has been filed"}`,
+      `{"type":"bad_line","line":6,"reason":"that amendment is no longer pending"}`,
+      `{"type":"bad_line","line":7,"reason":"a keep needs either \"words\", or \"whole\":true with no quotation"}`,
+      `{"type":"bad_line","line":8,"reason":"a keep needs either \"words\", or \"whole\":true with no quotation"}`,
+      `{"type":"bill","passages":[{"number":2,"stage":"open","version":0,"text":"Answer within thirty days, and publish the answer."},{"number":3,"stage":"closed","version":0,"text":"This Act expires in 2030."}]}`,
+    ]
+  })
+}
+
+test "after many rejections, one still ends all its twins, and so it does after a restart" {
+  with_files(plain_bill, list_size: 3, () => {
+    (exit_code, reports) = sit(
+      [
+        `{"type":"amendment","id":"R1","sponsor":"Rossi","passage":2,"strike":"thirty","insert":"1"}`,
+        `{"type":"check","amendment":"R1","result":"passed"}`,
+        `{"type":"amendment","id":"R2","sponsor":"Rossi","passage":2,"strike":"thirty","insert":"2"}`,
+        `{"type":"check","amendment":"R2","result":"passed"}`,
+        `{"type":"amendment","id":"R3","sponsor":"Rossi","passage":2,"strike":"thirty","insert":"3"}`,
+        `{"type":"check","amendment":"R3","result":"passed"}`,
+        `{"type":"amendment","id":"R4","sponsor":"Rossi","passage":2,"strike":"thirty","insert":"4"}`,
+        `{"type":"check","amendment":"R4","result":"passed"}`,
+        `{"type":"amendment","id":"R5","sponsor":"Rossi","passage":2,"strike":"thirty","insert":"5"}`,
+        `{"type":"check","amendment":"R5","result":"passed"}`,
+        `{"type":"amendment","id":"R6","sponsor":"Rossi","passage":2,"strike":"thirty","insert":"6"}`,
+        `{"type":"check","amendment":"R6","result":"passed"}`,
+        `{"type":"amendment","id":"R7","sponsor":"Rossi","passage":2,"strike":"thirty","insert":"7"}`,
+        `{"type":"check","amendment":"R7","result":"passed"}`,
+        `{"type":"amendment","id":"R8","sponsor":"Rossi","passage":2,"strike":"thirty","insert":"8"}`,
+        `{"type":"check","amendment":"R8","result":"passed"}`,
+        `{"type":"amendment","id":"R9","sponsor":"Rossi","passage":2,"strike":"thirty","insert":"9"}`,
+        `{"type":"check","amendment":"R9","result":"passed"}`,
+        `{"type":"amendment","id":"R10","sponsor":"Rossi","passage":2,"strike":"thirty","insert":"10"}`,
+        `{"type":"check","amendment":"R10","result":"passed"}`,
+        `{"type":"amendment","id":"T1","sponsor":"Conti","passage":2,"strike":"publish","insert":"file"}`,
+        `{"type":"amendment","id":"T2","sponsor":"Greco","passage":2,"strike":"and publish the","insert":"and file the"}`,
+        `{"type":"amendment","id":"U","sponsor":"Bruno","passage":2,"strike":"publish","insert":"post"}`,
+        `{"type":"amendment","id":"V","sponsor":"Conti","passage":2,"strike":"Answer","insert":"Reply in writing"}`,
+        `{"type":"check","amendment":"T1","result":"passed"}`,
+        `{"type":"check","amendment":"T2","result":"passed"}`,
+        `{"type":"check","amendment":"U","result":"passed"}`,
+        `{"type":"check","amendment":"V","result":"passed"}`,
+        `{"type":"vote","amendment":"R1","result":"rejected"}`,
+        `{"type":"vote","amendment":"R2","result":"rejected"}`,
+        `{"type":"vote","amendment":"R3","result":"rejected"}`,
+        `{"type":"vote","amendment":"R4","result":"rejected"}`,
+        `{"type":"vote","amendment":"R5","result":"rejected"}`,
+        `{"type":"vote","amendment":"R6","result":"rejected"}`,
+        `{"type":"vote","amendment":"R7","result":"rejected"}`,
+        `{"type":"vote","amendment":"R8","result":"rejected"}`,
+        `{"type":"vote","amendment":"R9","result":"rejected"}`,
+        `{"type":"vote","amendment":"R10","result":"rejected"}`,
+        `{"type":"amendment","id":"T3","sponsor":"Rossi","passage":2,"strike":"publish the answer","insert":"file the answer"}`,
+        `{"type":"vote","amendment":"T2","result":"rejected"}`,
+      ],
+      " --journal sitting",
+    )
+
+    expect exit_code == 0
+    expect reports == [
+      `{"type":"bill","passages":[{"number":2,"stage":"open","version":0,"text":"Answer within thirty days, and publish the answer."},{"number":3,"stage":"open","version":0,"text":"This Act expires in 2030."}]}`,
+      `{"type":"list","being_checked":0,"waiting_for":[],"votes":[]}`,
+      `{"type":"notice","sponsor":"Rossi","amendment":"R1","status":"received"}`,
+      `{"type":"notice","sponsor":"Rossi","amendment":"R1","status":"passed_check"}`,
+      `{"type":"notice","sponsor":"Rossi","amendment":"R2","status":"received"}`,
+      `{"type":"notice","sponsor":"Rossi","amendment":"R2","status":"passed_check"}`,
+      `{"type":"notice","sponsor":"Rossi","amendment":"R3","status":"received"}`,
+      `{"type":"notice","sponsor":"Rossi","amendment":"R3","status":"passed_check"}`,
+      `{"type":"notice","sponsor":"Rossi","amendment":"R4","status":"received"}`,
+      `{"type":"notice","sponsor":"Rossi","amendment":"R4","status":"passed_check"}`,
+      `{"type":"notice","sponsor":"Rossi","amendment":"R5","status":"received"}`,
+      `{"type":"notice","sponsor":"Rossi","amendment":"R5","status":"passed_check"}`,
+      `{"type":"notice","sponsor":"Rossi","amendment":"R6","status":"received"}`,
+      `{"type":"notice","sponsor":"Rossi","amendment":"R6","status":"passed_check"}`,
+      `{"type":"notice","sponsor":"Rossi","amendment":"R7","status":"received"}`,
+      `{"type":"notice","sponsor":"Rossi","amendment":"R7","status":"passed_check"}`,
+      `{"type":"notice","sponsor":"Rossi","amendment":"R8","status":"received"}`,
+      `{"type":"notice","sponsor":"Rossi","amendment":"R8","status":"passed_check"}`,
+      `{"type":"notice","sponsor":"Rossi","amendment":"R9","status":"received"}`,
+      `{"type":"notice","sponsor":"Rossi","amendment":"R9","status":"passed_check"}`,
+      `{"type":"notice","sponsor":"Rossi","amendment":"R10","status":"received"}`,
+      `{"type":"notice","sponsor":"Rossi","amendment":"R10","status":"passed_check"}`,
+      `{"type":"notice","sponsor":"Conti","amendment":"T1","status":"received"}`,
+      `{"type":"notice","sponsor":"Greco","amendment":"T2","status":"received"}`,
+      `{"type":"notice","sponsor":"Bruno","amendment":"U","status":"received"}`,
+      `{"type":"notice","sponsor":"Conti","amendment":"V","status":"received"}`,
+      `{"type":"notice","sponsor":"Conti","amendment":"T1","status":"passed_check"}`,
+      `{"type":"notice","sponsor":"Greco","amendment":"T2","status":"passed_check"}`,
+      `{"type":"notice","sponsor":"Bruno","amendment":"U","status":"passed_check"}`,
+      `{"type":"notice","sponsor":"Conti","amendment":"V","status":"passed_check"}`,
+      `{"type":"notice","sponsor":"Rossi","amendment":"R1","status":"rejected","vote_on":"R1"}`,
+      `{"type":"notice","sponsor":"Rossi","amendment":"R2","status":"rejected","vote_on":"R2"}`,
+      `{"type":"notice","sponsor":"Rossi","amendment":"R3","status":"rejected","vote_on":"R3"}`,
+      `{"type":"notice","sponsor":"Rossi","amendment":"R4","status":"rejected","vote_on":"R4"}`,
+      `{"type":"notice","sponsor":"Rossi","amendment":"R5","status":"rejected","vote_on":"R5"}`,
+      `{"type":"notice","sponsor":"Rossi","amendment":"R6","status":"rejected","vote_on":"R6"}`,
+      `{"type":"notice","sponsor":"Rossi","amendment":"R7","status":"rejected","vote_on":"R7"}`,
+      `{"type":"notice","sponsor":"Rossi","amendment":"R8","status":"rejected","vote_on":"R8"}`,
+      `{"type":"notice","sponsor":"Rossi","amendment":"R9","status":"rejected","vote_on":"R9"}`,
+      `{"type":"notice","sponsor":"Rossi","amendment":"R10","status":"rejected","vote_on":"R10"}`,
+      `{"type":"notice","sponsor":"Rossi","amendment":"T3","status":"received"}`,
+      `{"type":"notice","sponsor":"Conti","amendment":"T1","status":"rejected","vote_on":"T2"}`,
+      `{"type":"notice","sponsor":"Greco","amendment":"T2","status":"rejected","vote_on":"T2"}`,
+      `{"type":"notice","sponsor":"Rossi","amendment":"T3","status":"rejected","vote_on":"T2"}`,
+      `{"type":"list","being_checked":0,"waiting_for":[],"votes":[{"amendment":"V","sponsor":"Conti","identical":[],"passage":2,"strike":"Answer","insert":"Reply in writing","proposed":"Reply in writing within thirty days, and publish the answer.","rivals":0},{"amendment":"U","sponsor":"Bruno","identical":[],"passage":2,"strike":"publish","insert":"post","proposed":"Answer within thirty days, and post the answer.","rivals":0}]}`,
+      `{"type":"notice","sponsor":"Bruno","amendment":"U","status":"undecided"}`,
+      `{"type":"notice","sponsor":"Conti","amendment":"V","status":"undecided"}`,
+    ]
+
+    (next_exit_code, next_reports) = sit(
+      [
+        `{"type":"amendment","id":"U2","sponsor":"Greco","passage":2,"strike":"and publish","insert":"and post"}`,
+        `{"type":"amendment","id":"T4","sponsor":"Rossi","passage":2,"strike":"publish","insert":"file"}`,
+        `{"type":"vote","amendment":"V","result":"adopted"}`,
+        `{"type":"vote","amendment":"U","result":"rejected"}`,
+        `{"type":"check","amendment":"T4","result":"passed","version":1}`,
+      ],
+      " --journal sitting",
+    )
+
+    expect next_exit_code == 0
+    expect next_reports == [
+      `{"type":"bill","passages":[{"number":2,"stage":"open","version":0,"text":"Answer within thirty days, and publish the answer."},{"number":3,"stage":"open","version":0,"text":"This Act expires in 2030."}]}`,
+      `{"type":"list","being_checked":0,"waiting_for":[],"votes":[{"amendment":"V","sponsor":"Conti","identical":[],"passage":2,"strike":"Answer","insert":"Reply in writing","proposed":"Reply in writing within thirty days, and publish the answer.","rivals":0},{"amendment":"U","sponsor":"Bruno","identical":[],"passage":2,"strike":"publish","insert":"post","proposed":"Answer within thirty days, and post the answer.","rivals":0}]}`,
+      `{"type":"notice","sponsor":"Greco","amendment":"U2","status":"received"}`,
+      `{"type":"notice","sponsor":"Rossi","amendment":"T4","status":"received"}`,
+      `{"type":"notice","sponsor":"Conti","amendment":"V","status":"adopted","vote_on":"V"}`,
+      `{"type":"notice","sponsor":"Bruno","amendment":"U","status":"rejected","vote_on":"U"}`,
+      `{"type":"notice","sponsor":"Greco","amendment":"U2","status":"rejected","vote_on":"U"}`,
+      `{"type":"notice","sponsor":"Rossi","amendment":"T4","status":"passed_check"}`,
+      `{"type":"bill","passages":[{"number":2,"stage":"open","version":1,"text":"Reply in writing within thirty days, and publish the answer."},{"number":3,"stage":"open","version":0,"text":"This Act expires in 2030."}]}`,
+      `{"type":"list","being_checked":0,"waiting_for":[],"votes":[{"amendment":"T4","sponsor":"Rossi","identical":[],"passage":2,"strike":"publish","insert":"file","proposed":"Reply in writing within thirty days, and file the answer.","rivals":0}]}`,
+      `{"type":"notice","sponsor":"Rossi","amendment":"T4","status":"undecided"}`,
+    ]
+
+    // The journal is for that bill alone.
+    write_file("bill.txt", plain_bill.replace("2030", "2031"))
+    result = run_command("{command} --journal sitting")
+    expect result.exit_code == 2 and result.stdout == "" and result.stderr.contains("different")
+  })
+}
+
+test "a passage that has been wholly struck takes no filing, and can be kept whole" {
+  with_files(plain_bill, list_size: 3, () => {
+    (exit_code, reports) = sit([
+      `{"type":"amendment","id":"A","sponsor":"Rossi","passage":3,"strike":"This Act expires in 2030."}`,
+      `{"type":"amendment","id":"B","sponsor":"Conti","passage":3,"strike":"2030","insert":"2035"}`,
+      `{"type":"check","amendment":"A","result":"passed"}`,
+      `{"type":"vote","amendment":"A","result":"adopted"}`,
+      `{"type":"amendment","id":"C","sponsor":"Greco","passage":3,"insert":"This Act is permanent."}`,
+      `{"type":"amendment","id":"D","sponsor":"Greco","passage":3,"insert":"never","before":"expires"}`,
+      `{"type":"keep","passage":3,"whole":true}`,
+    ])
+
+    expect exit_code == 0
+    expect reports == [
+      `{"type":"bill","passages":[{"number":2,"stage":"open","version":0,"text":"Answer within thirty days, and publish the answer."},{"number":3,"stage":"open","version":0,"text":"This Act expires in 2030."}]}`,
+      `{"type":"list","being_checked":0,"waiting_for":[],"votes":[]}`,
+      `{"type":"notice","sponsor":"Rossi","amendment":"A","status":"received"}`,
+      `{"type":"notice","sponsor":"Conti","amendment":"B","status":"received"}`,
+      `{"type":"notice","sponsor":"Rossi","amendment":"A","status":"passed_check"}`,
+      `{"type":"notice","sponsor":"Rossi","amendment":"A","status":"adopted","vote_on":"A"}`,
+      `{"type":"notice","sponsor":"Conti","amendment":"B","status":"fell","vote_on":"A"}`,
+      `{"type":"notice","sponsor":"Greco","amendment":"C","status":"refused","reason":"it quotes no words to say where it goes"}`,
+      `{"type":"notice","sponsor":"Greco","amendment":"D","status":"refused","reason":"the quoted words aren't in the passage as it stands"}`,
+      `{"type":"bill","passages":[{"number":2,"stage":"open","version":0,"text":"Answer within thirty days, and publish the answer."},{"number":3,"stage":"closed","version":1,"text":""}]}`,
+    ]
+  })
+}
+
+test "straight quotes and hyphens stay in their words, and a repeated word needs a neighbor" {
+  bill = "10. Say \"thirty days\" or thirty-one days.\n4. Wait a very very long time.\n"
+  with_files(bill, list_size: 3, () => {
+    (exit_code, reports) = sit([
+      `{"type":"amendment","id":"A","sponsor":"Rossi","passage":10,"strike":"thirty","insert":"ten"}`,
+      `{"type":"amendment","id":"B","sponsor":"Rossi","passage":10,"strike":"\"thirty","insert":"\"ten"}`,
+      `{"type":"amendment","id":"C","sponsor":"Conti","passage":4,"strike":"very"}`,
+      `{"type":"amendment","id":"D","sponsor":"Conti","passage":4,"strike":"very","before":"long"}`,
+      `{"type":"amendment","id":"E","sponsor":"Greco","passage":4,"strike":"very","after":"a"}`,
+      `{"type":"check","amendment":"B","result":"passed"}`,
+      `{"type":"check","amendment":"D","result":"passed"}`,
+      `{"type":"check","amendment":"E","result":"passed"}`,
+      `{"type":"cutoff","passage":4}`,
+    ])
+
+    expect exit_code == 0
+    expect reports == [
+      `{"type":"bill","passages":[{"number":10,"stage":"open","version":0,"text":"Say \"thirty days\" or thirty-one days."},{"number":4,"stage":"open","version":0,"text":"Wait a very very long time."}]}`,
+      `{"type":"list","being_checked":0,"waiting_for":[],"votes":[]}`,
+      `{"type":"notice","sponsor":"Rossi","amendment":"A","status":"refused","reason":"the quoted words aren't in the passage as it stands"}`,
+      `{"type":"notice","sponsor":"Rossi","amendment":"B","status":"received"}`,
+      `{"type":"notice","sponsor":"Conti","amendment":"C","status":"refused","reason":"the quoted words are in the passage more than once"}`,
+      `{"type":"notice","sponsor":"Conti","amendment":"D","status":"received"}`,
+      `{"type":"notice","sponsor":"Greco","amendment":"E","status":"received"}`,
+      `{"type":"notice","sponsor":"Rossi","amendment":"B","status":"passed_check"}`,
+      `{"type":"notice","sponsor":"Conti","amendment":"D","status":"passed_check"}`,
+      `{"type":"notice","sponsor":"Greco","amendment":"E","status":"passed_check"}`,
+      `{"type":"bill","passages":[{"number":10,"stage":"open","version":0,"text":"Say \"thirty days\" or thirty-one days."},{"number":4,"stage":"closing","version":0,"text":"Wait a very very long time."}]}`,
+      `{"type":"list","being_checked":0,"waiting_for":[],"votes":[{"amendment":"E","sponsor":"Greco","identical":["D"],"passage":4,"strike":"very","insert":"","proposed":"Wait a very long time.","rivals":0},{"amendment":"B","sponsor":"Rossi","identical":[],"passage":10,"strike":"\"thirty","insert":"\"ten","proposed":"Say \"ten days\" or thirty-one days.","rivals":0}]}`,
+      `{"type":"notice","sponsor":"Rossi","amendment":"B","status":"undecided"}`,
+      `{"type":"notice","sponsor":"Conti","amendment":"D","status":"undecided"}`,
+      `{"type":"notice","sponsor":"Greco","amendment":"E","status":"undecided"}`,
+    ]
+  })
+}
+
+test "a bill that repeats a passage's number stops the desk from starting" {
+  with_files("1. One.\n\n01. Two.\n", list_size: 3, () => {
+    result = run_command(command)
+    expect result.exit_code == 2 and result.stdout == "" and result.stderr.contains("repeats")
   })
 }
