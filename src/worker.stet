@@ -12,11 +12,7 @@ import ./desk { Desk, Refusal }
 import ./events { Event, Notice }
 import ./journal { Journal }
 import ./reports { BadLine, Bill, Report, VotingList }
-
-// In a flood, the list and the bill are worked out no more often than this. A vote, a cutoff or a
-// keep doesn't wait for it, so the latest list never offers an amendment that has been reported as
-// ended. Nor does a filing that holds a listed vote.
-const pace = 500ms
+import ./schedule { Schedule }
 
 // This much input at once is a backlog. That has ended when the input pauses for a `lull`, which
 // gives a pipe's writer time to refill it.
@@ -39,15 +35,11 @@ pub type Worker {
   outbox: List<Report> = [],
   issued_bill: Bill? = none,
   issued_list: VotingList? = none,
-  issued_at: MonotonicTime,
-  // When to work out the list and the bill again, or none if nothing has happened since.
-  reissue_at: MonotonicTime?,
-  reissue_cost: Duration = 0s,  // how long it last took to work them out
+  schedule: Schedule,
 }
 
 pub fn Worker.new(take desk: Desk, take rules: Rules, take checker: Checker) -> Worker {
-  now = Clock.monotonic()
-  Worker { desk, rules, checker, issued_at: now, reissue_at: now }
+  Worker { desk, rules, checker, schedule: Schedule(Clock.monotonic()) }
 }
 
 // Carries on from where the journal in this folder ends, and saves every event there from now on.
@@ -71,7 +63,7 @@ pub fn Worker.run(edit self) {
     @take_in()
   }
 
-  @reissue_at = Clock.monotonic()
+  @schedule.make_due_at_once()
   @issue()
 
   // After a flood, writing these all at once would take as much memory again as the desk does.
@@ -80,12 +72,12 @@ pub fn Worker.run(edit self) {
     @issue()
   }
 
-  if edit @journal is some(kept) { kept.finish() }
+  if edit @journal is some(open_journal) { open_journal.finish() }
 }
 
 // Waits for a check, for input or for a timer, and acts on all that has come.
 fn Worker.take_in(edit self) {
-  pause = min(time_until(@reissue_at), time_until(@checker.next_start_at()))
+  pause = min(@schedule.time_left(Clock.monotonic()), time_until(@checker.next_start_at()))
   has_input_ended = @has_input_ended
   (_, input, _) =
     tasks.race(() => @checker.wait(), () => read_input(has_input_ended), () => tasks.sleep(pause))
@@ -96,10 +88,10 @@ fn Worker.take_in(edit self) {
   @take_input(input)
   if not @is_list_due()
       and @unsaved.any(event => event is :amendment(filing) and @holds_a_listed_vote(filing.id)) {
-    @reissue_at = @issued_at
+    @schedule.make_due_at_once()
   }
 
-  if is_backlog and @is_list_due() { @read_backlog(until: started_at + @reissue_cost) }
+  if is_backlog and @is_list_due() { @read_backlog(until: started_at + @schedule.last_took) }
 }
 
 // Working out the list takes a pass over the whole flood, which is too much to do for each chunk of
@@ -132,7 +124,7 @@ fn Worker.take_input(edit self, take input: Stdin.read) {
   }
 }
 
-fn Worker.is_list_due(self) -> Bool { @reissue_at is some(at) and at <= Clock.monotonic() }
+fn Worker.is_list_due(self) -> Bool { @schedule.is_due(Clock.monotonic()) }
 
 fn time_until(moment: MonotonicTime?) -> Duration {
   if moment is some(at) { at - Clock.monotonic() } else { forever }
@@ -182,7 +174,7 @@ fn Worker.accept(edit self, event: Event) fails Refusal {
       and @outbox == old @outbox + notices.map(notice => Report.notice(notice))
   }
 
-  claim if succeeds and event is :vote(_) | :cutoff(_) | :keep(_) { @reissue_at == @issued_at }
+  claim if succeeds and event is :vote(_) | :cutoff(_) | :keep(_) { @schedule.due is :at_once }
 
   for notice in take @desk.apply(event, @rules.may_file_late) {
     if notice.status is :received { @checker.add(notice.amendment, @desk, @rules) }
@@ -194,11 +186,7 @@ fn Worker.accept(edit self, event: Event) fails Refusal {
     @checker.note_adoption(@desk.passage_named_by(vote.amendment))
   }
 
-  if event is :vote(_) | :cutoff(_) | :keep(_) {
-    @reissue_at = @issued_at
-  } else if @reissue_at is none {
-    @reissue_at = @issued_at + pace
-  }
+  @schedule.note_event(event)
 }
 
 // Nothing is issued until the events behind it are saved, so a crash can't take back a report.
@@ -215,7 +203,7 @@ fn Worker.issue(edit self) {
   }
 
   round = replace(edit @unsaved, [])
-  if not round.is_empty() and edit @journal is some(kept) { kept.save(round) }
+  if not round.is_empty() and edit @journal is some(open_journal) { open_journal.save(round) }
 
   if @is_list_due() { @queue_bill_and_list() }
   if @outbox.is_empty() { return }
@@ -254,7 +242,5 @@ fn Worker.queue_bill_and_list(edit self) {
   if @issued_list != list { @outbox.push(:list(list)) }
   @issued_list = list
 
-  @issued_at = Clock.monotonic()
-  @reissue_cost = @issued_at - started_at
-  @reissue_at = none
+  @schedule.note_list(started_at, ended_at: Clock.monotonic())
 }
