@@ -473,7 +473,7 @@ test "the notices, the list and the bill match the model after every event" (see
 
     rules = invent_rules(edit rng)
     expect notices_of(edit desk, event, rules) == model.apply(event, rules)
-    expect reports.current_list(desk, rules) == model.list(rules)
+    expect reports.current_listing(desk, rules).list == model.list(rules)
     expect reports.current_bill(desk) == model.bill()
   }
 }
@@ -494,7 +494,7 @@ test "they match too when there are long runs of rejections between the adoption
     }
   }
 
-  expect reports.current_list(desk, rules) == model.list(rules)
+  expect reports.current_listing(desk, rules).list == model.list(rules)
   expect reports.current_bill(desk) == model.bill()
 }
 
@@ -518,7 +518,7 @@ test "whatever is resent, all that's listed was passed by a clerk who saw its pa
     for event in sent.last_items(if rng.below(10) == 0 { 1 + rng.below(40) } else { 1 }) {
       _ = notices_of(edit desk, event, rules)
       _ = model.apply(event, rules)
-      for listed in reports.current_list(desk, rules).votes {
+      for listed in reports.current_listing(desk, rules).list.votes {
         for id in [listed.amendment] + listed.identical {
           expect passes.has((id, desk.passages[listed.passage].version()))
         }

@@ -6,7 +6,7 @@ import ./desk { Desk }
 import ./events { Notice }
 import ./passages { Passage, Stage }
 import ./rivals
-import ./voting_list { Motion, is_put_narrowly }
+import ./voting_list { Motion, Place, is_put_narrowly }
 import ./wording { edited }
 
 pub type Report = notice(Notice) | bill(Bill) | list(VotingList) | bad_line(BadLine)
@@ -97,18 +97,21 @@ spec fn has_no_narrower_twin(passage: Passage, id: Text) -> Bool {
   }
 }
 
-pub fn current_list(desk: Desk, rules: Rules) -> VotingList {
+// The list, and where each of its votes stands, which the report doesn't show.
+pub data Listing { list: VotingList, places: List<Place> }
+
+pub fn current_listing(desk: Desk, rules: Rules) -> Listing {
   spec next = voting_list.next_votes(desk.passages, rules)
-  claim result.votes.size == next.size
+  claim result.list.votes.size == next.size
   claim every at, group in next {
-    spec vote = result.votes[at]
+    spec vote = result.list.votes[at]
     vote.passage == group.passage
       and is_put_narrowly(desk.passages[group.passage], group, vote.amendment, vote.identical)
       and vote.sponsor == desk.passages[group.passage].pending[vote.amendment].sponsor
   }
 
   // The chamber is shown the words that an adoption would put in, and the text that it would leave.
-  claim every vote in result.votes {
+  claim every vote in result.list.votes {
     spec passage = desk.passages[vote.passage]
     spec change = passage.pending[vote.amendment].change
     vote.insert == wording.join(change.words)
@@ -116,12 +119,12 @@ pub fn current_list(desk: Desk, rules: Rules) -> VotingList {
   }
 
   // Nobody can widen a vote, and so fell more, by filing a padded copy of an amendment.
-  claim every vote in result.votes {
+  claim every vote in result.list.votes {
     has_no_narrower_twin(desk.passages[vote.passage], vote.amendment)
   }
 
-  motions = voting_list.next_votes(desk.passages, rules)
-    .map(group => group.motion(desk.passages[group.passage]))
+  groups = voting_list.next_votes(desk.passages, rules)
+  motions = groups.map(group => group.motion(desk.passages[group.passage]))
   prove every at, group in next {
     every _, twin in desk.passages[group.passage].pending {
       spec passage = desk.passages[group.passage]
@@ -134,12 +137,14 @@ pub fn current_list(desk: Desk, rules: Rules) -> VotingList {
   }
 
   rival_counts = rivals.counts(desk.passages, motions)
-  VotingList {
+  list = VotingList {
     being_checked: desk.being_checked().size,
     waiting_for: voting_list.next_checks(desk.passages, rules)
       .map(((passage, amendment)) => AwaitedCheck { amendment, passage }),
     votes: List.filled_by(motions.size, at => listed_vote(desk, motions[at], rival_counts[at])),
   }
+
+  Listing { list, places: groups.map(group => group.place(rules)) }
 }
 
 fn listed_vote(desk: Desk, motion: Motion, rival_count: Int) -> ListedVote {

@@ -11,6 +11,9 @@ pub data Group { passage: Int, leader: Amendment, identical: List<Text> = [] }
 // A group as it's put to the chamber: the member that the vote is on, and the others in order.
 pub data Motion { passage: Int, amendment: Amendment, identical: List<Text> }
 
+// Where a group stands in the chamber's order, which is at its leader's rank.
+pub data Place { passage: Int, rank: List<Int> }
+
 data Candidate { passage: Int, amendment: read Amendment, rank: List<Int> }
 
 spec fn is_listable(passages: Map<Int, Passage>, number: Int, amendment: Amendment) -> Bool {
@@ -189,6 +192,10 @@ pub fn next_votes(passages: Map<Int, Passage>, rules: Rules) -> List<Group> {
   }
 
   groups
+}
+
+pub fn Group.place(self, rules: Rules) -> Place {
+  Place { passage: @passage, rank: rules.rank(@passage, @leader) }
 }
 
 pub spec fn members(group: Group) -> [Text] { [group.leader.id] + group.identical }

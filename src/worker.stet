@@ -11,8 +11,9 @@ import ./checker { Checker }
 import ./desk { Desk, Refusal }
 import ./events { Event, Notice }
 import ./journal { Journal }
-import ./reports { BadLine, Bill, Report, VotingList }
+import ./reports { BadLine, Bill, Listing, Report, VotingList }
 import ./schedule { Schedule }
+import ./voting_list { Place }
 
 // This much input at once is a backlog. That has ended when the input pauses for a `lull`, which
 // gives a pipe's writer time to refill it.
@@ -35,7 +36,10 @@ pub type Worker {
   outbox: List<Report> = [],
   issued_bill: Bill? = none,
   issued_list: VotingList? = none,
+
   schedule: Schedule,
+  listed_places: List<Place> = [],  // where each vote of the latest list stands
+  new_filings: List<Text> = [],     // the ids that were received in this round
 }
 
 pub fn Worker.new(take desk: Desk, take rules: Rules, take checker: Checker) -> Worker {
@@ -83,11 +87,13 @@ fn Worker.take_in(edit self) {
     tasks.race(() => @checker.wait(), () => read_input(has_input_ended), () => tasks.sleep(pause))
 
   started_at = Clock.monotonic()
+  @new_filings.clear()
   @collect_checks()
   is_backlog = input is :ok(chunk) and chunk.size >= backlog_bytes
   @take_input(input)
-  if not @is_list_due()
-      and @unsaved.any(event => event is :amendment(filing) and @holds_a_listed_vote(filing.id)) {
+
+  // This waits for the round's end, since a filing holds nothing if its verdict came with it.
+  if not @is_list_due() and @new_filings.any(id => @holds_a_listed_vote(id)) {
     @schedule.make_due_at_once()
   }
 
@@ -177,7 +183,11 @@ fn Worker.accept(edit self, event: Event) fails Refusal {
   claim if succeeds and event is :vote(_) | :cutoff(_) | :keep(_) { @schedule.due is :at_once }
 
   for notice in take @desk.apply(event, @rules.may_file_late) {
-    if notice.status is :received { @checker.add(notice.amendment, @desk, @rules) }
+    if notice.status is :received {
+      @checker.add(notice.amendment, @desk, @rules)
+      @new_filings.push(notice.amendment)
+    }
+
     @outbox.push(:notice(notice))
   }
 
@@ -212,23 +222,12 @@ fn Worker.issue(edit self) {
 }
 
 // Whether this amendment is being checked, and ranks ahead of a vote on its passage in the latest
-// list. Those votes have to be pending, as they are unless the list is due anyway.
+// list.
 fn Worker.holds_a_listed_vote(self, id: Str) -> Bool {
   if not @desk.awaits_check(id) { return false }
-  list = @issued_list else return false
-  (number, rank) = (@desk.passage_named_by(id), @rank_of(id))
-
-  // A group's leader is either the member that its vote is on, or the first of the others.
-  list.votes.any(vote => {
-    vote.passage == number
-      and rank < @rank_of(vote.amendment)
-      and vote.identical.first_items(1).all(other => rank < @rank_of(other))
-  })
-}
-
-fn Worker.rank_of(self, id: Str) -> List<Int> {
   (number, amendment) = @desk.pending(id)
-  @rules.rank(number, amendment)
+  rank = @rules.rank(number, amendment)
+  @listed_places.any(place => place.passage == number and rank < place.rank)
 }
 
 // Each is issued only if it differs from the last.
@@ -238,9 +237,10 @@ fn Worker.queue_bill_and_list(edit self) {
   if @issued_bill != bill { @outbox.push(:bill(bill)) }
   @issued_bill = bill
 
-  list = reports.current_list(@desk, @rules)
+  Listing { list, places } = reports.current_listing(@desk, @rules)
   if @issued_list != list { @outbox.push(:list(list)) }
   @issued_list = list
+  @listed_places = places
 
   @schedule.note_list(started_at, ended_at: Clock.monotonic())
 }
