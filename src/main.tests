@@ -6,82 +6,16 @@ import server/scenarios { CommandResult, HostProcess, run_command, start_command
 import ./chamber { Rules }
 import ./events { Event }
 import ./helpers { bill_text, check, cutoff, filing, keep, keep_whole, vote }
+import ./machine {
+  Breakage, FewJobs, Requested, allow_to_file_late, answering, answers_in, command,
+  first_passage_in, journaled, latest_bill, latest_list, lines, list_in, notices_in, reports_in,
+  send, started_checks, undecided_in, with_desk,
+}
 import ./model { Model, debated_bill, invent_rules, summary_of }
 import ./passages { Stage }
 import ./reports { Bill, BillPassage, ListedVote, Report, VotingList }
 
 with scenarios
-
-const command = "bill.txt rules.json --checker checker"
-
-fn answering(answer: Str, after: Duration) -> Script {
-  Script { steps: [:read_to_end, :sleep(after), :stdout(answer)] }
-}
-
-fn with_desk(scene: fn()) {
-  files: [(Str, [u8])] = [
-    ("bill.txt", bill_text),
-    ("rules.json", `{"list_size":2,"order":["passage","position"]}`),
-  ]
-
-  scenarios.run(main, autostart: false, files: files, () => {
-    Exec.register("checker", answering("passed", after: 10s))
-    scene()
-  })
-}
-
-fn lines(events: [Event]) -> Text { events.map(event => json.encode(event) + "\n").join("") }
-
-// Sends these events, and gives the desk some time.
-fn send(desk: HostProcess, events: [Event], then_wait: Duration = 1s) {
-  desk.type_text(lines(events))
-  wait(then_wait)
-}
-
-fn reports_in(output: Str) -> List<Report> {
-  output.lines().map(line => json.decode_strict<Report>(line) catch e { panic("{e}") })
-}
-
-fn notices_in(output: Str) -> Text {
-  reports_in(output)
-    .filter_map(report => {
-      :notice(notice) = report else return none
-      "{notice.amendment} {notice.status.name}"
-    })
-    .join(", ")
-}
-
-// The notices as the model writes them, and the bad lines.
-fn answers_in(output: Str) -> List<Text> {
-  reports_in(output).filter_map(report => match report {
-    :notice(notice) => summary_of(notice)
-    :bad_line(_) => "bad line"
-    :bill(_) | :list(_) => none
-  })
-}
-
-fn undecided_in(output: Str) -> List<Text> {
-  reports_in(output).filter_map(report => {
-    if report is :notice(notice) and notice.status is :undecided { notice.amendment } else { none }
-  })
-}
-
-fn latest_list(output: Str) -> VotingList {
-  some(:list(list)) = reports_in(output).last_where(each => each is :list(_)) else panic("no list")
-  list
-}
-
-fn latest_bill(output: Str) -> Bill {
-  some(:bill(bill)) = reports_in(output).last_where(each => each is :bill(_)) else panic("no bill")
-  bill
-}
-
-// The amendments at the head of each vote in the latest list.
-fn list_in(output: Str) -> Text {
-  latest_list(output).votes.map(each => each.amendment).join(" ")
-}
-
-fn first_passage_in(output: Str) -> BillPassage { latest_bill(output).passages[0] }
 
 test "the reports, word for word" {
   with_desk(() => {
@@ -350,14 +284,6 @@ test "a filing under another sponsor's id neither repeats nor stops the first on
   })
 }
 
-table Breakage | script: Script {
-  crashes      | Script { steps: [:stdout("passed")], code: 1 }
-  hangs        | Script { steps: [:read_to_end, :stdout("failed"), :sleep(24h)], ignores_signals: true }
-  says_nothing | Script {}
-  babbles      | Script { steps: [:stdout("failed: " + "x".repeat(70_000))] }
-  cannot_run   | Script { runnable: false }
-}
-
 test "a broken checker delays an amendment until it's mended" {
   breakage = each(Breakage.all)
   with_desk(() => {
@@ -399,7 +325,7 @@ test "while fresh checks are waiting, retries get half of the jobs" {
 
     // Four checks time out at 30s, and four more at 60s. By then the first four are due again.
     send(desk, List.filled_by(20, n => filing("A{n}", "thirty")), then_wait: 61s)
-    started = List.filled_by(Exec.calls.size, n => Exec.stdin_of(n))
+    started = started_checks()
     expect started[8..].count(request => started[..8].has(request)) == 2 and started.size == 12
   })
 }
@@ -426,8 +352,6 @@ test "a retry that's waiting when the input ends is still made, however many cam
     expect desk.wait_for_exit(1m) == exit_code and Exec.calls.size == 4
   })
 }
-
-const journaled = "{command} --journal sitting"
 
 test "a new run carries on from the journal, and repeats the checks that were cut short" {
   with_desk(() => {
@@ -607,8 +531,7 @@ test "checks that keep hanging leave room for fresh ones" {
 
     // The three retries rank ahead of it, but a job is freed for it within the timeout.
     send(desk, [filing("fresh", "2030", passage: 2)], then_wait: 31s)
-    requests = List.filled_by(Exec.calls.size, n => Exec.stdin_of(n))
-    expect requests.any(request => request.contains(`"id":"fresh"`))
+    expect started_checks().any(request => request.id == "fresh")
   })
 }
 
@@ -624,7 +547,6 @@ test "with one job, a check that broke once is tried again in the middle of a fl
   })
 }
 
-type FewJobs = Int where 1 <= it <= 4
 type FewChecks = Int where 1 <= it <= 6
 
 // Keeps every job busy for longer than a test waits, if a check takes 10s.
@@ -666,10 +588,7 @@ test "whatever the jobs, checks that keep hanging don't keep fresh ones from sta
 
     // Each waits for one timeout of its own kind and one of a retry, at most.
     send(desk, flood_for(jobs), then_wait: 1m * 3 + 1s)
-    requests = List.filled_by(Exec.calls.size, n => Exec.stdin_of(n))
-    for n in 0..3 {
-      expect requests.any(request => request.contains(`"id":"B` + "{n}\""))
-    }
+    expect ["B0", "B1", "B2"].all(id => started_checks().any(request => request.id == id))
   })
 }
 
@@ -679,15 +598,6 @@ test "checks still start in the chamber's order after an adoption has moved the 
     send(desk, [filing("long", "Minister", "Secretary of State for Justice"), filing("B", "days")])
     send(desk, [check("long"), vote("long"), filing("A", "answer")], then_wait: 11s)
     expect list_in(desk.stdout()) == "A"
-  })
-}
-
-data Requested is Json { id: Text, proposed: Text }
-
-// What each checker has been asked, in the order that they were started.
-fn started_checks() -> List<Requested> {
-  List.filled_by(Exec.calls.size, n => {
-    json.decode<Requested>(Exec.stdin_of(n)) catch e { panic("{e}") }
   })
 }
 
@@ -967,11 +877,6 @@ test "every run that finishes ends by telling the sponsors of all that's pending
       expect result.exit_code == if is_unfinished { 1 } else { 0 }
     }
   })
-}
-
-fn allow_to_file_late(take sponsors: List<Text>) {
-  rules = Rules { list_size: 2, order: [:passage, :position], may_file_late: sponsors }
-  write_file("rules.json", json.encode(rules))
 }
 
 test "a may_file_late that isn't a list of texts is named in the error" {
