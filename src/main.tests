@@ -1,9 +1,9 @@
 // These tests run the real main on a simulated machine.
 import exec { Script }
 import json { Json }
-import random
 import server/scenarios { CommandResult, HostProcess, run_command, start_command, wait, write_file }
 import ./chamber { Rules }
+import ./debate { with_debate }
 import ./events { Event }
 import ./helpers { bill_text, check, cutoff, filing, keep, keep_whole, vote }
 import ./machine {
@@ -11,7 +11,6 @@ import ./machine {
   first_passage_in, journaled, latest_bill, latest_list, lines, list_in, notices_in, reports_in,
   send, started_checks, undecided_in, with_desk,
 }
-import ./model { Model, debated_bill, invent_rules, summary_of }
 import ./passages { Stage }
 import ./reports { Bill, BillPassage, ListedVote, Report, VotingList }
 
@@ -484,24 +483,19 @@ test "an amendment that one run left undecided can be adopted in a later one" {
 
 test "a debate matches the model through kills, restarts and changes of rules" (seed: u32) {
   set_time_limit(120s)
-  with_desk(() => {
-    write_file("bill.txt", debated_bill)
-    Exec.register("checker", Breakage.hangs.script)  // Clerks give the verdicts.
-    var model = Model(), rng = random.new(seed), step = 0, last_notices = List<Text>()
+  with_debate(seed, Breakage.hangs.script, (edit debate) => {
+    var last_notices = List<Text>()
     for _ in 0..5 {
-      rules = invent_rules(edit rng)
-      write_file("rules.json", json.encode(rules))
       desk = start_command("{journaled} --jobs 2 --timeout 1h")
 
       // It starts by repeating the notices of the last round that it saved.
       var answers = copy last_notices
-      for _ in 0..1 + rng.below(8) {
+      for _ in 0..1 + debate.rng.below(8) {
         var events = List<Event>(), notices = List<Text>(), has_changed = false
-        for _ in 0..rng.below(8) {
-          event = model.invent_event(edit rng, step)
-          step += 1
+        for _ in 0..debate.rng.below(8) {
+          event = debate.invent_event()
           events.push(event)
-          if model.apply(event, rules) is some(told) {
+          if debate.apply(event) is some(told) {
             answers += told
             notices += told
             has_changed = true
@@ -513,12 +507,13 @@ test "a debate matches the model through kills, restarts and changes of rules" (
         if has_changed { last_notices = notices }
         send(desk, events)
         expect answers_in(desk.stdout()) == answers
-        expect latest_list(desk.stdout()) == model.list(rules)
-        expect latest_bill(desk.stdout()) == model.bill()
+        expect latest_list(desk.stdout()) == debate.model.list(debate.rules)
+        expect latest_bill(desk.stdout()) == debate.model.bill()
       }
 
       desk.signal(:kill)
       wait(1s)
+      debate.change_rules()
     }
   })
 }
@@ -606,28 +601,23 @@ test "in any debate, a free job goes to the check that the chamber's rules now p
   jobs: FewJobs,
 ) {
   set_time_limit(120s)
-  with_desk(() => {
-    var model = Model(), rng = random.new(seed), started = List<Text>()
-    var running = List<Text>()
-    rules = invent_rules(edit rng)
-    write_file("bill.txt", debated_bill)
-    write_file("rules.json", json.encode(rules))
-    Exec.register("checker", Breakage.hangs.script)  // Clerks give the verdicts.
+  with_debate(seed, Breakage.hangs.script, (edit debate) => {
     desk = start_command("{command} --jobs {jobs} --timeout 1h")
-    for round in 0..30 {
+    var started = List<Text>(), running = List<Text>()
+    for _ in 0..30 {
       var events = List<Event>()
-      for step in round * 5..round * 5 + 5 {
-        event = model.invent_event(edit rng, step)
-        was = copy model
-        _ = model.apply(event, rules)
-        running.retain(id => model.text_under(id) == was.text_under(id))
+      for _ in 0..5 {
+        event = debate.invent_event()
+        was = copy debate.model
+        _ = debate.apply(event)
+        running.retain(id => debate.model.text_under(id) == was.text_under(id))
         events.push(event)
       }
 
       send(desk, events)
-      unchecked = model.being_checked(rules)
-      running.retain(id => unchecked.has(id))
-      waiting = unchecked.filter(id => not running.has(id))
+      being_checked = debate.model.being_checked(debate.rules)
+      running.retain(id => being_checked.has(id))
+      waiting = being_checked.filter(id => not running.has(id))
       for id in waiting.first_items(jobs - running.size) {
         started.push(id)
         running.push(id)
@@ -662,24 +652,20 @@ test "in any debate, a checker has had time to read each listed text, and all ar
   jobs: FewJobs,
 ) {
   set_time_limit(120s)
-  with_desk(() => {
-    var model = Model(), rng = random.new(seed)
-    rules = invent_rules(edit rng)
-    write_file("bill.txt", debated_bill)
-    write_file("rules.json", json.encode(rules))
 
-    // A check takes two rounds exactly, so some end just as a vote comes in.
-    Exec.register("checker", answering("passed", after: 2s))
+  // A check takes two rounds exactly, so some end just as a vote comes in.
+  with_debate(seed, answering("passed", after: 2s), (edit debate) => {
     desk = start_command("{command} --jobs {jobs}")
     wait(1s)
-    for round in 0..25 {
-      var events = List.filled_by(2, n => model.invent_filing(edit rng, round * 2 + n))
-      for event in events { _ = model.apply(event, rules) }
-      if rng.below(2) == 0 and rng.choice(latest_list(desk.stdout()).votes) is some(listed) {
+    for _ in 0..25 {
+      var events = List.filled_by(2, _ => debate.invent_filing())
+      for event in events { _ = debate.apply(event) }
+      if debate.rng.below(2) == 0
+          and debate.rng.choice(latest_list(desk.stdout()).votes) is some(listed) {
         version = latest_bill(desk.stdout()).passages
           .first_where(each => each.number == listed.passage)?.version
         for event in [check(listed.amendment, version: version), vote(listed.amendment)] {
-          _ = model.apply(event, rules)
+          _ = debate.apply(event)
         }
 
         events.push(vote(listed.amendment))
@@ -755,24 +741,19 @@ test "in any debate, the latest list has no vote that's behind a filing which ha
   seed: u32,
 ) {
   set_time_limit(120s)
-  with_desk(() => {
-    var model = Model(), rng = random.new(seed)
-    rules = invent_rules(edit rng)
-    write_file("bill.txt", debated_bill)
-    write_file("rules.json", json.encode(rules))
-    Exec.register("checker", Breakage.hangs.script)  // Clerks give the verdicts.
+  with_debate(seed, Breakage.hangs.script, (edit debate) => {
     desk = start_command("{command} --timeout 1h")
-    for step in 0..40 {
+    for _ in 0..40 {
       // Each filing comes just after a list, so the pace is in force.
-      passes = model.being_checked(rules).map(id => check(id))
-      for event in passes { _ = model.apply(event, rules) }
+      passes = debate.model.being_checked(debate.rules).map(id => check(id))
+      for event in passes { _ = debate.apply(event) }
       send(desk, passes, then_wait: 510ms)
 
-      earlier = model.list(rules).votes
-      event = model.invent_filing(edit rng, step)
-      _ = model.apply(event, rules)
+      earlier = debate.model.list(debate.rules).votes
+      event = debate.invent_filing()
+      _ = debate.apply(event)
       send(desk, [event], then_wait: 10ms)
-      allowed = model.list(Rules { ..rules, list_size: 40 }).votes
+      allowed = debate.model.list(Rules { ..debate.rules, list_size: 40 }).votes
       for listed in latest_list(desk.stdout()).votes {
         current = allowed.first_where(each => each.amendment == listed.amendment)
         expect current is some(it) and listed == ListedVote { ..it, rivals: listed.rivals }
@@ -847,34 +828,26 @@ test "every run that finishes ends by telling the sponsors of all that's pending
   seed: u32,
 ) {
   set_time_limit(120s)
-  with_desk(() => {
-    write_file("bill.txt", debated_bill)
-    Exec.register("checker", Breakage.crashes.script)  // Clerks give the verdicts.
-    var model = Model(), rng = random.new(seed), step = 0
+  with_debate(seed, Breakage.crashes.script, (edit debate) => {
     for _ in 0..4 {
-      rules = invent_rules(edit rng)
-      write_file("rules.json", json.encode(rules))
       var events = List<Event>(), answers = List<Text>()
-      for _ in 0..rng.below(20) {
-        event = model.invent_event(edit rng, step)
-        step += 1
+      for _ in 0..debate.rng.below(20) {
+        event = debate.invent_event()
         events.push(event)
-        if model.apply(event, rules) is some(told) {
-          answers += told
-        } else {
-          answers.push("bad line")
-        }
+        if debate.apply(event) is some(told) { answers += told } else { answers.push("bad line") }
       }
 
       result = run_command(journaled, input: lines(events))
-      parting = model.parting_notices()
+      parting = debate.model.parting_notices()
       expect answers_in(result.stdout).filter(each => not each.ends_with("check_delayed"))
         == answers + parting
       expect answers_in(result.stdout.lines().last_items(parting.size).join("\n")) == parting
-      expect latest_list(result.stdout) == model.list(rules)
+      expect latest_list(result.stdout) == debate.model.list(debate.rules)
 
-      is_unfinished = answers.has("bad line") or not model.being_checked(rules).is_empty()
+      is_unfinished =
+        answers.has("bad line") or not debate.model.being_checked(debate.rules).is_empty()
       expect result.exit_code == if is_unfinished { 1 } else { 0 }
+      debate.change_rules()
     }
   })
 }
