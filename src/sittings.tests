@@ -1,42 +1,39 @@
-// Whole sittings from the owner's tickets, word for word. The checker always crashes.
+// Whole sittings from the owner's tickets, word for word.
 import exec { Script }
 import server/scenarios { run_command, write_file }
-import ./main
+import ./machine { command, journaled, with_desk }
 
 with scenarios
-
-const command = "bill.txt rules.json --checker false"
 
 const plain_bill =
   "2. Answer within thirty days, and publish the answer.\n3. This Act expires in 2030.\n"
 
-fn with_files(bill: Str, list_size: Int, scene: fn()) {
-  rules =
-    `{"list_size":` + "{list_size}" + `,"order":["passage",{"sponsor":["Government"]},"position"]}`
-  with_rules(bill, rules, scene)
-}
+const plain_rules = `{"list_size":3,"order":["passage",{"sponsor":["Government"]},"position"]}`
+const late_rules = `{"list_size":3,"order":["passage",{"sponsor":["Government"]},"position"],"may_file_late":["Government","Rapporteur"]}`
 
-fn with_rules(bill: Str, rules: Str, scene: fn()) {
-  scenarios.run(
-    main.main,
-    autostart: false,
-    files: [("bill.txt", bill), ("rules.json", rules)],
-    () => {
-      Exec.register("false", Script { code: 1 })
-      scene()
-    },
-  )
+// What a new sitting on the plain bill begins with.
+const opening: List<Text> = [
+  `{"type":"bill","passages":[{"number":2,"stage":"open","version":0,"text":"Answer within thirty days, and publish the answer."},{"number":3,"stage":"open","version":0,"text":"This Act expires in 2030."}]}`,
+  `{"type":"list","being_checked":0,"waiting_for":[],"votes":[]}`,
+]
+
+// The checker always crashes, so clerks give the verdicts.
+fn with_sitting(bill: Str = plain_bill, rules: Str = plain_rules, scene: fn()) {
+  with_desk(bill, rules, () => {
+    Exec.register("checker", Script { code: 1 })
+    scene()
+  })
 }
 
 // Returns the exit code and the reports.
-fn sit(events: [Str], options: Str = "") -> (Int, List<Text>) {
-  result = run_command(command + options, input: events.join("\n") + "\n")
+fn sit(command_line: Str, events: [Str]) -> (Int, List<Text>) {
+  result = run_command(command_line, input: events.join("\n") + "\n")
   (result.exit_code, result.stdout.lines().map(line => "{line}"))
 }
 
 test "an adoption sends back the other amendments to its passage, and no others" {
-  with_files(plain_bill, list_size: 3, () => {
-    (exit_code, reports) = sit([
+  with_sitting(() => {
+    (exit_code, reports) = sit(command, [
       `{"type":"amendment","id":"A","sponsor":"Rossi","passage":2,"insert":"working","before":"days"}`,
       `{"type":"amendment","id":"B","sponsor":"Conti","passage":2,"strike":"thirty","insert":"ten working"}`,
       `{"type":"amendment","id":"X","sponsor":"Bruno","passage":3,"strike":"2030","insert":"2035"}`,
@@ -47,28 +44,27 @@ test "an adoption sends back the other amendments to its passage, and no others"
     ])
 
     expect exit_code == 1
-    expect reports == [
-      `{"type":"bill","passages":[{"number":2,"stage":"open","version":0,"text":"Answer within thirty days, and publish the answer."},{"number":3,"stage":"open","version":0,"text":"This Act expires in 2030."}]}`,
-      `{"type":"list","being_checked":0,"waiting_for":[],"votes":[]}`,
-      `{"type":"notice","sponsor":"Rossi","amendment":"A","status":"received"}`,
-      `{"type":"notice","sponsor":"Conti","amendment":"B","status":"received"}`,
-      `{"type":"notice","sponsor":"Bruno","amendment":"X","status":"received"}`,
-      `{"type":"notice","sponsor":"Rossi","amendment":"A","status":"passed_check"}`,
-      `{"type":"notice","sponsor":"Conti","amendment":"B","status":"passed_check"}`,
-      `{"type":"notice","sponsor":"Bruno","amendment":"X","status":"passed_check"}`,
-      `{"type":"notice","sponsor":"Conti","amendment":"B","status":"adopted","vote_on":"B"}`,
-      `{"type":"bill","passages":[{"number":2,"stage":"open","version":1,"text":"Answer within ten working days, and publish the answer."},{"number":3,"stage":"open","version":0,"text":"This Act expires in 2030."}]}`,
-      `{"type":"list","being_checked":1,"waiting_for":[{"amendment":"A","passage":2}],"votes":[{"amendment":"X","sponsor":"Bruno","identical":[],"passage":3,"strike":"2030","insert":"2035","proposed":"This Act expires in 2035.","rivals":0}]}`,
-      `{"type":"notice","sponsor":"Rossi","amendment":"A","status":"check_delayed"}`,
-      `{"type":"notice","sponsor":"Rossi","amendment":"A","status":"undecided"}`,
-      `{"type":"notice","sponsor":"Bruno","amendment":"X","status":"undecided"}`,
-    ]
+    expect reports
+      == opening + [
+        `{"type":"notice","sponsor":"Rossi","amendment":"A","status":"received"}`,
+        `{"type":"notice","sponsor":"Conti","amendment":"B","status":"received"}`,
+        `{"type":"notice","sponsor":"Bruno","amendment":"X","status":"received"}`,
+        `{"type":"notice","sponsor":"Rossi","amendment":"A","status":"passed_check"}`,
+        `{"type":"notice","sponsor":"Conti","amendment":"B","status":"passed_check"}`,
+        `{"type":"notice","sponsor":"Bruno","amendment":"X","status":"passed_check"}`,
+        `{"type":"notice","sponsor":"Conti","amendment":"B","status":"adopted","vote_on":"B"}`,
+        `{"type":"bill","passages":[{"number":2,"stage":"open","version":1,"text":"Answer within ten working days, and publish the answer."},{"number":3,"stage":"open","version":0,"text":"This Act expires in 2030."}]}`,
+        `{"type":"list","being_checked":1,"waiting_for":[{"amendment":"A","passage":2}],"votes":[{"amendment":"X","sponsor":"Bruno","identical":[],"passage":3,"strike":"2030","insert":"2035","proposed":"This Act expires in 2035.","rivals":0}]}`,
+        `{"type":"notice","sponsor":"Rossi","amendment":"A","status":"check_delayed"}`,
+        `{"type":"notice","sponsor":"Rossi","amendment":"A","status":"undecided"}`,
+        `{"type":"notice","sponsor":"Bruno","amendment":"X","status":"undecided"}`,
+      ]
   })
 }
 
 test "a clerk gives the new verdicts, and can't overrule one on the current text" {
-  with_files(plain_bill, list_size: 3, () => {
-    (exit_code, reports) = sit([
+  with_sitting(() => {
+    (exit_code, reports) = sit(command, [
       `{"type":"amendment","id":"A","sponsor":"Rossi","passage":2,"insert":"working","before":"days"}`,
       `{"type":"amendment","id":"B","sponsor":"Conti","passage":2,"strike":"thirty","insert":"ten working"}`,
       `{"type":"amendment","id":"P","sponsor":"Greco","passage":2,"strike":"publish","insert":"file"}`,
@@ -86,33 +82,32 @@ test "a clerk gives the new verdicts, and can't overrule one on the current text
     ])
 
     expect exit_code == 1
-    expect reports == [
-      `{"type":"bill","passages":[{"number":2,"stage":"open","version":0,"text":"Answer within thirty days, and publish the answer."},{"number":3,"stage":"open","version":0,"text":"This Act expires in 2030."}]}`,
-      `{"type":"list","being_checked":0,"waiting_for":[],"votes":[]}`,
-      `{"type":"notice","sponsor":"Rossi","amendment":"A","status":"received"}`,
-      `{"type":"notice","sponsor":"Conti","amendment":"B","status":"received"}`,
-      `{"type":"notice","sponsor":"Greco","amendment":"P","status":"received"}`,
-      `{"type":"notice","sponsor":"Bruno","amendment":"Q","status":"received"}`,
-      `{"type":"notice","sponsor":"Rossi","amendment":"A","status":"passed_check"}`,
-      `{"type":"notice","sponsor":"Conti","amendment":"B","status":"passed_check"}`,
-      `{"type":"notice","sponsor":"Greco","amendment":"P","status":"passed_check"}`,
-      `{"type":"notice","sponsor":"Bruno","amendment":"Q","status":"passed_check"}`,
-      `{"type":"notice","sponsor":"Conti","amendment":"B","status":"adopted","vote_on":"B"}`,
-      `{"type":"notice","sponsor":"Rossi","amendment":"A","status":"failed_check","reason":"a word would be doubled"}`,
-      `{"type":"notice","sponsor":"Greco","amendment":"P","status":"passed_check"}`,
-      `{"type":"notice","sponsor":"Bruno","amendment":"Q","status":"passed_check"}`,
-      `{"type":"notice","sponsor":"Bruno","amendment":"Q","status":"rejected","vote_on":"Q"}`,
-      `{"type":"bad_line","line":14,"reason":"that amendment has passed its check already"}`,
-      `{"type":"bill","passages":[{"number":2,"stage":"open","version":1,"text":"Answer within ten working days, and publish the answer."},{"number":3,"stage":"open","version":0,"text":"This Act expires in 2030."}]}`,
-      `{"type":"list","being_checked":0,"waiting_for":[],"votes":[{"amendment":"P","sponsor":"Greco","identical":[],"passage":2,"strike":"publish","insert":"file","proposed":"Answer within ten working days, and file the answer.","rivals":0}]}`,
-      `{"type":"notice","sponsor":"Greco","amendment":"P","status":"undecided"}`,
-    ]
+    expect reports
+      == opening + [
+        `{"type":"notice","sponsor":"Rossi","amendment":"A","status":"received"}`,
+        `{"type":"notice","sponsor":"Conti","amendment":"B","status":"received"}`,
+        `{"type":"notice","sponsor":"Greco","amendment":"P","status":"received"}`,
+        `{"type":"notice","sponsor":"Bruno","amendment":"Q","status":"received"}`,
+        `{"type":"notice","sponsor":"Rossi","amendment":"A","status":"passed_check"}`,
+        `{"type":"notice","sponsor":"Conti","amendment":"B","status":"passed_check"}`,
+        `{"type":"notice","sponsor":"Greco","amendment":"P","status":"passed_check"}`,
+        `{"type":"notice","sponsor":"Bruno","amendment":"Q","status":"passed_check"}`,
+        `{"type":"notice","sponsor":"Conti","amendment":"B","status":"adopted","vote_on":"B"}`,
+        `{"type":"notice","sponsor":"Rossi","amendment":"A","status":"failed_check","reason":"a word would be doubled"}`,
+        `{"type":"notice","sponsor":"Greco","amendment":"P","status":"passed_check"}`,
+        `{"type":"notice","sponsor":"Bruno","amendment":"Q","status":"passed_check"}`,
+        `{"type":"notice","sponsor":"Bruno","amendment":"Q","status":"rejected","vote_on":"Q"}`,
+        `{"type":"bad_line","line":14,"reason":"that amendment has passed its check already"}`,
+        `{"type":"bill","passages":[{"number":2,"stage":"open","version":1,"text":"Answer within ten working days, and publish the answer."},{"number":3,"stage":"open","version":0,"text":"This Act expires in 2030."}]}`,
+        `{"type":"list","being_checked":0,"waiting_for":[],"votes":[{"amendment":"P","sponsor":"Greco","identical":[],"passage":2,"strike":"publish","insert":"file","proposed":"Answer within ten working days, and file the answer.","rivals":0}]}`,
+        `{"type":"notice","sponsor":"Greco","amendment":"P","status":"undecided"}`,
+      ]
   })
 }
 
 test "a vote counts on an amendment that's been sent back, if it has ever passed" {
-  with_files(plain_bill, list_size: 3, () => {
-    (exit_code, reports) = sit([
+  with_sitting(() => {
+    (exit_code, reports) = sit(command, [
       `{"type":"amendment","id":"B","sponsor":"Conti","passage":2,"strike":"thirty","insert":"ten working"}`,
       `{"type":"amendment","id":"P","sponsor":"Greco","passage":2,"strike":"publish","insert":"file"}`,
       `{"type":"amendment","id":"A","sponsor":"Rossi","passage":2,"insert":"working","before":"days"}`,
@@ -126,26 +121,26 @@ test "a vote counts on an amendment that's been sent back, if it has ever passed
     ])
 
     expect exit_code == 1
-    expect reports == [
-      `{"type":"bill","passages":[{"number":2,"stage":"open","version":0,"text":"Answer within thirty days, and publish the answer."},{"number":3,"stage":"open","version":0,"text":"This Act expires in 2030."}]}`,
-      `{"type":"list","being_checked":0,"waiting_for":[],"votes":[]}`,
-      `{"type":"notice","sponsor":"Conti","amendment":"B","status":"received"}`,
-      `{"type":"notice","sponsor":"Greco","amendment":"P","status":"received"}`,
-      `{"type":"notice","sponsor":"Rossi","amendment":"A","status":"received"}`,
-      `{"type":"notice","sponsor":"Conti","amendment":"B","status":"passed_check"}`,
-      `{"type":"notice","sponsor":"Greco","amendment":"P","status":"passed_check"}`,
-      `{"type":"notice","sponsor":"Conti","amendment":"B","status":"adopted","vote_on":"B"}`,
-      `{"type":"notice","sponsor":"Greco","amendment":"P","status":"adopted","vote_on":"P"}`,
-      `{"type":"bad_line","line":9,"reason":"that amendment hasn't passed its check"}`,
-      `{"type":"notice","sponsor":"Rossi","amendment":"A","status":"failed_check"}`,
-      `{"type":"bill","passages":[{"number":2,"stage":"closed","version":2,"text":"Answer within ten working days, and file the answer."},{"number":3,"stage":"open","version":0,"text":"This Act expires in 2030."}]}`,
-    ]
+    expect reports
+      == opening + [
+        `{"type":"notice","sponsor":"Conti","amendment":"B","status":"received"}`,
+        `{"type":"notice","sponsor":"Greco","amendment":"P","status":"received"}`,
+        `{"type":"notice","sponsor":"Rossi","amendment":"A","status":"received"}`,
+        `{"type":"notice","sponsor":"Conti","amendment":"B","status":"passed_check"}`,
+        `{"type":"notice","sponsor":"Greco","amendment":"P","status":"passed_check"}`,
+        `{"type":"notice","sponsor":"Conti","amendment":"B","status":"adopted","vote_on":"B"}`,
+        `{"type":"notice","sponsor":"Greco","amendment":"P","status":"adopted","vote_on":"P"}`,
+        `{"type":"bad_line","line":9,"reason":"that amendment hasn't passed its check"}`,
+        `{"type":"notice","sponsor":"Rossi","amendment":"A","status":"failed_check"}`,
+        `{"type":"bill","passages":[{"number":2,"stage":"closed","version":2,"text":"Answer within ten working days, and file the answer."},{"number":3,"stage":"open","version":0,"text":"This Act expires in 2030."}]}`,
+      ]
   })
 }
 
 test "a held group takes no place, and a vote on it still counts" {
-  with_files(plain_bill, list_size: 2, () => {
-    (exit_code, reports) = sit([
+  rules = `{"list_size":2,"order":["passage",{"sponsor":["Government"]},"position"]}`
+  with_sitting(rules: rules, () => {
+    (exit_code, reports) = sit(command, [
       `{"type":"amendment","id":"R","sponsor":"Rossi","passage":2,"strike":"thirty","insert":"ten"}`,
       `{"type":"amendment","id":"G","sponsor":"Government","passage":2,"strike":"thirty","insert":"sixty"}`,
       `{"type":"amendment","id":"F","sponsor":"Government","passage":2,"strike":"Answer","insert":"Reply"}`,
@@ -160,73 +155,65 @@ test "a held group takes no place, and a vote on it still counts" {
     ])
 
     expect exit_code == 1
-    expect reports == [
-      `{"type":"bill","passages":[{"number":2,"stage":"open","version":0,"text":"Answer within thirty days, and publish the answer."},{"number":3,"stage":"open","version":0,"text":"This Act expires in 2030."}]}`,
-      `{"type":"list","being_checked":0,"waiting_for":[],"votes":[]}`,
-      `{"type":"notice","sponsor":"Rossi","amendment":"R","status":"received"}`,
-      `{"type":"notice","sponsor":"Government","amendment":"G","status":"received"}`,
-      `{"type":"notice","sponsor":"Government","amendment":"F","status":"received"}`,
-      `{"type":"notice","sponsor":"Greco","amendment":"P","status":"received"}`,
-      `{"type":"notice","sponsor":"Bruno","amendment":"X","status":"received"}`,
-      `{"type":"notice","sponsor":"Rossi","amendment":"R","status":"passed_check"}`,
-      `{"type":"notice","sponsor":"Government","amendment":"F","status":"passed_check"}`,
-      `{"type":"notice","sponsor":"Greco","amendment":"P","status":"passed_check"}`,
-      `{"type":"notice","sponsor":"Bruno","amendment":"X","status":"passed_check"}`,
-      `{"type":"notice","sponsor":"Greco","amendment":"P","status":"rejected","vote_on":"P"}`,
-      `{"type":"bill","passages":[{"number":2,"stage":"closing","version":0,"text":"Answer within thirty days, and publish the answer."},{"number":3,"stage":"open","version":0,"text":"This Act expires in 2030."}]}`,
-      `{"type":"list","being_checked":1,"waiting_for":[{"amendment":"G","passage":2}],"votes":[{"amendment":"F","sponsor":"Government","identical":[],"passage":2,"strike":"Answer","insert":"Reply","proposed":"Reply within thirty days, and publish the answer.","rivals":0},{"amendment":"X","sponsor":"Bruno","identical":[],"passage":3,"strike":"2030","insert":"2035","proposed":"This Act expires in 2035.","rivals":0}]}`,
-      `{"type":"notice","sponsor":"Government","amendment":"G","status":"check_delayed"}`,
-      `{"type":"notice","sponsor":"Rossi","amendment":"R","status":"undecided"}`,
-      `{"type":"notice","sponsor":"Government","amendment":"G","status":"undecided"}`,
-      `{"type":"notice","sponsor":"Government","amendment":"F","status":"undecided"}`,
-      `{"type":"notice","sponsor":"Bruno","amendment":"X","status":"undecided"}`,
-    ]
+    expect reports
+      == opening + [
+        `{"type":"notice","sponsor":"Rossi","amendment":"R","status":"received"}`,
+        `{"type":"notice","sponsor":"Government","amendment":"G","status":"received"}`,
+        `{"type":"notice","sponsor":"Government","amendment":"F","status":"received"}`,
+        `{"type":"notice","sponsor":"Greco","amendment":"P","status":"received"}`,
+        `{"type":"notice","sponsor":"Bruno","amendment":"X","status":"received"}`,
+        `{"type":"notice","sponsor":"Rossi","amendment":"R","status":"passed_check"}`,
+        `{"type":"notice","sponsor":"Government","amendment":"F","status":"passed_check"}`,
+        `{"type":"notice","sponsor":"Greco","amendment":"P","status":"passed_check"}`,
+        `{"type":"notice","sponsor":"Bruno","amendment":"X","status":"passed_check"}`,
+        `{"type":"notice","sponsor":"Greco","amendment":"P","status":"rejected","vote_on":"P"}`,
+        `{"type":"bill","passages":[{"number":2,"stage":"closing","version":0,"text":"Answer within thirty days, and publish the answer."},{"number":3,"stage":"open","version":0,"text":"This Act expires in 2030."}]}`,
+        `{"type":"list","being_checked":1,"waiting_for":[{"amendment":"G","passage":2}],"votes":[{"amendment":"F","sponsor":"Government","identical":[],"passage":2,"strike":"Answer","insert":"Reply","proposed":"Reply within thirty days, and publish the answer.","rivals":0},{"amendment":"X","sponsor":"Bruno","identical":[],"passage":3,"strike":"2030","insert":"2035","proposed":"This Act expires in 2035.","rivals":0}]}`,
+        `{"type":"notice","sponsor":"Government","amendment":"G","status":"check_delayed"}`,
+        `{"type":"notice","sponsor":"Rossi","amendment":"R","status":"undecided"}`,
+        `{"type":"notice","sponsor":"Government","amendment":"G","status":"undecided"}`,
+        `{"type":"notice","sponsor":"Government","amendment":"F","status":"undecided"}`,
+        `{"type":"notice","sponsor":"Bruno","amendment":"X","status":"undecided"}`,
+      ]
   })
 }
 
 test "filings are held to their versions, and a journal carries on the undecided" {
-  with_files(plain_bill, list_size: 3, () => {
-    (exit_code, reports) = sit(
-      [
-        `{"type":"amendment","id":"A","sponsor":"Rossi","passage":2,"version":0,"strike":"thirty days","insert":"ten days, or thirty weeks"}`,
-        `{"type":"check","amendment":"A","result":"passed"}`,
-        `{"type":"vote","amendment":"A","result":"adopted"}`,
-        `{"type":"amendment","id":"B","sponsor":"Conti","passage":2,"version":0,"strike":"thirty","insert":"sixty"}`,
-        `{"type":"amendment","id":"C","sponsor":"Conti","passage":2,"version":1,"strike":"ten","insert":"sixty"}`,
-        `{"type":"amendment","id":"D","sponsor":"Bruno","passage":3,"version":1,"strike":"2040","insert":"2035"}`,
-        `{"type":"amendment","id":"X","sponsor":"Bruno","passage":3,"strike":"2030","insert":"2035"}`,
-        `{"type":"check","amendment":"C","result":"passed"}`,
-        `{"type":"check","amendment":"X","result":"passed"}`,
-      ],
-      " --journal sitting",
-    )
+  with_sitting(() => {
+    (exit_code, reports) = sit(journaled, [
+      `{"type":"amendment","id":"A","sponsor":"Rossi","passage":2,"version":0,"strike":"thirty days","insert":"ten days, or thirty weeks"}`,
+      `{"type":"check","amendment":"A","result":"passed"}`,
+      `{"type":"vote","amendment":"A","result":"adopted"}`,
+      `{"type":"amendment","id":"B","sponsor":"Conti","passage":2,"version":0,"strike":"thirty","insert":"sixty"}`,
+      `{"type":"amendment","id":"C","sponsor":"Conti","passage":2,"version":1,"strike":"ten","insert":"sixty"}`,
+      `{"type":"amendment","id":"D","sponsor":"Bruno","passage":3,"version":1,"strike":"2040","insert":"2035"}`,
+      `{"type":"amendment","id":"X","sponsor":"Bruno","passage":3,"strike":"2030","insert":"2035"}`,
+      `{"type":"check","amendment":"C","result":"passed"}`,
+      `{"type":"check","amendment":"X","result":"passed"}`,
+    ])
 
     expect exit_code == 0
-    expect reports == [
-      `{"type":"bill","passages":[{"number":2,"stage":"open","version":0,"text":"Answer within thirty days, and publish the answer."},{"number":3,"stage":"open","version":0,"text":"This Act expires in 2030."}]}`,
-      `{"type":"list","being_checked":0,"waiting_for":[],"votes":[]}`,
-      `{"type":"notice","sponsor":"Rossi","amendment":"A","status":"received"}`,
-      `{"type":"notice","sponsor":"Rossi","amendment":"A","status":"passed_check"}`,
-      `{"type":"notice","sponsor":"Rossi","amendment":"A","status":"adopted","vote_on":"A"}`,
-      `{"type":"notice","sponsor":"Conti","amendment":"B","status":"refused","reason":"the passage is at version 1"}`,
-      `{"type":"notice","sponsor":"Conti","amendment":"C","status":"received"}`,
-      `{"type":"notice","sponsor":"Bruno","amendment":"D","status":"refused","reason":"the passage is at version 0"}`,
-      `{"type":"notice","sponsor":"Bruno","amendment":"X","status":"received"}`,
-      `{"type":"notice","sponsor":"Conti","amendment":"C","status":"passed_check"}`,
-      `{"type":"notice","sponsor":"Bruno","amendment":"X","status":"passed_check"}`,
-      `{"type":"bill","passages":[{"number":2,"stage":"open","version":1,"text":"Answer within ten days, or thirty weeks, and publish the answer."},{"number":3,"stage":"open","version":0,"text":"This Act expires in 2030."}]}`,
-      `{"type":"list","being_checked":0,"waiting_for":[],"votes":[{"amendment":"C","sponsor":"Conti","identical":[],"passage":2,"strike":"ten","insert":"sixty","proposed":"Answer within sixty days, or thirty weeks, and publish the answer.","rivals":0},{"amendment":"X","sponsor":"Bruno","identical":[],"passage":3,"strike":"2030","insert":"2035","proposed":"This Act expires in 2035.","rivals":0}]}`,
-      `{"type":"notice","sponsor":"Conti","amendment":"C","status":"undecided"}`,
-      `{"type":"notice","sponsor":"Bruno","amendment":"X","status":"undecided"}`,
-    ]
+    expect reports
+      == opening + [
+        `{"type":"notice","sponsor":"Rossi","amendment":"A","status":"received"}`,
+        `{"type":"notice","sponsor":"Rossi","amendment":"A","status":"passed_check"}`,
+        `{"type":"notice","sponsor":"Rossi","amendment":"A","status":"adopted","vote_on":"A"}`,
+        `{"type":"notice","sponsor":"Conti","amendment":"B","status":"refused","reason":"the passage is at version 1"}`,
+        `{"type":"notice","sponsor":"Conti","amendment":"C","status":"received"}`,
+        `{"type":"notice","sponsor":"Bruno","amendment":"D","status":"refused","reason":"the passage is at version 0"}`,
+        `{"type":"notice","sponsor":"Bruno","amendment":"X","status":"received"}`,
+        `{"type":"notice","sponsor":"Conti","amendment":"C","status":"passed_check"}`,
+        `{"type":"notice","sponsor":"Bruno","amendment":"X","status":"passed_check"}`,
+        `{"type":"bill","passages":[{"number":2,"stage":"open","version":1,"text":"Answer within ten days, or thirty weeks, and publish the answer."},{"number":3,"stage":"open","version":0,"text":"This Act expires in 2030."}]}`,
+        `{"type":"list","being_checked":0,"waiting_for":[],"votes":[{"amendment":"C","sponsor":"Conti","identical":[],"passage":2,"strike":"ten","insert":"sixty","proposed":"Answer within sixty days, or thirty weeks, and publish the answer.","rivals":0},{"amendment":"X","sponsor":"Bruno","identical":[],"passage":3,"strike":"2030","insert":"2035","proposed":"This Act expires in 2035.","rivals":0}]}`,
+        `{"type":"notice","sponsor":"Conti","amendment":"C","status":"undecided"}`,
+        `{"type":"notice","sponsor":"Bruno","amendment":"X","status":"undecided"}`,
+      ]
 
-    (next_exit_code, next_reports) = sit(
-      [
-        `{"type":"vote","amendment":"C","result":"adopted"}`,
-        `{"type":"amendment","id":"E","sponsor":"Greco","passage":2,"version":1,"strike":"publish","insert":"file"}`,
-      ],
-      " --journal sitting",
-    )
+    (next_exit_code, next_reports) = sit(journaled, [
+      `{"type":"vote","amendment":"C","result":"adopted"}`,
+      `{"type":"amendment","id":"E","sponsor":"Greco","passage":2,"version":1,"strike":"publish","insert":"file"}`,
+    ])
 
     expect next_exit_code == 0
     expect next_reports == [
@@ -244,8 +231,8 @@ test "filings are held to their versions, and a journal carries on the undecided
 test "words in brackets are quoted, grouped and issued" {
   bill =
     "1. A “public body” replies in time (thirty days), under section 3(a) [as of 31\u{a0}May].\n"
-  with_files(bill, list_size: 3, () => {
-    (exit_code, reports) = sit([
+  with_sitting(bill: bill, () => {
+    (exit_code, reports) = sit(command, [
       `{"type":"amendment","id":"A","sponsor":"Rossi","passage":1,"strike":"thirty","insert":"ten"}`,
       `{"type":"amendment","id":"B","sponsor":"Conti","passage":1,"strike":"(thirty","insert":"( ten"}`,
       `{"type":"amendment","id":"C","sponsor":"Greco","passage":1,"strike":"public","insert":"state"}`,
@@ -286,8 +273,8 @@ test "words in brackets are quoted, grouped and issued" {
 }
 
 test "a bill's lines end in carriage returns" {
-  with_files("1. One.\r2. Two.\r\n3. Three.\r", list_size: 3, () => {
-    (exit_code, reports) = sit([`{"type":"cutoff","passage":2}`])
+  with_sitting(bill: "1. One.\r2. Two.\r\n3. Three.\r", () => {
+    (exit_code, reports) = sit(command, [`{"type":"cutoff","passage":2}`])
 
     expect exit_code == 0
     expect reports == [
@@ -299,8 +286,8 @@ test "a bill's lines end in carriage returns" {
 }
 
 test "a keep precludes what would change its words, and leaves what only borders them" {
-  with_files(plain_bill, list_size: 3, () => {
-    (exit_code, reports) = sit([
+  with_sitting(() => {
+    (exit_code, reports) = sit(command, [
       `{"type":"amendment","id":"A","sponsor":"Rossi","passage":2,"strike":"thirty","insert":"ten"}`,
       `{"type":"amendment","id":"B","sponsor":"Conti","passage":2,"insert":"working","before":"days"}`,
       `{"type":"amendment","id":"C","sponsor":"Greco","passage":2,"strike":"days, and publish the answer","insert":"days"}`,
@@ -319,39 +306,39 @@ test "a keep precludes what would change its words, and leaves what only borders
     ])
 
     expect exit_code == 1
-    expect reports == [
-      `{"type":"bill","passages":[{"number":2,"stage":"open","version":0,"text":"Answer within thirty days, and publish the answer."},{"number":3,"stage":"open","version":0,"text":"This Act expires in 2030."}]}`,
-      `{"type":"list","being_checked":0,"waiting_for":[],"votes":[]}`,
-      `{"type":"notice","sponsor":"Rossi","amendment":"A","status":"received"}`,
-      `{"type":"notice","sponsor":"Conti","amendment":"B","status":"received"}`,
-      `{"type":"notice","sponsor":"Greco","amendment":"C","status":"received"}`,
-      `{"type":"notice","sponsor":"Government","amendment":"G","status":"received"}`,
-      `{"type":"notice","sponsor":"Bruno","amendment":"D","status":"received"}`,
-      `{"type":"notice","sponsor":"Bruno","amendment":"E","status":"received"}`,
-      `{"type":"notice","sponsor":"Rossi","amendment":"X","status":"received"}`,
-      `{"type":"notice","sponsor":"Rossi","amendment":"A","status":"passed_check"}`,
-      `{"type":"notice","sponsor":"Conti","amendment":"B","status":"passed_check"}`,
-      `{"type":"notice","sponsor":"Greco","amendment":"C","status":"passed_check"}`,
-      `{"type":"notice","sponsor":"Bruno","amendment":"D","status":"passed_check"}`,
-      `{"type":"notice","sponsor":"Bruno","amendment":"E","status":"passed_check"}`,
-      `{"type":"notice","sponsor":"Rossi","amendment":"X","status":"passed_check"}`,
-      `{"type":"notice","sponsor":"Rossi","amendment":"A","status":"precluded"}`,
-      `{"type":"notice","sponsor":"Conti","amendment":"B","status":"precluded"}`,
-      `{"type":"notice","sponsor":"Greco","amendment":"C","status":"precluded"}`,
-      `{"type":"notice","sponsor":"Government","amendment":"G","status":"precluded"}`,
-      `{"type":"bad_line","line":15,"reason":"that amendment is no longer pending"}`,
-      `{"type":"bill","passages":[{"number":2,"stage":"open","version":0,"text":"Answer within thirty days, and publish the answer.","kept":[{"at":3,"words":"thirty days"}]},{"number":3,"stage":"open","version":0,"text":"This Act expires in 2030."}]}`,
-      `{"type":"list","being_checked":0,"waiting_for":[],"votes":[{"amendment":"D","sponsor":"Bruno","identical":[],"passage":2,"strike":"","insert":"at most","proposed":"Answer within at most thirty days, and publish the answer.","rivals":0},{"amendment":"E","sponsor":"Bruno","identical":[],"passage":2,"strike":"","insert":"of receipt","proposed":"Answer within thirty days of receipt, and publish the answer.","rivals":0},{"amendment":"X","sponsor":"Rossi","identical":[],"passage":3,"strike":"2030","insert":"2035","proposed":"This Act expires in 2035.","rivals":0}]}`,
-      `{"type":"notice","sponsor":"Bruno","amendment":"D","status":"undecided"}`,
-      `{"type":"notice","sponsor":"Bruno","amendment":"E","status":"undecided"}`,
-      `{"type":"notice","sponsor":"Rossi","amendment":"X","status":"undecided"}`,
-    ]
+    expect reports
+      == opening + [
+        `{"type":"notice","sponsor":"Rossi","amendment":"A","status":"received"}`,
+        `{"type":"notice","sponsor":"Conti","amendment":"B","status":"received"}`,
+        `{"type":"notice","sponsor":"Greco","amendment":"C","status":"received"}`,
+        `{"type":"notice","sponsor":"Government","amendment":"G","status":"received"}`,
+        `{"type":"notice","sponsor":"Bruno","amendment":"D","status":"received"}`,
+        `{"type":"notice","sponsor":"Bruno","amendment":"E","status":"received"}`,
+        `{"type":"notice","sponsor":"Rossi","amendment":"X","status":"received"}`,
+        `{"type":"notice","sponsor":"Rossi","amendment":"A","status":"passed_check"}`,
+        `{"type":"notice","sponsor":"Conti","amendment":"B","status":"passed_check"}`,
+        `{"type":"notice","sponsor":"Greco","amendment":"C","status":"passed_check"}`,
+        `{"type":"notice","sponsor":"Bruno","amendment":"D","status":"passed_check"}`,
+        `{"type":"notice","sponsor":"Bruno","amendment":"E","status":"passed_check"}`,
+        `{"type":"notice","sponsor":"Rossi","amendment":"X","status":"passed_check"}`,
+        `{"type":"notice","sponsor":"Rossi","amendment":"A","status":"precluded"}`,
+        `{"type":"notice","sponsor":"Conti","amendment":"B","status":"precluded"}`,
+        `{"type":"notice","sponsor":"Greco","amendment":"C","status":"precluded"}`,
+        `{"type":"notice","sponsor":"Government","amendment":"G","status":"precluded"}`,
+        `{"type":"bad_line","line":15,"reason":"that amendment is no longer pending"}`,
+        `{"type":"bill","passages":[{"number":2,"stage":"open","version":0,"text":"Answer within thirty days, and publish the answer.","kept":[{"at":3,"words":"thirty days"}]},{"number":3,"stage":"open","version":0,"text":"This Act expires in 2030."}]}`,
+        `{"type":"list","being_checked":0,"waiting_for":[],"votes":[{"amendment":"D","sponsor":"Bruno","identical":[],"passage":2,"strike":"","insert":"at most","proposed":"Answer within at most thirty days, and publish the answer.","rivals":0},{"amendment":"E","sponsor":"Bruno","identical":[],"passage":2,"strike":"","insert":"of receipt","proposed":"Answer within thirty days of receipt, and publish the answer.","rivals":0},{"amendment":"X","sponsor":"Rossi","identical":[],"passage":3,"strike":"2030","insert":"2035","proposed":"This Act expires in 2035.","rivals":0}]}`,
+        `{"type":"notice","sponsor":"Bruno","amendment":"D","status":"undecided"}`,
+        `{"type":"notice","sponsor":"Bruno","amendment":"E","status":"undecided"}`,
+        `{"type":"notice","sponsor":"Rossi","amendment":"X","status":"undecided"}`,
+      ]
   })
 }
 
 test "each listed vote has its number of rivals" {
-  with_files(plain_bill, list_size: 6, () => {
-    (exit_code, reports) = sit([
+  rules = `{"list_size":6,"order":["passage",{"sponsor":["Government"]},"position"]}`
+  with_sitting(rules: rules, () => {
+    (exit_code, reports) = sit(command, [
       `{"type":"amendment","id":"A","sponsor":"Rossi","passage":2,"strike":"thirty","insert":"ten"}`,
       `{"type":"amendment","id":"B","sponsor":"Conti","passage":2,"strike":"thirty days","insert":"ten days"}`,
       `{"type":"amendment","id":"C","sponsor":"Greco","passage":2,"strike":"thirty days","insert":"a month"}`,
@@ -369,39 +356,38 @@ test "each listed vote has its number of rivals" {
     ])
 
     expect exit_code == 1
-    expect reports == [
-      `{"type":"bill","passages":[{"number":2,"stage":"open","version":0,"text":"Answer within thirty days, and publish the answer."},{"number":3,"stage":"open","version":0,"text":"This Act expires in 2030."}]}`,
-      `{"type":"list","being_checked":0,"waiting_for":[],"votes":[]}`,
-      `{"type":"notice","sponsor":"Rossi","amendment":"A","status":"received"}`,
-      `{"type":"notice","sponsor":"Conti","amendment":"B","status":"received"}`,
-      `{"type":"notice","sponsor":"Greco","amendment":"C","status":"received"}`,
-      `{"type":"notice","sponsor":"Bruno","amendment":"D","status":"received"}`,
-      `{"type":"notice","sponsor":"Bruno","amendment":"E","status":"received"}`,
-      `{"type":"notice","sponsor":"Greco","amendment":"F","status":"received"}`,
-      `{"type":"notice","sponsor":"Rossi","amendment":"X","status":"received"}`,
-      `{"type":"notice","sponsor":"Rossi","amendment":"A","status":"passed_check"}`,
-      `{"type":"notice","sponsor":"Conti","amendment":"B","status":"passed_check"}`,
-      `{"type":"notice","sponsor":"Greco","amendment":"C","status":"passed_check"}`,
-      `{"type":"notice","sponsor":"Bruno","amendment":"D","status":"passed_check"}`,
-      `{"type":"notice","sponsor":"Bruno","amendment":"E","status":"passed_check"}`,
-      `{"type":"notice","sponsor":"Rossi","amendment":"X","status":"passed_check"}`,
-      `{"type":"bill","passages":[{"number":2,"stage":"closing","version":0,"text":"Answer within thirty days, and publish the answer."},{"number":3,"stage":"open","version":0,"text":"This Act expires in 2030."}]}`,
-      `{"type":"list","being_checked":1,"waiting_for":[{"amendment":"F","passage":2}],"votes":[{"amendment":"A","sponsor":"Rossi","identical":["B"],"passage":2,"strike":"thirty","insert":"ten","proposed":"Answer within ten days, and publish the answer.","rivals":1},{"amendment":"C","sponsor":"Greco","identical":[],"passage":2,"strike":"thirty days","insert":"a month","proposed":"Answer within a month, and publish the answer.","rivals":5},{"amendment":"D","sponsor":"Bruno","identical":[],"passage":2,"strike":"","insert":"working","proposed":"Answer within thirty working days, and publish the answer.","rivals":1},{"amendment":"E","sponsor":"Bruno","identical":[],"passage":2,"strike":"","insert":"clear","proposed":"Answer within thirty clear days, and publish the answer.","rivals":1},{"amendment":"X","sponsor":"Rossi","identical":[],"passage":3,"strike":"2030","insert":"2035","proposed":"This Act expires in 2035.","rivals":0}]}`,
-      `{"type":"notice","sponsor":"Greco","amendment":"F","status":"check_delayed"}`,
-      `{"type":"notice","sponsor":"Rossi","amendment":"A","status":"undecided"}`,
-      `{"type":"notice","sponsor":"Conti","amendment":"B","status":"undecided"}`,
-      `{"type":"notice","sponsor":"Greco","amendment":"C","status":"undecided"}`,
-      `{"type":"notice","sponsor":"Bruno","amendment":"D","status":"undecided"}`,
-      `{"type":"notice","sponsor":"Bruno","amendment":"E","status":"undecided"}`,
-      `{"type":"notice","sponsor":"Greco","amendment":"F","status":"undecided"}`,
-      `{"type":"notice","sponsor":"Rossi","amendment":"X","status":"undecided"}`,
-    ]
+    expect reports
+      == opening + [
+        `{"type":"notice","sponsor":"Rossi","amendment":"A","status":"received"}`,
+        `{"type":"notice","sponsor":"Conti","amendment":"B","status":"received"}`,
+        `{"type":"notice","sponsor":"Greco","amendment":"C","status":"received"}`,
+        `{"type":"notice","sponsor":"Bruno","amendment":"D","status":"received"}`,
+        `{"type":"notice","sponsor":"Bruno","amendment":"E","status":"received"}`,
+        `{"type":"notice","sponsor":"Greco","amendment":"F","status":"received"}`,
+        `{"type":"notice","sponsor":"Rossi","amendment":"X","status":"received"}`,
+        `{"type":"notice","sponsor":"Rossi","amendment":"A","status":"passed_check"}`,
+        `{"type":"notice","sponsor":"Conti","amendment":"B","status":"passed_check"}`,
+        `{"type":"notice","sponsor":"Greco","amendment":"C","status":"passed_check"}`,
+        `{"type":"notice","sponsor":"Bruno","amendment":"D","status":"passed_check"}`,
+        `{"type":"notice","sponsor":"Bruno","amendment":"E","status":"passed_check"}`,
+        `{"type":"notice","sponsor":"Rossi","amendment":"X","status":"passed_check"}`,
+        `{"type":"bill","passages":[{"number":2,"stage":"closing","version":0,"text":"Answer within thirty days, and publish the answer."},{"number":3,"stage":"open","version":0,"text":"This Act expires in 2030."}]}`,
+        `{"type":"list","being_checked":1,"waiting_for":[{"amendment":"F","passage":2}],"votes":[{"amendment":"A","sponsor":"Rossi","identical":["B"],"passage":2,"strike":"thirty","insert":"ten","proposed":"Answer within ten days, and publish the answer.","rivals":1},{"amendment":"C","sponsor":"Greco","identical":[],"passage":2,"strike":"thirty days","insert":"a month","proposed":"Answer within a month, and publish the answer.","rivals":5},{"amendment":"D","sponsor":"Bruno","identical":[],"passage":2,"strike":"","insert":"working","proposed":"Answer within thirty working days, and publish the answer.","rivals":1},{"amendment":"E","sponsor":"Bruno","identical":[],"passage":2,"strike":"","insert":"clear","proposed":"Answer within thirty clear days, and publish the answer.","rivals":1},{"amendment":"X","sponsor":"Rossi","identical":[],"passage":3,"strike":"2030","insert":"2035","proposed":"This Act expires in 2035.","rivals":0}]}`,
+        `{"type":"notice","sponsor":"Greco","amendment":"F","status":"check_delayed"}`,
+        `{"type":"notice","sponsor":"Rossi","amendment":"A","status":"undecided"}`,
+        `{"type":"notice","sponsor":"Conti","amendment":"B","status":"undecided"}`,
+        `{"type":"notice","sponsor":"Greco","amendment":"C","status":"undecided"}`,
+        `{"type":"notice","sponsor":"Bruno","amendment":"D","status":"undecided"}`,
+        `{"type":"notice","sponsor":"Bruno","amendment":"E","status":"undecided"}`,
+        `{"type":"notice","sponsor":"Greco","amendment":"F","status":"undecided"}`,
+        `{"type":"notice","sponsor":"Rossi","amendment":"X","status":"undecided"}`,
+      ]
   })
 }
 
 test "a filing on kept words is refused, wherever an adoption has moved them" {
-  with_files(plain_bill, list_size: 3, () => {
-    (exit_code, reports) = sit([
+  with_sitting(() => {
+    (exit_code, reports) = sit(command, [
       `{"type":"keep","passage":2,"words":"thirty days","version":0}`,
       `{"type":"amendment","id":"A","sponsor":"Rossi","passage":2,"strike":"thirty","insert":"ten"}`,
       `{"type":"amendment","id":"B","sponsor":"Conti","passage":2,"insert":"working","before":"days"}`,
@@ -416,29 +402,28 @@ test "a filing on kept words is refused, wherever an adoption has moved them" {
     ])
 
     expect exit_code == 0
-    expect reports == [
-      `{"type":"bill","passages":[{"number":2,"stage":"open","version":0,"text":"Answer within thirty days, and publish the answer."},{"number":3,"stage":"open","version":0,"text":"This Act expires in 2030."}]}`,
-      `{"type":"list","being_checked":0,"waiting_for":[],"votes":[]}`,
-      `{"type":"notice","sponsor":"Rossi","amendment":"A","status":"refused","reason":"it would change words that the chamber has kept"}`,
-      `{"type":"notice","sponsor":"Conti","amendment":"B","status":"refused","reason":"it would change words that the chamber has kept"}`,
-      `{"type":"notice","sponsor":"Greco","amendment":"C","status":"refused","reason":"it would change words that the chamber has kept"}`,
-      `{"type":"notice","sponsor":"Bruno","amendment":"D","status":"received"}`,
-      `{"type":"notice","sponsor":"Bruno","amendment":"D","status":"passed_check"}`,
-      `{"type":"notice","sponsor":"Bruno","amendment":"D","status":"adopted","vote_on":"D"}`,
-      `{"type":"notice","sponsor":"Rossi","amendment":"E","status":"refused","reason":"it would change words that the chamber has kept"}`,
-      `{"type":"notice","sponsor":"Rossi","amendment":"F","status":"refused","reason":"the passage is at version 1"}`,
-      `{"type":"notice","sponsor":"Conti","amendment":"H","status":"received"}`,
-      `{"type":"notice","sponsor":"Conti","amendment":"H","status":"passed_check"}`,
-      `{"type":"bill","passages":[{"number":2,"stage":"open","version":1,"text":"Answer in no more than thirty days, and publish the answer.","kept":[{"at":6,"words":"thirty days"}]},{"number":3,"stage":"open","version":0,"text":"This Act expires in 2030."}]}`,
-      `{"type":"list","being_checked":0,"waiting_for":[],"votes":[{"amendment":"H","sponsor":"Conti","identical":[],"passage":2,"strike":"no more","insert":"less","proposed":"Answer in less than thirty days, and publish the answer.","rivals":0}]}`,
-      `{"type":"notice","sponsor":"Conti","amendment":"H","status":"undecided"}`,
-    ]
+    expect reports
+      == opening + [
+        `{"type":"notice","sponsor":"Rossi","amendment":"A","status":"refused","reason":"it would change words that the chamber has kept"}`,
+        `{"type":"notice","sponsor":"Conti","amendment":"B","status":"refused","reason":"it would change words that the chamber has kept"}`,
+        `{"type":"notice","sponsor":"Greco","amendment":"C","status":"refused","reason":"it would change words that the chamber has kept"}`,
+        `{"type":"notice","sponsor":"Bruno","amendment":"D","status":"received"}`,
+        `{"type":"notice","sponsor":"Bruno","amendment":"D","status":"passed_check"}`,
+        `{"type":"notice","sponsor":"Bruno","amendment":"D","status":"adopted","vote_on":"D"}`,
+        `{"type":"notice","sponsor":"Rossi","amendment":"E","status":"refused","reason":"it would change words that the chamber has kept"}`,
+        `{"type":"notice","sponsor":"Rossi","amendment":"F","status":"refused","reason":"the passage is at version 1"}`,
+        `{"type":"notice","sponsor":"Conti","amendment":"H","status":"received"}`,
+        `{"type":"notice","sponsor":"Conti","amendment":"H","status":"passed_check"}`,
+        `{"type":"bill","passages":[{"number":2,"stage":"open","version":1,"text":"Answer in no more than thirty days, and publish the answer.","kept":[{"at":6,"words":"thirty days"}]},{"number":3,"stage":"open","version":0,"text":"This Act expires in 2030."}]}`,
+        `{"type":"list","being_checked":0,"waiting_for":[],"votes":[{"amendment":"H","sponsor":"Conti","identical":[],"passage":2,"strike":"no more","insert":"less","proposed":"Answer in less than thirty days, and publish the answer.","rivals":0}]}`,
+        `{"type":"notice","sponsor":"Conti","amendment":"H","status":"undecided"}`,
+      ]
   })
 }
 
 test "keeps join where they share a word, and keep only the words that they quote" {
-  with_files("1. The Minister shall answer, and shall publish the answer.\n", list_size: 3, () => {
-    (exit_code, reports) = sit([
+  with_sitting(bill: "1. The Minister shall answer, and shall publish the answer.\n", () => {
+    (exit_code, reports) = sit(command, [
       `{"type":"keep","passage":1,"words":"shall"}`,
       `{"type":"keep","passage":1,"words":"shall","before":"publish"}`,
       `{"type":"keep","passage":1,"words":"publish the"}`,
@@ -474,8 +459,8 @@ test "keeps join where they share a word, and keep only the words that they quot
 }
 
 test "a bad keep, or a verdict on another version, is a bad line" {
-  with_files(plain_bill, list_size: 3, () => {
-    (exit_code, reports) = sit([
+  with_sitting(() => {
+    (exit_code, reports) = sit(command, [
       `{"type":"amendment","id":"A","sponsor":"Rossi","passage":2,"strike":"thirty","insert":"ten"}`,
       `{"type":"amendment","id":"B","sponsor":"Conti","passage":2,"strike":"publish","insert":"file"}`,
       `{"type":"check","amendment":"A","result":"passed","version":0}`,
@@ -490,29 +475,28 @@ test "a bad keep, or a verdict on another version, is a bad line" {
     ])
 
     expect exit_code == 1
-    expect reports == [
-      `{"type":"bill","passages":[{"number":2,"stage":"open","version":0,"text":"Answer within thirty days, and publish the answer."},{"number":3,"stage":"open","version":0,"text":"This Act expires in 2030."}]}`,
-      `{"type":"list","being_checked":0,"waiting_for":[],"votes":[]}`,
-      `{"type":"notice","sponsor":"Rossi","amendment":"A","status":"received"}`,
-      `{"type":"notice","sponsor":"Conti","amendment":"B","status":"received"}`,
-      `{"type":"notice","sponsor":"Rossi","amendment":"A","status":"passed_check"}`,
-      `{"type":"notice","sponsor":"Rossi","amendment":"A","status":"adopted","vote_on":"A"}`,
-      `{"type":"bad_line","line":6,"reason":"the bill has no such passage"}`,
-      `{"type":"bad_line","line":7,"reason":"the passage is closed"}`,
-      `{"type":"bad_line","line":8,"reason":"the passage is at version 1"}`,
-      `{"type":"bad_line","line":9,"reason":"the quoted words aren't in the passage as it stands"}`,
-      `{"type":"bad_line","line":10,"reason":"the passage is at version 1"}`,
-      `{"type":"notice","sponsor":"Conti","amendment":"B","status":"passed_check"}`,
-      `{"type":"bill","passages":[{"number":2,"stage":"open","version":1,"text":"Answer within ten days, and publish the answer."},{"number":3,"stage":"closed","version":0,"text":"This Act expires in 2030."}]}`,
-      `{"type":"list","being_checked":0,"waiting_for":[],"votes":[{"amendment":"B","sponsor":"Conti","identical":[],"passage":2,"strike":"publish","insert":"file","proposed":"Answer within ten days, and file the answer.","rivals":0}]}`,
-      `{"type":"notice","sponsor":"Conti","amendment":"B","status":"undecided"}`,
-    ]
+    expect reports
+      == opening + [
+        `{"type":"notice","sponsor":"Rossi","amendment":"A","status":"received"}`,
+        `{"type":"notice","sponsor":"Conti","amendment":"B","status":"received"}`,
+        `{"type":"notice","sponsor":"Rossi","amendment":"A","status":"passed_check"}`,
+        `{"type":"notice","sponsor":"Rossi","amendment":"A","status":"adopted","vote_on":"A"}`,
+        `{"type":"bad_line","line":6,"reason":"the bill has no such passage"}`,
+        `{"type":"bad_line","line":7,"reason":"the passage is closed"}`,
+        `{"type":"bad_line","line":8,"reason":"the passage is at version 1"}`,
+        `{"type":"bad_line","line":9,"reason":"the quoted words aren't in the passage as it stands"}`,
+        `{"type":"bad_line","line":10,"reason":"the passage is at version 1"}`,
+        `{"type":"notice","sponsor":"Conti","amendment":"B","status":"passed_check"}`,
+        `{"type":"bill","passages":[{"number":2,"stage":"open","version":1,"text":"Answer within ten days, and publish the answer."},{"number":3,"stage":"closed","version":0,"text":"This Act expires in 2030."}]}`,
+        `{"type":"list","being_checked":0,"waiting_for":[],"votes":[{"amendment":"B","sponsor":"Conti","identical":[],"passage":2,"strike":"publish","insert":"file","proposed":"Answer within ten days, and file the answer.","rivals":0}]}`,
+        `{"type":"notice","sponsor":"Conti","amendment":"B","status":"undecided"}`,
+      ]
   })
 }
 
 test "a whole passage is kept once its amendments have been read" {
-  with_files(plain_bill, list_size: 3, () => {
-    (exit_code, reports) = sit([
+  with_sitting(() => {
+    (exit_code, reports) = sit(command, [
       `{"type":"amendment","id":"A","sponsor":"Rossi","passage":2,"insert":"No fee is due.","after":"answer."}`,
       `{"type":"amendment","id":"B","sponsor":"Conti","passage":2,"strike":"thirty","insert":"ten"}`,
       `{"type":"amendment","id":"X","sponsor":"Bruno","passage":3,"strike":"2030","insert":"2035"}`,
@@ -525,66 +509,58 @@ test "a whole passage is kept once its amendments have been read" {
     ])
 
     expect exit_code == 1
-    expect reports == [
-      `{"type":"bill","passages":[{"number":2,"stage":"open","version":0,"text":"Answer within thirty days, and publish the answer."},{"number":3,"stage":"open","version":0,"text":"This Act expires in 2030."}]}`,
-      `{"type":"list","being_checked":0,"waiting_for":[],"votes":[]}`,
-      `{"type":"notice","sponsor":"Rossi","amendment":"A","status":"received"}`,
-      `{"type":"notice","sponsor":"Conti","amendment":"B","status":"received"}`,
-      `{"type":"notice","sponsor":"Bruno","amendment":"X","status":"received"}`,
-      `{"type":"notice","sponsor":"Rossi","amendment":"A","status":"passed_check"}`,
-      `{"type":"bad_line","line":5,"reason":"an amendment to the passage is being checked"}`,
-      `{"type":"notice","sponsor":"Conti","amendment":"B","status":"passed_check"}`,
-      `{"type":"notice","sponsor":"Rossi","amendment":"A","status":"precluded"}`,
-      `{"type":"notice","sponsor":"Conti","amendment":"B","status":"precluded"}`,
-      `{"type":"notice","sponsor":"Greco","amendment":"C","status":"refused","reason":"it was filed after the cutoff"}`,
-      `{"type":"notice","sponsor":"Bruno","amendment":"X","status":"passed_check"}`,
-      `{"type":"bill","passages":[{"number":2,"stage":"closed","version":0,"text":"Answer within thirty days, and publish the answer.","kept":[{"at":1,"words":"Answer within thirty days, and publish the answer."}]},{"number":3,"stage":"open","version":0,"text":"This Act expires in 2030."}]}`,
-      `{"type":"list","being_checked":0,"waiting_for":[],"votes":[{"amendment":"X","sponsor":"Bruno","identical":[],"passage":3,"strike":"2030","insert":"2035","proposed":"This Act expires in 2035.","rivals":0}]}`,
-      `{"type":"notice","sponsor":"Bruno","amendment":"X","status":"undecided"}`,
-    ]
+    expect reports
+      == opening + [
+        `{"type":"notice","sponsor":"Rossi","amendment":"A","status":"received"}`,
+        `{"type":"notice","sponsor":"Conti","amendment":"B","status":"received"}`,
+        `{"type":"notice","sponsor":"Bruno","amendment":"X","status":"received"}`,
+        `{"type":"notice","sponsor":"Rossi","amendment":"A","status":"passed_check"}`,
+        `{"type":"bad_line","line":5,"reason":"an amendment to the passage is being checked"}`,
+        `{"type":"notice","sponsor":"Conti","amendment":"B","status":"passed_check"}`,
+        `{"type":"notice","sponsor":"Rossi","amendment":"A","status":"precluded"}`,
+        `{"type":"notice","sponsor":"Conti","amendment":"B","status":"precluded"}`,
+        `{"type":"notice","sponsor":"Greco","amendment":"C","status":"refused","reason":"it was filed after the cutoff"}`,
+        `{"type":"notice","sponsor":"Bruno","amendment":"X","status":"passed_check"}`,
+        `{"type":"bill","passages":[{"number":2,"stage":"closed","version":0,"text":"Answer within thirty days, and publish the answer.","kept":[{"at":1,"words":"Answer within thirty days, and publish the answer."}]},{"number":3,"stage":"open","version":0,"text":"This Act expires in 2030."}]}`,
+        `{"type":"list","being_checked":0,"waiting_for":[],"votes":[{"amendment":"X","sponsor":"Bruno","identical":[],"passage":3,"strike":"2030","insert":"2035","proposed":"This Act expires in 2035.","rivals":0}]}`,
+        `{"type":"notice","sponsor":"Bruno","amendment":"X","status":"undecided"}`,
+      ]
   })
 }
 
 test "a journal carries on the keeps" {
-  with_files(plain_bill, list_size: 3, () => {
-    (exit_code, reports) = sit(
-      [
-        `{"type":"amendment","id":"A","sponsor":"Rossi","passage":2,"strike":"thirty","insert":"ten"}`,
-        `{"type":"amendment","id":"B","sponsor":"Conti","passage":2,"strike":"publish","insert":"file"}`,
-        `{"type":"amendment","id":"C","sponsor":"Greco","passage":2,"strike":"publish","insert":"print"}`,
-        `{"type":"check","amendment":"A","result":"passed"}`,
-        `{"type":"check","amendment":"B","result":"passed"}`,
-        `{"type":"check","amendment":"C","result":"passed"}`,
-        `{"type":"keep","passage":2,"words":"thirty"}`,
-      ],
-      " --journal sitting",
-    )
+  with_sitting(() => {
+    (exit_code, reports) = sit(journaled, [
+      `{"type":"amendment","id":"A","sponsor":"Rossi","passage":2,"strike":"thirty","insert":"ten"}`,
+      `{"type":"amendment","id":"B","sponsor":"Conti","passage":2,"strike":"publish","insert":"file"}`,
+      `{"type":"amendment","id":"C","sponsor":"Greco","passage":2,"strike":"publish","insert":"print"}`,
+      `{"type":"check","amendment":"A","result":"passed"}`,
+      `{"type":"check","amendment":"B","result":"passed"}`,
+      `{"type":"check","amendment":"C","result":"passed"}`,
+      `{"type":"keep","passage":2,"words":"thirty"}`,
+    ])
 
     expect exit_code == 0
-    expect reports == [
-      `{"type":"bill","passages":[{"number":2,"stage":"open","version":0,"text":"Answer within thirty days, and publish the answer."},{"number":3,"stage":"open","version":0,"text":"This Act expires in 2030."}]}`,
-      `{"type":"list","being_checked":0,"waiting_for":[],"votes":[]}`,
-      `{"type":"notice","sponsor":"Rossi","amendment":"A","status":"received"}`,
-      `{"type":"notice","sponsor":"Conti","amendment":"B","status":"received"}`,
-      `{"type":"notice","sponsor":"Greco","amendment":"C","status":"received"}`,
-      `{"type":"notice","sponsor":"Rossi","amendment":"A","status":"passed_check"}`,
-      `{"type":"notice","sponsor":"Conti","amendment":"B","status":"passed_check"}`,
-      `{"type":"notice","sponsor":"Greco","amendment":"C","status":"passed_check"}`,
-      `{"type":"notice","sponsor":"Rossi","amendment":"A","status":"precluded"}`,
-      `{"type":"bill","passages":[{"number":2,"stage":"open","version":0,"text":"Answer within thirty days, and publish the answer.","kept":[{"at":3,"words":"thirty"}]},{"number":3,"stage":"open","version":0,"text":"This Act expires in 2030."}]}`,
-      `{"type":"list","being_checked":0,"waiting_for":[],"votes":[{"amendment":"B","sponsor":"Conti","identical":[],"passage":2,"strike":"publish","insert":"file","proposed":"Answer within thirty days, and file the answer.","rivals":1},{"amendment":"C","sponsor":"Greco","identical":[],"passage":2,"strike":"publish","insert":"print","proposed":"Answer within thirty days, and print the answer.","rivals":1}]}`,
-      `{"type":"notice","sponsor":"Conti","amendment":"B","status":"undecided"}`,
-      `{"type":"notice","sponsor":"Greco","amendment":"C","status":"undecided"}`,
-    ]
+    expect reports
+      == opening + [
+        `{"type":"notice","sponsor":"Rossi","amendment":"A","status":"received"}`,
+        `{"type":"notice","sponsor":"Conti","amendment":"B","status":"received"}`,
+        `{"type":"notice","sponsor":"Greco","amendment":"C","status":"received"}`,
+        `{"type":"notice","sponsor":"Rossi","amendment":"A","status":"passed_check"}`,
+        `{"type":"notice","sponsor":"Conti","amendment":"B","status":"passed_check"}`,
+        `{"type":"notice","sponsor":"Greco","amendment":"C","status":"passed_check"}`,
+        `{"type":"notice","sponsor":"Rossi","amendment":"A","status":"precluded"}`,
+        `{"type":"bill","passages":[{"number":2,"stage":"open","version":0,"text":"Answer within thirty days, and publish the answer.","kept":[{"at":3,"words":"thirty"}]},{"number":3,"stage":"open","version":0,"text":"This Act expires in 2030."}]}`,
+        `{"type":"list","being_checked":0,"waiting_for":[],"votes":[{"amendment":"B","sponsor":"Conti","identical":[],"passage":2,"strike":"publish","insert":"file","proposed":"Answer within thirty days, and file the answer.","rivals":1},{"amendment":"C","sponsor":"Greco","identical":[],"passage":2,"strike":"publish","insert":"print","proposed":"Answer within thirty days, and print the answer.","rivals":1}]}`,
+        `{"type":"notice","sponsor":"Conti","amendment":"B","status":"undecided"}`,
+        `{"type":"notice","sponsor":"Greco","amendment":"C","status":"undecided"}`,
+      ]
 
-    (next_exit_code, next_reports) = sit(
-      [
-        `{"type":"amendment","id":"D","sponsor":"Rossi","passage":2,"strike":"thirty","insert":"eleven"}`,
-        `{"type":"cutoff","passage":2}`,
-        `{"type":"keep","passage":2,"words":"publish"}`,
-      ],
-      " --journal sitting",
-    )
+    (next_exit_code, next_reports) = sit(journaled, [
+      `{"type":"amendment","id":"D","sponsor":"Rossi","passage":2,"strike":"thirty","insert":"eleven"}`,
+      `{"type":"cutoff","passage":2}`,
+      `{"type":"keep","passage":2,"words":"publish"}`,
+    ])
 
     expect next_exit_code == 0
     expect next_reports == [
@@ -599,11 +575,9 @@ test "a journal carries on the keeps" {
   })
 }
 
-const late_rules = `{"list_size":3,"order":["passage",{"sponsor":["Government"]},"position"],"may_file_late":["Government","Rapporteur"]}`
-
 test "the Government files a compromise after the cutoff, and nobody else may" {
-  with_rules(plain_bill, late_rules, () => {
-    (exit_code, reports) = sit([
+  with_sitting(rules: late_rules, () => {
+    (exit_code, reports) = sit(command, [
       `{"type":"amendment","id":"A","sponsor":"Rossi","passage":2,"strike":"thirty","insert":"ten"}`,
       `{"type":"check","amendment":"A","result":"passed"}`,
       `{"type":"amendment","id":"B","sponsor":"Conti","passage":2,"strike":"thirty","insert":"sixty"}`,
@@ -617,28 +591,27 @@ test "the Government files a compromise after the cutoff, and nobody else may" {
     ])
 
     expect exit_code == 0
-    expect reports == [
-      `{"type":"bill","passages":[{"number":2,"stage":"open","version":0,"text":"Answer within thirty days, and publish the answer."},{"number":3,"stage":"open","version":0,"text":"This Act expires in 2030."}]}`,
-      `{"type":"list","being_checked":0,"waiting_for":[],"votes":[]}`,
-      `{"type":"notice","sponsor":"Rossi","amendment":"A","status":"received"}`,
-      `{"type":"notice","sponsor":"Rossi","amendment":"A","status":"passed_check"}`,
-      `{"type":"notice","sponsor":"Conti","amendment":"B","status":"received"}`,
-      `{"type":"notice","sponsor":"Conti","amendment":"B","status":"passed_check"}`,
-      `{"type":"notice","sponsor":"Government","amendment":"G","status":"received"}`,
-      `{"type":"notice","sponsor":"Conti","amendment":"C","status":"refused","reason":"it was filed after the cutoff"}`,
-      `{"type":"notice","sponsor":"government","amendment":"D","status":"refused","reason":"it was filed after the cutoff"}`,
-      `{"type":"notice","sponsor":"Government","amendment":"G","status":"passed_check"}`,
-      `{"type":"notice","sponsor":"Government","amendment":"G","status":"adopted","vote_on":"G"}`,
-      `{"type":"notice","sponsor":"Rossi","amendment":"A","status":"fell","vote_on":"G"}`,
-      `{"type":"notice","sponsor":"Conti","amendment":"B","status":"fell","vote_on":"G"}`,
-      `{"type":"bill","passages":[{"number":2,"stage":"closed","version":1,"text":"Answer within twenty days, and publish the answer."},{"number":3,"stage":"open","version":0,"text":"This Act expires in 2030."}]}`,
-    ]
+    expect reports
+      == opening + [
+        `{"type":"notice","sponsor":"Rossi","amendment":"A","status":"received"}`,
+        `{"type":"notice","sponsor":"Rossi","amendment":"A","status":"passed_check"}`,
+        `{"type":"notice","sponsor":"Conti","amendment":"B","status":"received"}`,
+        `{"type":"notice","sponsor":"Conti","amendment":"B","status":"passed_check"}`,
+        `{"type":"notice","sponsor":"Government","amendment":"G","status":"received"}`,
+        `{"type":"notice","sponsor":"Conti","amendment":"C","status":"refused","reason":"it was filed after the cutoff"}`,
+        `{"type":"notice","sponsor":"government","amendment":"D","status":"refused","reason":"it was filed after the cutoff"}`,
+        `{"type":"notice","sponsor":"Government","amendment":"G","status":"passed_check"}`,
+        `{"type":"notice","sponsor":"Government","amendment":"G","status":"adopted","vote_on":"G"}`,
+        `{"type":"notice","sponsor":"Rossi","amendment":"A","status":"fell","vote_on":"G"}`,
+        `{"type":"notice","sponsor":"Conti","amendment":"B","status":"fell","vote_on":"G"}`,
+        `{"type":"bill","passages":[{"number":2,"stage":"closed","version":1,"text":"Answer within twenty days, and publish the answer."},{"number":3,"stage":"open","version":0,"text":"This Act expires in 2030."}]}`,
+      ]
   })
 }
 
 test "a late filing keeps its passage closing" {
-  with_rules(plain_bill, late_rules, () => {
-    (exit_code, reports) = sit([
+  with_sitting(rules: late_rules, () => {
+    (exit_code, reports) = sit(command, [
       `{"type":"amendment","id":"A","sponsor":"Rossi","passage":2,"strike":"thirty","insert":"ten"}`,
       `{"type":"check","amendment":"A","result":"passed"}`,
       `{"type":"cutoff","passage":2}`,
@@ -650,27 +623,26 @@ test "a late filing keeps its passage closing" {
     ])
 
     expect exit_code == 0
-    expect reports == [
-      `{"type":"bill","passages":[{"number":2,"stage":"open","version":0,"text":"Answer within thirty days, and publish the answer."},{"number":3,"stage":"open","version":0,"text":"This Act expires in 2030."}]}`,
-      `{"type":"list","being_checked":0,"waiting_for":[],"votes":[]}`,
-      `{"type":"notice","sponsor":"Rossi","amendment":"A","status":"received"}`,
-      `{"type":"notice","sponsor":"Rossi","amendment":"A","status":"passed_check"}`,
-      `{"type":"notice","sponsor":"Rapporteur","amendment":"P","status":"received"}`,
-      `{"type":"notice","sponsor":"Rossi","amendment":"A","status":"rejected","vote_on":"A"}`,
-      `{"type":"notice","sponsor":"Rapporteur","amendment":"P","status":"passed_check"}`,
-      `{"type":"notice","sponsor":"Government","amendment":"G","status":"received"}`,
-      `{"type":"notice","sponsor":"Government","amendment":"G","status":"passed_check"}`,
-      `{"type":"bill","passages":[{"number":2,"stage":"closing","version":0,"text":"Answer within thirty days, and publish the answer."},{"number":3,"stage":"open","version":0,"text":"This Act expires in 2030."}]}`,
-      `{"type":"list","being_checked":0,"waiting_for":[],"votes":[{"amendment":"G","sponsor":"Government","identical":[],"passage":2,"strike":"","insert":"working","proposed":"Answer within thirty working days, and publish the answer.","rivals":0},{"amendment":"P","sponsor":"Rapporteur","identical":[],"passage":2,"strike":"publish","insert":"file","proposed":"Answer within thirty days, and file the answer.","rivals":0}]}`,
-      `{"type":"notice","sponsor":"Rapporteur","amendment":"P","status":"undecided"}`,
-      `{"type":"notice","sponsor":"Government","amendment":"G","status":"undecided"}`,
-    ]
+    expect reports
+      == opening + [
+        `{"type":"notice","sponsor":"Rossi","amendment":"A","status":"received"}`,
+        `{"type":"notice","sponsor":"Rossi","amendment":"A","status":"passed_check"}`,
+        `{"type":"notice","sponsor":"Rapporteur","amendment":"P","status":"received"}`,
+        `{"type":"notice","sponsor":"Rossi","amendment":"A","status":"rejected","vote_on":"A"}`,
+        `{"type":"notice","sponsor":"Rapporteur","amendment":"P","status":"passed_check"}`,
+        `{"type":"notice","sponsor":"Government","amendment":"G","status":"received"}`,
+        `{"type":"notice","sponsor":"Government","amendment":"G","status":"passed_check"}`,
+        `{"type":"bill","passages":[{"number":2,"stage":"closing","version":0,"text":"Answer within thirty days, and publish the answer."},{"number":3,"stage":"open","version":0,"text":"This Act expires in 2030."}]}`,
+        `{"type":"list","being_checked":0,"waiting_for":[],"votes":[{"amendment":"G","sponsor":"Government","identical":[],"passage":2,"strike":"","insert":"working","proposed":"Answer within thirty working days, and publish the answer.","rivals":0},{"amendment":"P","sponsor":"Rapporteur","identical":[],"passage":2,"strike":"publish","insert":"file","proposed":"Answer within thirty days, and file the answer.","rivals":0}]}`,
+        `{"type":"notice","sponsor":"Rapporteur","amendment":"P","status":"undecided"}`,
+        `{"type":"notice","sponsor":"Government","amendment":"G","status":"undecided"}`,
+      ]
   })
 }
 
 test "nobody may file on a closed passage" {
-  with_rules(plain_bill + "4. It binds the Crown.\n", late_rules, () => {
-    (exit_code, reports) = sit([
+  with_sitting(bill: plain_bill + "4. It binds the Crown.\n", rules: late_rules, () => {
+    (exit_code, reports) = sit(command, [
       `{"type":"amendment","id":"A","sponsor":"Rossi","passage":2,"strike":"thirty","insert":"ten"}`,
       `{"type":"check","amendment":"A","result":"passed"}`,
       `{"type":"cutoff","passage":2}`,
@@ -698,8 +670,8 @@ test "nobody may file on a closed passage" {
 }
 
 test "a late filing is refused for the usual reasons, in the usual order" {
-  with_rules(plain_bill, late_rules, () => {
-    (exit_code, reports) = sit([
+  with_sitting(rules: late_rules, () => {
+    (exit_code, reports) = sit(command, [
       `{"type":"amendment","id":"A","sponsor":"Rossi","passage":2,"strike":"thirty","insert":"ten"}`,
       `{"type":"check","amendment":"A","result":"passed"}`,
       `{"type":"cutoff","passage":2}`,
@@ -714,29 +686,28 @@ test "a late filing is refused for the usual reasons, in the usual order" {
     ])
 
     expect exit_code == 0
-    expect reports == [
-      `{"type":"bill","passages":[{"number":2,"stage":"open","version":0,"text":"Answer within thirty days, and publish the answer."},{"number":3,"stage":"open","version":0,"text":"This Act expires in 2030."}]}`,
-      `{"type":"list","being_checked":0,"waiting_for":[],"votes":[]}`,
-      `{"type":"notice","sponsor":"Rossi","amendment":"A","status":"received"}`,
-      `{"type":"notice","sponsor":"Rossi","amendment":"A","status":"passed_check"}`,
-      `{"type":"notice","sponsor":"Government","amendment":"G1","status":"refused","reason":"the passage is at version 0"}`,
-      `{"type":"notice","sponsor":"Conti","amendment":"C","status":"refused","reason":"it was filed after the cutoff"}`,
-      `{"type":"notice","sponsor":"Government","amendment":"G2","status":"refused","reason":"it would change nothing"}`,
-      `{"type":"notice","sponsor":"Government","amendment":"G3","status":"refused","reason":"the quoted words aren't in the passage as it stands"}`,
-      `{"type":"notice","sponsor":"Government","amendment":"G4","status":"refused","reason":"it would change words that the chamber has kept"}`,
-      `{"type":"notice","sponsor":"Government","amendment":"G5","status":"received"}`,
-      `{"type":"notice","sponsor":"Government","amendment":"G5","status":"passed_check"}`,
-      `{"type":"bill","passages":[{"number":2,"stage":"closing","version":0,"text":"Answer within thirty days, and publish the answer.","kept":[{"at":7,"words":"publish"}]},{"number":3,"stage":"open","version":0,"text":"This Act expires in 2030."}]}`,
-      `{"type":"list","being_checked":0,"waiting_for":[],"votes":[{"amendment":"G5","sponsor":"Government","identical":[],"passage":2,"strike":"days","insert":"weeks","proposed":"Answer within thirty weeks, and publish the answer.","rivals":0},{"amendment":"A","sponsor":"Rossi","identical":[],"passage":2,"strike":"thirty","insert":"ten","proposed":"Answer within ten days, and publish the answer.","rivals":0}]}`,
-      `{"type":"notice","sponsor":"Rossi","amendment":"A","status":"undecided"}`,
-      `{"type":"notice","sponsor":"Government","amendment":"G5","status":"undecided"}`,
-    ]
+    expect reports
+      == opening + [
+        `{"type":"notice","sponsor":"Rossi","amendment":"A","status":"received"}`,
+        `{"type":"notice","sponsor":"Rossi","amendment":"A","status":"passed_check"}`,
+        `{"type":"notice","sponsor":"Government","amendment":"G1","status":"refused","reason":"the passage is at version 0"}`,
+        `{"type":"notice","sponsor":"Conti","amendment":"C","status":"refused","reason":"it was filed after the cutoff"}`,
+        `{"type":"notice","sponsor":"Government","amendment":"G2","status":"refused","reason":"it would change nothing"}`,
+        `{"type":"notice","sponsor":"Government","amendment":"G3","status":"refused","reason":"the quoted words aren't in the passage as it stands"}`,
+        `{"type":"notice","sponsor":"Government","amendment":"G4","status":"refused","reason":"it would change words that the chamber has kept"}`,
+        `{"type":"notice","sponsor":"Government","amendment":"G5","status":"received"}`,
+        `{"type":"notice","sponsor":"Government","amendment":"G5","status":"passed_check"}`,
+        `{"type":"bill","passages":[{"number":2,"stage":"closing","version":0,"text":"Answer within thirty days, and publish the answer.","kept":[{"at":7,"words":"publish"}]},{"number":3,"stage":"open","version":0,"text":"This Act expires in 2030."}]}`,
+        `{"type":"list","being_checked":0,"waiting_for":[],"votes":[{"amendment":"G5","sponsor":"Government","identical":[],"passage":2,"strike":"days","insert":"weeks","proposed":"Answer within thirty weeks, and publish the answer.","rivals":0},{"amendment":"A","sponsor":"Rossi","identical":[],"passage":2,"strike":"thirty","insert":"ten","proposed":"Answer within ten days, and publish the answer.","rivals":0}]}`,
+        `{"type":"notice","sponsor":"Rossi","amendment":"A","status":"undecided"}`,
+        `{"type":"notice","sponsor":"Government","amendment":"G5","status":"undecided"}`,
+      ]
   })
 }
 
 test "a late filing that's being checked holds a vote, and bars a whole keep" {
-  with_rules(plain_bill, late_rules, () => {
-    (exit_code, reports) = sit([
+  with_sitting(rules: late_rules, () => {
+    (exit_code, reports) = sit(command, [
       `{"type":"amendment","id":"A","sponsor":"Rossi","passage":2,"strike":"thirty","insert":"ten"}`,
       `{"type":"check","amendment":"A","result":"passed"}`,
       `{"type":"amendment","id":"X","sponsor":"Bruno","passage":3,"strike":"2030","insert":"2035"}`,
@@ -747,30 +718,29 @@ test "a late filing that's being checked holds a vote, and bars a whole keep" {
     ])
 
     expect exit_code == 1
-    expect reports == [
-      `{"type":"bill","passages":[{"number":2,"stage":"open","version":0,"text":"Answer within thirty days, and publish the answer."},{"number":3,"stage":"open","version":0,"text":"This Act expires in 2030."}]}`,
-      `{"type":"list","being_checked":0,"waiting_for":[],"votes":[]}`,
-      `{"type":"notice","sponsor":"Rossi","amendment":"A","status":"received"}`,
-      `{"type":"notice","sponsor":"Rossi","amendment":"A","status":"passed_check"}`,
-      `{"type":"notice","sponsor":"Bruno","amendment":"X","status":"received"}`,
-      `{"type":"notice","sponsor":"Bruno","amendment":"X","status":"passed_check"}`,
-      `{"type":"notice","sponsor":"Government","amendment":"G","status":"received"}`,
-      `{"type":"bad_line","line":7,"reason":"an amendment to the passage is being checked"}`,
-      `{"type":"bill","passages":[{"number":2,"stage":"closing","version":0,"text":"Answer within thirty days, and publish the answer."},{"number":3,"stage":"open","version":0,"text":"This Act expires in 2030."}]}`,
-      `{"type":"list","being_checked":1,"waiting_for":[{"amendment":"G","passage":2}],"votes":[{"amendment":"X","sponsor":"Bruno","identical":[],"passage":3,"strike":"2030","insert":"2035","proposed":"This Act expires in 2035.","rivals":0}]}`,
-      `{"type":"notice","sponsor":"Government","amendment":"G","status":"check_delayed"}`,
-      `{"type":"notice","sponsor":"Rossi","amendment":"A","status":"undecided"}`,
-      `{"type":"notice","sponsor":"Bruno","amendment":"X","status":"undecided"}`,
-      `{"type":"notice","sponsor":"Government","amendment":"G","status":"undecided"}`,
-    ]
+    expect reports
+      == opening + [
+        `{"type":"notice","sponsor":"Rossi","amendment":"A","status":"received"}`,
+        `{"type":"notice","sponsor":"Rossi","amendment":"A","status":"passed_check"}`,
+        `{"type":"notice","sponsor":"Bruno","amendment":"X","status":"received"}`,
+        `{"type":"notice","sponsor":"Bruno","amendment":"X","status":"passed_check"}`,
+        `{"type":"notice","sponsor":"Government","amendment":"G","status":"received"}`,
+        `{"type":"bad_line","line":7,"reason":"an amendment to the passage is being checked"}`,
+        `{"type":"bill","passages":[{"number":2,"stage":"closing","version":0,"text":"Answer within thirty days, and publish the answer."},{"number":3,"stage":"open","version":0,"text":"This Act expires in 2030."}]}`,
+        `{"type":"list","being_checked":1,"waiting_for":[{"amendment":"G","passage":2}],"votes":[{"amendment":"X","sponsor":"Bruno","identical":[],"passage":3,"strike":"2030","insert":"2035","proposed":"This Act expires in 2035.","rivals":0}]}`,
+        `{"type":"notice","sponsor":"Government","amendment":"G","status":"check_delayed"}`,
+        `{"type":"notice","sponsor":"Rossi","amendment":"A","status":"undecided"}`,
+        `{"type":"notice","sponsor":"Bruno","amendment":"X","status":"undecided"}`,
+        `{"type":"notice","sponsor":"Government","amendment":"G","status":"undecided"}`,
+      ]
   })
 }
 
 test "a late filing is ranked and grouped like any other" {
   rules =
     `{"list_size":3,"order":["passage","position"],"may_file_late":["Government","Rapporteur"]}`
-  with_rules(plain_bill, rules, () => {
-    (exit_code, reports) = sit([
+  with_sitting(rules: rules, () => {
+    (exit_code, reports) = sit(command, [
       `{"type":"amendment","id":"A","sponsor":"Rossi","passage":2,"strike":"thirty","insert":"ten"}`,
       `{"type":"check","amendment":"A","result":"passed"}`,
       `{"type":"cutoff","passage":2}`,
@@ -781,29 +751,28 @@ test "a late filing is ranked and grouped like any other" {
     ])
 
     expect exit_code == 0
-    expect reports == [
-      `{"type":"bill","passages":[{"number":2,"stage":"open","version":0,"text":"Answer within thirty days, and publish the answer."},{"number":3,"stage":"open","version":0,"text":"This Act expires in 2030."}]}`,
-      `{"type":"list","being_checked":0,"waiting_for":[],"votes":[]}`,
-      `{"type":"notice","sponsor":"Rossi","amendment":"A","status":"received"}`,
-      `{"type":"notice","sponsor":"Rossi","amendment":"A","status":"passed_check"}`,
-      `{"type":"notice","sponsor":"Government","amendment":"G","status":"received"}`,
-      `{"type":"notice","sponsor":"Rapporteur","amendment":"P","status":"received"}`,
-      `{"type":"notice","sponsor":"Government","amendment":"G","status":"passed_check"}`,
-      `{"type":"notice","sponsor":"Rapporteur","amendment":"P","status":"passed_check"}`,
-      `{"type":"bill","passages":[{"number":2,"stage":"closing","version":0,"text":"Answer within thirty days, and publish the answer."},{"number":3,"stage":"open","version":0,"text":"This Act expires in 2030."}]}`,
-      `{"type":"list","being_checked":0,"waiting_for":[],"votes":[{"amendment":"A","sponsor":"Rossi","identical":["P"],"passage":2,"strike":"thirty","insert":"ten","proposed":"Answer within ten days, and publish the answer.","rivals":1},{"amendment":"G","sponsor":"Government","identical":[],"passage":2,"strike":"thirty","insert":"twenty","proposed":"Answer within twenty days, and publish the answer.","rivals":2}]}`,
-      `{"type":"notice","sponsor":"Rossi","amendment":"A","status":"undecided"}`,
-      `{"type":"notice","sponsor":"Government","amendment":"G","status":"undecided"}`,
-      `{"type":"notice","sponsor":"Rapporteur","amendment":"P","status":"undecided"}`,
-    ]
+    expect reports
+      == opening + [
+        `{"type":"notice","sponsor":"Rossi","amendment":"A","status":"received"}`,
+        `{"type":"notice","sponsor":"Rossi","amendment":"A","status":"passed_check"}`,
+        `{"type":"notice","sponsor":"Government","amendment":"G","status":"received"}`,
+        `{"type":"notice","sponsor":"Rapporteur","amendment":"P","status":"received"}`,
+        `{"type":"notice","sponsor":"Government","amendment":"G","status":"passed_check"}`,
+        `{"type":"notice","sponsor":"Rapporteur","amendment":"P","status":"passed_check"}`,
+        `{"type":"bill","passages":[{"number":2,"stage":"closing","version":0,"text":"Answer within thirty days, and publish the answer."},{"number":3,"stage":"open","version":0,"text":"This Act expires in 2030."}]}`,
+        `{"type":"list","being_checked":0,"waiting_for":[],"votes":[{"amendment":"A","sponsor":"Rossi","identical":["P"],"passage":2,"strike":"thirty","insert":"ten","proposed":"Answer within ten days, and publish the answer.","rivals":1},{"amendment":"G","sponsor":"Government","identical":[],"passage":2,"strike":"thirty","insert":"twenty","proposed":"Answer within twenty days, and publish the answer.","rivals":2}]}`,
+        `{"type":"notice","sponsor":"Rossi","amendment":"A","status":"undecided"}`,
+        `{"type":"notice","sponsor":"Government","amendment":"G","status":"undecided"}`,
+        `{"type":"notice","sponsor":"Rapporteur","amendment":"P","status":"undecided"}`,
+      ]
   })
 }
 
 test "with an empty may_file_late, nobody may" {
   rules =
     `{"list_size":3,"order":["passage",{"sponsor":["Government"]},"position"],"may_file_late":[]}`
-  with_rules(plain_bill, rules, () => {
-    (exit_code, reports) = sit([
+  with_sitting(rules: rules, () => {
+    (exit_code, reports) = sit(command, [
       `{"type":"amendment","id":"A","sponsor":"Rossi","passage":2,"strike":"thirty","insert":"ten"}`,
       `{"type":"check","amendment":"A","result":"passed"}`,
       `{"type":"cutoff","passage":2}`,
@@ -813,33 +782,32 @@ test "with an empty may_file_late, nobody may" {
     ])
 
     expect exit_code == 0
-    expect reports == [
-      `{"type":"bill","passages":[{"number":2,"stage":"open","version":0,"text":"Answer within thirty days, and publish the answer."},{"number":3,"stage":"open","version":0,"text":"This Act expires in 2030."}]}`,
-      `{"type":"list","being_checked":0,"waiting_for":[],"votes":[]}`,
-      `{"type":"notice","sponsor":"Rossi","amendment":"A","status":"received"}`,
-      `{"type":"notice","sponsor":"Rossi","amendment":"A","status":"passed_check"}`,
-      `{"type":"notice","sponsor":"Government","amendment":"G","status":"refused","reason":"it was filed after the cutoff"}`,
-      `{"type":"notice","sponsor":"Government","amendment":"H","status":"received"}`,
-      `{"type":"notice","sponsor":"Government","amendment":"H","status":"passed_check"}`,
-      `{"type":"bill","passages":[{"number":2,"stage":"closing","version":0,"text":"Answer within thirty days, and publish the answer."},{"number":3,"stage":"open","version":0,"text":"This Act expires in 2030."}]}`,
-      `{"type":"list","being_checked":0,"waiting_for":[],"votes":[{"amendment":"A","sponsor":"Rossi","identical":[],"passage":2,"strike":"thirty","insert":"ten","proposed":"Answer within ten days, and publish the answer.","rivals":0},{"amendment":"H","sponsor":"Government","identical":[],"passage":3,"strike":"2030","insert":"2035","proposed":"This Act expires in 2035.","rivals":0}]}`,
-      `{"type":"notice","sponsor":"Rossi","amendment":"A","status":"undecided"}`,
-      `{"type":"notice","sponsor":"Government","amendment":"H","status":"undecided"}`,
-    ]
+    expect reports
+      == opening + [
+        `{"type":"notice","sponsor":"Rossi","amendment":"A","status":"received"}`,
+        `{"type":"notice","sponsor":"Rossi","amendment":"A","status":"passed_check"}`,
+        `{"type":"notice","sponsor":"Government","amendment":"G","status":"refused","reason":"it was filed after the cutoff"}`,
+        `{"type":"notice","sponsor":"Government","amendment":"H","status":"received"}`,
+        `{"type":"notice","sponsor":"Government","amendment":"H","status":"passed_check"}`,
+        `{"type":"bill","passages":[{"number":2,"stage":"closing","version":0,"text":"Answer within thirty days, and publish the answer."},{"number":3,"stage":"open","version":0,"text":"This Act expires in 2030."}]}`,
+        `{"type":"list","being_checked":0,"waiting_for":[],"votes":[{"amendment":"A","sponsor":"Rossi","identical":[],"passage":2,"strike":"thirty","insert":"ten","proposed":"Answer within ten days, and publish the answer.","rivals":0},{"amendment":"H","sponsor":"Government","identical":[],"passage":3,"strike":"2030","insert":"2035","proposed":"This Act expires in 2035.","rivals":0}]}`,
+        `{"type":"notice","sponsor":"Rossi","amendment":"A","status":"undecided"}`,
+        `{"type":"notice","sponsor":"Government","amendment":"H","status":"undecided"}`,
+      ]
   })
 }
 
 test "a may_file_late that isn't a list stops the desk from starting" {
   rules = `{"list_size":3,"order":["passage"],"may_file_late":"Government"}`
-  with_rules(plain_bill, rules, () => {
+  with_sitting(rules: rules, () => {
     result = run_command(command)
     expect result.exit_code == 2 and result.stdout == "" and result.stderr.contains("may_file_late")
   })
 }
 
 test "a resent verdict doesn't pass the text that an adoption has left" {
-  with_files(plain_bill, list_size: 3, () => {
-    (exit_code, reports) = sit([
+  with_sitting(() => {
+    (exit_code, reports) = sit(command, [
       `{"type":"amendment","id":"A","sponsor":"Rossi","passage":2,"after":"thirty","insert":"working"}`,
       `{"type":"amendment","id":"B","sponsor":"Conti","passage":2,"strike":"days","insert":"working hours"}`,
       `{"type":"check","amendment":"A","result":"passed"}`,
@@ -853,30 +821,29 @@ test "a resent verdict doesn't pass the text that an adoption has left" {
     ])
 
     expect exit_code == 1
-    expect reports == [
-      `{"type":"bill","passages":[{"number":2,"stage":"open","version":0,"text":"Answer within thirty days, and publish the answer."},{"number":3,"stage":"open","version":0,"text":"This Act expires in 2030."}]}`,
-      `{"type":"list","being_checked":0,"waiting_for":[],"votes":[]}`,
-      `{"type":"notice","sponsor":"Rossi","amendment":"A","status":"received"}`,
-      `{"type":"notice","sponsor":"Conti","amendment":"B","status":"received"}`,
-      `{"type":"notice","sponsor":"Rossi","amendment":"A","status":"passed_check"}`,
-      `{"type":"notice","sponsor":"Conti","amendment":"B","status":"passed_check"}`,
-      `{"type":"notice","sponsor":"Rossi","amendment":"A","status":"adopted","vote_on":"A"}`,
-      `{"type":"bad_line","line":6,"reason":"an amendment with that id has been filed already"}`,
-      `{"type":"bad_line","line":7,"reason":"an amendment with that id has been filed already"}`,
-      `{"type":"bad_line","line":8,"reason":"that amendment is no longer pending"}`,
-      `{"type":"bad_line","line":9,"reason":"the passage is at version 1"}`,
-      `{"type":"bad_line","line":10,"reason":"that amendment is no longer pending"}`,
-      `{"type":"bill","passages":[{"number":2,"stage":"open","version":1,"text":"Answer within thirty working days, and publish the answer."},{"number":3,"stage":"open","version":0,"text":"This Act expires in 2030."}]}`,
-      `{"type":"list","being_checked":1,"waiting_for":[{"amendment":"B","passage":2}],"votes":[]}`,
-      `{"type":"notice","sponsor":"Conti","amendment":"B","status":"check_delayed"}`,
-      `{"type":"notice","sponsor":"Conti","amendment":"B","status":"undecided"}`,
-    ]
+    expect reports
+      == opening + [
+        `{"type":"notice","sponsor":"Rossi","amendment":"A","status":"received"}`,
+        `{"type":"notice","sponsor":"Conti","amendment":"B","status":"received"}`,
+        `{"type":"notice","sponsor":"Rossi","amendment":"A","status":"passed_check"}`,
+        `{"type":"notice","sponsor":"Conti","amendment":"B","status":"passed_check"}`,
+        `{"type":"notice","sponsor":"Rossi","amendment":"A","status":"adopted","vote_on":"A"}`,
+        `{"type":"bad_line","line":6,"reason":"an amendment with that id has been filed already"}`,
+        `{"type":"bad_line","line":7,"reason":"an amendment with that id has been filed already"}`,
+        `{"type":"bad_line","line":8,"reason":"that amendment is no longer pending"}`,
+        `{"type":"bad_line","line":9,"reason":"the passage is at version 1"}`,
+        `{"type":"bad_line","line":10,"reason":"that amendment is no longer pending"}`,
+        `{"type":"bill","passages":[{"number":2,"stage":"open","version":1,"text":"Answer within thirty working days, and publish the answer."},{"number":3,"stage":"open","version":0,"text":"This Act expires in 2030."}]}`,
+        `{"type":"list","being_checked":1,"waiting_for":[{"amendment":"B","passage":2}],"votes":[]}`,
+        `{"type":"notice","sponsor":"Conti","amendment":"B","status":"check_delayed"}`,
+        `{"type":"notice","sponsor":"Conti","amendment":"B","status":"undecided"}`,
+      ]
   })
 }
 
 test "a verdict with no version is about the version at which its amendment was filed" {
-  with_files(plain_bill, list_size: 3, () => {
-    (exit_code, reports) = sit([
+  with_sitting(() => {
+    (exit_code, reports) = sit(command, [
       `{"type":"amendment","id":"A","sponsor":"Rossi","passage":2,"strike":"thirty","insert":"ten"}`,
       `{"type":"amendment","id":"C","sponsor":"Conti","passage":2,"strike":"publish","insert":"file"}`,
       `{"type":"amendment","id":"D","sponsor":"Bruno","passage":3,"strike":"2030","insert":"2035"}`,
@@ -893,34 +860,33 @@ test "a verdict with no version is about the version at which its amendment was 
     ])
 
     expect exit_code == 1
-    expect reports == [
-      `{"type":"bill","passages":[{"number":2,"stage":"open","version":0,"text":"Answer within thirty days, and publish the answer."},{"number":3,"stage":"open","version":0,"text":"This Act expires in 2030."}]}`,
-      `{"type":"list","being_checked":0,"waiting_for":[],"votes":[]}`,
-      `{"type":"notice","sponsor":"Rossi","amendment":"A","status":"received"}`,
-      `{"type":"notice","sponsor":"Conti","amendment":"C","status":"received"}`,
-      `{"type":"notice","sponsor":"Bruno","amendment":"D","status":"received"}`,
-      `{"type":"notice","sponsor":"Rossi","amendment":"A","status":"passed_check"}`,
-      `{"type":"notice","sponsor":"Rossi","amendment":"A","status":"adopted","vote_on":"A"}`,
-      `{"type":"bad_line","line":6,"reason":"the passage is at version 1"}`,
-      `{"type":"bad_line","line":7,"reason":"the passage is at version 1"}`,
-      `{"type":"notice","sponsor":"Conti","amendment":"C","status":"passed_check"}`,
-      `{"type":"bad_line","line":9,"reason":"the passage is at version 1"}`,
-      `{"type":"notice","sponsor":"Bruno","amendment":"D","status":"passed_check"}`,
-      `{"type":"notice","sponsor":"Greco","amendment":"E","status":"received"}`,
-      `{"type":"notice","sponsor":"Greco","amendment":"E","status":"passed_check"}`,
-      `{"type":"bad_line","line":13,"reason":"that amendment has passed its check already"}`,
-      `{"type":"bill","passages":[{"number":2,"stage":"open","version":1,"text":"Answer within ten days, and publish the answer."},{"number":3,"stage":"open","version":0,"text":"This Act expires in 2030."}]}`,
-      `{"type":"list","being_checked":0,"waiting_for":[],"votes":[{"amendment":"E","sponsor":"Greco","identical":[],"passage":2,"strike":"days","insert":"weeks","proposed":"Answer within ten weeks, and publish the answer.","rivals":0},{"amendment":"C","sponsor":"Conti","identical":[],"passage":2,"strike":"publish","insert":"file","proposed":"Answer within ten days, and file the answer.","rivals":0},{"amendment":"D","sponsor":"Bruno","identical":[],"passage":3,"strike":"2030","insert":"2035","proposed":"This Act expires in 2035.","rivals":0}]}`,
-      `{"type":"notice","sponsor":"Conti","amendment":"C","status":"undecided"}`,
-      `{"type":"notice","sponsor":"Bruno","amendment":"D","status":"undecided"}`,
-      `{"type":"notice","sponsor":"Greco","amendment":"E","status":"undecided"}`,
-    ]
+    expect reports
+      == opening + [
+        `{"type":"notice","sponsor":"Rossi","amendment":"A","status":"received"}`,
+        `{"type":"notice","sponsor":"Conti","amendment":"C","status":"received"}`,
+        `{"type":"notice","sponsor":"Bruno","amendment":"D","status":"received"}`,
+        `{"type":"notice","sponsor":"Rossi","amendment":"A","status":"passed_check"}`,
+        `{"type":"notice","sponsor":"Rossi","amendment":"A","status":"adopted","vote_on":"A"}`,
+        `{"type":"bad_line","line":6,"reason":"the passage is at version 1"}`,
+        `{"type":"bad_line","line":7,"reason":"the passage is at version 1"}`,
+        `{"type":"notice","sponsor":"Conti","amendment":"C","status":"passed_check"}`,
+        `{"type":"bad_line","line":9,"reason":"the passage is at version 1"}`,
+        `{"type":"notice","sponsor":"Bruno","amendment":"D","status":"passed_check"}`,
+        `{"type":"notice","sponsor":"Greco","amendment":"E","status":"received"}`,
+        `{"type":"notice","sponsor":"Greco","amendment":"E","status":"passed_check"}`,
+        `{"type":"bad_line","line":13,"reason":"that amendment has passed its check already"}`,
+        `{"type":"bill","passages":[{"number":2,"stage":"open","version":1,"text":"Answer within ten days, and publish the answer."},{"number":3,"stage":"open","version":0,"text":"This Act expires in 2030."}]}`,
+        `{"type":"list","being_checked":0,"waiting_for":[],"votes":[{"amendment":"E","sponsor":"Greco","identical":[],"passage":2,"strike":"days","insert":"weeks","proposed":"Answer within ten weeks, and publish the answer.","rivals":0},{"amendment":"C","sponsor":"Conti","identical":[],"passage":2,"strike":"publish","insert":"file","proposed":"Answer within ten days, and file the answer.","rivals":0},{"amendment":"D","sponsor":"Bruno","identical":[],"passage":3,"strike":"2030","insert":"2035","proposed":"This Act expires in 2035.","rivals":0}]}`,
+        `{"type":"notice","sponsor":"Conti","amendment":"C","status":"undecided"}`,
+        `{"type":"notice","sponsor":"Bruno","amendment":"D","status":"undecided"}`,
+        `{"type":"notice","sponsor":"Greco","amendment":"E","status":"undecided"}`,
+      ]
   })
 }
 
 test "a group's vote is on its narrowest member, in its first member's place" {
-  with_files(plain_bill, list_size: 3, () => {
-    (exit_code, reports) = sit([
+  with_sitting(() => {
+    (exit_code, reports) = sit(command, [
       `{"type":"amendment","id":"A","sponsor":"Rossi","passage":2,"strike":"thirty","insert":"ten"}`,
       `{"type":"amendment","id":"C","sponsor":"Conti","passage":2,"strike":"publish","insert":"file"}`,
       `{"type":"amendment","id":"G","sponsor":"Greco","passage":2,"strike":"Answer within thirty days, and publish the answer.","insert":"Answer within ten days, and publish the answer."}`,
@@ -939,40 +905,39 @@ test "a group's vote is on its narrowest member, in its first member's place" {
     ])
 
     expect exit_code == 0
-    expect reports == [
-      `{"type":"bill","passages":[{"number":2,"stage":"open","version":0,"text":"Answer within thirty days, and publish the answer."},{"number":3,"stage":"open","version":0,"text":"This Act expires in 2030."}]}`,
-      `{"type":"list","being_checked":0,"waiting_for":[],"votes":[]}`,
-      `{"type":"notice","sponsor":"Rossi","amendment":"A","status":"received"}`,
-      `{"type":"notice","sponsor":"Conti","amendment":"C","status":"received"}`,
-      `{"type":"notice","sponsor":"Greco","amendment":"G","status":"received"}`,
-      `{"type":"notice","sponsor":"Bruno","amendment":"D","status":"received"}`,
-      `{"type":"notice","sponsor":"Neri","amendment":"E","status":"received"}`,
-      `{"type":"notice","sponsor":"Villa","amendment":"H","status":"received"}`,
-      `{"type":"notice","sponsor":"Bruno","amendment":"J","status":"received"}`,
-      `{"type":"notice","sponsor":"Villa","amendment":"H","status":"passed_check"}`,
-      `{"type":"notice","sponsor":"Greco","amendment":"G","status":"passed_check"}`,
-      `{"type":"notice","sponsor":"Neri","amendment":"E","status":"passed_check"}`,
-      `{"type":"notice","sponsor":"Bruno","amendment":"D","status":"passed_check"}`,
-      `{"type":"notice","sponsor":"Conti","amendment":"C","status":"passed_check"}`,
-      `{"type":"notice","sponsor":"Rossi","amendment":"A","status":"passed_check"}`,
-      `{"type":"notice","sponsor":"Bruno","amendment":"J","status":"passed_check"}`,
-      `{"type":"bill","passages":[{"number":2,"stage":"closing","version":0,"text":"Answer within thirty days, and publish the answer."},{"number":3,"stage":"open","version":0,"text":"This Act expires in 2030."}]}`,
-      `{"type":"list","being_checked":0,"waiting_for":[],"votes":[{"amendment":"A","sponsor":"Rossi","identical":["G","E","H"],"passage":2,"strike":"thirty","insert":"ten","proposed":"Answer within ten days, and publish the answer.","rivals":1},{"amendment":"D","sponsor":"Bruno","identical":[],"passage":2,"strike":"within","insert":"in","proposed":"Answer in thirty days, and publish the answer.","rivals":1},{"amendment":"J","sponsor":"Bruno","identical":[],"passage":2,"strike":"thirty","insert":"sixty","proposed":"Answer within sixty days, and publish the answer.","rivals":4}]}`,
-      `{"type":"notice","sponsor":"Rossi","amendment":"A","status":"undecided"}`,
-      `{"type":"notice","sponsor":"Conti","amendment":"C","status":"undecided"}`,
-      `{"type":"notice","sponsor":"Greco","amendment":"G","status":"undecided"}`,
-      `{"type":"notice","sponsor":"Bruno","amendment":"D","status":"undecided"}`,
-      `{"type":"notice","sponsor":"Neri","amendment":"E","status":"undecided"}`,
-      `{"type":"notice","sponsor":"Villa","amendment":"H","status":"undecided"}`,
-      `{"type":"notice","sponsor":"Bruno","amendment":"J","status":"undecided"}`,
-    ]
+    expect reports
+      == opening + [
+        `{"type":"notice","sponsor":"Rossi","amendment":"A","status":"received"}`,
+        `{"type":"notice","sponsor":"Conti","amendment":"C","status":"received"}`,
+        `{"type":"notice","sponsor":"Greco","amendment":"G","status":"received"}`,
+        `{"type":"notice","sponsor":"Bruno","amendment":"D","status":"received"}`,
+        `{"type":"notice","sponsor":"Neri","amendment":"E","status":"received"}`,
+        `{"type":"notice","sponsor":"Villa","amendment":"H","status":"received"}`,
+        `{"type":"notice","sponsor":"Bruno","amendment":"J","status":"received"}`,
+        `{"type":"notice","sponsor":"Villa","amendment":"H","status":"passed_check"}`,
+        `{"type":"notice","sponsor":"Greco","amendment":"G","status":"passed_check"}`,
+        `{"type":"notice","sponsor":"Neri","amendment":"E","status":"passed_check"}`,
+        `{"type":"notice","sponsor":"Bruno","amendment":"D","status":"passed_check"}`,
+        `{"type":"notice","sponsor":"Conti","amendment":"C","status":"passed_check"}`,
+        `{"type":"notice","sponsor":"Rossi","amendment":"A","status":"passed_check"}`,
+        `{"type":"notice","sponsor":"Bruno","amendment":"J","status":"passed_check"}`,
+        `{"type":"bill","passages":[{"number":2,"stage":"closing","version":0,"text":"Answer within thirty days, and publish the answer."},{"number":3,"stage":"open","version":0,"text":"This Act expires in 2030."}]}`,
+        `{"type":"list","being_checked":0,"waiting_for":[],"votes":[{"amendment":"A","sponsor":"Rossi","identical":["G","E","H"],"passage":2,"strike":"thirty","insert":"ten","proposed":"Answer within ten days, and publish the answer.","rivals":1},{"amendment":"D","sponsor":"Bruno","identical":[],"passage":2,"strike":"within","insert":"in","proposed":"Answer in thirty days, and publish the answer.","rivals":1},{"amendment":"J","sponsor":"Bruno","identical":[],"passage":2,"strike":"thirty","insert":"sixty","proposed":"Answer within sixty days, and publish the answer.","rivals":4}]}`,
+        `{"type":"notice","sponsor":"Rossi","amendment":"A","status":"undecided"}`,
+        `{"type":"notice","sponsor":"Conti","amendment":"C","status":"undecided"}`,
+        `{"type":"notice","sponsor":"Greco","amendment":"G","status":"undecided"}`,
+        `{"type":"notice","sponsor":"Bruno","amendment":"D","status":"undecided"}`,
+        `{"type":"notice","sponsor":"Neri","amendment":"E","status":"undecided"}`,
+        `{"type":"notice","sponsor":"Villa","amendment":"H","status":"undecided"}`,
+        `{"type":"notice","sponsor":"Bruno","amendment":"J","status":"undecided"}`,
+      ]
   })
 }
 
 test "adopting the narrowest member leaves the amendments to other words" {
   rules = `{"list_size":3,"order":["passage",{"sponsor":["Government"]},"position"],"may_file_late":["Government"]}`
-  with_rules(plain_bill, rules, () => {
-    (exit_code, reports) = sit([
+  with_sitting(rules: rules, () => {
+    (exit_code, reports) = sit(command, [
       `{"type":"amendment","id":"A","sponsor":"Rossi","passage":2,"strike":"thirty","insert":"ten"}`,
       `{"type":"amendment","id":"C","sponsor":"Conti","passage":2,"strike":"publish","insert":"file"}`,
       `{"type":"amendment","id":"G","sponsor":"Greco","passage":2,"strike":"Answer within thirty days, and publish the answer.","insert":"Answer within ten days, and publish the answer."}`,
@@ -987,31 +952,30 @@ test "adopting the narrowest member leaves the amendments to other words" {
     ])
 
     expect exit_code == 0
-    expect reports == [
-      `{"type":"bill","passages":[{"number":2,"stage":"open","version":0,"text":"Answer within thirty days, and publish the answer."},{"number":3,"stage":"open","version":0,"text":"This Act expires in 2030."}]}`,
-      `{"type":"list","being_checked":0,"waiting_for":[],"votes":[]}`,
-      `{"type":"notice","sponsor":"Rossi","amendment":"A","status":"received"}`,
-      `{"type":"notice","sponsor":"Conti","amendment":"C","status":"received"}`,
-      `{"type":"notice","sponsor":"Greco","amendment":"G","status":"received"}`,
-      `{"type":"notice","sponsor":"Rossi","amendment":"A","status":"passed_check"}`,
-      `{"type":"notice","sponsor":"Conti","amendment":"C","status":"passed_check"}`,
-      `{"type":"notice","sponsor":"Greco","amendment":"G","status":"passed_check"}`,
-      `{"type":"notice","sponsor":"Rossi","amendment":"A","status":"adopted","vote_on":"A"}`,
-      `{"type":"notice","sponsor":"Greco","amendment":"G","status":"adopted","vote_on":"A"}`,
-      `{"type":"notice","sponsor":"Conti","amendment":"C","status":"passed_check"}`,
-      `{"type":"notice","sponsor":"Government","amendment":"Z","status":"received"}`,
-      `{"type":"notice","sponsor":"Government","amendment":"Z","status":"passed_check"}`,
-      `{"type":"bill","passages":[{"number":2,"stage":"closing","version":1,"text":"Answer within ten days, and publish the answer."},{"number":3,"stage":"open","version":0,"text":"This Act expires in 2030."}]}`,
-      `{"type":"list","being_checked":0,"waiting_for":[],"votes":[{"amendment":"Z","sponsor":"Government","identical":[],"passage":2,"strike":"days","insert":"weeks","proposed":"Answer within ten weeks, and publish the answer.","rivals":0},{"amendment":"C","sponsor":"Conti","identical":[],"passage":2,"strike":"publish","insert":"file","proposed":"Answer within ten days, and file the answer.","rivals":0}]}`,
-      `{"type":"notice","sponsor":"Conti","amendment":"C","status":"undecided"}`,
-      `{"type":"notice","sponsor":"Government","amendment":"Z","status":"undecided"}`,
-    ]
+    expect reports
+      == opening + [
+        `{"type":"notice","sponsor":"Rossi","amendment":"A","status":"received"}`,
+        `{"type":"notice","sponsor":"Conti","amendment":"C","status":"received"}`,
+        `{"type":"notice","sponsor":"Greco","amendment":"G","status":"received"}`,
+        `{"type":"notice","sponsor":"Rossi","amendment":"A","status":"passed_check"}`,
+        `{"type":"notice","sponsor":"Conti","amendment":"C","status":"passed_check"}`,
+        `{"type":"notice","sponsor":"Greco","amendment":"G","status":"passed_check"}`,
+        `{"type":"notice","sponsor":"Rossi","amendment":"A","status":"adopted","vote_on":"A"}`,
+        `{"type":"notice","sponsor":"Greco","amendment":"G","status":"adopted","vote_on":"A"}`,
+        `{"type":"notice","sponsor":"Conti","amendment":"C","status":"passed_check"}`,
+        `{"type":"notice","sponsor":"Government","amendment":"Z","status":"received"}`,
+        `{"type":"notice","sponsor":"Government","amendment":"Z","status":"passed_check"}`,
+        `{"type":"bill","passages":[{"number":2,"stage":"closing","version":1,"text":"Answer within ten days, and publish the answer."},{"number":3,"stage":"open","version":0,"text":"This Act expires in 2030."}]}`,
+        `{"type":"list","being_checked":0,"waiting_for":[],"votes":[{"amendment":"Z","sponsor":"Government","identical":[],"passage":2,"strike":"days","insert":"weeks","proposed":"Answer within ten weeks, and publish the answer.","rivals":0},{"amendment":"C","sponsor":"Conti","identical":[],"passage":2,"strike":"publish","insert":"file","proposed":"Answer within ten days, and file the answer.","rivals":0}]}`,
+        `{"type":"notice","sponsor":"Conti","amendment":"C","status":"undecided"}`,
+        `{"type":"notice","sponsor":"Government","amendment":"Z","status":"undecided"}`,
+      ]
   })
 }
 
 test "an insertion strikes no words, and a narrower twin has to have passed its check" {
-  with_files(plain_bill, list_size: 3, () => {
-    (exit_code, reports) = sit([
+  with_sitting(() => {
+    (exit_code, reports) = sit(command, [
       `{"type":"amendment","id":"P","sponsor":"Government","passage":2,"strike":"days","insert":"working days"}`,
       `{"type":"amendment","id":"Q","sponsor":"Rossi","passage":2,"after":"thirty","insert":"working"}`,
       `{"type":"amendment","id":"S","sponsor":"Greco","passage":3,"strike":"expires in 2030","insert":"expires in 2035"}`,
@@ -1023,30 +987,29 @@ test "an insertion strikes no words, and a narrower twin has to have passed its 
     ])
 
     expect exit_code == 1
-    expect reports == [
-      `{"type":"bill","passages":[{"number":2,"stage":"open","version":0,"text":"Answer within thirty days, and publish the answer."},{"number":3,"stage":"open","version":0,"text":"This Act expires in 2030."}]}`,
-      `{"type":"list","being_checked":0,"waiting_for":[],"votes":[]}`,
-      `{"type":"notice","sponsor":"Government","amendment":"P","status":"received"}`,
-      `{"type":"notice","sponsor":"Rossi","amendment":"Q","status":"received"}`,
-      `{"type":"notice","sponsor":"Greco","amendment":"S","status":"received"}`,
-      `{"type":"notice","sponsor":"Conti","amendment":"T","status":"received"}`,
-      `{"type":"notice","sponsor":"Government","amendment":"P","status":"passed_check"}`,
-      `{"type":"notice","sponsor":"Rossi","amendment":"Q","status":"passed_check"}`,
-      `{"type":"notice","sponsor":"Greco","amendment":"S","status":"passed_check"}`,
-      `{"type":"bill","passages":[{"number":2,"stage":"open","version":0,"text":"Answer within thirty days, and publish the answer."},{"number":3,"stage":"closing","version":0,"text":"This Act expires in 2030."}]}`,
-      `{"type":"list","being_checked":1,"waiting_for":[{"amendment":"T","passage":3}],"votes":[{"amendment":"Q","sponsor":"Rossi","identical":["P"],"passage":2,"strike":"","insert":"working","proposed":"Answer within thirty working days, and publish the answer.","rivals":0},{"amendment":"S","sponsor":"Greco","identical":[],"passage":3,"strike":"expires in 2030","insert":"expires in 2035","proposed":"This Act expires in 2035.","rivals":1}]}`,
-      `{"type":"notice","sponsor":"Conti","amendment":"T","status":"check_delayed"}`,
-      `{"type":"notice","sponsor":"Government","amendment":"P","status":"undecided"}`,
-      `{"type":"notice","sponsor":"Rossi","amendment":"Q","status":"undecided"}`,
-      `{"type":"notice","sponsor":"Greco","amendment":"S","status":"undecided"}`,
-      `{"type":"notice","sponsor":"Conti","amendment":"T","status":"undecided"}`,
-    ]
+    expect reports
+      == opening + [
+        `{"type":"notice","sponsor":"Government","amendment":"P","status":"received"}`,
+        `{"type":"notice","sponsor":"Rossi","amendment":"Q","status":"received"}`,
+        `{"type":"notice","sponsor":"Greco","amendment":"S","status":"received"}`,
+        `{"type":"notice","sponsor":"Conti","amendment":"T","status":"received"}`,
+        `{"type":"notice","sponsor":"Government","amendment":"P","status":"passed_check"}`,
+        `{"type":"notice","sponsor":"Rossi","amendment":"Q","status":"passed_check"}`,
+        `{"type":"notice","sponsor":"Greco","amendment":"S","status":"passed_check"}`,
+        `{"type":"bill","passages":[{"number":2,"stage":"open","version":0,"text":"Answer within thirty days, and publish the answer."},{"number":3,"stage":"closing","version":0,"text":"This Act expires in 2030."}]}`,
+        `{"type":"list","being_checked":1,"waiting_for":[{"amendment":"T","passage":3}],"votes":[{"amendment":"Q","sponsor":"Rossi","identical":["P"],"passage":2,"strike":"","insert":"working","proposed":"Answer within thirty working days, and publish the answer.","rivals":0},{"amendment":"S","sponsor":"Greco","identical":[],"passage":3,"strike":"expires in 2030","insert":"expires in 2035","proposed":"This Act expires in 2035.","rivals":1}]}`,
+        `{"type":"notice","sponsor":"Conti","amendment":"T","status":"check_delayed"}`,
+        `{"type":"notice","sponsor":"Government","amendment":"P","status":"undecided"}`,
+        `{"type":"notice","sponsor":"Rossi","amendment":"Q","status":"undecided"}`,
+        `{"type":"notice","sponsor":"Greco","amendment":"S","status":"undecided"}`,
+        `{"type":"notice","sponsor":"Conti","amendment":"T","status":"undecided"}`,
+      ]
   })
 }
 
 test "a vote that names the wide draft still applies it as drafted" {
-  with_files(plain_bill, list_size: 3, () => {
-    (exit_code, reports) = sit([
+  with_sitting(() => {
+    (exit_code, reports) = sit(command, [
       `{"type":"amendment","id":"A","sponsor":"Rossi","passage":2,"strike":"thirty","insert":"ten"}`,
       `{"type":"amendment","id":"C","sponsor":"Conti","passage":2,"strike":"publish","insert":"file"}`,
       `{"type":"amendment","id":"G","sponsor":"Greco","passage":2,"strike":"Answer within thirty days, and publish the answer.","insert":"Answer within ten days, and publish the answer."}`,
@@ -1057,61 +1020,53 @@ test "a vote that names the wide draft still applies it as drafted" {
     ])
 
     expect exit_code == 0
-    expect reports == [
-      `{"type":"bill","passages":[{"number":2,"stage":"open","version":0,"text":"Answer within thirty days, and publish the answer."},{"number":3,"stage":"open","version":0,"text":"This Act expires in 2030."}]}`,
-      `{"type":"list","being_checked":0,"waiting_for":[],"votes":[]}`,
-      `{"type":"notice","sponsor":"Rossi","amendment":"A","status":"received"}`,
-      `{"type":"notice","sponsor":"Conti","amendment":"C","status":"received"}`,
-      `{"type":"notice","sponsor":"Greco","amendment":"G","status":"received"}`,
-      `{"type":"notice","sponsor":"Rossi","amendment":"A","status":"passed_check"}`,
-      `{"type":"notice","sponsor":"Conti","amendment":"C","status":"passed_check"}`,
-      `{"type":"notice","sponsor":"Greco","amendment":"G","status":"passed_check"}`,
-      `{"type":"notice","sponsor":"Rossi","amendment":"A","status":"adopted","vote_on":"G"}`,
-      `{"type":"notice","sponsor":"Greco","amendment":"G","status":"adopted","vote_on":"G"}`,
-      `{"type":"notice","sponsor":"Conti","amendment":"C","status":"fell","vote_on":"G"}`,
-      `{"type":"bill","passages":[{"number":2,"stage":"open","version":1,"text":"Answer within ten days, and publish the answer."},{"number":3,"stage":"open","version":0,"text":"This Act expires in 2030."}]}`,
-    ]
+    expect reports
+      == opening + [
+        `{"type":"notice","sponsor":"Rossi","amendment":"A","status":"received"}`,
+        `{"type":"notice","sponsor":"Conti","amendment":"C","status":"received"}`,
+        `{"type":"notice","sponsor":"Greco","amendment":"G","status":"received"}`,
+        `{"type":"notice","sponsor":"Rossi","amendment":"A","status":"passed_check"}`,
+        `{"type":"notice","sponsor":"Conti","amendment":"C","status":"passed_check"}`,
+        `{"type":"notice","sponsor":"Greco","amendment":"G","status":"passed_check"}`,
+        `{"type":"notice","sponsor":"Rossi","amendment":"A","status":"adopted","vote_on":"G"}`,
+        `{"type":"notice","sponsor":"Greco","amendment":"G","status":"adopted","vote_on":"G"}`,
+        `{"type":"notice","sponsor":"Conti","amendment":"C","status":"fell","vote_on":"G"}`,
+        `{"type":"bill","passages":[{"number":2,"stage":"open","version":1,"text":"Answer within ten days, and publish the answer."},{"number":3,"stage":"open","version":0,"text":"This Act expires in 2030."}]}`,
+      ]
   })
 }
 
 test "a filing under another sponsor's id is refused to its own sponsor, in a later run too" {
-  with_files(plain_bill, list_size: 3, () => {
-    (exit_code, reports) = sit(
-      [
-        `{"type":"amendment","id":"A","sponsor":"Rossi","passage":2,"strike":"thirty","insert":"ten"}`,
-        `{"type":"amendment","id":"A","sponsor":"Conti","passage":2,"strike":"publish","insert":"file"}`,
-        `{"type":"check","amendment":"A","result":"passed"}`,
-        `{"type":"amendment","id":"B","sponsor":"Bruno","passage":2,"strike":"forty","insert":"ten"}`,
-        `{"type":"amendment","id":"B","sponsor":"Greco","passage":3,"strike":"2030","insert":"2035"}`,
-        `{"type":"cutoff","passage":3}`,
-      ],
-      " --journal sitting",
-    )
+  with_sitting(() => {
+    (exit_code, reports) = sit(journaled, [
+      `{"type":"amendment","id":"A","sponsor":"Rossi","passage":2,"strike":"thirty","insert":"ten"}`,
+      `{"type":"amendment","id":"A","sponsor":"Conti","passage":2,"strike":"publish","insert":"file"}`,
+      `{"type":"check","amendment":"A","result":"passed"}`,
+      `{"type":"amendment","id":"B","sponsor":"Bruno","passage":2,"strike":"forty","insert":"ten"}`,
+      `{"type":"amendment","id":"B","sponsor":"Greco","passage":3,"strike":"2030","insert":"2035"}`,
+      `{"type":"cutoff","passage":3}`,
+    ])
 
     expect exit_code == 0
-    expect reports == [
-      `{"type":"bill","passages":[{"number":2,"stage":"open","version":0,"text":"Answer within thirty days, and publish the answer."},{"number":3,"stage":"open","version":0,"text":"This Act expires in 2030."}]}`,
-      `{"type":"list","being_checked":0,"waiting_for":[],"votes":[]}`,
-      `{"type":"notice","sponsor":"Rossi","amendment":"A","status":"received"}`,
-      `{"type":"notice","sponsor":"Conti","amendment":"A","status":"refused","reason":"another sponsor has used that id"}`,
-      `{"type":"notice","sponsor":"Rossi","amendment":"A","status":"passed_check"}`,
-      `{"type":"notice","sponsor":"Bruno","amendment":"B","status":"refused","reason":"the quoted words aren't in the passage as it stands"}`,
-      `{"type":"notice","sponsor":"Greco","amendment":"B","status":"refused","reason":"another sponsor has used that id"}`,
-      `{"type":"bill","passages":[{"number":2,"stage":"open","version":0,"text":"Answer within thirty days, and publish the answer."},{"number":3,"stage":"closed","version":0,"text":"This Act expires in 2030."}]}`,
-      `{"type":"list","being_checked":0,"waiting_for":[],"votes":[{"amendment":"A","sponsor":"Rossi","identical":[],"passage":2,"strike":"thirty","insert":"ten","proposed":"Answer within ten days, and publish the answer.","rivals":0}]}`,
-      `{"type":"notice","sponsor":"Rossi","amendment":"A","status":"undecided"}`,
-    ]
+    expect reports
+      == opening + [
+        `{"type":"notice","sponsor":"Rossi","amendment":"A","status":"received"}`,
+        `{"type":"notice","sponsor":"Conti","amendment":"A","status":"refused","reason":"another sponsor has used that id"}`,
+        `{"type":"notice","sponsor":"Rossi","amendment":"A","status":"passed_check"}`,
+        `{"type":"notice","sponsor":"Bruno","amendment":"B","status":"refused","reason":"the quoted words aren't in the passage as it stands"}`,
+        `{"type":"notice","sponsor":"Greco","amendment":"B","status":"refused","reason":"another sponsor has used that id"}`,
+        `{"type":"bill","passages":[{"number":2,"stage":"open","version":0,"text":"Answer within thirty days, and publish the answer."},{"number":3,"stage":"closed","version":0,"text":"This Act expires in 2030."}]}`,
+        `{"type":"list","being_checked":0,"waiting_for":[],"votes":[{"amendment":"A","sponsor":"Rossi","identical":[],"passage":2,"strike":"thirty","insert":"ten","proposed":"Answer within ten days, and publish the answer.","rivals":0}]}`,
+        `{"type":"notice","sponsor":"Rossi","amendment":"A","status":"undecided"}`,
+      ]
 
-    (next_exit_code, next_reports) = sit(
-      [
-        `{"type":"amendment","id":"A","sponsor":"Rossi","passage":2,"strike":"thirty","insert":"ten"}`,
-        `{"type":"amendment","id":"A","sponsor":"Conti","passage":2,"strike":"publish","insert":"file"}`,
-        `{"type":"amendment","id":"B","sponsor":"Bruno","passage":2,"strike":"days","insert":"weeks"}`,
-        `{"type":"vote","amendment":"A","result":"adopted"}`,
-        `{"type":"amendment","id":"A","sponsor":"Neri","passage":9,"strike":"ten","insert":"six"}`,
-      ],
-      " --journal sitting",
-    )
+    (next_exit_code, next_reports) = sit(journaled, [
+      `{"type":"amendment","id":"A","sponsor":"Rossi","passage":2,"strike":"thirty","insert":"ten"}`,
+      `{"type":"amendment","id":"A","sponsor":"Conti","passage":2,"strike":"publish","insert":"file"}`,
+      `{"type":"amendment","id":"B","sponsor":"Bruno","passage":2,"strike":"days","insert":"weeks"}`,
+      `{"type":"vote","amendment":"A","result":"adopted"}`,
+      `{"type":"amendment","id":"A","sponsor":"Neri","passage":9,"strike":"ten","insert":"six"}`,
+    ])
 
     expect next_exit_code == 1
     expect next_reports == [
@@ -1130,8 +1085,8 @@ test "a filing under another sponsor's id is refused to its own sponsor, in a la
 
 test "the rules order by kind, and then by the most words changed" {
   rules = `{"list_size":5,"order":[{"kind":["insert","strike"]},"most_words_changed"]}`
-  with_rules(plain_bill, rules, () => {
-    (exit_code, reports) = sit([
+  with_sitting(rules: rules, () => {
+    (exit_code, reports) = sit(command, [
       `{"type":"amendment","id":"I","sponsor":"Rossi","passage":2,"insert":"working","before":"days"}`,
       `{"type":"amendment","id":"S","sponsor":"Conti","passage":2,"strike":"within thirty days"}`,
       `{"type":"amendment","id":"R","sponsor":"Greco","passage":2,"strike":"thirty","insert":"ten"}`,
@@ -1148,36 +1103,35 @@ test "the rules order by kind, and then by the most words changed" {
     ])
 
     expect exit_code == 0
-    expect reports == [
-      `{"type":"bill","passages":[{"number":2,"stage":"open","version":0,"text":"Answer within thirty days, and publish the answer."},{"number":3,"stage":"open","version":0,"text":"This Act expires in 2030."}]}`,
-      `{"type":"list","being_checked":0,"waiting_for":[],"votes":[]}`,
-      `{"type":"notice","sponsor":"Rossi","amendment":"I","status":"received"}`,
-      `{"type":"notice","sponsor":"Conti","amendment":"S","status":"received"}`,
-      `{"type":"notice","sponsor":"Greco","amendment":"R","status":"received"}`,
-      `{"type":"notice","sponsor":"Bruno","amendment":"W","status":"received"}`,
-      `{"type":"notice","sponsor":"Rossi","amendment":"Y","status":"received"}`,
-      `{"type":"notice","sponsor":"Conti","amendment":"J","status":"received"}`,
-      `{"type":"notice","sponsor":"Rossi","amendment":"I","status":"passed_check"}`,
-      `{"type":"notice","sponsor":"Conti","amendment":"S","status":"passed_check"}`,
-      `{"type":"notice","sponsor":"Greco","amendment":"R","status":"passed_check"}`,
-      `{"type":"notice","sponsor":"Bruno","amendment":"W","status":"passed_check"}`,
-      `{"type":"notice","sponsor":"Rossi","amendment":"Y","status":"passed_check"}`,
-      `{"type":"notice","sponsor":"Conti","amendment":"J","status":"passed_check"}`,
-      `{"type":"bill","passages":[{"number":2,"stage":"open","version":0,"text":"Answer within thirty days, and publish the answer."},{"number":3,"stage":"closing","version":0,"text":"This Act expires in 2030."}]}`,
-      `{"type":"list","being_checked":0,"waiting_for":[],"votes":[{"amendment":"J","sponsor":"Conti","identical":[],"passage":3,"strike":"","insert":"at the latest","proposed":"This Act expires in 2030 at the latest.","rivals":0},{"amendment":"I","sponsor":"Rossi","identical":[],"passage":2,"strike":"","insert":"working","proposed":"Answer within thirty working days, and publish the answer.","rivals":0},{"amendment":"S","sponsor":"Conti","identical":[],"passage":2,"strike":"within thirty days","insert":"","proposed":"Answer, and publish the answer.","rivals":2},{"amendment":"W","sponsor":"Bruno","identical":[],"passage":2,"strike":"publish the answer","insert":"file it","proposed":"Answer within thirty days, and file it.","rivals":0},{"amendment":"R","sponsor":"Greco","identical":[],"passage":2,"strike":"thirty","insert":"ten","proposed":"Answer within ten days, and publish the answer.","rivals":1}]}`,
-      `{"type":"notice","sponsor":"Rossi","amendment":"I","status":"undecided"}`,
-      `{"type":"notice","sponsor":"Conti","amendment":"S","status":"undecided"}`,
-      `{"type":"notice","sponsor":"Greco","amendment":"R","status":"undecided"}`,
-      `{"type":"notice","sponsor":"Bruno","amendment":"W","status":"undecided"}`,
-      `{"type":"notice","sponsor":"Rossi","amendment":"Y","status":"undecided"}`,
-      `{"type":"notice","sponsor":"Conti","amendment":"J","status":"undecided"}`,
-    ]
+    expect reports
+      == opening + [
+        `{"type":"notice","sponsor":"Rossi","amendment":"I","status":"received"}`,
+        `{"type":"notice","sponsor":"Conti","amendment":"S","status":"received"}`,
+        `{"type":"notice","sponsor":"Greco","amendment":"R","status":"received"}`,
+        `{"type":"notice","sponsor":"Bruno","amendment":"W","status":"received"}`,
+        `{"type":"notice","sponsor":"Rossi","amendment":"Y","status":"received"}`,
+        `{"type":"notice","sponsor":"Conti","amendment":"J","status":"received"}`,
+        `{"type":"notice","sponsor":"Rossi","amendment":"I","status":"passed_check"}`,
+        `{"type":"notice","sponsor":"Conti","amendment":"S","status":"passed_check"}`,
+        `{"type":"notice","sponsor":"Greco","amendment":"R","status":"passed_check"}`,
+        `{"type":"notice","sponsor":"Bruno","amendment":"W","status":"passed_check"}`,
+        `{"type":"notice","sponsor":"Rossi","amendment":"Y","status":"passed_check"}`,
+        `{"type":"notice","sponsor":"Conti","amendment":"J","status":"passed_check"}`,
+        `{"type":"bill","passages":[{"number":2,"stage":"open","version":0,"text":"Answer within thirty days, and publish the answer."},{"number":3,"stage":"closing","version":0,"text":"This Act expires in 2030."}]}`,
+        `{"type":"list","being_checked":0,"waiting_for":[],"votes":[{"amendment":"J","sponsor":"Conti","identical":[],"passage":3,"strike":"","insert":"at the latest","proposed":"This Act expires in 2030 at the latest.","rivals":0},{"amendment":"I","sponsor":"Rossi","identical":[],"passage":2,"strike":"","insert":"working","proposed":"Answer within thirty working days, and publish the answer.","rivals":0},{"amendment":"S","sponsor":"Conti","identical":[],"passage":2,"strike":"within thirty days","insert":"","proposed":"Answer, and publish the answer.","rivals":2},{"amendment":"W","sponsor":"Bruno","identical":[],"passage":2,"strike":"publish the answer","insert":"file it","proposed":"Answer within thirty days, and file it.","rivals":0},{"amendment":"R","sponsor":"Greco","identical":[],"passage":2,"strike":"thirty","insert":"ten","proposed":"Answer within ten days, and publish the answer.","rivals":1}]}`,
+        `{"type":"notice","sponsor":"Rossi","amendment":"I","status":"undecided"}`,
+        `{"type":"notice","sponsor":"Conti","amendment":"S","status":"undecided"}`,
+        `{"type":"notice","sponsor":"Greco","amendment":"R","status":"undecided"}`,
+        `{"type":"notice","sponsor":"Bruno","amendment":"W","status":"undecided"}`,
+        `{"type":"notice","sponsor":"Rossi","amendment":"Y","status":"undecided"}`,
+        `{"type":"notice","sponsor":"Conti","amendment":"J","status":"undecided"}`,
+      ]
   })
 }
 
 test "a filing that can't be placed is refused, and any other event that doesn't fit is a bad line" {
-  with_files(plain_bill, list_size: 3, () => {
-    (exit_code, reports) = sit([
+  with_sitting(() => {
+    (exit_code, reports) = sit(command, [
       `{"type":"amendment","id":"A","sponsor":"Rossi","passage":9,"strike":"thirty"}`,
       `{"type":"cutoff","passage":9}`,
       `{"type":"amendment","id":"B","sponsor":"Conti","passage":2,"insert":"soon"}`,
@@ -1190,131 +1144,123 @@ test "a filing that can't be placed is refused, and any other event that doesn't
     ])
 
     expect exit_code == 1
-    expect reports == [
-      `{"type":"bill","passages":[{"number":2,"stage":"open","version":0,"text":"Answer within thirty days, and publish the answer."},{"number":3,"stage":"open","version":0,"text":"This Act expires in 2030."}]}`,
-      `{"type":"list","being_checked":0,"waiting_for":[],"votes":[]}`,
-      `{"type":"notice","sponsor":"Rossi","amendment":"A","status":"refused","reason":"the bill has no such passage"}`,
-      `{"type":"bad_line","line":2,"reason":"the bill has no such passage"}`,
-      `{"type":"notice","sponsor":"Conti","amendment":"B","status":"refused","reason":"it quotes no words to say where it goes"}`,
-      `{"type":"bad_line","line":4,"reason":"no amendment with that id has been filed"}`,
-      `{"type":"bad_line","line":5,"reason":"no amendment with that id has been filed"}`,
-      `{"type":"bad_line","line":6,"reason":"that amendment is no longer pending"}`,
-      `{"type":"bad_line","line":7,"reason":"a keep needs either \"words\", or \"whole\":true with no quotation"}`,
-      `{"type":"bad_line","line":8,"reason":"a keep needs either \"words\", or \"whole\":true with no quotation"}`,
-      `{"type":"bill","passages":[{"number":2,"stage":"open","version":0,"text":"Answer within thirty days, and publish the answer."},{"number":3,"stage":"closed","version":0,"text":"This Act expires in 2030."}]}`,
-    ]
+    expect reports
+      == opening + [
+        `{"type":"notice","sponsor":"Rossi","amendment":"A","status":"refused","reason":"the bill has no such passage"}`,
+        `{"type":"bad_line","line":2,"reason":"the bill has no such passage"}`,
+        `{"type":"notice","sponsor":"Conti","amendment":"B","status":"refused","reason":"it quotes no words to say where it goes"}`,
+        `{"type":"bad_line","line":4,"reason":"no amendment with that id has been filed"}`,
+        `{"type":"bad_line","line":5,"reason":"no amendment with that id has been filed"}`,
+        `{"type":"bad_line","line":6,"reason":"that amendment is no longer pending"}`,
+        `{"type":"bad_line","line":7,"reason":"a keep needs either \"words\", or \"whole\":true with no quotation"}`,
+        `{"type":"bad_line","line":8,"reason":"a keep needs either \"words\", or \"whole\":true with no quotation"}`,
+        `{"type":"bill","passages":[{"number":2,"stage":"open","version":0,"text":"Answer within thirty days, and publish the answer."},{"number":3,"stage":"closed","version":0,"text":"This Act expires in 2030."}]}`,
+      ]
   })
 }
 
 test "after many rejections, one still ends all its twins, and so it does after a restart" {
-  with_files(plain_bill, list_size: 3, () => {
-    (exit_code, reports) = sit(
-      [
-        `{"type":"amendment","id":"R1","sponsor":"Rossi","passage":2,"strike":"thirty","insert":"1"}`,
-        `{"type":"check","amendment":"R1","result":"passed"}`,
-        `{"type":"amendment","id":"R2","sponsor":"Rossi","passage":2,"strike":"thirty","insert":"2"}`,
-        `{"type":"check","amendment":"R2","result":"passed"}`,
-        `{"type":"amendment","id":"R3","sponsor":"Rossi","passage":2,"strike":"thirty","insert":"3"}`,
-        `{"type":"check","amendment":"R3","result":"passed"}`,
-        `{"type":"amendment","id":"R4","sponsor":"Rossi","passage":2,"strike":"thirty","insert":"4"}`,
-        `{"type":"check","amendment":"R4","result":"passed"}`,
-        `{"type":"amendment","id":"R5","sponsor":"Rossi","passage":2,"strike":"thirty","insert":"5"}`,
-        `{"type":"check","amendment":"R5","result":"passed"}`,
-        `{"type":"amendment","id":"R6","sponsor":"Rossi","passage":2,"strike":"thirty","insert":"6"}`,
-        `{"type":"check","amendment":"R6","result":"passed"}`,
-        `{"type":"amendment","id":"R7","sponsor":"Rossi","passage":2,"strike":"thirty","insert":"7"}`,
-        `{"type":"check","amendment":"R7","result":"passed"}`,
-        `{"type":"amendment","id":"R8","sponsor":"Rossi","passage":2,"strike":"thirty","insert":"8"}`,
-        `{"type":"check","amendment":"R8","result":"passed"}`,
-        `{"type":"amendment","id":"R9","sponsor":"Rossi","passage":2,"strike":"thirty","insert":"9"}`,
-        `{"type":"check","amendment":"R9","result":"passed"}`,
-        `{"type":"amendment","id":"R10","sponsor":"Rossi","passage":2,"strike":"thirty","insert":"10"}`,
-        `{"type":"check","amendment":"R10","result":"passed"}`,
-        `{"type":"amendment","id":"T1","sponsor":"Conti","passage":2,"strike":"publish","insert":"file"}`,
-        `{"type":"amendment","id":"T2","sponsor":"Greco","passage":2,"strike":"and publish the","insert":"and file the"}`,
-        `{"type":"amendment","id":"U","sponsor":"Bruno","passage":2,"strike":"publish","insert":"post"}`,
-        `{"type":"amendment","id":"V","sponsor":"Conti","passage":2,"strike":"Answer","insert":"Reply in writing"}`,
-        `{"type":"check","amendment":"T1","result":"passed"}`,
-        `{"type":"check","amendment":"T2","result":"passed"}`,
-        `{"type":"check","amendment":"U","result":"passed"}`,
-        `{"type":"check","amendment":"V","result":"passed"}`,
-        `{"type":"vote","amendment":"R1","result":"rejected"}`,
-        `{"type":"vote","amendment":"R2","result":"rejected"}`,
-        `{"type":"vote","amendment":"R3","result":"rejected"}`,
-        `{"type":"vote","amendment":"R4","result":"rejected"}`,
-        `{"type":"vote","amendment":"R5","result":"rejected"}`,
-        `{"type":"vote","amendment":"R6","result":"rejected"}`,
-        `{"type":"vote","amendment":"R7","result":"rejected"}`,
-        `{"type":"vote","amendment":"R8","result":"rejected"}`,
-        `{"type":"vote","amendment":"R9","result":"rejected"}`,
-        `{"type":"vote","amendment":"R10","result":"rejected"}`,
-        `{"type":"amendment","id":"T3","sponsor":"Rossi","passage":2,"strike":"publish the answer","insert":"file the answer"}`,
-        `{"type":"vote","amendment":"T2","result":"rejected"}`,
-      ],
-      " --journal sitting",
-    )
+  with_sitting(() => {
+    (exit_code, reports) = sit(journaled, [
+      `{"type":"amendment","id":"R1","sponsor":"Rossi","passage":2,"strike":"thirty","insert":"1"}`,
+      `{"type":"check","amendment":"R1","result":"passed"}`,
+      `{"type":"amendment","id":"R2","sponsor":"Rossi","passage":2,"strike":"thirty","insert":"2"}`,
+      `{"type":"check","amendment":"R2","result":"passed"}`,
+      `{"type":"amendment","id":"R3","sponsor":"Rossi","passage":2,"strike":"thirty","insert":"3"}`,
+      `{"type":"check","amendment":"R3","result":"passed"}`,
+      `{"type":"amendment","id":"R4","sponsor":"Rossi","passage":2,"strike":"thirty","insert":"4"}`,
+      `{"type":"check","amendment":"R4","result":"passed"}`,
+      `{"type":"amendment","id":"R5","sponsor":"Rossi","passage":2,"strike":"thirty","insert":"5"}`,
+      `{"type":"check","amendment":"R5","result":"passed"}`,
+      `{"type":"amendment","id":"R6","sponsor":"Rossi","passage":2,"strike":"thirty","insert":"6"}`,
+      `{"type":"check","amendment":"R6","result":"passed"}`,
+      `{"type":"amendment","id":"R7","sponsor":"Rossi","passage":2,"strike":"thirty","insert":"7"}`,
+      `{"type":"check","amendment":"R7","result":"passed"}`,
+      `{"type":"amendment","id":"R8","sponsor":"Rossi","passage":2,"strike":"thirty","insert":"8"}`,
+      `{"type":"check","amendment":"R8","result":"passed"}`,
+      `{"type":"amendment","id":"R9","sponsor":"Rossi","passage":2,"strike":"thirty","insert":"9"}`,
+      `{"type":"check","amendment":"R9","result":"passed"}`,
+      `{"type":"amendment","id":"R10","sponsor":"Rossi","passage":2,"strike":"thirty","insert":"10"}`,
+      `{"type":"check","amendment":"R10","result":"passed"}`,
+      `{"type":"amendment","id":"T1","sponsor":"Conti","passage":2,"strike":"publish","insert":"file"}`,
+      `{"type":"amendment","id":"T2","sponsor":"Greco","passage":2,"strike":"and publish the","insert":"and file the"}`,
+      `{"type":"amendment","id":"U","sponsor":"Bruno","passage":2,"strike":"publish","insert":"post"}`,
+      `{"type":"amendment","id":"V","sponsor":"Conti","passage":2,"strike":"Answer","insert":"Reply in writing"}`,
+      `{"type":"check","amendment":"T1","result":"passed"}`,
+      `{"type":"check","amendment":"T2","result":"passed"}`,
+      `{"type":"check","amendment":"U","result":"passed"}`,
+      `{"type":"check","amendment":"V","result":"passed"}`,
+      `{"type":"vote","amendment":"R1","result":"rejected"}`,
+      `{"type":"vote","amendment":"R2","result":"rejected"}`,
+      `{"type":"vote","amendment":"R3","result":"rejected"}`,
+      `{"type":"vote","amendment":"R4","result":"rejected"}`,
+      `{"type":"vote","amendment":"R5","result":"rejected"}`,
+      `{"type":"vote","amendment":"R6","result":"rejected"}`,
+      `{"type":"vote","amendment":"R7","result":"rejected"}`,
+      `{"type":"vote","amendment":"R8","result":"rejected"}`,
+      `{"type":"vote","amendment":"R9","result":"rejected"}`,
+      `{"type":"vote","amendment":"R10","result":"rejected"}`,
+      `{"type":"amendment","id":"T3","sponsor":"Rossi","passage":2,"strike":"publish the answer","insert":"file the answer"}`,
+      `{"type":"vote","amendment":"T2","result":"rejected"}`,
+    ])
 
     expect exit_code == 0
-    expect reports == [
-      `{"type":"bill","passages":[{"number":2,"stage":"open","version":0,"text":"Answer within thirty days, and publish the answer."},{"number":3,"stage":"open","version":0,"text":"This Act expires in 2030."}]}`,
-      `{"type":"list","being_checked":0,"waiting_for":[],"votes":[]}`,
-      `{"type":"notice","sponsor":"Rossi","amendment":"R1","status":"received"}`,
-      `{"type":"notice","sponsor":"Rossi","amendment":"R1","status":"passed_check"}`,
-      `{"type":"notice","sponsor":"Rossi","amendment":"R2","status":"received"}`,
-      `{"type":"notice","sponsor":"Rossi","amendment":"R2","status":"passed_check"}`,
-      `{"type":"notice","sponsor":"Rossi","amendment":"R3","status":"received"}`,
-      `{"type":"notice","sponsor":"Rossi","amendment":"R3","status":"passed_check"}`,
-      `{"type":"notice","sponsor":"Rossi","amendment":"R4","status":"received"}`,
-      `{"type":"notice","sponsor":"Rossi","amendment":"R4","status":"passed_check"}`,
-      `{"type":"notice","sponsor":"Rossi","amendment":"R5","status":"received"}`,
-      `{"type":"notice","sponsor":"Rossi","amendment":"R5","status":"passed_check"}`,
-      `{"type":"notice","sponsor":"Rossi","amendment":"R6","status":"received"}`,
-      `{"type":"notice","sponsor":"Rossi","amendment":"R6","status":"passed_check"}`,
-      `{"type":"notice","sponsor":"Rossi","amendment":"R7","status":"received"}`,
-      `{"type":"notice","sponsor":"Rossi","amendment":"R7","status":"passed_check"}`,
-      `{"type":"notice","sponsor":"Rossi","amendment":"R8","status":"received"}`,
-      `{"type":"notice","sponsor":"Rossi","amendment":"R8","status":"passed_check"}`,
-      `{"type":"notice","sponsor":"Rossi","amendment":"R9","status":"received"}`,
-      `{"type":"notice","sponsor":"Rossi","amendment":"R9","status":"passed_check"}`,
-      `{"type":"notice","sponsor":"Rossi","amendment":"R10","status":"received"}`,
-      `{"type":"notice","sponsor":"Rossi","amendment":"R10","status":"passed_check"}`,
-      `{"type":"notice","sponsor":"Conti","amendment":"T1","status":"received"}`,
-      `{"type":"notice","sponsor":"Greco","amendment":"T2","status":"received"}`,
-      `{"type":"notice","sponsor":"Bruno","amendment":"U","status":"received"}`,
-      `{"type":"notice","sponsor":"Conti","amendment":"V","status":"received"}`,
-      `{"type":"notice","sponsor":"Conti","amendment":"T1","status":"passed_check"}`,
-      `{"type":"notice","sponsor":"Greco","amendment":"T2","status":"passed_check"}`,
-      `{"type":"notice","sponsor":"Bruno","amendment":"U","status":"passed_check"}`,
-      `{"type":"notice","sponsor":"Conti","amendment":"V","status":"passed_check"}`,
-      `{"type":"notice","sponsor":"Rossi","amendment":"R1","status":"rejected","vote_on":"R1"}`,
-      `{"type":"notice","sponsor":"Rossi","amendment":"R2","status":"rejected","vote_on":"R2"}`,
-      `{"type":"notice","sponsor":"Rossi","amendment":"R3","status":"rejected","vote_on":"R3"}`,
-      `{"type":"notice","sponsor":"Rossi","amendment":"R4","status":"rejected","vote_on":"R4"}`,
-      `{"type":"notice","sponsor":"Rossi","amendment":"R5","status":"rejected","vote_on":"R5"}`,
-      `{"type":"notice","sponsor":"Rossi","amendment":"R6","status":"rejected","vote_on":"R6"}`,
-      `{"type":"notice","sponsor":"Rossi","amendment":"R7","status":"rejected","vote_on":"R7"}`,
-      `{"type":"notice","sponsor":"Rossi","amendment":"R8","status":"rejected","vote_on":"R8"}`,
-      `{"type":"notice","sponsor":"Rossi","amendment":"R9","status":"rejected","vote_on":"R9"}`,
-      `{"type":"notice","sponsor":"Rossi","amendment":"R10","status":"rejected","vote_on":"R10"}`,
-      `{"type":"notice","sponsor":"Rossi","amendment":"T3","status":"received"}`,
-      `{"type":"notice","sponsor":"Conti","amendment":"T1","status":"rejected","vote_on":"T2"}`,
-      `{"type":"notice","sponsor":"Greco","amendment":"T2","status":"rejected","vote_on":"T2"}`,
-      `{"type":"notice","sponsor":"Rossi","amendment":"T3","status":"rejected","vote_on":"T2"}`,
-      `{"type":"list","being_checked":0,"waiting_for":[],"votes":[{"amendment":"V","sponsor":"Conti","identical":[],"passage":2,"strike":"Answer","insert":"Reply in writing","proposed":"Reply in writing within thirty days, and publish the answer.","rivals":0},{"amendment":"U","sponsor":"Bruno","identical":[],"passage":2,"strike":"publish","insert":"post","proposed":"Answer within thirty days, and post the answer.","rivals":0}]}`,
-      `{"type":"notice","sponsor":"Bruno","amendment":"U","status":"undecided"}`,
-      `{"type":"notice","sponsor":"Conti","amendment":"V","status":"undecided"}`,
-    ]
+    expect reports
+      == opening + [
+        `{"type":"notice","sponsor":"Rossi","amendment":"R1","status":"received"}`,
+        `{"type":"notice","sponsor":"Rossi","amendment":"R1","status":"passed_check"}`,
+        `{"type":"notice","sponsor":"Rossi","amendment":"R2","status":"received"}`,
+        `{"type":"notice","sponsor":"Rossi","amendment":"R2","status":"passed_check"}`,
+        `{"type":"notice","sponsor":"Rossi","amendment":"R3","status":"received"}`,
+        `{"type":"notice","sponsor":"Rossi","amendment":"R3","status":"passed_check"}`,
+        `{"type":"notice","sponsor":"Rossi","amendment":"R4","status":"received"}`,
+        `{"type":"notice","sponsor":"Rossi","amendment":"R4","status":"passed_check"}`,
+        `{"type":"notice","sponsor":"Rossi","amendment":"R5","status":"received"}`,
+        `{"type":"notice","sponsor":"Rossi","amendment":"R5","status":"passed_check"}`,
+        `{"type":"notice","sponsor":"Rossi","amendment":"R6","status":"received"}`,
+        `{"type":"notice","sponsor":"Rossi","amendment":"R6","status":"passed_check"}`,
+        `{"type":"notice","sponsor":"Rossi","amendment":"R7","status":"received"}`,
+        `{"type":"notice","sponsor":"Rossi","amendment":"R7","status":"passed_check"}`,
+        `{"type":"notice","sponsor":"Rossi","amendment":"R8","status":"received"}`,
+        `{"type":"notice","sponsor":"Rossi","amendment":"R8","status":"passed_check"}`,
+        `{"type":"notice","sponsor":"Rossi","amendment":"R9","status":"received"}`,
+        `{"type":"notice","sponsor":"Rossi","amendment":"R9","status":"passed_check"}`,
+        `{"type":"notice","sponsor":"Rossi","amendment":"R10","status":"received"}`,
+        `{"type":"notice","sponsor":"Rossi","amendment":"R10","status":"passed_check"}`,
+        `{"type":"notice","sponsor":"Conti","amendment":"T1","status":"received"}`,
+        `{"type":"notice","sponsor":"Greco","amendment":"T2","status":"received"}`,
+        `{"type":"notice","sponsor":"Bruno","amendment":"U","status":"received"}`,
+        `{"type":"notice","sponsor":"Conti","amendment":"V","status":"received"}`,
+        `{"type":"notice","sponsor":"Conti","amendment":"T1","status":"passed_check"}`,
+        `{"type":"notice","sponsor":"Greco","amendment":"T2","status":"passed_check"}`,
+        `{"type":"notice","sponsor":"Bruno","amendment":"U","status":"passed_check"}`,
+        `{"type":"notice","sponsor":"Conti","amendment":"V","status":"passed_check"}`,
+        `{"type":"notice","sponsor":"Rossi","amendment":"R1","status":"rejected","vote_on":"R1"}`,
+        `{"type":"notice","sponsor":"Rossi","amendment":"R2","status":"rejected","vote_on":"R2"}`,
+        `{"type":"notice","sponsor":"Rossi","amendment":"R3","status":"rejected","vote_on":"R3"}`,
+        `{"type":"notice","sponsor":"Rossi","amendment":"R4","status":"rejected","vote_on":"R4"}`,
+        `{"type":"notice","sponsor":"Rossi","amendment":"R5","status":"rejected","vote_on":"R5"}`,
+        `{"type":"notice","sponsor":"Rossi","amendment":"R6","status":"rejected","vote_on":"R6"}`,
+        `{"type":"notice","sponsor":"Rossi","amendment":"R7","status":"rejected","vote_on":"R7"}`,
+        `{"type":"notice","sponsor":"Rossi","amendment":"R8","status":"rejected","vote_on":"R8"}`,
+        `{"type":"notice","sponsor":"Rossi","amendment":"R9","status":"rejected","vote_on":"R9"}`,
+        `{"type":"notice","sponsor":"Rossi","amendment":"R10","status":"rejected","vote_on":"R10"}`,
+        `{"type":"notice","sponsor":"Rossi","amendment":"T3","status":"received"}`,
+        `{"type":"notice","sponsor":"Conti","amendment":"T1","status":"rejected","vote_on":"T2"}`,
+        `{"type":"notice","sponsor":"Greco","amendment":"T2","status":"rejected","vote_on":"T2"}`,
+        `{"type":"notice","sponsor":"Rossi","amendment":"T3","status":"rejected","vote_on":"T2"}`,
+        `{"type":"list","being_checked":0,"waiting_for":[],"votes":[{"amendment":"V","sponsor":"Conti","identical":[],"passage":2,"strike":"Answer","insert":"Reply in writing","proposed":"Reply in writing within thirty days, and publish the answer.","rivals":0},{"amendment":"U","sponsor":"Bruno","identical":[],"passage":2,"strike":"publish","insert":"post","proposed":"Answer within thirty days, and post the answer.","rivals":0}]}`,
+        `{"type":"notice","sponsor":"Bruno","amendment":"U","status":"undecided"}`,
+        `{"type":"notice","sponsor":"Conti","amendment":"V","status":"undecided"}`,
+      ]
 
-    (next_exit_code, next_reports) = sit(
-      [
-        `{"type":"amendment","id":"U2","sponsor":"Greco","passage":2,"strike":"and publish","insert":"and post"}`,
-        `{"type":"amendment","id":"T4","sponsor":"Rossi","passage":2,"strike":"publish","insert":"file"}`,
-        `{"type":"vote","amendment":"V","result":"adopted"}`,
-        `{"type":"vote","amendment":"U","result":"rejected"}`,
-        `{"type":"check","amendment":"T4","result":"passed","version":1}`,
-      ],
-      " --journal sitting",
-    )
+    (next_exit_code, next_reports) = sit(journaled, [
+      `{"type":"amendment","id":"U2","sponsor":"Greco","passage":2,"strike":"and publish","insert":"and post"}`,
+      `{"type":"amendment","id":"T4","sponsor":"Rossi","passage":2,"strike":"publish","insert":"file"}`,
+      `{"type":"vote","amendment":"V","result":"adopted"}`,
+      `{"type":"vote","amendment":"U","result":"rejected"}`,
+      `{"type":"check","amendment":"T4","result":"passed","version":1}`,
+    ])
 
     expect next_exit_code == 0
     expect next_reports == [
@@ -1333,14 +1279,14 @@ test "after many rejections, one still ends all its twins, and so it does after 
 
     // The journal is for that bill alone.
     write_file("bill.txt", plain_bill.replace("2030", "2031"))
-    result = run_command("{command} --journal sitting")
+    result = run_command(journaled)
     expect result.exit_code == 2 and result.stdout == "" and result.stderr.contains("different")
   })
 }
 
 test "a passage that has been wholly struck takes no filing, and can be kept whole" {
-  with_files(plain_bill, list_size: 3, () => {
-    (exit_code, reports) = sit([
+  with_sitting(() => {
+    (exit_code, reports) = sit(command, [
       `{"type":"amendment","id":"A","sponsor":"Rossi","passage":3,"strike":"This Act expires in 2030."}`,
       `{"type":"amendment","id":"B","sponsor":"Conti","passage":3,"strike":"2030","insert":"2035"}`,
       `{"type":"check","amendment":"A","result":"passed"}`,
@@ -1351,25 +1297,24 @@ test "a passage that has been wholly struck takes no filing, and can be kept who
     ])
 
     expect exit_code == 0
-    expect reports == [
-      `{"type":"bill","passages":[{"number":2,"stage":"open","version":0,"text":"Answer within thirty days, and publish the answer."},{"number":3,"stage":"open","version":0,"text":"This Act expires in 2030."}]}`,
-      `{"type":"list","being_checked":0,"waiting_for":[],"votes":[]}`,
-      `{"type":"notice","sponsor":"Rossi","amendment":"A","status":"received"}`,
-      `{"type":"notice","sponsor":"Conti","amendment":"B","status":"received"}`,
-      `{"type":"notice","sponsor":"Rossi","amendment":"A","status":"passed_check"}`,
-      `{"type":"notice","sponsor":"Rossi","amendment":"A","status":"adopted","vote_on":"A"}`,
-      `{"type":"notice","sponsor":"Conti","amendment":"B","status":"fell","vote_on":"A"}`,
-      `{"type":"notice","sponsor":"Greco","amendment":"C","status":"refused","reason":"it quotes no words to say where it goes"}`,
-      `{"type":"notice","sponsor":"Greco","amendment":"D","status":"refused","reason":"the quoted words aren't in the passage as it stands"}`,
-      `{"type":"bill","passages":[{"number":2,"stage":"open","version":0,"text":"Answer within thirty days, and publish the answer."},{"number":3,"stage":"closed","version":1,"text":""}]}`,
-    ]
+    expect reports
+      == opening + [
+        `{"type":"notice","sponsor":"Rossi","amendment":"A","status":"received"}`,
+        `{"type":"notice","sponsor":"Conti","amendment":"B","status":"received"}`,
+        `{"type":"notice","sponsor":"Rossi","amendment":"A","status":"passed_check"}`,
+        `{"type":"notice","sponsor":"Rossi","amendment":"A","status":"adopted","vote_on":"A"}`,
+        `{"type":"notice","sponsor":"Conti","amendment":"B","status":"fell","vote_on":"A"}`,
+        `{"type":"notice","sponsor":"Greco","amendment":"C","status":"refused","reason":"it quotes no words to say where it goes"}`,
+        `{"type":"notice","sponsor":"Greco","amendment":"D","status":"refused","reason":"the quoted words aren't in the passage as it stands"}`,
+        `{"type":"bill","passages":[{"number":2,"stage":"open","version":0,"text":"Answer within thirty days, and publish the answer."},{"number":3,"stage":"closed","version":1,"text":""}]}`,
+      ]
   })
 }
 
 test "straight quotes and hyphens stay in their words, and a repeated word needs a neighbor" {
   bill = "10. Say \"thirty days\" or thirty-one days.\n4. Wait a very very long time.\n"
-  with_files(bill, list_size: 3, () => {
-    (exit_code, reports) = sit([
+  with_sitting(bill: bill, () => {
+    (exit_code, reports) = sit(command, [
       `{"type":"amendment","id":"A","sponsor":"Rossi","passage":10,"strike":"thirty","insert":"ten"}`,
       `{"type":"amendment","id":"B","sponsor":"Rossi","passage":10,"strike":"\"thirty","insert":"\"ten"}`,
       `{"type":"amendment","id":"C","sponsor":"Conti","passage":4,"strike":"very"}`,
@@ -1403,7 +1348,7 @@ test "straight quotes and hyphens stay in their words, and a repeated word needs
 }
 
 test "a bill that repeats a passage's number stops the desk from starting" {
-  with_files("1. One.\n\n01. Two.\n", list_size: 3, () => {
+  with_sitting(bill: "1. One.\n\n01. Two.\n", () => {
     result = run_command(command)
     expect result.exit_code == 2 and result.stdout == "" and result.stderr.contains("repeats")
   })
