@@ -1,4 +1,5 @@
 // An amendment: how it's filed, which words it targets, and what another's adoption does to it.
+import ./reasons { BadReference, Refusal }
 import ./wording { Edit, edited }
 
 pub type Name = Text where not it.is_blank(), "can't be blank"
@@ -21,36 +22,6 @@ pub data Filing {
 }
 
 pub type Kind = strike | insert | replace
-
-// Why a filing, or another event about a passage, can't be taken up.
-pub type Defect =
-  | id_of_another
-  | no_such_passage
-  | late
-  | other_version(current: Version)
-  | no_change
-  | no_place
-  | not_found
-  | ambiguous
-  | changes_kept_words
-  | closed
-  | being_checked
-
-pub fn Defect.reason(self) -> Text {
-  match self {
-    :id_of_another => "another sponsor has used that id"
-    :no_such_passage => "the bill has no such passage"
-    :late => "it was filed after the cutoff"
-    :other_version(current) => "the passage is at version {current}"
-    :no_change => "it would change nothing"
-    :no_place => "it quotes no words to say where it goes"
-    :not_found => "the quoted words aren't in the passage as it stands"
-    :ambiguous => "the quoted words are in the passage more than once"
-    :changes_kept_words => "it would change words that the chamber has kept"
-    :closed => "the passage is closed"
-    :being_checked => "an amendment to the passage is being checked"
-  }
-}
 
 // The words that an amendment depends on, and their position in the passage. Those are the ones
 // that it strikes or, if it only inserts, the ones that it quotes to say where.
@@ -87,7 +58,7 @@ pub spec fn stands_once(text: [Text], words: [Text]) -> Bool {
 }
 
 // Returns the one position where the text has these words.
-pub fn locate(text: [Text], quoted: [Text]) -> Size fails Defect {
+pub fn locate(text: [Text], quoted: [Text]) -> Size fails BadReference {
   claim succeeds == stands_once(text, quoted)
   claim if succeeds { stands_at(text, quoted, result) }
   claim if succeeds {
@@ -103,13 +74,13 @@ pub fn locate(text: [Text], quoted: [Text]) -> Size fails Defect {
     }
 
     if text[at..at + quoted.size] != quoted { continue }
-    if found is not none { fail Defect.ambiguous }
+    if found is not none { fail BadReference.ambiguous }
     found = at
   }
 
   // Naming the position lets the prover find the one that `stands_once` asks for.
   prove if found is some(at) { stands_only_at(text, quoted, at) }
-  found else fail Defect.not_found
+  found else fail BadReference.not_found
 }
 
 // It changes something, and quotes words that are in the text exactly once.
@@ -140,7 +111,7 @@ pub spec fn is_as_filed(text: [Text], filing: Filing, amendment: Amendment) -> B
 
 // Ties a filing to the words of the passage as it stands, which is at `version`.
 pub fn Filing.place_in(self, text: [Text], version: Version, sequence: Size) -> Amendment
-    fails Defect {
+    fails Refusal | BadReference {
   claim if succeeds { target_stands(text, result) }
   claim if succeeds { result.id == @id and result.passed_version is none }
   claim succeeds == fits(text, self)
@@ -157,8 +128,8 @@ pub fn Filing.place_in(self, text: [Text], version: Version, sequence: Size) -> 
   inserted = wording.split(@insert)
   leading = wording.split(@after)
   quoted = leading + struck + wording.split(@before)
-  if struck == inserted { fail Defect.no_change }
-  if quoted.is_empty() { fail Defect.no_place }
+  if struck == inserted { fail Refusal.no_change }
+  if quoted.is_empty() { fail Refusal.no_place }
 
   at = locate(text, quoted)
   start = at + leading.size

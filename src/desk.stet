@@ -1,12 +1,13 @@
 // The whole bill and its amendments. Events are the only way to change it, and it uses no ports, so
 // the same events, with the same sponsors allowed to file late, always give the same desk.
-import ./amendments { Amendment, Defect, Filing, Version, fits, is_as_filed }
+import ./amendments { Amendment, Filing, Version, fits, is_as_filed }
 import ./events { Check, Event, Notice, Status, Vote }
 import ./keeps { Keep }
 import ./passages {
   Passage, allows, changes_kept_words, fate, has_kept, is_drafted_for, is_timely, keeps_no_more,
   kept_words_stay, says_the_same,
 }
+import ./reasons { BadEvent, BadReference, Refusal }
 import ./wording { Edit, edited }
 
 // Who was first to file under an id, and the passage that they named.
@@ -47,30 +48,6 @@ pub fn Desk.new(take passages: Map<Int, Passage>) -> Desk {
   require passages.all((_, passage) => passage.pending.is_empty())
 
   Desk { passages }
-}
-
-// Why an event can't be acted on.
-pub type Refusal =
-  | id_in_use
-  | unknown_amendment
-  | unknown_passage
-  | not_pending
-  | not_checked
-  | already_checked
-  | malformed_keep
-  | defective(Defect)
-
-pub fn Refusal.reason(self) -> Text {
-  match self {
-    :id_in_use => "an amendment with that id has been filed already"
-    :unknown_amendment => "no amendment with that id has been filed"
-    :unknown_passage => "the bill has no such passage"
-    :not_pending => "that amendment is no longer pending"
-    :not_checked => "that amendment hasn't passed its check"
-    :already_checked => "that amendment has passed its check already"
-    :malformed_keep => `a keep needs either "words", or "whole":true with no quotation`
-    :defective(defect) => defect.reason()
-  }
 }
 
 // It's a filing under an id that another sponsor was first to use.
@@ -174,7 +151,7 @@ spec fn reports(was: Desk, event: Event, notice: Notice) -> Bool {
 // Returns the notices that the event calls for. The sponsors in `may_file_late` may file on a
 // passage that's closing.
 pub fn Desk.apply(edit self, event: Event, may_file_late: [Text] = []) -> List<Notice>
-    fails Refusal {
+    fails BadEvent | BadReference {
   claim if fails { identical(self, old self) }
 
   // A vote only counts if its amendment is pending and has passed a check, of this text or an
@@ -234,7 +211,7 @@ pub fn Desk.apply(edit self, event: Event, may_file_late: [Text] = []) -> List<N
       and identical(self, old self)
       and result is [notice]
       and notice.status is :refused
-      and notice.reason == Defect.id_of_another.reason()
+      and notice.reason == Refusal.id_of_another.reason()
   }
 
   // A sound and timely filing is taken up as it was filed, and goes to the back of the queue. One
@@ -304,7 +281,7 @@ pub fn Desk.apply(edit self, event: Event, may_file_late: [Text] = []) -> List<N
     :check(check) => [@end_check(check)]
     :vote(vote) => @record_vote(vote)
     :cutoff(cutoff) => {
-      edit passage = @passages.get(cutoff.passage) else fail Refusal.unknown_passage
+      edit passage = @passages.get(cutoff.passage) else fail BadReference.no_such_passage
       passage.cut_off()
       []
     }
@@ -367,40 +344,45 @@ pub fn Desk.current_version(self, id: Str) -> Version? {
 pub fn Desk.passage_named_by(self, id: Str) -> Int { @filed[id].passage }
 
 // Returns the number of the passage in which this amendment is pending.
-fn Desk.passage_of(self, id: Str) -> Int fails Refusal {
-  number = @filed.get(id)?.passage else fail Refusal.unknown_amendment
-  passage = @passages.get(number) else fail Refusal.not_pending
-  if not passage.pending.has(id) { fail Refusal.not_pending }
+fn Desk.passage_of(self, id: Str) -> Int fails BadEvent {
+  number = @filed.get(id)?.passage else fail BadEvent.unknown_amendment
+  passage = @passages.get(number) else fail BadEvent.not_pending
+  if not passage.pending.has(id) { fail BadEvent.not_pending }
   number
 }
 
-fn Desk.file(edit self, filing: Filing, may_file_late: [Text]) -> Notice fails Refusal {
+fn Desk.file(edit self, filing: Filing, may_file_late: [Text]) -> Notice fails BadEvent {
   receipt = Notice { sponsor: filing.sponsor, amendment: filing.id, status: :received }
   if @filed.get(filing.id) is some(first) {
-    if first.sponsor == filing.sponsor { fail Refusal.id_in_use }
-    return Notice { ..receipt, status: :refused, reason: Defect.id_of_another.reason() }
+    if first.sponsor == filing.sponsor { fail BadEvent.id_in_use }
+    return Notice { ..receipt, status: :refused, reason: Refusal.id_of_another.reason() }
   }
 
   sequence = @filed.size
   @filed[filing.id] = FirstUse { sponsor: filing.sponsor, passage: filing.passage }
-  take_up(edit @passages, filing, sequence, may_file_late) catch defect {
-    return Notice { ..receipt, status: :refused, reason: defect.reason() }
+  take_up(edit @passages, filing, sequence, may_file_late) catch e {
+    reason = match e {
+      Refusal(refusal) => refusal.reason()
+      BadReference(reference) => reference.reason()
+    }
+
+    return Notice { ..receipt, status: :refused, reason }
   }
 
   receipt
 }
 
 fn take_up(edit passages: Map<Int, Passage>, filing: Filing, sequence: Size, may_file_late: [Text])
-    fails Defect {
-  edit passage = passages.get(filing.passage) else fail Defect.no_such_passage
+    fails Refusal | BadReference {
+  edit passage = passages.get(filing.passage) else fail BadReference.no_such_passage
   passage.file(filing, sequence, may_file_late)
 }
 
-fn Desk.end_check(edit self, check: Check) -> Notice fails Refusal {
+fn Desk.end_check(edit self, check: Check) -> Notice fails BadEvent | BadReference {
   edit passage = @passages[@passage_of(check.amendment)]
   version = check.version else passage.pending[check.amendment].filed_version
-  passage.confirm_version(version) catch defect { fail Refusal.defective(defect) }
-  if not passage.awaits_check(check.amendment) { fail Refusal.already_checked }
+  passage.confirm_version(version)
+  if not passage.awaits_check(check.amendment) { fail BadEvent.already_passed }
 
   notice = Notice {
     sponsor: passage.pending[check.amendment].sponsor,
@@ -413,20 +395,20 @@ fn Desk.end_check(edit self, check: Check) -> Notice fails Refusal {
   notice
 }
 
-fn Desk.record_vote(edit self, vote: Vote) -> List<Notice> fails Refusal {
+fn Desk.record_vote(edit self, vote: Vote) -> List<Notice> fails BadEvent {
   edit passage = @passages[@passage_of(vote.amendment)]
-  if not passage.accepts_vote_on(vote.amendment) { fail Refusal.not_checked }
+  if not passage.accepts_vote_on(vote.amendment) { fail BadEvent.never_passed }
 
   decide(edit passage, vote)
 }
 
-fn Desk.record_keep(edit self, keep: Keep) -> List<Notice> fails Refusal {
-  if not keep.is_well_formed() { fail Refusal.malformed_keep }
-  edit passage = @passages.get(keep.passage) else fail Refusal.unknown_passage
-  preclude(edit passage, keep) catch defect { fail Refusal.defective(defect) }
+fn Desk.record_keep(edit self, keep: Keep) -> List<Notice> fails BadEvent | BadReference {
+  if not keep.is_well_formed() { fail BadEvent.malformed_keep }
+  edit passage = @passages.get(keep.passage) else fail BadReference.no_such_passage
+  preclude(edit passage, keep)
 }
 
-fn preclude(edit passage: Passage, keep: Keep) -> List<Notice> fails Defect {
+fn preclude(edit passage: Passage, keep: Keep) -> List<Notice> fails BadEvent | BadReference {
   proved require keep.is_well_formed()
   claim succeeds == allows(old passage, keep)
   claim if fails { identical(passage, old passage) }

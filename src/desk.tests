@@ -23,8 +23,9 @@ test "sponsors hear of each step, and of the vote that ended their amendment" {
 test "a filing that can't be taken up is refused to its sponsor, and uses up its id" {
   var desk = new_desk()
   expect desk.tell(cutoff(2)) == ""
-  expect desk.apply(filing("A", "2030", passage: 2))[0].reason == Defect.late.reason()
-  expect desk.apply(filing("B", "2030", passage: 3))[0].reason == Defect.no_such_passage.reason()
+  expect desk.apply(filing("A", "2030", passage: 2))[0].reason == Refusal.late.reason()
+  expect desk.apply(filing("B", "2030", passage: 3))[0].reason
+    == BadReference.no_such_passage.reason()
   expect desk.tell(filing("C", "2030")) == "C refused"
   expect desk.apply(filing(each("A", "B", "C"), "thirty")) fails :id_in_use
 }
@@ -49,15 +50,15 @@ test "another sponsor's id is the reason whatever else is wrong, each time, and 
 }
 
 test "the sponsor of a refused filing is told what's wrong with it" {
-  (event, defect) = each(
-    (filing("A", "a"), Defect.ambiguous),
-    (filing("A", "c"), Defect.not_found),
-    (filing("A", "b", "b"), Defect.no_change),
-    (filing("A", insert: "c"), Defect.no_place),
+  (event, reason) = each(
+    (filing("A", "a"), BadReference.ambiguous.reason()),
+    (filing("A", "c"), BadReference.not_found.reason()),
+    (filing("A", "b", "b"), Refusal.no_change.reason()),
+    (filing("A", insert: "c"), Refusal.no_place.reason()),
   )
 
   var desk = Desk(bill.parse("1. a b a"))
-  expect desk.apply(event)[0].reason == defect.reason()
+  expect desk.apply(event)[0].reason == reason
 }
 
 test "events that don't fit the desk's state are refused" {
@@ -66,10 +67,10 @@ test "events that don't fit the desk's state are refused" {
     _ = desk.apply(event)
   }
 
-  expect desk.apply(vote("A")) fails :not_checked
+  expect desk.apply(vote("A")) fails :never_passed
   expect desk.apply(vote("Z")) fails :unknown_amendment
-  expect desk.apply(check("B", :failed)) fails :already_checked
-  expect desk.apply(cutoff(3)) fails :unknown_passage
+  expect desk.apply(check("B", :failed)) fails :already_passed
+  expect desk.apply(cutoff(3)) fails :no_such_passage
 
   expect desk.tell(vote("B")) == "B adopted, A fell"
   expect desk.apply(each(check("A"), vote("A"), vote("B"))) fails :not_pending
@@ -89,9 +90,9 @@ test "after an adoption, a clerk may give one new verdict, and only on that pass
   }
 
   expect desk.tell(vote("B")) == "B adopted" and desk.being_checked() == ["A"]
-  expect desk.apply(check("X")) fails :already_checked
+  expect desk.apply(check("X")) fails :already_passed
   expect desk.tell(check("A", version: 1)) == "A passed_check"
-  expect desk.apply(check("A", :failed, version: 1)) fails :already_checked
+  expect desk.apply(check("A", :failed, version: 1)) fails :already_passed
 }
 
 test "the wrong version is the reason whatever a filing quotes, unless it's late" {
@@ -100,7 +101,7 @@ test "the wrong version is the reason whatever a filing quotes, unless it's late
   early = Filing { id: "A", sponsor: "Rossi", passage: 1, version: 1, strike, insert }
   expect desk.apply(:amendment(early))[0].reason == "the passage is at version 0"
   _ = desk.apply(cutoff(1))
-  expect desk.apply(:amendment(Filing { ..early, id: "B" }))[0].reason == Defect.late.reason()
+  expect desk.apply(:amendment(Filing { ..early, id: "B" }))[0].reason == Refusal.late.reason()
 }
 
 test "a word in brackets, or beside a no-break space, can be quoted" {
@@ -115,10 +116,10 @@ test "a verdict on another version is refused while its amendment is pending, ev
   }
 
   stale = check("A", each(:passed, :failed), version: each(none, 0, 2))
-  expect desk.apply(stale) fails :defective(:other_version(1))
+  expect desk.apply(stale) fails :other_version(1)
   expect desk.tell(check("A", version: 1)) == "A passed_check"
-  expect desk.apply(stale) fails :defective(:other_version(1))
-  expect desk.apply(check("A", version: 1)) fails :already_checked
+  expect desk.apply(stale) fails :other_version(1)
+  expect desk.apply(check("A", version: 1)) fails :already_passed
   expect desk.apply(check("B", version: 0)) fails :not_pending
 }
 
@@ -165,7 +166,7 @@ test "kept words stay kept as they move, and others with their spelling aren't" 
     == "it would change words that the chamber has kept"
   expect desk.tell(filing("C", "thirty", after: "answer")) == "C received"
   expect desk.apply(filing("D", "thirty days", "thirty days"))[0].reason
-    == Defect.no_change.reason()
+    == Refusal.no_change.reason()
 }
 
 test "a bad keep gets the first reason that applies" {
@@ -173,11 +174,11 @@ test "a bad keep gets the first reason that applies" {
   for event in [filing("A", "b"), cutoff(1), cutoff(2)] { _ = desk.apply(event) }
   blank = each("", " ", "\u{a0}")
   expect desk.apply(keep(blank, after: "b", passage: 3)) fails :malformed_keep
-  expect desk.apply(keep("z", passage: 3, version: 1)) fails :unknown_passage
-  expect desk.apply(keep("z", passage: 2, version: 1)) fails :defective(:closed)
-  expect desk.apply(keep("z", version: 1)) fails :defective(:other_version(0))
-  expect desk.apply(keep("b", after: "b")) fails :defective(:not_found)
-  expect desk.apply(keep("a")) fails :defective(:ambiguous)
+  expect desk.apply(keep("z", passage: 3, version: 1)) fails :no_such_passage
+  expect desk.apply(keep("z", passage: 2, version: 1)) fails :keep_when_closed
+  expect desk.apply(keep("z", version: 1)) fails :other_version(0)
+  expect desk.apply(keep("b", after: "b")) fails :not_found
+  expect desk.apply(keep("a")) fails :ambiguous
   expect desk.tell(keep("b", version: 0)) == "A precluded" and desk.passages[1].stage() is :closed
 }
 
@@ -198,11 +199,11 @@ test "a whole passage is kept once all has been read, which ends even an additio
     _ = desk.apply(event)
   }
 
-  expect desk.apply(keep_whole(1, version: 0)) fails :defective(:other_version(1))
-  expect desk.apply(keep_whole(1)) fails :defective(:being_checked)
+  expect desk.apply(keep_whole(1, version: 0)) fails :other_version(1)
+  expect desk.apply(keep_whole(1)) fails :keep_during_check
   _ = desk.apply(check("A", version: 1))
   expect desk.tell(keep_whole(1, version: 1)) == "A precluded, B precluded"
-  expect desk.apply(each(keep_whole(1), keep("may"))) fails :defective(:closed)
+  expect desk.apply(each(keep_whole(1), keep("may"))) fails :keep_when_closed
 }
 
 test "a passage with no words left can be kept whole" {

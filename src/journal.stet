@@ -78,7 +78,7 @@ pub fn open(
   (journal, last_notices)
 }
 
-// Returns none if the desk refuses an event, which it didn't when that was saved.
+// Returns none if the desk can't act on an event, as it could when that was saved.
 fn replay(edit desk: Desk, take round: List<Event>, may_file_late: [Text]) -> List<Notice>? {
   var notices = List<Notice>()
   for event in take round {

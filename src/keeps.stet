@@ -1,5 +1,6 @@
 // A keep is a carried vote "that these words stand". No amendment may then strike or part them.
-import ./amendments { Defect, Version, locate, stands_at, stands_once }
+import ./amendments { Version, locate, stands_at, stands_once }
+import ./reasons { BadReference }
 import ./wording { Edit }
 
 // `after`, `before` and `version` are as in a filing. Only `words` are kept, or else the `whole`
@@ -35,7 +36,7 @@ pub fn Keep.is_well_formed(self) -> Bool {
 }
 
 // Finds the words to keep in the passage as it stands.
-pub fn Keep.place_in(self, text: [Text]) -> Stretch fails Defect {
+pub fn Keep.place_in(self, text: [Text]) -> Stretch fails BadReference {
   proved require @is_well_formed() and not @whole
   claim succeeds == stands_once(text, quotation(self))
   claim if succeeds { is_as_quoted(text, self, result) }

@@ -1,10 +1,11 @@
 // One passage of the bill, with the amendments to it that are still pending.
 import ./amendments {
-  Amendment, Defect, Filing, Version, fits, has_followed, is_as_filed, stands_at, stands_once,
+  Amendment, Filing, Version, fits, has_followed, is_as_filed, stands_at, stands_once,
   target_stands,
 }
 import ./effects { EffectIndex }
 import ./keeps { Keep, Stretch, are_in_order_and_apart, covers, is_as_quoted, is_barred, quotation }
+import ./reasons { BadEvent, BadReference, Refusal }
 import ./wording { Edit, edited, have_same_effect }
 
 // An index only lasts until the next adoption, and takes about as long to make as this many
@@ -121,8 +122,10 @@ pub fn Passage.new(text: Str) -> Passage {
 pub fn Passage.version(self) -> Version { @adopted.size }
 
 // A filing or a keep that names no version is about the text as it stands.
-pub fn Passage.confirm_version(self, named: Version?) fails Defect {
-  if named is some(version) and version != @version() { fail Defect.other_version(@version()) }
+pub fn Passage.confirm_version(self, named: Version?) fails BadReference {
+  if named is some(version) and version != @version() {
+    fail BadReference.other_version(@version())
+  }
 }
 
 pub type Stage = open | closing | closed
@@ -163,7 +166,8 @@ pub spec fn changes_kept_words(passage: Passage, filing: Filing) -> Bool {
 }
 
 // Takes up an amendment, which then awaits its check.
-pub fn Passage.file(edit self, filing: Filing, sequence: Size, may_file_late: [Text]) fails Defect {
+pub fn Passage.file(edit self, filing: Filing, sequence: Size, may_file_late: [Text])
+    fails Refusal | BadReference {
   require not @pending.has(filing.id)
   claim if old @is_cut_off and not may_file_late.has(filing.sponsor) { fails }
   claim succeeds
@@ -183,13 +187,13 @@ pub fn Passage.file(edit self, filing: Filing, sequence: Size, may_file_late: [T
 
   match @stage() {
     :open => {}
-    :closing => if not may_file_late.has(filing.sponsor) { fail Defect.late }
-    :closed => fail Defect.late
+    :closing => if not may_file_late.has(filing.sponsor) { fail Refusal.late }
+    :closed => fail Refusal.late
   }
 
   @confirm_version(filing.version)
   amendment = filing.place_in(@text, @version(), sequence)
-  if @kept.any(stretch => stretch.precludes(amendment.change)) { fail Defect.changes_kept_words }
+  if @kept.any(stretch => stretch.precludes(amendment.change)) { fail Refusal.changes_kept_words }
   if edit @by_effect is some(index) { index.add(@text, filing.id, amendment.change) }
   @pending[filing.id] = amendment
 }
@@ -257,7 +261,7 @@ pub spec fn has_kept(keep: Keep, was: Passage, now: Passage) -> Bool {
 }
 
 // Returns the amendments that it has precluded.
-pub fn Passage.keep(edit self, keep: Keep) -> Map<Text, Amendment> fails Defect {
+pub fn Passage.keep(edit self, keep: Keep) -> Map<Text, Amendment> fails BadEvent | BadReference {
   proved require keep.is_well_formed()
   claim @is_cut_off == (old @is_cut_off or succeeds and keep.whole)
   claim succeeds == allows(old self, keep)
@@ -271,7 +275,7 @@ pub fn Passage.keep(edit self, keep: Keep) -> Map<Text, Amendment> fails Defect 
       and every id, _ in old @pending { result.has(id) != @pending.has(id) }
   }
 
-  if @stage() is :closed { fail Defect.closed }
+  if @stage() is :closed { fail BadEvent.keep_when_closed }
   @confirm_version(keep.version)
   if keep.whole { return @keep_whole() }
 
@@ -283,8 +287,8 @@ pub fn Passage.keep(edit self, keep: Keep) -> Map<Text, Amendment> fails Defect 
 }
 
 // Every timely amendment has to be read before the passage closes.
-fn Passage.keep_whole(edit self) -> Map<Text, Amendment> fails Defect {
-  if @pending.any((_, each) => not @has_cleared(each)) { fail Defect.being_checked }
+fn Passage.keep_whole(edit self) -> Map<Text, Amendment> fails BadEvent {
+  if @pending.any((_, each) => not @has_cleared(each)) { fail BadEvent.keep_during_check }
   if not @text.is_empty() { @kept = [Stretch { start: 0, end: @text.size }] }
   @is_cut_off = true
   replace(edit @pending, Map())

@@ -15,9 +15,7 @@ fn flooded() -> Desk {
 
   for event in filings {
     :amendment(filed) = event else panic("they're all filings")
-    for step in [event, check(filed.id)] {
-      _ = desk.apply(step) catch e { panic("{e.reason()}") }
-    }
+    for step in [event, check(filed.id)] { _ = desk.apply(step) }
   }
 
   desk

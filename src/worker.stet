@@ -8,9 +8,10 @@ import system
 import tasks
 import ./chamber { Rules }
 import ./checker { Checker }
-import ./desk { Desk, Refusal }
+import ./desk { Desk }
 import ./events { Event, Notice }
 import ./journal { Journal }
+import ./reasons { BadEvent, BadReference }
 import ./reports { BadLine, Bill, Listing, Report, VotingList }
 import ./schedule { Schedule }
 import ./voting_list { Place }
@@ -161,7 +162,8 @@ fn Worker.read_lines(edit self, take chunk: List<u8>) {
     @accept(json.decode_strict<Event>(@lines.line())) catch e {
       reason: Text = match e {
         json.Error(problem) => "{problem}"
-        Refusal(refusal) => refusal.reason()
+        BadEvent(event) => event.reason()
+        BadReference(reference) => reference.reason()
       }
 
       @bad_lines += 1
@@ -170,7 +172,7 @@ fn Worker.read_lines(edit self, take chunk: List<u8>) {
   }
 }
 
-fn Worker.accept(edit self, event: Event) fails Refusal {
+fn Worker.accept(edit self, event: Event) fails BadEvent | BadReference {
   // Every event that the desk acts on is lined up for the journal, and its notices for the output.
   claim @unsaved == if succeeds { old @unsaved + [event] } else { old @unsaved }
   claim if succeeds {
