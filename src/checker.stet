@@ -52,7 +52,7 @@ pub type Checker {
 pub fn Checker.new(take options: Options) -> Checker { Checker { options } }
 
 pub fn Checker.add(edit self, id: Str, desk: Desk, rules: Rules) {
-  (number, amendment) = desk.pending(id)
+  (number, amendment) = desk.pending_amendment(id)
   @queue.add(id, rules.rank(number, amendment))
 }
 
@@ -62,7 +62,7 @@ pub fn Checker.note_adoption(edit self, passage: Int) { @amended_passages.add(pa
 
 fn Checker.queue_afresh(edit self, desk: Desk, rules: Rules) {
   amended = replace(edit @amended_passages, Set())
-  @queue.retain(id => not amended.has(desk.passage_named_by(id)))
+  @queue.retain(id => not amended.has(desk.passage_number_for(id)))
   for number in amended {
     passage = desk.passages[number]
     for id, amendment in passage.pending {
@@ -71,13 +71,9 @@ fn Checker.queue_afresh(edit self, desk: Desk, rules: Rules) {
   }
 }
 
-fn subject_for(desk: Desk, id: Str) -> Subject {
-  Subject { id, version: desk.passages[desk.passage_named_by(id)].version() }
-}
-
 // An answer about an earlier text is of no use.
 fn is_awaited(desk: Desk, subject: Subject) -> Bool {
-  desk.awaits_check(subject.id) and subject == subject_for(desk, subject.id)
+  desk.awaits_check(subject.id) and desk.passage_version_for(subject.id) == subject.version
 }
 
 pub fn Checker.wind_up(edit self) { @is_winding_up = true }
@@ -113,7 +109,7 @@ fn Checker.prefers_retry(self) -> Bool {
 }
 
 fn request_for(desk: Desk, id: Str) -> Request {
-  (number, amendment) = desk.pending(id)
+  (number, amendment) = desk.pending_amendment(id)
   text = desk.passages[number].text
   Request {
     id,
@@ -127,7 +123,8 @@ fn request_for(desk: Desk, id: Str) -> Request {
 }
 
 fn Checker.start(edit self, attempt: Attempt, desk: Desk) {
-  subject = subject_for(desk, attempt.id)
+  version = desk.passage_version_for(attempt.id) else panic("only what's pending is checked")
+  subject = Subject { id: attempt.id, version }
   how = exec.Start {
     input: :pipe,
     output: :pipe,

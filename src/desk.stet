@@ -328,23 +328,23 @@ pub fn Desk.undecided(self) -> List<Notice> {
 }
 
 // Returns an amendment that's known to be pending, and the number of its passage.
-pub fn Desk.pending(self, id: Str) -> (Int, read Amendment) {
+pub fn Desk.pending_amendment(self, id: Str) -> (Int, read Amendment) {
   from self
 
-  number = @filed[id].passage
+  number = @passage_number_for(id)
   (number, @passages[number].pending[id])
 }
 
-// The version that the passage is at, if this id was filed for one.
-pub fn Desk.current_version(self, id: Str) -> Version? {
+// The number that a known filing gave for its passage, whatever has become of it.
+pub fn Desk.passage_number_for(self, id: Str) -> Int { @filed[id].passage }
+
+// The version that a filing's passage is at now, or none if there's no such filing or passage.
+pub fn Desk.passage_version_for(self, id: Str) -> Version? {
   (try @passages.get(try @filed.get(id)?.passage)).version()
 }
 
-// Returns the number that a known filing gave for its passage, whatever has become of it.
-pub fn Desk.passage_named_by(self, id: Str) -> Int { @filed[id].passage }
-
-// Returns the number of the passage in which this amendment is pending.
-fn Desk.passage_of(self, id: Str) -> Int fails BadEvent {
+// A verdict or a vote has to name a pending amendment. Returns the number of its passage.
+fn Desk.confirm_pending(self, id: Str) -> Int fails BadEvent {
   number = @filed.get(id)?.passage else fail BadEvent.unknown_amendment
   passage = @passages.get(number) else fail BadEvent.not_pending
   if not passage.pending.has(id) { fail BadEvent.not_pending }
@@ -379,7 +379,7 @@ fn take_up(edit passages: Map<Int, Passage>, filing: Filing, sequence: Size, may
 }
 
 fn Desk.end_check(edit self, check: Check) -> Notice fails BadEvent | BadReference {
-  edit passage = @passages[@passage_of(check.amendment)]
+  edit passage = @passages[@confirm_pending(check.amendment)]
   version = check.version else passage.pending[check.amendment].filed_version
   passage.confirm_version(version)
   if not passage.awaits_check(check.amendment) { fail BadEvent.already_passed }
@@ -396,7 +396,7 @@ fn Desk.end_check(edit self, check: Check) -> Notice fails BadEvent | BadReferen
 }
 
 fn Desk.record_vote(edit self, vote: Vote) -> List<Notice> fails BadEvent {
-  edit passage = @passages[@passage_of(vote.amendment)]
+  edit passage = @passages[@confirm_pending(vote.amendment)]
   if not passage.accepts_vote_on(vote.amendment) { fail BadEvent.never_passed }
 
   decide(edit passage, vote)

@@ -92,7 +92,7 @@ fn replay(edit desk: Desk, take round: List<Event>, may_file_late: [Text]) -> Li
 // have verdicts on a later text than their amendment was filed against, which don't name it.
 fn as_it_counted(take event: Event, desk: Desk) -> Event {
   if edit event is :check(check) and check.version is none {
-    check.version = desk.current_version(check.amendment)
+    check.version = desk.passage_version_for(check.amendment)
   }
 
   event

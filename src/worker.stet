@@ -149,7 +149,7 @@ fn Worker.collect_checks(edit self) {
     match news {
       :verdict(check) => @accept(:check(check)) catch _ { panic("the desk was waiting for it") }
       :delayed(id) => {
-        sponsor = @desk.pending(id).1.sponsor
+        sponsor = @desk.pending_amendment(id).1.sponsor
         @outbox.push(:notice(Notice { sponsor, amendment: id, status: :check_delayed }))
       }
     }
@@ -195,7 +195,7 @@ fn Worker.accept(edit self, event: Event) fails BadEvent | BadReference {
 
   @unsaved.push(event)
   if event is :vote(vote) and vote.result is :adopted {
-    @checker.note_adoption(@desk.passage_named_by(vote.amendment))
+    @checker.note_adoption(@desk.passage_number_for(vote.amendment))
   }
 
   @schedule.note_event(event)
@@ -227,7 +227,7 @@ fn Worker.issue(edit self) {
 // list.
 fn Worker.holds_a_listed_vote(self, id: Str) -> Bool {
   if not @desk.awaits_check(id) { return false }
-  (number, amendment) = @desk.pending(id)
+  (number, amendment) = @desk.pending_amendment(id)
   rank = @rules.rank(number, amendment)
   @listed_places.any(place => place.passage == number and rank < place.rank)
 }
