@@ -57,7 +57,7 @@ spec fn takes_anothers_id(desk: Desk, event: Event) -> Bool {
     and first.sponsor != filing.sponsor
 }
 
-// Whether the desk has to act on this event.
+// Whether the desk has to act on this event. For a vote, a pass of an earlier text will do.
 spec fn fits_the_desk(desk: Desk, event: Event) -> Bool {
   match event {
     :amendment(filing) => not desk.filed.has(filing.id) or takes_anothers_id(desk, event)
@@ -153,15 +153,6 @@ spec fn reports(was: Desk, event: Event, notice: Notice) -> Bool {
 pub fn Desk.apply(edit self, event: Event, may_file_late: [Text] = []) -> List<Notice>
     fails BadEvent | BadReference {
   claim if fails { identical(self, old self) }
-
-  // A vote only counts if its amendment is pending and has passed a check, of this text or an
-  // earlier one.
-  claim if succeeds and event is :vote(vote) {
-    (old @filed).get(vote.amendment)?.passage is some(number)
-      and (old @passages).get(number) is some(passage)
-      and passage.accepts_vote_on(vote.amendment)
-  }
-
   claim succeeds == fits_the_desk(old self, event)
 
   // An adoption or an end to filing takes effect on its own passage, and nothing else changes any

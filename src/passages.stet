@@ -169,7 +169,6 @@ pub spec fn changes_kept_words(passage: Passage, filing: Filing) -> Bool {
 pub fn Passage.file(edit self, filing: Filing, sequence: Size, may_file_late: [Text])
     fails Refusal | BadReference {
   require not @pending.has(filing.id)
-  claim if old @is_cut_off and not may_file_late.has(filing.sponsor) { fails }
   claim succeeds
     == (is_timely(old self, filing, may_file_late)
       and is_drafted_for(old self, filing)
