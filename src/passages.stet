@@ -3,14 +3,10 @@ import ./amendments {
   Amendment, Filing, Version, fits, has_followed, is_as_filed, stands_at, stands_once,
   target_stands,
 }
-import ./effects { EffectIndex }
+import ./effects { TwinFinder }
 import ./keeps { Keep, Stretch, are_in_order_and_apart, covers, is_as_quoted, is_barred, quotation }
 import ./reasons { BadEvent, BadReference, Refusal }
 import ./wording { Edit, edited, have_same_effect }
-
-// An index only lasts until the next adoption, and takes about as long to make as this many
-// rejections take without one.
-const rejections_before_indexing = 10
 
 pub type Passage {
   pub readonly original: List<Text>,
@@ -20,8 +16,7 @@ pub type Passage {
   pub readonly pending: Map<Text, Amendment> = Map(),
   pub readonly is_cut_off: Bool = false,
   pub readonly kept: List<Stretch> = [],
-  rejections: Int = 0,  // since the last adoption
-  by_effect: EffectIndex? = none,
+  twins: TwinFinder = TwinFinder(),
 }
   // The text is the original with the adopted amendments applied in order.
   claim @text == amended(@original, @adopted)
@@ -46,8 +41,8 @@ pub type Passage {
     }
   }
 
-  // An index misses nothing that's pending.
-  claim if @by_effect is some(index) { index.finds_all(@text, @pending) }
+  // A search for twins misses nothing that's pending.
+  claim @twins.finds_all(@text, @pending)
 
   // No verdict outlives the text that it was about.
   claim every _, amendment in @pending {
@@ -193,7 +188,7 @@ pub fn Passage.file(edit self, filing: Filing, sequence: Size, may_file_late: [T
   @confirm_version(filing.version)
   amendment = filing.place_in(@text, @version(), sequence)
   if @kept.any(stretch => stretch.precludes(amendment.change)) { fail Refusal.changes_kept_words }
-  if edit @by_effect is some(index) { index.add(@text, filing.id, amendment.change) }
+  @twins.add(@text, filing.id, amendment.change)
   @pending[filing.id] = amendment
 }
 
@@ -345,39 +340,40 @@ pub fn Passage.vote(edit self, id: Str, decision: Decision) -> Ended {
       and if decision is :adopted { has_followed(was, now, voted_on) } else { now == was }
   }
 
+  match decision {
+    :adopted => @adopt(id)
+    :rejected => @reject(id)
+  }
+}
+
+fn Passage.adopt(edit self, id: Str) -> Ended {
+  proved require @accepts_vote_on(id)
+
   change = copy @pending[id].change
-  ended = if decision is :rejected and edit @by_effect is some(index) {
-    Ended { decided: index.remove_identical(edit @pending, @text, change), fallen: Map() }
-  } else {
-    remove_ended(edit @pending, @text, change, decision)
-  }
-
-  if decision is :adopted {
-    move_all(edit @pending, change)
-    prove every _, amendment in @pending { target_stands(edited(@text, change), amendment) }
-    @kept = @kept.map(stretch => stretch.moved_by(change))
-    change.apply(edit @text)
-    @adopted.push(change)
-    @rejections = 0
-    @by_effect = none
-  } else {
-    @rejections += 1
-    if @rejections == rejections_before_indexing { @by_effect = EffectIndex(@text, @pending) }
-  }
-
+  ended = remove_ended_by_adoption(edit @pending, @text, change)
+  move_all(edit @pending, change)
+  prove every _, amendment in @pending { target_stands(edited(@text, change), amendment) }
+  @kept = @kept.map(stretch => stretch.moved_by(change))
+  change.apply(edit @text)
+  @adopted.push(change)
+  @twins = TwinFinder()  // Every amendment now has a new effect.
   ended
 }
 
-fn remove_ended(
+fn Passage.reject(edit self, id: Str) -> Ended {
+  change = copy @pending[id].change
+  Ended { decided: @twins.remove_identical(edit @pending, @text, change), fallen: Map() }
+}
+
+fn remove_ended_by_adoption(
   edit pending: Map<Text, Amendment>,
   text: [Text],
   voted_on: Edit,
-  decision: Decision,
 ) -> Ended {
   proved require voted_on.end <= text.size
   proved require every _, amendment in pending { amendment.change.end <= text.size }
   claim every id, was in old pending {
-    spec its_fate = fate(text, was, voted_on, decision)
+    spec its_fate = fate(text, was, voted_on, :adopted)
     result.decided.has(id) == (its_fate is :shares_the_decision)
       and result.fallen.has(id) == (its_fate is :falls)
       and pending.has(id) == (its_fate is :stays)
@@ -386,7 +382,7 @@ fn remove_ended(
   claim every id, now in pending { (old pending).get(id) == now }
   claim are_among(result.decided, old pending) and are_among(result.fallen, old pending)
 
-  var ended = pending.filter((_, each) => fate(text, each, voted_on, decision) is not :stays)
+  var ended = pending.filter((_, each) => fate(text, each, voted_on, :adopted) is not :stays)
   for id, _ in ended {
     invariant every other: Text {
       pending.get(other)
@@ -396,7 +392,7 @@ fn remove_ended(
     pending.swap_remove(id)
   }
 
-  decided = ended.filter((_, each) => fate(text, each, voted_on, decision) is :shares_the_decision)
+  decided = ended.filter((_, each) => fate(text, each, voted_on, :adopted) is :shares_the_decision)
   ended.retain((id, _) => not decided.has(id))
   Ended { decided, fallen: ended }
 }
