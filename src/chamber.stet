@@ -27,7 +27,7 @@ pub fn Rules.rank(self, passage: Int, amendment: Amendment) -> List<Int> {
   var rank = @order.map(criterion => match criterion {
     :passage => passage
     :position => change.start
-    :most_words_changed => -(change.end - change.start + change.words.size)
+    :most_words_changed => -(change.width() + change.words.size)
     :kind(kinds) => kinds.find(amendment.kind()) else kinds.size
     :sponsor(sponsors) => sponsors.find(amendment.sponsor) else sponsors.size
   })

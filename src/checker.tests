@@ -133,7 +133,7 @@ test "a passage stays unclosed while a timely amendment is being checked" {
   })
 }
 
-test "a vote is held while a rival that ranks ahead of it is being checked" {
+test "a vote is held while an amendment that ranks ahead of it is being checked" {
   with_desk(() => {
     write_file("rules.json", `{"list_size":2,"order":[{"sponsor":["Government"]}]}`)
     desk = start_command(command)

@@ -203,23 +203,23 @@ pub fn Model.apply(edit self, event: Event, rules: Rules) -> List<Text>? {
       ["{sponsor}: {checked.amendment} {checked.result.name}_check"]
     }
     :vote(voted) => {
-      moved = copy (try @drafts.first_where(
+      voted_on = copy (try @drafts.first_where(
         draft => draft.id == voted.amendment and draft.has_ever_passed
       ))
-      decided = @drafts.filter(draft => @effect(draft) == @effect(moved))
+      decided = @drafts.filter(draft => @effect(draft) == @effect(voted_on))
       @drafts.retain(draft => not decided.has(draft))
       if voted.result is :adopted {
-        @splice(moved.passage, try @start_of(moved), moved.struck, moved.inserted)
-        @versions[moved.passage] += 1
+        @splice(voted_on.passage, try @start_of(voted_on), voted_on.struck, voted_on.inserted)
+        @versions[voted_on.passage] += 1
         for edit draft in @drafts {
-          if draft.passage == moved.passage { draft.is_ready = false }
+          if draft.passage == voted_on.passage { draft.is_ready = false }
         }
       }
 
       fallen = @drafts.filter(draft => @start_of(draft) is none)
       @drafts.retain(draft => not fallen.has(draft))
-      decided.map(draft => "{draft.sponsor}: {draft.id} {voted.result.name} with {moved.id}")
-        + fallen.map(draft => "{draft.sponsor}: {draft.id} fell with {moved.id}")
+      decided.map(draft => "{draft.sponsor}: {draft.id} {voted.result.name} with {voted_on.id}")
+        + fallen.map(draft => "{draft.sponsor}: {draft.id} fell with {voted_on.id}")
     }
   }
 }
@@ -261,13 +261,13 @@ pub fn Model.being_checked(self, rules: Rules) -> List<Text> {
   @in_order(@drafts.filter(draft => not draft.is_ready), rules).map(draft => draft.id)
 }
 
-fn Model.is_rival(self, moved: Draft, draft: Draft) -> Bool {
-  start = @start_of(moved) else panic("its words are gone")
-  if moved.struck > 0 {
-    return @precludes(@identities(moved.passage)[start..][..moved.struck], draft)
+fn Model.is_rival(self, voted_on: Draft, draft: Draft) -> Bool {
+  start = @start_of(voted_on) else panic("its words are gone")
+  if voted_on.struck > 0 {
+    return @precludes(@identities(voted_on.passage)[start..][..voted_on.struck], draft)
   }
 
-  draft.passage == moved.passage and draft.struck == 0 and @start_of(draft) == start
+  draft.passage == voted_on.passage and draft.struck == 0 and @start_of(draft) == start
 }
 
 pub fn Model.list(self, rules: Rules) -> VotingList {
@@ -279,17 +279,17 @@ pub fn Model.list(self, rules: Rules) -> VotingList {
     ahead = all[..all.find(leader) else panic("it's pending")]
     if ahead.any(draft => draft.passage == passage and not draft.is_ready) { continue }
 
-    moved = group.sorted_by(draft => draft.struck)[0]
-    start = @start_of(moved) else panic("its words are gone")
+    voted_on = group.sorted_by(draft => draft.struck)[0]
+    start = @start_of(voted_on) else panic("its words are gone")
     votes.push(ListedVote {
-      amendment: moved.id,
-      sponsor: moved.sponsor,
-      identical: group.filter(draft => draft != moved).map(draft => draft.id),
+      amendment: voted_on.id,
+      sponsor: voted_on.sponsor,
+      identical: group.filter(draft => draft != voted_on).map(draft => draft.id),
       passage,
-      strike: written(@spellings(passage)[start..start + moved.struck]),
-      insert: written(moved.inserted),
+      strike: written(@spellings(passage)[start..start + voted_on.struck]),
+      insert: written(voted_on.inserted),
       proposed,
-      rivals: @drafts.count(draft => not group.has(draft) and @is_rival(moved, draft)),
+      rivals: @drafts.count(draft => not group.has(draft) and @is_rival(voted_on, draft)),
     })
   }
 

@@ -5,12 +5,14 @@ import ./passages { Passage }
 import ./voting_list { Motion }
 import ./wording { Edit }
 
-// Whether keeping the words that `moved` strikes would preclude the other edit. If it strikes
+// Whether keeping the words that `voted_on` strikes would preclude the other edit. If it strikes
 // none, whether the other only inserts at the same point.
-fn is_rival(moved: Edit, other: Edit) -> Bool {
-  if moved.start == moved.end { return other.start == moved.start and other.end == moved.end }
+fn is_rival(voted_on: Edit, other: Edit) -> Bool {
+  if voted_on.start == voted_on.end {
+    return other.start == voted_on.start and other.end == voted_on.end
+  }
 
-  Stretch { start: moved.start, end: moved.end }.precludes(other)
+  Stretch { start: voted_on.start, end: voted_on.end }.precludes(other)
 }
 
 // How many pending amendments start, end or only insert at each point of a passage. With that, a
@@ -32,20 +34,20 @@ fn Tally.new(passage: Passage) -> Tally {
 
 // The rivals for some words are those that start before their end, less those that have ended by
 // their start.
-fn Tally.rivals_of(self, moved: Edit) -> Int {
-  if moved.start == moved.end { return @insertions[moved.start] }
-  @starts[..moved.end].sum() - @ends[..moved.start + 1].sum()
+fn Tally.rivals_of(self, voted_on: Edit) -> Int {
+  if voted_on.start == voted_on.end { return @insertions[voted_on.start] }
+  @starts[..voted_on.end].sum() - @ends[..voted_on.start + 1].sum()
 }
 
 // For each vote, the number of rivals that it doesn't name.
 pub fn counts(passages: Map<Int, Passage>, motions: [Motion]) -> List<Int> {
   var tallies = Map<Int, Tally>()
   motions.map(motion => {
-    (passage, moved) = (passages[motion.passage], motion.amendment.change)
-    all = tallies.get_or_insert_by(motion.passage, () => Tally(passage)).rivals_of(moved)
+    (passage, voted_on) = (passages[motion.passage], motion.amendment.change)
+    all = tallies.get_or_insert_by(motion.passage, () => Tally(passage)).rivals_of(voted_on)
 
     // Its own amendment is among them. An identical amendment may not be, if it's drafted
     // elsewhere.
-    all - 1 - motion.identical.count(id => is_rival(moved, passage.pending[id].change))
+    all - 1 - motion.identical.count(id => is_rival(voted_on, passage.pending[id].change))
   })
 }

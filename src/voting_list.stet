@@ -5,10 +5,12 @@ import ./chamber { Rules }
 import ./passages { Passage }
 import ./wording { edited, have_same_effect }
 
-// The amendments that one vote would decide. The leader is the one that the rules put first.
-pub data Group { passage: Int, leader: Amendment, identical: List<Text> = [] }
+// The amendments that one vote would decide. The leader is the one that the rules put first, and
+// the followers are the rest, in order.
+pub data Group { passage: Int, leader: Amendment, followers: List<Text> = [] }
 
-// A group as it's put to the chamber: the member that the vote is on, and the others in order.
+// A group as it's put to the chamber: the member that the vote is on, and those that are identical
+// to it, in order.
 pub data Motion { passage: Int, amendment: Amendment, identical: List<Text> }
 
 // Where a group stands in the chamber's order, which is at its leader's rank.
@@ -35,18 +37,18 @@ spec fn belongs(
 }
 
 spec fn is_sound(passages: Map<Int, Passage>, group: Group) -> Bool {
-  is_listable(passages, group.passage, group.leader) and every id in group.identical {
+  is_listable(passages, group.passage, group.leader) and every id in group.followers {
     passages[group.passage].pending.get(id) is some(member)
       and passages[group.passage].has_cleared(member)
       and belongs(passages, group, group.passage, member)
   }
 }
 
-spec fn names(group: Group, id: Text) -> Bool { group.leader.id == id or group.identical.has(id) }
+spec fn names(group: Group, id: Text) -> Bool { group.leader.id == id or group.followers.has(id) }
 
 spec fn names_nobody_twice(group: Group) -> Bool {
-  not group.identical.has(group.leader.id) and every later in 0..group.identical.size {
-    every earlier in 0..later { group.identical[earlier] != group.identical[later] }
+  not group.followers.has(group.leader.id) and every later in 0..group.followers.size {
+    every earlier in 0..later { group.followers[earlier] != group.followers[later] }
   }
 }
 
@@ -87,9 +89,9 @@ spec fn is_outranked(
   number: Int,
   amendment: Amendment,
 ) -> Bool {
-  passages.get(number) is some(passage) and any _, rival in passage.pending {
-    rival.passed_version != passage.adopted.size
-      and rules.rank(number, rival) < rules.rank(number, amendment)
+  passages.get(number) is some(passage) and any _, other in passage.pending {
+    other.passed_version != passage.adopted.size
+      and rules.rank(number, other) < rules.rank(number, amendment)
   }
 }
 
@@ -185,7 +187,7 @@ pub fn next_votes(passages: Map<Int, Passage>, rules: Rules) -> List<Group> {
     invariant every group in groups { is_sound(passages, group) }
 
     if find_group(passages, groups, candidate) is some(at) {
-      groups[at].identical.push(candidate.amendment.id)
+      groups[at].followers.push(candidate.amendment.id)
     } else if groups.size < rules.list_size and not is_held(holds, candidate) {
       groups.push(Group { passage: candidate.passage, leader: candidate.amendment })
     }
@@ -198,7 +200,7 @@ pub fn Group.place(self, rules: Rules) -> Place {
   Place { passage: @passage, rank: rules.rank(@passage, @leader) }
 }
 
-pub spec fn members(group: Group) -> [Text] { [group.leader.id] + group.identical }
+pub spec fn members(group: Group) -> [Text] { [group.leader.id] + group.followers }
 
 // It's the first of the members that strike the fewest words, and no other member is left out.
 pub spec fn is_put_narrowly(passage: Passage, group: Group, id: Text, others: [Text]) -> Bool {
@@ -218,7 +220,7 @@ pub fn Group.motion(self, passage: Passage) -> Motion {
   claim result.passage == @passage and passage.pending.get(result.amendment.id) == result.amendment
   claim is_put_narrowly(passage, self, result.amendment.id, result.identical)
 
-  var ids = [@leader.id] + @identical
+  var ids = [@leader.id] + @followers
   at = ids.find_min_by(id => passage.pending[id].change.width()) else panic("it has a leader")
   narrowest = ids.remove(at)
   Motion { passage: @passage, amendment: passage.pending[narrowest], identical: ids }

@@ -24,7 +24,7 @@ fn flooded() -> Desk {
 fn listed(desk: Desk, order: Str, size: Int = 9) -> Text {
   rules = json.decode_strict<Rules>(`{"list_size":` + "{size}" + `,"order":[` + order + "]}")
   next_votes(desk.passages, rules)
-    .map(group => ([group.leader.id] + group.identical).join("="))
+    .map(group => ([group.leader.id] + group.followers).join("="))
     .join(" ")
 }
 

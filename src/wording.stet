@@ -60,7 +60,7 @@ pub fn Edit.apply(self, edit text: List<Text>) {
 pub fn Edit.width(self) -> Int { @end - @start }
 
 // How many words longer it makes the text.
-pub fn Edit.growth(self) -> Int { @words.size - (@end - @start) }
+pub fn Edit.growth(self) -> Int { @words.size - @width() }
 
 // The word that the edited text would have at this position.
 fn Edit.word_at(self, text: [Text], at: Size) -> Str {
