@@ -66,14 +66,14 @@ fn Checker.queue_afresh(edit self, desk: Desk, rules: Rules) {
   for number in amended {
     passage = desk.passages[number]
     for id, amendment in passage.pending {
-      if not passage.has_cleared(amendment) { @queue.add(id, rules.rank(number, amendment)) }
+      if passage.is_being_checked(amendment) { @queue.add(id, rules.rank(number, amendment)) }
     }
   }
 }
 
 // An answer about an earlier text is of no use.
-fn is_awaited(desk: Desk, subject: Subject) -> Bool {
-  desk.awaits_check(subject.id) and desk.passage_version_for(subject.id) == subject.version
+fn is_answer_wanted(desk: Desk, subject: Subject) -> Bool {
+  desk.is_being_checked(subject.id) and desk.passage_version_for(subject.id) == subject.version
 }
 
 pub fn Checker.wind_up(edit self) { @is_winding_up = true }
@@ -84,11 +84,11 @@ pub fn Checker.is_idle(self) -> Bool { @running.is_empty() and @queue.is_empty()
 // room for.
 pub fn Checker.keep_up_with(edit self, desk: Desk, rules: Rules) {
   for subject, _ in @running {
-    if not is_awaited(desk, subject) { @processes.stop(subject) }
+    if not is_answer_wanted(desk, subject) { @processes.stop(subject) }
   }
 
   loop {
-    @queue.drop_unwanted(id => desk.awaits_check(id))
+    @queue.drop_unwanted(id => desk.is_being_checked(id))
     if @running.size >= @options.jobs { return }
 
     if not @amended_passages.is_empty() {
@@ -165,7 +165,8 @@ pub fn Checker.collect(edit self, desk: Desk) -> List<News> {
       }
       :exited(subject, result) => {
         ended = @running.swap_remove(subject) else panic("each process is in `running`")
-        if is_awaited(desk, subject) and @conclude(subject, ended, result.status) is some(item) {
+        if is_answer_wanted(desk, subject)
+            and @conclude(subject, ended, result.status) is some(item) {
           news.push(item)
         }
       }

@@ -280,20 +280,21 @@ pub fn Desk.apply(edit self, event: Event, may_file_late: [Text] = []) -> List<N
   }
 }
 
-pub fn Desk.awaits_check(self, id: Str) -> Bool {
+pub fn Desk.is_being_checked(self, id: Str) -> Bool {
   @filed.get(id) is some(first)
     and @passages.get(first.passage) is some(passage)
-    and passage.awaits_check(id)
+    and passage.pending.get(id) is some(amendment)
+    and passage.is_being_checked(amendment)
 }
 
-// The ids of the amendments that await their check.
+// The ids of the amendments that are being checked.
 pub fn Desk.being_checked(self) -> List<Str> {
   from self
 
   var ids = List<Str>()
   for _, passage in @passages {
     for id, amendment in passage.pending {
-      if not passage.has_cleared(amendment) { ids.push(id) }
+      if passage.is_being_checked(amendment) { ids.push(id) }
     }
   }
 
@@ -371,12 +372,12 @@ fn take_up(edit passages: Map<Int, Passage>, filing: Filing, sequence: Size, may
 
 fn Desk.end_check(edit self, check: Check) -> Notice fails BadEvent | BadReference {
   edit passage = @passages[@confirm_pending(check.amendment)]
-  version = check.version else passage.pending[check.amendment].filed_version
-  passage.confirm_version(version)
-  if not passage.awaits_check(check.amendment) { fail BadEvent.already_passed }
+  amendment = passage.pending[check.amendment]
+  passage.confirm_version(check.version else amendment.filed_version)
+  if not passage.is_being_checked(amendment) { fail BadEvent.already_passed }
 
   notice = Notice {
-    sponsor: passage.pending[check.amendment].sponsor,
+    sponsor: amendment.sponsor,
     amendment: check.amendment,
     status: if check.result is :passed { :passed_check } else { :failed_check },
     reason: check.reason,

@@ -78,14 +78,14 @@ pub fn main() -> u8 {
   report_leftovers(worker.bad_lines, worker.desk.being_checked().size)
 }
 
-fn report_leftovers(bad_lines: Int, unchecked: Int) -> u8 {
+fn report_leftovers(bad_lines: Int, being_checked: Int) -> u8 {
   var problems = List<Text>()
   if bad_lines > 0 {
     problems.push("{bad_lines.with_noun("line", "lines")} of input couldn't be used")
   }
 
-  if unchecked > 0 {
-    problems.push("{unchecked.with_noun("amendment", "amendments")} couldn't be checked")
+  if being_checked > 0 {
+    problems.push("{being_checked.with_noun("amendment", "amendments")} couldn't be checked")
   }
 
   if problems.is_empty() { 0 } else { report(:unfinished, problems.join(", and ")) }

@@ -9,7 +9,7 @@ import ./events { Event, Notice, Verdict }
 import ./helpers { check, cutoff, keep_whole, vote }
 import ./keeps { Keep }
 import ./passages { Decision }
-import ./reports { AwaitedCheck, Bill, BillPassage, KeptWords, ListedVote, VotingList }
+import ./reports { WaitingFor, Bill, BillPassage, KeptWords, ListedVote, VotingList }
 
 data Word { spelling: Text, identity: Int }
 
@@ -256,7 +256,7 @@ pub fn Model.parting_notices(self) -> List<Text> {
   @drafts.map(draft => "{draft.sponsor}: {draft.id} undecided")
 }
 
-// The ids of those that await their check, in the chamber's order as the text now stands.
+// The ids of those that are being checked, in the chamber's order as the text now stands.
 pub fn Model.being_checked(self, rules: Rules) -> List<Text> {
   @in_order(@drafts.filter(draft => not draft.is_ready), rules).map(draft => draft.id)
 }
@@ -297,7 +297,7 @@ pub fn Model.list(self, rules: Rules) -> VotingList {
   waiting_for = all
     .filter(draft => not draft.is_ready)
     .first_items(rules.list_size)
-    .map(draft => { AwaitedCheck { amendment: draft.id, passage: draft.passage } })
+    .map(draft => { WaitingFor { amendment: draft.id, passage: draft.passage } })
 
   VotingList { being_checked: @drafts.size - ready.size, waiting_for, votes }
 }

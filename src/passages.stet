@@ -51,7 +51,7 @@ pub type Passage {
 
   claim every method {
     if @adopted != old @adopted {
-      every id, _ in @pending { @awaits_check(id) }
+      every _, amendment in @pending { @is_being_checked(amendment) }
     }
   }
 
@@ -160,7 +160,7 @@ pub spec fn changes_kept_words(passage: Passage, filing: Filing) -> Bool {
   }
 }
 
-// Takes up an amendment, which then awaits its check.
+// Takes up an amendment, which is then being checked.
 pub fn Passage.file(edit self, filing: Filing, sequence: Size, may_file_late: [Text])
     fails Refusal | BadReference {
   require not @pending.has(filing.id)
@@ -169,7 +169,10 @@ pub fn Passage.file(edit self, filing: Filing, sequence: Size, may_file_late: [T
       and is_drafted_for(old self, filing)
       and fits(@text, filing)
       and not changes_kept_words(old self, filing))
-  claim if succeeds { @awaits_check(filing.id) }
+  claim if succeeds {
+    @pending.get(filing.id) is some(it) and @is_being_checked(it)
+  }
+
   claim if succeeds {
     is_as_filed(@text, filing, @pending[filing.id])
       and @pending[filing.id].sequence == sequence
@@ -196,16 +199,12 @@ spec fn keeps_others(was: Map<Text, Amendment>, now: Map<Text, Amendment>, id: T
   every other: Text { other == id or now.get(other) == was.get(other) }
 }
 
-// Whether a pending amendment has passed a check of the text as it stands. If not, it's being
-// checked.
-pub fn Passage.has_cleared(self, amendment: Amendment) -> Bool {
-  claim result == (amendment.passed_version == @adopted.size)
+// A pending amendment is being checked until it has passed a check of the text as it stands, even
+// if its check has yet to start.
+pub fn Passage.is_being_checked(self, amendment: Amendment) -> Bool {
+  claim result == (amendment.passed_version != @adopted.size)
 
-  amendment.passed_version == @version()
-}
-
-pub fn Passage.awaits_check(self, id: Str) -> Bool {
-  @pending.get(id) is some(amendment) and not @has_cleared(amendment)
+  amendment.passed_version != @version()
 }
 
 // A pass of an earlier text will do, since the chamber may have voted before it was sent back.
@@ -214,7 +213,7 @@ pub fn Passage.accepts_vote_on(self, id: Str) -> Bool {
 }
 
 pub fn Passage.end_check(edit self, id: Text, has_passed: Bool) {
-  require @awaits_check(id)
+  require @pending.get(id) is some(it) and @is_being_checked(it)
   claim @pending.has(id) == has_passed
   claim if has_passed {
     @pending[id] == Amendment { ..old @pending[id], passed_version: @adopted.size }
@@ -229,7 +228,7 @@ pub spec fn allows(passage: Passage, keep: Keep) -> Bool {
   passage.stage() is not :closed
     and (keep.version is none or keep.version == passage.adopted.size)
     and if keep.whole {
-      every _, each in passage.pending { passage.has_cleared(each) }
+      every _, each in passage.pending { not passage.is_being_checked(each) }
     } else {
       stands_once(passage.text, quotation(keep))
     }
@@ -282,7 +281,7 @@ pub fn Passage.keep(edit self, keep: Keep) -> Map<Text, Amendment> fails BadEven
 
 // Every timely amendment has to be read before the passage closes.
 fn Passage.keep_whole(edit self) -> Map<Text, Amendment> fails BadEvent {
-  if @pending.any((_, each) => not @has_cleared(each)) { fail BadEvent.keep_during_check }
+  if @pending.any((_, each) => @is_being_checked(each)) { fail BadEvent.keep_during_check }
   if not @text.is_empty() { @kept = [Stretch { start: 0, end: @text.size }] }
   @is_cut_off = true
   replace(edit @pending, Map())

@@ -28,9 +28,9 @@ pub data KeptWords { at: Int, words: Text }
 
 // `being_checked` counts the amendments that may yet join the list, and `waiting_for` has the first
 // of them.
-pub data VotingList { being_checked: Int, waiting_for: List<AwaitedCheck>, votes: List<ListedVote> }
+pub data VotingList { being_checked: Int, waiting_for: List<WaitingFor>, votes: List<ListedVote> }
 
-pub data AwaitedCheck { amendment: Text, passage: Int }
+pub data WaitingFor { amendment: Text, passage: Int }
 
 pub data ListedVote {
   amendment: Text,
@@ -90,7 +90,7 @@ fn kept_words(passage: Passage) -> List<KeptWords>? {
 // No amendment that has passed its check would leave the same text by striking fewer words.
 spec fn has_no_narrower_twin(passage: Passage, id: Text) -> Bool {
   passage.pending.get(id) is some(listed) and every _, twin in passage.pending {
-    if passage.has_cleared(twin)
+    if not passage.is_being_checked(twin)
         and edited(passage.text, twin.change) == edited(passage.text, listed.change) {
       listed.change.end - listed.change.start <= twin.change.end - twin.change.start
     }
@@ -128,7 +128,7 @@ pub fn current_listing(desk: Desk, rules: Rules) -> Listing {
   prove every at, group in next {
     every _, twin in desk.passages[group.passage].pending {
       spec passage = desk.passages[group.passage]
-      if passage.has_cleared(twin)
+      if not passage.is_being_checked(twin)
           and edited(passage.text, twin.change)
             == edited(passage.text, motions[at].amendment.change) {
         voting_list.members(group).has(twin.id)
@@ -140,7 +140,7 @@ pub fn current_listing(desk: Desk, rules: Rules) -> Listing {
   list = VotingList {
     being_checked: desk.being_checked().size,
     waiting_for: voting_list.next_checks(desk.passages, rules)
-      .map(((passage, amendment)) => AwaitedCheck { amendment, passage }),
+      .map(((passage, amendment)) => WaitingFor { amendment, passage }),
     votes: List.filled_by(motions.size, at => listed_vote(desk, motions[at], rival_counts[at])),
   }
 

@@ -20,7 +20,7 @@ test "a rival strikes or parts the vote's struck words, checked or not" {
     check("A"),
     filing("overlaps", "very long"),
     filing("between", insert: "hard", after: "long"),
-    filing("same-unchecked", "long wait", "delay"),
+    filing("same-being-checked", "long wait", "delay"),
     filing("in-front", insert: "sadly", after: "very very"),
     filing("behind", insert: "indeed", after: "long wait"),
     filing("other-passage", "wait", passage: 2),

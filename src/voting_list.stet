@@ -39,7 +39,7 @@ spec fn belongs(
 spec fn is_sound(passages: Map<Int, Passage>, group: Group) -> Bool {
   is_listable(passages, group.passage, group.leader) and every id in group.followers {
     passages[group.passage].pending.get(id) is some(member)
-      and passages[group.passage].has_cleared(member)
+      and not passages[group.passage].is_being_checked(member)
       and belongs(passages, group, group.passage, member)
   }
 }
@@ -121,7 +121,7 @@ pub fn next_votes(passages: Map<Int, Passage>, rules: Rules) -> List<Group> {
   claim every group in result { names_nobody_twice(group) }
   claim every number, passage in passages {
     every _, amendment in passage.pending {
-      if passage.has_cleared(amendment) {
+      if not passage.is_being_checked(amendment) {
         every group in result { is_represented(passages, rules, group, number, amendment) }
       }
     }
@@ -137,7 +137,7 @@ pub fn next_votes(passages: Map<Int, Passage>, rules: Rules) -> List<Group> {
   claim is_in_order(rules, result)
   claim every number, passage in passages {
     every _, amendment in passage.pending {
-      if passage.has_cleared(amendment) {
+      if not passage.is_being_checked(amendment) {
         is_outranked(passages, rules, number, amendment)
           or is_given_its_turn(rules, result, number, amendment)
       }
@@ -145,7 +145,7 @@ pub fn next_votes(passages: Map<Int, Passage>, rules: Rules) -> List<Group> {
   }
 
   candidates = ranked(passages, rules)
-  holds = first_unchecked_ranks(passages, rules)
+  holds = first_ranks_being_checked(passages, rules)
   prove every each in candidates {
     is_held(holds, each) == is_outranked(passages, rules, each.passage, each.amendment)
   }
@@ -250,7 +250,7 @@ fn ranked(passages: Map<Int, Passage>, rules: Rules) -> List<Candidate> {
 
   claim every number, passage in passages {
     every _, amendment in passage.pending {
-      if passage.has_cleared(amendment) {
+      if not passage.is_being_checked(amendment) {
         any each in result { each.passage == number and each.amendment == amendment }
       }
     }
@@ -270,7 +270,7 @@ fn ranked(passages: Map<Int, Passage>, rules: Rules) -> List<Candidate> {
         each.passage != number or not _rest.has(each.amendment.id)
       }
 
-      if not passage.has_cleared(amendment) { continue }
+      if passage.is_being_checked(amendment) { continue }
       candidates.push(Candidate { passage: number, amendment, rank: rules.rank(number, amendment) })
     }
   }
@@ -307,32 +307,40 @@ fn is_held(holds: Map<Int, List<Int>?>, candidate: Candidate) -> Bool {
 }
 
 // It's the rank of the passage's first amendment that's being checked, or none if there isn't one.
-spec fn is_first_unchecked(rules: Rules, number: Int, passage: Passage, rank: List<Int>?) -> Bool {
-  first = rank else return every _, each in passage.pending { passage.has_cleared(each) }
+spec fn is_first_being_checked(
+  rules: Rules,
+  number: Int,
+  passage: Passage,
+  rank: List<Int>?,
+) -> Bool {
+  first = rank else return every _, each in passage.pending { not passage.is_being_checked(each) }
   (any _, each in passage.pending {
-    not passage.has_cleared(each) and first == rules.rank(number, each)
+    passage.is_being_checked(each) and first == rules.rank(number, each)
   })
     and every _, each in passage.pending {
-      passage.has_cleared(each) or first <= rules.rank(number, each)
+      not passage.is_being_checked(each) or first <= rules.rank(number, each)
     }
 }
 
-fn first_unchecked_ranks(passages: Map<Int, Passage>, rules: Rules) -> Map<Int, List<Int>?> {
+fn first_ranks_being_checked(passages: Map<Int, Passage>, rules: Rules) -> Map<Int, List<Int>?> {
   claim every number, passage in passages {
-    result.has(number) and is_first_unchecked(rules, number, passage, result[number])
+    result.has(number) and is_first_being_checked(rules, number, passage, result[number])
   }
 
   var ranks = Map<Int, List<Int>?>()
-  for number, passage in passages { ranks[number] = first_unchecked_rank(rules, number, passage) }
+  for number, passage in passages {
+    ranks[number] = first_rank_being_checked(rules, number, passage)
+  }
+
   ranks
 }
 
-fn first_unchecked_rank(rules: Rules, number: Int, passage: Passage) -> List<Int>? {
-  claim is_first_unchecked(rules, number, passage, result)
+fn first_rank_being_checked(rules: Rules, number: Int, passage: Passage) -> List<Int>? {
+  claim is_first_being_checked(rules, number, passage, result)
 
   var first: List<Int>? = none
   for _, amendment in passage.pending {
-    if passage.has_cleared(amendment) { continue }
+    if not passage.is_being_checked(amendment) { continue }
     rank = rules.rank(number, amendment)
     if not (first is some(lowest) and lowest <= rank) { first = rank }
   }
@@ -342,15 +350,15 @@ fn first_unchecked_rank(rules: Rules, number: Int, passage: Passage) -> List<Int
 
 // The first `list_size` amendments that are being checked, each as its passage and its id.
 pub fn next_checks(passages: Map<Int, Passage>, rules: Rules) -> List<(Int, Text)> {
-  var unchecked = List<Candidate>()
+  var candidates = List<Candidate>()
   for number, passage in passages {
     for _, amendment in passage.pending {
-      if passage.has_cleared(amendment) { continue }
-      unchecked.push(Candidate { passage: number, amendment, rank: rules.rank(number, amendment) })
+      if not passage.is_being_checked(amendment) { continue }
+      candidates.push(Candidate { passage: number, amendment, rank: rules.rank(number, amendment) })
     }
   }
 
   first =
-    sorted.smallest(unchecked, min(rules.list_size, unchecked.size), (a, b) => a.rank < b.rank)
+    sorted.smallest(candidates, min(rules.list_size, candidates.size), (a, b) => a.rank < b.rank)
   first.map(each => (each.passage, copy each.amendment.id))
 }

@@ -53,7 +53,7 @@ test "a short list still has all the members of its groups" {
 
 test "an amendment isn't listed while it's being checked, or once it has fallen" {
   var desk = flooded()
-  _ = desk.apply(filing("unchecked", "shall", "may"))
+  _ = desk.apply(filing("being-checked", "shall", "may"))
   _ = desk.apply(vote("no-limit"))
   expect listed(desk, "") == "year"
   _ = desk.apply(check("may", version: 1))

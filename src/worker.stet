@@ -226,7 +226,7 @@ fn Worker.issue(edit self) {
 // Whether this amendment is being checked, and ranks ahead of a vote on its passage in the latest
 // list.
 fn Worker.holds_a_listed_vote(self, id: Str) -> Bool {
-  if not @desk.awaits_check(id) { return false }
+  if not @desk.is_being_checked(id) { return false }
   (number, amendment) = @desk.pending_amendment(id)
   rank = @rules.rank(number, amendment)
   @listed_places.any(place => place.passage == number and rank < place.rank)
