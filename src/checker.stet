@@ -64,9 +64,8 @@ fn Checker.queue_afresh(edit self, desk: Desk, rules: Rules) {
   amended = replace(edit @amended_passages, Set())
   @queue.retain(id => not amended.has(desk.passage_number_for(id)))
   for number in amended {
-    passage = desk.passages[number]
-    for id, amendment in passage.pending {
-      if passage.is_being_checked(amendment) { @queue.add(id, rules.rank(number, amendment)) }
+    for amendment in desk.passages[number].being_checked() {
+      @queue.add(amendment.id, rules.rank(number, amendment))
     }
   }
 }

@@ -293,9 +293,7 @@ pub fn Desk.being_checked(self) -> List<Str> {
 
   var ids = List<Str>()
   for _, passage in @passages {
-    for id, amendment in passage.pending {
-      if passage.is_being_checked(amendment) { ids.push(id) }
-    }
+    for amendment in passage.being_checked() { ids.push(amendment.id) }
   }
 
   ids

@@ -207,6 +207,41 @@ pub fn Passage.is_being_checked(self, amendment: Amendment) -> Bool {
   amendment.passed_version != @version()
 }
 
+// Goes through the amendments that are being checked. A list of them would mean reading a flood
+// twice.
+pub type BeingChecked { passage: read Passage, at: Size = 0 } where at <= passage.pending.size
+
+pub fn Passage.being_checked(self) -> BeingChecked {
+  claim every _, each in @pending { result.remaining().has(each) == @is_being_checked(each) }
+  claim every each in result.remaining() { @pending.get(each.id) == each }
+
+  BeingChecked { passage: self }
+}
+
+pub spec fn BeingChecked.remaining(self) -> [Amendment] {
+  @passage.pending.values()[@at..].filter(each => @passage.is_being_checked(each))
+}
+
+pub BeingChecked is Iterator {
+  fn next(edit self) -> read Amendment? {
+    claim if result is some(amendment) {
+      (old self).remaining() == [amendment] + @remaining()
+    } else {
+      (old self).remaining().is_empty()
+    }
+
+    while @at < @passage.pending.size {
+      invariant @remaining() == (old self).remaining()
+
+      amendment = @passage.pending.value_at(@at)
+      @at += 1
+      if @passage.is_being_checked(amendment) { return amendment }
+    }
+
+    none
+  }
+}
+
 // A pass of an earlier text will do, since the chamber may have voted before it was sent back.
 pub fn Passage.accepts_vote_on(self, id: Str) -> Bool {
   @pending.get(id) is some(amendment) and amendment.passed_version is not none

@@ -339,8 +339,23 @@ fn first_rank_being_checked(rules: Rules, number: Int, passage: Passage) -> List
   claim is_first_being_checked(rules, number, passage, result)
 
   var first: List<Int>? = none
-  for _, amendment in passage.pending {
-    if not passage.is_being_checked(amendment) { continue }
+  for amendment in passage.being_checked() {
+    invariant every _, each in passage.pending {
+      not passage.is_being_checked(each)
+        or _rest.remaining().has(each)
+        or first is some(lowest) and lowest <= rules.rank(number, each)
+    }
+
+    invariant if first is some(lowest) {
+      any _, each in passage.pending {
+        passage.is_being_checked(each) and lowest == rules.rank(number, each)
+      }
+    }
+
+    invariant every each in _rest.remaining() {
+      passage.pending.get(each.id) == each and passage.is_being_checked(each)
+    }
+
     rank = rules.rank(number, amendment)
     if not (first is some(lowest) and lowest <= rank) { first = rank }
   }
@@ -352,8 +367,7 @@ fn first_rank_being_checked(rules: Rules, number: Int, passage: Passage) -> List
 pub fn next_checks(passages: Map<Int, Passage>, rules: Rules) -> List<(Int, Text)> {
   var candidates = List<Candidate>()
   for number, passage in passages {
-    for _, amendment in passage.pending {
-      if not passage.is_being_checked(amendment) { continue }
+    for amendment in passage.being_checked() {
       candidates.push(Candidate { passage: number, amendment, rank: rules.rank(number, amendment) })
     }
   }
