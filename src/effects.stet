@@ -66,7 +66,6 @@ pub fn TwinFinder.remove_identical(
     }
 
     invariant every each, now in pending { (old pending).get(each) == now }
-    invariant every each, was in removed { (old pending).get(each) == was }
 
     // The index is only proved to miss nothing. It keeps the ids of amendments that have ended,
     // and only the desk knows that those aren't used again. So this is what proves that nothing

@@ -265,6 +265,7 @@ fn ranked(passages: Map<Int, Passage>, rules: Rules) -> List<Candidate> {
 
     spec earlier = candidates
     for _, amendment in passage.pending {
+      // The other passages' candidates are still there.
       invariant earlier.is_prefix_of(candidates)
       invariant every each in candidates {
         each.passage != number or not _rest.has(each.amendment.id)
@@ -350,10 +351,6 @@ fn first_rank_being_checked(rules: Rules, number: Int, passage: Passage) -> List
       any _, each in passage.pending {
         passage.is_being_checked(each) and lowest == rules.rank(number, each)
       }
-    }
-
-    invariant every each in _rest.remaining() {
-      passage.pending.get(each.id) == each and passage.is_being_checked(each)
     }
 
     rank = rules.rank(number, amendment)
