@@ -6,7 +6,7 @@ import socket
 import subprocess
 import threading
 
-from floods import (
+from harness import (
     expect_no_long_wait, filing, latest, line, passed, prepare, replacement, sit, start, vote)
 
 signal.alarm(600)

@@ -3,7 +3,8 @@
 import itertools
 import shutil
 
-from floods import WORDS, expect_no_long_wait, latest, line, passed, prepare, replacement, sit, vote
+from harness import (
+    WORDS, check, count, expect_no_long_wait, latest, passed, prepare, replacement, sit, vote)
 
 
 def rejection(id):
@@ -15,7 +16,7 @@ def compare(case, flood, votes, rejected):
     sit(flood, "--journal", "sitting")
     usual, _ = sit([], "--journal", "sitting")
     _, reports = sit(votes, "--journal", "sitting")
-    assert sum(b'"status":"rejected"' in each for each in reports) == rejected, case
+    assert count("rejected", reports) == rejected, case
 
     seconds, again = sit([], "--journal", "sitting")
     assert latest("list", again) == latest("list", reports), case
@@ -48,7 +49,7 @@ drafts = {
 SIZE = 100_000
 votes = [passed("R", strike="w0"), rejection("R"), passed("C", before="w0", insert="First:")]
 votes.append(vote("C", "adopted"))
-votes += [line(type="check", amendment=f"A{n}", result="passed", version=1) for n in range(SIZE)]
+votes += [check(f"A{n}", version=1) for n in range(SIZE)]
 votes += [passed(f"B{n}", strike="w8", insert=f"y{n}") + rejection(f"A{n * 25}") for n in range(4000)]
 
 for case, (draft, group_size) in drafts.items():

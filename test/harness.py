@@ -1,5 +1,4 @@
-"""Helpers for the scripts that time the built program on a flood. They compare its processor time
-with that of a like run, so they hold on a slow or a busy machine."""
+"""Helpers for the scripts that run the built program on a flood."""
 import json
 import os
 import subprocess
@@ -8,14 +7,18 @@ import threading
 WORDS = 200
 
 
+def write_rules(**more):
+    with open("rules.json", "w") as file:
+        json.dump({"list_size": 10, "order": ["position"], **more}, file)
+
+
 def prepare(passages=1, long_passages=1):
     """Writes the bill, the rules and a checker that hangs, so that clerks give the verdicts."""
     words = " ".join(f"w{at}" for at in range(WORDS))
     with open("bill.txt", "w") as file:
         for number in range(1, passages + 1):
             file.write(f"{number}. {words if number <= long_passages else 'Some words.'}\n")
-    with open("rules.json", "w") as file:
-        json.dump({"list_size": 10, "order": ["position"]}, file)
+    write_rules()
     with open("checker", "w") as file:
         file.write("#!/bin/sh\nexec sleep 600\n")
     os.chmod("checker", 0o755)
@@ -25,16 +28,28 @@ def line(**event):
     return json.dumps(event) + "\n"
 
 
-def filing(id, passage=1, **draft):
-    return line(type="amendment", id=id, sponsor="Rossi", passage=passage, **draft)
+def filing(id, passage=1, sponsor="Rossi", **draft):
+    return line(type="amendment", id=id, sponsor=sponsor, passage=passage, **draft)
+
+
+def check(id, **version):
+    return line(type="check", amendment=id, result="passed", **version)
 
 
 def passed(id, **draft):
-    return filing(id, **draft) + line(type="check", amendment=id, result="passed")
+    return filing(id, **draft) + check(id)
 
 
 def vote(id, result):
     return line(type="vote", amendment=id, result=result)
+
+
+def cutoff(passage):
+    return line(type="cutoff", passage=passage)
+
+
+def keep(passage, **what):
+    return line(type="keep", passage=passage, **what)
 
 
 def replacement(n):
@@ -71,6 +86,12 @@ def latest(kind, reports):
     return next(each for each in reversed(reports) if each.startswith(b'{"type":"%s"' % kind.encode()))
 
 
+def count(status, reports):
+    wanted = b'"status":"%s"' % status.encode()
+    return sum(wanted in each for each in reports)
+
+
 def expect_no_long_wait(case, seconds, usual):
+    """Compares processor time with that of a like run, so it holds on a slow or a busy machine."""
     print(f"{case}: {seconds:.1f} s, against {usual:.1f} s")
     assert seconds < 5 * usual, case
