@@ -56,6 +56,12 @@ def replacement(n):
     return dict(strike=f"w{n % WORDS}", insert=f"x{n}")
 
 
+def batch(number, passage=1, draft=replacement):
+    """Five hundred amendments of a flood, each with its verdict."""
+    ids = range(number * 500, (number + 1) * 500)
+    return "".join(passed(f"A{n}", passage=passage, **draft(n)) for n in ids)
+
+
 def start(*options, **streams):
     command = [os.environ["PROGRAM"], "bill.txt", "rules.json", "--checker", "./checker"]
     return subprocess.Popen([*command, "--timeout", "10m", *options], **streams)
